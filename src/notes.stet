@@ -1,0 +1,69 @@
+// The lines of a transcription that are neither text nor headings.
+import ./numbers { Count }
+
+pub data Note { kind: Kind, text: Text }
+
+pub type Kind =
+  | comment      // a # line
+  | remark       // a $ line that stands for no lost lines, such as a ruling
+  | gap(Count?)  // a $ line that stands for lost lines, and how many if that's known exactly
+
+const words_for_loss: List<Text> = [
+  "break", "broken", "damaged", "destroyed", "effaced", "eroded", "gap", "illegible", "lacuna",
+  "lost", "missing", "traces", "worn",
+]
+
+// Any other word, such as "about" or "least", makes a count an estimate.
+const filler_words: List<Text> = ["a", "are", "away", "is", "line", "lines", "of", "off"]
+
+const spelled_counts: List<Text> = [
+  "one", "two", "three", "four", "five", "six", "seven", "eight", "nine", "ten",
+]
+
+pub fn comment(text: Str) -> Note { Note { kind: :comment, text: "# {text}" } }
+
+pub fn parse(text: Str) -> Note? {
+  if text.starts_with("#") or text.starts_with(">>") { return Note { kind: :comment, text } }
+  Note { kind: kind_of_description(try text.strip_prefix("$")), text }
+}
+
+fn kind_of_description(description: Str) -> Kind {
+  lowered = description.lower_ascii()
+  words = lowered.words().map(word => Text(word.trim_chars(ascii_set("().,;"))))
+  if not words.any(word => is_word_for_loss(word.trim_suffix("?"))) { return :remark }
+
+  names_lines = words.has("line") or words.has("lines")
+  others = words.filter(word => not is_word_for_loss(word) and not filler_words.has(word))
+  :gap(if names_lines and others is [word] { parse_length(word) } else { none })
+}
+
+fn is_word_for_loss(word: Str) -> Bool { words_for_loss.any(each_word => each_word == word) }
+
+fn parse_length(word: Text) -> Count? {
+  if spelled_counts.find(word) is some(at) { Count.of(at + 1) } else { numbers.parse_count(word) }
+}
+
+pub fn Note.is_gap(self) -> Bool { @kind is :gap(_) }
+
+// Returns how many lines the notes say are lost, or none if a gap's length is unknown.
+pub fn lost_lines(notes: [Note]) -> Size? {
+  claim (result is none) == notes.any(note => note.kind is :gap(none))
+
+  var total: Size = 0
+  for note in notes {
+    if note.kind is :gap(length) { total += try length }
+  }
+
+  total
+}
+
+// Splits the notes before the first $ line.
+pub fn split_comments(notes: [Note]) -> ([Note], [Note]) {
+  at = notes.find_where(note => note.kind is not :comment) else notes.size
+  (notes[..at], notes[at..])
+}
+
+pub fn split_at_gap(notes: [Note]) -> ([Note], [Note]) {
+  at = notes.find_where(note => note.is_gap()) else notes.size
+  (notes[..at], notes[at..])
+}

@@ -1,0 +1,28 @@
+fn kind(text: Str) -> Kind? { parse(text)?.kind }
+
+expect kind(each("# 3 lines broken", "#tr.en: to my lord", ">>Q000001 4")) == :comment
+expect kind(each("$ single ruling", "$ 2 lines blank", "$ (seal impression)")) == :remark
+expect kind("1. a-na") is none
+
+test "a gap's length is known only if it's given exactly" {
+  expect kind(each("$ 3 lines broken", "$ (Three lines missing)", "$ gap of 3 lines")) == :gap(3)
+  expect kind(
+    each(
+      "$ beginning broken",
+      "$ n lines broken",
+      "$ about 3 lines broken",
+      "$ at least 3 lines missing",
+      "$ 3-4 lines broken",
+      "$ 3? lines broken",
+      "$ 3 lines broken?",
+      "$ 3 columns missing",
+      "$ (gap of unknown length)",
+    )
+  ) == :gap(none)
+}
+
+test "gaps in a row add up, unless one is of unknown length" {
+  known = ["$ 2 lines broken", "$ single ruling", "$ 1 line traces"].filter_map(text => parse(text))
+  expect lost_lines(known) == 3
+  expect lost_lines(known + [Note { kind: :gap(none), text: "$ broken" }]) is none
+}
