@@ -1,0 +1,89 @@
+// A transcription, of one fragment or of several that were joined, and how it's written out.
+import ./notes { Note }
+import ./numbers { Number }
+
+pub data Fragment {
+  id: Text,
+  name: Text,
+  object: Text? = none,
+  notes: List<Note> = [],
+  faces: List<Face> = [],
+}
+
+// `heading` may end in a mark of doubt, as in "obverse?", which `name` leaves out.
+pub data Face { name: Text, heading: Text, notes: List<Note> = [], columns: List<Column> = [] }
+
+// A face with text and no @column heading has one column without a number. `end` holds the gap
+// below the last line, or all the $ lines of a column without text.
+pub data Column {
+  number: Number?,
+  comments: List<Note> = [],
+  lines: List<Line> = [],
+  end: List<Note> = [],
+}
+
+// Of the notes between two lines, the lower line has those from the first gap on.
+pub data Line {
+  file_line: Int,
+  number: Number,
+  text: Text,
+  above: List<Note> = [],
+  below: List<Note> = [],
+}
+
+// Something in a transcription that can't be made sense of.
+pub data Mistake { file_line: Int, message: Text }
+
+// The faces in reading order. A tablet can have several of those that take a label, as in "seal 2".
+pub table FaceKind | takes_label: Bool {
+  obverse          | false
+  bottom           | false
+  reverse          | false
+  top              | false
+  left             | false
+  right            | false
+  edge             | true
+  face             | true
+  surface          | true
+  seal             | true
+}
+
+pub fn face_kind(name: Str) -> FaceKind? {
+  (word, label) = name.cut(' ')
+  kind = try FaceKind.from_name(word)
+  if label is none or kind.takes_label { kind } else { none }
+}
+
+pub fn Face.has_text(self) -> Bool { @columns.any(column => not column.lines.is_empty()) }
+
+pub fn Fragment.transcription(self) -> Text {
+  var out = if @id == @name { "&{@id}\n" } else { "&{@id} = {@name}\n" }
+  (comments, descriptions) = notes.split_comments(@notes)
+  write_notes(edit out, comments)
+  if @object is some(object) { out.add("@{object}\n") }
+  write_notes(edit out, descriptions)
+  for face in @faces {
+    out.add("@{face.heading}\n")
+    write_notes(edit out, face.notes)
+    for column in face.columns { out.add(column.transcription()) }
+  }
+
+  out
+}
+
+pub fn Column.transcription(self) -> Text {
+  var out = if @number is some(number) { "@column {number.label()}\n" } else { "" }
+  write_notes(edit out, @comments)
+  for line in @lines {
+    write_notes(edit out, line.above)
+    out.add("{line.number.label()}. {line.text}".trim_end() + "\n")
+    write_notes(edit out, line.below)
+  }
+
+  write_notes(edit out, @end)
+  out
+}
+
+fn write_notes(edit out: Text, written: [Note]) {
+  for note in written { out.add("{note.text}\n") }
+}
