@@ -1,0 +1,47 @@
+fn number(label: Str) -> Number { numbers.parse(label) else panic("that's a number") }
+
+fn both(first: Str, second: Str) -> Pair<List<Number>> {
+  Pair {
+    first: first.words().map(label => number(label)),
+    second: second.words().map(label => number(label)),
+  }
+}
+
+fn meet(first: Str, second: Str) -> Pair<Number> {
+  Pair { first: number(first), second: number(second) }
+}
+
+test "primed lines get true numbers from the lines that they meet" {
+  expect renumber(both("1 2 3", "1' 2' 1''"), meet("3", "1'")) == both("1 2 3", "3 4 1'")
+  expect renumber(both("1' 2'", "1 2 3"), meet("1'", "2")) == both("2 3", "1 2 3")
+}
+
+test "two primed stretches are counted from the higher one" {
+  expect renumber(both("1' 2'", "1' 2' 3'"), meet("1'", "3'")) == both("3' 4'", "1' 2' 3'")
+}
+
+test "each stretch that doesn't meet keeps primes of its own" {
+  expect renumber(both("1 1' 1'' 1'''", "1' 1'' 1'''"), meet("1''", "1''"))
+    == both("1 1' 1''' 1''''", "1'' 1''' 1'''''")
+  expect renumber(both("1 1'", "1 2 1'"), at_the_top) == both("1 1'", "1 2 1''")
+}
+
+test "an impossible meeting is refused" {
+  expect renumber(both("1 2", "1 2"), meet("2", "1")) fails :true_numbers_differ
+  expect renumber(both("1 2", "1' 2'"), meet("1", "2'")) fails :above_the_top
+  expect renumber(both("1 2 1'", "1 2"), meet("1'", "2")) fails :out_of_order
+}
+
+test "a stretch is in doubt only where the other fragment reaches into its gap" {
+  upper = "1 1' 1'' 2'' 1''' 2'''"
+  expect doubtful_starts(:first, both(upper, "1' 2'"), meet("1''", "1'")).keys() == []
+  expect doubtful_starts(:first, both(upper, "1' 2'"), meet("2''", "1'")).keys() == [4]
+  expect doubtful_starts(:first, both(upper, "1' 2'"), meet("1''", "2'")).keys() == [0, 1]
+  expect doubtful_starts(:first, both("1 1'", "1 1'"), meet("1'", "1'")).keys() == []
+}
+
+test "with no meeting, primed lines are in doubt if the other fragment may reach them" {
+  expect doubtful_starts(:first, both("1'", "1 2"), at_the_top).keys() == [0]
+  expect doubtful_starts(:second, both("1'", "1 2"), at_the_top).keys() == []
+  expect doubtful_starts(:first, both("1 2 1'", "1 2"), at_the_top).keys() == []
+}

@@ -1,0 +1,12 @@
+// One value for each of the two fragments, in the order that they were named.
+pub type Side = first | second
+
+pub data Pair<T> { first: T, second: T }
+
+pub fn Side.other(self) -> Side {
+  if self is :first { :second } else { :first }
+}
+
+pub fn Pair.on(self, side: Side) -> read T {
+  if side is :first { @first } else { @second }
+}
