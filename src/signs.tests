@@ -1,0 +1,71 @@
+fn signs_of(text: Str) -> List<Sign> { parse(text) else panic("the line is readable") }
+
+test "each sign carries the marks around it" {
+  expect signs_of(`a#?-[na {d}]_utu_`) == [
+    Sign { name: "a", condition: :damaged, flags: "?" },
+    Sign { name: "na", condition: :lost, joiner: :hyphen },
+    Sign { name: "d", condition: :lost, is_determinative: true },
+    Sign { name: "utu", joiner: :adjacent, is_logogram: true },
+  ]
+}
+
+test "a line is written as it was read" {
+  text = each(
+    "a-na [be-li2-ia ...] x x#",
+    "⸢ša₂ ḫa⸣-[ṭu]-ʾu",
+    `_[{d}utu] e2_ {d#}suen{ki}`,
+    "1/2(disz)# 3(gesz'u) |GA2xAN|? ba!(MA) E2.[GAL]",
+    "[...]-li2 a.[...]",
+    `[....na a.... {d}….na]`,
+  )
+  expect write(signs_of(text)) == text
+}
+
+test "marks may stand on either side of each other" {
+  expect write(signs_of(`a[-na]  {[d]}utu ⸢ki⸣? […]`)) == `a-[na {d}]utu ⸢ki?⸣ [...]`
+}
+
+test "a line with a mark that would be lost is unreadable" {
+  expect parse(
+    each(
+      "",
+      "b[e]",
+      "a [na",
+      "na] a",
+      "a [   ] na",
+      "[a   ] na",
+      "[a]#",
+      "[a ⸢na⸣]",
+      "a-<na>",
+      "a [(x)]",
+      "_lugal",
+      "a-",
+      "-a",
+      "a #",
+      "⌈a-na-ku⌉",
+      "1([disz])",
+      `{gesz-tug2}`,
+      `{d`,
+      "%sux lugal",
+    )
+  ) is none
+}
+
+type Name = a | na | x | ellipsis
+
+test "any signs read back as they were written" (
+  drawn: List<(Name, Condition, Joiner, Bool, Bool)>,
+) {
+  var signs = List<Sign>()
+  for (name, condition, joiner, is_determinative, is_logogram) in drawn {
+    text = if name is :ellipsis { "..." } else { name.name }
+    var sign = Sign { name: text, condition, is_determinative, is_logogram }
+    if signs.last() is some(before) and (joiner is not :adjacent or can_touch(before, sign)) {
+      sign.joiner = joiner
+    }
+
+    signs.push(sign)
+  }
+
+  if not signs.is_empty() { expect parse(write(signs)) == signs }
+}
