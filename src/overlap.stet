@@ -1,0 +1,113 @@
+// Finds how two readings of one line lie over each other. Each is a pattern for the whole line, in
+// which x is any one sign and an ellipsis is any number of them.
+import ./signs { Sign }
+
+// One place in the line. A sign stands alone where the other reading has an ellipsis.
+pub type Step = first(Sign) | second(Sign) | both(Sign, Sign)
+
+// Of the ways to fit the readings together that have the best evidence, the two furthest apart.
+// They're equal if there's only one.
+pub data Fits { first_leftmost: List<Step>, first_rightmost: List<Step> }
+
+// Which of the readings to go on by one sign.
+type Move = first | both | second
+
+// For each place in the two readings, the best evidence for the rest, or none if it can't be
+// fitted.
+type Scores { width: Size, cells: List<Int?> }
+
+// Returns none if the readings can't both be right.
+pub fn fit(first: [Sign], second: [Sign]) -> Fits? {
+  scores = score(first, second)
+  if scores.at(0, 0) is none { return none }
+
+  Fits {
+    first_leftmost: follow(first, second, scores, [:first, :both, :second]),
+    first_rightmost: follow(first, second, scores, [:second, :both, :first]),
+  }
+}
+
+pub fn can_be_same(a: Sign, b: Sign) -> Bool {
+  if a.is_ellipsis() or b.is_ellipsis() { return false }
+  if not a.is_identified() or not b.is_identified() { return true }
+
+  // Two different corrections of one sign are two readings.
+  flags_agree = a.flags == b.flags
+    or a.flags.is_empty()
+    or b.flags.is_empty()
+    or (a.condition is :lost) != (b.condition is :lost)
+  a.name == b.name
+    and a.is_determinative == b.is_determinative
+    and a.is_logogram == b.is_logogram
+    and flags_agree
+}
+
+// Two pieces of clay can't each hold the whole of one sign, so a name that's intact on both may as
+// well be a repeat, and isn't evidence. An x is only paired with a sign if the rest requires it.
+fn evidence(a: Sign, b: Sign) -> Int {
+  if not a.is_identified() or not b.is_identified() { return -1 }
+  if a.condition is :intact and b.condition is :intact { 0 } else { 1 << 32 }
+}
+
+fn is_ellipsis_at(line: [Sign], at: Int) -> Bool { at < line.size and line[at].is_ellipsis() }
+
+fn can_move(move: Move, first: [Sign], second: [Sign], i: Size, j: Size) -> Bool {
+  has_ellipsis = is_ellipsis_at(first, i) or is_ellipsis_at(second, j)
+  match move {
+    :first => i < first.size and has_ellipsis
+    :second => j < second.size and has_ellipsis
+    :both => i < first.size and j < second.size and can_be_same(first[i], second[j])
+  }
+}
+
+fn Scores.at(self, i: Int, j: Int) -> Int? { @cells[i * @width + j] }
+
+fn Scores.after(self, move: Move, first: [Sign], second: [Sign], i: Size, j: Size) -> Int? {
+  if not can_move(move, first, second, i, j) { return none }
+  match move {
+    :first => @at(i + 1, j)
+    :second => @at(i, j + 1)
+    :both => evidence(first[i], second[j]) + try @at(i + 1, j + 1)
+  }
+}
+
+fn score(first: [Sign], second: [Sign]) -> Scores {
+  width = second.size + 1
+  var scores = Scores { width, cells: List.filled((first.size + 1) * width, none) }
+  for i in reverse 0..first.size + 1 {
+    for j in reverse 0..width {
+      var best: Int? = if i == first.size and j == second.size { 0 } else { none }
+      for move in Move.all {
+        if scores.after(move, first, second, i, j) is some(total) {
+          best = max(total, best else total)
+        }
+      }
+
+      scores.cells[i * width + j] = best
+    }
+  }
+
+  scores
+}
+
+// Takes the first of the preferred moves that keeps the best score, at each place.
+fn follow(first: [Sign], second: [Sign], scores: Scores, preferred: [Move]) -> List<Step> {
+  var steps = List<Step>(), i: Size = 0, j: Size = 0
+  while i < first.size or j < second.size {
+    move = preferred.first_where(move => scores.after(move, first, second, i, j) == scores.at(i, j))
+      else panic("each score comes from a move")
+    is_paired = move is :both or (is_ellipsis_at(first, i) and is_ellipsis_at(second, j))
+    if is_paired {
+      steps.push(:both(first[i], second[j]))
+    } else if move is :first and not is_ellipsis_at(first, i) {
+      steps.push(:first(first[i]))
+    } else if move is :second and not is_ellipsis_at(second, j) {
+      steps.push(:second(second[j]))
+    }
+
+    if move is not :second { i += 1 }
+    if move is not :first { j += 1 }
+  }
+
+  steps
+}
