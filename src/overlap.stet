@@ -43,10 +43,10 @@ pub fn can_be_same(a: Sign, b: Sign) -> Bool {
 }
 
 // Two pieces of clay can't each hold the whole of one sign, so a name that's intact on both may as
-// well be a repeat, and isn't evidence. An x is only paired with a sign if the rest requires it.
+// well be a repeat, and isn't evidence. Nor is an x, which fits anything.
 fn evidence(a: Sign, b: Sign) -> Int {
-  if not a.is_identified() or not b.is_identified() { return -1 }
-  if a.condition is :intact and b.condition is :intact { 0 } else { 1 << 32 }
+  are_both_intact = a.condition is :intact and b.condition is :intact
+  if a.is_identified() and b.is_identified() and not are_both_intact { 1 } else { 0 }
 }
 
 fn is_ellipsis_at(line: [Sign], at: Int) -> Bool { at < line.size and line[at].is_ellipsis() }

@@ -30,8 +30,8 @@ test "a restored or damaged sign is evidence of an overlap" {
   expect fits("a [x x b ...]", "[...] c d b") == ["a| x|c x|d b|b"]
 }
 
-test "traces on both sides of a break aren't taken for one sign" {
-  expect fits("a x [...]", "[...] x c") == ["a| x| ...|... |x |c"]
+test "traces on both sides of a break may be of one sign or of two" {
+  expect fits("a x [...]", "[...] x c") == ["a| x| ...|... |x |c", "a|x x|c"]
 }
 
 test "a sign that's intact on both may be shared or repeated" {

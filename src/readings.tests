@@ -1,0 +1,89 @@
+// Merges the readings in both orders, which have to agree.
+fn merged(first: Str, second: Str) -> Text {
+  text = merge(first, second, false)
+  expect merge(second, first, false) == text
+  text
+}
+
+test "a restoration leaves its brackets only where the other fragment has the sign" {
+  expect merged("a-na [be-li2-ia]", "[a-na] be-li2-ia") == "a-na be-li2-ia"
+  expect merged("a-na [be-li2-ia]", "[...]-li2#-ia") == "a-na [be]-li2#-ia"
+  expect merged("a-[na be]-li2", "[a-na be]-li2") == "a-[na be]-li2"
+  expect merged("a-na [be-li2-ia]", "[x x] x-x-ia") == "a-na [be-li2]-ia"
+}
+
+test "damage and doubt are kept" {
+  expect merged("a-na# [be]", "[a]-na? ⸢be⸣") == "a-na#? ⸢be⸣"
+  expect merged("[a?-na?]", "a-[na]") == "a-[na?]"
+  expect merged("a [x x]", "[...] x") == "a [x] x"
+  expect merged("a x [...]", "[...] x c") == "a x [...] x c"
+  expect merged("a-na be-[...]", "[...]-ia") == "a-na be-[...]-ia"
+}
+
+test "determinatives and logograms keep their marks" {
+  expect merged(`_{d}[utu lugal]_`, `[...] _lugal_`) == `_{d}[utu] lugal_`
+  expect merged(`{d}[x]`, `[...] utu`) == `{d}utu`
+  expect merged(`[x]{ki}`, `a [x]`) == `a{ki}`
+  expect merged(`{x}[x]`, `a-[x]`) == `a-[x]`
+  expect merged(`{x}na`, `a x`) == `a-na`
+}
+
+test "readings that disagree aren't merged" {
+  expect merge(
+    "a-na be-li2",
+    each("a-na szar-ri", "a-na [szar-ri]", "a na be-li2"),
+    false,
+  ) fails :conflict
+}
+
+test "nor are those that fit in several ways, or can't be compared" {
+  expect merge("[a b a]", "[...] a [...]", each(true, false)) fails :ambiguous
+  expect merge("a [...] c [...]", "[...] b [x] d", false) fails :ambiguous
+  expect merge("a-n[a]", "[a]-na", false) fails :unreadable
+}
+
+test "knowing which fragment is on the left settles their order" {
+  expect merge("[...] a [...]", "[...] b [...]", false) fails :ambiguous
+  expect merge("[...] a [...]", "[...] b [...]", true) == "[...] a [...] b [...]"
+  expect merge("a-na [...]", "[...] na-bi", true) == "a-na [...] na-bi"
+}
+
+// What two catalogers make of one sign of a tablet.
+type Fate = on_first | on_second | split | gone
+type Guess = restored | counted | not_counted
+
+fn transcribe(tablet: [(Fate, Guess, Guess)], own: Fate) -> Text {
+  var words = List<Text>()
+  for at, (fate, first_guess, second_guess) in tablet {
+    word = match (fate, if own is :on_first { first_guess } else { second_guess }) {
+      (_, _) if fate == own => "sign{at}"
+      (:split, _) => "sign{at}#"
+      (_, :restored) => "[sign{at}]"
+      (_, :counted) => "[x]"
+      (_, :not_counted) => "[...]"
+    }
+
+    if word != "[...]" or words.last() != word { words.push(word) }
+  }
+
+  words.join(" ")
+}
+
+test "true readings never conflict, and merging them shows just the signs that survive" (
+  tablet: List<(Fate, Guess, Guess)>,
+) {
+  if tablet.is_empty() { return }
+  text = merge(transcribe(tablet, :on_first), transcribe(tablet, :on_second), false) catch e {
+    expect e == :ambiguous
+    return
+  }
+
+  var survivors = List<Text>()
+  for at, (fate, _, _) in tablet {
+    if fate is not :gone { survivors.push("sign{at}") }
+  }
+
+  line = signs.parse(text) else panic("a merged line is readable")
+  shown = line.filter(sign => sign.condition is not :lost).map(sign => sign.name)
+  expect shown == survivors
+}
