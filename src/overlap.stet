@@ -18,6 +18,10 @@ type Scores { width: Size, cells: List<Int?> }
 
 // Returns none if the readings can't both be right.
 pub fn fit(first: [Sign], second: [Sign]) -> Fits? {
+  claim if result is some(fits) {
+    is_fit(fits.first_leftmost, first, second) and is_fit(fits.first_rightmost, first, second)
+  }
+
   scores = score(first, second)
   if scores.at(0, 0) is none { return none }
 
@@ -27,7 +31,37 @@ pub fn fit(first: [Sign], second: [Sign]) -> Fits? {
   }
 }
 
-pub fn can_be_same(a: Sign, b: Sign) -> Bool {
+// The steps hold each sign of both readings once and in order, apart from ellipses, and never put
+// two different names in one place.
+pub spec fn is_fit(steps: [Step], first: [Sign], second: [Sign]) -> Bool {
+  steps.flat_map(step => from_first(step)) == first.filter(sign => sign.name != "...")
+    and steps.flat_map(step => from_second(step)) == second.filter(sign => sign.name != "...")
+    and every step in steps { has_one_name(step) }
+}
+
+pub spec fn from_first(step: Step) -> [Sign] {
+  match step {
+    :first(sign) | :both(sign, _) if sign.name != "..." => [sign]
+    else => []
+  }
+}
+
+pub spec fn from_second(step: Step) -> [Sign] {
+  match step {
+    :second(sign) | :both(_, sign) if sign.name != "..." => [sign]
+    else => []
+  }
+}
+
+pub spec fn has_one_name(step: Step) -> Bool {
+  :both(a, b) = step else return true
+  a.name == b.name or not is_reading(a.name) or not is_reading(b.name)
+}
+
+// Returns true for the name of a particular sign.
+pub spec fn is_reading(name: Str) -> Bool { name != "..." and name != "x" and name != "X" }
+
+fn can_be_same(a: Sign, b: Sign) -> Bool {
   if a.is_ellipsis() or b.is_ellipsis() { return false }
   if not a.is_identified() or not b.is_identified() { return true }
 
@@ -92,9 +126,14 @@ fn score(first: [Sign], second: [Sign]) -> Scores {
 
 // Takes the first of the preferred moves that keeps the best score, at each place.
 fn follow(first: [Sign], second: [Sign], scores: Scores, preferred: [Move]) -> List<Step> {
+  claim is_fit(result, first, second)
+
   var steps = List<Step>(), i: Size = 0, j: Size = 0
   while i < first.size or j < second.size {
-    move = preferred.first_where(move => scores.after(move, first, second, i, j) == scores.at(i, j))
+    invariant i <= first.size and j <= second.size and is_fit(steps, first[..i], second[..j])
+
+    best = scores.at(i, j) else panic("a move only leads to where the rest can be fitted")
+    move = preferred.first_where(move => scores.after(move, first, second, i, j) == best)
       else panic("each score comes from a move")
     is_paired = move is :both or (is_ellipsis_at(first, i) and is_ellipsis_at(second, j))
     if is_paired {

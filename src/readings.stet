@@ -13,11 +13,88 @@ pub fn merge(first: Str, second: Str, is_first_on_left: Bool) -> Text {
 }
 
 fn merge_signs(first: [Sign], second: [Sign], is_first_on_left: Bool) -> List<Sign> {
+  // No sign is shown as preserved unless a fragment shows it so.
+  claim if succeeds {
+    every sign in result {
+      if overlap.is_reading(sign.name) and sign.condition is not :lost {
+        shows(first, sign.name) or shows(second, sign.name)
+      }
+    }
+  }
+
+  // The same holds place by place, and no sign of either reading is lost.
+  claim if succeeds {
+    any steps: List<Step> {
+      overlap.is_fit(steps, first, second) and is_merged(result, steps)
+    }
+  }
+
   fits = overlap.fit(first, second) else fail Obstacle.conflict
-  combine(choose_fit(fits, is_first_on_left))
+  steps = choose_fit(fits, is_first_on_left)
+  merged = combine(steps)
+  prove every at in 0..merged.size {
+    if overlap.is_reading(merged[at].name) and merged[at].condition is not :lost {
+      shows(first, merged[at].name) or shows(second, merged[at].name)
+    }
+  } by {
+    comes_from_a_fragment(merged[at], steps, at, first, second)
+  }
+
+  merged
+}
+
+proof fn comes_from_a_fragment(sign: Sign, steps: [Step], at: Int, first: [Sign], second: [Sign]) {
+  require overlap.is_fit(steps, first, second), 0 <= at < steps.size, stands_for(sign, steps[at])
+  claim if overlap.is_reading(sign.name) and sign.condition is not :lost {
+    shows(first, sign.name) or shows(second, sign.name)
+  }
+
+  prove every source in overlap.from_first(steps[at]) {
+    steps.flat_map(step => overlap.from_first(step)).has(source)
+  }
+
+  prove every source in overlap.from_second(steps[at]) {
+    steps.flat_map(step => overlap.from_second(step)).has(source)
+  }
+
+  prove every source in overlap.from_first(steps[at]) { first.has(source) }
+  prove every source in overlap.from_second(steps[at]) { second.has(source) }
+}
+
+spec fn shows(line: [Sign], name: Str) -> Bool {
+  line.any(sign => sign.name == name and sign.condition is not :lost)
+}
+
+spec fn is_merged(merged: [Sign], steps: [Step]) -> Bool {
+  merged.size == steps.size and every at in 0..steps.size { stands_for(merged[at], steps[at]) }
+}
+
+spec fn stands_for(sign: Sign, step: Step) -> Bool {
+  match step {
+    :first(a) | :second(a) => sign.name == a.name and sign.condition == a.condition
+    :both(a, b) => (is_like(sign, a) or is_like(sign, b)) and keeps(sign, a) and keeps(sign, b)
+  }
+}
+
+spec fn is_like(sign: Sign, source: Sign) -> Bool {
+  sign.name == source.name and sign.condition == source.condition
+}
+
+// A sign that a fragment identifies keeps its name. If any of it is left there, it stays out of
+// brackets, and if it's damaged there, it stays damaged.
+spec fn keeps(sign: Sign, source: Sign) -> Bool {
+  if overlap.is_reading(source.name) {
+    sign.name == source.name
+      and (source.condition is :lost or sign.condition is not :lost)
+      and (source.condition is :lost | :intact or sign.condition is not :intact)
+  }
 }
 
 fn choose_fit(fits: Fits, is_first_on_left: Bool) -> List<Step> {
+  claim if succeeds {
+    result == fits.first_leftmost or result == fits.first_rightmost
+  }
+
   left = fits.first_leftmost
   right = fits.first_rightmost
   if left == right or (is_first_on_left and is_side_by_side(left)) { return left }
@@ -57,8 +134,13 @@ fn is_side_by_side(steps: [Step]) -> Bool {
 }
 
 fn combine(steps: [Step]) -> List<Sign> {
+  proved require every step in steps { overlap.has_one_name(step) }
+  claim if succeeds { is_merged(result, steps) }
+
   var merged = List<Sign>()
   for at, step in steps {
+    invariant is_merged(merged, steps[..at])
+
     var sign = match step {
       :first(alone) | :second(alone) => alone
       :both(a, b) => merge_sign(a, b)
