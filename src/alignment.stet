@@ -150,7 +150,8 @@ pub fn doubtful_starts(
     is_doubtful = if position.primes == 0 {
       own_meeting.primes > 0 and other_meeting.primes > 0 and has_primed_above
     } else if position.primes < own_meeting.primes {
-      has_any_above
+      // If the meeting gets true numbers, this stretch is written after them, out of its order.
+      has_any_above or other_meeting.primes == 0
     } else {
       position.primes > own_meeting.primes and has_any_below
     }

@@ -4,9 +4,9 @@ import ./numbers { Count }
 pub data Note { kind: Kind, text: Text }
 
 pub type Kind =
-  | comment      // a # line
-  | remark       // a $ line that stands for no lost lines, such as a ruling
-  | gap(Count?)  // a $ line that stands for lost lines, and how many if that's known exactly
+  | comment     // a # line
+  | remark      // a $ line that stands for no lost lines, such as a ruling
+  | gap(Size?)  // a $ line that stands for lost lines, and how many if that's known exactly
 
 const words_for_loss: List<Text> = [
   "break", "broken", "damaged", "destroyed", "effaced", "eroded", "gap", "illegible", "lacuna",
@@ -21,6 +21,12 @@ const spelled_counts: List<Text> = [
 ]
 
 pub fn comment(text: Str) -> Note { Note { kind: :comment, text: "# {text}" } }
+
+pub fn gap(length: Size?) -> Note {
+  lines = length else return Note { kind: :gap(none), text: "$ (gap of unknown length)" }
+  noun = if lines == 1 { "line" } else { "lines" }
+  Note { kind: :gap(lines), text: "$ {lines} {noun} missing" }
+}
 
 pub fn parse(text: Str) -> Note? {
   if text.starts_with("#") or text.starts_with(">>") { return Note { kind: :comment, text } }
@@ -55,6 +61,11 @@ pub fn lost_lines(notes: [Note]) -> Size? {
   }
 
   total
+}
+
+// Adds the other fragment's notes, without those that both have.
+pub fn add_new(edit kept: List<Note>, others: [Note]) {
+  kept.append(others.filter(note => not kept.has(note)))
 }
 
 // Splits the notes before the first $ line.

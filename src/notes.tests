@@ -21,6 +21,11 @@ test "a gap's length is known only if it's given exactly" {
   ) == :gap(none)
 }
 
+test "a gap that the join describes reads back as that gap" {
+  note = gap(each(none, 1, 12000))
+  expect parse(note.text) == note
+}
+
 test "gaps in a row add up, unless one is of unknown length" {
   known = ["$ 2 lines broken", "$ single ruling", "$ 1 line traces"].filter_map(text => parse(text))
   expect lost_lines(known) == 3

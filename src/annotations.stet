@@ -1,0 +1,30 @@
+// The comments that a join adds to a transcription.
+import ./notes { Note }
+import ./references { Reference }
+
+// What became of an original line. `flag` is for the cataloger to look at.
+pub table Outcome | flag: Str? {
+  single          | none
+  merged          | none
+  conflict        | "CONFLICT: the two readings below disagree"
+  ambiguous       | "CHECK: the two readings below fit together in more than one way"
+  uncompared      | "CHECK: the two readings below have marks that can't be compared"
+}
+
+pub fn check(question: Str) -> Note { notes.comment("CHECK: {question}") }
+
+pub fn is_flag(note: Note) -> Bool {
+  note.text.starts_with("# CONFLICT:") or note.text.starts_with("# CHECK:")
+}
+
+// A line that two fragments share quotes the reading of each.
+pub fn source(fragment: Str, reference: Reference, reading: Str?) -> Note {
+  quote = if reading is some(text) { ": {text}" } else { "" }
+  notes.comment("from {fragment} {reference.label()}{quote}".trim_end())
+}
+
+// Turns a $ line that's true of one fragment, but not of the joined tablet, into a comment.
+pub fn superseded(fragment: Str, note: Note) -> Note {
+  description = note.text.strip_prefix("$") else return note
+  notes.comment("{fragment} alone: {description.trim()}".trim_end())
+}

@@ -1,0 +1,266 @@
+// Joins two fragments' parts of one column.
+import ./alignment
+import ./annotations { Outcome }
+import ./fragment { Column, Line, Mistake }
+import ./notes { Note }
+import ./numbers { Number }
+import ./pair { Pair, Side }
+import ./positions
+import ./readings
+import ./references { Reference }
+
+// One fragment's part of the column, which is empty if it has none.
+pub data Part { fragment: Text, face: Text, column: Column }
+
+// How the second fragment's line meets the first's: as part of the same line, as its right-hand
+// part, or as the next line.
+pub type Placement = same_line | beside | below
+
+// `lines` are indexes into the parts' lines.
+pub data Meeting { lines: Pair<Size>, placement: Placement }
+
+// Where an original line went.
+pub data Move { side: Side, file_line: Int, number: Number, outcome: Outcome }
+
+pub data Joined { column: Column, moves: List<Move> }
+
+pub data Misnumbered { side: Side, mistake: Mistake }
+
+// A line of the joined column, and the one or two original lines that it's made from.
+data Row { number: Number, sources: List<Source> }
+
+data Source { side: Side, at: Size }
+
+data Layout {
+  parts: Pair<Part>,
+  positions: Pair<List<Number>>,
+  rows: List<Row>,
+  doubtful: Set<Source> = Set(),
+  is_first_on_left: Bool = false,
+}
+
+// With no meeting, only lines that have true numbers are put together. A column in which only one
+// fragment has text keeps its numbers.
+pub fn join(take parts: Pair<Part>, number: Number?, meeting: Meeting?) -> Joined {
+  is_shared = not parts.first.column.lines.is_empty() and not parts.second.column.lines.is_empty()
+  layout = if is_shared { align(parts, meeting) } else { keep_numbers(parts) }
+  var column = Column { number, comments: layout.comments(), end: layout.end() }
+  var moves = List<Move>()
+  for at, row in layout.rows {
+    (text, outcome) = layout.reading(row)
+    column.lines.push(Line {
+      file_line: layout.line(row.sources[0]).file_line,
+      number: row.number,
+      text,
+      above: layout.notes_above(at),
+      below: layout.notes_below(at, outcome),
+    })
+
+    for source in row.sources {
+      file_line = layout.line(source).file_line
+      moves.push(Move { side: source.side, file_line, number: row.number, outcome })
+    }
+  }
+
+  Joined { column, moves }
+}
+
+fn keep_numbers(take parts: Pair<Part>) -> Layout {
+  written = Pair {
+    first: parts.first.column.lines.map(line => line.number),
+    second: parts.second.column.lines.map(line => line.number),
+  }
+
+  Layout { parts, rows: single_rows(written), positions: written }
+}
+
+fn align(take parts: Pair<Part>, meeting: Meeting?) -> Layout {
+  placed = Pair { first: positions_in(parts, :first), second: positions_in(parts, :second) }
+  joint = if meeting is some(known) { joint_of(known, placed) } else { alignment.at_the_top }
+  singles = single_rows(alignment.renumber(placed, joint)).sorted_by(row => row.number)
+  var rows = List<Row>()
+  for same_line in singles.chunks_by(row => row.number) {
+    rows.push(Row { number: same_line[0].number, sources: same_line.flat_map(row => row.sources) })
+  }
+
+  var doubtful = Set<Source>()
+  for side in Side.all {
+    for at in alignment.doubtful_starts(side, placed, joint) { doubtful.add(Source { side, at }) }
+  }
+
+  Layout {
+    parts,
+    positions: placed,
+    rows,
+    doubtful,
+    is_first_on_left: meeting?.placement == :beside,
+  }
+}
+
+fn positions_in(parts: Pair<Part>, side: Side) -> List<Number> {
+  positions.of_lines(parts.on(side).column.lines) catch mistake {
+    fail Misnumbered { side, mistake }
+  }
+}
+
+fn joint_of(meeting: Meeting, placed: Pair<List<Number>>) -> Pair<Number> {
+  var first = placed.first[meeting.lines.first]
+  if meeting.placement is :below { first.value += 1 }
+  Pair { first, second: placed.second[meeting.lines.second] }
+}
+
+fn single_rows(numbered: Pair<List<Number>>) -> List<Row> {
+  var rows = List<Row>()
+  for side in Side.all {
+    for at, number in numbered.on(side) {
+      rows.push(Row { number, sources: [Source { side, at }] })
+    }
+  }
+
+  rows
+}
+
+fn Layout.line(self, source: Source) -> read Line { @parts.on(source.side).column.lines[source.at] }
+
+// Where the readings can't be merged, the line is the first fragment's, and comments quote both.
+fn Layout.reading(self, row: Row) -> (Text, Outcome) {
+  first = @line(row.sources[0]).text
+  other = row.sources.get(1) else return (first, :single)
+  merged = readings.merge(first, @line(other).text, @is_first_on_left) catch obstacle {
+    return (
+      first,
+      match obstacle {
+        :conflict => Outcome.conflict
+        :ambiguous => Outcome.ambiguous
+        :unreadable => Outcome.uncompared
+      },
+    )
+  }
+
+  (merged, :merged)
+}
+
+fn Layout.comments(self) -> List<Note> {
+  var comments = List<Note>()
+  for side in Side.all {
+    part = @parts.on(side)
+    notes.add_new(edit comments, part.column.comments)
+    if part.column.lines.is_empty() and not @rows.is_empty() {
+      comments.append(part.column.end.map(note => annotations.superseded(part.fragment, note)))
+    }
+  }
+
+  comments
+}
+
+fn Layout.notes_below(self, at: Size, outcome: Outcome) -> List<Note> {
+  row = @rows[at]
+  var comments = List<Note>(), remarks = List<Note>()
+  if outcome.flag is some(flag) { comments.push(notes.comment(flag)) }
+  for source in row.sources { comments.append(@questions(source, row.number)) }
+  for source in row.sources {
+    part = @parts.on(source.side)
+    line = @line(source)
+    reference = Reference { face: part.face, column: part.column.number, line: line.number }
+    quoted: Str? = if outcome is :single { none } else { line.text }
+    comments.push(annotations.source(part.fragment, reference, quoted))
+
+    (own_comments, own_remarks) = notes.split_comments(line.below)
+    comments.extend(own_comments)
+    notes.add_new(edit remarks, own_remarks)
+    if @is_last(source) and at < @rows.size - 1 {
+      notes.add_new(edit remarks, @without_gaps(source.side, part.column.end))
+    }
+  }
+
+  comments + remarks
+}
+
+// Flags the first line of a stretch whose place or whose numbers are in doubt.
+fn Layout.questions(self, source: Source, number: Number) -> List<Note> {
+  var questions = List<Note>()
+  name = @parts.on(source.side).fragment
+  if @doubtful.has(source) {
+    other = @parts.on(source.side.other()).fragment
+    questions.push(
+      annotations.check(
+        "the join doesn't fix where this part of {name} lies among the lines of {other}"
+      )
+    )
+  }
+
+  written = @line(source).number
+  if written.primes == 0 and written != number and @gap_above(source) is none {
+    questions.push(
+      annotations.check(
+        "{name} calls this line {written.label()}, but it follows a gap of unknown length"
+      )
+    )
+  }
+
+  questions
+}
+
+// A gap keeps its wording if the join has left it as it was. Otherwise that becomes a comment, and
+// whatever is left of the gap is described anew.
+fn Layout.notes_above(self, at: Size) -> List<Note> {
+  row = @rows[at]
+  gap = positions.lines_between(@rows.get(at - 1)?.number else positions.top, row.number)
+  unchanged =
+    row.sources.filter(source => @keeps_neighbor(source, at) and @gap_above(source) == gap)
+  described = unchanged.first_where(source => @line(source).above.any(note => note.is_gap()))
+
+  var above = List<Note>()
+  if described is some(source) { above.extend(@line(source).above) }
+  if unchanged.is_empty() and gap != 0 { above.push(notes.gap(gap)) }
+  for source in row.sources {
+    if source != described {
+      @add_superseded(edit above, source.side, @line(source).above)
+    }
+  }
+
+  above
+}
+
+// The column ends as the fragment that reaches lowest says.
+fn Layout.end(self) -> List<Note> {
+  var end = List<Note>()
+  last_row = @rows.last() else {
+    for side in Side.all { notes.add_new(edit end, @parts.on(side).column.end) }
+    return end
+  }
+
+  ending = last_row.sources.filter(source => @is_last(source))
+  if ending.is_empty() { return [notes.gap(none)] }
+  for source in ending {
+    own = @parts.on(source.side).column.end
+    if end.is_empty() { end.extend(own) } else { @add_superseded(edit end, source.side, own) }
+  }
+
+  end
+}
+
+fn Layout.is_last(self, source: Source) -> Bool {
+  source.at == @parts.on(source.side).column.lines.size - 1
+}
+
+// Returns true if what's above the line in row `at` is what was above it in its own fragment.
+fn Layout.keeps_neighbor(self, source: Source, at: Size) -> Bool {
+  if source.at == 0 or at == 0 { return source.at == at }
+  @rows[at - 1].sources.has(Source { ..source, at: source.at - 1 })
+}
+
+// Returns how many lines are lost above the line in its own fragment, or none if that's unknown.
+fn Layout.gap_above(self, source: Source) -> Int? {
+  own = @positions.on(source.side)
+  positions.lines_between(own.get(source.at - 1) else positions.top, own[source.at])
+}
+
+fn Layout.add_superseded(self, edit kept: List<Note>, side: Side, own: [Note]) {
+  kept.append(@without_gaps(side, own.filter(note => not kept.has(note))))
+}
+
+fn Layout.without_gaps(self, side: Side, own: [Note]) -> List<Note> {
+  name = @parts.on(side).fragment
+  own.map(note => if note.is_gap() { annotations.superseded(name, note) } else { note })
+}

@@ -1,0 +1,84 @@
+import ./reader
+
+// These tests write a column on one line, with "; " for each line break.
+fn part_of(name: Str, column: Str) -> Part {
+  fragment = reader.read("@obverse\n@column 1\n" + column.replace("; ", "\n"), name)
+  Part { fragment: name, face: "o", column: fragment.faces[0].columns[0] }
+}
+
+fn meet(first: Size, second: Size, placement: Placement = :same_line) -> Meeting {
+  Meeting { lines: Pair { first, second }, placement }
+}
+
+fn joined(first: Str, second: Str, meeting: Meeting?) -> Text {
+  parts = Pair { first: part_of("A", first), second: part_of("B", second) }
+  join(parts, none, meeting).column.transcription().lines().join("; ")
+}
+
+fn without_sources(first: Str, second: Str, meeting: Meeting?) -> Text {
+  text = joined(first, second, meeting)
+  text.split_text("; ").filter(line => not line.starts_with("# from")).join("; ")
+}
+
+test "each line names its sources, followed by their own comments" {
+  expect joined("1. a; 2. b [c]; #tr: one", "1'. [b] c; #tr: two; 2'. d", meet(1, 0))
+    == "1. a; # from A o 1:1; 2. b c; # from A o 1:2: b [c]; #tr: one; "
+      + "# from B o 1:1': [b] c; #tr: two; 3. d; # from B o 1:2'"
+}
+
+test "readings that conflict are both kept and flagged" {
+  expect joined("1. a [b]", "1'. [a] c", meet(0, 0))
+    == "1. a [b]; # CONFLICT: the two readings below disagree; "
+      + "# from A o 1:1: a [b]; # from B o 1:1': [a] c"
+}
+
+test "a gap that the join fills becomes a comment" {
+  expect without_sources(
+    "1. a; $ rest broken",
+    "$ top broken; 1'. b; $ rest lost",
+    meet(0, 0, :below),
+  ) == "1. a; # A alone: rest broken; # B alone: top broken; 2. b; $ rest lost"
+}
+
+test "what's left of a known gap is counted again" {
+  expect without_sources("1. a; $ 4 lines broken; 6. f", "1'. b; 2'. c", meet(0, 0, :below))
+    == "1. a; 2. b; 3. c; $ 2 lines missing; # A alone: 4 lines broken; 6. f"
+}
+
+test "numbers stay primed after a gap of unknown length" {
+  expect without_sources("1. a", "1'. b; $ about 3 lines lost; 2'. c", meet(0, 0, :below))
+    == "1. a; 2. b; $ about 3 lines lost; 1'. c"
+  expect without_sources("1. a; $ broken; 9. b", "1'. c", meet(1, 0, :below))
+    == "1. a; $ broken; 1'. b; "
+      + "# CHECK: A calls this line 9, but it follows a gap of unknown length; 2'. c"
+}
+
+test "lines beyond a gap that the other fragment reaches into are flagged" {
+  expect without_sources("1. a; $ broken; 1'. z", "1'. b", meet(0, 0, :below))
+    == "1. a; 2. b; $ (gap of unknown length); # A alone: broken; 1'. z; "
+      + "# CHECK: the join doesn't fix where this part of A lies among the lines of B"
+}
+
+test "lines from above a meeting that gets true numbers are put after those" {
+  expect without_sources("1'. a; $ broken; 1''. [c]", "$ 8 lines lost; 9. c", meet(1, 0))
+    == "$ 8 lines lost; # A alone: broken; 9. c; $ (gap of unknown length); 1'. a; "
+      + "# CHECK: the join doesn't fix where this part of A lies among the lines of B; "
+      + "$ (gap of unknown length)"
+}
+
+test "a ruling or a gap that both fragments have is written once" {
+  column = "$ beginning broken; 1'. a; $ single ruling; $ 2 lines broken; 4'. b; $ rest broken"
+  expect without_sources(column, column, meet(0, 0)) == column
+}
+
+test "with no meeting, lines with true numbers are still put together" {
+  expect without_sources("1. a [b]; 2. c", "1. [a] b", none) == "1. a b; 2. c"
+}
+
+test "a column that only one fragment has text in keeps its numbers" {
+  expect without_sources("$ broken", "7'. a; $ 2 lines lost; 3'. b; $ rest lost", none)
+    == "# A alone: broken; 7'. a; $ 2 lines lost; 3'. b; $ rest lost"
+  expect joined("$ broken", "$ broken", none) == "$ broken"
+}
+
+expect joined("1. a", "2'. b; 1'. c", meet(0, 0)) fails Misnumbered { side: :second, .. }
