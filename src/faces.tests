@@ -1,0 +1,52 @@
+import ./reader
+
+// These tests write a face on one line, with "; " for each line break.
+fn part_of(name: Str, face: Str) -> Part {
+  fragment = reader.read("@obverse\n" + face.replace("; ", "\n"), name)
+  Part { fragment: name, face: fragment.faces[0] }
+}
+
+// The first lines of these two columns meet.
+fn meet(first: Size, second: Size) -> Meeting {
+  lines = columns.Meeting { lines: Pair { first: 0, second: 0 }, placement: :same_line }
+  Meeting { columns: Pair { first, second }, lines }
+}
+
+fn joined(first: Str, second: Str, meeting: Meeting?) -> Text {
+  face = join(Pair { first: part_of("A", first), second: part_of("B", second) }, meeting).face
+  lines = face.notes.map(note => note.text)
+    + face.columns.flat_map(column => column.transcription().lines().map(line => Text(line)))
+  lines.filter(line => not line.starts_with("# from")).join("; ")
+}
+
+test "the columns that meet place their neighbors" {
+  expect joined(
+    "@column 1; 1. a; @column 2; 1. b [c]",
+    "@column 1'; 1'. [b] c; @column 2'; 1'. d",
+    meet(1, 0),
+  ) == "@column 1; 1. a; @column 2; 1. b c; @column 3; 1'. d"
+  expect joined("@column 1'; 1. b", "@column 1'; 1. a; @column 2'; 1. [b]", meet(0, 1))
+    == "@column 1'; 1. a; @column 2'; 1. b"
+}
+
+test "text with no heading takes the number of the column that it meets" {
+  expect joined("1'. [a]", "@column 3; 1. a", meet(0, 0)) == "@column 3; 1. a"
+  expect joined("1'. [a]", "1. a", meet(0, 0)) == "1. a"
+}
+
+test "on another face, only columns with true numbers are the same" {
+  expect joined("@column 1; 1. a", "@column 1; 1. [a]", none) == "@column 1; 1. a"
+  expect joined("@column 1'; 1. a", "@column 1'; 1. b", none)
+    == "@column 1'; # CHECK: the join doesn't fix where this column of A lies among those of B; "
+      + "1. a; @column 1''; "
+      + "# CHECK: the join doesn't fix where this column of B lies among those of A; 1. b"
+}
+
+test "a face isn't called broken if the other fragment has text on it" {
+  expect joined("$ broken", "1'. a", none) == "# A alone: broken; 1'. a"
+  expect joined("$ broken", "$ broken", none) == "$ broken"
+}
+
+expect joined("@column 1; 1. a", "@column 2; 1. a", meet(0, 0)) fails ColumnClash {
+  clash: :true_numbers_differ,
+}
