@@ -1,0 +1,93 @@
+// Joins two whole fragments, face by face.
+import ./annotations
+import ./columns { Placement }
+import ./faces { Move }
+import ./fragment { Face, Fragment }
+import ./notes
+import ./pair { Pair, Side }
+import ./references { Location, Reference }
+
+pub data Joined { tablet: Fragment, moves: List<Move> }
+
+pub type Mismatch = same_name | different_faces
+
+pub fn join(fragments: Pair<Fragment>, meeting: Pair<Location>, placement: Placement) -> Joined {
+  if fragments.first.name == fragments.second.name { fail Mismatch.same_name }
+  meeting_face = fragments.first.faces[meeting.first.face].name
+  if fragments.second.faces[meeting.second.face].name != meeting_face {
+    fail Mismatch.different_faces
+  }
+
+  face_meeting = faces.Meeting {
+    columns: Pair { first: meeting.first.column, second: meeting.second.column },
+    lines: columns.Meeting {
+      lines: Pair { first: meeting.first.line, second: meeting.second.line },
+      placement,
+    },
+  }
+
+  var tablet = join_headers(fragments.first, fragments.second), moves = List<Move>()
+  for name in face_names(fragments) {
+    parts = Pair { first: part_of(fragments.first, name), second: part_of(fragments.second, name) }
+    joined = faces.join(parts, if name == meeting_face { some(face_meeting) } else { none })
+    tablet.faces.push(joined.face)
+    moves.append(joined.moves)
+  }
+
+  Joined { tablet, moves }
+}
+
+fn join_headers(first: Fragment, second: Fragment) -> Fragment {
+  var tablet = Fragment {
+    id: "{first.id} + {second.id}",
+    name: "{first.name} + {second.name}",
+    object: first.object else second.object,
+    notes: first.notes,
+  }
+
+  notes.add_new(edit tablet.notes, second.notes)
+  if second.object is some(object) and tablet.object != object {
+    tablet.notes.push(annotations.check("{second.name} calls the object @{object}"))
+  }
+
+  tablet
+}
+
+// Returns the faces that either fragment has, in reading order.
+fn face_names(fragments: Pair<Fragment>) -> List<Text> {
+  var names = List<Text>()
+  for side in Side.all {
+    for face in fragments.on(side).faces { names.push_unique(face.name) }
+  }
+
+  names.sorted_by(name => Int(fragment.face_kind(name) else panic("the reader checks each face")))
+}
+
+fn part_of(whole: Fragment, name: Str) -> faces.Part {
+  face = whole.faces.first_where(face => face.name == name) else Face { name, heading: name }
+  faces.Part { fragment: whole.name, face }
+}
+
+// Lists the flags for the cataloger, each with its place. Those that an earlier join left are among
+// them, until someone deletes them.
+pub fn flags(tablet: Fragment) -> List<Text> {
+  var found = flags_in(tablet.notes, tablet.name)
+  for face in tablet.faces {
+    for column in face.columns {
+      heading = if column.number is some(number) { " column {number.label()}" } else { "" }
+      found.append(flags_in(column.comments, face.name + heading))
+      for line in column.lines {
+        reference = Reference { face: face.name, column: column.number, line: line.number }
+        found.append(flags_in(line.below, reference.label()))
+      }
+    }
+  }
+
+  found
+}
+
+fn flags_in(written: [notes.Note], place: Str) -> List<Text> {
+  written
+    .filter(note => annotations.is_flag(note))
+    .map(note => "{place}: {note.text.trim_prefix("# ")}")
+}

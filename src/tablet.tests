@@ -1,0 +1,57 @@
+import ./reader
+
+// These tests write a file on one line, with "; " for each line break.
+fn joined(first: Str, first_line: Str, second: Str, second_line: Str) -> Fragment {
+  fragments = Pair {
+    first: reader.read(first.replace("; ", "\n"), "A"),
+    second: reader.read(second.replace("; ", "\n"), "B"),
+  }
+
+  meeting = Pair {
+    first: references.find(fragments.first, first_line),
+    second: references.find(fragments.second, second_line),
+  }
+
+  join(fragments, meeting, :same_line).tablet
+}
+
+test "the tablet has both fragments' headers, and their faces in reading order" {
+  tablet = joined(
+    "&P1 = IM 1; #atf: lang akk; @reverse; 1. a; @left; 1. c",
+    "r 1",
+    "&P2 = IM 2; #atf: lang akk; # burnt; @tablet; @obverse; 1'. b; @reverse?; 1'. [a]",
+    "r 1'",
+  )
+
+  expect tablet.transcription() == """
+    &P1 + P2 = IM 1 + IM 2
+    #atf: lang akk
+    # burnt
+    @tablet
+    @obverse
+    1'. b
+    # from IM 2 obverse 1'
+    @reverse?
+    1. a
+    # from IM 1 reverse 1: a
+    # from IM 2 reverse 1': [a]
+    @left
+    1. c
+    # from IM 1 left 1
+
+    """
+  expect flags(tablet) == []
+}
+
+test "flags are listed with their places, and outlast another join" {
+  tablet = joined("@tablet; @obverse; 1. a", "1", "@prism; @obverse; 1. b", "1")
+  conflict = "obverse 1: CONFLICT: the two readings below disagree"
+  expect flags(tablet) == ["A + B: CHECK: B calls the object @prism", conflict]
+
+  larger = joined(tablet.transcription(), "1", "&C; @obverse; 1'. [a]; 2'. c", "1'")
+  expect flags(larger) == ["A + B + C: CHECK: B calls the object @prism", conflict]
+  expect larger.transcription().contains("# from B obverse 1: b\n")
+}
+
+expect joined("@obverse; 1. a", "1", "@reverse; 1. a", "1") fails :different_faces
+expect joined("&C; @obverse; 1. a", "1", "&C; @obverse; 1. a", "1") fails :same_name
