@@ -1,0 +1,22 @@
+#!/bin/sh
+# Joins fragments that are far larger than any real tablet's: 50,000 lines, and a line of 1,000 signs.
+set -eu
+
+# Prints a fragment whose line numbers end in $1, and whose signs are written by the format $2.
+fragment() {
+  awk -v primes="$1" -v format="$2" 'BEGIN {
+    print "@obverse"
+    for (line = 1; line <= 50000; line++) {
+      printf "%d%s.", line, primes
+      for (sign = 0; sign < (line == 1 ? 500 : 4); sign++) printf " " format, sign, sign
+      print ""
+    }
+  }'
+}
+
+fragment "" "a%d-[b%d]" > left.atf
+fragment "'" "[a%d]-b%d" > right.atf
+"$PROGRAM" left.atf 1 right.atf "1'" --out joined
+
+[ "$(grep -c ',merged$' joined/concordance.csv)" = 100000 ]
+grep -qxF '50000. a0-b0 a1-b1 a2-b2 a3-b3' joined/joined.atf
