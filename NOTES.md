@@ -19,3 +19,39 @@
 4. The two lines that are said to meet do meet, and each fragment's lines keep their distances.
 5. Every original text line appears exactly once in the concordance, with the place where it is now.
 6. No file that already exists is changed, and the two results are saved together or not at all.
+
+## Other rules
+Reading
+- A `$` line is a gap if it has a word such as broken, missing, lost, gap, illegible or traces
+  (src/notes.stet lists them). Its length is known only if it's a plain count of lines, so
+  "about 3 lines" is unknown. Rulings and blank lines take no number.
+- The numbers after a known gap may count the lost lines or just go on. Numbers that skip with no
+  `$` line are a known gap, and a change in the primes is an unknown one. In a column that's
+  renumbered, any other order is refused.
+- These are refused, with their line: a label such as `3a.`, a number outside 1 to 999,999,999, a
+  face, column or line number that's repeated, a second object, text before any face, any other `@`
+  heading, and control characters. `>>` links are kept as comments.
+- A fragment's name comes from its `&` line, or else is its file's. The two names must differ.
+
+Numbering
+- Each gap of unknown length starts again at 1, with one more prime.
+- A join is refused if its lines are on different faces, if their true numbers disagree, if a line or
+  column would come before the first, or if a fragment would overlap itself.
+- The meeting also places the neighboring columns. In other columns that both fragments have, lines
+  are put together only by true numbers, as are the columns of other faces.
+- A column with text from only one fragment keeps its line numbers as they were written.
+- Lines or columns whose place among the other fragment's is unknown are kept apart, primed and
+  flagged. If they lie above a meeting that gets true numbers, they're written after those.
+- A gap that the join fills or changes becomes a comment, such as `# IM 5001 alone: rest broken`, and
+  what's left of it gets a new `$` line. The column ends as the fragment that reaches lowest says.
+- Faces are written in reading order: obverse, bottom, reverse, top, left, right, and then the rest.
+
+Merging
+- A restoration that differs from the other fragment's sign or restoration is a conflict. So is a
+  different word division, or a different count of signs where there's no `...`.
+- The readings overlap where most names match that are restored or damaged on at least one side. A
+  name that's intact on both may be a repeat, so it isn't evidence, and a tie is flagged.
+- Traces (`x`) don't confirm a restoration, which stays in brackets. An `x` that could be either one of
+  the other reading's signs or a sign of its own is kept as its own.
+- A restoration's `?` goes when the other fragment shows the sign.
+- Flags from an earlier join are listed again, until someone deletes them.
