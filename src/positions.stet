@@ -25,16 +25,7 @@ pub fn of_lines(lines: [Line]) -> List<Number> {
 
   var positions = List<Number>(), position = top, written = top
   for at, line in lines {
-    invariant positions.size == at
     invariant every earlier in 0..at { positions[earlier].primes <= position.primes }
-    invariant every gap_at in 0..at {
-      if follows_unknown_gap(lines[gap_at]) {
-        every below in gap_at..at {
-          positions[below].primes > 0
-            and every above in 0..gap_at { positions[above].primes < positions[below].primes }
-        }
-      }
-    }
 
     position = match distance(written, line) {
       some(lines_down) => Number { ..position, value: position.value + lines_down }

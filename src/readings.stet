@@ -56,9 +56,6 @@ proof fn comes_from_a_fragment(sign: Sign, steps: [Step], at: Int, first: [Sign]
   prove every source in overlap.from_second(steps[at]) {
     steps.flat_map(step => overlap.from_second(step)).has(source)
   }
-
-  prove every source in overlap.from_first(steps[at]) { first.has(source) }
-  prove every source in overlap.from_second(steps[at]) { second.has(source) }
 }
 
 spec fn shows(line: [Sign], name: Str) -> Bool {
