@@ -125,3 +125,111 @@ test "a join that can't be made says why" with scenarios {
       == refusal(1, "those lines can't meet: a column would come before column 1")
   })
 }
+
+// Writes the obverses of fragments A and B to the files a and b, with a line break for each "; ".
+fn write_fragments(first: Str, second: Str) {
+  write_file("a", "&A\n@obverse\n{first.replace("; ", "\n")}\n")
+  write_file("b", "&B\n@obverse\n{second.replace("; ", "\n")}\n")
+}
+
+test "with --beside, a sign that each piece has is written twice" with scenarios {
+  stdout = """
+    &A + B
+    @obverse
+    1. 1(disz) udu [...] 1(disz)# udu u2
+    # from A obverse 1: 1(disz) udu [...]
+    # from B obverse 1: [...] 1(disz)# udu u2
+    2. u4-kur2-sze3 lu2# [...] lu2-ra inim
+    # from A obverse 2: u4-kur2-sze3 lu2# [...]
+    # from B obverse 2: [...] lu2-ra inim
+
+    fragment,file line,old reference,new reference,outcome
+    A,3,obverse 1,obverse 1,merged
+    A,4,obverse 2,obverse 2,merged
+    B,3,obverse 1,obverse 1,merged
+    B,4,obverse 2,obverse 2,merged
+
+    """
+
+  with_tool(() => {
+    write_fragments(
+      "1. 1(disz) udu [...]; 2. u4-kur2-sze3 lu2# [...]",
+      "1. [...] 1(disz)# udu u2; 2. [...] lu2-ra inim",
+    )
+    expect run_command("a 1 b 1 --beside") == CommandResult { stdout }
+  })
+}
+
+test "without --beside, a sign that may be a repeat is flagged" with scenarios {
+  stdout = """
+    &A + B
+    @obverse
+    1. 1(disz) udu [...]
+    # CHECK: the two readings below fit together in more than one way
+    # from A obverse 1: 1(disz) udu [...]
+    # from B obverse 1: [...] 1(disz)# udu u2
+    2. szum-ma a-wi-lum# [...]
+    # CHECK: the two readings below fit together in more than one way
+    # from A obverse 2: szum-ma a-wi-lum# [...]
+    # from B obverse 2: [...] a#-wi-[...]
+
+    fragment,file line,old reference,new reference,outcome
+    A,3,obverse 1,obverse 1,ambiguous
+    A,4,obverse 2,obverse 2,ambiguous
+    B,3,obverse 1,obverse 1,ambiguous
+    B,4,obverse 2,obverse 2,ambiguous
+
+    """
+
+  stderr = """
+    obverse 1: CHECK: the two readings below fit together in more than one way
+    obverse 2: CHECK: the two readings below fit together in more than one way
+
+    """
+
+  with_tool(() => {
+    write_fragments(
+      "1. 1(disz) udu [...]; 2. szum-ma a-wi-lum# [...]",
+      "1. [...] 1(disz)# udu u2; 2. [...] a#-wi-[...]",
+    )
+    expect run_command("a 1 b 1") == CommandResult { stdout, stderr }
+  })
+}
+
+test "a sign that's damaged on both pieces, or restored on one, is shared" with scenarios {
+  stdout = """
+    &A + B
+    @obverse
+    1. a-na be-li2#-ia
+    # from A obverse 1: a-na be-li2#-[...]
+    # from B obverse 1: [...]-li2#-ia
+    2. um-ma ha-am#-mu
+    # from A obverse 2: um-ma ha-am-[...]
+    # from B obverse 2: [... ha]-am#-mu
+    3. ⸢a-na⸣ e2
+    # from A obverse 3: ⸢a-na⸣ [...]
+    # from B obverse 3: [...] ⸢a-na⸣ e2
+    4. qi2-bi2-ma
+    # from A obverse 4: [qi2]-bi2-ma
+    # from B obverse 4: qi2-[bi2-ma]
+
+    fragment,file line,old reference,new reference,outcome
+    A,3,obverse 1,obverse 1,merged
+    A,4,obverse 2,obverse 2,merged
+    A,5,obverse 3,obverse 3,merged
+    A,6,obverse 4,obverse 4,merged
+    B,3,obverse 1,obverse 1,merged
+    B,4,obverse 2,obverse 2,merged
+    B,5,obverse 3,obverse 3,merged
+    B,6,obverse 4,obverse 4,merged
+
+    """
+
+  with_tool(() => {
+    write_fragments(
+      "1. a-na be-li2#-[...]; 2. um-ma ha-am-[...]; 3. ⸢a-na⸣ [...]; 4. [qi2]-bi2-ma",
+      "1. [...]-li2#-ia; 2. [... ha]-am#-mu; 3. [...] ⸢a-na⸣ e2; 4. qi2-[bi2-ma]",
+    )
+    expect run_command("a 1 b 1 --beside") == CommandResult { stdout }
+  })
+}
