@@ -87,3 +87,51 @@ test "true readings never conflict, and merging them shows just the signs that s
   shown = line.filter(sign => sign.condition is not :lost).map(sign => sign.name)
   expect shown == survivors
 }
+
+// The signs on two pieces of one line. Names repeat, but none is damaged on both pieces, since
+// that's how a sign looks when the break runs through it.
+table LeftSign  | reading: Str | text: Str {
+  sheep         | "udu"        | "udu"
+  damaged_sheep | "udu"        | "udu#"
+  half_sheep    | "udu"        | "⸢udu⸣"
+  ox            | "gu4"        | "gu4"
+}
+
+table RightSign | reading: Str | text: Str {
+  sheep         | "udu"        | "udu"
+  ox            | "gu4"        | "gu4"
+  damaged_ox    | "gu4"        | "gu4#"
+  half_ox       | "gu4"        | "⸢gu4⸣"
+}
+
+fn tidy(line: Str) -> Text {
+  signs.write(signs.parse(line) else panic("the line is readable"))
+}
+
+test "every sign on the clay is kept once, however the names repeat" (
+  left: List<LeftSign>,
+  right: List<RightSign>,
+) {
+  if left.is_empty() or right.is_empty() { return }
+  start = left.map(sign => sign.text).join(" ")
+  end = right.map(sign => sign.text).join(" ")
+
+  // The break runs through a sign.
+  expect merge("{start} u2# [...]", "[...] u2# {end}", each(true, false))
+    == tidy("{start} u2# {end}")
+
+  // It runs between two, though it might not if one piece ends as the other starts.
+  whole = tidy("{start} [...] {end}")
+  expect merge("{start} [...]", "[...] {end}", true) == whole
+  could_overlap = any count in 1..=min(left.size, right.size) {
+    left.last_items(count).map(sign => sign.reading)
+      == right.first_items(count).map(sign => sign.reading)
+  }
+
+  if could_overlap {
+    expect merge("{start} [...]", "[...] {end}", false) fails :ambiguous
+    expect merge("[...] {end}", "{start} [...]", false) fails :ambiguous
+  } else {
+    expect merged("{start} [...]", "[...] {end}") == whole
+  }
+}
