@@ -19,6 +19,8 @@
 4. The two lines that are said to meet do meet, and each fragment's lines keep their distances.
 5. Every original text line appears exactly once in the concordance, with the place where it is now.
 6. No file that already exists is changed, and the two results are saved together or not at all.
+7. A `[...]` is never closed just because an undamaged sign has the same name as a sign that the
+   other piece shows.
 
 ## Other rules
 Reading
@@ -49,8 +51,9 @@ Numbering
 Merging
 - A restoration that differs from the other fragment's sign or restoration is a conflict. So is a
   different word division, or a different count of signs where there's no `...`.
-- The readings overlap where most names match that are restored or damaged on at least one side. A
-  name that's intact on both may be a repeat, so it isn't evidence, and a tie is flagged.
+- The readings overlap where there's most evidence. Each name counts that's restored on either side,
+  or damaged (`#` or half brackets) on both. Any other may be a repeat. A tie is flagged, and
+  readings that fit in just one way are merged, even with no evidence.
 - Traces (`x`) don't confirm a restoration, which stays in brackets. An `x` that could be either one of
   the other reading's signs or a sign of its own is kept as its own.
 - A restoration's `?` goes when the other fragment shows the sign.

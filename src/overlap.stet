@@ -76,11 +76,12 @@ fn can_be_same(a: Sign, b: Sign) -> Bool {
     and flags_agree
 }
 
-// Two pieces of clay can't each hold the whole of one sign, so a name that's intact on both may as
-// well be a repeat, and isn't evidence. Nor is an x, which fits anything.
+// Two pieces share a sign where the break runs through it, which damages it on both. So a name that
+// both show may as well be a repeat if it's whole on either. An x fits anything, so isn't evidence.
 fn evidence(a: Sign, b: Sign) -> Int {
-  are_both_intact = a.condition is :intact and b.condition is :intact
-  if a.is_identified() and b.is_identified() and not are_both_intact { 1 } else { 0 }
+  is_restored = a.condition is :lost or b.condition is :lost
+  is_split = a.is_damaged() and b.is_damaged()
+  if a.is_identified() and b.is_identified() and (is_restored or is_split) { 1 } else { 0 }
 }
 
 fn is_ellipsis_at(line: [Sign], at: Int) -> Bool { at < line.size and line[at].is_ellipsis() }

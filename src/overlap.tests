@@ -24,9 +24,9 @@ test "an ellipsis takes the signs that the other reading has there" {
   expect fits("a [...]", "a [...]") == ["a|a ...|..."]
 }
 
-test "a restored or damaged sign is evidence of an overlap" {
+test "a sign that's restored, or damaged on both, is evidence of an overlap" {
   expect fits("a [b ...]", "[...] b c") == ["a| b|b |c"]
-  expect fits("a b# [...]", "[...] b# c") == ["a| b|b |c"]
+  expect fits("a b# [...]", each("[...] b# c", "[...] ⸢b⸣ c")) == ["a| b|b |c"]
   expect fits("a [x x b ...]", "[...] c d b") == ["a| x|c x|d b|b"]
 }
 
@@ -34,8 +34,8 @@ test "traces on both sides of a break may be of one sign or of two" {
   expect fits("a x [...]", "[...] x c") == ["a| x| ...|... |x |c", "a|x x|c"]
 }
 
-test "a sign that's intact on both may be shared or repeated" {
-  expect fits("a b [...]", "[...] b c") == ["a| b| ...|... |b |c", "a| b|b |c"]
+test "a sign that's intact on either may be shared or repeated" {
+  expect fits("a b [...]", each("[...] b c", "[...] b# c")) == ["a| b| ...|... |b |c", "a| b|b |c"]
 }
 
 test "a sign may fit in several places" {

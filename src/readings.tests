@@ -20,6 +20,10 @@ test "damage and doubt are kept" {
   expect merged("a-na be-[...]", "[...]-ia") == "a-na be-[...]-ia"
 }
 
+test "readings that fit in just one way are merged without evidence" {
+  expect merged("a udu [...]", "[x] udu# u2") == "a udu# u2"
+}
+
 test "determinatives and logograms keep their marks" {
   expect merged(`_{d}[utu lugal]_`, `[...] _lugal_`) == `_{d}[utu] lugal_`
   expect merged(`{d}[x]`, `[...] utu`) == `{d}utu`

@@ -32,6 +32,8 @@ pub fn Sign.is_ellipsis(self) -> Bool { @name == "..." }
 
 pub fn Sign.is_identified(self) -> Bool { @name != "..." and @name != "x" and @name != "X" }
 
+pub fn Sign.is_damaged(self) -> Bool { @condition is :damaged | :half_bracketed }
+
 pub fn write(signs: [Sign]) -> Text {
   var out = ""
   for at, sign in signs {
