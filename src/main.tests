@@ -233,3 +233,31 @@ test "a sign that's damaged on both pieces, or restored on one, is shared" with 
     expect run_command("a 1 b 1 --beside") == CommandResult { stdout }
   })
 }
+
+test "with --beside, the first piece's signs stay on the left" with scenarios {
+  stdout = """
+    &A + B
+    @obverse
+    1. [... re]-a# [... su3]-ra2# re-a
+    # from A obverse 1: [... re]-a# [...]
+    # from B obverse 1: [... su3]-ra2# re-a
+    2. [...] ma# [...] um-ma# [...]
+    # from A obverse 2: [...] ma# [...]
+    # from B obverse 2: [...] um-ma# [...]
+
+    fragment,file line,old reference,new reference,outcome
+    A,3,obverse 1,obverse 1,merged
+    A,4,obverse 2,obverse 2,merged
+    B,3,obverse 1,obverse 1,merged
+    B,4,obverse 2,obverse 2,merged
+
+    """
+
+  with_tool(() => {
+    write_fragments(
+      "1. [... re]-a# [...]; 2. [...] ma# [...]",
+      "1. [... su3]-ra2# re-a; 2. [...] um-ma# [...]",
+    )
+    expect run_command("a 1 b 1 --beside") == CommandResult { stdout }
+  })
+}
