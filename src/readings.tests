@@ -139,3 +139,145 @@ test "every sign on the clay is kept once, however the names repeat" (
     expect merged("{start} [...]", "[...] {end}") == whole
   }
 }
+
+// A slow model of merging, which lists every way to fit two readings together.
+fn every_way(first: [Sign], second: [Sign]) -> List<List<Step>> {
+  if first.is_empty() and second.is_empty() { return [[]] }
+
+  var ways = List<List<Step>>()
+  match (first.first(), second.first()) {
+    (some(a), some(b)) if a.name == "..." and b.name == "..." => {
+      ways.append(starting_with(:both(a, b), first[1..], second))
+      ways.append(starting_with(:both(a, b), first, second[1..]))
+    }
+    (some(a), b) if a.name == "..." => {
+      ways.append(every_way(first[1..], second))
+      if b is some(sign) {
+        ways.append(starting_with(:second(sign), first, second[1..]))
+      }
+    }
+    (a, some(b)) if b.name == "..." => {
+      ways.append(every_way(first, second[1..]))
+      if a is some(sign) { ways.append(starting_with(:first(sign), first[1..], second)) }
+    }
+    (some(a), some(b)) if a.name == b.name or a.name == "x" or b.name == "x" =>
+      ways.append(starting_with(:both(a, b), first[1..], second[1..]))
+    else => {}
+  }
+
+  var distinct = List<List<Step>>()
+  for way in ways { distinct.push_unique(way) }
+  distinct
+}
+
+fn starting_with(step: Step, first: [Sign], second: [Sign]) -> List<List<Step>> {
+  every_way(first, second).map(rest => [step] + rest)
+}
+
+// In the order that they have to come in.
+type ShownBy = first_only | both | second_only
+
+fn shown_by(step: Step) -> ShownBy? {
+  match step {
+    :both(a, b) if a.condition is not :lost and b.condition is not :lost => :both
+    :first(a) | :both(a, _) if a.condition is not :lost => :first_only
+    :second(b) | :both(_, b) if b.condition is not :lost => :second_only
+    else => none
+  }
+}
+
+fn has_sides_in_order(way: [Step]) -> Bool {
+  way.filter_map(step => shown_by(step)).map(shown => Int(shown)).is_sorted()
+}
+
+fn is_evidence(step: Step) -> Bool {
+  :both(a, b) = step else return false
+  if a.name != b.name or a.name == "x" or a.name == "..." { return false }
+  a.condition is :lost
+    or b.condition is :lost
+    or (a.condition is not :intact and b.condition is not :intact)
+}
+
+// Tells which of the readings has a sign at each place, as in "AA=B". A dot is for two ellipses.
+fn pattern_of(way: [Step]) -> Text {
+  way
+    .map(step => match step {
+      :first(_) => "A"
+      :second(_) => "B"
+      :both(a, _) => if a.name == "..." { "." } else { "=" }
+    })
+    .join("")
+}
+
+table Word   | text: Str {
+  a          | "a"
+  damaged_a  | "a#"
+  restored_a | "[a]"
+  b          | "b"
+  damaged_b  | "⸢b⸣"
+  restored_b | "[b]"
+  traces     | "x"
+  lost_sign  | "[x]"
+  lost_signs | "[...]"
+}
+
+type Words = List<Word> where it.size <= 4
+
+data Reading { is_open_on_left: Bool, words: Words, is_open_on_right: Bool }
+
+fn Reading.signs(self) -> List<Sign> {
+  text = @words.map(word => word.text).join(" ")
+  before = if @is_open_on_left or @words.is_empty() { "[...] " } else { "" }
+  after = if @is_open_on_right { " [...]" } else { "" }
+  signs.parse("{before}{text}{after}".trim()) else panic("the line is readable")
+}
+
+type Merge = merged(List<Sign>) | flagged(Obstacle)
+
+fn try_merge(first: [Sign], second: [Sign], is_beside: Bool) -> Merge {
+  :merged(merge_signs(first, second, is_beside) catch obstacle { return :flagged(obstacle) })
+}
+
+fn check_against_model(first: [Sign], second: [Sign], is_beside: Bool) {
+  actual = try_merge(first, second, is_beside)
+  var ways = every_way(first, second)
+  if is_beside {
+    ways.retain(way => has_sides_in_order(way))
+    if ways.is_empty() {
+      expect actual == try_merge(first, second, false)
+      return
+    }
+  }
+
+  most = ways.map(way => way.count(step => is_evidence(step))).max() else {
+    expect actual == :flagged(:conflict)
+    return
+  }
+
+  best = ways.filter(way => way.count(step => is_evidence(step)) == most)
+  side_by_side = best.filter(way => {
+    pattern = pattern_of(way).replace(".", "")
+    not pattern.contains("=") and not pattern.contains("BA")
+  })
+
+  if is_beside and not side_by_side.is_empty() {
+    expect side_by_side.any(way => actual == :merged(combine(way)))
+  } else if best is [only] {
+    expect actual == :merged(combine(only))
+  } else if best.any(way => identified_steps(way) != identified_steps(best[0])) {
+    expect actual == :flagged(:ambiguous)
+  } else {
+    // Only the place of an x or an ellipsis is open, which the examples above cover.
+    expect actual == :flagged(:ambiguous) or best.any(way => actual == :merged(combine(way)))
+  }
+}
+
+test "the evidence chooses among the ways to fit, and --beside among those that keep the sides" (
+  pairs: List<(Reading, Reading)>,
+) {
+  for (first, second) in pairs {
+    for is_beside in [false, true] {
+      check_against_model(first.signs(), second.signs(), is_beside)
+    }
+  }
+}
