@@ -1,6 +1,10 @@
 # Notes
 
 ## Open questions about the spec
+- **Should `--beside` merge an undamaged sign when nothing else keeps the sides?** With it,
+  `[...] udu [...]` and `udu [...]` give `udu [...]`, since a second `udu` would put the first
+  piece's on the right. That's taken to be a fit in just one way, which rule 7 allows. But two pieces
+  can't each hold a whole `udu`, so a flag might serve better.
 - **Do the lines that "meet" lie side by side, or one under the other?** Tablets break both ways.
   They're taken to be parts of one line, unless `--below` is given.
 - **What about a number without a prime after a gap of unknown length?** The editor may know the
@@ -21,6 +25,7 @@
 6. No file that already exists is changed, and the two results are saved together or not at all.
 7. A `[...]` is never closed just because an undamaged sign has the same name as a sign that the
    other piece shows.
+8. With `--beside`, the first piece's signs stay on the left wherever the readings allow it.
 
 ## Other rules
 Reading
@@ -54,6 +59,9 @@ Merging
 - The readings overlap where there's most evidence. Each name counts that's restored on either side,
   or damaged (`#` or half brackets) on both. Any other may be a repeat. A tie is flagged, and
   readings that fit in just one way are merged, even with no evidence.
+- `--beside` applies only in the column where the two named lines meet. There, a tie is settled if
+  one of the tied ways has all of the first reading before all of the second. In keeping the sides,
+  `...` isn't a sign, even out of brackets.
 - Traces (`x`) don't confirm a restoration, which stays in brackets. An `x` that could be either one of
   the other reading's signs or a sign of its own is kept as its own.
 - A restoration's `?` goes when the other fragment shows the sign.

@@ -12,17 +12,26 @@ pub data Fits { first_leftmost: List<Step>, first_rightmost: List<Step> }
 // Which of the readings to go on by one sign.
 type Move = first | both | second
 
-// For each place in the two readings, the best evidence for the rest, or none if it can't be
-// fitted.
-type Scores { width: Size, cells: List<Int?> }
+// Where the signs out of brackets end in the first reading, and where they start in the second.
+type Edges { first_end: Size, second_start: Size }
 
-// Returns none if the readings can't both be right.
-pub fn fit(first: [Sign], second: [Sign]) -> Fits? {
+// For each place in the two readings, the best evidence for the rest, or none if it can't be
+// fitted. With `edges`, it has to be fitted in a way that keeps the sides.
+type Scores { width: Size, cells: List<Int?>, edges: Edges? }
+
+// Returns none if the readings can't both be right. If the first is on the left, and any way to fit
+// them keeps it there, only such ways are considered.
+pub fn fit(first: [Sign], second: [Sign], is_first_on_left: Bool) -> Fits? {
   claim if result is some(fits) {
     is_fit(fits.first_leftmost, first, second) and is_fit(fits.first_rightmost, first, second)
   }
 
-  scores = score(first, second)
+  if is_first_on_left and best_fits(first, second, true) is some(fits) { return fits }
+  best_fits(first, second, false)
+}
+
+fn best_fits(first: [Sign], second: [Sign], must_keep_sides: Bool) -> Fits? {
+  scores = score(first, second, if must_keep_sides { edges_of(first, second) } else { none })
   if scores.at(0, 0) is none { return none }
 
   Fits {
@@ -95,10 +104,27 @@ fn can_move(move: Move, first: [Sign], second: [Sign], i: Size, j: Size) -> Bool
   }
 }
 
+fn edges_of(first: [Sign], second: [Sign]) -> Edges {
+  Edges {
+    first_end: first.find_last_where(sign => sign.is_shown()).map(at => at + 1) else 0,
+    second_start: second.find_where(sign => sign.is_shown()) else second.size,
+  }
+}
+
+// To keep the sides, a sign that only the first reading shows comes before all that the second
+// shows, and one that only the second shows comes after all that the first shows.
+fn Edges.allow(self, move: Move, first: [Sign], second: [Sign], i: Size, j: Size) -> Bool {
+  first_shows = move is not :second and first[i].is_shown()
+  second_shows = move is not :first and second[j].is_shown()
+  if first_shows == second_shows { return true }
+  if first_shows { j <= @second_start } else { i >= @first_end }
+}
+
 fn Scores.at(self, i: Int, j: Int) -> Int? { @cells[i * @width + j] }
 
 fn Scores.after(self, move: Move, first: [Sign], second: [Sign], i: Size, j: Size) -> Int? {
   if not can_move(move, first, second, i, j) { return none }
+  if @edges is some(edges) and not edges.allow(move, first, second, i, j) { return none }
   match move {
     :first => @at(i + 1, j)
     :second => @at(i, j + 1)
@@ -106,9 +132,9 @@ fn Scores.after(self, move: Move, first: [Sign], second: [Sign], i: Size, j: Siz
   }
 }
 
-fn score(first: [Sign], second: [Sign]) -> Scores {
+fn score(first: [Sign], second: [Sign], edges: Edges?) -> Scores {
   width = second.size + 1
-  var scores = Scores { width, cells: List.filled((first.size + 1) * width, none) }
+  var scores = Scores { width, cells: List.filled((first.size + 1) * width, none), edges }
   for i in reverse 0..first.size + 1 {
     for j in reverse 0..width {
       var best: Int? = if i == first.size and j == second.size { 0 } else { none }

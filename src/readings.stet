@@ -29,7 +29,7 @@ fn merge_signs(first: [Sign], second: [Sign], is_first_on_left: Bool) -> List<Si
     }
   }
 
-  fits = overlap.fit(first, second) else fail Obstacle.conflict
+  fits = overlap.fit(first, second, is_first_on_left) else fail Obstacle.conflict
   steps = choose_fit(fits, is_first_on_left)
   merged = combine(steps)
   prove every at in 0..merged.size {

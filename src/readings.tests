@@ -52,6 +52,28 @@ test "knowing which fragment is on the left settles their order" {
   expect merge("a-na [...]", "[...] na-bi", true) == "a-na [...] na-bi"
 }
 
+test "--beside outweighs evidence that would put the first piece's signs or traces on the right" {
+  expect merge("[...] a# [...]", "[...] b a#", false) == "[...] b a#"
+  expect merge("[...] a# [...]", "[...] b a#", true) == "[...] a# [...] b a#"
+  expect merge("[...] a# [...]", "[...] x a#", true) == "[...] a# [...] x a#"
+  expect merge("[...] a# x [...]", "[...] a# [...]", true) == "[...] a# x [...] a# [...]"
+}
+
+test "the evidence chooses among the ways that keep the sides" {
+  expect merge("[...] a# b a# [...]", "[...] a# [...]", true) == "[...] a# b a# [...]"
+  expect merge("[a] b [a ...]", "[...] a [...]", true) == "[a] b a [...]"
+}
+
+test "if only an overlap keeps the sides, it's taken even with no evidence" {
+  expect merge("[...] udu [...]", "udu [...]", true) == "udu [...]"
+  expect merge("[...] udu [...]", "udu [...]", false) fails :ambiguous
+}
+
+test "if no way keeps the sides, --beside changes nothing" {
+  expect merge("[a-na] be-li2", "a-na [be-li2]", each(true, false)) == "a-na be-li2"
+  expect merge("[...] b", "a [...]", each(true, false)) == "a [...] b"
+}
+
 // What two catalogers make of one sign of a tablet.
 type Fate = on_first | on_second | split | gone
 type Guess = restored | counted | not_counted

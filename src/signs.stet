@@ -32,6 +32,9 @@ pub fn Sign.is_ellipsis(self) -> Bool { @name == "..." }
 
 pub fn Sign.is_identified(self) -> Bool { @name != "..." and @name != "x" and @name != "X" }
 
+// Returns true for one sign that's out of brackets, even if only its traces are left.
+pub fn Sign.is_shown(self) -> Bool { @condition is not :lost and not @is_ellipsis() }
+
 pub fn Sign.is_damaged(self) -> Bool { @condition is :damaged | :half_bracketed }
 
 pub fn write(signs: [Sign]) -> Text {
