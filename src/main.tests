@@ -261,3 +261,96 @@ test "with --beside, the first piece's signs stay on the left" with scenarios {
     expect run_command("a 1 b 1 --beside") == CommandResult { stdout }
   })
 }
+
+test "numbers stay primed after a gap, however it's worded" with scenarios {
+  stdout = """
+    &A + B
+    @obverse
+    1. a-na be-li2
+    # from A obverse 1: a-na [be-li2]
+    # from B obverse 1': [a-na] be-li2
+    $ about 3 lines not preserved
+    1'. szu-bi-lam
+    # from B obverse 2'
+    $ [broken]
+    1''. ap-pu-tum
+    # from B obverse 3'
+
+    fragment,file line,old reference,new reference,outcome
+    A,3,obverse 1,obverse 1,merged
+    B,3,obverse 1',obverse 1,merged
+    B,5,obverse 2',obverse 1',single
+    B,7,obverse 3',obverse 1'',single
+
+    """
+
+  with_tool(() => {
+    write_fragments(
+      "1. a-na [be-li2]",
+      "1'. [a-na] be-li2; $ about 3 lines not preserved; 2'. szu-bi-lam; $ [broken]; 3'. ap-pu-tum",
+    )
+    expect run_command(`a 1 b "1'"`) == CommandResult { stdout }
+  })
+}
+
+test "such a gap becomes a comment when the join fills it" with scenarios {
+  stdout = """
+    &A + B
+    @obverse
+    1. a-na be-li2
+    # from A obverse 1
+    # A alone: (text breaks off)
+    2. qi2-bi2-ma
+    # from B obverse 1'
+
+    fragment,file line,old reference,new reference,outcome
+    A,3,obverse 1,obverse 1,single
+    B,3,obverse 1',obverse 2,single
+
+    """
+
+  with_tool(() => {
+    write_fragments("1. a-na be-li2; $ (text breaks off)", "1'. qi2-bi2-ma")
+    expect run_command(`a 1 b "1'" --below`) == CommandResult { stdout }
+  })
+}
+
+test "lines are counted across a ruling, a blank space or a seal, unless it's broken"
+    with scenarios {
+  stdout = """
+    &A + B
+    @obverse
+    1. a-na be-li2
+    # from A obverse 1: a-na [be-li2]
+    # from B obverse 1': [a-na] be-li2
+    $ double ruling
+    2. iti
+    # from B obverse 2'
+    $ (Blank space)
+    3. mu
+    # from B obverse 3'
+    $ [seal impression]
+    4. lugal
+    # from B obverse 4'
+    $ seal impression broken
+    1'. ki
+    # from B obverse 5'
+
+    fragment,file line,old reference,new reference,outcome
+    A,3,obverse 1,obverse 1,merged
+    B,3,obverse 1',obverse 1,merged
+    B,5,obverse 2',obverse 2,single
+    B,7,obverse 3',obverse 3,single
+    B,9,obverse 4',obverse 4,single
+    B,11,obverse 5',obverse 1',single
+
+    """
+
+  with_tool(() => {
+    write_fragments(
+      "1. a-na [be-li2]",
+      "1'. [a-na] be-li2; $ double ruling; 2'. iti; $ (Blank space); 3'. mu; $ [seal impression]; 4'. lugal; $ seal impression broken; 5'. ki",
+    )
+    expect run_command(`a 1 b "1'"`) == CommandResult { stdout }
+  })
+}
