@@ -11,7 +11,23 @@ type Fate = on_first | on_second | on_both | gone
 // How a cataloger describes the gap above a line, if there is one.
 type GapStyle = counted | counted_but_not_numbered | skipped_numbers | unknown | unknown_numbered_on
 
-data TrueLine { fate: Fate, first_style: GapStyle, second_style: GapStyle, has_ruling: Bool }
+// A cataloger's own words for a gap can be any that fit on a line and don't name something else.
+type Wording = Text
+  where it.bytes.all(byte => byte >= ' ' and byte != 0x7f) and not names_a_remark(it)
+
+fn names_a_remark(wording: Str) -> Bool {
+  [
+    "ruling", "blank", "space", "uninscribed", "seal", "impression", "erased", "erasure", "drawing",
+  ].any(word => wording.lower_ascii().contains(word))
+}
+
+data TrueLine {
+  fate: Fate,
+  first_style: GapStyle,
+  second_style: GapStyle,
+  wording: Wording?,
+  has_ruling: Bool,
+}
 
 // A line that a cataloger wrote down, and its number on the whole tablet.
 data Written { fragment: Text, label: Text, true_number: Int }
@@ -29,7 +45,10 @@ fn transcribe(column: [TrueLine], side: Side, edit written: List<Written>) -> Te
     if lost > 0 {
       style = if side is :first { line.first_style } else { line.second_style }
       if style is :counted | :counted_but_not_numbered { text.add("$ {lost} lines broken\n") }
-      if style is :unknown | :unknown_numbered_on { text.add("$ broken\n") }
+      if style is :unknown | :unknown_numbered_on {
+        text.add(if line.wording is some(wording) { "$ some {wording}\n" } else { "$ broken\n" })
+      }
+
       match style {
         :counted | :skipped_numbers => number.value += lost
         :counted_but_not_numbered => {}

@@ -21,6 +21,42 @@ test "a gap's length is known only if it's given exactly" {
   ) == :gap(none)
 }
 
+table RemarkWord | text: Str {
+  ruling         | "ruling"
+  rulings        | "Rulings"
+  blank          | "BLANK"
+  space          | "space"
+  uninscribed    | "uninscribed"
+  seal           | "Seal"
+  impression     | "impression"
+  erased         | "erased"
+  erasure        | "eRaSuRe"
+  drawing        | "drawing"
+}
+
+const punctuation: List<Text> = [
+  " ", "\t", "(", ")", "[", "]", "⸢", "⸣", "“", "”", "?", "!", ":", "/", "-", "_", "—", "،",
+]
+
+test "any other $ line is a gap of unknown length, unless it has a word for a remark" {
+  word = each(RemarkWord.all).text
+  for before in punctuation {
+    for after in punctuation {
+      expect kind("$ one{before}{word}{after}here") == :remark
+      expect kind("$ 3 lines{before}unreadable{after}") == :gap(none)
+    }
+  }
+
+  expect kind("${word}") == :remark
+  for longer in ["un{word}", "{word}ed", "š{word}", "{word}2"] {
+    expect kind("$ {longer}") == :gap(none)
+  }
+
+  expect kind("$ {word} broken") == :gap(none)
+}
+
+expect kind(each("$", "$ [3 lines broken]", "$ several lines unreadable", "$ مكسور")) == :gap(none)
+
 test "a gap that the join describes reads back as that gap" {
   note = gap(each(none, 1, 12000))
   expect parse(note.text) == note
