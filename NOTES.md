@@ -26,12 +26,13 @@
 7. A `[...]` is never closed just because an undamaged sign has the same name as a sign that the
    other piece shows.
 8. With `--beside`, the first piece's signs stay on the left wherever the readings allow it.
+9. No line is counted across a `$` line that the program doesn't understand.
 
 ## Other rules
 Reading
-- A `$` line is a gap if it has a word such as broken, missing, lost, gap, illegible or traces
-  (src/notes.stet lists them). Its length is known only if it's a plain count of lines, so
-  "about 3 lines" is unknown. Rulings and blank lines take no number.
+- A word for loss counts only between spaces, with at most `( ) . , ;` around it and a `?` after it.
+  So `$ seal (broken)` is a gap, but `$ seal [broken]` is a remark. A word for a remark counts next
+  to anything but a letter or a digit. Rulings and blank lines take no number.
 - The numbers after a known gap may count the lost lines or just go on. Numbers that skip with no
   `$` line are a known gap, and a change in the primes is an unknown one. In a column that's
   renumbered, any other order is refused.

@@ -1,4 +1,5 @@
 // The lines of a transcription that are neither text nor headings.
+import unicode
 import ./numbers { Count }
 
 pub data Note { kind: Kind, text: Text }
@@ -6,8 +7,15 @@ pub data Note { kind: Kind, text: Text }
 pub type Kind =
   | comment     // a # line
   | remark      // a $ line that stands for no lost lines, such as a ruling
-  | gap(Size?)  // a $ line that stands for lost lines, and how many if that's known exactly
+  | gap(Size?)  // a $ line that may stand for lost lines, and how many if that's known exactly
 
+// Catalogers word gaps too freely for any list, so a $ line is a gap unless it has one of these.
+const words_for_remark: List<Text> = [
+  "blank", "drawing", "erased", "erasure", "impression", "ruling", "rulings", "seal", "space",
+  "uninscribed",
+]
+
+// These make it a gap even so, and only a gap that has one can be of known length.
 const words_for_loss: List<Text> = [
   "break", "broken", "damaged", "destroyed", "effaced", "eroded", "gap", "illegible", "lacuna",
   "lost", "missing", "traces", "worn",
@@ -36,11 +44,18 @@ pub fn parse(text: Str) -> Note? {
 fn kind_of_description(description: Str) -> Kind {
   lowered = description.lower_ascii()
   words = lowered.words().map(word => Text(word.trim_chars(ascii_set("().,;"))))
-  if not words.any(word => is_word_for_loss(word.trim_suffix("?"))) { return :remark }
+  if not words.any(word => is_word_for_loss(word.trim_suffix("?"))) {
+    return if has_word_for_remark(lowered) { :remark } else { :gap(none) }
+  }
 
   names_lines = words.has("line") or words.has("lines")
   others = words.filter(word => not is_word_for_loss(word) and not filler_words.has(word))
   :gap(if names_lines and others is [word] { parse_length(word) } else { none })
+}
+
+fn has_word_for_remark(lowered: Str) -> Bool {
+  words = unicode.split_where(lowered, c => not unicode.is_letter(c) and not unicode.is_digit(c))
+  words.any(word => words_for_remark.any(each_word => each_word == word))
 }
 
 fn is_word_for_loss(word: Str) -> Bool { words_for_loss.any(each_word => each_word == word) }
