@@ -5,14 +5,6 @@
   `[...] udu [...]` and `udu [...]` give `udu [...]`, since a second `udu` would put the first
   piece's on the right. That's taken to be a fit in just one way, which rule 7 allows. But two pieces
   can't each hold a whole `udu`, so a flag might serve better.
-- **Do the lines that "meet" lie side by side, or one under the other?** Tablets break both ways.
-  They're taken to be parts of one line, unless `--below` is given.
-- **What about a number without a prime after a gap of unknown length?** The editor may know the
-  true number from a duplicate, or may have left the prime out. In a column that's renumbered, it's
-  primed and flagged.
-- **Is `[...]` between two parts of a line closed by the join?** No. The transcriptions can't show
-  that nothing is lost at the break, so the cataloger removes it.
-- **Which notation is it?** The spec's prefixes are those of ATF, as CDLI and Oracc use it.
 
 ## Rules that must always hold
 1. A restored sign never becomes a preserved one. A sign leaves its brackets only where the other
@@ -42,7 +34,8 @@ Reading
 - A fragment's name comes from its `&` line, or else is its file's. The two names must differ.
 
 Numbering
-- Each gap of unknown length starts again at 1, with one more prime.
+- Each gap of unknown length starts again at 1, with one more prime. In a column that's renumbered,
+  a number without a prime after such a gap is primed and flagged.
 - A join is refused if its lines are on different faces, if their true numbers disagree, if a line or
   column would come before the first, or if a fragment would overlap itself.
 - The meeting also places the neighboring columns. In other columns that both fragments have, lines
@@ -57,6 +50,8 @@ Numbering
 Merging
 - A restoration that differs from the other fragment's sign or restoration is a conflict. So is a
   different word division, or a different count of signs where there's no `...`.
+- A `[...]` between two parts of a line isn't closed by the join. The transcriptions can't show that
+  nothing is lost at the break, so the cataloger removes it.
 - The readings overlap where there's most evidence. Each name counts that's restored on either side,
   or damaged (`#` or half brackets) on both. Any other may be a repeat. A tie is flagged, and
   readings that fit in just one way are merged, even with no evidence.
