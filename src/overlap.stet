@@ -31,6 +31,10 @@ pub fn fit(first: [Sign], second: [Sign], is_first_on_left: Bool) -> Fits? {
 }
 
 fn best_fits(first: [Sign], second: [Sign], must_keep_sides: Bool) -> Fits? {
+  claim if must_keep_sides and result is some(fits) {
+    keeps_sides(fits.first_leftmost) and keeps_sides(fits.first_rightmost)
+  }
+
   scores = score(first, second, if must_keep_sides { edges_of(first, second) } else { none })
   if scores.at(0, 0) is none { return none }
 
@@ -65,6 +69,32 @@ pub spec fn from_second(step: Step) -> [Sign] {
 pub spec fn has_one_name(step: Step) -> Bool {
   :both(a, b) = step else return true
   a.name == b.name or not is_reading(a.name) or not is_reading(b.name)
+}
+
+// The signs out of brackets come in this order: those that only the first reading shows, those that
+// both show, and those that only the second shows.
+spec fn keeps_sides(steps: [Step]) -> Bool {
+  every right in 0..steps.size {
+    every left in 0..right {
+      if rank(steps[left]) is some(a) and rank(steps[right]) is some(b) { a <= b }
+    }
+  }
+}
+
+spec fn rank(step: Step) -> Int? {
+  match step {
+    :both(a, b) if is_on_clay(a) and is_on_clay(b) => 2
+    :first(a) | :both(a, _) if is_on_clay(a) => 1
+    :second(b) | :both(_, b) if is_on_clay(b) => 3
+    else => none
+  }
+}
+
+spec fn is_on_clay(sign: Sign) -> Bool { sign.name != "..." and sign.condition is not :lost }
+
+spec fn are_edges(edges: Edges, first: [Sign], second: [Sign]) -> Bool {
+  (every i in edges.first_end..first.size { not is_on_clay(first[i]) })
+    and every j in 0..min(edges.second_start, second.size) { not is_on_clay(second[j]) }
 }
 
 // Returns true for the name of a particular sign.
@@ -105,6 +135,8 @@ fn can_move(move: Move, first: [Sign], second: [Sign], i: Size, j: Size) -> Bool
 }
 
 fn edges_of(first: [Sign], second: [Sign]) -> Edges {
+  claim are_edges(result, first, second)
+
   Edges {
     first_end: first.find_last_where(sign => sign.is_shown()).map(at => at + 1) else 0,
     second_start: second.find_where(sign => sign.is_shown()) else second.size,
@@ -133,6 +165,8 @@ fn Scores.after(self, move: Move, first: [Sign], second: [Sign], i: Size, j: Siz
 }
 
 fn score(first: [Sign], second: [Sign], edges: Edges?) -> Scores {
+  claim result.edges == edges
+
   width = second.size + 1
   var scores = Scores { width, cells: List.filled((first.size + 1) * width, none), edges }
   for i in reverse 0..first.size + 1 {
@@ -153,11 +187,19 @@ fn score(first: [Sign], second: [Sign], edges: Edges?) -> Scores {
 
 // Takes the first of the preferred moves that keeps the best score, at each place.
 fn follow(first: [Sign], second: [Sign], scores: Scores, preferred: [Move]) -> List<Step> {
+  proved require if scores.edges is some(edges) { are_edges(edges, first, second) }
   claim is_fit(result, first, second)
+  claim if scores.edges is not none { keeps_sides(result) }
 
   var steps = List<Step>(), i: Size = 0, j: Size = 0
   while i < first.size or j < second.size {
     invariant i <= first.size and j <= second.size and is_fit(steps, first[..i], second[..j])
+    invariant if scores.edges is some(edges) {
+      keeps_sides(steps) and every step in steps {
+        (rank(step) is not some(2 | 3) or j > edges.second_start)
+          and (rank(step) is not some(3) or i >= edges.first_end)
+      }
+    }
 
     best = scores.at(i, j) else panic("a move only leads to where the rest can be fitted")
     move = preferred.first_where(move => scores.after(move, first, second, i, j) == best)
