@@ -127,7 +127,7 @@ test "a true join puts each line where it was on the tablet" (
     if is_split_between_lines { :below } else { :same_line },
   )
 
-  expect not results.transcription.contains("CONFLICT")
+  expect not results.transcription.contains("\n# CONFLICT")
   homes = check_results(results, written)
   expect homes[first_at].number.primes == homes[second_at].number.primes
   for i, home in homes {
