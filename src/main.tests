@@ -354,3 +354,20 @@ test "lines are counted across a ruling, a blank space or a seal, unless it's br
     expect run_command(`a 1 b "1'"`) == CommandResult { stdout }
   })
 }
+
+test "--beside applies only in the column where the named lines meet" with scenarios {
+  stderr = """
+    obverse 1:1: CHECK: the two readings below fit together in more than one way
+    obverse 3:1: CHECK: the two readings below fit together in more than one way
+    reverse 2:1: CHECK: the two readings below fit together in more than one way
+
+    """
+
+  with_tool(() => {
+    layout = "@column 1; 1. *; @column 2; 1. *; 2. *; @column 3; 1. *; @reverse; @column 2; 1. *"
+    write_fragments(layout.replace("*", "[...] a [...]"), layout.replace("*", "[...] b [...]"))
+    joined = run_command(`a "o 2:1" b "o 2:1" --beside`)
+    expect joined.stderr == stderr
+    expect joined.stdout.count(". [...] a [...] b [...]\n# from A obverse 2:") == 2
+  })
+}
