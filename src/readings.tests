@@ -1,3 +1,5 @@
+import ./signs { Condition }
+
 // Merges the readings in both orders, which have to agree.
 fn merged(first: Str, second: Str) -> Text {
   text = merge(first, second, false)
@@ -40,7 +42,18 @@ test "readings that disagree aren't merged" {
   ) fails :conflict
 }
 
-test "nor are those that fit in several ways, or can't be compared" {
+test "a determinative, a logogram or a correction makes a different reading" {
+  (first, second) = each(
+    (`{d}utu`, "[d ...]"),
+    ("_e2_ [...]", "[e2] gal"),
+    ("ba!(MA) [...]", "ba!(NA) ab"),
+    ("ba? [...]", "ba! ab"),
+  )
+  expect merge(first, second, each(true, false)) fails :conflict
+  expect merge(second, first, false) fails :conflict
+}
+
+test "readings that fit in several ways, or can't be compared, aren't merged" {
   expect merge("[a b a]", "[...] a [...]", each(true, false)) fails :ambiguous
   expect merge("a [...] c [...]", "[...] b [x] d", false) fails :ambiguous
   expect merge("a-n[a]", "[a]-na", false) fails :unreadable
@@ -50,6 +63,7 @@ test "knowing which fragment is on the left settles their order" {
   expect merge("[...] a [...]", "[...] b [...]", false) fails :ambiguous
   expect merge("[...] a [...]", "[...] b [...]", true) == "[...] a [...] b [...]"
   expect merge("a-na [...]", "[...] na-bi", true) == "a-na [...] na-bi"
+  expect merge("a [... c ...]", "[... b x] d", true) == "a [... c ... b x] d"
 }
 
 test "--beside outweighs evidence that would put the first piece's signs or traces on the right" {
@@ -114,6 +128,172 @@ test "true readings never conflict, and merging them shows just the signs that s
   expect shown == survivors
 }
 
+table Flag  | text: Str {
+  unflagged | ""
+  doubtful  | "?"
+  corrected | "!"
+  replaced  | "!(MA)"
+}
+
+// All that can be written around a sign, apart from its damage.
+data Marks {
+  joiner: Joiner = :space,
+  flag: Flag = :unflagged,
+  is_determinative: Bool = false,
+  is_logogram: Bool = false,
+}
+
+fn Marks.on(self, name: Str, condition: Condition) -> Sign {
+  Sign {
+    name,
+    condition,
+    joiner: @joiner,
+    flags: @flag.text,
+    is_determinative: @is_determinative,
+    is_logogram: @is_logogram,
+  }
+}
+
+// Unlike `signs.write`, this gives each sign brackets of its own.
+fn spell(line: [Sign]) -> Text {
+  var text = ""
+  for at, sign in line {
+    var word = match sign.condition {
+      :intact => "{sign.name}{sign.flags}"
+      :damaged => "{sign.name}#{sign.flags}"
+      :half_bracketed => "⸢{sign.name}⸣{sign.flags}"
+      :lost => "[{sign.name}{sign.flags}]"
+    }
+
+    if sign.is_determinative { word = "\{{word}}" }
+    if sign.is_logogram { word = "_{word}_" }
+    if at > 0 {
+      has_braces = sign.is_determinative or line[at - 1].is_determinative
+      text.add(if sign.joiner is :adjacent and not has_braces { "-" } else { sign.joiner.mark })
+    }
+
+    text.add(word)
+  }
+
+  text
+}
+
+fn signs_of(line: Str) -> List<Sign> { signs.parse(line) else panic("the line is readable") }
+
+// A model of what two readings of one place come to, which is none if they disagree.
+fn one_sign(a: Sign, b: Sign) -> Sign? {
+  var both: List<Sign> = [a, b]
+  if both.any(sign => sign.name != "x") {
+    both.retain(sign => sign.name != "x")
+    readings = both.map(sign => (sign.name, sign.is_determinative, sign.is_logogram))
+    if Set.of(readings).size > 1 { return none }
+  }
+
+  if both.any(sign => sign.condition is not :lost) {
+    both.retain(sign => sign.condition is not :lost)
+  }
+
+  flags = both.map(sign => sign.flags).filter(flag => not flag.is_empty())
+  if both[0].name != "x" and Set.of(flags).size > 1 { return none }
+  most_damaged = both.first_where(sign => sign.condition is not :intact) else both[both.size - 1]
+  Sign { ..most_damaged, flags: flags.first() else "" }
+}
+
+test "any two signs, with any marks, are merged or conflict as the model says" {
+  var all = List<Sign>()
+  for name in ["a", "b", "x"] {
+    for condition in Condition.all {
+      for flag in Flag.all {
+        all.push(Marks { flag }.on(name, condition))
+        all.push(Marks { flag, is_determinative: true }.on(name, condition))
+        all.push(Marks { flag, is_logogram: true }.on(name, condition))
+      }
+    }
+  }
+
+  for a in all {
+    for b in all {
+      match one_sign(a, b) {
+        some(sign) => expect merge_signs([a], [b], false) == [sign]
+        none => expect merge_signs([a], [b], false) fails :conflict
+      }
+    }
+  }
+}
+
+data TrueSign { marks: Marks, fate: Fate, first_guess: Guess, second_guess: Guess }
+
+// A cataloger doubts each restoration, and knows nothing about a sign that isn't restored.
+fn transcribe_marks(whole: [Sign], tablet: [TrueSign], own: Fate) -> Text {
+  var line = List<Sign>()
+  for at, sign in whole {
+    guess = if own is :on_first { tablet[at].first_guess } else { tablet[at].second_guess }
+    written = match (tablet[at].fate, guess) {
+      (fate, _) if fate == own => sign
+      (:split, _) => Sign { ..sign, condition: :damaged }
+      (_, :restored) => Sign { ..sign, condition: :lost, flags: "?" }
+      (_, :counted) => Sign { name: "x", condition: :lost, joiner: sign.joiner }
+      (_, :not_counted) => Sign { name: "...", condition: :lost }
+    }
+
+    if written.name != "..." or line.last()?.name != "..." { line.push(written) }
+  }
+
+  spell(line)
+}
+
+test "merging true readings gives each sign its own brackets, marks and word division" (
+  drawn: List<TrueSign>,
+) {
+  if drawn.is_empty() { return }
+  check_true_line(drawn, false)
+
+  // --beside is only true of a line that has the first piece's signs on the left.
+  order = [Fate.on_first, :gone, :split, :on_second]
+  check_true_line(drawn.sorted_by(sign => order.find(sign.fate) else panic("it's listed")), true)
+}
+
+fn check_true_line(tablet: [TrueSign], is_beside: Bool) {
+  whole = signs_of(spell(List.filled_by(tablet.size, at => tablet[at].marks.on("ṣa{at}", :intact))))
+  first = transcribe_marks(whole, tablet, :on_first)
+  second = transcribe_marks(whole, tablet, :on_second)
+  line = signs_of(merge(first, second, is_beside)) catch e {
+    expect e == :ambiguous and (first + second).contains("...")
+    return
+  }
+
+  var expected = List<Sign>()
+  for at, sign in whole {
+    is_restored = tablet[at].first_guess is :restored or tablet[at].second_guess is :restored
+    match tablet[at].fate {
+      :on_first | :on_second => expected.push(sign)
+      :split => expected.push(Sign { ..sign, condition: :damaged })
+      :gone => if is_restored { expected.push(Sign { ..sign, condition: :lost, flags: "?" }) }
+    }
+  }
+
+  named = line.filter(sign => sign.name.starts_with("ṣa"))
+  expect each_sign(named, is_beside) == each_sign(expected, is_beside)
+
+  // Two names that are next to each other in a reading stay so, and are divided as they were.
+  for reading in [signs_of(first), signs_of(second)] {
+    for division in divisions(reading) { expect divisions(line).has(division) }
+  }
+}
+
+// --beside settles a tie even if that only orders two restorations, so those may be in any order.
+fn each_sign(line: [Sign], is_beside: Bool) -> List<Text> {
+  line
+    .sorted_by(sign => if is_beside and sign.condition is :lost { sign.name[..] } else { "" })
+    .map(sign => spell([sign]))
+}
+
+fn divisions(line: [Sign]) -> List<Text> {
+  List
+    .filled_by(line.size - 1, at => line[at].name + line[at + 1].joiner.mark + line[at + 1].name)
+    .filter(pair => pair.count("ṣa") == 2)
+}
+
 // The signs on two pieces of one line. Names repeat, but none is damaged on both pieces, since
 // that's how a sign looks when the break runs through it.
 table LeftSign  | reading: Str | text: Str {
@@ -130,9 +310,7 @@ table RightSign | reading: Str | text: Str {
   half_ox       | "gu4"        | "⸢gu4⸣"
 }
 
-fn tidy(line: Str) -> Text {
-  signs.write(signs.parse(line) else panic("the line is readable"))
-}
+fn tidy(line: Str) -> Text { signs.write(signs_of(line)) }
 
 test "every sign on the clay is kept once, however the names repeat" (
   left: List<LeftSign>,
@@ -182,7 +360,7 @@ fn every_way(first: [Sign], second: [Sign]) -> List<List<Step>> {
       ways.append(every_way(first, second[1..]))
       if a is some(sign) { ways.append(starting_with(:first(sign), first[1..], second)) }
     }
-    (some(a), some(b)) if a.name == b.name or a.name == "x" or b.name == "x" =>
+    (some(a), some(b)) if one_sign(a, b) is not none =>
       ways.append(starting_with(:both(a, b), first[1..], second[1..]))
     else => {}
   }
@@ -260,6 +438,10 @@ fn try_merge(first: [Sign], second: [Sign], is_beside: Bool) -> Merge {
   :merged(merge_signs(first, second, is_beside) catch obstacle { return :flagged(obstacle) })
 }
 
+fn try_combine(way: [Step]) -> Merge {
+  :merged(combine(way) catch obstacle { return :flagged(obstacle) })
+}
+
 fn check_against_model(first: [Sign], second: [Sign], is_beside: Bool) {
   actual = try_merge(first, second, is_beside)
   var ways = every_way(first, second)
@@ -283,14 +465,14 @@ fn check_against_model(first: [Sign], second: [Sign], is_beside: Bool) {
   })
 
   if is_beside and not side_by_side.is_empty() {
-    expect side_by_side.any(way => actual == :merged(combine(way)))
+    expect side_by_side.any(way => actual == try_combine(way))
   } else if best is [only] {
-    expect actual == :merged(combine(only))
+    expect actual == try_combine(only)
   } else if best.any(way => identified_steps(way) != identified_steps(best[0])) {
     expect actual == :flagged(:ambiguous)
   } else {
     // Only the place of an x or an ellipsis is open, which the examples above cover.
-    expect actual == :flagged(:ambiguous) or best.any(way => actual == :merged(combine(way)))
+    expect actual == :flagged(:ambiguous) or best.any(way => actual == try_combine(way))
   }
 }
 
@@ -300,6 +482,29 @@ test "the evidence chooses among the ways to fit, and --beside among those that 
   for (first, second) in pairs {
     for is_beside in [false, true] {
       check_against_model(first.signs(), second.signs(), is_beside)
+    }
+  }
+}
+
+fn with_marks(reading: Reading, marks: [Marks?]) -> List<Sign> {
+  var line = reading.signs()
+  for at in 0..line.size {
+    if marks[at] is some(own) { line[at] = own.on(line[at].name, line[at].condition) }
+  }
+
+  signs_of(spell(line))
+}
+
+test "readings with any marks are fitted as the model says" (
+  pairs: List<(Reading, [Marks?; 6], Reading, [Marks?; 6])>,
+) {
+  for (first, first_marks, second, second_marks) in pairs {
+    for is_beside in [false, true] {
+      check_against_model(
+        with_marks(first, first_marks),
+        with_marks(second, second_marks),
+        is_beside,
+      )
     }
   }
 }
