@@ -1,15 +1,14 @@
-// These tests break a made-up column in two, and compare the join with the whole column.
+// These tests break a made-up column or tablet, and compare the join with the whole of it.
 import csv
 import ./fragment { Line }
+import ./made_up { GapStyle, Piece, Tablet, Transcription }
 import ./numbers { Number }
 import ./pair { Side }
 import ./positions
+import ./references { Reference }
 
 // Which fragments have some of a line.
 type Fate = on_first | on_second | on_both | gone
-
-// How a cataloger describes the gap above a line, if there is one.
-type GapStyle = counted | counted_but_not_numbered | skipped_numbers | unknown | unknown_numbered_on
 
 // A cataloger's own words for a gap can be any that fit on a line and don't name something else.
 type Wording = Text
@@ -42,23 +41,16 @@ fn transcribe(column: [TrueLine], side: Side, edit written: List<Written>) -> Te
       continue
     }
 
+    style = if side is :first { line.first_style } else { line.second_style }
     if lost > 0 {
-      style = if side is :first { line.first_style } else { line.second_style }
       if style is :counted | :counted_but_not_numbered { text.add("$ {lost} lines broken\n") }
       if style is :unknown | :unknown_numbered_on {
         text.add(if line.wording is some(wording) { "$ some {wording}\n" } else { "$ broken\n" })
       }
-
-      match style {
-        :counted | :skipped_numbers => number.value += lost
-        :counted_but_not_numbered => {}
-        :unknown => number = Number { primes: number.primes + 1, value: 0 }
-        :unknown_numbered_on => number.primes = max(number.primes, 1)
-      }
     }
 
+    number = style.next_number(number, lost)
     lost = 0
-    number.value += 1
     reading = if side is :first { "left{at} [right{at}]" } else { "[left{at}] right{at}" }
     text.add("{number.label()}. {reading}\n")
     if line.has_ruling { text.add("$ single ruling\n") }
@@ -177,6 +169,215 @@ test "a mistaken join is refused, or else keeps every reading" (
       expect home.below.any(note => note.text.ends_with(": {reading}"))
     } else {
       expect home.text == reading or home.text == "left{at} right{at}"
+    }
+  }
+}
+
+data TrueJoin { files: Pair<Transcription>, meeting: Pair<made_up.Written>, placement: Placement }
+
+// Picks one of the pairs of lines that really meet.
+fn true_join(
+  first: Transcription,
+  second: Transcription,
+  placement: Placement,
+  pick: u16,
+) -> TrueJoin? {
+  var meetings = List<Pair<made_up.Written>>()
+  for a in first.lines {
+    wanted = made_up.Place {
+      ..a.place,
+      line: a.place.line + if placement is :below { 1 } else { 0 },
+    }
+
+    for b in second.lines {
+      if b.place == wanted { meetings.push(Pair { first: a, second: b }) }
+    }
+  }
+
+  if meetings.is_empty() { return none }
+  TrueJoin {
+    files: Pair { first, second },
+    meeting: meetings[Int(pick) % meetings.size],
+    placement,
+  }
+}
+
+fn TrueJoin.results(self) -> Results {
+  inputs = inputs_for(
+    @files.first.text,
+    @meeting.first.reference.label(),
+    @files.second.text,
+    @meeting.second.reference.label(),
+  )
+  run(inputs, @placement)
+}
+
+// An original line, and the line of the result that the concordance gives for it.
+data Traced { side: Side, original: made_up.Written, to: Reference, line: Line, outcome: Text }
+
+fn TrueJoin.trace_lines(self, results: Results) -> List<Traced> {
+  whole = reader.read(results.transcription, "joined")
+  rows = csv.rows(results.concordance, ',')[1..]
+  var traced = List<Traced>()
+  for side in Side.all {
+    file = @files.on(side)
+    for original in file.lines {
+      row = rows[traced.size]
+      expect row[..3].join(",") == "{file.name},{original.file_line},{original.reference.label()}"
+
+      at = references.find(whole, row[3])
+      column = whole.faces[at.face].columns[at.column]
+      line = column.lines[at.line]
+      source = "# from {row[0]} {row[2]}"
+        + if row[4] == "single" { "" } else { ": {original.text}" }
+      expect line.below.count(note => note.text == source) == 1
+
+      to = Reference { face: whole.faces[at.face].name, column: column.number, line: line.number }
+      expect to.label() == row[3]
+      traced.push(Traced { side, original, to, line, outcome: row[4] })
+    }
+  }
+
+  expect traced.size == rows.size
+  expect Set.of(traced.map(one => one.to)).size
+    == whole.faces.sum(face => face.columns.sum(column => column.lines.size))
+  traced
+}
+
+fn TrueJoin.is_in_meeting_column(self, one: Traced) -> Bool {
+  named = @meeting.on(one.side).reference
+  one.original.reference == Reference { ..named, line: one.original.reference.line }
+}
+
+fn check_columns(traced: [Traced]) {
+  for one in traced {
+    place = one.original.place
+    expect one.to.face == made_up.face_names[place.face]
+    if one.to.column is some(column) and column.primes == 0 { expect column.value == place.column }
+    if one.original.reference.column?.primes == 0 { expect one.to.column?.primes == 0 }
+    for other in traced {
+      if other.to.face == one.to.face and other.to.column?.primes == one.to.column?.primes {
+        expect (other.to.column?.value else 1) - (one.to.column?.value else 1)
+          == other.original.place.column - place.column
+      }
+    }
+  }
+}
+
+// Whatever a column's new numbers say is true, and they say all that the meeting shows.
+fn TrueJoin.check_numbers(self, column: [Traced]) {
+  for one in column {
+    if one.to.line.primes == 0 { expect one.to.line.value == one.original.place.line }
+    meets = @is_in_meeting_column(one) and one.original.stretch == @meeting.on(one.side).stretch
+    met = @meeting.on(one.side.other())
+    expect (one.to.line.primes == 0) == (one.original.stretch == 0 or (meets and met.stretch == 0))
+
+    stretch = column.filter(other => other.to.line.primes == one.to.line.primes)
+    if meets { expect stretch.any(other => other.original == met) }
+    for other in stretch {
+      expect other.to.line.value - one.to.line.value
+        == other.original.place.line - one.original.place.line
+    }
+  }
+}
+
+fn TrueJoin.check_readings(self, traced: [Traced], whole: Tablet, flags: [Text]) {
+  for _, same in traced.group_by(one => one.to) {
+    first = same[0]
+    is_settled = whole.is_restored or (@placement is :beside and @is_in_meeting_column(first))
+    outcome = if same.size == 1 { "single" } else if is_settled { "merged" } else { "ambiguous" }
+    expect same.all(one => one.outcome == outcome)
+    if outcome == "ambiguous" {
+      expect first.line.text == first.original.text
+      expect flags.any(flag => flag.starts_with("{first.to.label()}: CHECK: the two readings"))
+    } else {
+      expect first.line.text == whole.reading(first.original.place, shown_in(same))
+    }
+  }
+}
+
+// Returns the pieces whose signs are out of brackets in any of the original lines.
+fn shown_in(same: [Traced]) -> List<Piece> {
+  outside = same.flat_map(one => one.original.text.split(']').map(part => Text(part.cut('[').0)))
+  Piece.all.filter(piece => outside.any(part => part.contains(piece.name)))
+}
+
+// Checks the results, and returns them as a transcription that can be joined again.
+fn TrueJoin.check(self, results: Results, whole: Tablet) -> Transcription {
+  traced = @trace_lines(results)
+  check_columns(traced)
+  @check_readings(traced, whole, results.flags)
+
+  var lines = List<made_up.Written>()
+  for _, column in traced.group_by(one => (one.to.face, one.to.column)) {
+    is_shared = column.any(one => one.side != column[0].side)
+    if is_shared {
+      @check_numbers(column)
+    } else {
+      expect not @is_in_meeting_column(column[0])
+      expect column.all(one => one.to.line == one.original.reference.line)
+    }
+
+    lines.append(column.map(one => made_up.Written {
+      file_line: one.line.file_line,
+      reference: one.to,
+      stretch: if is_shared { one.to.line.primes } else { one.original.stretch },
+      place: one.original.place,
+      text: one.line.text,
+    }))
+  }
+
+  lines.sort_by(line => line.file_line)
+  lines.dedup()
+
+  // Lines that are out of their true order, or are there twice, never go unflagged.
+  for at in 1..lines.size {
+    (upper, lower) = (lines[at - 1].place, lines[at].place)
+    expect upper.face <= lower.face
+    if upper.face == lower.face and (upper.column, upper.line) >= (lower.column, lower.line) {
+      expect is_in_doubt(lines[at].reference, results.flags)
+    }
+  }
+
+  name = "{@files.first.name} + {@files.second.name}"
+  Transcription { name, text: results.transcription, lines }
+}
+
+// Returns true if the order is flagged, among the lines of that column or the columns of its face.
+fn is_in_doubt(line: Reference, flags: [Text]) -> Bool {
+  column = line.label().trim_suffix(line.line.label())
+  flags.any(
+    flag => flag.contains("the join doesn't fix")
+      and (flag.starts_with(column) or flag.starts_with("{line.face} column"))
+  )
+}
+
+test "three pieces with several faces and columns join up to the tablet that they came from" (
+  whole: Tablet,
+  picks: [u16; 2],
+  last_placement: Placement,
+) {
+  for placement in Placement.all {
+    two = true_join(whole.transcribe(:a), whole.transcribe(:b), placement, picks[0]) else continue
+    earlier = two.results()
+    both = two.check(earlier, whole)
+
+    three = true_join(both, whole.transcribe(:c), last_placement, picks[1]) else continue
+    later = three.results() catch Refusal(refusal) {
+      // The third piece can show that two parts which were kept apart are in the wrong order.
+      expect refusal.message.ends_with("would overlap its own, or change their order")
+      expect is_in_doubt(three.meeting.first.reference, earlier.flags)
+      continue
+    }
+
+    _ = three.check(later, whole)
+
+    // Each line still has its first sources, and its flags.
+    before = two.trace_lines(earlier)
+    for one in three.trace_lines(later) {
+      if one.side is :second { continue }
+      was = before.first_where(other => other.to == one.original.reference) else panic("it's there")
+      expect was.line.below.all(note => one.line.below.has(note))
     }
   }
 }
