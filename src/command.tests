@@ -128,6 +128,11 @@ test "a true join puts each line where it was on the tablet" (
 
     var sources = List<Text>()
     for j, other in homes {
+      // Lines that are out of their true order, or are there twice, never go unflagged.
+      if home.file_line < other.file_line and written[i].true_number >= written[j].true_number {
+        expect results.flags.any(flag => flag.contains("the join doesn't fix"))
+      }
+
       if other.number.primes != home.number.primes { continue }
       expect other.number.value - home.number.value
         == written[j].true_number - written[i].true_number
