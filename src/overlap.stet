@@ -1,5 +1,7 @@
 // Finds how two readings of one line lie over each other. Each is a pattern for the whole line, in
 // which x is any one sign and an ellipsis is any number of them.
+part proofs/overlap
+
 import ./signs { Sign }
 
 // One place in the line. A sign stands alone where the other reading has an ellipsis.
@@ -26,6 +28,11 @@ pub fn fit(first: [Sign], second: [Sign], is_first_on_left: Bool) -> Fits? {
     is_fit(fits.first_leftmost, first, second) and is_fit(fits.first_rightmost, first, second)
   }
 
+  claim (result is not none) == can_fit(first, second, 0, 0, none)
+  claim if is_first_on_left and can_fit(first, second, 0, 0, 1) {
+    result is some(fits) and keeps_sides(fits.first_leftmost) and keeps_sides(fits.first_rightmost)
+  }
+
   if is_first_on_left and best_fits(first, second, true) is some(fits) { return fits }
   best_fits(first, second, false)
 }
@@ -35,7 +42,14 @@ fn best_fits(first: [Sign], second: [Sign], must_keep_sides: Bool) -> Fits? {
     keeps_sides(fits.first_leftmost) and keeps_sides(fits.first_rightmost)
   }
 
+  claim if result is not none { can_fit(first, second, 0, 0, none) }
+  claim if can_fit(first, second, 0, 0, if must_keep_sides { 1 } else { none }) {
+    result is not none
+  }
+
   scores = score(first, second, if must_keep_sides { edges_of(first, second) } else { none })
+  proof finds_only_fits(first, second, scores.edges, 0, 0)
+  proof misses_no_fit(first, second, scores.edges, 0, 0, if must_keep_sides { 1 } else { none })
   if scores.at(0, 0) is none { return none }
 
   Fits {
@@ -44,12 +58,66 @@ fn best_fits(first: [Sign], second: [Sign], must_keep_sides: Bool) -> Fits? {
   }
 }
 
+// Returns true if one line can match both readings, from `i` and `j` on. With `least_rank`, it has
+// to keep the sides, and have no sign of a lower rank.
+pub spec fn can_fit(first: [Sign], second: [Sign], i: Int, j: Int, least_rank: Int?) -> Bool {
+  decreases first.size - i + second.size - j
+
+  if not (0 <= i <= first.size and 0 <= j <= second.size) { return false }
+  if i == first.size and j == second.size { return true }
+
+  // An ellipsis can end anywhere.
+  if i < first.size and first[i].name == "..." and can_fit(first, second, i + 1, j, least_rank) {
+    return true
+  }
+
+  if j < second.size and second[j].name == "..." and can_fit(first, second, i, j + 1, least_rank) {
+    return true
+  }
+
+  if i == first.size or j == second.size { return false }
+
+  (a, b) = (first[i], second[j])
+  if a.name != "..." and b.name == "..." {
+    may_follow(least_rank, :first(a))
+      and can_fit(first, second, i + 1, j, raised(least_rank, :first(a)))
+  } else if a.name == "..." and b.name != "..." {
+    may_follow(least_rank, :second(b))
+      and can_fit(first, second, i, j + 1, raised(least_rank, :second(b)))
+  } else {
+    agree(a, b)
+      and may_follow(least_rank, :both(a, b))
+      and can_fit(first, second, i + 1, j + 1, raised(least_rank, :both(a, b)))
+  }
+}
+
+spec fn may_follow(least_rank: Int?, step: Step) -> Bool {
+  if least_rank is some(least) and rank(step) is some(own) { least <= own }
+}
+
+spec fn raised(least_rank: Int?, step: Step) -> Int? {
+  if least_rank is none { none } else { rank(step) else least_rank }
+}
+
+// An x can be any one sign. Two names have to be the same, with the same marks, though a flag may
+// be left out, and a restoration's may differ from that of a sign on the clay.
+spec fn agree(a: Sign, b: Sign) -> Bool {
+  a.name != "..."
+    and b.name != "..."
+    and if is_reading(a.name) and is_reading(b.name) {
+      (a.name, a.is_determinative, a.is_logogram) == (b.name, b.is_determinative, b.is_logogram)
+        and if a.flags != "" and b.flags != "" and is_on_clay(a) == is_on_clay(b) {
+          a.flags == b.flags
+        }
+    }
+}
+
 // The steps hold each sign of both readings once and in order, apart from ellipses, and never put
-// two different names in one place.
+// two signs that disagree in one place.
 pub spec fn is_fit(steps: [Step], first: [Sign], second: [Sign]) -> Bool {
   steps.flat_map(step => from_first(step)) == first.filter(sign => sign.name != "...")
     and steps.flat_map(step => from_second(step)) == second.filter(sign => sign.name != "...")
-    and every step in steps { has_one_name(step) }
+    and every step in steps { is_consistent(step) }
 }
 
 pub spec fn from_first(step: Step) -> [Sign] {
@@ -66,14 +134,14 @@ pub spec fn from_second(step: Step) -> [Sign] {
   }
 }
 
-pub spec fn has_one_name(step: Step) -> Bool {
+pub spec fn is_consistent(step: Step) -> Bool {
   :both(a, b) = step else return true
-  a.name == b.name or not is_reading(a.name) or not is_reading(b.name)
+  agree(a, b) or (a.name == "..." and b.name == "...")
 }
 
 // The signs out of brackets come in this order: those that only the first reading shows, those that
 // both show, and those that only the second shows.
-spec fn keeps_sides(steps: [Step]) -> Bool {
+pub spec fn keeps_sides(steps: [Step]) -> Bool {
   every right in 0..steps.size {
     every left in 0..right {
       if rank(steps[left]) is some(a) and rank(steps[right]) is some(b) { a <= b }
@@ -95,12 +163,17 @@ spec fn is_on_clay(sign: Sign) -> Bool { sign.name != "..." and sign.condition i
 spec fn are_edges(edges: Edges, first: [Sign], second: [Sign]) -> Bool {
   (every i in edges.first_end..first.size { not is_on_clay(first[i]) })
     and every j in 0..min(edges.second_start, second.size) { not is_on_clay(second[j]) }
+    and (edges.first_end == 0
+      or (edges.first_end <= first.size and is_on_clay(first[edges.first_end - 1])))
+    and (edges.second_start >= second.size or is_on_clay(second[edges.second_start]))
 }
 
 // Returns true for the name of a particular sign.
 pub spec fn is_reading(name: Str) -> Bool { name != "..." and name != "x" and name != "X" }
 
 fn can_be_same(a: Sign, b: Sign) -> Bool {
+  claim result == agree(a, b)
+
   if a.is_ellipsis() or b.is_ellipsis() { return false }
   if not a.is_identified() or not b.is_identified() { return true }
 
@@ -166,23 +239,36 @@ fn Scores.after(self, move: Move, first: [Sign], second: [Sign], i: Size, j: Siz
 
 fn score(first: [Sign], second: [Sign], edges: Edges?) -> Scores {
   claim result.edges == edges
+  claim result.cells.size > 0
+    and (result.cells[0] is not none) == can_finish(first, second, edges, 0, 0)
 
   width = second.size + 1
   var scores = Scores { width, cells: List.filled((first.size + 1) * width, none), edges }
   for i in reverse 0..first.size + 1 {
-    for j in reverse 0..width {
-      var best: Int? = if i == first.size and j == second.size { 0 } else { none }
-      for move in Move.all {
-        if scores.after(move, first, second, i, j) is some(total) {
-          best = max(total, best else total)
-        }
-      }
+    invariant scores.edges == edges and is_scored_from(scores, first, second, i, 0)
 
-      scores.cells[i * width + j] = best
+    for j in reverse 0..width {
+      invariant scores.edges == edges and is_scored_from(scores, first, second, i, j)
+
+      scores.cells[i * width + j] = scores.best(first, second, i, j)
     }
   }
 
   scores
+}
+
+fn Scores.best(self, first: [Sign], second: [Sign], i: Size, j: Size) -> Int? {
+  proved require i <= first.size
+    and j <= second.size
+    and is_scored_from(self, first, second, i, j + 1)
+  claim (result is not none) == can_finish(first, second, @edges, i, j)
+
+  var best: Int? = if i == first.size and j == second.size { 0 } else { none }
+  for move in Move.all {
+    if @after(move, first, second, i, j) is some(total) { best = max(total, best else total) }
+  }
+
+  best
 }
 
 // Takes the first of the preferred moves that keeps the best score, at each place.

@@ -131,7 +131,7 @@ fn is_side_by_side(steps: [Step]) -> Bool {
 }
 
 fn combine(steps: [Step]) -> List<Sign> {
-  proved require every step in steps { overlap.has_one_name(step) }
+  proved require every step in steps { overlap.is_consistent(step) }
   claim if succeeds { is_merged(result, steps) }
 
   var merged = List<Sign>()
