@@ -23,11 +23,8 @@ fn merge_signs(first: [Sign], second: [Sign], is_first_on_left: Bool) -> List<Si
   }
 
   // The same holds place by place, and no sign of either reading is lost.
-  claim if succeeds {
-    any steps: List<Step> {
-      overlap.is_fit(steps, first, second) and is_merged(result, steps)
-    }
-  }
+  claim if succeeds { is_merge(result, first, second, is_first_on_left) }
+  claim if not overlap.can_fit(first, second, 0, 0, none) { fails :conflict }
 
   fits = overlap.fit(first, second, is_first_on_left) else fail Obstacle.conflict
   steps = choose_fit(fits, is_first_on_left)
@@ -62,13 +59,39 @@ spec fn shows(line: [Sign], name: Str) -> Bool {
   line.any(sign => sign.name == name and sign.condition is not :lost)
 }
 
+// The line follows one way to fit the readings. If the first is on the left, and any way keeps the
+// sides, that one does.
+spec fn is_merge(merged: [Sign], first: [Sign], second: [Sign], is_first_on_left: Bool) -> Bool {
+  any steps: List<Step> {
+    overlap.is_fit(steps, first, second)
+      and is_merged(merged, steps)
+      and if is_first_on_left and overlap.can_fit(first, second, 0, 0, 1) {
+        overlap.keeps_sides(steps)
+      }
+  }
+}
+
 spec fn is_merged(merged: [Sign], steps: [Step]) -> Bool {
-  merged.size == steps.size and every at in 0..steps.size { stands_for(merged[at], steps[at]) }
+  merged.size == steps.size
+    and (every at in 0..steps.size { stands_for(merged[at], steps[at]) })
+    and every at in 1..steps.size { keeps_division(merged[at].joiner, steps[at - 1], steps[at]) }
+}
+
+// If both readings name two neighboring signs, those are divided as they are in both.
+spec fn keeps_division(joiner: Joiner, before: Step, step: Step) -> Bool {
+  (:both(a, b), :both(c, d)) = (before, step) else return true
+  if overlap.is_reading(a.name)
+      and overlap.is_reading(b.name)
+      and overlap.is_reading(c.name)
+      and overlap.is_reading(d.name) {
+    would_fuse = c.joiner is :adjacent and not a.is_determinative and not c.is_determinative
+    c.joiner == d.joiner and (joiner == c.joiner or would_fuse)
+  }
 }
 
 spec fn stands_for(sign: Sign, step: Step) -> Bool {
   match step {
-    :first(a) | :second(a) => sign.name == a.name and sign.condition == a.condition
+    :first(a) | :second(a) => sign == Sign { ..a, joiner: sign.joiner }
     :both(a, b) => (is_like(sign, a) or is_like(sign, b)) and keeps(sign, a) and keeps(sign, b)
   }
 }
@@ -77,13 +100,18 @@ spec fn is_like(sign: Sign, source: Sign) -> Bool {
   sign.name == source.name and sign.condition == source.condition
 }
 
-// A sign that a fragment identifies keeps its name. If any of it is left there, it stays out of
-// brackets, and if it's damaged there, it stays damaged.
+// A sign that a fragment identifies keeps its name and its marks. If any of it is left there, it
+// stays out of brackets, and if it's damaged there, it stays damaged. Only a restoration that's
+// confirmed can lose its flags.
 spec fn keeps(sign: Sign, source: Sign) -> Bool {
   if overlap.is_reading(source.name) {
     sign.name == source.name
       and (source.condition is :lost or sign.condition is not :lost)
       and (source.condition is :lost | :intact or sign.condition is not :intact)
+      and (sign.is_determinative, sign.is_logogram) == (source.is_determinative, source.is_logogram)
+      and (sign.flags == source.flags
+        or source.flags == ""
+        or (source.condition is :lost and sign.condition is not :lost))
   }
 }
 
