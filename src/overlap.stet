@@ -28,6 +28,10 @@ pub fn fit(first: [Sign], second: [Sign], is_first_on_left: Bool) -> Fits? {
     is_fit(fits.first_leftmost, first, second) and is_fit(fits.first_rightmost, first, second)
   }
 
+  claim if result is some(fits) {
+    come_from(fits.first_leftmost, first, second) and come_from(fits.first_rightmost, first, second)
+  }
+
   claim (result is not none) == can_fit(first, second, 0, 0, none)
   claim if is_first_on_left and can_fit(first, second, 0, 0, 1) {
     result is some(fits) and keeps_sides(fits.first_leftmost) and keeps_sides(fits.first_rightmost)
@@ -118,6 +122,17 @@ pub spec fn is_fit(steps: [Step], first: [Sign], second: [Sign]) -> Bool {
   steps.flat_map(step => from_first(step)) == first.filter(sign => sign.name != "...")
     and steps.flat_map(step => from_second(step)) == second.filter(sign => sign.name != "...")
     and every step in steps { is_consistent(step) }
+}
+
+// No sign of the steps is made up, not even an ellipsis.
+pub spec fn come_from(steps: [Step], first: [Sign], second: [Sign]) -> Bool {
+  every step in steps {
+    match step {
+      :first(a) => first.has(a)
+      :second(b) => second.has(b)
+      :both(a, b) => first.has(a) and second.has(b)
+    }
+  }
 }
 
 pub spec fn from_first(step: Step) -> [Sign] {
@@ -274,12 +289,13 @@ fn Scores.best(self, first: [Sign], second: [Sign], i: Size, j: Size) -> Int? {
 // Takes the first of the preferred moves that keeps the best score, at each place.
 fn follow(first: [Sign], second: [Sign], scores: Scores, preferred: [Move]) -> List<Step> {
   proved require if scores.edges is some(edges) { are_edges(edges, first, second) }
-  claim is_fit(result, first, second)
+  claim is_fit(result, first, second) and come_from(result, first, second)
   claim if scores.edges is not none { keeps_sides(result) }
 
   var steps = List<Step>(), i: Size = 0, j: Size = 0
   while i < first.size or j < second.size {
     invariant i <= first.size and j <= second.size and is_fit(steps, first[..i], second[..j])
+    invariant come_from(steps, first, second)
     invariant if scores.edges is some(edges) {
       keeps_sides(steps) and every step in steps {
         (rank(step) is not some(2 | 3) or j > edges.second_start)

@@ -7,9 +7,28 @@ pub type Obstacle = conflict | ambiguous | unreadable
 
 // `is_first_on_left` says that the first fragment lies to the left of the second.
 pub fn merge(first: Str, second: Str, is_first_on_left: Bool) -> Text {
+  // Both lines are read, and the merged one is written, with each sign in its own brackets.
+  claim if succeeds { is_merged_text(result, first, second, is_first_on_left) }
+  claim if disagree(first, second) { fails :conflict }
+
   first_signs = signs.parse(first) else fail Obstacle.unreadable
   second_signs = signs.parse(second) else fail Obstacle.unreadable
   signs.write(merge_signs(first_signs, second_signs, is_first_on_left))
+}
+
+pub spec fn is_merged_text(text: Str, first: Str, second: Str, is_first_on_left: Bool) -> Bool {
+  a = signs.parse(first) else return false
+  b = signs.parse(second) else return false
+  signs.spells(first, a) and signs.spells(second, b) and any merged: List<Sign> {
+    signs.spells(text, merged) and is_merge(merged, a, b, is_first_on_left)
+  }
+}
+
+// Returns true if both lines can be read, and no one line could match both.
+pub spec fn disagree(first: Str, second: Str) -> Bool {
+  signs.parse(first) is some(a)
+    and signs.parse(second) is some(b)
+    and not overlap.can_fit(a, b, 0, 0, none)
 }
 
 fn merge_signs(first: [Sign], second: [Sign], is_first_on_left: Bool) -> List<Sign> {
@@ -25,6 +44,7 @@ fn merge_signs(first: [Sign], second: [Sign], is_first_on_left: Bool) -> List<Si
   // The same holds place by place, and no sign of either reading is lost.
   claim if succeeds { is_merge(result, first, second, is_first_on_left) }
   claim if not overlap.can_fit(first, second, 0, 0, none) { fails :conflict }
+  claim if succeeds and are_clean(first) and are_clean(second) { are_clean(result) }
 
   fits = overlap.fit(first, second, is_first_on_left) else fail Obstacle.conflict
   steps = choose_fit(fits, is_first_on_left)
@@ -37,14 +57,23 @@ fn merge_signs(first: [Sign], second: [Sign], is_first_on_left: Bool) -> List<Si
     comes_from_a_fragment(merged[at], steps, at, first, second)
   }
 
+  prove every at in 0..merged.size {
+    if are_clean(first) and are_clean(second) { signs.is_clean(merged[at]) }
+  } by {
+    comes_from_a_fragment(merged[at], steps, at, first, second)
+  }
+
   merged
 }
 
 proof fn comes_from_a_fragment(sign: Sign, steps: [Step], at: Int, first: [Sign], second: [Sign]) {
   require overlap.is_fit(steps, first, second), 0 <= at < steps.size, stands_for(sign, steps[at])
+  require overlap.come_from(steps, first, second)
   claim if overlap.is_reading(sign.name) and sign.condition is not :lost {
     shows(first, sign.name) or shows(second, sign.name)
   }
+
+  claim if are_clean(first) and are_clean(second) { signs.is_clean(sign) }
 
   prove every source in overlap.from_first(steps[at]) {
     steps.flat_map(step => overlap.from_first(step)).has(source)
@@ -53,6 +82,10 @@ proof fn comes_from_a_fragment(sign: Sign, steps: [Step], at: Int, first: [Sign]
   prove every source in overlap.from_second(steps[at]) {
     steps.flat_map(step => overlap.from_second(step)).has(source)
   }
+}
+
+spec fn are_clean(line: [Sign]) -> Bool {
+  every sign in line { signs.is_clean(sign) }
 }
 
 spec fn shows(line: [Sign], name: Str) -> Bool {
@@ -92,7 +125,10 @@ spec fn keeps_division(joiner: Joiner, before: Step, step: Step) -> Bool {
 spec fn stands_for(sign: Sign, step: Step) -> Bool {
   match step {
     :first(a) | :second(a) => sign == Sign { ..a, joiner: sign.joiner }
-    :both(a, b) => (is_like(sign, a) or is_like(sign, b)) and keeps(sign, a) and keeps(sign, b)
+    :both(a, b) => (is_like(sign, a) or is_like(sign, b))
+      and (sign.flags == a.flags or sign.flags == b.flags)
+      and keeps(sign, a)
+      and keeps(sign, b)
   }
 }
 
