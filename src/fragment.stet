@@ -31,6 +31,26 @@ pub data Line {
   below: List<Note> = [],
 }
 
+// No face, column or line number is repeated, so a reference names at most one line.
+pub spec fn Fragment.is_tidy(self) -> Bool {
+  every i, face in @faces {
+    face.is_tidy() and every j in 0..i { @faces[j].name != face.name }
+  }
+}
+
+pub spec fn Face.is_tidy(self) -> Bool {
+  every i, column in @columns {
+    column.is_tidy() and every j in 0..i { @columns[j].number != column.number }
+  }
+}
+
+// Also, each gap between two lines is with the lower one, where the numbering looks for it.
+pub spec fn Column.is_tidy(self) -> Bool {
+  notes.has_no_gap(@comments) and every i, line in @lines {
+    notes.has_no_gap(line.below) and every j in 0..i { @lines[j].number != line.number }
+  }
+}
+
 // Something in a transcription that can't be made sense of.
 pub data Mistake { file_line: Int, message: Text }
 

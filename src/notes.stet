@@ -37,6 +37,9 @@ pub fn gap(length: Size?) -> Note {
 }
 
 pub fn parse(text: Str) -> Note? {
+  claim (result is not none)
+    == (text.starts_with("#") or text.starts_with(">>") or text.starts_with("$"))
+
   if text.starts_with("#") or text.starts_with(">>") { return Note { kind: :comment, text } }
   Note { kind: kind_of_description(try text.strip_prefix("$")), text }
 }
@@ -65,6 +68,10 @@ fn parse_length(word: Text) -> Count? {
 }
 
 pub fn Note.is_gap(self) -> Bool { @kind is :gap(_) }
+
+pub spec fn has_no_gap(notes: [Note]) -> Bool {
+  every note in notes { note.kind is not :gap(_) }
+}
 
 // Returns how many lines the notes say are lost, or none if a gap's length is unknown.
 pub fn lost_lines(notes: [Note]) -> Size? {

@@ -1,11 +1,30 @@
 // The names of text lines, such as "obverse 2:3'" for line 3' of the obverse's second column.
-import ./fragment { Fragment }
+import ./fragment { Column, Face, Fragment }
 import ./numbers { Number }
 
 pub data Reference { face: Text, column: Number?, line: Number }
 
 // A line's place in a fragment's lists.
 pub data Location { face: Size, column: Size, line: Size }
+
+pub spec data TextLine { reference: Reference, file_line: Int, text: Text }
+
+// Lists a fragment's text lines in their file's order.
+pub spec fn text_lines(faces: [Face]) -> [TextLine] {
+  faces.flat_map(face => lines_of_face(face.name, face.columns))
+}
+
+pub spec fn lines_of_face(face: Text, columns: [Column]) -> [TextLine] {
+  columns.flat_map(column => lines_of_column(face, column))
+}
+
+pub spec fn lines_of_column(face: Text, column: Column) -> [TextLine] {
+  column.lines.map(line => TextLine {
+    reference: Reference { face, column: column.number, line: line.number },
+    file_line: line.file_line,
+    text: line.text,
+  })
+}
 
 pub type NotFound = malformed | no_such_line | several(List<Reference>)
 
