@@ -39,6 +39,14 @@ pub fn renumber(positions: Pair<List<Number>>, meeting: Pair<Number>) -> Pair<Li
     }
   }
 
+  // No two lines of one fragment get the same number, and none comes before line 1.
+  claim if succeeds {
+    every side: Side {
+      (every number in result.on(side) { number.value >= 1 })
+        and if numbers.are_distinct(positions.on(side)) { numbers.are_distinct(result.on(side)) }
+    }
+  }
+
   are_both_true = meeting.first.primes == 0 and meeting.second.primes == 0
   if are_both_true and meeting.first != meeting.second { fail Clash.true_numbers_differ }
 
@@ -114,9 +122,17 @@ fn place(side: Side, position: Number, meeting: Pair<Number>, last_in_first: Siz
 }
 
 // A stretch that gets true numbers has to fit below the fragment's lines that already had them.
-fn check_order(numbers: [Number]) {
-  if numbers.any(number => number.value < 1) { fail Clash.above_the_top }
-  true_numbers = numbers.filter(number => number.primes == 0)
+fn check_order(column: [Number]) {
+  claim if succeeds {
+    every i, number in column {
+      number.value >= 1 and every j in 0..i {
+        if number.primes == 0 and column[j].primes == 0 { column[j].value < number.value }
+      }
+    }
+  }
+
+  if column.any(number => number.value < 1) { fail Clash.above_the_top }
+  true_numbers = column.filter(number => number.primes == 0)
   for at in 1..true_numbers.size {
     if true_numbers[at].value <= true_numbers[at - 1].value { fail Clash.out_of_order }
   }

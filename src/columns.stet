@@ -1,4 +1,6 @@
 // Joins two fragments' parts of one column.
+part rules/columns, proofs/columns
+
 import ./alignment
 import ./annotations { Outcome }
 import ./fragment { Column, Line, Mistake }
@@ -22,7 +24,8 @@ pub data Meeting { lines: Pair<Size>, placement: Placement }
 // Where an original line went.
 pub data Move { side: Side, file_line: Int, number: Number, outcome: Outcome }
 
-pub data Joined { column: Column, moves: List<Move> }
+// `numbers` has the new number of each of the parts' lines.
+pub data Joined { column: Column, moves: List<Move>, numbers: ProofOnly<Pair<List<Number>>> }
 
 pub data Misnumbered { side: Side, mistake: Mistake }
 
@@ -34,6 +37,7 @@ data Source { side: Side, at: Size }
 data Layout {
   parts: Pair<Part>,
   positions: Pair<List<Number>>,
+  numbers: Pair<List<Number>>,
   rows: List<Row>,
   doubtful: Set<Source> = Set(),
   is_first_on_left: Bool = false,
@@ -42,11 +46,26 @@ data Layout {
 // With no meeting, only lines that have true numbers are put together. A column in which only one
 // fragment has text keeps its numbers.
 pub fn join(take parts: Pair<Part>, number: Number?, meeting: Meeting?) -> Joined {
+  proved require parts.first.column.is_tidy() and parts.second.column.is_tidy()
+
+  // The lines are given just the new numbers, and those follow the rules on primes.
+  claim if succeeds { is_numbering(result.numbers, parts, meeting) }
+  claim if succeeds {
+    has_just(result.column.lines.map(line => line.number), result.numbers)
+  }
+
+  claim if succeeds and have_both_text(parts) {
+    numbers.are_rising(result.column.lines.map(line => line.number))
+  }
+
   is_shared = not parts.first.column.lines.is_empty() and not parts.second.column.lines.is_empty()
   layout = if is_shared { align(parts, meeting) } else { keep_numbers(parts) }
   var column = Column { number, comments: layout.comments(), end: layout.end() }
   var moves = List<Move>()
   for at, row in layout.rows {
+    invariant column.lines.size == at
+      and every i in 0..at { column.lines[i].number == layout.rows[i].number }
+
     (text, outcome) = layout.reading(row)
     column.lines.push(Line {
       file_line: layout.line(row.sources[0]).file_line,
@@ -62,27 +81,33 @@ pub fn join(take parts: Pair<Part>, number: Number?, meeting: Meeting?) -> Joine
     }
   }
 
-  Joined { column, moves }
+  proof rows_have_just(layout.rows, column.lines.map(line => line.number), layout.numbers)
+  Joined { column, moves, numbers: proof_only(layout.numbers) }
 }
 
 fn keep_numbers(take parts: Pair<Part>) -> Layout {
+  proved require parts.first.column.is_tidy()
+    and parts.second.column.is_tidy()
+    and not have_both_text(parts)
+  claim result.parts == parts and result.is_sound() and are_as_written(result.numbers, parts)
+
   written = Pair {
     first: parts.first.column.lines.map(line => line.number),
     second: parts.second.column.lines.map(line => line.number),
   }
 
-  Layout { parts, rows: single_rows(written), positions: written }
+  Layout { parts, rows: single_rows(written), positions: written, numbers: written }
 }
 
 fn align(take parts: Pair<Part>, meeting: Meeting?) -> Layout {
+  claim if succeeds { result.parts == parts and result.is_sound() }
+  claim if succeeds { numbers.are_rising(result.rows.map(row => row.number)) }
+  claim if succeeds { is_renumbering(result.numbers, parts, meeting) }
+
   placed = Pair { first: positions_in(parts, :first), second: positions_in(parts, :second) }
   joint = if meeting is some(known) { joint_of(known, placed) } else { alignment.at_the_top }
-  singles = single_rows(alignment.renumber(placed, joint)).sorted_by(row => row.number)
-  var rows = List<Row>()
-  for same_line in singles.chunks_by(row => row.number) {
-    rows.push(Row { number: same_line[0].number, sources: same_line.flat_map(row => row.sources) })
-  }
-
+  numbered = alignment.renumber(placed, joint)
+  rows = shared_rows(numbered)
   var doubtful = Set<Source>()
   for side in Side.all {
     for at in alignment.doubtful_starts(side, placed, joint) { doubtful.add(Source { side, at }) }
@@ -91,6 +116,7 @@ fn align(take parts: Pair<Part>, meeting: Meeting?) -> Layout {
   Layout {
     parts,
     positions: placed,
+    numbers: numbered,
     rows,
     doubtful,
     is_first_on_left: meeting?.placement == :beside,
@@ -109,7 +135,47 @@ fn joint_of(meeting: Meeting, placed: Pair<List<Number>>) -> Pair<Number> {
   Pair { first, second: placed.second[meeting.lines.second] }
 }
 
+// Puts the lines in order, and those that have the same number in one row.
+fn shared_rows(numbered: Pair<List<Number>>) -> List<Row> {
+  proved require numbers.are_distinct(numbered.first) and numbers.are_distinct(numbered.second)
+  claim are_rows_of(result, numbered) and numbers.are_rising(result.map(row => row.number))
+
+  singles = single_rows(numbered).sorted_by(row => row.number)
+  prove every row in singles { row.sources.size == 1 and is_row_of(row, numbered) }
+  prove every i in 0..singles.size {
+    every j in 0..i { comes_before(singles[j], singles[i]) }
+  }
+
+  prove are_rows_of(singles, numbered)
+  var rows = List<Row>()
+  for at, single in singles {
+    invariant every row in rows { is_row_of(row, numbered) }
+    invariant numbers.are_rising(rows.map(row => row.number))
+    invariant every i in 0..at {
+      any row in rows { row.sources.has(singles[i].sources[0]) }
+    }
+
+    invariant if rows.last() is some(last) {
+      at > 0
+        and last.number == singles[at - 1].number
+        and last.sources.last() == singles[at - 1].sources[0]
+    }
+
+    if rows.last()?.number == single.number {
+      rows[rows.size - 1].sources.extend(single.sources)
+    } else {
+      rows.push(single)
+    }
+  }
+
+  rows
+}
+
 fn single_rows(numbered: Pair<List<Number>>) -> List<Row> {
+  claim result.size == numbered.first.size + numbered.second.size
+  claim every i, row in result { is_single_row(row, i, numbered) }
+  claim are_rows_of(result, numbered)
+
   var rows = List<Row>()
   for side in Side.all {
     for at, number in numbered.on(side) {

@@ -25,6 +25,8 @@ pub data ColumnClash { clash: Clash }
 data Placed { number: Number?, side: Side, at: Size, is_doubtful: Bool = false }
 
 pub fn join(parts: Pair<Part>, meeting: Meeting?) -> Joined {
+  proved require parts.first.face.is_tidy() and parts.second.face.is_tidy()
+
   var face = Face { name: parts.first.face.name, heading: heading(parts), notes: face_notes(parts) }
   var moves = List<Move>()
   placed = place_columns(parts, meeting)

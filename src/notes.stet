@@ -73,9 +73,14 @@ pub spec fn has_no_gap(notes: [Note]) -> Bool {
   every note in notes { note.kind is not :gap(_) }
 }
 
+pub spec fn known_loss(notes: [Note]) -> Int {
+  notes.sum(note => if note.kind is :gap(some(length)) { length } else { 0 })
+}
+
 // Returns how many lines the notes say are lost, or none if a gap's length is unknown.
 pub fn lost_lines(notes: [Note]) -> Size? {
   claim (result is none) == notes.any(note => note.kind is :gap(none))
+  claim if result is some(lost) { lost == known_loss(notes) }
 
   var total: Size = 0
   for note in notes {

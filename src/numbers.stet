@@ -6,6 +6,22 @@ pub data Number { primes: Size = 0, value: Int }
 
 Number is Ordered
 
+pub spec fn is_before(a: Number, b: Number) -> Bool {
+  a.primes < b.primes or (a.primes == b.primes and a.value < b.value)
+}
+
+pub spec fn are_rising(column: [Number]) -> Bool {
+  every i in 0..column.size {
+    every j in 0..i { is_before(column[j], column[i]) }
+  }
+}
+
+pub spec fn are_distinct(column: [Number]) -> Bool {
+  every i in 0..column.size {
+    every j in 0..i { column[j] != column[i] }
+  }
+}
+
 // Counts from the input are checked against this, so that adding them up can't overflow.
 pub type Count = Int where 1 <= it <= 999_999_999
 

@@ -17,15 +17,24 @@ pub fn of_lines(lines: [Line]) -> List<Number> {
       if follows_unknown_gap(lines[gap_at]) {
         every below in gap_at..lines.size {
           result[below].primes > 0
-            and every above in 0..gap_at { result[above].primes < result[below].primes }
+            and every earlier in 0..gap_at { result[earlier].primes < result[below].primes }
         }
       }
     }
   }
 
+  // Where a line can be counted from the one above it, or from the top, it is.
+  claim if succeeds { are_counted(lines, result) }
+  claim if succeeds {
+    numbers.are_rising(result) and every position in result { position.value >= 1 }
+  }
+
   var positions = List<Number>(), position = top, written = top
   for at, line in lines {
     invariant every earlier in 0..at { positions[earlier].primes <= position.primes }
+    invariant positions.size == at and are_counted(lines[..at], positions)
+    invariant position == above(positions, at) and written == (lines.get(at - 1)?.number else top)
+    invariant numbers.are_rising(positions) and every earlier in positions { earlier.value >= 1 }
 
     position = match distance(written, line) {
       some(lines_down) => Number { ..position, value: position.value + lines_down }
@@ -39,7 +48,26 @@ pub fn of_lines(lines: [Line]) -> List<Number> {
   positions
 }
 
-spec fn follows_unknown_gap(line: Line) -> Bool { line.above.any(note => note.kind is :gap(none)) }
+// Returns the number before the one at that index.
+pub spec fn above(column: [Number], at: Int) -> Number { column.get(at - 1) else top }
+
+// A line is as far below the one before it as the gap between them says, or else as their written
+// numbers do. That's unless the gap is of unknown length, or the primes change.
+pub spec fn are_counted(lines: [Line], new: [Number]) -> Bool {
+  new.size == lines.size and every at, line in lines {
+    spec written = lines.get(at - 1)?.number else top
+    spec lost = notes.known_loss(line.above)
+    if not follows_unknown_gap(line) and line.number.primes == written.primes {
+      new[at].primes == above(new, at).primes
+        and new[at].value - above(new, at).value
+          == if lost > 0 { lost + 1 } else { line.number.value - written.value }
+    }
+  }
+}
+
+pub spec fn follows_unknown_gap(line: Line) -> Bool {
+  line.above.any(note => note.kind is :gap(none))
+}
 
 // Returns how far the line is below the one before it, or none if that's unknown.
 fn distance(previous: Number, line: Line) -> Int? {

@@ -12,6 +12,8 @@ pub data Joined { tablet: Fragment, moves: List<Move> }
 pub type Mismatch = same_name | different_faces
 
 pub fn join(fragments: Pair<Fragment>, meeting: Pair<Location>, placement: Placement) -> Joined {
+  proved require fragments.first.is_tidy() and fragments.second.is_tidy()
+
   if fragments.first.name == fragments.second.name { fail Mismatch.same_name }
   meeting_face = fragments.first.faces[meeting.first.face].name
   if fragments.second.faces[meeting.second.face].name != meeting_face {

@@ -1,0 +1,71 @@
+// What the claims on `join` mean.
+part of columns
+
+spec fn have_both_text(parts: Pair<Part>) -> Bool {
+  parts.first.column.lines.size > 0 and parts.second.column.lines.size > 0
+}
+
+spec fn is_numbering(new: Pair<List<Number>>, parts: Pair<Part>, meeting: Meeting?) -> Bool {
+  if have_both_text(parts) {
+    is_renumbering(new, parts, meeting)
+  } else {
+    are_as_written(new, parts)
+  }
+}
+
+spec fn are_as_written(new: Pair<List<Number>>, parts: Pair<Part>) -> Bool {
+  new.first == parts.first.column.lines.map(line => line.number)
+    and new.second == parts.second.column.lines.map(line => line.number)
+}
+
+spec fn is_renumbering(new: Pair<List<Number>>, parts: Pair<Part>, meeting: Meeting?) -> Bool {
+  (if meeting is some(known) { do_meet(new, known) }) and every side: Side {
+    positions.are_counted(parts.on(side).column.lines, new.on(side))
+      and counts_across_no_gap(parts.on(side).column.lines, new.on(side))
+      and every at, number in new.on(side) {
+        if number.primes == 0 { can_be_true(parts, meeting, side, at) }
+      }
+  }
+}
+
+spec fn do_meet(new: Pair<List<Number>>, meeting: Meeting) -> Bool {
+  new.first.get(meeting.lines.first) is some(first)
+    and new.second.get(meeting.lines.second) is some(second)
+    and second.primes == first.primes
+    and second.value == first.value + if meeting.placement is :below { 1 } else { 0 }
+}
+
+// Two lines with a gap of unknown length between them have different primes, unless each has a true
+// number.
+spec fn counts_across_no_gap(lines: [Line], new: [Number]) -> Bool {
+  every lower in 0..new.size {
+    every upper in 0..lower {
+      if new[upper].primes == new[lower].primes > 0 { are_linked(lines, upper, lower) }
+    }
+  }
+}
+
+// A true number is counted from the top of the line's own fragment, or through the meeting from the
+// top of the other one.
+spec fn can_be_true(parts: Pair<Part>, meeting: Meeting?, side: Side, at: Int) -> Bool {
+  own = parts.on(side).column.lines
+  other = parts.on(side.other()).column.lines
+  are_linked(own, -1, at)
+    or meeting is some(known)
+      and are_linked(own, known.lines.on(side), at)
+      and are_linked(other, -1, known.lines.on(side.other()))
+}
+
+// Returns true if no gap of unknown length lies between two of the lines. The top is at -1.
+spec fn are_linked(lines: [Line], a: Int, b: Int) -> Bool {
+  every at, line in lines {
+    if min(a, b) < at <= max(a, b) { not positions.follows_unknown_gap(line) }
+  }
+}
+
+spec fn has_just(written: [Number], new: Pair<List<Number>>) -> Bool {
+  (every number in written { new.first.has(number) or new.second.has(number) })
+    and every side: Side {
+      every number in new.on(side) { written.has(number) }
+    }
+}
