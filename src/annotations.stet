@@ -25,6 +25,8 @@ pub fn source(fragment: Str, reference: Reference, reading: Str?) -> Note {
 
 // Turns a $ line that's true of one fragment, but not of the joined tablet, into a comment.
 pub fn superseded(fragment: Str, note: Note) -> Note {
+  claim result.kind is :comment
+
   description = note.text.strip_prefix("$") else return note
   notes.comment("{fragment} alone: {description.trim()}".trim_end())
 }

@@ -46,7 +46,7 @@ data Layout {
 // With no meeting, only lines that have true numbers are put together. A column in which only one
 // fragment has text keeps its numbers.
 pub fn join(take parts: Pair<Part>, number: Number?, meeting: Meeting?) -> Joined {
-  proved require parts.first.column.is_tidy() and parts.second.column.is_tidy()
+  proved require are_tidy(parts)
 
   // The lines are given just the new numbers, and those follow the rules on primes.
   claim if succeeds { is_numbering(result.numbers, parts, meeting) }
@@ -58,6 +58,20 @@ pub fn join(take parts: Pair<Part>, number: Number?, meeting: Meeting?) -> Joine
     numbers.are_rising(result.column.lines.map(line => line.number))
   }
 
+  // The gaps between the new numbers are written as they are, and no others are.
+  claim if succeeds { result.column.number == number and result.column.is_tidy() }
+  claim if succeeds and have_both_text(parts) {
+    every at, line in result.column.lines {
+      describes_gap(
+        notes.gaps_in(line.above),
+        result.column.lines.get(at - 1)?.number else positions.top,
+        line.number,
+        parts,
+        result.numbers,
+      )
+    }
+  }
+
   is_shared = not parts.first.column.lines.is_empty() and not parts.second.column.lines.is_empty()
   layout = if is_shared { align(parts, meeting) } else { keep_numbers(parts) }
   var column = Column { number, comments: layout.comments(), end: layout.end() }
@@ -65,6 +79,10 @@ pub fn join(take parts: Pair<Part>, number: Number?, meeting: Meeting?) -> Joine
   for at, row in layout.rows {
     invariant column.lines.size == at
       and every i in 0..at { column.lines[i].number == layout.rows[i].number }
+    invariant notes.has_no_gap(column.comments) and column.number == number
+    invariant every i, line in column.lines {
+      notes.has_no_gap(line.below) and if is_shared { layout.is_gap_above(line.above, i) }
+    }
 
     (text, outcome) = layout.reading(row)
     column.lines.push(Line {
@@ -86,9 +104,7 @@ pub fn join(take parts: Pair<Part>, number: Number?, meeting: Meeting?) -> Joine
 }
 
 fn keep_numbers(take parts: Pair<Part>) -> Layout {
-  proved require parts.first.column.is_tidy()
-    and parts.second.column.is_tidy()
-    and not have_both_text(parts)
+  proved require are_tidy(parts) and not have_both_text(parts)
   claim result.parts == parts and result.is_sound() and are_as_written(result.numbers, parts)
 
   written = Pair {
@@ -102,7 +118,9 @@ fn keep_numbers(take parts: Pair<Part>) -> Layout {
 fn align(take parts: Pair<Part>, meeting: Meeting?) -> Layout {
   claim if succeeds { result.parts == parts and result.is_sound() }
   claim if succeeds { numbers.are_rising(result.rows.map(row => row.number)) }
-  claim if succeeds { is_renumbering(result.numbers, parts, meeting) }
+  claim if succeeds {
+    is_renumbering(result.numbers, parts, meeting) and result.has_positions()
+  }
 
   placed = Pair { first: positions_in(parts, :first), second: positions_in(parts, :second) }
   joint = if meeting is some(known) { joint_of(known, placed) } else { alignment.at_the_top }
@@ -207,6 +225,8 @@ fn Layout.reading(self, row: Row) -> (Text, Outcome) {
 }
 
 fn Layout.comments(self) -> List<Note> {
+  claim if are_tidy(@parts) { notes.has_no_gap(result) }
+
   var comments = List<Note>()
   for side in Side.all {
     part = @parts.on(side)
@@ -220,11 +240,16 @@ fn Layout.comments(self) -> List<Note> {
 }
 
 fn Layout.notes_below(self, at: Size, outcome: Outcome) -> List<Note> {
+  proved require are_tidy(@parts)
+  claim notes.has_no_gap(result)
+
   row = @rows[at]
   var comments = List<Note>(), remarks = List<Note>()
   if outcome.flag is some(flag) { comments.push(notes.comment(flag)) }
   for source in row.sources { comments.append(@questions(source, row.number)) }
   for source in row.sources {
+    invariant notes.has_no_gap(comments) and notes.has_no_gap(remarks)
+
     part = @parts.on(source.side)
     line = @line(source)
     reference = Reference { face: part.face, column: part.column.number, line: line.number }
@@ -270,6 +295,9 @@ fn Layout.questions(self, source: Source, number: Number) -> List<Note> {
 // A gap keeps its wording if the join has left it as it was. Otherwise that becomes a comment, and
 // whatever is left of the gap is described anew.
 fn Layout.notes_above(self, at: Size) -> List<Note> {
+  proved require @is_sound()
+  claim if @has_positions() { @is_gap_above(result, at) }
+
   row = @rows[at]
   gap = positions.lines_between(@rows.get(at - 1)?.number else positions.top, row.number)
   unchanged =
@@ -279,7 +307,17 @@ fn Layout.notes_above(self, at: Size) -> List<Note> {
   var above = List<Note>()
   if described is some(source) { above.extend(@line(source).above) }
   if unchanged.is_empty() and gap != 0 { above.push(notes.gap(gap)) }
+  spec gaps = notes.gaps_in(above)
+  prove if @has_positions() { @is_gap_above(above, at) } by {
+    if (described else unchanged.first()) is some(source) {
+      prove gaps == notes.gaps_in(@line(source).above)
+      kept_gap_is_right(self, source, at)
+    }
+  }
+
   for source in row.sources {
+    invariant notes.gaps_in(above) == gaps
+
     if source != described {
       @add_superseded(edit above, source.side, @line(source).above)
     }
@@ -323,10 +361,14 @@ fn Layout.gap_above(self, source: Source) -> Int? {
 }
 
 fn Layout.add_superseded(self, edit kept: List<Note>, side: Side, own: [Note]) {
+  claim notes.gaps_in(kept) == notes.gaps_in(old kept)
+
   kept.append(@without_gaps(side, own.filter(note => not kept.has(note))))
 }
 
 fn Layout.without_gaps(self, side: Side, own: [Note]) -> List<Note> {
+  claim notes.has_no_gap(result)
+
   name = @parts.on(side).fragment
   own.map(note => if note.is_gap() { annotations.superseded(name, note) } else { note })
 }

@@ -2,7 +2,8 @@
 import unicode
 import ./numbers { Count }
 
-pub data Note { kind: Kind, text: Text }
+pub type Note { pub readonly kind: Kind, pub readonly text: Text }
+  claim (@kind is :comment) == not @text.starts_with("$")
 
 pub type Kind =
   | comment     // a # line
@@ -31,6 +32,13 @@ const spelled_counts: List<Text> = [
 pub fn comment(text: Str) -> Note { Note { kind: :comment, text: "# {text}" } }
 
 pub fn gap(length: Size?) -> Note {
+  claim result.kind == :gap(length)
+  claim match length {
+    none => result.text == "$ (gap of unknown length)"
+    some(1) => result.text == "$ 1 line missing"
+    some(count) => result.text == "$ " + signed_decimal(count) + " lines missing"
+  }
+
   lines = length else return Note { kind: :gap(none), text: "$ (gap of unknown length)" }
   noun = if lines == 1 { "line" } else { "lines" }
   Note { kind: :gap(lines), text: "$ {lines} {noun} missing" }
@@ -73,6 +81,8 @@ pub spec fn has_no_gap(notes: [Note]) -> Bool {
   every note in notes { note.kind is not :gap(_) }
 }
 
+pub spec fn gaps_in(notes: [Note]) -> [Note] { notes.filter(note => note.kind is :gap(_)) }
+
 pub spec fn known_loss(notes: [Note]) -> Int {
   notes.sum(note => if note.kind is :gap(some(length)) { length } else { 0 })
 }
@@ -92,6 +102,8 @@ pub fn lost_lines(notes: [Note]) -> Size? {
 
 // Adds the other fragment's notes, without those that both have.
 pub fn add_new(edit kept: List<Note>, others: [Note]) {
+  claim if has_no_gap(old kept) and has_no_gap(others) { has_no_gap(kept) }
+
   kept.append(others.filter(note => not kept.has(note)))
 }
 

@@ -62,6 +62,8 @@ test "a gap that the join describes reads back as that gap" {
   expect parse(note.text) == note
 }
 
+test "so does a gap of any length" (length: Count) { expect parse(gap(length).text) == gap(length) }
+
 test "gaps in a row add up, unless one is of unknown length" {
   known = ["$ 2 lines broken", "$ single ruling", "$ 1 line traces"].filter_map(text => parse(text))
   expect lost_lines(known) == 3

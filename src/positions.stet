@@ -14,7 +14,7 @@ pub fn of_lines(lines: [Line]) -> List<Number> {
   // Nothing is counted across a gap of unknown length, neither from the top nor from another line.
   claim if succeeds {
     every gap_at in 0..lines.size {
-      if follows_unknown_gap(lines[gap_at]) {
+      if starts_stretch(lines, gap_at) {
         every below in gap_at..lines.size {
           result[below].primes > 0
             and every earlier in 0..gap_at { result[earlier].primes < result[below].primes }
@@ -52,12 +52,12 @@ pub fn of_lines(lines: [Line]) -> List<Number> {
 pub spec fn above(column: [Number], at: Int) -> Number { column.get(at - 1) else top }
 
 // A line is as far below the one before it as the gap between them says, or else as their written
-// numbers do. That's unless the gap is of unknown length, or the primes change.
+// numbers do. That's unless it starts a stretch.
 pub spec fn are_counted(lines: [Line], new: [Number]) -> Bool {
   new.size == lines.size and every at, line in lines {
     spec written = lines.get(at - 1)?.number else top
     spec lost = notes.known_loss(line.above)
-    if not follows_unknown_gap(line) and line.number.primes == written.primes {
+    if not starts_stretch(lines, at) {
       new[at].primes == above(new, at).primes
         and new[at].value - above(new, at).value
           == if lost > 0 { lost + 1 } else { line.number.value - written.value }
@@ -65,9 +65,13 @@ pub spec fn are_counted(lines: [Line], new: [Number]) -> Bool {
   }
 }
 
-pub spec fn follows_unknown_gap(line: Line) -> Bool {
-  line.above.any(note => note.kind is :gap(none))
+// A change in the primes is a gap of unknown length too, even with no $ line.
+pub spec fn starts_stretch(lines: [Line], at: Int) -> Bool {
+  line = lines.get(at) else return false
+  follows_unknown_gap(line) or line.number.primes != (lines.get(at - 1)?.number else top).primes
 }
+
+spec fn follows_unknown_gap(line: Line) -> Bool { line.above.any(note => note.kind is :gap(none)) }
 
 // Returns how far the line is below the one before it, or none if that's unknown.
 fn distance(previous: Number, line: Line) -> Int? {

@@ -45,3 +45,36 @@ proof fn rows_have_just(rows: [Row], written: [Number], numbered: Pair<List<Numb
   require are_rows_of(rows, numbered), written == rows.map(row => row.number)
   claim has_just(written, numbered)
 }
+
+spec fn Layout.has_positions(self) -> Bool {
+  every side: Side {
+    positions.are_counted(@parts.on(side).column.lines, @positions.on(side))
+      and every at in 0..@positions.on(side).size {
+        if positions.starts_stretch(@parts.on(side).column.lines, at) {
+          @positions.on(side)[at].primes != positions.above(@positions.on(side), at).primes
+        }
+      }
+  }
+}
+
+spec fn Layout.is_gap_above(self, above: [Note], at: Int) -> Bool {
+  row = @rows.get(at) else return false
+  upper = @rows.get(at - 1)?.number else positions.top
+  describes_gap(notes.gaps_in(above), upper, row.number, @parts, @numbers)
+}
+
+proof fn kept_gap_is_right(layout: Layout, source: Source, at: Size) {
+  require layout.is_sound(), layout.has_positions(), at < layout.rows.size
+  require layout.rows[at].sources.has(source), layout.keeps_neighbor(source, at)
+
+  spec upper = layout.rows.get(at - 1)?.number else positions.top
+
+  require layout.gap_above(source) == positions.lines_between(upper, layout.rows[at].number)
+
+  claim layout.is_gap_above(layout.line(source).above, at)
+
+  own = layout.line(source).above
+  prove notes.known_loss(notes.gaps_in(own)) == notes.known_loss(own) >= 0
+  prove positions.above(layout.numbers.on(source.side), source.at) == upper
+  prove is_kept(notes.gaps_in(own), upper, layout.rows[at].number, layout.parts, layout.numbers)
+}

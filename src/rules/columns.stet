@@ -1,6 +1,10 @@
 // What the claims on `join` mean.
 part of columns
 
+spec fn are_tidy(parts: Pair<Part>) -> Bool {
+  parts.first.column.is_tidy() and parts.second.column.is_tidy()
+}
+
 spec fn have_both_text(parts: Pair<Part>) -> Bool {
   parts.first.column.lines.size > 0 and parts.second.column.lines.size > 0
 }
@@ -58,8 +62,8 @@ spec fn can_be_true(parts: Pair<Part>, meeting: Meeting?, side: Side, at: Int) -
 
 // Returns true if no gap of unknown length lies between two of the lines. The top is at -1.
 spec fn are_linked(lines: [Line], a: Int, b: Int) -> Bool {
-  every at, line in lines {
-    if min(a, b) < at <= max(a, b) { not positions.follows_unknown_gap(line) }
+  every at in 0..lines.size {
+    if min(a, b) < at <= max(a, b) { not positions.starts_stretch(lines, at) }
   }
 }
 
@@ -68,4 +72,40 @@ spec fn has_just(written: [Number], new: Pair<List<Number>>) -> Bool {
     and every side: Side {
       every number in new.on(side) { written.has(number) }
     }
+}
+
+// `gaps` are the $ lines for lost text between two neighboring lines. If those have the same
+// primes, no gap is of unknown length, and any count is right. And the gaps either say just what
+// the numbers do, or are the ones that a fragment had between the same two lines.
+spec fn describes_gap(
+  gaps: [Note],
+  upper: Number,
+  lower: Number,
+  parts: Pair<Part>,
+  new: Pair<List<Number>>,
+) -> Bool {
+  lost = lower.value - upper.value - 1
+  is_original = is_kept(gaps, upper, lower, parts, new)
+  if upper.primes != lower.primes {
+    return is_original or (gaps is [gap] and gap.kind is :gap(none))
+  }
+
+  (every gap in gaps { gap.kind is not :gap(none) })
+    and (notes.known_loss(gaps) == lost or (notes.known_loss(gaps) == 0 and is_original))
+}
+
+spec fn is_kept(
+  gaps: [Note],
+  upper: Number,
+  lower: Number,
+  parts: Pair<Part>,
+  new: Pair<List<Number>>,
+) -> Bool {
+  any side: Side {
+    any at, line in parts.on(side).column.lines {
+      gaps == notes.gaps_in(line.above)
+        and positions.above(new.on(side), at) == upper
+        and new.on(side).get(at) == lower
+    }
+  }
 }
