@@ -19,6 +19,9 @@ pub fn is_flag(note: Note) -> Bool {
 
 // A line that two fragments share quotes the reading of each.
 pub fn source(fragment: Str, reference: Reference, reading: Str?) -> Note {
+  claim result.text.starts_with("# from ")
+  claim if reading is some(text) { result.text.ends_with(text.trim_end()) }
+
   quote = if reading is some(text) { ": {text}" } else { "" }
   notes.comment("from {fragment} {reference.label()}{quote}".trim_end())
 }

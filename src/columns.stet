@@ -9,7 +9,7 @@ import ./numbers { Number }
 import ./pair { Pair, Side }
 import ./positions
 import ./readings
-import ./references { Reference }
+import ./references { Reference, TextLine }
 
 // One fragment's part of the column, which is empty if it has none.
 pub data Part { fragment: Text, face: Text, column: Column }
@@ -72,6 +72,23 @@ pub fn join(take parts: Pair<Part>, number: Number?, meeting: Meeting?) -> Joine
     }
   }
 
+  // Two lines that get one number are merged, or else flagged. Either way, both are quoted.
+  claim if succeeds and have_both_text(parts) {
+    every line in result.column.lines {
+      joins_its_readings(line, parts, result.numbers, meeting?.placement == :beside)
+    }
+  }
+
+  // Any other line is left as it was.
+  claim if succeeds {
+    every line in result.column.lines { keeps_lone_reading(line, parts, result.numbers) }
+  }
+
+  // Each move names the line that holds the original's text.
+  claim if succeeds {
+    every move in result.moves { is_true_move(move, parts, result.column.lines) }
+  }
+
   is_shared = not parts.first.column.lines.is_empty() and not parts.second.column.lines.is_empty()
   layout = if is_shared { align(parts, meeting) } else { keep_numbers(parts) }
   var column = Column { number, comments: layout.comments(), end: layout.end() }
@@ -84,16 +101,18 @@ pub fn join(take parts: Pair<Part>, number: Number?, meeting: Meeting?) -> Joine
       notes.has_no_gap(line.below) and if is_shared { layout.is_gap_above(line.above, i) }
     }
 
-    (text, outcome) = layout.reading(row)
-    column.lines.push(Line {
-      file_line: layout.line(row.sources[0]).file_line,
-      number: row.number,
-      text,
-      above: layout.notes_above(at),
-      below: layout.notes_below(at, outcome),
-    })
+    invariant every line in column.lines {
+      joins_its_readings(line, layout.parts, layout.numbers, layout.is_first_on_left)
+    }
 
+    invariant every line in column.lines { keeps_lone_reading(line, layout.parts, layout.numbers) }
+    invariant every move in moves { is_true_move(move, layout.parts, column.lines) }
+
+    (line, outcome) = layout.joined_line(at)
+    column.lines.push(line)
     for source in row.sources {
+      invariant every move in moves { is_true_move(move, layout.parts, column.lines) }
+
       file_line = layout.line(source).file_line
       moves.push(Move { side: source.side, file_line, number: row.number, outcome })
     }
@@ -117,6 +136,10 @@ fn keep_numbers(take parts: Pair<Part>) -> Layout {
 
 fn align(take parts: Pair<Part>, meeting: Meeting?) -> Layout {
   claim if succeeds { result.parts == parts and result.is_sound() }
+  claim if succeeds {
+    result.is_first_on_left == (meeting is some(known) and known.placement is :beside)
+  }
+
   claim if succeeds { numbers.are_rising(result.rows.map(row => row.number)) }
   claim if succeeds {
     is_renumbering(result.numbers, parts, meeting) and result.has_positions()
@@ -206,8 +229,38 @@ fn single_rows(numbered: Pair<List<Number>>) -> List<Row> {
 
 fn Layout.line(self, source: Source) -> read Line { @parts.on(source.side).column.lines[source.at] }
 
+fn Layout.joined_line(self, at: Size) -> (Line, Outcome) {
+  proved require @is_sound() and are_tidy(@parts) and at < @rows.size
+  claim result.0.number == @rows[at].number and notes.has_no_gap(result.0.below)
+  claim if @has_positions() { @is_gap_above(result.0.above, at) }
+  claim keeps_lone_reading(result.0, @parts, @numbers)
+  claim joins_its_readings(result.0, @parts, @numbers, @is_first_on_left)
+  claim every source in @rows[at].sources {
+    holds_line(result.0, @parts.on(source.side), source.at, result.1)
+  }
+
+  row = @rows[at]
+  (text, outcome) = @reading(row)
+  line = Line {
+    file_line: @line(row.sources[0]).file_line,
+    number: row.number,
+    text,
+    above: @notes_above(at),
+    below: @notes_below(at, outcome),
+  }
+
+  (line, outcome)
+}
+
 // Where the readings can't be merged, the line is the first fragment's, and comments quote both.
 fn Layout.reading(self, row: Row) -> (Text, Outcome) {
+  claim match row.sources {
+    [only] => result.1 is :single and result.0 == @line(only).text
+    [first, second] =>
+      is_outcome(result.1, result.0, @line(first).text, @line(second).text, @is_first_on_left)
+    else => true
+  }
+
   first = @line(row.sources[0]).text
   other = row.sources.get(1) else return (first, :single)
   merged = readings.merge(first, @line(other).text, @is_first_on_left) catch obstacle {
@@ -241,14 +294,18 @@ fn Layout.comments(self) -> List<Note> {
 
 fn Layout.notes_below(self, at: Size, outcome: Outcome) -> List<Note> {
   proved require are_tidy(@parts)
-  claim notes.has_no_gap(result)
+  claim notes.has_no_gap(result) and has_flag(result, outcome)
+  claim at < @rows.size and every source in @rows[at].sources { @is_cited(result, source, outcome) }
 
   row = @rows[at]
   var comments = List<Note>(), remarks = List<Note>()
   if outcome.flag is some(flag) { comments.push(notes.comment(flag)) }
   for source in row.sources { comments.append(@questions(source, row.number)) }
-  for source in row.sources {
-    invariant notes.has_no_gap(comments) and notes.has_no_gap(remarks)
+  for done, source in row.sources {
+    invariant notes.has_no_gap(comments)
+      and notes.has_no_gap(remarks)
+      and has_flag(comments, outcome)
+    invariant every i in 0..done { @is_cited(comments, row.sources[i], outcome) }
 
     part = @parts.on(source.side)
     line = @line(source)

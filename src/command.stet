@@ -2,7 +2,7 @@
 // done.
 import ./alignment { Clash }
 import ./columns { Misnumbered, Placement }
-import ./concordance
+import ./concordance { Entry }
 import ./faces { ColumnClash }
 import ./fragment { Fragment, Mistake }
 import ./pair { Pair }
@@ -17,7 +17,28 @@ pub data Results { transcription: Text, concordance: Text, flags: List<Text> }
 
 pub data Refusal { message: Text }
 
+// What was read from the files, and what the results are written from.
+data Join { fragments: Pair<Fragment>, whole: Fragment, rows: List<Entry> }
+
 pub fn run(inputs: Pair<Input>, placement: Placement) -> Results {
+  joined = join(inputs, placement)
+  Results {
+    transcription: joined.whole.transcription(),
+    concordance: concordance.to_csv(joined.rows),
+    flags: tablet.flags(joined.whole),
+  }
+}
+
+fn join(inputs: Pair<Input>, placement: Placement) -> Join {
+  // Each text line of the two files has one row. Its new reference names just one line of the
+  // joined tablet, and that line holds its text.
+  claim if succeeds {
+    is_read_from(result.fragments.first, inputs.first)
+      and is_read_from(result.fragments.second, inputs.second)
+      and concordance.is_concordance(result.rows, result.fragments, result.whole)
+      and result.whole.is_tidy()
+  }
+
   fragments = Pair { first: read(inputs.first), second: read(inputs.second) }
   meeting = Pair {
     first: find(fragments.first, inputs.first),
@@ -33,11 +54,12 @@ pub fn run(inputs: Pair<Input>, placement: Placement) -> Results {
     }
   }
 
-  Results {
-    transcription: joined.tablet.transcription(),
-    concordance: concordance.to_csv(concordance.entries(fragments, joined.moves)),
-    flags: tablet.flags(joined.tablet),
-  }
+  rows = concordance.entries(fragments, joined)
+  Join { fragments, whole: joined.tablet, rows }
+}
+
+spec fn is_read_from(whole: Fragment, input: Input) -> Bool {
+  reader.is_read_from(references.text_lines(whole.faces), reader.lines_of(input.contents))
 }
 
 fn read(input: Input) -> Fragment {

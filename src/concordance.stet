@@ -2,9 +2,10 @@
 import csv
 import ./annotations { Outcome }
 import ./faces { Move }
-import ./fragment { Column, Face, Fragment }
+import ./fragment { Fragment }
 import ./pair { Pair, Side }
-import ./references { Reference }
+import ./references { Reference, TextLine }
+import ./tablet { Joined }
 
 pub data Original { fragment: Text, file_line: Int, reference: Reference }
 
@@ -12,34 +13,58 @@ pub data Entry { original: Original, to: Reference, outcome: Outcome }
 
 // The entries are made from the fragments and not from the moves, so a line that the join dropped
 // would be a panic, and not a missing row.
-pub fn entries(fragments: Pair<Fragment>, moves: [Move]) -> List<Entry> {
-  // Every original text line appears exactly once, in its file's order.
-  claim result.map(entry => entry.original)
-    == text_lines(fragments.first) + text_lines(fragments.second)
+pub fn entries(fragments: Pair<Fragment>, joined: Joined) -> List<Entry> {
+  proved require every side: Side {
+    have_own_file_lines(references.text_lines(fragments.on(side).faces))
+  }
 
-  entries_of(fragments.first, :first, moves) + entries_of(fragments.second, :second, moves)
+  proved require every move in joined.moves {
+    tablet.is_true_move(move, fragments.on(move.side), joined.tablet)
+  }
+
+  claim is_concordance(result, fragments, joined.tablet)
+
+  entries_of(fragments.first, :first, joined) + entries_of(fragments.second, :second, joined)
 }
 
-spec fn text_lines(whole: Fragment) -> [Original] {
-  whole.faces.flat_map(face => lines_of_face(whole.name, face))
+// Every original text line appears exactly once, in its file's order.
+pub spec fn is_concordance(rows: [Entry], fragments: Pair<Fragment>, joined: Fragment) -> Bool {
+  in_first = references.text_lines(fragments.first.faces).size
+  in_first <= rows.size
+    and are_entries_of(rows[..in_first], fragments.first, joined)
+    and are_entries_of(rows[in_first..], fragments.second, joined)
 }
 
-spec fn lines_of_face(name: Text, face: Face) -> [Original] {
-  face.columns.flat_map(column => lines_of_column(name, face.name, column))
+// Each entry's new reference names a line of the joined tablet that holds the original's text.
+spec fn are_entries_of(rows: [Entry], whole: Fragment, joined: Fragment) -> Bool {
+  lines = references.text_lines(whole.faces)
+  rows.size == lines.size and every at, row in rows {
+    row.original == original_of(whole.name, lines[at]) and any face in joined.faces {
+      faces.holds_at(face, row.to, whole.name, lines[at], row.outcome)
+    }
+  }
 }
 
-spec fn lines_of_column(name: Text, face: Text, column: Column) -> [Original] {
-  column.lines.map(line => Original {
-    fragment: name,
-    file_line: line.file_line,
-    reference: Reference { face, column: column.number, line: line.number },
-  })
+spec fn original_of(name: Text, line: TextLine) -> Original {
+  Original { fragment: name, file_line: line.file_line, reference: line.reference }
 }
 
-fn entries_of(whole: Fragment, side: Side, moves: [Move]) -> List<Entry> {
-  claim result.map(entry => entry.original) == text_lines(whole)
+spec fn have_own_file_lines(lines: [TextLine]) -> Bool {
+  every i in 0..lines.size {
+    every j in 0..i { lines[j].file_line != lines[i].file_line }
+  }
+}
 
-  by_file_line = Map.of(moves.filter(move => move.side == side), move => (move.file_line, move))
+fn entries_of(whole: Fragment, side: Side, joined: Joined) -> List<Entry> {
+  proved require have_own_file_lines(references.text_lines(whole.faces))
+  proved require every move in joined.moves {
+    if move.side == side { tablet.is_true_move(move, whole, joined.tablet) }
+  }
+
+  claim are_entries_of(result, whole, joined.tablet)
+
+  moves = joined.moves.filter(move => move.side == side)
+  by_file_line = Map.of(moves, move => (move.file_line, move))
   originals(whole).map(original => {
     move = by_file_line.get(original.file_line) else panic("the join places every line")
     Entry { original, to: move.to, outcome: move.outcome }
@@ -47,11 +72,19 @@ fn entries_of(whole: Fragment, side: Side, moves: [Move]) -> List<Entry> {
 }
 
 fn originals(whole: Fragment) -> List<Original> {
-  claim result == text_lines(whole)
+  claim result == references.text_lines(whole.faces).map(line => original_of(whole.name, line))
 
   var found = List<Original>()
-  for face in whole.faces {
-    for column in face.columns {
+  for i, face in whole.faces {
+    invariant found
+      == references.text_lines(whole.faces[..i]).map(line => original_of(whole.name, line))
+
+    spec before = found
+    for j, column in face.columns {
+      invariant found
+        == before + references.lines_of_face(face.name, face.columns[..j])
+          .map(line => original_of(whole.name, line))
+
       for line in column.lines {
         reference = Reference { face: face.name, column: column.number, line: line.number }
         found.push(Original { fragment: whole.name, file_line: line.file_line, reference })

@@ -1,6 +1,5 @@
 import ./reader
 import ./references { Location }
-import ./tablet
 
 test "each line has a row, with its old and new references" {
   fragments = Pair {
@@ -10,7 +9,7 @@ test "each line has a row, with its old and new references" {
 
   top = Location { face: 0, column: 0, line: 0 }
   joined = tablet.join(fragments, Pair { first: top, second: top }, :same_line)
-  expect to_csv(entries(fragments, joined.moves)) == """
+  expect to_csv(entries(fragments, joined)) == """
     fragment,file line,old reference,new reference,outcome
     "IM 1, a",4,obverse 2:1,obverse 2:1,merged
     "IM 1, a",5,obverse 2:2,obverse 2:2,conflict

@@ -1,4 +1,6 @@
 // Joins two fragments' parts of one face, by working out which of their columns are the same.
+part proofs/faces
+
 import ./alignment { Clash }
 import ./annotations { Outcome }
 import ./columns
@@ -6,7 +8,7 @@ import ./fragment { Column, Face }
 import ./notes { Note }
 import ./numbers { Number }
 import ./pair { Pair, Side }
-import ./references { Reference }
+import ./references { Reference, TextLine }
 
 // One fragment's part of the face, which is empty if it has none.
 pub data Part { fragment: Text, face: Face }
@@ -26,11 +28,27 @@ data Placed { number: Number?, side: Side, at: Size, is_doubtful: Bool = false }
 
 pub fn join(parts: Pair<Part>, meeting: Meeting?) -> Joined {
   proved require parts.first.face.is_tidy() and parts.second.face.is_tidy()
+  claim if succeeds {
+    result.face.is_tidy() and result.face.name == parts.first.face.name
+  }
+
+  claim if succeeds {
+    every move in result.moves { is_true_move(move, parts.on(move.side), result.face) }
+  }
 
   var face = Face { name: parts.first.face.name, heading: heading(parts), notes: face_notes(parts) }
   var moves = List<Move>()
   placed = place_columns(parts, meeting)
-  for same in placed.chunks_by(column => column.number) {
+  groups = placed.chunks_by(column => column.number)
+  proof groups_differ(placed)
+  for at, same in groups {
+    invariant face.name == parts.first.face.name and face.columns.size == at
+    invariant every i, column in face.columns {
+      column.is_tidy() and column.number == groups[i][0].number
+    }
+
+    invariant every move in moves { is_true_move(move, parts.on(move.side), face) }
+
     number = same[0].number
     lines = if meeting is some(known) and same.any(column => is_in(column, known)) {
       some(known.lines)
@@ -39,20 +57,45 @@ pub fn join(parts: Pair<Part>, meeting: Meeting?) -> Joined {
     }
 
     pieces = Pair { first: piece(parts, same, :first), second: piece(parts, same, :second) }
+    spec given = pieces
     var joined = columns.join(pieces, number, lines)
-    for column in same {
-      if column.is_doubtful { joined.column.comments.push(question(parts, column.side)) }
-    }
-
-    for move in joined.moves {
-      to = Reference { face: face.name, column: number, line: move.number }
-      moves.push(Move { side: move.side, file_line: move.file_line, to, outcome: move.outcome })
-    }
-
+    doubtful = same.filter(column => column.is_doubtful)
+    joined.column.comments.append(doubtful.map(column => question(parts, column.side)))
     face.columns.push(joined.column)
+    prove every move in moves { is_true_move(move, parts.on(move.side), face) }
+    for move in joined.moves {
+      invariant every earlier in moves { is_true_move(earlier, parts.on(earlier.side), face) }
+
+      to = Reference { face: face.name, column: number, line: move.number }
+      moved = Move { side: move.side, file_line: move.file_line, to, outcome: move.outcome }
+      proof stays_true(move, given, moved, parts.on(move.side), face, at)
+      moves.push(moved)
+    }
   }
 
   Joined { face, moves }
+}
+
+// The move is of one of the part's lines, and names the line that holds it now.
+pub spec fn is_true_move(move: Move, part: Part, joined: Face) -> Bool {
+  any original in references.lines_of_face(part.face.name, part.face.columns) {
+    original.file_line == move.file_line
+      and holds_at(joined, move.to, part.fragment, original, move.outcome)
+  }
+}
+
+pub spec fn holds_at(
+  face: Face,
+  to: Reference,
+  name: Str,
+  original: TextLine,
+  outcome: Outcome,
+) -> Bool {
+  face.name == to.face and any column in face.columns {
+    column.number == to.column and any line in column.lines {
+      line.number == to.line and columns.holds(line, name, original, outcome)
+    }
+  }
 }
 
 fn is_in(column: Placed, meeting: Meeting) -> Bool { column.at == meeting.columns.on(column.side) }
@@ -82,6 +125,9 @@ fn face_notes(parts: Pair<Part>) -> List<Note> {
 
 // Returns both fragments' columns in their new order.
 fn place_columns(parts: Pair<Part>, meeting: Meeting?) -> List<Placed> {
+  proved require parts.first.face.is_tidy() and parts.second.face.is_tidy()
+  claim if succeeds { are_grouped(result) }
+
   first = as_numbered(parts, :first)
   second = as_numbered(parts, :second)
   both = first + second
@@ -120,7 +166,10 @@ fn place_columns(parts: Pair<Part>, meeting: Meeting?) -> List<Placed> {
     }
   }
 
-  placed.sorted_by(column => position(column))
+  prove every column in placed { column.number is not none }
+  placed.sort_by(column => position(column))
+  proof sorted_are_grouped(placed)
+  placed
 }
 
 fn as_numbered(parts: Pair<Part>, side: Side) -> List<Placed> {
@@ -132,6 +181,12 @@ fn as_numbered(parts: Pair<Part>, side: Side) -> List<Placed> {
 fn position(column: Placed) -> Number { column.number else Number { primes: 1, value: 1 } }
 
 fn piece(parts: Pair<Part>, same: [Placed], side: Side) -> columns.Part {
+  spec whole = parts.on(side)
+  claim result.fragment == whole.fragment and if whole.face.is_tidy() { result.column.is_tidy() }
+  claim every line in references.lines_of_column(result.face, result.column) {
+    references.lines_of_face(whole.face.name, whole.face.columns).has(line)
+  }
+
   part = parts.on(side)
   column = match same.first_where(each_column => each_column.side == side) {
     some(own) => part.face.columns[own.at]

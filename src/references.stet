@@ -7,7 +7,7 @@ pub data Reference { face: Text, column: Number?, line: Number }
 // A line's place in a fragment's lists.
 pub data Location { face: Size, column: Size, line: Size }
 
-pub spec data TextLine { reference: Reference, file_line: Int, text: Text }
+pub data TextLine { reference: Reference, file_line: Int, text: Text }
 
 // Lists a fragment's text lines in their file's order.
 pub spec fn text_lines(faces: [Face]) -> [TextLine] {

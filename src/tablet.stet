@@ -13,6 +13,10 @@ pub type Mismatch = same_name | different_faces
 
 pub fn join(fragments: Pair<Fragment>, meeting: Pair<Location>, placement: Placement) -> Joined {
   proved require fragments.first.is_tidy() and fragments.second.is_tidy()
+  claim if succeeds { result.tablet.is_tidy() }
+  claim if succeeds {
+    every move in result.moves { is_true_move(move, fragments.on(move.side), result.tablet) }
+  }
 
   if fragments.first.name == fragments.second.name { fail Mismatch.same_name }
   meeting_face = fragments.first.faces[meeting.first.face].name
@@ -29,7 +33,12 @@ pub fn join(fragments: Pair<Fragment>, meeting: Pair<Location>, placement: Place
   }
 
   var tablet = join_headers(fragments.first, fragments.second), moves = List<Move>()
-  for name in face_names(fragments) {
+  names = face_names(fragments)
+  for at, name in names {
+    invariant tablet.faces.size == at
+      and every i, face in tablet.faces { face.is_tidy() and face.name == names[i] }
+    invariant every move in moves { is_true_move(move, fragments.on(move.side), tablet) }
+
     parts = Pair { first: part_of(fragments.first, name), second: part_of(fragments.second, name) }
     joined = faces.join(parts, if name == meeting_face { some(face_meeting) } else { none })
     tablet.faces.push(joined.face)
@@ -37,6 +46,15 @@ pub fn join(fragments: Pair<Fragment>, meeting: Pair<Location>, placement: Place
   }
 
   Joined { tablet, moves }
+}
+
+// The move is of one of the fragment's lines, and names the line that holds it now.
+pub spec fn is_true_move(move: Move, whole: Fragment, tablet: Fragment) -> Bool {
+  any original in references.text_lines(whole.faces) {
+    original.file_line == move.file_line and any face in tablet.faces {
+      faces.holds_at(face, move.to, whole.name, original, move.outcome)
+    }
+  }
 }
 
 fn join_headers(first: Fragment, second: Fragment) -> Fragment {
@@ -57,6 +75,10 @@ fn join_headers(first: Fragment, second: Fragment) -> Fragment {
 
 // Returns the faces that either fragment has, in reading order.
 fn face_names(fragments: Pair<Fragment>) -> List<Text> {
+  claim every i in 0..result.size {
+    every j in 0..i { result[j] != result[i] }
+  }
+
   var names = List<Text>()
   for side in Side.all {
     for face in fragments.on(side).faces { names.push_unique(face.name) }
@@ -66,6 +88,12 @@ fn face_names(fragments: Pair<Fragment>) -> List<Text> {
 }
 
 fn part_of(whole: Fragment, name: Str) -> faces.Part {
+  claim result.fragment == whole.name and result.face.name == name
+  claim if whole.is_tidy() { result.face.is_tidy() }
+  claim every line in references.lines_of_face(result.face.name, result.face.columns) {
+    references.text_lines(whole.faces).has(line)
+  }
+
   face = whole.faces.first_where(face => face.name == name) else Face { name, heading: name }
   faces.Part { fragment: whole.name, face }
 }

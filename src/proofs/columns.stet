@@ -78,3 +78,9 @@ proof fn kept_gap_is_right(layout: Layout, source: Source, at: Size) {
   prove positions.above(layout.numbers.on(source.side), source.at) == upper
   prove is_kept(notes.gaps_in(own), upper, layout.rows[at].number, layout.parts, layout.numbers)
 }
+
+spec fn Layout.is_cited(self, below: [Note], source: Source, outcome: Outcome) -> Bool {
+  part = @parts.on(source.side)
+  originals(part).get(source.at) is some(original)
+    and cites(below, part.fragment, original, outcome)
+}

@@ -109,3 +109,92 @@ spec fn is_kept(
     }
   }
 }
+
+spec fn joins_its_readings(
+  line: Line,
+  parts: Pair<Part>,
+  new: Pair<List<Number>>,
+  is_beside: Bool,
+) -> Bool {
+  opaque
+  every i, first in parts.first.column.lines {
+    every j, second in parts.second.column.lines {
+      if new.first.get(i) == line.number and new.second.get(j) == line.number {
+        any outcome: Outcome {
+          is_outcome(outcome, line.text, first.text, second.text, is_beside)
+            and holds_line(line, parts.first, i, outcome)
+            and holds_line(line, parts.second, j, outcome)
+        }
+      }
+    }
+  }
+}
+
+spec fn is_outcome(outcome: Outcome, text: Str, first: Str, second: Str, is_beside: Bool) -> Bool {
+  opaque
+  outcome is not :single
+    and (if readings.disagree(first, second) { outcome is :conflict })
+    and if outcome is :merged {
+      readings.is_merged_text(text, first, second, is_beside)
+    } else {
+      text == first
+    }
+}
+
+spec fn keeps_lone_reading(line: Line, parts: Pair<Part>, new: Pair<List<Number>>) -> Bool {
+  opaque
+  every side: Side {
+    every at, number in new.on(side) {
+      if number == line.number and not new.on(side.other()).has(number) {
+        holds_line(line, parts.on(side), at, :single)
+      }
+    }
+  }
+}
+
+pub spec fn is_true_move(move: Move, parts: Pair<Part>, lines: [Line]) -> Bool {
+  part = parts.on(move.side)
+  any original in originals(part) {
+    original.file_line == move.file_line and any line in lines {
+      line.number == move.number and holds(line, part.fragment, original, move.outcome)
+    }
+  }
+}
+
+spec fn originals(part: Part) -> [TextLine] { references.lines_of_column(part.face, part.column) }
+
+spec fn holds_line(line: Line, part: Part, at: Int, outcome: Outcome) -> Bool {
+  originals(part).get(at) is some(original) and holds(line, part.fragment, original, outcome)
+}
+
+// The line names the original as a source. It has the original's text unchanged, or else quotes it,
+// and is either merged from it or flagged.
+pub spec fn holds(line: Line, name: Str, original: TextLine, outcome: Outcome) -> Bool {
+  opaque
+  cites(line.below, name, original, outcome) and match outcome {
+    :single => line.text == original.text
+    :merged => any other: Text {
+      readings.is_merged_text(line.text, original.text, other, false)
+        or readings.is_merged_text(line.text, other, original.text, false)
+    }
+    :conflict | :ambiguous | :uncompared => has_flag(line.below, outcome)
+  }
+}
+
+spec fn cites(below: [Note], name: Str, original: TextLine, outcome: Outcome) -> Bool {
+  below.has(
+    annotations.source(
+      name,
+      original.reference,
+      if outcome is :single { none } else { original.text },
+    )
+  )
+}
+
+spec fn has_flag(below: [Note], outcome: Outcome) -> Bool {
+  match outcome {
+    :single | :merged => true
+    :conflict => any note in below { note.text.starts_with("# CONFLICT:") }
+    :ambiguous | :uncompared => any note in below { note.text.starts_with("# CHECK:") }
+  }
+}
