@@ -254,6 +254,7 @@ fn Layout.joined_line(self, at: Size) -> (Line, Outcome) {
 
 // Where the readings can't be merged, the line is the first fragment's, and comments quote both.
 fn Layout.reading(self, row: Row) -> (Text, Outcome) {
+  proved require @is_sound() and is_row_of(row, @numbers)
   claim match row.sources {
     [only] => result.1 is :single and result.0 == @line(only).text
     [first, second] =>

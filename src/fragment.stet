@@ -77,21 +77,56 @@ pub fn face_kind(name: Str) -> FaceKind? {
 pub fn Face.has_text(self) -> Bool { @columns.any(column => not column.lines.is_empty()) }
 
 pub fn Fragment.transcription(self) -> Text {
+  // Below the header is every face, column, line and note, in order, each number with all its
+  // primes.
+  claim result.ends_with(@faces.flat_map(face => face.written()))
+
   var out = if @id == @name { "&{@id}\n" } else { "&{@id} = {@name}\n" }
   (comments, descriptions) = notes.split_comments(@notes)
   write_notes(edit out, comments)
   if @object is some(object) { out.add("@{object}\n") }
   write_notes(edit out, descriptions)
-  for face in @faces {
-    out.add("@{face.heading}\n")
-    write_notes(edit out, face.notes)
-    for column in face.columns { out.add(column.transcription()) }
+  spec header = out
+  for at, face in @faces {
+    invariant out == header + @faces[..at].flat_map(earlier => earlier.written())
+
+    write_face(edit out, face)
   }
 
   out
 }
 
+spec fn Face.written(self) -> [u8] {
+  "@" + @heading + "\n" + written_notes(@notes) + @columns.flat_map(column => column.written())
+}
+
+spec fn Column.written(self) -> [u8] {
+  heading = if @number is some(number) { "@column " + number.written() + "\n" } else { [] }
+  heading + written_notes(@comments) + @lines.flat_map(line => line.written()) + written_notes(@end)
+}
+
+const whitespace = ascii_set(" \t\n\r\u{c}")
+
+spec fn Line.written(self) -> [u8] {
+  written_notes(@above)
+    + (@number.written() + ". " + @text).trim_end_chars(whitespace)
+    + "\n"
+    + written_notes(@below)
+}
+
+spec fn written_notes(all: [Note]) -> [u8] { all.flat_map(note => note.text.bytes + ['\n']) }
+
+fn write_face(edit out: Text, face: Face) {
+  claim out == old out + face.written()
+
+  out.add("@{face.heading}\n")
+  write_notes(edit out, face.notes)
+  for column in face.columns { out.add(column.transcription()) }
+}
+
 pub fn Column.transcription(self) -> Text {
+  claim result == @written()
+
   var out = if @number is some(number) { "@column {number.label()}\n" } else { "" }
   write_notes(edit out, @comments)
   for line in @lines {
@@ -105,5 +140,7 @@ pub fn Column.transcription(self) -> Text {
 }
 
 fn write_notes(edit out: Text, written: [Note]) {
+  claim out == old out + written_notes(written)
+
   for note in written { out.add("{note.text}\n") }
 }

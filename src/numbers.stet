@@ -36,7 +36,13 @@ pub fn parse(text: Str) -> Number? {
   Number { primes: primes.size, value: try parse_count(digits) }
 }
 
-pub fn Number.label(self) -> Text { "{@value}" + "'".repeat(@primes) }
+pub fn Number.label(self) -> Text {
+  claim result == @written()
+
+  "{@value}" + "'".repeat(@primes)
+}
+
+pub spec fn Number.written(self) -> [u8] { signed_decimal(@value) + repeated_byte('\'', @primes) }
 
 expect parse("12") == Number { value: 12 }
 expect parse("3\u{2033}") == Number { primes: 2, value: 3 }
