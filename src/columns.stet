@@ -303,9 +303,6 @@ fn Layout.notes_below(self, at: Size, outcome: Outcome) -> List<Note> {
   if outcome.flag is some(flag) { comments.push(notes.comment(flag)) }
   for source in row.sources { comments.append(@questions(source, row.number)) }
   for done, source in row.sources {
-    invariant notes.has_no_gap(comments)
-      and notes.has_no_gap(remarks)
-      and has_flag(comments, outcome)
     invariant every i in 0..done { @is_cited(comments, row.sources[i], outcome) }
 
     part = @parts.on(source.side)

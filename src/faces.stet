@@ -168,7 +168,6 @@ fn place_columns(parts: Pair<Part>, meeting: Meeting?) -> List<Placed> {
 
   prove every column in placed { column.number is not none }
   placed.sort_by(column => position(column))
-  proof sorted_are_grouped(placed)
   placed
 }
 

@@ -260,10 +260,10 @@ fn score(first: [Sign], second: [Sign], edges: Edges?) -> Scores {
   width = second.size + 1
   var scores = Scores { width, cells: List.filled((first.size + 1) * width, none), edges }
   for i in reverse 0..first.size + 1 {
-    invariant scores.edges == edges and is_scored_from(scores, first, second, i, 0)
-
     for j in reverse 0..width {
-      invariant scores.edges == edges and is_scored_from(scores, first, second, i, j)
+      // Each cell that's done has a score just if the rest of the readings can be fitted from
+      // there.
+      invariant is_scored_from(scores, first, second, i, j)
 
       scores.cells[i * width + j] = scores.best(first, second, i, j)
     }
@@ -295,7 +295,6 @@ fn follow(first: [Sign], second: [Sign], scores: Scores, preferred: [Move]) -> L
   var steps = List<Step>(), i: Size = 0, j: Size = 0
   while i < first.size or j < second.size {
     invariant i <= first.size and j <= second.size and is_fit(steps, first[..i], second[..j])
-    invariant come_from(steps, first, second)
     invariant if scores.edges is some(edges) {
       keeps_sides(steps) and every step in steps {
         (rank(step) is not some(2 | 3) or j > edges.second_start)

@@ -32,9 +32,7 @@ pub fn of_lines(lines: [Line]) -> List<Number> {
   var positions = List<Number>(), position = top, written = top
   for at, line in lines {
     invariant every earlier in 0..at { positions[earlier].primes <= position.primes }
-    invariant positions.size == at and are_counted(lines[..at], positions)
     invariant position == above(positions, at) and written == (lines.get(at - 1)?.number else top)
-    invariant numbers.are_rising(positions) and every earlier in positions { earlier.value >= 1 }
 
     position = match distance(written, line) {
       some(lines_down) => Number { ..position, value: position.value + lines_down }

@@ -142,7 +142,6 @@ fn Reader.start_column(edit self, number: Number, doubt: Str) {
   }
 
   @fragment.faces[@fragment.faces.size - 1].columns.push(Column { number })
-  proof adds_to_last_face(old @fragment.faces, @fragment.faces, [])
 }
 
 fn Reader.read_text(edit self, line: Str) {

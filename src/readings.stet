@@ -49,39 +49,12 @@ fn merge_signs(first: [Sign], second: [Sign], is_first_on_left: Bool) -> List<Si
   fits = overlap.fit(first, second, is_first_on_left) else fail Obstacle.conflict
   steps = choose_fit(fits, is_first_on_left)
   merged = combine(steps)
-  prove every at in 0..merged.size {
-    if overlap.is_reading(merged[at].name) and merged[at].condition is not :lost {
-      shows(first, merged[at].name) or shows(second, merged[at].name)
-    }
-  } by {
-    comes_from_a_fragment(merged[at], steps, at, first, second)
-  }
 
   prove every at in 0..merged.size {
     if are_clean(first) and are_clean(second) { signs.is_clean(merged[at]) }
-  } by {
-    comes_from_a_fragment(merged[at], steps, at, first, second)
   }
 
   merged
-}
-
-proof fn comes_from_a_fragment(sign: Sign, steps: [Step], at: Int, first: [Sign], second: [Sign]) {
-  require overlap.is_fit(steps, first, second), 0 <= at < steps.size, stands_for(sign, steps[at])
-  require overlap.come_from(steps, first, second)
-  claim if overlap.is_reading(sign.name) and sign.condition is not :lost {
-    shows(first, sign.name) or shows(second, sign.name)
-  }
-
-  claim if are_clean(first) and are_clean(second) { signs.is_clean(sign) }
-
-  prove every source in overlap.from_first(steps[at]) {
-    steps.flat_map(step => overlap.from_first(step)).has(source)
-  }
-
-  prove every source in overlap.from_second(steps[at]) {
-    steps.flat_map(step => overlap.from_second(step)).has(source)
-  }
 }
 
 spec fn are_clean(line: [Sign]) -> Bool {

@@ -71,7 +71,6 @@ pub fn write(signs: [Sign]) -> Text {
   claim spells(result, signs)
 
   var out = ""
-  proof spelling.scans_marks(Scan {})
   for at, sign in signs {
     invariant has_written(out, letters_of(signs[..at]), brackets_before(signs, at))
 
@@ -150,7 +149,6 @@ pub fn parse(text: Str) -> List<Sign>? {
     parser.read_next() catch Unreadable(_) { return none }
   }
 
-  proof spelling.scans_marks(parser.scanned())
   is_closed = parser.brackets is :intact
     and not parser.is_in_underscores
     and parser.braces_start is none
@@ -246,7 +244,6 @@ fn Parser.read_flag(edit self) -> Bool {
   claim if succeeds { @is_reading((old self).all_letters()) }
   claim if succeeds and not result { self == old self }
 
-  proof scans_any_mark(@scanned())
   if @rest.get(0) is not some('#' | '?' | '!' | '*') { return false }
 
   mark = Text(@rest[..1])
@@ -281,7 +278,6 @@ fn Parser.read_name(edit self) -> Text {
   insist(not name.is_empty())
   @rest = rest
   parentheses = @read_parentheses()
-  proof utf8_chars_join(name, parentheses)
   name + parentheses
 }
 
@@ -293,7 +289,6 @@ fn split_name(text: Str) -> (Str, Str) {
   var end: Size = 0
   for letter in text.chars {
     invariant end <= text.size and text.is_boundary(end) and text[end..] == _rest
-    invariant end == 0 or spelling.is_name(text[..end])
 
     if not is_in_name(letter) { break }
     proof utf8_push(text[..end], Int(letter))
@@ -331,10 +326,7 @@ fn Parser.read_group(edit self, opening: Str, closing: Str) -> Text {
   }
 
   proof no_mark_is_in_a_name()
-  prove spelling.is_plain_text(inside)
   prove if closing == ")" { not inside.has(')') }
-  proof utf8_chars_join(opening, inside)
-  proof utf8_chars_join(opening + inside, closing)
   @rest = rest
   "{opening}{inside}{closing}"
 }

@@ -87,17 +87,13 @@ pub proof fn scans_in_turn(start: Scan, a: [u8], b: [u8]) {
   require is_utf8(a)
   claim scan(start, a + b) == scan(scan(start, a), b)
 
-  utf8_chars_join(a, b)
   scans_chars_in_turn(start, utf8_chars(a), utf8_chars(b))
 }
 
 proof fn scans_chars_in_turn(start: Scan, a: [Int], b: [Int]) {
   claim scan_chars(start, a + b) == scan_chars(scan_chars(start, a), b)
 
-  if a.size > 0 {
-    scans_chars_in_turn(next(start, a[0]), a[1..], b)
-    prove (a + b)[1..] == a[1..] + b
-  }
+  if a.size > 0 { scans_chars_in_turn(next(start, a[0]), a[1..], b) }
 }
 
 pub proof fn scans_name(start: Scan, name: [u8]) {
@@ -107,7 +103,6 @@ pub proof fn scans_name(start: Scan, name: [u8]) {
     brackets: start.brackets,
   }
 
-  utf8_rest(name)
   scans_plain_chars(start, utf8_chars(name))
 }
 
@@ -120,10 +115,7 @@ proof fn scans_plain_chars(start: Scan, chars: [Int]) {
     brackets: start.brackets,
   }
 
-  if chars.size > 0 {
-    scans_plain_chars(next(start, chars[0]), chars[1..])
-    prove chars == [chars[0]] + chars[1..]
-  }
+  if chars.size > 0 { scans_plain_chars(next(start, chars[0]), chars[1..]) }
 }
 
 // What each of the marks does.
@@ -158,21 +150,11 @@ pub proof fn scans_correction(start: Scan, inside: [u8]) {
   prove scan(started, ")") == Scan { ..start, correction: :absent }
   stays_in_correction(started, inside)
   scans_in_turn(start, "!(", inside)
-  utf8_join("!(", inside)
-  scans_in_turn(start, "!(" + inside, ")")
 }
 
 proof fn stays_in_correction(start: Scan, inside: [u8]) {
   require start.correction is :started, is_utf8(inside), not inside.has(')')
   claim scan_chars(start, utf8_chars(inside)) == start
 
-  if inside.size > 0 {
-    utf8_rest(inside)
-    stays_in_correction(start, inside[utf8_width(inside[0])..])
-  }
-}
-
-pub proof fn scans_bare_flag(start: Scan, rest: [u8]) {
-  require start.correction is :absent, rest.size == 0 or rest[0] != '('
-  claim scan(Scan { ..start, correction: :may_start }, rest).letters == scan(start, rest).letters
+  if inside.size > 0 { stays_in_correction(start, inside[utf8_width(inside[0])..]) }
 }

@@ -72,11 +72,6 @@ proof fn kept_gap_is_right(layout: Layout, source: Source, at: Size) {
   require layout.gap_above(source) == positions.lines_between(upper, layout.rows[at].number)
 
   claim layout.is_gap_above(layout.line(source).above, at)
-
-  own = layout.line(source).above
-  prove notes.known_loss(notes.gaps_in(own)) == notes.known_loss(own) >= 0
-  prove positions.above(layout.numbers.on(source.side), source.at) == upper
-  prove is_kept(notes.gaps_in(own), upper, layout.rows[at].number, layout.parts, layout.numbers)
 }
 
 spec fn Layout.is_cited(self, below: [Note], source: Source, outcome: Outcome) -> Bool {

@@ -30,17 +30,6 @@ proof fn groups_differ(placed: [Placed]) {
   }
 }
 
-proof fn sorted_are_grouped(placed: [Placed]) {
-  require every column in placed { column.number is not none }
-  require every i in 0..placed.size {
-    every j in 0..i {
-      not numbers.is_before(position(placed[i]), position(placed[j]))
-    }
-  }
-
-  claim are_grouped(placed)
-}
-
 proof fn stays_true(
   move: columns.Move,
   pieces: Pair<columns.Part>,

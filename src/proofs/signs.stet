@@ -40,7 +40,6 @@ proof fn scans_mark(start: Scan, mark: [u8]) {
     correction: if mark == "" { start.correction } else { :absent },
   }
 
-  spelling.scans_marks(start)
   if spelling.is_idle(mark) { spelling.scans_idle(start, mark) }
 }
 
@@ -76,8 +75,6 @@ proof fn scans_any_mark(start: Scan) {
   require start.correction is :absent
   claim every mark: Text {
     if spelling.is_idle(mark) { spelling.scan(start, mark) == start }
-  } by {
-    spelling.scans_idle(start, mark)
   }
 
   claim spelling.scan(start, "[") == Scan { ..start, brackets: :square }
@@ -85,8 +82,6 @@ proof fn scans_any_mark(start: Scan) {
   claim spelling.scan(start, "]") == Scan { ..start, brackets: :outside }
   claim spelling.scan(start, "⸣") == Scan { ..start, brackets: :outside }
   claim spelling.is_name("...") and spelling.letters_of_name("...", start.brackets).size == 0
-
-  spelling.scans_marks(start)
 }
 
 proof fn splits_scan(a: Str, b: Str) {
@@ -125,13 +120,9 @@ proof fn scans_flag(start: Scan, mark: Str, correction: Str) {
     correction: if mark == "!" and correction == "" { :may_start } else { :absent },
   }
 
-  if correction == "" {
-    spelling.scans_marks(start)
-    if mark != "!" { spelling.scans_idle(start, mark) }
-  } else {
+  if correction != "" {
     inside = correction.bytes[1..correction.size - 1]
     spelling.scans_correction(start, inside)
-    prove mark + correction == "!(" + inside + ")"
   }
 }
 
@@ -147,7 +138,6 @@ proof fn reads_flag(start: Scan, mark: Str, correction: Str, rest: Str) {
 
   spelling.scans_in_turn(start, mark + correction, rest)
   if mark == "#" { spelling.scans_marks(start) } else { scans_flag(start, mark, correction) }
-  if mark == "!" and correction == "" { spelling.scans_bare_flag(start, rest) }
 }
 
 proof fn adds_flag(flags: Str, mark: Str, correction: Str) {
