@@ -256,9 +256,9 @@ fn Layout.joined_line(self, at: Size) -> (Line, Outcome) {
 fn Layout.reading(self, row: Row) -> (Text, Outcome) {
   proved require @is_sound() and is_row_of(row, @numbers)
   claim match row.sources {
-    [only] => result.1 is :single and result.0 == @line(only).text
+    [only] => result.1 is :single and result.0 == @text_of(only)
     [first, second] =>
-      is_outcome(result.1, result.0, @line(first).text, @line(second).text, @is_first_on_left)
+      is_outcome(result.1, result.0, @text_of(first), @text_of(second), @is_first_on_left)
     else => true
   }
 

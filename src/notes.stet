@@ -102,6 +102,7 @@ pub fn lost_lines(notes: [Note]) -> Size? {
 
 // Adds the other fragment's notes, without those that both have.
 pub fn add_new(edit kept: List<Note>, others: [Note]) {
+  claim every note in old kept + others { kept.has(note) }
   claim if has_no_gap(old kept) and has_no_gap(others) { has_no_gap(kept) }
 
   kept.append(others.filter(note => not kept.has(note)))

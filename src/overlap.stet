@@ -32,8 +32,8 @@ pub fn fit(first: [Sign], second: [Sign], is_first_on_left: Bool) -> Fits? {
     come_from(fits.first_leftmost, first, second) and come_from(fits.first_rightmost, first, second)
   }
 
-  claim (result is not none) == can_fit(first, second, 0, 0, none)
-  claim if is_first_on_left and can_fit(first, second, 0, 0, 1) {
+  claim (result is not none) == can_both_be_right(first, second)
+  claim if is_first_on_left and can_keep_sides(first, second) {
     result is some(fits) and keeps_sides(fits.first_leftmost) and keeps_sides(fits.first_rightmost)
   }
 
@@ -46,7 +46,7 @@ fn best_fits(first: [Sign], second: [Sign], must_keep_sides: Bool) -> Fits? {
     keeps_sides(fits.first_leftmost) and keeps_sides(fits.first_rightmost)
   }
 
-  claim if result is not none { can_fit(first, second, 0, 0, none) }
+  claim if result is not none { can_both_be_right(first, second) }
   claim if can_fit(first, second, 0, 0, if must_keep_sides { 1 } else { none }) {
     result is not none
   }
@@ -62,9 +62,17 @@ fn best_fits(first: [Sign], second: [Sign], must_keep_sides: Bool) -> Fits? {
   }
 }
 
+pub spec fn can_both_be_right(first: [Sign], second: [Sign]) -> Bool {
+  can_fit(first, second, 0, 0, none)
+}
+
+pub spec fn can_keep_sides(first: [Sign], second: [Sign]) -> Bool {
+  can_fit(first, second, 0, 0, 1)
+}
+
 // Returns true if one line can match both readings, from `i` and `j` on. With `least_rank`, it has
 // to keep the sides, and have no sign of a lower rank.
-pub spec fn can_fit(first: [Sign], second: [Sign], i: Int, j: Int, least_rank: Int?) -> Bool {
+spec fn can_fit(first: [Sign], second: [Sign], i: Int, j: Int, least_rank: Int?) -> Bool {
   decreases first.size - i + second.size - j
 
   if not (0 <= i <= first.size and 0 <= j <= second.size) { return false }

@@ -4,9 +4,13 @@ pub type Side = first | second
 pub data Pair<T> { first: T, second: T }
 
 pub fn Side.other(self) -> Side {
+  claim result != self
+
   if self is :first { :second } else { :first }
 }
 
 pub fn Pair.on(self, side: Side) -> read T {
+  claim if side is :first { identical(result, @first) } else { identical(result, @second) }
+
   if side is :first { @first } else { @second }
 }

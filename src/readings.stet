@@ -28,7 +28,7 @@ pub spec fn is_merged_text(text: Str, first: Str, second: Str, is_first_on_left:
 pub spec fn disagree(first: Str, second: Str) -> Bool {
   signs.parse(first) is some(a)
     and signs.parse(second) is some(b)
-    and not overlap.can_fit(a, b, 0, 0, none)
+    and not overlap.can_both_be_right(a, b)
 }
 
 fn merge_signs(first: [Sign], second: [Sign], is_first_on_left: Bool) -> List<Sign> {
@@ -43,7 +43,7 @@ fn merge_signs(first: [Sign], second: [Sign], is_first_on_left: Bool) -> List<Si
 
   // The same holds place by place, and no sign of either reading is lost.
   claim if succeeds { is_merge(result, first, second, is_first_on_left) }
-  claim if not overlap.can_fit(first, second, 0, 0, none) { fails :conflict }
+  claim if not overlap.can_both_be_right(first, second) { fails :conflict }
   claim if succeeds and are_clean(first) and are_clean(second) { are_clean(result) }
 
   fits = overlap.fit(first, second, is_first_on_left) else fail Obstacle.conflict
@@ -71,7 +71,7 @@ spec fn is_merge(merged: [Sign], first: [Sign], second: [Sign], is_first_on_left
   any steps: List<Step> {
     overlap.is_fit(steps, first, second)
       and is_merged(merged, steps)
-      and if is_first_on_left and overlap.can_fit(first, second, 0, 0, 1) {
+      and if is_first_on_left and overlap.can_keep_sides(first, second) {
         overlap.keeps_sides(steps)
       }
   }

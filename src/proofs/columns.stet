@@ -79,3 +79,7 @@ spec fn Layout.is_cited(self, below: [Note], source: Source, outcome: Outcome) -
   originals(part).get(source.at) is some(original)
     and cites(below, part.fragment, original, outcome)
 }
+
+spec fn Layout.text_of(self, source: Source) -> Text {
+  @parts.on(source.side).column.lines.get(source.at)?.text else ""
+}

@@ -23,13 +23,15 @@ spec fn are_as_written(new: Pair<List<Number>>, parts: Pair<Part>) -> Bool {
 }
 
 spec fn is_renumbering(new: Pair<List<Number>>, parts: Pair<Part>, meeting: Meeting?) -> Bool {
-  (if meeting is some(known) { do_meet(new, known) }) and every side: Side {
-    positions.are_counted(parts.on(side).column.lines, new.on(side))
-      and counts_across_no_gap(parts.on(side).column.lines, new.on(side))
-      and every at, number in new.on(side) {
-        if number.primes == 0 { can_be_true(parts, meeting, side, at) }
-      }
-  }
+  (if meeting is some(known) { do_meet(new, known) })
+    and lines_up_no_others(new, parts, meeting)
+    and every side: Side {
+      positions.are_counted(parts.on(side).column.lines, new.on(side))
+        and counts_across_no_gap(parts.on(side).column.lines, new.on(side))
+        and every at, number in new.on(side) {
+          if number.primes == 0 { can_be_true(parts, meeting, side, at) }
+        }
+    }
 }
 
 spec fn do_meet(new: Pair<List<Number>>, meeting: Meeting) -> Bool {
@@ -37,6 +39,19 @@ spec fn do_meet(new: Pair<List<Number>>, meeting: Meeting) -> Bool {
     and new.second.get(meeting.lines.second) is some(second)
     and second.primes == first.primes
     and second.value == first.value + if meeting.placement is :below { 1 } else { 0 }
+}
+
+// Lines of the two fragments have the same primes only if each can be counted from the meeting.
+spec fn lines_up_no_others(new: Pair<List<Number>>, parts: Pair<Part>, meeting: Meeting?) -> Bool {
+  every i, first in new.first {
+    every j, second in new.second {
+      if first.primes == second.primes > 0 {
+        meeting is some(known)
+          and are_linked(parts.first.column.lines, known.lines.first, i)
+          and are_linked(parts.second.column.lines, known.lines.second, j)
+      }
+    }
+  }
 }
 
 // Two lines with a gap of unknown length between them have different primes, unless each has a true
