@@ -387,6 +387,39 @@ test "three pieces with several faces and columns join up to the tablet that the
   }
 }
 
+// Describes the faces that the piece lacks, and puts a comment and a ruling after every line. Each
+// of those, and each gap of unknown length, ends in a tag of its own.
+fn with_notes(file: Transcription, edit tags: List<Text>) -> Transcription {
+  lacking = made_up.face_names.filter(name => not file.text.contains("@{name}"))
+  whole = file.text + lacking.map(name => "@{name}\n$ broken\n@column 1\n$ broken\n").join("")
+  var text = ""
+  for original in whole.lines() {
+    for line in [original, "# comment", "$ ruling"] {
+      text.add(line)
+      if line.get(0) is some('#' | '$') and not line.contains("lines") {
+        tag = " <{tags.size}>"
+        text.add(tag)
+        tags.push(tag)
+      }
+
+      text.add("\n")
+    }
+  }
+
+  Transcription { ..file, text }
+}
+
+test "each of the catalogers' comments, remarks and gaps is kept once" (whole: Tablet, pick: u16) {
+  var tags = List<Text>()
+  first = with_notes(whole.transcribe(:a), edit tags)
+  second = with_notes(whole.transcribe(:b), edit tags)
+  for placement in Placement.all {
+    two = true_join(first, second, placement, pick) else continue
+    transcription = two.results().transcription
+    expect tags.filter(tag => transcription.count(tag) != 1) == []
+  }
+}
+
 const sample = """
   @obverse
   @column 1'
