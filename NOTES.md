@@ -5,6 +5,9 @@
   `[...] udu [...]` and `udu [...]` give `udu [...]`, since a second `udu` would put the first
   piece's on the right. That's taken to be a fit in just one way, which rule 7 allows. But two pieces
   can't each hold a whole `udu`, so a flag might serve better.
+- **Does a gap above a face's first `@column` apply to its lines?** In `@obverse`,
+  `$ beginning broken`, `@column 1`, `1. a`, the gap is taken to describe the face, perhaps its lost
+  columns. So the `1` counts as a true number, and isn't flagged as it would be below the `@column`.
 
 ## Rules that must always hold
 1. A restored sign never becomes a preserved one. A sign leaves its brackets only where the other
@@ -39,7 +42,8 @@ Numbering
 - A join is refused if its lines are on different faces, if their true numbers disagree, if a line or
   column would come before the first, or if a fragment would overlap itself.
 - The meeting also places the neighboring columns. In other columns that both fragments have, lines
-  are put together only by true numbers, as are the columns of other faces.
+  are put together only by true numbers, as are the columns of other faces. If neither has a
+  `@column` on a face, their text there is taken to be from one column.
 - A column with text from only one fragment keeps its line numbers as they were written.
 - Lines or columns whose place among the other fragment's is unknown are kept apart, primed and
   flagged. If they lie above a meeting that gets true numbers, they're written after those.
@@ -50,6 +54,10 @@ Numbering
 Merging
 - A restoration that differs from the other fragment's sign or restoration is a conflict. So is a
   different word division, or a different count of signs where there's no `...`.
+- One name conflicts with itself if it's a determinative or a logogram in only one reading, as in
+  `{d}utu` and `[d ...]`. So do two different flags, such as `?` and `!`, unless just one of the two
+  signs is restored. A flag that only one reading has is kept, but a restoration's goes when the
+  other fragment shows the sign.
 - A `[...]` between two parts of a line isn't closed by the join. The transcriptions can't show that
   nothing is lost at the break, so the cataloger removes it.
 - The readings overlap where there's most evidence. Each name counts that's restored on either side,
@@ -60,5 +68,4 @@ Merging
   `...` isn't a sign, even out of brackets.
 - Traces (`x`) don't confirm a restoration, which stays in brackets. An `x` that could be either one of
   the other reading's signs or a sign of its own is kept as its own.
-- A restoration's `?` goes when the other fragment shows the sign.
 - Flags from an earlier join are listed again, until someone deletes them.
