@@ -28,3 +28,7 @@ test "numbers that contradict each other are refused" {
     message: "expected line 4' here, not 9'",
   }
 }
+
+test "a $ line that names a line doesn't count lost ones" {
+  expect labels("1.; 2.; 3.; $ line 3 damaged; 4.") == "1 2 3 1'"
+}
