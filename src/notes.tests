@@ -69,3 +69,15 @@ test "gaps in a row add up, unless one is of unknown length" {
   expect lost_lines(known) == 3
   expect lost_lines(known + [Note { kind: :gap(none), text: "$ broken" }]) is none
 }
+
+test "a number is a gap's length where it counts lines, and never where it names one" {
+  (number, count) = each(("1", 1), ("12", 12), ("Three", 3), ("(4)", 4))
+  for loss in words_for_loss {
+    for wording in ["* {loss}", "(* is {loss}.)", "* are {loss} away", "{loss} of *", "{loss}, *"] {
+      for noun in ["line", "Lines"] {
+        expect kind("$ " + wording.replace("*", "{number} {noun}")) == :gap(count)
+        expect kind("$ " + wording.replace("*", "{noun} {number}")) == :gap(none)
+      }
+    }
+  }
+}
