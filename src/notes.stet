@@ -59,10 +59,16 @@ fn kind_of_description(description: Str) -> Kind {
     return if has_word_for_remark(lowered) { :remark } else { :gap(none) }
   }
 
-  names_lines = words.has("line") or words.has("lines")
+  names_lines = words.any(word => is_word_for_line(word))
   others = words.filter(word => not is_word_for_loss(word) and not filler_words.has(word))
-  :gap(if names_lines and others is [word] { parse_length(word) } else { none })
+  [number] = others else return :gap(none)
+
+  // In "line 3 broken", the number says which line, and not how many.
+  is_label = any at in 1..words.size { words[at] == number and is_word_for_line(words[at - 1]) }
+  :gap(if names_lines and not is_label { parse_length(number) } else { none })
 }
+
+fn is_word_for_line(word: Str) -> Bool { word == "line" or word == "lines" }
 
 fn has_word_for_remark(lowered: Str) -> Bool {
   words = unicode.split_where(lowered, c => not unicode.is_letter(c) and not unicode.is_digit(c))
