@@ -69,3 +69,7 @@ test "a damaged file is read or refused, without a panic" (position: u16, byte: 
   fragment = read(bytes.utf8_lossy(), "a.atf") catch Mistake(_) { return }
   expect read(fragment.transcription(), "a.atf").transcription() == fragment.transcription()
 }
+
+test "a prime or a letter after a label's dot isn't taken for a sign" {
+  expect read("@obverse\n{each("3.'", "3.a.")} udu", "a.atf") fails Mistake { file_line: 2, .. }
+}
