@@ -73,3 +73,31 @@ test "a damaged file is read or refused, without a panic" (position: u16, byte: 
 test "a prime or a letter after a label's dot isn't taken for a sign" {
   expect read("@obverse\n{each("3.'", "3.a.")} udu", "a.atf") fails Mistake { file_line: 2, .. }
 }
+
+fn only_line(text: Str) -> Line {
+  read("@obverse\n{text}", "a.atf").faces[0].columns[0].lines[0]
+}
+
+test "a label is read whole, with all its primes, or else refused" {
+  pieces = [("", 0), ("'", 1), ("’", 1), ("′", 1), ("\u{2033}", 2)]
+  for (before, primes_before) in pieces {
+    for (after, primes_after) in pieces {
+      for part in ["", "a.", "2.", "b'.", "a.1."] {
+        for text in ["", " udu", "\t'a-na ..."] {
+          line = only_line("3{before}.{after}{part}{text}") catch Mistake(_) {
+            expect after != "" or part != ""
+            continue
+          }
+
+          expect line.text == text.trim()
+          expect line.number == Number { primes: primes_before + primes_after, value: 3 }
+        }
+      }
+    }
+  }
+}
+
+test "the text may touch its label" {
+  text = each("a-na", "[...] a", "... a", "1(disz) udu", "E2.GAL")
+  expect only_line("3'.{text}").text == text
+}
