@@ -31,9 +31,9 @@ Reading
 - The numbers after a known gap may count the lost lines or just go on. Numbers that skip with no
   `$` line are a known gap, and a change in the primes is an unknown one. In a column that's
   renumbered, any other order is refused.
-- These are refused, with their line: a label such as `3a.`, a number outside 1 to 999,999,999, a
-  face, column or line number that's repeated, a second object, text before any face, any other `@`
-  heading, and control characters. `>>` links are kept as comments.
+- These are refused, with their line: a label such as `3a.`, `3.a.` or `3.'`, a number outside 1 to
+  999,999,999, a face, column or line number that's repeated, a second object, text before any face,
+  any other `@` heading, and ASCII control characters. `>>` links are kept as comments.
 - A fragment's name comes from its `&` line, or else is its file's. The two names must differ.
 
 Numbering

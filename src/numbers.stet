@@ -27,9 +27,13 @@ pub type Count = Int where 1 <= it <= 999_999_999
 
 pub fn parse_count(digits: Str) -> Count? { Count.of(try digits.parse_digits(10)) }
 
-// Accepts the marks that word processors put in place of a typed prime.
+// Replaces the marks that word processors put in place of a typed prime.
+pub fn with_typed_primes(text: Str) -> Text {
+  text.replace("\u{2033}", "''").replace("′", "'").replace("’", "'")
+}
+
 pub fn parse(text: Str) -> Number? {
-  typed = text.replace("\u{2033}", "''").replace("′", "'").replace("’", "'")
+  typed = with_typed_primes(text)
   (digits, _) = typed.cut('\'')
   primes = typed[digits.size..]
   if not primes.bytes.all(byte => byte == '\'') { return none }

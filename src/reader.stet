@@ -148,9 +148,8 @@ fn Reader.read_text(edit self, line: Str) {
   proved require @is_tidy()
   claim if succeeds { @is_tidy() and @has_added(old self, line) }
 
-  (label, text) = line.cut('.')
-  number = (if text is none { none } else { numbers.parse(label) })
-    else fail @mistake("expected &, @, $, # or a line number such as 3. or 3'.")
+  (number, text) =
+    split_label(line) else fail @mistake("expected &, @, $, # or a line number such as 3. or 3'.")
   if @fragment.faces.is_empty() { fail @mistake("expected a face, such as @obverse, first") }
   if @numbers_in_column.has(number) {
     fail @mistake("line {number.label()} appears twice in this column")
@@ -158,10 +157,21 @@ fn Reader.read_text(edit self, line: Str) {
 
   @numbers_in_column.add(number)
   edit face = @fragment.faces[@fragment.faces.size - 1]
-  new = Line { file_line: @file_line, number, text: (text else "").trim() }
+  new = Line { file_line: @file_line, number, text }
   spec added = last_line(face, new)
   add_line(edit face, new, replace(edit @pending, []))
   proof adds_to_last_face(old @fragment.faces, @fragment.faces, [added])
+}
+
+// Returns none if the label goes on after its dot, as 3.' and 3.a. do.
+fn split_label(line: Str) -> (Number, Str)? {
+  claim if result is some((_, text)) { text == after_number(line) }
+
+  (label, some(rest)) = line.cut('.') else return none
+  touching = rest.cut(' ').0.cut('\t').0
+  if numbers.with_typed_primes(touching).starts_with("'") { return none }
+  if touching.ends_with(".") and not touching.ends_with("...") { return none }
+  (try numbers.parse(label), rest.trim())
 }
 
 fn add_line(edit face: Face, take line: Line, pending: [Note]) {
