@@ -50,3 +50,15 @@ test "a face isn't called broken if the other fragment has text on it" {
 expect joined("@column 1; 1. a", "@column 2; 1. a", meet(0, 0)) fails ColumnClash {
   clash: :true_numbers_differ,
 }
+
+test "no line is counted across a gap above @column 1" {
+  expect joined("$ beginning broken; @column 1; 1. a", "1'. [a]; 2'. b", meet(0, 0))
+    == "# A alone: beginning broken; @column 1; $ (gap of unknown length); 1'. a; "
+      + "# CHECK: A calls this line 1, but it follows a gap of unknown length; 2'. b"
+}
+
+test "a gap above any other first column may be lost columns, and primes no line" {
+  column = each("@column 2", "@column 1'")
+  expect joined("$ 1 column broken; {column}; 1. a", "1'. [a]", meet(0, 0))
+    == "# A alone: 1 column broken; {column}; 1. a"
+}
