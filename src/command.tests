@@ -420,6 +420,53 @@ test "each of the catalogers' comments, remarks and gaps is kept once" (whole: T
   }
 }
 
+// Says that the top is lost of each face that starts with column 1, once or else in each column.
+fn with_broken_tops(file: Transcription, is_said_once: Bool) -> Transcription {
+  var faces = List<Text>()
+  for line in file.text.lines() {
+    if line.starts_with("&") or made_up.face_names.any(name => line == "@{name}") { faces.push("") }
+    faces[faces.size - 1].add("{line}\n")
+  }
+
+  var text = ""
+  for face in faces {
+    for at, line in face.lines() {
+      text.add("{line}\n")
+      is_top = if is_said_once { at == 0 } else { line.starts_with("@column") }
+      if is_top and face.contains("@column 1\n") { text.add("$ top broken\n") }
+    }
+  }
+
+  Transcription { ..file, text }
+}
+
+// The new references and the flags, both of this join and of a later one that shares every face.
+fn TrueJoin.numbering(self) -> List<Text> {
+  results = @results()
+  line = csv.rows(results.concordance, ',')[1][3]
+  twin = results.transcription.replace("&a + b", "&twin")
+  later = run(inputs_for(results.transcription, line, twin, line), :same_line)
+  [results, later].flat_map(one => csv.rows(one.concordance, ',').map(row => row[3]) + one.flags)
+}
+
+test "a lost top has the same effect above a face's columns as in each of them" (
+  whole: Tablet,
+  pick: u16,
+  placement: Placement,
+) {
+  two = true_join(whole.transcribe(:a), whole.transcribe(:b), placement, pick) else return
+  for side in Side.all {
+    numberings = [true, false].map(is_said_once => {
+      var broken = copy two
+      edit file = if side is :first { broken.files.first } else { broken.files.second }
+      file = with_broken_tops(file, is_said_once)
+      broken.numbering()
+    })
+
+    expect numberings[0] == numberings[1]
+  }
+}
+
 const sample = """
   @obverse
   @column 1'
