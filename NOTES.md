@@ -5,9 +5,10 @@
   `[...] udu [...]` and `udu [...]` give `udu [...]`, since a second `udu` would put the first
   piece's on the right. That's taken to be a fit in just one way, which rule 7 allows. But two pieces
   can't each hold a whole `udu`, so a flag might serve better.
-- **Does a gap above a face's first `@column` apply to its lines?** In `@obverse`,
-  `$ beginning broken`, `@column 1`, `1. a`, the gap is taken to describe the face, perhaps its lost
-  columns. So the `1` counts as a true number, and isn't flagged as it would be below the `@column`.
+- **Which gaps above a face's first `@column` apply to its lines?** One of unknown length above
+  `@column 1` can't be lost columns, so it counts as a gap at the top of each column. Above
+  `@column 2` or `@column 1'` it may be, so a `1.` below it stays a true number, with no flag. So does
+  one below a gap of known length there, or below a gap above the first face. They could all be primed.
 
 ## Rules that must always hold
 1. A restored sign never becomes a preserved one. A sign leaves its brackets only where the other

@@ -4,7 +4,7 @@ part proofs/faces
 import ./alignment { Clash }
 import ./annotations { Outcome }
 import ./columns
-import ./fragment { Column, Face }
+import ./fragment { Column, Face, Line }
 import ./notes { Note }
 import ./numbers { Number }
 import ./pair { Pair, Side }
@@ -187,12 +187,32 @@ fn piece(parts: Pair<Part>, same: [Placed], side: Side) -> columns.Part {
   }
 
   part = parts.on(side)
-  column = match same.first_where(each_column => each_column.side == side) {
+  var column = match same.first_where(each_column => each_column.side == side) {
     some(own) => part.face.columns[own.at]
     none => Column { number: none }
   }
 
+  // The face's gap becomes a comment, so each of its columns has to say it.
+  if parts.on(side.other()).face.has_text() and has_lost_top(part.face) { break_top(edit column) }
   columns.Part { fragment: part.fragment, face: part.face.name, column }
+}
+
+// A gap above the first @column may be lost columns, unless that one is column 1.
+fn has_lost_top(face: Face) -> Bool {
+  notes.lost_lines(face.notes) is none and face.columns.first()?.number == Number { value: 1 }
+}
+
+fn break_top(edit column: Column) {
+  claim column.number == old column.number and column.lines.size == old column.lines.size
+  claim every i, line in column.lines {
+    line == Line { ..(old column).lines[i], above: line.above }
+  }
+
+  claim if (old column).is_tidy() { column.is_tidy() }
+
+  if edit column.lines.first() is some(line) and notes.lost_lines(line.above) is not none {
+    line.above.insert(0, notes.gap(none))
+  }
 }
 
 fn question(parts: Pair<Part>, side: Side) -> Note {
