@@ -82,3 +82,13 @@ test "a column that only one fragment has text in keeps its numbers" {
 }
 
 expect joined("1. a", "2'. b; 1'. c", meet(0, 0)) fails Misnumbered { side: :second, .. }
+
+test "a ruling isn't moved to the other end of a gap that the join fills" {
+  expect without_sources("1. a; $ 1 line broken; $ ruling", "1'. b; 2'. c", meet(0, 0, :below))
+    == "1. a; # A alone: 1 line broken; # A alone: ruling; 2. b; 3. c"
+}
+
+test "a ruling that the break runs along is written once" {
+  expect without_sources("1. a; $ ruling", "$ broken; $ ruling; 1'. b", meet(0, 0, :below))
+    == "1. a; $ ruling; # B alone: broken; 2. b"
+}
