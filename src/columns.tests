@@ -92,3 +92,61 @@ test "a ruling that the break runs along is written once" {
   expect without_sources("1. a; $ ruling", "$ broken; $ ruling; 1'. b", meet(0, 0, :below))
     == "1. a; $ ruling; # B alone: broken; 2. b"
 }
+
+// Which of the fragments have text of a line, and which show a ruling under it.
+data RuledLine { has_text: Pair<Bool>, has_ruling: Pair<Bool> }
+
+fn transcribe(column: [RuledLine], side: Side) -> Text {
+  var written = List<Text>(), lost = 0
+  for at, line in column {
+    (has_text, has_ruling) = (line.has_text.on(side), line.has_ruling.on(side))
+    if not has_text { lost += 1 }
+    if lost > 0 and (has_text or has_ruling) {
+      written.push("$ {lost} lines broken")
+      lost = 0
+    }
+
+    if has_text { written.push("{at + 1}. a#") }
+    if has_ruling { written.push("$ ruling") }
+  }
+
+  written.join("; ")
+}
+
+// Returns the number of the line above each ruling, counting the lost ones.
+fn ruled_lines(column: Str) -> List<Int> {
+  var ruled = List<Int>(), number = 0
+  for line in column.split_text("; ") {
+    match notes.parse(line)?.kind {
+      none => number = line.cut('.').0.to_int() else panic("the numbers are true")
+      some(:gap(length)) => number += length else panic("the gaps are counted")
+      some(:remark) => ruled.push(number)
+      some(:comment) => {}
+    }
+  }
+
+  ruled
+}
+
+test "each ruling is written once where it is on the tablet, or is a comment if it's in a gap" (
+  column: List<RuledLine>,
+) {
+  if not Side.all.all(side => column.any(line => line.has_text.on(side))) { return }
+  text = joined(transcribe(column, :first), transcribe(column, :second), none)
+  ruled = ruled_lines(text)
+  expect Set.of(ruled).size == ruled.size
+  for number in ruled {
+    expect Side.all.any(side => column[number - 1].has_ruling.on(side))
+  }
+
+  for side in Side.all {
+    var unwritten = 0
+    for at, line in column {
+      if not line.has_ruling.on(side) or ruled.has(at + 1) { continue }
+      expect not column[at..].first_items(2).any(neighbor => neighbor.has_text.on(side))
+      unwritten += 1
+    }
+
+    expect text.count("# {if side is :first { "A" } else { "B" }} alone: ruling") >= unwritten
+  }
+}
