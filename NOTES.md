@@ -50,6 +50,8 @@ Numbering
   flagged. If they lie above a meeting that gets true numbers, they're written after those.
 - A gap that the join fills or changes becomes a comment, such as `# IM 5001 alone: rest broken`, and
   what's left of it gets a new `$` line. The column ends as the fragment that reaches lowest says.
+- A remark, such as a ruling, that only such a gap gave a place becomes a comment with it. One that
+  both fragments have between the same two lines, in the same words, is written once.
 - Faces are written in reading order: obverse, bottom, reverse, top, left, right, and then the rest.
 
 Merging

@@ -315,7 +315,7 @@ fn Layout.notes_below(self, at: Size, outcome: Outcome) -> List<Note> {
     comments.extend(own_comments)
     notes.add_new(edit remarks, own_remarks)
     if @is_last(source) and at < @rows.size - 1 {
-      notes.add_new(edit remarks, @without_gaps(source.side, part.column.end))
+      notes.add_new(edit remarks, @as_comments(source.side, part.column.end))
     }
   }
 
@@ -374,11 +374,19 @@ fn Layout.notes_above(self, at: Size) -> List<Note> {
     invariant notes.gaps_in(above) == gaps
 
     if source != described {
-      @add_superseded(edit above, source.side, @line(source).above)
+      (in_gap, next_to_line) = notes.split_after_gaps(@line(source).above)
+      @add_superseded(edit above, source.side, in_gap)
+      said = notes.split_after_gaps(above).1 + if gap == 0 { @remarks_below(at - 1) } else { [] }
+      above.append(next_to_line.filter(note => not said.has(note)))
     }
   }
 
   above
+}
+
+fn Layout.remarks_below(self, at: Int) -> List<Note> {
+  row = @rows.get(at) else return []
+  row.sources.flat_map(source => @line(source).below.filter(note => note.kind is :remark))
 }
 
 // The column ends as the fragment that reaches lowest says.
@@ -415,15 +423,20 @@ fn Layout.gap_above(self, source: Source) -> Int? {
   positions.lines_between(own.get(source.at - 1) else positions.top, own[source.at])
 }
 
+// Adds the notes of a gap as comments, apart from its $ lines if `kept` starts with the same ones.
 fn Layout.add_superseded(self, edit kept: List<Note>, side: Side, own: [Note]) {
   claim notes.gaps_in(kept) == notes.gaps_in(old kept)
 
-  kept.append(@without_gaps(side, own.filter(note => not kept.has(note))))
+  wording = own.filter(note => note.kind is not :comment)
+  is_said = kept.filter(note => note.kind is not :comment).first_items(wording.size) == wording
+  unsaid = own.filter(note => not is_said or note.kind is :comment)
+  notes.add_new(edit kept, @as_comments(side, unsaid))
 }
 
-fn Layout.without_gaps(self, side: Side, own: [Note]) -> List<Note> {
+// A remark in a gap becomes a comment along with it, since only the gap said where it lies.
+fn Layout.as_comments(self, side: Side, own: [Note]) -> List<Note> {
   claim notes.has_no_gap(result)
 
   name = @parts.on(side).fragment
-  own.map(note => if note.is_gap() { annotations.superseded(name, note) } else { note })
+  own.map(note => annotations.superseded(name, note))
 }

@@ -110,6 +110,7 @@ pub fn lost_lines(notes: [Note]) -> Size? {
 pub fn add_new(edit kept: List<Note>, others: [Note]) {
   claim every note in old kept + others { kept.has(note) }
   claim if has_no_gap(old kept) and has_no_gap(others) { has_no_gap(kept) }
+  claim if has_no_gap(others) { gaps_in(kept) == gaps_in(old kept) }
 
   kept.append(others.filter(note => not kept.has(note)))
 }
@@ -122,5 +123,12 @@ pub fn split_comments(notes: [Note]) -> ([Note], [Note]) {
 
 pub fn split_at_gap(notes: [Note]) -> ([Note], [Note]) {
   at = notes.find_where(note => note.is_gap()) else notes.size
+  (notes[..at], notes[at..])
+}
+
+pub fn split_after_gaps(notes: [Note]) -> ([Note], [Note]) {
+  claim has_no_gap(result.1)
+
+  at = notes.find_last_where(note => note.is_gap()).map(last => last + 1) else 0
   (notes[..at], notes[at..])
 }
