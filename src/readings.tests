@@ -59,6 +59,10 @@ test "readings that fit in several ways, or can't be compared, aren't merged" {
   expect merge("a-n[a]", "[a]-na", false) fails :unreadable
 }
 
+test "a phonetic complement isn't rewritten as a determinative" {
+  expect merge(`an{+e} [ki]`, "[...] ki", false) fails :unreadable
+}
+
 test "knowing which fragment is on the left settles their order" {
   expect merge("[...] a [...]", "[...] b [...]", false) fails :ambiguous
   expect merge("[...] a [...]", "[...] b [...]", true) == "[...] a [...] b [...]"
