@@ -69,3 +69,16 @@ test "any signs read back as they were written" (
 
   if not signs.is_empty() { expect parse(write(signs)) == signs }
 }
+
+// Checks each text that has up to `room` more characters.
+fn check_order_of_marks(text: Str, room: Int) {
+  if parse(text) is some(signs) { expect write(signs) == text.words().list().join(" ") }
+  if room == 0 { return }
+  for next in ["a", "\{", "}", " ", "-", ".", "+", ":"] {
+    check_order_of_marks(text + next, room - 1)
+  }
+}
+
+test "no brace or joiner changes its place in any short line that can be read" {
+  check_order_of_marks("", 6)
+}
