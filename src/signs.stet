@@ -232,6 +232,9 @@ fn Parser.read_joiner(edit self) -> Bool {
     if joiner is :adjacent or not @eat(joiner.mark) { continue }
     is_repeated_space = joiner is :space and @joiner is :space
     insist(not @signs.is_empty() and (@joiner is :adjacent or is_repeated_space))
+
+    // A joiner is written outside the braces, which would change the phonetic complement in an{+e}.
+    insist(@braces_start is none)
     @joiner = joiner
     return true
   }
