@@ -34,6 +34,12 @@ test "determinatives and logograms keep their marks" {
   expect merged(`{x}na`, `a x`) == `a-na`
 }
 
+test "a word that runs into a [...] stays one word when the other piece fills it" {
+  expect merged("a-na be-[...]", "[x x x] li2") == "a-na be-li2"
+  expect merged(`{d}[...]`, "[x] utu") == `{d}utu`
+  expect merged("be-[...]", "[x] x [...]") == "be-x [...]"
+}
+
 test "readings that disagree aren't merged" {
   expect merge(
     "a-na be-li2",
