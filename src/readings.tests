@@ -304,6 +304,32 @@ fn divisions(line: [Sign]) -> List<Text> {
     .filter(pair => pair.count("ṣa") == 2)
 }
 
+// What a cataloger writes for lost signs, knowing at most how many they are.
+fn lost_signs(count: Int, is_counted: Bool) -> List<Sign> {
+  if not is_counted { return [Sign { name: "...", condition: :lost }] }
+  List.filled(count, Sign { name: "x", condition: :lost })
+}
+
+test "the word division at a break is kept, whichever piece gives it" (
+  left: List<Marks>,
+  right: List<Marks>,
+) {
+  if left.is_empty() or right.is_empty() { return }
+  marks = left + right
+  whole = signs_of(spell(List.filled_by(marks.size, at => marks[at].on("ṣa{at}", :intact))))
+  joiner = whole[left.size].joiner
+  for (first_counts, second_counts) in [(true, true), (true, false), (false, true)] {
+    for knowing in Side.all {
+      var first = whole[..left.size] + lost_signs(right.size, first_counts)
+      var second = lost_signs(left.size, second_counts) + whole[left.size..]
+      first[left.size].joiner = if knowing is :first { joiner } else { :space }
+      second[second.size - right.size].joiner = if knowing is :second { joiner } else { :space }
+      expect spell(merge_signs(first, second, true)) == spell(whole)
+      expect spell(merge_signs(second, first, false)) == spell(whole)
+    }
+  }
+}
+
 // The signs on two pieces of one line. Names repeat, but none is damaged on both pieces, since
 // that's how a sign looks when the break runs through it.
 table LeftSign  | reading: Str | text: Str {
