@@ -56,7 +56,9 @@ Numbering
 
 Merging
 - A restoration that differs from the other fragment's sign or restoration is a conflict. So is a
-  different word division, or a different count of signs where there's no `...`.
+  different count of signs where there's no `...`, or a different word division between two signs
+  that both readings name. Elsewhere the division follows the reading that names more of the two, and
+  in a tie a hyphen outweighs a space, so `be-[...]` and `[x] li2` give `be-li2`.
 - One name conflicts with itself if it's a determinative or a logogram in only one reading, as in
   `{d}utu` and `[d ...]`. So do two different flags, such as `?` and `!`, unless just one of the two
   signs is restored. A flag that only one reading has is kept, but a restoration's goes when the

@@ -1,6 +1,6 @@
 // Merges two fragments' readings of one line, or says why both have to be kept.
 import ./overlap { Fits, Step }
-import ./pair { Side }
+import ./pair { Pair, Side }
 import ./signs { Joiner, Sign }
 
 pub type Obstacle = conflict | ambiguous | unreadable
@@ -48,7 +48,7 @@ fn merge_signs(first: [Sign], second: [Sign], is_first_on_left: Bool) -> List<Si
 
   fits = overlap.fit(first, second, is_first_on_left) else fail Obstacle.conflict
   steps = choose_fit(fits, is_first_on_left)
-  merged = combine(steps)
+  merged = combine(steps, first, second)
 
   prove every at in 0..merged.size {
     if are_clean(first) and are_clean(second) { signs.is_clean(merged[at]) }
@@ -167,10 +167,12 @@ fn is_side_by_side(steps: [Step]) -> Bool {
   not shares_a_sign and not steps[second_start..].any(step => step is :first(_))
 }
 
-fn combine(steps: [Step]) -> List<Sign> {
+fn combine(steps: [Step], first: [Sign], second: [Sign]) -> List<Sign> {
   proved require every step in steps { overlap.is_consistent(step) }
   claim if succeeds { is_merged(result, steps) }
 
+  after_first = joiners_after(steps, first, :first)
+  after_second = joiners_after(steps, second, :second)
   var merged = List<Sign>()
   for at, step in steps {
     invariant is_merged(merged, steps[..at])
@@ -181,7 +183,8 @@ fn combine(steps: [Step]) -> List<Sign> {
     }
 
     if at > 0 {
-      joiner = choose_joiner(steps[at - 1], step)
+      written = Pair { first: after_first[at - 1], second: after_second[at - 1] }
+      joiner = choose_joiner(steps[at - 1], step, written)
       would_fuse = joiner is :adjacent and not signs.can_touch(merged[at - 1], sign)
       sign.joiner = if would_fuse { :hyphen } else { joiner }
     }
@@ -206,12 +209,29 @@ fn merge_sign(a: Sign, b: Sign) -> Sign {
   if a.condition is :intact { Sign { ..b, flags } } else { Sign { ..a, flags } }
 }
 
+// Returns what the reading writes after the sign that it identifies at each step, or else a space.
+fn joiners_after(steps: [Step], reading: [Sign], side: Side) -> List<Joiner> {
+  var joiners = List.filled(steps.size, Joiner.space), next: Size = 0
+  for at, step in steps {
+    if sign_on(step, side)?.is_identified() != true { continue }
+    skipped = reading[next..].find_where(sign => sign.is_identified())
+      else panic("the steps hold the reading's signs")
+    next += skipped + 1
+    if reading.get(next) is some(sign) { joiners[at] = sign.joiner }
+  }
+
+  joiners
+}
+
 // What one reading puts between two signs, and how many of the two it identifies.
 type Division { joiner: Joiner, identified: Int }
 
+fn Division.says_nothing(self) -> Bool { @joiner is :space and @identified < 2 }
+
 // Follows the reading that identifies more of the two signs. At a break, a space says less than a
-// hyphen does, since it's what is written when nothing is known.
-fn choose_joiner(before: Step, step: Step) -> Joiner {
+// hyphen does, since it's what is written when nothing is known. `written` is what each reading has
+// after its sign in `before`, which counts even where that leads into an ellipsis.
+fn choose_joiner(before: Step, step: Step, written: Pair<Joiner>) -> Joiner {
   match (division(before, step, :first), division(before, step, :second)) {
     (some(a), some(b)) => {
       if a.identified == 2 and b.identified == 2 and a.joiner != b.joiner { fail Obstacle.conflict }
@@ -219,13 +239,18 @@ fn choose_joiner(before: Step, step: Step) -> Joiner {
         b.identified > a.identified or (b.identified == a.identified and a.joiner is :space)
       if prefers_b { b.joiner } else { a.joiner }
     }
-    (some(only), none) | (none, some(only)) => only.joiner
+    (some(a), none) => if a.says_nothing() { written.second } else { a.joiner }
+    (none, some(b)) => if b.says_nothing() { written.first } else { b.joiner }
     (none, none) => panic("each step has a sign")
   }
 }
 
 fn division(before: Step, step: Step, side: Side) -> Division? {
   sign = try sign_on(step, side)
+
+  // An ellipsis has its joiner only where it starts.
+  if sign.is_ellipsis() and sign_on(before, side) is none { return none }
+
   neighbors = [sign_on(before, side)?.is_identified() == true, sign.is_identified()]
   Division { joiner: sign.joiner, identified: neighbors.count(is_identified => is_identified) }
 }

@@ -474,8 +474,8 @@ fn try_merge(first: [Sign], second: [Sign], is_beside: Bool) -> Merge {
   :merged(merge_signs(first, second, is_beside) catch obstacle { return :flagged(obstacle) })
 }
 
-fn try_combine(way: [Step]) -> Merge {
-  :merged(combine(way) catch obstacle { return :flagged(obstacle) })
+fn try_combine(way: [Step], first: [Sign], second: [Sign]) -> Merge {
+  :merged(combine(way, first, second) catch obstacle { return :flagged(obstacle) })
 }
 
 fn check_against_model(first: [Sign], second: [Sign], is_beside: Bool) {
@@ -501,14 +501,15 @@ fn check_against_model(first: [Sign], second: [Sign], is_beside: Bool) {
   })
 
   if is_beside and not side_by_side.is_empty() {
-    expect side_by_side.any(way => actual == try_combine(way))
+    expect side_by_side.any(way => actual == try_combine(way, first, second))
   } else if best is [only] {
-    expect actual == try_combine(only)
+    expect actual == try_combine(only, first, second)
   } else if best.any(way => identified_steps(way) != identified_steps(best[0])) {
     expect actual == :flagged(:ambiguous)
   } else {
     // Only the place of an x or an ellipsis is open, which the examples above cover.
-    expect actual == :flagged(:ambiguous) or best.any(way => actual == try_combine(way))
+    expect actual == :flagged(:ambiguous)
+      or best.any(way => actual == try_combine(way, first, second))
   }
 }
 
