@@ -55,3 +55,7 @@ test "flags are listed with their places, and outlast another join" {
 
 expect joined("@obverse; 1. a", "1", "@reverse; 1. a", "1") fails :different_faces
 expect joined("&C; @obverse; 1. a", "1", "&C; @obverse; 1. a", "1") fails :same_name
+
+test "one cataloger's doubt about a face isn't dropped for the other's damage mark" {
+  expect joined("@obverse#; 1. a", "1", "@obverse?; 1. [a]", "1").faces[0].heading == "obverse#?"
+}
