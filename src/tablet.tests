@@ -59,3 +59,18 @@ expect joined("&C; @obverse; 1. a", "1", "&C; @obverse; 1. a", "1") fails :same_
 test "one cataloger's doubt about a face isn't dropped for the other's damage mark" {
   expect joined("@obverse#; 1. a", "1", "@obverse?; 1. [a]", "1").faces[0].heading == "obverse#?"
 }
+
+test "a face's heading has each mark that either fragment gives it, once" {
+  name = each("obverse", "seal 1")
+  choices = ["", "?", "!", "#", "*", " ?", "#?", "?!*"]
+  for first in choices {
+    for second in choices {
+      tablet = joined("@{name}{first}; 1. a", "1", "@{name}{second}; 1. [a]", "1")
+      face = reader.read(tablet.transcription(), "joined").faces[0]
+      expect face.name == name
+      for mark in ["?", "!", "#", "*"] {
+        expect face.heading.count(mark) == max(first.count(mark), second.count(mark))
+      }
+    }
+  }
+}
