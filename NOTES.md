@@ -53,6 +53,7 @@ Numbering
 - A remark, such as a ruling, that only such a gap gave a place becomes a comment with it. One that
   both fragments have between the same two lines, in the same words, is written once.
 - Faces are written in reading order: obverse, bottom, reverse, top, left, right, and then the rest.
+  A heading has both fragments' marks, as in `@obverse#?`.
 
 Merging
 - A restoration that differs from the other fragment's sign or restoration is a conflict. So is a

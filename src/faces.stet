@@ -100,10 +100,14 @@ pub spec fn holds_at(
 
 fn is_in(column: Placed, meeting: Meeting) -> Bool { column.at == meeting.columns.on(column.side) }
 
-// Keeps either fragment's mark of doubt.
+// Keeps both fragments' marks, such as the ? of "obverse?".
 fn heading(parts: Pair<Part>) -> Text {
-  first = parts.first.face
-  if first.heading == first.name { parts.second.face.heading } else { first.heading }
+  (first, second) = (parts.first.face.heading, parts.second.face.heading)
+  if first == parts.first.face.name { return second }
+  first
+    + ["#", "?", "!", "*"]
+      .filter(mark => second.contains(mark) and not first.contains(mark))
+      .join("")
 }
 
 fn face_notes(parts: Pair<Part>) -> List<Note> {
