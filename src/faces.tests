@@ -62,3 +62,9 @@ test "a gap above any other first column may be lost columns, and primes no line
   expect joined("$ 1 column broken; {column}; 1. a", "1'. [a]", meet(0, 0))
     == "# A alone: 1 column broken; {column}; 1. a"
 }
+
+test "a primed column that's moved after one with a true number is flagged" {
+  expect joined("@column 1'; 1. a; @column 4; 1. b", "1'. [b]", meet(1, 0))
+    == "@column 4; 1. b; @column 1'; "
+      + "# CHECK: A has this column before one with fewer primes, so it may be out of order; 1. a"
+}
