@@ -68,3 +68,51 @@ test "a primed column that's moved after one with a true number is flagged" {
     == "@column 4; 1. b; @column 1'; "
       + "# CHECK: A has this column before one with fewer primes, so it may be out of order; 1. a"
 }
+
+type Primes = Int where 0 <= it <= 2
+type ColumnValue = Int where 1 <= it <= 4
+
+fn with_columns(headings: [Number]) -> Text {
+  headings.map(number => "@column {number.label()}; 1. a").join("; ")
+}
+
+test "a fragment's columns change their order only as their numbers say, or with a flag" (
+  drawn: Pair<List<(Primes, ColumnValue)>>,
+  picks: Pair<u8>?,
+) {
+  [first, second] = Side.all.map(
+    side => Set.of(drawn.on(side).map(((primes, value)) => Number { primes, value })).keys()
+  ) else panic("there are two sides")
+  if first.is_empty() or second.is_empty() { return }
+
+  parts = Pair {
+    first: part_of("A", with_columns(first)),
+    second: part_of("B", with_columns(second)),
+  }
+
+  meeting = picks.map(pick => meet(Int(pick.first) % first.size, Int(pick.second) % second.size))
+  whole = join(parts, meeting) catch ColumnClash(_) {
+    expect meeting is not none
+    return
+  }
+
+  for (side, headings) in [(Side.first, first), (Side.second, second)] {
+    homes = whole.moves
+      .filter(move => move.side == side)
+      .sorted_by(move => move.file_line)
+      .map(
+        move => whole.face.columns.find_where(column => column.number == move.to.column)
+          else panic("it's there")
+      )
+    for later in 0..homes.size {
+      for earlier in 0..later {
+        if homes[earlier] > homes[later] and headings[earlier].primes != headings[later].primes {
+          // One flag serves for all the columns that can be counted from each other.
+          primes = whole.face.columns[homes[earlier]].number?.primes
+          stretch = whole.face.columns.filter(column => column.number?.primes == primes)
+          expect stretch.any(column => column.comments.any(note => annotations.is_flag(note)))
+        }
+      }
+    }
+  }
+}
