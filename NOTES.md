@@ -48,6 +48,8 @@ Numbering
 - A column with text from only one fragment keeps its line numbers as they were written.
 - Lines or columns whose place among the other fragment's is unknown are kept apart, primed and
   flagged. If they lie above a meeting that gets true numbers, they're written after those.
+- Where both fragments have columns on a face, those with fewer primes come first. A column that's
+  moved for that, as `@column 1'` is from before `@column 4`, is flagged.
 - A gap that the join fills or changes becomes a comment, such as `# IM 5001 alone: rest broken`, and
   what's left of it gets a new `$` line. The column ends as the fragment that reaches lowest says.
 - A remark, such as a ruling, that only such a gap gave a place becomes a comment with it. One that

@@ -24,7 +24,10 @@ pub data Joined { face: Face, moves: List<Move> }
 pub data ColumnClash { clash: Clash }
 
 // One fragment's column, and its number on the joined face.
-data Placed { number: Number?, side: Side, at: Size, is_doubtful: Bool = false }
+data Placed { number: Number?, side: Side, at: Size, doubt: Doubt? = none }
+
+// Which columns its place is in doubt among: the other fragment's, or its own fragment's.
+type Doubt = among_others | among_own
 
 pub fn join(parts: Pair<Part>, meeting: Meeting?) -> Joined {
   proved require parts.first.face.is_tidy() and parts.second.face.is_tidy()
@@ -59,8 +62,7 @@ pub fn join(parts: Pair<Part>, meeting: Meeting?) -> Joined {
     pieces = Pair { first: piece(parts, same, :first), second: piece(parts, same, :second) }
     spec given = pieces
     var joined = columns.join(pieces, number, lines)
-    doubtful = same.filter(column => column.is_doubtful)
-    joined.column.comments.append(doubtful.map(column => question(parts, column.side)))
+    joined.column.comments.append(questions(parts, same))
     face.columns.push(joined.column)
     prove every move in moves { is_true_move(move, parts.on(move.side), face) }
     for move in joined.moves {
@@ -162,17 +164,26 @@ fn place_columns(parts: Pair<Part>, meeting: Meeting?) -> List<Placed> {
   for side in Side.all {
     doubtful = alignment.doubtful_starts(side, positions, joint)
     for at, column in sorted.on(side) {
-      placed.push(Placed {
-        ..column,
-        number: renumbered.on(side)[at],
-        is_doubtful: doubtful.has(at),
-      })
+      doubt: Doubt? = if is_overtaken(column, sorted.on(side)) {
+        :among_own
+      } else if doubtful.has(at) {
+        :among_others
+      } else {
+        none
+      }
+
+      placed.push(Placed { ..column, number: renumbered.on(side)[at], doubt })
     }
   }
 
   prove every column in placed { column.number is not none }
   placed.sort_by(column => position(column))
   placed
+}
+
+// Columns with fewer primes are put first, even if their fragment has them later.
+fn is_overtaken(column: Placed, own: [Placed]) -> Bool {
+  own.any(other => other.at > column.at and position(other).primes < position(column).primes)
 }
 
 fn as_numbered(parts: Pair<Part>, side: Side) -> List<Placed> {
@@ -219,8 +230,19 @@ fn break_top(edit column: Column) {
   }
 }
 
-fn question(parts: Pair<Part>, side: Side) -> Note {
-  own = parts.on(side).fragment
-  other = parts.on(side.other()).fragment
-  annotations.check("the join doesn't fix where this column of {own} lies among those of {other}")
+fn questions(parts: Pair<Part>, same: [Placed]) -> List<Note> {
+  claim notes.has_no_gap(result)
+
+  var found = List<Note>()
+  for column in same {
+    doubt = column.doubt else continue
+    own = parts.on(column.side).fragment
+    other = parts.on(column.side.other()).fragment
+    found.push(annotations.check(match doubt {
+      :among_others => "the join doesn't fix where this column of {own} lies among those of {other}"
+      :among_own => "{own} has this column before one with fewer primes, so it may be out of order"
+    }))
+  }
+
+  found
 }
