@@ -74,3 +74,8 @@ test "a face's heading has each mark that either fragment gives it, once" {
     }
   }
 }
+
+test "an earlier flag is still listed after a cataloger writes a gap above it" {
+  tablet = joined("@obverse; 1. a; $ rest broken; # CONFLICT: old", "1", "@obverse; 1. [a]", "1")
+  expect flags(tablet) == ["obverse 1: CONFLICT: old"]
+}
