@@ -79,3 +79,15 @@ test "an earlier flag is still listed after a cataloger writes a gap above it" {
   tablet = joined("@obverse; 1. a; $ rest broken; # CONFLICT: old", "1", "@obverse; 1. [a]", "1")
   expect flags(tablet) == ["obverse 1: CONFLICT: old"]
 }
+
+test "a flag is listed wherever it stands in a transcription" {
+  lines = [
+    "&A", "@tablet", "$ worn", "@obverse", "$ blank space", "@column 1", "$ broken", "1'. a",
+    "$ ruling", "$ 2 lines broken", "4'. b", "$ rest broken", "@column 2", "$ broken", "@reverse",
+    "$ broken", "@left", "$ broken", "1'. c",
+  ]
+  at = each(0..=lines.size)
+  first = lines[..at].join("; ") + "; # CHECK: old; " + lines[at..].join("; ")
+  listed = flags(joined(first, "o 1'", "@obverse; 1'. [a]", "1'"))
+  expect listed.size == 1 and listed[0].ends_with(": CHECK: old")
+}
