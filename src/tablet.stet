@@ -98,18 +98,23 @@ fn part_of(whole: Fragment, name: Str) -> faces.Part {
   faces.Part { fragment: whole.name, face }
 }
 
-// Lists the flags for the cataloger, each with its place. Those that an earlier join left are among
-// them, until someone deletes them.
+// Lists the flags for the cataloger, each with the line or heading above it. Those that an earlier
+// join left are among them, until someone deletes them.
 pub fn flags(tablet: Fragment) -> List<Text> {
   var found = flags_in(tablet.notes, tablet.name)
   for face in tablet.faces {
+    found.append(flags_in(face.notes, face.name))
     for column in face.columns {
       heading = if column.number is some(number) { " column {number.label()}" } else { "" }
-      found.append(flags_in(column.comments, face.name + heading))
+      var place = face.name + heading
+      found.append(flags_in(column.comments, place))
       for line in column.lines {
-        reference = Reference { face: face.name, column: column.number, line: line.number }
-        found.append(flags_in(line.below, reference.label()))
+        found.append(flags_in(line.above, place))
+        place = Reference { face: face.name, column: column.number, line: line.number }.label()
+        found.append(flags_in(line.below, place))
       }
+
+      found.append(flags_in(column.end, place))
     }
   }
 
