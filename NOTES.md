@@ -9,6 +9,21 @@
   `@column 1` can't be lost columns, so it counts as a gap at the top of each column. Above
   `@column 2` or `@column 1'` it may be, so a `1.` below it stays a true number, with no flag. So does
   one below a gap of known length there, or below a gap above the first face. They could all be primed.
+- **Should a `$` line that says two things be a gap of unknown length?** Lines are counted across
+  `$ seal [broken]` and `$ ruling, then the text breaks off`, which are remarks, and across
+  `$ traces of 2 lines, break`, which is a gap of two. Each may hide a longer gap, and none is flagged.
+- **Should `--beside` flag a tie that only restorations make?** `a [... b ...]` and `[... c ...] d`
+  give `a [... b ... c ...] d`, though the sides don't show that `b` comes before `c`.
+- **Can `...` stand for no signs at all?** It can now, so `a ... b` and `[a b]` give `a b`, and
+  `be-[...]` and `[be]` give `be`. They could be conflicts.
+- **Should a count of lost lines bind where the numbers don't use it?** After `1.` and
+  `$ 5 lines broken`, a line `1'` may meet a true line 2. If that gap ends the column and the other
+  piece fills one line, no `$` line is written for the other four. The count is only kept as a comment.
+- **Should a remark that the other piece contradicts be flagged?** `$ rest blank` stays as it is, even
+  if the join puts text below it.
+- **Should a primed part be written above true numbers, where it's known to lie?** It's written after
+  them and flagged, so a true join of a third piece there is refused. So is one that gives a number
+  below 4 to a `@column 1'` that's followed by `@column 4`.
 
 ## Rules that must always hold
 1. A restored sign never becomes a preserved one. A sign leaves its brackets only where the other
