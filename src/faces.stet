@@ -106,10 +106,8 @@ fn is_in(column: Placed, meeting: Meeting) -> Bool { column.at == meeting.column
 fn heading(parts: Pair<Part>) -> Text {
   (first, second) = (parts.first.face.heading, parts.second.face.heading)
   if first == parts.first.face.name { return second }
-  first
-    + ["#", "?", "!", "*"]
-      .filter(mark => second.contains(mark) and not first.contains(mark))
-      .join("")
+  added = ["#", "?", "!", "*"].filter(mark => second.contains(mark) and not first.contains(mark))
+  first + added.join("")
 }
 
 fn face_notes(parts: Pair<Part>) -> List<Note> {
