@@ -96,7 +96,11 @@ pub fn join(take parts: Pair<Part>, number: Number?, meeting: Meeting?) -> Joine
   for at, row in layout.rows {
     invariant column.lines.size == at
       and every i in 0..at { column.lines[i].number == layout.rows[i].number }
+
+    // The heading is left alone.
     invariant notes.has_no_gap(column.comments) and column.number == number
+
+    // Each line so far has the right gap above it, and none below.
     invariant every i, line in column.lines {
       notes.has_no_gap(line.below) and if is_shared { layout.is_gap_above(line.above, i) }
     }
@@ -111,6 +115,7 @@ pub fn join(take parts: Pair<Part>, number: Number?, meeting: Meeting?) -> Joine
     (line, outcome) = layout.joined_line(at)
     column.lines.push(line)
     for source in row.sources {
+      // The new moves name the line that was just added.
       invariant every move in moves { is_true_move(move, layout.parts, column.lines) }
 
       file_line = layout.line(source).file_line
