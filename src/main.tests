@@ -371,3 +371,103 @@ test "--beside applies only in the column where the named lines meet" with scena
     expect joined.stdout.count(". [...] a [...] b [...]\n# from A obverse 2:") == 2
   })
 }
+
+test "a column ends with the counted lines that are still lost" with scenarios {
+  stdout = """
+    &A + B
+    @obverse
+    1. a-na be-li2
+    # from A obverse 1: a-na [be-li2]
+    # from B obverse 1': [a-na] be-li2
+    # A alone: 5 lines broken
+    2. qi2-bi2-ma
+    # from B obverse 2'
+    $ 4 lines missing
+
+    fragment,file line,old reference,new reference,outcome
+    A,3,obverse 1,obverse 1,merged
+    B,3,obverse 1',obverse 1,merged
+    B,4,obverse 2',obverse 2,single
+
+    """
+
+  with_tool(() => {
+    write_fragments("1. a-na [be-li2]; $ 5 lines broken", "1'. [a-na] be-li2; 2'. qi2-bi2-ma")
+    expect run_command(`a 1 b "1'"`) == CommandResult { stdout }
+  })
+}
+
+test "the fragment that reaches lower gives the closing gap" with scenarios {
+  stdout = """
+    &A + B
+    @obverse
+    1. a-na be-li2
+    # from A obverse 1: a-na [be-li2]
+    # from B obverse 1': [a-na] be-li2
+    $ 5 lines broken
+    # A alone: 2 lines broken
+    @reverse
+    1. iti ab-e3
+    # from A reverse 1: iti [ab-e3]
+    # from B reverse 1: [iti] ab-e3
+    # A alone: 3 lines broken
+    2. mu
+    # from B reverse 2
+    $ 2 lines missing
+    # B alone: 1 line broken
+
+    fragment,file line,old reference,new reference,outcome
+    A,3,obverse 1,obverse 1,merged
+    A,6,reverse 1,reverse 1,merged
+    B,3,obverse 1',obverse 1,merged
+    B,6,reverse 1,reverse 1,merged
+    B,7,reverse 2,reverse 2,single
+
+    """
+
+  with_tool(() => {
+    write_fragments(
+      "1. a-na [be-li2]; $ 2 lines broken; @reverse; 1. iti [ab-e3]; $ 3 lines broken",
+      "1'. [a-na] be-li2; $ 5 lines broken; @reverse; 1. [iti] ab-e3; 2. mu; $ 1 line broken",
+    )
+    expect run_command(`a "o 1" b "o 1'"`) == CommandResult { stdout }
+  })
+}
+
+test "a closing gap of unknown length stays, and one that's filled leaves nothing" with scenarios {
+  stdout = """
+    &A + B
+    @obverse
+    1. a-na be-li2
+    # from A obverse 1: a-na [be-li2]
+    # from B obverse 1': [a-na] be-li2
+    # A alone: 3 lines broken
+    2. qi2-bi2-ma
+    # from B obverse 2'
+    $ rest broken
+    @reverse
+    1. iti ab-e3
+    # from A reverse 1: iti [ab-e3]
+    # from B reverse 1: [iti] ab-e3
+    # A alone: 1 line broken
+    2. mu
+    # from B reverse 2
+
+    fragment,file line,old reference,new reference,outcome
+    A,3,obverse 1,obverse 1,merged
+    A,6,reverse 1,reverse 1,merged
+    B,3,obverse 1',obverse 1,merged
+    B,4,obverse 2',obverse 2,single
+    B,7,reverse 1,reverse 1,merged
+    B,8,reverse 2,reverse 2,single
+
+    """
+
+  with_tool(() => {
+    write_fragments(
+      "1. a-na [be-li2]; $ 3 lines broken; @reverse; 1. iti [ab-e3]; $ 1 line broken",
+      "1'. [a-na] be-li2; 2'. qi2-bi2-ma; $ rest broken; @reverse; 1. [iti] ab-e3; 2. mu",
+    )
+    expect run_command(`a "o 1" b "o 1'"`) == CommandResult { stdout }
+  })
+}
