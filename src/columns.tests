@@ -150,3 +150,89 @@ test "each ruling is written once where it is on the tablet, or is a comment if 
     expect text.count("# {if side is :first { "A" } else { "B" }} alone: ruling") >= unwritten
   }
 }
+
+// A $ line, in a fragment that needn't be true of any tablet.
+type Said = counted(Counted) | uncounted | ruling
+type Counted = Int where 1 <= it <= 5
+type FewSaid = List<Said> where it.size <= 2
+
+data DrawnLine { gains_prime: Bool, under: FewSaid }
+
+type DrawnLines = List<DrawnLine> where 1 <= it.size <= 3
+
+data DrawnPart { top: FewSaid, lines: DrawnLines, pick: u8 }
+
+// Two fragments, which meet at any two of their lines, or else at none.
+data DrawnJoin { parts: Pair<DrawnPart>, placement: Placement? }
+
+fn Said.text(self) -> Text {
+  match self {
+    :counted(count) => "$ {count} lines broken"
+    :uncounted => "$ broken"
+    :ruling => "$ ruling"
+  }
+}
+
+fn lines_counted(said: [Said]) -> Int {
+  said.sum(one => if one is :counted(count) { count } else { 0 })
+}
+
+fn DrawnPart.text(self) -> Text {
+  var written = @top.map(said => said.text()), primes: Size = 0
+  for at, line in @lines {
+    if line.gains_prime { primes += 1 }
+    number = Number { primes, value: at + 1 }
+    written.push("{number.label()}. a#")
+    written.append(line.under.map(said => said.text()))
+  }
+
+  written.join("; ")
+}
+
+fn DrawnPart.last_said(self) -> [Said] { @lines[@lines.size - 1].under }
+
+// Returns none if the join is refused.
+fn DrawnJoin.joined(self) -> Joined? {
+  (first, second) = (@parts.first, @parts.second)
+  meeting = @placement.map(
+    placement => meet(
+      Int(first.pick) % first.lines.size,
+      Int(second.pick) % second.lines.size,
+      placement,
+    )
+  )
+  parts = Pair { first: part_of("A", first.text()), second: part_of("B", second.text()) }
+  join(parts, none, meeting) catch alignment.Clash(_) { return none }
+}
+
+// Returns the new numbers of one fragment's lines, in that fragment's order.
+fn Joined.numbers_of(self, side: Side) -> List<Number> {
+  @moves
+    .filter(move => move.side == side)
+    .sorted_by(move => move.file_line)
+    .map(move => move.number)
+}
+
+test "a column ends just where the lowest count of lost lines does, or else is left open" (
+  joins: List<DrawnJoin>,
+) {
+  for drawn in joins {
+    whole = drawn.joined() else continue
+    last = whole.column.lines[whole.column.lines.size - 1].number
+    var lowest = last.value, is_last_of_a_fragment = false
+    for side in Side.all {
+      own = whole.numbers_of(side).last() else panic("each fragment has a line")
+      if own == last { is_last_of_a_fragment = true }
+      if own.primes == last.primes {
+        lowest = max(lowest, own.value + lines_counted(drawn.parts.on(side).last_said()))
+      }
+    }
+
+    if notes.lost_lines(whole.column.end) is some(lost) {
+      expect last.value + lost == lowest
+    } else {
+      expect not is_last_of_a_fragment
+        or Side.all.any(side => drawn.parts.on(side).last_said().has(:uncounted))
+    }
+  }
+}
