@@ -17,8 +17,7 @@
 - **Can `...` stand for no signs at all?** It can now, so `a ... b` and `[a b]` give `a b`, and
   `be-[...]` and `[be]` give `be`. They could be conflicts.
 - **Should a count of lost lines bind where the numbers don't use it?** After `1.` and
-  `$ 5 lines broken`, a line `1'` may meet a true line 2. If that gap ends the column and the other
-  piece fills one line, no `$` line is written for the other four. The count is only kept as a comment.
+  `$ 5 lines broken`, a line `1'` may meet a true line 2.
 - **Should a remark that the other piece contradicts be flagged?** `$ rest blank` stays as it is, even
   if the join puts text below it.
 - **Should a primed part be written above true numbers, where it's known to lie?** It's written after
@@ -38,6 +37,7 @@
    other piece shows.
 8. With `--beside`, the first piece's signs stay on the left wherever the readings allow it.
 9. No line is counted across a `$` line that the program doesn't understand.
+10. A joined column never reads as ending above lines that a fragment counts as lost.
 
 ## Other rules
 Reading
@@ -66,7 +66,13 @@ Numbering
 - Where both fragments have columns on a face, those with fewer primes come first. A column that's
   moved for that, as `@column 1'` is from before `@column 4`, is flagged.
 - A gap that the join fills or changes becomes a comment, such as `# IM 5001 alone: rest broken`, and
-  what's left of it gets a new `$` line. The column ends as the fragment that reaches lowest says.
+  what's left of it gets a new `$` line.
+- A column ends as the fragment with the lowest line says. In a tie that's the first one with a gap
+  there. But if that end isn't a gap of unknown length, and the other fragment counts lost lines below
+  it, from a line with the same primes as the last, the column ends with those still lost. Their gap
+  keeps its wording if the join filled none of it, and the other closing gap follows as a comment.
+- A count binds even beside a gap of unknown length, as in `$ 5 lines broken` and then `$ rest broken`.
+  If some of those five are still lost, the column ends in a gap of unknown length.
 - A remark, such as a ruling, that only such a gap gave a place becomes a comment with it. One that
   both fragments have between the same two lines, in the same words, is written once.
 - Faces are written in reading order: obverse, bottom, reverse, top, left, right, and then the rest.

@@ -394,7 +394,8 @@ fn Layout.remarks_below(self, at: Int) -> List<Note> {
   row.sources.flat_map(source => @line(source).below.filter(note => note.kind is :remark))
 }
 
-// The column ends as the fragment that reaches lowest says.
+// The column ends as the fragment with the lowest line says, unless the other counts lost lines
+// below that end.
 fn Layout.end(self) -> List<Note> {
   var end = List<Note>()
   last_row = @rows.last() else {
@@ -409,7 +410,27 @@ fn Layout.end(self) -> List<Note> {
     if end.is_empty() { end.extend(own) } else { @add_superseded(edit end, source.side, own) }
   }
 
+  said = notes.lost_lines(end) else return end
+  lower = Side.all.first_where(side => @lost_below(last_row.number, side) > said) else return end
+  end = @rest_of_gap(last_row, lower)
+  @add_superseded(edit end, lower.other(), @parts.on(lower.other()).column.end)
   end
+}
+
+// Returns how many of the lines that the fragment counts as lost at its end are known to lie below
+// the joined column's last line.
+fn Layout.lost_below(self, last: Number, side: Side) -> Size {
+  own = @numbers.on(side).last() else return 0
+  if own.primes != last.primes { return 0 }
+  max(own.value + notes.counted_lines(@parts.on(side).column.end) - last.value, 0)
+}
+
+// A closing gap keeps its wording if the join has filled none of it.
+fn Layout.rest_of_gap(self, last_row: Row, side: Side) -> List<Note> {
+  own = @parts.on(side).column.end
+  if @numbers.on(side).last() == last_row.number { return own }
+  if notes.lost_lines(own) is none { return [notes.gap(none)] }
+  [notes.gap(@lost_below(last_row.number, side))]
 }
 
 fn Layout.is_last(self, source: Source) -> Bool {

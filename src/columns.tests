@@ -151,6 +151,33 @@ test "each ruling is written once where it is on the tablet, or is a comment if 
   }
 }
 
+test "counted lines stay at the end under primed numbers too, however many $ lines count them" {
+  expect without_sources(
+    "1'. a; $ 2 lines lost; $ 1 line traces",
+    "1'. b; 2'. c",
+    meet(0, 0, :below),
+  ) == "1'. a; # A alone: 2 lines lost; # A alone: 1 line traces; 2'. b; 3'. c; $ 1 line missing"
+}
+
+test "closing gaps that reach equally far are worded by the lower line's fragment, or the first" {
+  expect without_sources("1. a; $ 3 lines lost", "1'. b; $ 2 lines worn", meet(0, 0, :below))
+    == "1. a; # A alone: 3 lines lost; 2. b; $ 2 lines worn"
+  expect without_sources("1. a; $ 2 lines lost", "1. [a]; $ 2 lines worn", none)
+    == "1. a; $ 2 lines lost; # B alone: 2 lines worn"
+}
+
+test "a closing count isn't carried across a gap of unknown length" {
+  expect without_sources("1. a; $ 5 lines lost", "1. [a]; $ broken; 1'. b", none)
+    == "1. a; # A alone: 5 lines lost; $ broken; 1'. b"
+}
+
+test "a count binds at the end even if a gap of unknown length follows it" {
+  first = "1. a; $ 2 lines lost; $ rest broken"
+  comments = "1. a; # A alone: 2 lines lost; # A alone: rest broken"
+  expect without_sources(first, "2. b", none) == "{comments}; 2. b; $ (gap of unknown length)"
+  expect without_sources(first, "2. b; 3. c", none) == "{comments}; 2. b; 3. c"
+}
+
 // A $ line, in a fragment that needn't be true of any tablet.
 type Said = counted(Counted) | uncounted | ruling
 type Counted = Int where 1 <= it <= 5

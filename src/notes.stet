@@ -106,6 +106,13 @@ pub fn lost_lines(notes: [Note]) -> Size? {
   total
 }
 
+// Returns how many lines the notes count as lost. A gap of unknown length among them may add more.
+pub fn counted_lines(notes: [Note]) -> Int {
+  claim result == known_loss(notes)
+
+  notes.sum(note => if note.kind is :gap(some(length)) { length } else { 0 })
+}
+
 // Adds the other fragment's notes, without those that both have.
 pub fn add_new(edit kept: List<Note>, others: [Note]) {
   claim every note in old kept + others { kept.has(note) }
