@@ -471,3 +471,62 @@ test "a closing gap of unknown length stays, and one that's filled leaves nothin
     expect run_command(`a "o 1" b "o 1'"`) == CommandResult { stdout }
   })
 }
+
+test "a join that leaves no room for counted lines is flagged" with scenarios {
+  stdout = """
+    &A + B
+    @obverse
+    1. a-na be-li2
+    # from A obverse 1: a-na [be-li2]
+    # from B obverse 1: [a-na] be-li2
+    # A alone: 5 lines broken
+    2. um-ma
+    # CHECK: A counts more lost lines above this line than the join leaves room for
+    # from A obverse 1': um-[ma]
+    # from B obverse 2: [um]-ma
+
+    fragment,file line,old reference,new reference,outcome
+    A,3,obverse 1,obverse 1,merged
+    A,5,obverse 1',obverse 2,merged
+    B,3,obverse 1,obverse 1,merged
+    B,4,obverse 2,obverse 2,merged
+
+    """
+
+  stderr =
+    "obverse 2: CHECK: A counts more lost lines above this line than the join leaves room for\n"
+  with_tool(() => {
+    write_fragments(
+      "1. a-na [be-li2]; $ 5 lines broken; 1'. um-[ma]",
+      "1. [a-na] be-li2; 2. [um]-ma",
+    )
+    expect run_command(`a "1'" b 2`) == CommandResult { stdout, stderr }
+  })
+}
+
+test "lines that the other fragment supplies count as room" with scenarios {
+  stdout = """
+    &A + B
+    @obverse
+    1. a-na
+    # from B obverse 1
+    2. qi2-bi2-ma
+    # from B obverse 2
+    # A alone: 2 lines broken
+    3. um-ma
+    # from A obverse 1': um-[ma]
+    # from B obverse 3: [um]-ma
+
+    fragment,file line,old reference,new reference,outcome
+    A,4,obverse 1',obverse 3,merged
+    B,3,obverse 1,obverse 1,single
+    B,4,obverse 2,obverse 2,single
+    B,5,obverse 3,obverse 3,merged
+
+    """
+
+  with_tool(() => {
+    write_fragments("$ 2 lines broken; 1'. um-[ma]", "1. a-na; 2. qi2-bi2-ma; 3. [um]-ma")
+    expect run_command(`a "1'" b 3`) == CommandResult { stdout }
+  })
+}
