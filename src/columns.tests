@@ -263,3 +263,35 @@ test "a column ends just where the lowest count of lost lines does, or else is l
     }
   }
 }
+
+fn no_room(name: Str) -> Text {
+  "# CHECK: {name} counts more lost lines above this line than the join leaves room for"
+}
+
+fn Joined.line_at(self, number: Number) -> read Line {
+  @column.lines.first_where(line => line.number == number) else panic("each move names a line")
+}
+
+test "a line is flagged just if true numbers leave less room above it than its fragment counts" (
+  joins: List<DrawnJoin>,
+) {
+  for drawn in joins {
+    whole = drawn.joined() else continue
+    var expected = 0
+    for (side, name) in [(Side.first, "A"), (Side.second, "B")] {
+      part = drawn.parts.on(side)
+      var upper = Number { value: 0 }, counted = lines_counted(part.top)
+      for at, number in whole.numbers_of(side) {
+        if upper.primes == 0 and number.primes == 0 and upper.value + counted >= number.value {
+          expect whole.line_at(number).below.any(note => note.text == no_room(name))
+          expected += 1
+        }
+
+        upper = number
+        counted = lines_counted(part.lines[at].under)
+      }
+    }
+
+    expect whole.column.transcription().count("room for") == expected
+  }
+}
