@@ -16,8 +16,6 @@
   give `a [... b ... c ...] d`, though the sides don't show that `b` comes before `c`.
 - **Can `...` stand for no signs at all?** It can now, so `a ... b` and `[a b]` give `a b`, and
   `be-[...]` and `[be]` give `be`. They could be conflicts.
-- **Should a count of lost lines bind where the numbers don't use it?** After `1.` and
-  `$ 5 lines broken`, a line `1'` may meet a true line 2.
 - **Should a remark that the other piece contradicts be flagged?** `$ rest blank` stays as it is, even
   if the join puts text below it.
 - **Should a primed part be written above true numbers, where it's known to lie?** It's written after
@@ -38,6 +36,7 @@
 8. With `--beside`, the first piece's signs stay on the left wherever the readings allow it.
 9. No line is counted across a `$` line that the program doesn't understand.
 10. A joined column never reads as ending above lines that a fragment counts as lost.
+11. True numbers never leave less room than a fragment counts, without a flag.
 
 ## Other rules
 Reading
@@ -71,6 +70,9 @@ Numbering
   there. But if that end isn't a gap of unknown length, and the other fragment counts lost lines below
   it, from a line with the same primes as the last, the column ends with those still lost. Their gap
   keeps its wording if the join filled none of it, and the other closing gap follows as a comment.
+- In a column that's renumbered, a line is flagged if the join leaves fewer lines above it than its
+  fragment counts as lost there. That applies if it gets a true number, and so does that fragment's
+  line above the gap, or there's none. The other fragment's lines count as room. The numbers are kept.
 - A count binds even beside a gap of unknown length, as in `$ 5 lines broken` and then `$ rest broken`.
   If some of those five are still lost, the column ends in a gap of unknown length.
 - A remark, such as a ruling, that only such a gap gave a place becomes a comment with it. One that

@@ -13,6 +13,10 @@ pub table Outcome | flag: Str? {
 
 pub fn check(question: Str) -> Note { notes.comment("CHECK: {question}") }
 
+pub fn no_room(fragment: Str) -> Note {
+  check("{fragment} counts more lost lines above this line than the join leaves room for")
+}
+
 pub fn is_flag(note: Note) -> Bool {
   note.text.starts_with("# CONFLICT:") or note.text.starts_with("# CHECK:")
 }

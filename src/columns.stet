@@ -89,7 +89,7 @@ pub fn join(take parts: Pair<Part>, number: Number?, meeting: Meeting?) -> Joine
     every move in result.moves { is_true_move(move, parts, result.column.lines) }
   }
 
-  is_shared = not parts.first.column.lines.is_empty() and not parts.second.column.lines.is_empty()
+  is_shared = share_text(parts)
   layout = if is_shared { align(parts, meeting) } else { keep_numbers(parts) }
   var column = Column { number, comments: layout.comments(), end: layout.end() }
   var moves = List<Move>()
@@ -125,6 +125,10 @@ pub fn join(take parts: Pair<Part>, number: Number?, meeting: Meeting?) -> Joine
 
   proof rows_have_just(layout.rows, column.lines.map(line => line.number), layout.numbers)
   Joined { column, moves, numbers: proof_only(layout.numbers) }
+}
+
+fn share_text(parts: Pair<Part>) -> Bool {
+  not parts.first.column.lines.is_empty() and not parts.second.column.lines.is_empty()
 }
 
 fn keep_numbers(take parts: Pair<Part>) -> Layout {
@@ -307,6 +311,7 @@ fn Layout.notes_below(self, at: Size, outcome: Outcome) -> List<Note> {
   var comments = List<Note>(), remarks = List<Note>()
   if outcome.flag is some(flag) { comments.push(notes.comment(flag)) }
   for source in row.sources { comments.append(@questions(source, row.number)) }
+  comments.append(@contradictions(at))
   for done, source in row.sources {
     invariant every i in 0..done { @is_cited(comments, row.sources[i], outcome) }
 
@@ -350,6 +355,28 @@ fn Layout.questions(self, source: Source, number: Number) -> List<Note> {
   }
 
   questions
+}
+
+// Flags a line whose new place goes against what a fragment says.
+fn Layout.contradictions(self, at: Size) -> List<Note> {
+  var found = List<Note>()
+  for source in @rows[at].sources {
+    if @lacks_room(source) {
+      found.push(annotations.no_room(@parts.on(source.side).fragment))
+    }
+  }
+
+  found
+}
+
+// Returns true if new true numbers leave fewer lines above the line than its fragment counts there.
+fn Layout.lacks_room(self, source: Source) -> Bool {
+  own = @numbers.on(source.side)
+  (upper, lower) = (own.get(source.at - 1) else positions.top, own[source.at])
+  share_text(@parts)
+    and lower.primes == 0
+    and positions.lines_between(upper, lower) is some(room)
+    and room < notes.counted_lines(@line(source).above)
 }
 
 // A gap keeps its wording if the join has left it as it was. Otherwise that becomes a comment, and

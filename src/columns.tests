@@ -295,3 +295,17 @@ test "a line is flagged just if true numbers leave less room above it than its f
     expect whole.column.transcription().count("room for") == expected
   }
 }
+
+test "the flags for lack of room come after a line's others, and before its sources" {
+  expect joined("$ 2 lines lost; 1'. a", "$ 1 line lost; 2. b", meet(0, 0))
+    == "$ 1 line lost; # A alone: 2 lines lost; 2. a; "
+      + "# CONFLICT: the two readings below disagree; {no_room("A")}; "
+      + "# from A o 1:1': a; # from B o 1:2: b"
+  expect joined("1. a; $ 2 lines lost; $ broken; 5. b", "2. c", meet(1, 0))
+    .contains("unknown length; {no_room("A")}; # from A o 1:5: b")
+}
+
+test "a column that isn't renumbered isn't flagged for lack of room" {
+  column = "1. a; $ 5 lines broken; 2. b"
+  expect without_sources(column, "", none) == column
+}
