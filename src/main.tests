@@ -530,3 +530,55 @@ test "lines that the other fragment supplies count as room" with scenarios {
     expect run_command(`a "1'" b 3`) == CommandResult { stdout }
   })
 }
+
+test "text below a blank rest is flagged, and the remark becomes a comment" with scenarios {
+  stdout = """
+    &A + B
+    @obverse
+    1. a-na be-li2
+    # from A obverse 1: a-na [be-li2]
+    # from B obverse 1': [a-na] be-li2
+    # A alone: rest blank
+    2. qi2-bi2-ma
+    # CHECK: A says the rest is blank, but this line follows
+    # from B obverse 2'
+    $ (Remainder uninscribed)
+
+    fragment,file line,old reference,new reference,outcome
+    A,3,obverse 1,obverse 1,merged
+    B,3,obverse 1',obverse 1,merged
+    B,4,obverse 2',obverse 2,single
+
+    """
+
+  stderr = "obverse 2: CHECK: A says the rest is blank, but this line follows\n"
+  with_tool(() => {
+    write_fragments(
+      "1. a-na [be-li2]; $ rest blank",
+      "1'. [a-na] be-li2; 2'. qi2-bi2-ma; $ (Remainder uninscribed)",
+    )
+    expect run_command(`a 1 b "1'"`) == CommandResult { stdout, stderr }
+  })
+}
+
+test "text may follow a blank space" with scenarios {
+  stdout = """
+    &A + B
+    @obverse
+    1. a-na be-li2
+    # from A obverse 1
+    $ blank space
+    2. iti ab-e3
+    # from B obverse 1'
+
+    fragment,file line,old reference,new reference,outcome
+    A,3,obverse 1,obverse 1,single
+    B,3,obverse 1',obverse 2,single
+
+    """
+
+  with_tool(() => {
+    write_fragments("1. a-na be-li2; $ blank space", "1'. iti ab-e3")
+    expect run_command(`a 1 b "1'" --below`) == CommandResult { stdout }
+  })
+}
