@@ -179,7 +179,7 @@ test "a count binds at the end even if a gap of unknown length follows it" {
 }
 
 // A $ line, in a fragment that needn't be true of any tablet.
-type Said = counted(Counted) | uncounted | ruling
+type Said = counted(Counted) | uncounted | ruling | rest_blank
 type Counted = Int where 1 <= it <= 5
 type FewSaid = List<Said> where it.size <= 2
 
@@ -197,6 +197,7 @@ fn Said.text(self) -> Text {
     :counted(count) => "$ {count} lines broken"
     :uncounted => "$ broken"
     :ruling => "$ ruling"
+    :rest_blank => "$ rest blank"
   }
 }
 
@@ -283,7 +284,7 @@ test "a line is flagged just if true numbers leave less room above it than its f
       var upper = Number { value: 0 }, counted = lines_counted(part.top)
       for at, number in whole.numbers_of(side) {
         if upper.primes == 0 and number.primes == 0 and upper.value + counted >= number.value {
-          expect whole.line_at(number).below.any(note => note.text == no_room(name))
+          expect has_note(whole.line_at(number).below, no_room(name))
           expected += 1
         }
 
@@ -308,4 +309,43 @@ test "the flags for lack of room come after a line's others, and before its sour
 test "a column that isn't renumbered isn't flagged for lack of room" {
   column = "1. a; $ 5 lines broken; 2. b"
   expect without_sources(column, "", none) == column
+}
+
+fn not_blank(name: Str) -> Text {
+  "# CHECK: {name} says the rest is blank, but this line follows"
+}
+
+fn has_note(written: [Note], text: Str) -> Bool { written.any(note => note.text == text) }
+
+fn DrawnLine.is_called_last(self) -> Bool {
+  @under.first_where(said => said is not :ruling) == Said.rest_blank
+}
+
+test "a fragment's blank rest stays as it is, unless the other's text follows and is flagged" (
+  joins: List<DrawnJoin>,
+) {
+  for drawn in joins {
+    whole = drawn.joined() else continue
+    lines = whole.column.lines
+    for at, line in lines {
+      next = lines.get(at + 1)
+      var is_still_said = false
+      for (side, name) in [(Side.first, "A"), (Side.second, "B")] {
+        own = drawn.parts.on(side).lines
+        index = whole.numbers_of(side).find(line.number)
+        is_said = index is some(i) and own[i].is_called_last()
+        is_contradicted = is_said
+          and index == own.size - 1
+          and next is some(following)
+          and whole.numbers_of(side.other()).has(following.number)
+        if is_said and not is_contradicted { is_still_said = true }
+        if is_contradicted { expect has_note(line.below, "# {name} alone: rest blank") }
+        if next is some(below) {
+          expect has_note(below.below, not_blank(name)) == is_contradicted
+        }
+      }
+
+      expect has_note(line.below, "$ rest blank") == is_still_said
+    }
+  }
 }
