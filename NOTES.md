@@ -16,8 +16,6 @@
   give `a [... b ... c ...] d`, though the sides don't show that `b` comes before `c`.
 - **Can `...` stand for no signs at all?** It can now, so `a ... b` and `[a b]` give `a b`, and
   `be-[...]` and `[be]` give `be`. They could be conflicts.
-- **Should a remark that the other piece contradicts be flagged?** `$ rest blank` stays as it is, even
-  if the join puts text below it.
 - **Should a primed part be written above true numbers, where it's known to lie?** It's written after
   them and flagged, so a true join of a third piece there is refused. So is one that gives a number
   below 4 to a `@column 1'` that's followed by `@column 4`.
@@ -77,6 +75,11 @@ Numbering
   If some of those five are still lost, the column ends in a gap of unknown length.
 - A remark, such as a ruling, that only such a gap gave a place becomes a comment with it. One that
   both fragments have between the same two lines, in the same words, is written once.
+- A remark says that the rest is blank if it has `rest` or `remainder`, and `blank` or `uninscribed`.
+  If it's under its fragment's last line, before any gap, and the next line is the other fragment's,
+  it becomes a comment in its place, and that line is flagged.
+- The flags for lack of room, and then for a blank rest, come after a line's others. Neither changes
+  its outcome in the concordance.
 - Faces are written in reading order: obverse, bottom, reverse, top, left, right, and then the rest.
   A heading has both fragments' marks, as in `@obverse#?`.
 

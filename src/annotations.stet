@@ -17,6 +17,10 @@ pub fn no_room(fragment: Str) -> Note {
   check("{fragment} counts more lost lines above this line than the join leaves room for")
 }
 
+pub fn not_blank(fragment: Str) -> Note {
+  check("{fragment} says the rest is blank, but this line follows")
+}
+
 pub fn is_flag(note: Note) -> Bool {
   note.text.starts_with("# CONFLICT:") or note.text.starts_with("# CHECK:")
 }

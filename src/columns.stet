@@ -321,15 +321,29 @@ fn Layout.notes_below(self, at: Size, outcome: Outcome) -> List<Note> {
     quoted: Str? = if outcome is :single { none } else { line.text }
     comments.push(annotations.source(part.fragment, reference, quoted))
 
-    (own_comments, own_remarks) = notes.split_comments(line.below)
-    comments.extend(own_comments)
-    notes.add_new(edit remarks, own_remarks)
+    comments.extend(notes.split_comments(line.below).0)
+    notes.add_new(edit remarks, @remarks_of(source, at))
     if @is_last(source) and at < @rows.size - 1 {
       notes.add_new(edit remarks, @as_comments(source.side, part.column.end))
     }
   }
 
   comments + remarks
+}
+
+// Returns the notes under the line in row `at`, from its first $ line on. If the other fragment
+// continues the text, a remark that the rest is blank becomes a comment.
+fn Layout.remarks_of(self, source: Source, at: Int) -> List<Note> {
+  own = notes.split_comments(@line(source).below).1
+  if not @is_continued(source, at) { return own }
+  name = @parts.on(source.side).fragment
+  own.map(note => if note.says_rest_is_blank() { annotations.superseded(name, note) } else { note })
+}
+
+// Returns true if the line in row `at` is its fragment's last, and the next is the other's.
+fn Layout.is_continued(self, source: Source, at: Int) -> Bool {
+  next = @rows.get(at + 1) else return false
+  @is_last(source) and next.sources.any(other => other.side != source.side)
 }
 
 // Flags the first line of a stretch whose place or whose numbers are in doubt.
@@ -363,6 +377,14 @@ fn Layout.contradictions(self, at: Size) -> List<Note> {
   for source in @rows[at].sources {
     if @lacks_room(source) {
       found.push(annotations.no_room(@parts.on(source.side).fragment))
+    }
+  }
+
+  above = @rows.get(at - 1) else return found
+  for source in above.sources {
+    if @is_continued(source, at - 1)
+        and @line(source).below.any(note => note.says_rest_is_blank()) {
+      found.push(annotations.not_blank(@parts.on(source.side).fragment))
     }
   }
 
@@ -418,7 +440,7 @@ fn Layout.notes_above(self, at: Size) -> List<Note> {
 
 fn Layout.remarks_below(self, at: Int) -> List<Note> {
   row = @rows.get(at) else return []
-  row.sources.flat_map(source => @line(source).below.filter(note => note.kind is :remark))
+  row.sources.flat_map(source => @remarks_of(source, at).filter(note => note.kind is :remark))
 }
 
 // The column ends as the fragment with the lowest line says, unless the other counts lost lines

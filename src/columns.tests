@@ -349,3 +349,14 @@ test "a fragment's blank rest stays as it is, unless the other's text follows an
     }
   }
 }
+
+test "a blank rest becomes a comment in its place, and the next line is flagged across a gap" {
+  expect without_sources("1. a; $ ruling; $ Remainder uninscribed.; # sic; $ seal", "4. b", none)
+    == "1. a; $ ruling; # A alone: Remainder uninscribed.; # sic; $ seal; "
+      + "$ 2 lines missing; 4. b; {not_blank("A")}"
+}
+
+test "the flag for a blank rest comes after a line's others" {
+  expect joined("1. a; $ rest blank", "$ 3 lines lost; 1'. b", meet(0, 0, :below))
+    .ends_with("2. b; {no_room("B")}; {not_blank("A")}; # from B o 1:1'")
+}

@@ -22,6 +22,10 @@ const words_for_loss: List<Text> = [
   "lost", "missing", "traces", "worn",
 ]
 
+// A remark with one of each says that no more text follows.
+const words_for_rest: List<Text> = ["remainder", "rest"]
+const words_for_blank: List<Text> = ["blank", "uninscribed"]
+
 // Any other word, such as "about" or "least", makes a count an estimate.
 const filler_words: List<Text> = ["a", "are", "away", "is", "line", "lines", "of", "off"]
 
@@ -56,7 +60,7 @@ fn kind_of_description(description: Str) -> Kind {
   lowered = description.lower_ascii()
   words = lowered.words().map(word => Text(word.trim_chars(ascii_set("().,;"))))
   if not words.any(word => is_word_for_loss(word.trim_suffix("?"))) {
-    return if has_word_for_remark(lowered) { :remark } else { :gap(none) }
+    return if has_any_word(lowered, words_for_remark) { :remark } else { :gap(none) }
   }
 
   names_lines = words.any(word => is_word_for_line(word))
@@ -70,9 +74,9 @@ fn kind_of_description(description: Str) -> Kind {
 
 fn is_word_for_line(word: Str) -> Bool { word == "line" or word == "lines" }
 
-fn has_word_for_remark(lowered: Str) -> Bool {
+fn has_any_word(lowered: Str, wanted: [Text]) -> Bool {
   words = unicode.split_where(lowered, c => not unicode.is_letter(c) and not unicode.is_digit(c))
-  words.any(word => words_for_remark.any(each_word => each_word == word))
+  words.any(word => wanted.any(each_word => each_word == word))
 }
 
 fn is_word_for_loss(word: Str) -> Bool { words_for_loss.any(each_word => each_word == word) }
@@ -82,6 +86,12 @@ fn parse_length(word: Text) -> Count? {
 }
 
 pub fn Note.is_gap(self) -> Bool { @kind is :gap(_) }
+
+pub fn Note.says_rest_is_blank(self) -> Bool {
+  if @kind is not :remark { return false }
+  lowered = @text.lower_ascii()
+  has_any_word(lowered, words_for_rest) and has_any_word(lowered, words_for_blank)
+}
 
 pub spec fn has_no_gap(notes: [Note]) -> Bool {
   every note in notes { note.kind is not :gap(_) }

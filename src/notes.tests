@@ -81,3 +81,23 @@ test "a number is a gap's length where it counts lines, and never where it names
     }
   }
 }
+
+fn ends_text(text: Str) -> Bool { parse(text)?.says_rest_is_blank() == true }
+
+test "a remark says that the rest is blank if it has a word for each, in any order" {
+  (rest, blank) = (each("rest", "REMAINDER"), each("Blank", "uninscribed"))
+  for mark in punctuation {
+    expect ends_text("${rest}{mark}{blank}") and ends_text("$ {blank} for the{mark}{rest}{mark}")
+  }
+
+  for other in [
+    "$ {blank}",
+    "$ {rest} erased",
+    "$ {rest}ored {blank}",
+    "$ seal, {rest} {blank}2",
+    "$ {rest} {blank} or broken",
+    "# {rest} {blank}",
+  ] {
+    expect not ends_text(other)
+  }
+}
