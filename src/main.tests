@@ -582,3 +582,49 @@ test "text may follow a blank space" with scenarios {
     expect run_command(`a 1 b "1'" --below`) == CommandResult { stdout }
   })
 }
+
+test "--beside doesn't make one sign of two whole ones" with scenarios {
+  stdout = """
+    &A + B
+    @obverse
+    1. [...] udu [...]
+    # CHECK: the two readings below fit together in more than one way
+    # from A obverse 1: [...] udu [...]
+    # from B obverse 1: udu [...]
+    2. [...] udu [...]
+    # CHECK: the two readings below fit together in more than one way
+    # from A obverse 2: [...] udu [...]
+    # from B obverse 2: udu# [...]
+    3. udu# [...]
+    # from A obverse 3: [...] udu# [...]
+    # from B obverse 3: udu# [...]
+    4. a-na be-li2
+    # from A obverse 4: a-na [...]
+    # from B obverse 4: a-na be-li2
+
+    fragment,file line,old reference,new reference,outcome
+    A,3,obverse 1,obverse 1,ambiguous
+    A,4,obverse 2,obverse 2,ambiguous
+    A,5,obverse 3,obverse 3,merged
+    A,6,obverse 4,obverse 4,merged
+    B,3,obverse 1,obverse 1,ambiguous
+    B,4,obverse 2,obverse 2,ambiguous
+    B,5,obverse 3,obverse 3,merged
+    B,6,obverse 4,obverse 4,merged
+
+    """
+
+  stderr = """
+    obverse 1: CHECK: the two readings below fit together in more than one way
+    obverse 2: CHECK: the two readings below fit together in more than one way
+
+    """
+
+  with_tool(() => {
+    write_fragments(
+      "1. [...] udu [...]; 2. [...] udu [...]; 3. [...] udu# [...]; 4. a-na [...]",
+      "1. udu [...]; 2. udu# [...]; 3. udu# [...]; 4. a-na be-li2",
+    )
+    expect run_command("a 1 b 1 --beside") == CommandResult { stdout, stderr }
+  })
+}
