@@ -545,3 +545,19 @@ test "readings with any marks are fitted as the model says" (
     }
   }
 }
+
+fn count_whole(line: [Sign]) -> Int {
+  line.count(sign => sign.name != "x" and sign.condition is :intact)
+}
+
+test "no undamaged sign is lost to a merge that only --beside makes" (
+  pairs: List<(Reading, Reading)>,
+) {
+  for (left, right) in pairs {
+    (first, second) = (left.signs(), right.signs())
+    :merged(line) = try_merge(first, second, true) else continue
+    if count_whole(line) != count_whole(first) + count_whole(second) {
+      expect try_merge(first, second, false) == :merged(line)
+    }
+  }
+}
