@@ -1,10 +1,6 @@
 # Notes
 
 ## Open questions about the spec
-- **Should `--beside` merge an undamaged sign when nothing else keeps the sides?** With it,
-  `[...] udu [...]` and `udu [...]` give `udu [...]`, since a second `udu` would put the first
-  piece's on the right. That's taken to be a fit in just one way, which rule 7 allows. But two pieces
-  can't each hold a whole `udu`, so a flag might serve better.
 - **Which gaps above a face's first `@column` apply to its lines?** One of unknown length above
   `@column 1` can't be lost columns, so it counts as a gap at the top of each column. Above
   `@column 2` or `@column 1'` it may be, so a `1.` below it stays a true number, with no flag. So does
@@ -35,6 +31,7 @@
 9. No line is counted across a `$` line that the program doesn't understand.
 10. A joined column never reads as ending above lines that a fragment counts as lost.
 11. True numbers never leave less room than a fragment counts, without a flag.
+12. `--beside` alone never makes two pieces share an undamaged sign.
 
 ## Other rules
 Reading
@@ -100,6 +97,9 @@ Merging
 - `--beside` applies only in the column where the two named lines meet. There, a tie is settled if
   one of the tied ways has all of the first reading before all of the second. In keeping the sides,
   `...` isn't a sign, even out of brackets.
+- If the way that `--beside` picks shares a name that both readings show, and that isn't damaged on
+  both, the line is flagged as fitting in more than one way, unless that way is picked without
+  `--beside` too. Then it's merged, or is a conflict if the word divisions differ.
 - Traces (`x`) don't confirm a restoration, which stays in brackets. An `x` that could be either one of
   the other reading's signs or a sign of its own is kept as its own.
 - Flags from an earlier join are listed again, until someone deletes them.

@@ -46,8 +46,13 @@ fn merge_signs(first: [Sign], second: [Sign], is_first_on_left: Bool) -> List<Si
   claim if not overlap.can_both_be_right(first, second) { fails :conflict }
   claim if succeeds and are_clean(first) and are_clean(second) { are_clean(result) }
 
-  fits = overlap.fit(first, second, is_first_on_left) else fail Obstacle.conflict
-  steps = choose_fit(fits, is_first_on_left)
+  steps = best_way(first, second, is_first_on_left)
+
+  // Two pieces can't each hold a whole sign, so their sides are no reason to share one.
+  if is_first_on_left and steps.any(step => shares_whole_sign(step)) {
+    if best_way(first, second, false) != steps { fail Obstacle.ambiguous }
+  }
+
   merged = combine(steps, first, second)
 
   prove every at in 0..merged.size {
@@ -122,6 +127,18 @@ spec fn keeps(sign: Sign, source: Sign) -> Bool {
         or source.flags == ""
         or (source.condition is :lost and sign.condition is not :lost))
   }
+}
+
+fn best_way(first: [Sign], second: [Sign], is_first_on_left: Bool) -> List<Step> {
+  fits = overlap.fit(first, second, is_first_on_left) else fail Obstacle.conflict
+  choose_fit(fits, is_first_on_left)
+}
+
+// Returns true for a name that both readings show, and that isn't damaged on both.
+fn shares_whole_sign(step: Step) -> Bool {
+  :both(a, b) = step else return false
+  is_named = a.is_identified() and b.is_identified()
+  is_named and a.is_shown() and b.is_shown() and not (a.is_damaged() and b.is_damaged())
 }
 
 fn choose_fit(fits: Fits, is_first_on_left: Bool) -> List<Step> {

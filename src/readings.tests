@@ -88,9 +88,26 @@ test "the evidence chooses among the ways that keep the sides" {
   expect merge("[a] b [a ...]", "[...] a [...]", true) == "[a] b a [...]"
 }
 
-test "if only an overlap keeps the sides, it's taken even with no evidence" {
-  expect merge("[...] udu [...]", "udu [...]", true) == "udu [...]"
-  expect merge("[...] udu [...]", "udu [...]", false) fails :ambiguous
+test "if only sharing an undamaged sign keeps the sides, the line is flagged" {
+  expect merge(
+    "[...] udu [...]",
+    each("udu [...]", "udu# [...]"),
+    each(true, false),
+  ) fails :ambiguous
+}
+
+test "that's so even if the line would be merged in another way without --beside" {
+  expect merge("[...] a [...]", "a [a]", false) == "a a"
+  expect merge("[...] a [...]", "a [a]", true) fails :ambiguous
+}
+
+test "an undamaged sign is shared with --beside if it's shared without" {
+  expect merge("[...] a b# [...]", "a b# c", each(true, false)) == "a b# c"
+  expect merge("a-na [...]", "a na be", each(true, false)) fails :conflict
+}
+
+test "traces aren't a name, so --beside can take them for the other piece's sign" {
+  expect merge("[...] x [...]", "udu [...]", true) == "udu [...]"
 }
 
 test "if no way keeps the sides, --beside changes nothing" {
@@ -478,6 +495,24 @@ fn try_combine(way: [Step], first: [Sign], second: [Sign]) -> Merge {
   :merged(combine(way, first, second) catch obstacle { return :flagged(obstacle) })
 }
 
+fn shares_undamaged_name(step: Step) -> Bool {
+  step is :both(a, b)
+    and a.name == b.name
+    and a.name != "x"
+    and shown_by(step) == ShownBy.both
+    and (a.condition is :intact or b.condition is :intact)
+}
+
+// What comes of picking that way. The model checks the pick without --beside on its own.
+fn try_way(way: [Step], first: [Sign], second: [Sign], is_beside: Bool) -> Merge {
+  if is_beside and way.any(step => shares_undamaged_name(step)) {
+    without = best_way(first, second, false) catch _ { return :flagged(:ambiguous) }
+    if without != way { return :flagged(:ambiguous) }
+  }
+
+  try_combine(way, first, second)
+}
+
 fn check_against_model(first: [Sign], second: [Sign], is_beside: Bool) {
   actual = try_merge(first, second, is_beside)
   var ways = every_way(first, second)
@@ -503,13 +538,13 @@ fn check_against_model(first: [Sign], second: [Sign], is_beside: Bool) {
   if is_beside and not side_by_side.is_empty() {
     expect side_by_side.any(way => actual == try_combine(way, first, second))
   } else if best is [only] {
-    expect actual == try_combine(only, first, second)
+    expect actual == try_way(only, first, second, is_beside)
   } else if best.any(way => identified_steps(way) != identified_steps(best[0])) {
     expect actual == :flagged(:ambiguous)
   } else {
     // Only the place of an x or an ellipsis is open, which the examples above cover.
     expect actual == :flagged(:ambiguous)
-      or best.any(way => actual == try_combine(way, first, second))
+      or best.any(way => actual == try_way(way, first, second, is_beside))
   }
 }
 
