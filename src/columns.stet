@@ -72,6 +72,16 @@ pub fn join(take parts: Pair<Part>, number: Number?, meeting: Meeting?) -> Joine
     }
   }
 
+  // No counted line vanishes from the end, and none is made up there.
+  claim if succeeds and have_both_text(parts) {
+    ends_as_counted(result.column, parts, result.numbers)
+  }
+
+  // Where true numbers leave less room than a fragment counts, the line below is flagged.
+  claim if succeeds and have_both_text(parts) {
+    every line in result.column.lines { flags_lack_of_room(line, parts, result.numbers) }
+  }
+
   // Two lines that get one number are merged, or else flagged. Either way, both are quoted.
   claim if succeeds and have_both_text(parts) {
     every line in result.column.lines {
@@ -110,6 +120,10 @@ pub fn join(take parts: Pair<Part>, number: Number?, meeting: Meeting?) -> Joine
     }
 
     invariant every line in column.lines { keeps_lone_reading(line, layout.parts, layout.numbers) }
+    invariant every line in column.lines {
+      if is_shared { flags_lack_of_room(line, layout.parts, layout.numbers) }
+    }
+
     invariant every move in moves { is_true_move(move, layout.parts, column.lines) }
 
     (line, outcome) = layout.joined_line(at)
@@ -123,6 +137,11 @@ pub fn join(take parts: Pair<Part>, number: Number?, meeting: Meeting?) -> Joine
     }
   }
 
+  prove every line in column.lines {
+    joins_its_readings(line, old parts, layout.numbers, layout.is_first_on_left)
+  }
+
+  prove every line in column.lines { keeps_lone_reading(line, old parts, layout.numbers) }
   proof rows_have_just(layout.rows, column.lines.map(line => line.number), layout.numbers)
   Joined { column, moves, numbers: proof_only(layout.numbers) }
 }
@@ -243,6 +262,7 @@ fn Layout.joined_line(self, at: Size) -> (Line, Outcome) {
   claim result.0.number == @rows[at].number and notes.has_no_gap(result.0.below)
   claim if @has_positions() { @is_gap_above(result.0.above, at) }
   claim keeps_lone_reading(result.0, @parts, @numbers)
+  claim if have_both_text(@parts) { flags_lack_of_room(result.0, @parts, @numbers) }
   claim joins_its_readings(result.0, @parts, @numbers, @is_first_on_left)
   claim every source in @rows[at].sources {
     holds_line(result.0, @parts.on(source.side), source.at, result.1)
@@ -306,6 +326,7 @@ fn Layout.notes_below(self, at: Size, outcome: Outcome) -> List<Note> {
   proved require are_tidy(@parts)
   claim notes.has_no_gap(result) and has_flag(result, outcome)
   claim at < @rows.size and every source in @rows[at].sources { @is_cited(result, source, outcome) }
+  claim every source in @rows[at].sources { @has_room_or_flag(result, source) }
 
   row = @rows[at]
   var comments = List<Note>(), remarks = List<Note>()
@@ -334,6 +355,8 @@ fn Layout.notes_below(self, at: Size, outcome: Outcome) -> List<Note> {
 // Returns the notes under the line in row `at`, from its first $ line on. If the other fragment
 // continues the text, a remark that the rest is blank becomes a comment.
 fn Layout.remarks_of(self, source: Source, at: Int) -> List<Note> {
+  claim if are_tidy(@parts) { notes.has_no_gap(result) }
+
   own = notes.split_comments(@line(source).below).1
   if not @is_continued(source, at) { return own }
   name = @parts.on(source.side).fragment
@@ -373,6 +396,9 @@ fn Layout.questions(self, source: Source, number: Number) -> List<Note> {
 
 // Flags a line whose new place goes against what a fragment says.
 fn Layout.contradictions(self, at: Size) -> List<Note> {
+  claim notes.has_no_gap(result)
+  claim at < @rows.size and every source in @rows[at].sources { @has_room_or_flag(result, source) }
+
   var found = List<Note>()
   for source in @rows[at].sources {
     if @lacks_room(source) {
@@ -446,6 +472,9 @@ fn Layout.remarks_below(self, at: Int) -> List<Note> {
 // The column ends as the fragment with the lowest line says, unless the other counts lost lines
 // below that end.
 fn Layout.end(self) -> List<Note> {
+  proved require @is_sound()
+  claim if @rows.last() is some(last) { is_end_below(result, last.number, @parts, @numbers) }
+
   var end = List<Note>()
   last_row = @rows.last() else {
     for side in Side.all { notes.add_new(edit end, @parts.on(side).column.end) }
@@ -455,12 +484,18 @@ fn Layout.end(self) -> List<Note> {
   ending = last_row.sources.filter(source => @is_last(source))
   if ending.is_empty() { return [notes.gap(none)] }
   for source in ending {
+    invariant any side: Side {
+      notes.known_loss(end) <= still_lost(@parts.on(side), @numbers.on(side), last_row.number)
+    }
+
     own = @parts.on(source.side).column.end
     if end.is_empty() { end.extend(own) } else { @add_superseded(edit end, source.side, own) }
   }
 
   said = notes.lost_lines(end) else return end
-  lower = Side.all.first_where(side => @lost_below(last_row.number, side) > said) else return end
+  lower = Side.all.max_by(side => @lost_below(last_row.number, side)) else panic("there are two")
+  if @lost_below(last_row.number, lower) <= said { return end }
+
   end = @rest_of_gap(last_row, lower)
   @add_superseded(edit end, lower.other(), @parts.on(lower.other()).column.end)
   end
@@ -469,6 +504,8 @@ fn Layout.end(self) -> List<Note> {
 // Returns how many of the lines that the fragment counts as lost at its end are known to lie below
 // the joined column's last line.
 fn Layout.lost_below(self, last: Number, side: Side) -> Size {
+  claim result == still_lost(@parts.on(side), @numbers.on(side), last)
+
   own = @numbers.on(side).last() else return 0
   if own.primes != last.primes { return 0 }
   max(own.value + notes.counted_lines(@parts.on(side).column.end) - last.value, 0)
@@ -476,6 +513,9 @@ fn Layout.lost_below(self, last: Number, side: Side) -> Size {
 
 // A closing gap keeps its wording if the join has filled none of it.
 fn Layout.rest_of_gap(self, last_row: Row, side: Side) -> List<Note> {
+  claim result.any(note => note.kind is :gap(none))
+    or notes.known_loss(result) == still_lost(@parts.on(side), @numbers.on(side), last_row.number)
+
   own = @parts.on(side).column.end
   if @numbers.on(side).last() == last_row.number { return own }
   if notes.lost_lines(own) is none { return [notes.gap(none)] }
@@ -501,6 +541,7 @@ fn Layout.gap_above(self, source: Source) -> Int? {
 // Adds the notes of a gap as comments, apart from its $ lines if `kept` starts with the same ones.
 fn Layout.add_superseded(self, edit kept: List<Note>, side: Side, own: [Note]) {
   claim notes.gaps_in(kept) == notes.gaps_in(old kept)
+  claim notes.known_loss(kept) == notes.known_loss(old kept)
 
   wording = own.filter(note => note.kind is not :comment)
   is_said = kept.filter(note => note.kind is not :comment).first_items(wording.size) == wording

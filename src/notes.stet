@@ -128,6 +128,7 @@ pub fn add_new(edit kept: List<Note>, others: [Note]) {
   claim every note in old kept + others { kept.has(note) }
   claim if has_no_gap(old kept) and has_no_gap(others) { has_no_gap(kept) }
   claim if has_no_gap(others) { gaps_in(kept) == gaps_in(old kept) }
+  claim if has_no_gap(others) { known_loss(kept) == known_loss(old kept) }
 
   kept.append(others.filter(note => not kept.has(note)))
 }

@@ -80,6 +80,13 @@ spec fn Layout.is_cited(self, below: [Note], source: Source, outcome: Outcome) -
     and cites(below, part.fragment, original, outcome)
 }
 
+spec fn Layout.has_room_or_flag(self, below: [Note], source: Source) -> Bool {
+  part = @parts.on(source.side)
+  if have_both_text(@parts) and is_crowded(part, @numbers.on(source.side), source.at) {
+    below.has(annotations.no_room(part.fragment))
+  }
+}
+
 spec fn Layout.text_of(self, source: Source) -> Text {
   @parts.on(source.side).column.lines.get(source.at)?.text else ""
 }

@@ -125,6 +125,53 @@ spec fn is_kept(
   }
 }
 
+spec fn ends_as_counted(column: Column, parts: Pair<Part>, new: Pair<List<Number>>) -> Bool {
+  column.lines.last() is some(last) and is_end_below(column.end, last.number, parts, new)
+}
+
+// Unless a gap of unknown length leaves the end open, it counts just the lines that are still lost.
+spec fn is_end_below(
+  end: [Note],
+  last: Number,
+  parts: Pair<Part>,
+  new: Pair<List<Number>>,
+) -> Bool {
+  opaque
+  if every note in end { note.kind is not :gap(none) } {
+    notes.known_loss(end)
+      == max(still_lost(parts.first, new.first, last), still_lost(parts.second, new.second, last))
+  }
+}
+
+// How many of the lines that the part counts below its own last line are known to be below `last`.
+spec fn still_lost(part: Part, new: [Number], last: Number) -> Int {
+  own = new.last() else return 0
+  if own.primes != last.primes { return 0 }
+  max(own.value + notes.known_loss(part.column.end) - last.value, 0)
+}
+
+spec fn flags_lack_of_room(line: Line, parts: Pair<Part>, new: Pair<List<Number>>) -> Bool {
+  opaque
+  every side: Side {
+    every at, number in new.on(side) {
+      if number == line.number and is_crowded(parts.on(side), new.on(side), at) {
+        line.below.has(annotations.no_room(parts.on(side).fragment))
+      }
+    }
+  }
+}
+
+// The line and the one above it, or the top, have true numbers, and the last of the lost lines that
+// the part counts between them would be at or below the line itself.
+spec fn is_crowded(part: Part, new: [Number], at: Int) -> Bool {
+  upper = positions.above(new, at)
+  part.column.lines.get(at) is some(line)
+    and new.get(at) is some(lower)
+    and upper.primes == 0
+    and lower.primes == 0
+    and upper.value + notes.known_loss(line.above) >= lower.value
+}
+
 spec fn joins_its_readings(
   line: Line,
   parts: Pair<Part>,
