@@ -1,4 +1,6 @@
 // Merges two fragments' readings of one line, or says why both have to be kept.
+part proofs/readings
+
 import ./overlap { Fits, Step }
 import ./pair { Pair, Side }
 import ./signs { Joiner, Sign }
@@ -46,6 +48,12 @@ fn merge_signs(first: [Sign], second: [Sign], is_first_on_left: Bool) -> List<Si
   claim if not overlap.can_both_be_right(first, second) { fails :conflict }
   claim if succeeds and are_clean(first) and are_clean(second) { are_clean(result) }
 
+  // Each undamaged sign of either reading is one of its own in the line, unless that follows the
+  // way that's picked without knowing the sides.
+  claim if succeeds and whole_signs(result) != whole_signs(first) + whole_signs(second) {
+    best_way(first, second, false) succeeds and is_merged(result, best_way(first, second, false))
+  }
+
   steps = best_way(first, second, is_first_on_left)
 
   // Two pieces can't each hold a whole sign, so their sides are no reason to share one.
@@ -54,6 +62,7 @@ fn merge_signs(first: [Sign], second: [Sign], is_first_on_left: Bool) -> List<Si
   }
 
   merged = combine(steps, first, second)
+  proof keeps_whole_signs(merged, steps)
 
   prove every at in 0..merged.size {
     if are_clean(first) and are_clean(second) { signs.is_clean(merged[at]) }
@@ -64,6 +73,10 @@ fn merge_signs(first: [Sign], second: [Sign], is_first_on_left: Bool) -> List<Si
 
 spec fn are_clean(line: [Sign]) -> Bool {
   every sign in line { signs.is_clean(sign) }
+}
+
+spec fn whole_signs(line: [Sign]) -> Int {
+  line.count(sign => overlap.is_reading(sign.name) and sign.condition is :intact)
 }
 
 spec fn shows(line: [Sign], name: Str) -> Bool {
