@@ -1,20 +1,12 @@
 # Notes
 
 ## Open questions about the spec
-- **Which gaps above a face's first `@column` apply to its lines?** One of unknown length above
-  `@column 1` can't be lost columns, so it counts as a gap at the top of each column. Above
-  `@column 2` or `@column 1'` it may be, so a `1.` below it stays a true number, with no flag. So does
-  one below a gap of known length there, or below a gap above the first face. They could all be primed.
-- **Should a `$` line that says two things be a gap of unknown length?** Lines are counted across
-  `$ seal [broken]` and `$ ruling, then the text breaks off`, which are remarks, and across
-  `$ traces of 2 lines, break`, which is a gap of two. Each may hide a longer gap, and none is flagged.
-- **Should `--beside` flag a tie that only restorations make?** `a [... b ...]` and `[... c ...] d`
-  give `a [... b ... c ...] d`, though the sides don't show that `b` comes before `c`.
-- **Can `...` stand for no signs at all?** It can now, so `a ... b` and `[a b]` give `a b`, and
-  `be-[...]` and `[be]` give `be`. They could be conflicts.
-- **Should a primed part be written above true numbers, where it's known to lie?** It's written after
-  them and flagged, so a true join of a third piece there is refused. So is one that gives a number
-  below 4 to a `@column 1'` that's followed by `@column 4`.
+- **Should `--beside` alone take traces for the other piece's undamaged sign?** With it,
+  `[...] x [...]` and `udu [...]` give `udu [...]`, and without it `udu [...] x [...]`. Rule 12 is taken
+  to be about a name that both pieces show, and `x` isn't one. The line could be flagged instead.
+- **Does a count bind beside a gap of unknown length?** It's taken to, for rules 10 and 11. So
+  `$ 5 lines broken` and then `$ rest broken` stand for at least five lines. If some of those are still
+  lost at a column's end, it ends in a gap of unknown length.
 
 ## Rules that must always hold
 1. A restored sign never becomes a preserved one. A sign leaves its brackets only where the other
@@ -49,6 +41,8 @@ Reading
 Numbering
 - Each gap of unknown length starts again at 1, with one more prime. In a column that's renumbered,
   a number without a prime after such a gap is primed and flagged.
+- A gap of unknown length above a face's `@column 1` counts as one at the top of each of its columns.
+  No other gap above a face's first `@column`, or above the first face, primes a line.
 - A join is refused if its lines are on different faces, if their true numbers disagree, if a line or
   column would come before the first, or if a fragment would overlap itself.
 - The meeting also places the neighboring columns. In other columns that both fragments have, lines
@@ -58,7 +52,8 @@ Numbering
 - Lines or columns whose place among the other fragment's is unknown are kept apart, primed and
   flagged. If they lie above a meeting that gets true numbers, they're written after those.
 - Where both fragments have columns on a face, those with fewer primes come first. A column that's
-  moved for that, as `@column 1'` is from before `@column 4`, is flagged.
+  moved for that, as `@column 1'` is from before `@column 4`, is flagged. A join that gives
+  that one a number below 4 is refused.
 - A gap that the join fills or changes becomes a comment, such as `# IM 5001 alone: rest broken`, and
   what's left of it gets a new `$` line.
 - A column ends as the fragment with the lowest line says. In a tie that's the first one with a gap
@@ -68,8 +63,6 @@ Numbering
 - In a column that's renumbered, a line is flagged if the join leaves fewer lines above it than its
   fragment counts as lost there. That applies if it gets a true number, and so does that fragment's
   line above the gap, or there's none. The other fragment's lines count as room. The numbers are kept.
-- A count binds even beside a gap of unknown length, as in `$ 5 lines broken` and then `$ rest broken`.
-  If some of those five are still lost, the column ends in a gap of unknown length.
 - A remark, such as a ruling, that only such a gap gave a place becomes a comment with it. One that
   both fragments have between the same two lines, in the same words, is written once.
 - A remark says that the rest is blank if it has `rest` or `remainder`, and `blank` or `uninscribed`.

@@ -3,6 +3,7 @@ fn kind(text: Str) -> Kind? { parse(text)?.kind }
 expect kind(each("# 3 lines broken", "#tr.en: to my lord", ">>Q000001 4")) == :comment
 expect kind(each("$ single ruling", "$ 2 lines blank", "$ (seal impression)")) == :remark
 expect kind("1. a-na") is none
+expect kind("$ traces of 2 lines, break") == :gap(2)
 
 test "a gap's length is known only if it's given exactly" {
   expect kind(each("$ 3 lines broken", "$ (Three lines missing)", "$ gap of 3 lines")) == :gap(3)

@@ -26,6 +26,8 @@ test "readings that fit in just one way are merged without evidence" {
   expect merged("a udu [...]", "[x] udu# u2") == "a udu# u2"
 }
 
+test "an ellipsis may stand for no signs" { expect merged("a ... b", "[a b]") == "a b" }
+
 test "determinatives and logograms keep their marks" {
   expect merged(`_{d}[utu lugal]_`, `[...] _lugal_`) == `_{d}[utu] lugal_`
   expect merged(`{d}[x]`, `[...] utu`) == `{d}utu`
