@@ -360,3 +360,8 @@ test "the flag for a blank rest comes after a line's others" {
   expect joined("1. a; $ rest blank", "$ 3 lines lost; 1'. b", meet(0, 0, :below))
     .ends_with("2. b; {no_room("B")}; {not_blank("A")}; # from B o 1:1'")
 }
+
+test "a fragment's own text under its blank rest is left as it was written" {
+  expect without_sources("1. a; $ rest blank", "$ rest blank; 1'. b", meet(0, 0, :below))
+    == "1. a; # A alone: rest blank; $ rest blank; 2. b; {not_blank("A")}"
+}
