@@ -1,20 +1,19 @@
 # Notes
 
 ## Open questions about the spec
-- **Should `--beside` alone take traces for the other piece's undamaged sign?** With it,
-  `[...] x [...]` and `udu [...]` give `udu [...]`, and without it `udu [...] x [...]`. Rule 12 is taken
-  to be about a name that both pieces show, and `x` isn't one. The line could be flagged instead.
-- **Does a count bind beside a gap of unknown length?** It's taken to, for rules 10 and 11. So
-  `$ 5 lines broken` and then `$ rest broken` stand for at least five lines. If some of those are still
-  lost at a column's end, it ends in a gap of unknown length.
+- **May `--below` and `--beside` be given together now?** Rule 13 needs that, since an `over` pair can
+  only come first by `--below`. So they may if an `--also` is an `=`. Otherwise it's a wrong option.
+- **Should a part inside a block be refused if the block has no room for it?** It's flagged and not
+  refused, as it is when a single pair gives true numbers to the lines below it.
 
 ## Rules that must always hold
 1. A restored sign never becomes a preserved one. A sign leaves its brackets only where the other
    fragment shows that sign.
 2. No reading is lost. Where the fragments disagree, both readings are kept and flagged.
 3. Numbers stay primed after a gap of unknown length. A line gets a true number only if it can be
-   counted from the top of the column.
-4. The two lines that are said to meet do meet, and each fragment's lines keep their distances.
+   counted from the top of the column, in its own fragment or through the pairs.
+4. Every pair that's named meets in the result, or the join is refused. Each fragment's lines keep
+   their distances.
 5. Every original text line appears exactly once in the concordance, with the place where it is now.
 6. No file that already exists is changed, and the two results are saved together or not at all.
 7. A `[...]` is never closed just because an undamaged sign has the same name as a sign that the
@@ -24,6 +23,7 @@
 10. A joined column never reads as ending above lines that a fragment counts as lost.
 11. True numbers never leave less room than a fragment counts, without a flag.
 12. `--beside` alone never makes two pieces share an undamaged sign.
+13. The order of the pairs, and which comes first, makes no difference to the two results.
 
 ## Other rules
 Reading
@@ -33,24 +33,42 @@ Reading
 - The numbers after a known gap may count the lost lines or just go on. Numbers that skip with no
   `$` line are a known gap, and a change in the primes is an unknown one. In a column that's
   renumbered, any other order is refused.
+- A count binds even beside a gap of unknown length, so `$ 5 lines broken` and then `$ rest broken`
+  stand for at least five lines. If some of those are still lost at a column's end, it ends in a gap
+  of unknown length.
 - These are refused, with their line: a label such as `3a.`, `3.a.` or `3.'`, a number outside 1 to
   999,999,999, a face, column or line number that's repeated, a second object, text before any face,
   any other `@` heading, and ASCII control characters. `>>` links are kept as comments.
 - A fragment's name comes from its `&` line, or else is its file's. The two names must differ.
+- If a PAIR has several relation words, as a face's label may, the relation is the first that follows
+  a line's number.
 
 Numbering
-- Each gap of unknown length starts again at 1, with one more prime. In a column that's renumbered,
-  a number without a prime after such a gap is primed and flagged.
+- A part is a run of one fragment's lines that can be counted from each other. Parts that pairs tie
+  together, directly or through other parts, form a block with one numbering, and a gap of unknown
+  length inside it gets a length. Both fragments' true numbers are in one block. Any other block, and
+  any part that no pair places, starts again at 1, with one more prime. Blocks keep their order.
+- In a column that's renumbered, a number without a prime after a gap of unknown length is flagged if
+  it changes.
 - A gap of unknown length above a face's `@column 1` counts as one at the top of each of its columns.
   No other gap above a face's first `@column`, or above the first face, primes a line.
-- A join is refused if its lines are on different faces, if their true numbers disagree, if a line or
-  column would come before the first, or if a fragment would overlap itself.
-- The meeting also places the neighboring columns. In other columns that both fragments have, lines
-  are put together only by true numbers, as are the columns of other faces. If neither has a
-  `@column` on a face, their text there is taken to be from one column.
+- A join is refused if a pair's lines are on different faces, if their true numbers disagree, if pairs
+  disagree about a distance, if a line or column would come before the first, or if a fragment would
+  overlap itself. So it is if two pairs cross, so that each is in an earlier part than the other in one
+  of the fragments. Unless the first pair is refused alone, the message quotes the first `--also` that
+  can't hold with the pairs before it.
+- Pairs tie a face's columns into blocks in the same way, and so place the neighboring columns. A block
+  of primed columns gets the lowest numbers that lower none of its columns' own.
+- In a column with no pair, lines are put together only by true numbers, as are the columns of a face
+  with none. If neither fragment has a `@column` on a face, their text there is taken to be from one
+  column.
 - A column with text from only one fragment keeps its line numbers as they were written.
-- Lines or columns whose place among the other fragment's is unknown are kept apart, primed and
-  flagged. If they lie above a meeting that gets true numbers, they're written after those.
+- Lines or columns that no pair places are kept apart and primed, the first fragment's before the
+  second's. Those inside a block are written just after it, and are always flagged. Others are flagged
+  if the other fragment has any between their own fragment's nearest ones in blocks that have a pair.
+- Of two successive blocks that each have a pair, the lower one's first line or column is flagged in
+  the same words if one fragment alone has it, and the other alone has the upper block's last. That
+  holds even if parts that no pair places are written between them.
 - Where both fragments have columns on a face, those with fewer primes come first. A column that's
   moved for that, as `@column 1'` is from before `@column 4`, is flagged. A join that gives
   that one a number below 4 is refused.
@@ -61,8 +79,9 @@ Numbering
   it, from a line with the same primes as the last, the column ends with those still lost. Their gap
   keeps its wording if the join filled none of it, and the other closing gap follows as a comment.
 - In a column that's renumbered, a line is flagged if the join leaves fewer lines above it than its
-  fragment counts as lost there. That applies if it gets a true number, and so does that fragment's
-  line above the gap, or there's none. The other fragment's lines count as room. The numbers are kept.
+  fragment counts as lost there. That applies if it's in one block with that fragment's line above the
+  gap, or has a true number and there's none. The other fragment's lines count as room. The numbers
+  are kept.
 - A remark, such as a ruling, that only such a gap gave a place becomes a comment with it. One that
   both fragments have between the same two lines, in the same words, is written once.
 - A remark says that the rest is blank if it has `rest` or `remainder`, and `blank` or `uninscribed`.
@@ -87,12 +106,13 @@ Merging
 - The readings overlap where there's most evidence. Each name counts that's restored on either side,
   or damaged (`#` or half brackets) on both. Any other may be a repeat. A tie is flagged, and
   readings that fit in just one way are merged, even with no evidence.
-- `--beside` applies only in the column where the two named lines meet. There, a tie is settled if
+- `--beside` applies in each column that has an `=` pair, and no other. There, a tie is settled if
   one of the tied ways has all of the first reading before all of the second. In keeping the sides,
   `...` isn't a sign, even out of brackets.
 - If the way that `--beside` picks shares a name that both readings show, and that isn't damaged on
   both, the line is flagged as fitting in more than one way, unless that way is picked without
   `--beside` too. Then it's merged, or is a conflict if the word divisions differ.
+- `x` isn't a name, so with `--beside`, `[...] x [...]` and `udu [...]` give `udu [...]`, with no flag.
 - Traces (`x`) don't confirm a restoration, which stays in brackets. An `x` that could be either one of
   the other reading's signs or a sign of its own is kept as its own.
 - Flags from an earlier join are listed again, until someone deletes them.
