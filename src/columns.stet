@@ -15,8 +15,13 @@ import ./references { Reference, TextLine }
 pub data Part { fragment: Text, face: Text, column: Column }
 
 // How the second fragment's line meets the first's: as part of the same line, as its right-hand
-// part, or as the next line.
-pub type Placement = same_line | beside | below
+// part, as the next line, or as the one before.
+pub table Placement | lines_down: Int {
+  same_line         | 0
+  beside            | 0
+  below             | 1
+  above             | -1
+}
 
 // `lines` are indexes into the parts' lines.
 pub data Meeting { lines: Pair<Size>, placement: Placement }
@@ -200,7 +205,7 @@ fn positions_in(parts: Pair<Part>, side: Side) -> List<Number> {
 
 fn joint_of(meeting: Meeting, placed: Pair<List<Number>>) -> Pair<Number> {
   var first = placed.first[meeting.lines.first]
-  if meeting.placement is :below { first.value += 1 }
+  first.value += meeting.placement.lines_down
   Pair { first, second: placed.second[meeting.lines.second] }
 }
 

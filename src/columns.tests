@@ -40,6 +40,13 @@ test "a gap that the join fills becomes a comment" {
   ) == "1. a; # A alone: rest broken; # B alone: top broken; 2. b; $ rest lost"
 }
 
+test "the second fragment's line may be just above the first's" {
+  expect without_sources("$ top broken; 1'. b", "1. a; $ rest broken", meet(0, 0, :above))
+    == "1. a; # B alone: rest broken; # A alone: top broken; 2. b"
+  expect without_sources("1'. b", "1'. a", meet(0, 0, :above)) == "1'. a; 2'. b"
+  expect without_sources("1. b", "1'. a", meet(0, 0, :above)) fails :above_the_top
+}
+
 test "what's left of a known gap is counted again" {
   expect without_sources("1. a; $ 4 lines broken; 6. f", "1'. b; 2'. c", meet(0, 0, :below))
     == "1. a; 2. b; 3. c; $ 2 lines missing; # A alone: 4 lines broken; 6. f"

@@ -180,6 +180,14 @@ test "a mistaken join is refused, or else keeps every reading" (
 
 data TrueJoin { files: Pair<Transcription>, meeting: Pair<made_up.Written>, placement: Placement }
 
+fn do_meet(first: made_up.Place, second: made_up.Place, placement: Placement) -> Bool {
+  match placement {
+    :same_line | :beside => second == first
+    :below => second == made_up.Place { ..first, line: first.line + 1 }
+    :above => first == made_up.Place { ..second, line: second.line + 1 }
+  }
+}
+
 // Picks one of the pairs of lines that really meet.
 fn true_join(
   first: Transcription,
@@ -189,13 +197,8 @@ fn true_join(
 ) -> TrueJoin? {
   var meetings = List<Pair<made_up.Written>>()
   for a in first.lines {
-    wanted = made_up.Place {
-      ..a.place,
-      line: a.place.line + if placement is :below { 1 } else { 0 },
-    }
-
     for b in second.lines {
-      if b.place == wanted { meetings.push(Pair { first: a, second: b }) }
+      if do_meet(a.place, b.place, placement) { meetings.push(Pair { first: a, second: b }) }
     }
   }
 

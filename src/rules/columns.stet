@@ -38,7 +38,12 @@ spec fn do_meet(new: Pair<List<Number>>, meeting: Meeting) -> Bool {
   new.first.get(meeting.lines.first) is some(first)
     and new.second.get(meeting.lines.second) is some(second)
     and second.primes == first.primes
-    and second.value == first.value + if meeting.placement is :below { 1 } else { 0 }
+    and second.value
+      == first.value + match meeting.placement {
+        :same_line | :beside => 0
+        :below => 1
+        :above => -1
+      }
 }
 
 // Lines of the two fragments have the same primes only if each can be counted from the meeting.
