@@ -1,140 +1,159 @@
-// Puts two fragments' positions into one numbering, given a position in each that is the same place
-// on the tablet. It serves for the lines of a column, and for the columns of a face.
+// Puts two fragments' positions into one numbering, given meetings: a position in each that is the
+// same place on the tablet. It serves for the lines of a column, and for the columns of a face.
+//
+// Stretches that the meetings tie together form a block, which has one numbering. A stretch that
+// nothing ties is a block of its own.
+part rules/alignment
+
 import ./numbers { Number }
 import ./pair { Pair, Side }
 
-// The ways in which a meeting can be impossible.
-pub type Clash = true_numbers_differ | above_the_top | out_of_order
+// The ways in which meetings can be impossible.
+pub type Clash = true_numbers_differ | distances_differ | crossed | above_the_top | out_of_order
 
-// Where no lines are known to meet, the fragments still count their true numbers from one place.
+// Whatever else meets, the fragments count their true numbers from one place.
 pub const at_the_top = Pair { first: Number { value: 0 }, second: Number { value: 0 } }
 
+// A block is known by the id of one of its stretches, and that of the true numbers by 0.
+data Place { block: Size, value: Int }
+
 // Takes each fragment's positions from top to bottom, and returns their new numbers.
-pub fn renumber(positions: Pair<List<Number>>, meeting: Pair<Number>) -> Pair<List<Number>> {
+pub fn renumber(positions: Pair<List<Number>>, meetings: [Pair<Number>]) -> Pair<List<Number>> {
+  // A true number is kept, and positions keep their distances within a stretch.
   claim if succeeds {
-    keeps_distances(positions.first, result.first)
-      and keeps_distances(positions.second, result.second)
+    every side: Side { keeps_distances(positions.on(side), result.on(side)) }
   }
 
+  // The stretches that meet are lined up where they meet.
   claim if succeeds {
-    primes_the_unknown(positions.first, result.first, meeting.first, meeting.second)
-      and primes_the_unknown(positions.second, result.second, meeting.second, meeting.first)
+    every meeting in meetings { are_lined_up(positions, result, meeting) }
   }
 
-  // The stretches that meet are lined up where they meet. No other lines of the two fragments are
-  // numbered as if their distance were known, unless both were given true numbers.
-  claim if succeeds {
-    every i, a in positions.first {
-      every j, b in positions.second {
-        if a.primes == meeting.first.primes and b.primes == meeting.second.primes {
-          result.first[i].primes == result.second[j].primes
-            and result.first[i].value - result.second[j].value
-              == (a.value - meeting.first.value) - (b.value - meeting.second.value)
-        } else if result.first[i].primes == result.second[j].primes {
-          result.first[i].primes == 0
-        } else {
-          true
-        }
-      }
-    }
-  }
+  // No other positions are numbered as if their distance were known, from each other or the top.
+  claim if succeeds { primes_the_unknown(positions, result, meetings) }
 
-  // No two lines of one fragment get the same number, and none comes before line 1.
+  // No two positions of one fragment get the same number, and none comes before 1.
   claim if succeeds {
     every side: Side {
       (every number in result.on(side) { number.value >= 1 })
-        and if numbers.are_distinct(positions.on(side)) { numbers.are_distinct(result.on(side)) }
+        and numbers.are_distinct(result.on(side))
     }
   }
 
-  are_both_true = meeting.first.primes == 0 and meeting.second.primes == 0
-  if are_both_true and meeting.first != meeting.second { fail Clash.true_numbers_differ }
-
-  last_stretch = last_stretch_of(positions.first, meeting.first)
-  first = positions.first.map(position => place(:first, position, meeting, last_stretch))
-  second = positions.second.map(position => place(:second, position, meeting, last_stretch))
+  last = Pair { first: last_stretch(positions.first), second: last_stretch(positions.second) }
+  origins = tie_stretches(max(last.first, last.second), meetings)
+  order = order_blocks(origins, last, meetings)
+  first = positions.first.map(position => number_of(place(origins, :first, position), order))
+  second = positions.second.map(position => number_of(place(origins, :second, position), order))
   check_order(first)
   check_order(second)
   Pair { first, second }
 }
 
-// Lines keep their distances within a stretch, and different stretches only come to share their
-// primes by getting true numbers.
-spec fn keeps_distances(before: [Number], after: [Number]) -> Bool {
-  after.size == before.size and every i in 0..before.size {
-    every j in 0..before.size {
-      if before[i].primes == before[j].primes {
-        after[i].primes == after[j].primes
-          and after[i].value - after[j].value == before[i].value - before[j].value
-      } else {
-        after[i].primes != after[j].primes or after[i].primes == 0
-      }
-    }
-  }
-}
+fn last_stretch(positions: [Number]) -> Size {
+  claim every position in positions { position.primes <= result }
 
-// A true number is kept. Any other line gets one only if its stretch meets a line that has one.
-spec fn primes_the_unknown(before: [Number], after: [Number], own: Number, other: Number) -> Bool {
-  after.size == before.size and every i in 0..before.size {
-    if before[i].primes == 0 {
-      after[i] == before[i]
-    } else {
-      (after[i].primes == 0) == (before[i].primes == own.primes and other.primes == 0)
-    }
-  }
-}
-
-fn last_stretch_of(positions: [Number], meeting: Number) -> Size {
-  claim result >= meeting.primes and every position in positions { position.primes <= result }
-
-  var last = meeting.primes
+  var last: Size = 0
   for position in positions { last = max(last, position.primes) }
   last
 }
 
-// The new stretches come in this order: the true numbers, the first fragment's stretches above the
-// meeting, the second's, the two that meet, the first's below the meeting, and the second's.
-fn place(side: Side, position: Number, meeting: Pair<Number>, last_in_first: Size) -> Number {
-  own = meeting.on(side)
-  above_in_first = max(meeting.first.primes - 1, 0)
-  above_in_both = above_in_first + max(meeting.second.primes - 1, 0)
-  joint = if meeting.first.primes == 0 {
-    meeting.first
-  } else if meeting.second.primes == 0 {
-    meeting.second
-  } else {
-    Number { primes: above_in_both + 1, value: max(meeting.first.value, meeting.second.value) }
-  }
-
-  if position.primes == 0 { return position }
-  if position.primes == own.primes {
-    return Number { ..joint, value: joint.value + (position.value - own.value) }
-  }
-
-  primes = if position.primes < own.primes {
-    position.primes + if side is :second { above_in_first } else { 0 }
-  } else {
-    below_in_first = if side is :second { last_in_first - meeting.first.primes } else { 0 }
-    max(above_in_both, joint.primes) + below_in_first + (position.primes - own.primes)
-  }
-
-  Number { ..position, primes }
+// The two fragments' true numbers are one stretch, and their primed ones take turns.
+fn stretch_id(side: Side, primes: Size) -> Size {
+  if side is :first or primes == 0 { 2 * primes } else { 2 * primes - 1 }
 }
 
-// A stretch that gets true numbers has to fit below the fragment's lines that already had them.
+fn place(origins: [Place], side: Side, position: Number) -> Place {
+  origin = origins[stretch_id(side, position.primes)]
+  Place { ..origin, value: origin.value + position.value }
+}
+
+fn number_of(placed: Place, order: [Size]) -> Number {
+  primes = order.find(placed.block) else panic("every block is in the order")
+  Number { primes, value: placed.value }
+}
+
+// Returns the origin of each stretch, by its id. That's the place just above its number 1.
+fn tie_stretches(most_primes: Size, meetings: [Pair<Number>]) -> List<Place> {
+  var origins = List.filled_by(2 * most_primes + 1, id => Place { block: id, value: 0 })
+  for meeting in meetings { tie(edit origins, meeting) }
+  origins
+}
+
+// True numbers never move. Of two primed blocks, the one that has the meeting at the lower number
+// moves down, so the numbers come out the same in whatever order the meetings are taken.
+fn tie(edit origins: List<Place>, meeting: Pair<Number>) {
+  first = place(origins, :first, meeting.first)
+  second = place(origins, :second, meeting.second)
+  if first == second { return }
+  if meeting.first.primes == 0 and meeting.second.primes == 0 { fail Clash.true_numbers_differ }
+  if first.block == second.block { fail Clash.distances_differ }
+
+  does_first_stay = first.block == 0 or (second.block != 0 and first.value >= second.value)
+  (kept, moved) = if does_first_stay { (first, second) } else { (second, first) }
+  for edit origin in origins {
+    if origin.block == moved.block {
+      origin = Place { ..kept, value: origin.value + kept.value - moved.value }
+    }
+  }
+}
+
+// Returns the blocks in the order of their new primes. A stretch that nothing ties comes before the
+// next block that its fragment is in, or just after a block that it lies inside.
+fn order_blocks(origins: [Place], last: Pair<Size>, meetings: [Pair<Number>]) -> List<Size> {
+  ties = ([at_the_top] + meetings)
+    .map(meeting => Pair { first: meeting.first.primes, second: meeting.second.primes })
+    .sorted_by(primes => (primes.first, primes.second))
+  if not ties.map(primes => primes.second).is_sorted() { fail Clash.crossed }
+
+  var order = Set<Size>(), done = ties[0]
+  for block in ties.chunks_by(primes => block_of(origins, :first, primes.first)) {
+    (upper, lower) = (block[0], block[block.size - 1])
+    order.extend(blocks_between(origins, done, upper))
+    order.add(block_of(origins, :first, upper.first))
+    order.extend(blocks_between(origins, upper, lower))
+    done = lower
+  }
+
+  end: Pair<Size> = Pair { first: last.first + 1, second: last.second + 1 }
+  order.extend(blocks_between(origins, done, end))
+  order.keys()
+}
+
+fn block_of(origins: [Place], side: Side, primes: Size) -> Size {
+  origins[stretch_id(side, primes)].block
+}
+
+// Returns the blocks of the first fragment's stretches between those primes, and then the second's.
+fn blocks_between(origins: [Place], upper: Pair<Size>, lower: Pair<Size>) -> List<Size> {
+  var blocks = List<Size>()
+  for side in Side.all {
+    for primes in upper.on(side) + 1..lower.on(side) {
+      blocks.push(block_of(origins, side, primes))
+    }
+  }
+
+  blocks
+}
+
+// Within a block, each of a fragment's stretches has to fit below the one before it.
 fn check_order(column: [Number]) {
   claim if succeeds {
     every i, number in column {
       number.value >= 1 and every j in 0..i {
-        if number.primes == 0 and column[j].primes == 0 { column[j].value < number.value }
+        if column[j].primes == number.primes { column[j].value < number.value }
       }
     }
   }
 
   if column.any(number => number.value < 1) { fail Clash.above_the_top }
-  true_numbers = column.filter(number => number.primes == 0)
-  for at in 1..true_numbers.size {
-    if true_numbers[at].value <= true_numbers[at - 1].value { fail Clash.out_of_order }
+  var reached = Map<Size, Int>()
+  for number in column {
+    if reached.get(number.primes) is some(value) and number.value <= value {
+      fail Clash.out_of_order
+    }
+
+    reached[number.primes] = number.value
   }
 }
 

@@ -12,24 +12,67 @@ fn meet(first: Str, second: Str) -> Pair<Number> {
 }
 
 test "primed lines get true numbers from the lines that they meet" {
-  expect renumber(both("1 2 3", "1' 2' 1''"), meet("3", "1'")) == both("1 2 3", "3 4 1'")
-  expect renumber(both("1' 2'", "1 2 3"), meet("1'", "2")) == both("2 3", "1 2 3")
+  expect renumber(both("1 2 3", "1' 2' 1''"), [meet("3", "1'")]) == both("1 2 3", "3 4 1'")
+  expect renumber(both("1' 2'", "1 2 3"), [meet("1'", "2")]) == both("2 3", "1 2 3")
 }
 
 test "two primed stretches are counted from the higher one" {
-  expect renumber(both("1' 2'", "1' 2' 3'"), meet("1'", "3'")) == both("3' 4'", "1' 2' 3'")
+  expect renumber(both("1' 2'", "1' 2' 3'"), [meet("1'", "3'")]) == both("3' 4'", "1' 2' 3'")
 }
 
 test "each stretch that doesn't meet keeps primes of its own" {
-  expect renumber(both("1 1' 1'' 1'''", "1' 1'' 1'''"), meet("1''", "1''"))
+  expect renumber(both("1 1' 1'' 1'''", "1' 1'' 1'''"), [meet("1''", "1''")])
     == both("1 1' 1''' 1''''", "1'' 1''' 1'''''")
-  expect renumber(both("1 1'", "1 2 1'"), at_the_top) == both("1 1'", "1 2 1''")
+  expect renumber(both("1 1'", "1 2 1'"), []) == both("1 1'", "1 2 1''")
 }
 
 test "an impossible meeting is refused" {
-  expect renumber(both("1 2", "1 2"), meet("2", "1")) fails :true_numbers_differ
-  expect renumber(both("1 2", "1' 2'"), meet("1", "2'")) fails :above_the_top
-  expect renumber(both("1 2 1'", "1 2"), meet("1'", "2")) fails :out_of_order
+  expect renumber(both("1 2", "1 2"), [meet("2", "1")]) fails :true_numbers_differ
+  expect renumber(both("1 2", "1' 2'"), [meet("1", "2'")]) fails :above_the_top
+  expect renumber(both("1 2 1'", "1 2"), [meet("1'", "2")]) fails :out_of_order
+}
+
+test "stretches that are tied through others are one block" {
+  expect renumber(both("1 2 1' 2'", "1' 2' 4'"), [meet("1'", "4'"), meet("2", "1'")])
+    == both("1 2 5 6", "2 3 5")
+  meetings = [meet("1'", "2'"), meet("1''", "3'"), meet("3''", "1''")]
+  expect renumber(both("1' 1'' 3''", "1' 2' 3' 1''"), meetings) == both("2' 3' 5'", "1' 2' 3' 5'")
+}
+
+test "blocks keep their order, and each has primes of its own" {
+  meetings = [meet("1'''", "2'''"), meet("1'", "1'")]
+  expect renumber(both("1' 1'' 1'''", "1' 1'' 1''' 2'''"), meetings)
+    == both("1' 1'' 2''''", "1' 1''' 1'''' 2''''")
+}
+
+test "a stretch inside a block comes just after it" {
+  expect renumber(both("1' 1'' 1''' 1''''", "1' 5'"), [meet("1'", "1'"), meet("1'''", "5'")])
+    == both("1' 1'' 5' 1'''", "1' 5'")
+}
+
+test "a block of primed columns gets the lowest numbers that lower none of them" {
+  expect renumber(both("3' 9''", "2' 3'"), [meet("3'", "2'"), meet("9''", "3'")])
+    == both("8' 9'", "8' 9'")
+}
+
+test "a meeting that only confirms another changes nothing" {
+  expect renumber(both("1 2", "1' 2'"), [meet("1", "1'"), each(meet("1", "1'"), meet("2", "2'"))])
+    == both("1 2", "1 2")
+}
+
+test "meetings that can't all hold are refused" {
+  top = meet("1'", "1'")
+  expect renumber(both("1' 2'", "1' 3'"), [top, meet("2'", "3'")]) fails :distances_differ
+  expect renumber(both("1' 1''", "1' 1''"), [meet("1'", "1''"), meet("1''", "1'")]) fails :crossed
+  expect renumber(both("1' 2' 1''", "1' 2'"), [top, meet("1''", "2'")]) fails :out_of_order
+  expect renumber(both("1' 3'", "1' 1''"), [
+    meet("1'", "1''"),
+    meet("3'", "1'"),
+  ]) fails :out_of_order
+  expect renumber(both("1 1' 5'", "1' 2'"), [
+    meet("1", "1'"),
+    meet("5'", "2'"),
+  ]) fails :above_the_top
 }
 
 test "a stretch is in doubt only where the other fragment reaches into its gap" {

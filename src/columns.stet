@@ -180,7 +180,7 @@ fn align(take parts: Pair<Part>, meeting: Meeting?) -> Layout {
 
   placed = Pair { first: positions_in(parts, :first), second: positions_in(parts, :second) }
   joint = if meeting is some(known) { joint_of(known, placed) } else { alignment.at_the_top }
-  numbered = alignment.renumber(placed, joint)
+  numbered = alignment.renumber(placed, [joint])
   rows = shared_rows(numbered)
   var doubtful = Set<Source>()
   for side in Side.all {

@@ -98,6 +98,8 @@ fn explain_clash(clash: Clash, noun: Str) -> Text {
   match clash {
     :true_numbers_differ =>
       "both have true {noun} numbers, and those disagree (prime any that are a guess)"
+    :distances_differ => "the pairs disagree about a distance between {noun}s"
+    :crossed => "two pairs cross, so the fragments would have their {noun}s in different orders"
     :above_the_top => "a {noun} would come before {noun} 1"
     :out_of_order => "one fragment's {noun}s would overlap its own, or change their order"
   }

@@ -157,7 +157,7 @@ fn place_columns(parts: Pair<Part>, meeting: Meeting?) -> List<Placed> {
     none => alignment.at_the_top
   }
 
-  renumbered = alignment.renumber(positions, joint) catch clash { fail ColumnClash { clash } }
+  renumbered = alignment.renumber(positions, [joint]) catch clash { fail ColumnClash { clash } }
   var placed = List<Placed>()
   for side in Side.all {
     doubtful = alignment.doubtful_starts(side, positions, joint)
