@@ -12,7 +12,7 @@ import ./pair { Pair, Side }
 pub type Clash = true_numbers_differ | distances_differ | crossed | above_the_top | out_of_order
 
 // Whatever else meets, the fragments count their true numbers from one place.
-pub const at_the_top = Pair { first: Number { value: 0 }, second: Number { value: 0 } }
+const at_the_top = Pair { first: Number { value: 0 }, second: Number { value: 0 } }
 
 // A block is known by the id of one of its stretches, and that of the true numbers by 0.
 data Place { block: Size, value: Int }
@@ -155,44 +155,4 @@ fn check_order(column: [Number]) {
 
     reached[number.primes] = number.value
   }
-}
-
-// Returns the index at which each of this side's stretches starts, if the meeting doesn't fix its
-// place and the other fragment has lines there too. The two may overlap, or be in the wrong order.
-pub fn doubtful_starts(
-  side: Side,
-  positions: Pair<List<Number>>,
-  meeting: Pair<Number>,
-) -> Set<Int> {
-  own = positions.on(side)
-  others = positions.on(side.other())
-  own_meeting = meeting.on(side)
-  other_meeting = meeting.on(side.other())
-
-  // The other fragment's positions, by whether they lie beyond this one's stretch that meets them.
-  offsets = own
-    .filter(position => position.primes == own_meeting.primes)
-    .map(position => position.value - own_meeting.value)
-  highest = Number { ..other_meeting, value: other_meeting.value + (offsets.first() else 0) }
-  lowest = Number { ..other_meeting, value: other_meeting.value + (offsets.last() else 0) }
-  has_any_above = others.any(position => position < highest)
-  has_primed_above = others.any(position => position < highest and position.primes > 0)
-  has_any_below = others.any(position => position > lowest)
-
-  var starts = Set<Int>()
-  for at, position in own {
-    if at > 0 and own[at - 1].primes == position.primes { continue }
-    is_doubtful = if position.primes == 0 {
-      own_meeting.primes > 0 and other_meeting.primes > 0 and has_primed_above
-    } else if position.primes < own_meeting.primes {
-      // If the meeting gets true numbers, this stretch is written after them, out of its order.
-      has_any_above or other_meeting.primes == 0
-    } else {
-      position.primes > own_meeting.primes and has_any_below
-    }
-
-    if is_doubtful { starts.add(at) }
-  }
-
-  starts
 }

@@ -74,17 +74,3 @@ test "meetings that can't all hold are refused" {
     meet("5'", "2'"),
   ]) fails :above_the_top
 }
-
-test "a stretch is in doubt only where the other fragment reaches into its gap" {
-  upper = "1 1' 1'' 2'' 1''' 2'''"
-  expect doubtful_starts(:first, both(upper, "1' 2'"), meet("1''", "1'")).keys() == []
-  expect doubtful_starts(:first, both(upper, "1' 2'"), meet("2''", "1'")).keys() == [4]
-  expect doubtful_starts(:first, both(upper, "1' 2'"), meet("1''", "2'")).keys() == [0, 1]
-  expect doubtful_starts(:first, both("1 1'", "1 1'"), meet("1'", "1'")).keys() == []
-}
-
-test "with no meeting, primed lines are in doubt if the other fragment may reach them" {
-  expect doubtful_starts(:first, both("1'", "1 2"), at_the_top).keys() == [0]
-  expect doubtful_starts(:second, both("1'", "1 2"), at_the_top).keys() == []
-  expect doubtful_starts(:first, both("1 2 1'", "1 2"), at_the_top).keys() == []
-}

@@ -3,6 +3,7 @@ part rules/columns, proofs/columns
 
 import ./alignment
 import ./annotations { Outcome }
+import ./doubts
 import ./fragment { Column, Line, Mistake }
 import ./notes { Note }
 import ./numbers { Number }
@@ -179,12 +180,12 @@ fn align(take parts: Pair<Part>, meeting: Meeting?) -> Layout {
   }
 
   placed = Pair { first: positions_in(parts, :first), second: positions_in(parts, :second) }
-  joint = if meeting is some(known) { joint_of(known, placed) } else { alignment.at_the_top }
-  numbered = alignment.renumber(placed, [joint])
+  joints: List<Pair<Number>> = if meeting is some(known) { [joint_of(known, placed)] } else { [] }
+  numbered = alignment.renumber(placed, joints)
   rows = shared_rows(numbered)
   var doubtful = Set<Source>()
   for side in Side.all {
-    for at in alignment.doubtful_starts(side, placed, joint) { doubtful.add(Source { side, at }) }
+    for at in doubts.starts(side, placed, joints, numbered) { doubtful.add(Source { side, at }) }
   }
 
   Layout {

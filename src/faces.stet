@@ -4,6 +4,7 @@ part proofs/faces
 import ./alignment { Clash }
 import ./annotations { Outcome }
 import ./columns
+import ./doubts
 import ./fragment { Column, Face, Line }
 import ./notes { Note }
 import ./numbers { Number }
@@ -149,18 +150,20 @@ fn place_columns(parts: Pair<Part>, meeting: Meeting?) -> List<Placed> {
     second: sorted.second.map(column => position(column)),
   }
 
-  joint = match meeting {
-    some(known) => Pair {
-      first: position(first[known.columns.first]),
-      second: position(second[known.columns.second]),
-    }
-    none => alignment.at_the_top
+  joints: List<Pair<Number>> = match meeting {
+    some(known) => [
+      Pair {
+        first: position(first[known.columns.first]),
+        second: position(second[known.columns.second]),
+      },
+    ]
+    none => []
   }
 
-  renumbered = alignment.renumber(positions, [joint]) catch clash { fail ColumnClash { clash } }
+  renumbered = alignment.renumber(positions, joints) catch clash { fail ColumnClash { clash } }
   var placed = List<Placed>()
   for side in Side.all {
-    doubtful = alignment.doubtful_starts(side, positions, joint)
+    doubtful = doubts.starts(side, positions, joints, renumbered)
     for at, column in sorted.on(side) {
       doubt: Doubt? = if is_overtaken(column, sorted.on(side)) {
         :among_own

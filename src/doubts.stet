@@ -1,0 +1,87 @@
+// Finds the stretches whose place a join doesn't fix, among the lines of a column or the columns of
+// a face. They may overlap the other fragment's, or be in the wrong order.
+import ./numbers { Number }
+import ./pair { Pair, Side }
+import ./positions { top }
+
+// One fragment's new numbers. `in_order` leaves out the stretches that lie inside a block, whose
+// primes are `inside`. `fixed` has just the blocks that have a meeting. Both lists rise.
+data Numbering { inside: Set<Size>, in_order: List<Number>, fixed: List<Number> }
+
+const above_the_primed = Number { primes: 1, value: 0 }
+
+// Returns the index at which each such stretch of this side starts. `new` is what
+// `alignment.renumber` made of `placed` and `meetings`.
+pub fn starts(
+  side: Side,
+  placed: Pair<List<Number>>,
+  meetings: [Pair<Number>],
+  new: Pair<List<Number>>,
+) -> Set<Int> {
+  before = placed.on(side)
+  met = met_blocks(placed.first, meetings, new.first)
+  own = Numbering(new.on(side), met)
+  other = Numbering(new.on(side.other()), met)
+
+  var found = Set<Int>()
+  for at, number in new.on(side) {
+    if at > 0 and before[at - 1].primes == before[at].primes { continue }
+    is_doubtful = if met.has(number.primes) {
+      may_overlap_block_above(number, own, other)
+    } else {
+      own.inside.has(number.primes) or is_reached(number, own, other)
+    }
+
+    if is_doubtful { found.add(at) }
+  }
+
+  found
+}
+
+// Returns the new primes of the blocks that have a meeting. With none, the true numbers serve.
+fn met_blocks(first: [Number], meetings: [Pair<Number>], new: [Number]) -> Set<Size> {
+  var met = Set<Size>()
+  if meetings.is_empty() { met.add(0) }
+  named = Set.of(meetings.map(meeting => meeting.first.primes))
+  for at, position in first {
+    if named.has(position.primes) { met.add(new[at].primes) }
+  }
+
+  met
+}
+
+// A stretch inside a block is written after it, so it has more primes than a later one.
+fn Numbering.new(new: [Number], met: Set<Size>) -> Numbering {
+  var inside = Set<Size>(), fewest = Size.largest()
+  for number in reverse new {
+    if number.primes > fewest { inside.add(number.primes) }
+    fewest = min(fewest, number.primes)
+  }
+
+  in_order = new.filter(number => not inside.has(number.primes))
+  Numbering { inside, in_order, fixed: new.filter(number => met.has(number.primes)) }
+}
+
+// Returns true if this fragment alone starts the block, and the other alone ends the one above.
+fn may_overlap_block_above(number: Number, own: Numbering, other: Numbering) -> Bool {
+  theirs = last_up_to(other.fixed, number) else return false
+  ours = last_up_to(own.fixed, Number { ..number, value: number.value - 1 }) else top
+  ours < theirs and theirs.primes < number.primes
+}
+
+// Returns true if the other fragment reaches into the gap that a stretch with no meeting lies in.
+// Two true numbers are never in doubt among each other.
+fn is_reached(number: Number, own: Numbering, other: Numbering) -> Bool {
+  upper = if number.primes == 0 { above_the_primed } else { last_up_to(own.fixed, number) else top }
+  theirs = first_after(other.in_order, upper) else return false
+  lower = first_after(own.fixed, number) else return true
+  theirs < lower
+}
+
+fn last_up_to(rising: [Number], limit: Number) -> Number? {
+  rising.get(rising.partition_point(number => number <= limit) - 1)
+}
+
+fn first_after(rising: [Number], limit: Number) -> Number? {
+  rising.get(rising.partition_point(number => number <= limit))
+}
