@@ -49,13 +49,13 @@ data Layout {
   is_first_on_left: Bool = false,
 }
 
-// With no meeting, only lines that have true numbers are put together. A column in which only one
+// With no meetings, only lines that have true numbers are put together. A column in which only one
 // fragment has text keeps its numbers.
-pub fn join(take parts: Pair<Part>, number: Number?, meeting: Meeting?) -> Joined {
+pub fn join(take parts: Pair<Part>, number: Number?, meetings: [Meeting]) -> Joined {
   proved require are_tidy(parts)
 
   // The lines are given just the new numbers, and those follow the rules on primes.
-  claim if succeeds { is_numbering(result.numbers, parts, meeting) }
+  claim if succeeds { is_numbering(result.numbers, parts, meetings) }
   claim if succeeds {
     has_just(result.column.lines.map(line => line.number), result.numbers)
   }
@@ -83,7 +83,7 @@ pub fn join(take parts: Pair<Part>, number: Number?, meeting: Meeting?) -> Joine
     ends_as_counted(result.column, parts, result.numbers)
   }
 
-  // Where true numbers leave less room than a fragment counts, the line below is flagged.
+  // Where the new numbers leave less room than a fragment counts, the line below is flagged.
   claim if succeeds and have_both_text(parts) {
     every line in result.column.lines { flags_lack_of_room(line, parts, result.numbers) }
   }
@@ -91,7 +91,7 @@ pub fn join(take parts: Pair<Part>, number: Number?, meeting: Meeting?) -> Joine
   // Two lines that get one number are merged, or else flagged. Either way, both are quoted.
   claim if succeeds and have_both_text(parts) {
     every line in result.column.lines {
-      joins_its_readings(line, parts, result.numbers, meeting?.placement == :beside)
+      joins_its_readings(line, parts, result.numbers, is_any_beside(meetings))
     }
   }
 
@@ -106,7 +106,7 @@ pub fn join(take parts: Pair<Part>, number: Number?, meeting: Meeting?) -> Joine
   }
 
   is_shared = share_text(parts)
-  layout = if is_shared { align(parts, meeting) } else { keep_numbers(parts) }
+  layout = if is_shared { align(parts, meetings) } else { keep_numbers(parts) }
   var column = Column { number, comments: layout.comments(), end: layout.end() }
   var moves = List<Move>()
   for at, row in layout.rows {
@@ -168,19 +168,16 @@ fn keep_numbers(take parts: Pair<Part>) -> Layout {
   Layout { parts, rows: single_rows(written), positions: written, numbers: written }
 }
 
-fn align(take parts: Pair<Part>, meeting: Meeting?) -> Layout {
+fn align(take parts: Pair<Part>, meetings: [Meeting]) -> Layout {
   claim if succeeds { result.parts == parts and result.is_sound() }
-  claim if succeeds {
-    result.is_first_on_left == (meeting is some(known) and known.placement is :beside)
-  }
-
+  claim if succeeds { result.is_first_on_left == is_any_beside(meetings) }
   claim if succeeds { numbers.are_rising(result.rows.map(row => row.number)) }
   claim if succeeds {
-    is_renumbering(result.numbers, parts, meeting) and result.has_positions()
+    is_renumbering(result.numbers, parts, meetings) and result.has_positions()
   }
 
   placed = Pair { first: positions_in(parts, :first), second: positions_in(parts, :second) }
-  joints: List<Pair<Number>> = if meeting is some(known) { [joint_of(known, placed)] } else { [] }
+  joints = meetings.map(meeting => joint_of(meeting, placed))
   numbered = alignment.renumber(placed, joints)
   rows = shared_rows(numbered)
   var doubtful = Set<Source>()
@@ -194,7 +191,7 @@ fn align(take parts: Pair<Part>, meeting: Meeting?) -> Layout {
     numbers: numbered,
     rows,
     doubtful,
-    is_first_on_left: meeting?.placement == :beside,
+    is_first_on_left: meetings.any(meeting => meeting.placement is :beside),
   }
 }
 
@@ -423,12 +420,11 @@ fn Layout.contradictions(self, at: Size) -> List<Note> {
   found
 }
 
-// Returns true if new true numbers leave fewer lines above the line than its fragment counts there.
+// Returns true if the new numbers leave fewer lines above the line than its fragment counts there.
 fn Layout.lacks_room(self, source: Source) -> Bool {
   own = @numbers.on(source.side)
   (upper, lower) = (own.get(source.at - 1) else positions.top, own[source.at])
   share_text(@parts)
-    and lower.primes == 0
     and positions.lines_between(upper, lower) is some(room)
     and room < notes.counted_lines(@line(source).above)
 }

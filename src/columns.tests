@@ -10,93 +10,105 @@ fn meet(first: Size, second: Size, placement: Placement = :same_line) -> Meeting
   Meeting { lines: Pair { first, second }, placement }
 }
 
-fn joined(first: Str, second: Str, meeting: Meeting?) -> Text {
+fn joined(first: Str, second: Str, meetings: [Meeting]) -> Text {
   parts = Pair { first: part_of("A", first), second: part_of("B", second) }
-  join(parts, none, meeting).column.transcription().lines().join("; ")
+  join(parts, none, meetings).column.transcription().lines().join("; ")
 }
 
-fn without_sources(first: Str, second: Str, meeting: Meeting?) -> Text {
-  text = joined(first, second, meeting)
+fn without_sources(first: Str, second: Str, meetings: [Meeting]) -> Text {
+  text = joined(first, second, meetings)
   text.split_text("; ").filter(line => not line.starts_with("# from")).join("; ")
 }
 
 test "each line names its sources, followed by their own comments" {
-  expect joined("1. a; 2. b [c]; #tr: one", "1'. [b] c; #tr: two; 2'. d", meet(1, 0))
+  expect joined("1. a; 2. b [c]; #tr: one", "1'. [b] c; #tr: two; 2'. d", [meet(1, 0)])
     == "1. a; # from A o 1:1; 2. b c; # from A o 1:2: b [c]; #tr: one; "
       + "# from B o 1:1': [b] c; #tr: two; 3. d; # from B o 1:2'"
 }
 
 test "readings that conflict are both kept and flagged" {
-  expect joined("1. a [b]", "1'. [a] c", meet(0, 0))
+  expect joined("1. a [b]", "1'. [a] c", [meet(0, 0)])
     == "1. a [b]; # CONFLICT: the two readings below disagree; "
       + "# from A o 1:1: a [b]; # from B o 1:1': [a] c"
 }
 
 test "a gap that the join fills becomes a comment" {
-  expect without_sources(
-    "1. a; $ rest broken",
-    "$ top broken; 1'. b; $ rest lost",
+  expect without_sources("1. a; $ rest broken", "$ top broken; 1'. b; $ rest lost", [
     meet(0, 0, :below),
-  ) == "1. a; # A alone: rest broken; # B alone: top broken; 2. b; $ rest lost"
+  ]) == "1. a; # A alone: rest broken; # B alone: top broken; 2. b; $ rest lost"
 }
 
 test "the second fragment's line may be just above the first's" {
-  expect without_sources("$ top broken; 1'. b", "1. a; $ rest broken", meet(0, 0, :above))
+  expect without_sources("$ top broken; 1'. b", "1. a; $ rest broken", [meet(0, 0, :above)])
     == "1. a; # B alone: rest broken; # A alone: top broken; 2. b"
-  expect without_sources("1'. b", "1'. a", meet(0, 0, :above)) == "1'. a; 2'. b"
-  expect without_sources("1. b", "1'. a", meet(0, 0, :above)) fails :above_the_top
+  expect without_sources("1'. b", "1'. a", [meet(0, 0, :above)]) == "1'. a; 2'. b"
+  expect without_sources("1. b", "1'. a", [meet(0, 0, :above)]) fails :above_the_top
 }
 
 test "what's left of a known gap is counted again" {
-  expect without_sources("1. a; $ 4 lines broken; 6. f", "1'. b; 2'. c", meet(0, 0, :below))
+  expect without_sources("1. a; $ 4 lines broken; 6. f", "1'. b; 2'. c", [meet(0, 0, :below)])
     == "1. a; 2. b; 3. c; $ 2 lines missing; # A alone: 4 lines broken; 6. f"
 }
 
 test "numbers stay primed after a gap of unknown length" {
-  expect without_sources("1. a", "1'. b; $ about 3 lines lost; 2'. c", meet(0, 0, :below))
+  expect without_sources("1. a", "1'. b; $ about 3 lines lost; 2'. c", [meet(0, 0, :below)])
     == "1. a; 2. b; $ about 3 lines lost; 1'. c"
-  expect without_sources("1. a; $ broken; 9. b", "1'. c", meet(1, 0, :below))
+  expect without_sources("1. a; $ broken; 9. b", "1'. c", [meet(1, 0, :below)])
     == "1. a; $ broken; 1'. b; "
       + "# CHECK: A calls this line 9, but it follows a gap of unknown length; 2'. c"
 }
 
 test "lines beyond a gap that the other fragment reaches into are flagged" {
-  expect without_sources("1. a; $ broken; 1'. z", "1'. b", meet(0, 0, :below))
+  expect without_sources("1. a; $ broken; 1'. z", "1'. b", [meet(0, 0, :below)])
     == "1. a; 2. b; $ (gap of unknown length); # A alone: broken; 1'. z; "
       + "# CHECK: the join doesn't fix where this part of A lies among the lines of B"
 }
 
 test "lines from above a meeting that gets true numbers are put after those" {
-  expect without_sources("1'. a; $ broken; 1''. [c]", "$ 8 lines lost; 9. c", meet(1, 0))
+  expect without_sources("1'. a; $ broken; 1''. [c]", "$ 8 lines lost; 9. c", [meet(1, 0)])
     == "$ 8 lines lost; # A alone: broken; 9. c; $ (gap of unknown length); 1'. a; "
       + "# CHECK: the join doesn't fix where this part of A lies among the lines of B; "
       + "$ (gap of unknown length)"
 }
 
+test "a gap of unknown length inside a block gets a length" {
+  meetings = [meet(0, 0), meet(1, 1)]
+  expect without_sources("1'. a; $ broken; 1''. b", "1'. [a]; 4'. [b]", meetings)
+    == "1'. a; # A alone: broken; 4'. b"
+  expect without_sources("1'. a; $ broken; 1''. b", "1'. [a]; 2'. [b]", meetings)
+    == "1'. a; # A alone: broken; 2'. b"
+}
+
+test "one pair that lies beside settles the whole column" {
+  meetings = [meet(0, 1, :below), meet(1, 1, :beside)]
+  expect without_sources("1. [...] a [...]; 2. c", "1'. [...] b [...]; 2'. [c]", meetings)
+    == "1. [...] a [...] b [...]; 2. c"
+}
+
 test "a ruling or a gap that both fragments have is written once" {
   column = "$ beginning broken; 1'. a; $ single ruling; $ 2 lines broken; 4'. b; $ rest broken"
-  expect without_sources(column, column, meet(0, 0)) == column
+  expect without_sources(column, column, [meet(0, 0)]) == column
 }
 
 test "with no meeting, lines with true numbers are still put together" {
-  expect without_sources("1. a [b]; 2. c", "1. [a] b", none) == "1. a b; 2. c"
+  expect without_sources("1. a [b]; 2. c", "1. [a] b", []) == "1. a b; 2. c"
 }
 
 test "a column that only one fragment has text in keeps its numbers" {
-  expect without_sources("$ broken", "7'. a; $ 2 lines lost; 3'. b; $ rest lost", none)
+  expect without_sources("$ broken", "7'. a; $ 2 lines lost; 3'. b; $ rest lost", [])
     == "# A alone: broken; 7'. a; $ 2 lines lost; 3'. b; $ rest lost"
-  expect joined("$ broken", "$ broken", none) == "$ broken"
+  expect joined("$ broken", "$ broken", []) == "$ broken"
 }
 
-expect joined("1. a", "2'. b; 1'. c", meet(0, 0)) fails Misnumbered { side: :second, .. }
+expect joined("1. a", "2'. b; 1'. c", [meet(0, 0)]) fails Misnumbered { side: :second, .. }
 
 test "a ruling isn't moved to the other end of a gap that the join fills" {
-  expect without_sources("1. a; $ 1 line broken; $ ruling", "1'. b; 2'. c", meet(0, 0, :below))
+  expect without_sources("1. a; $ 1 line broken; $ ruling", "1'. b; 2'. c", [meet(0, 0, :below)])
     == "1. a; # A alone: 1 line broken; # A alone: ruling; 2. b; 3. c"
 }
 
 test "a ruling that the break runs along is written once" {
-  expect without_sources("1. a; $ ruling", "$ broken; $ ruling; 1'. b", meet(0, 0, :below))
+  expect without_sources("1. a; $ ruling", "$ broken; $ ruling; 1'. b", [meet(0, 0, :below)])
     == "1. a; $ ruling; # B alone: broken; 2. b"
 }
 
@@ -139,7 +151,7 @@ test "each ruling is written once where it is on the tablet, or is a comment if 
   column: List<RuledLine>,
 ) {
   if not Side.all.all(side => column.any(line => line.has_text.on(side))) { return }
-  text = joined(transcribe(column, :first), transcribe(column, :second), none)
+  text = joined(transcribe(column, :first), transcribe(column, :second), [])
   ruled = ruled_lines(text)
   expect Set.of(ruled).size == ruled.size
   for number in ruled {
@@ -159,30 +171,28 @@ test "each ruling is written once where it is on the tablet, or is a comment if 
 }
 
 test "counted lines stay at the end under primed numbers too, however many $ lines count them" {
-  expect without_sources(
-    "1'. a; $ 2 lines lost; $ 1 line traces",
-    "1'. b; 2'. c",
+  expect without_sources("1'. a; $ 2 lines lost; $ 1 line traces", "1'. b; 2'. c", [
     meet(0, 0, :below),
-  ) == "1'. a; # A alone: 2 lines lost; # A alone: 1 line traces; 2'. b; 3'. c; $ 1 line missing"
+  ]) == "1'. a; # A alone: 2 lines lost; # A alone: 1 line traces; 2'. b; 3'. c; $ 1 line missing"
 }
 
 test "closing gaps that reach equally far are worded by the lower line's fragment, or the first" {
-  expect without_sources("1. a; $ 3 lines lost", "1'. b; $ 2 lines worn", meet(0, 0, :below))
+  expect without_sources("1. a; $ 3 lines lost", "1'. b; $ 2 lines worn", [meet(0, 0, :below)])
     == "1. a; # A alone: 3 lines lost; 2. b; $ 2 lines worn"
-  expect without_sources("1. a; $ 2 lines lost", "1. [a]; $ 2 lines worn", none)
+  expect without_sources("1. a; $ 2 lines lost", "1. [a]; $ 2 lines worn", [])
     == "1. a; $ 2 lines lost; # B alone: 2 lines worn"
 }
 
 test "a closing count isn't carried across a gap of unknown length" {
-  expect without_sources("1. a; $ 5 lines lost", "1. [a]; $ broken; 1'. b", none)
+  expect without_sources("1. a; $ 5 lines lost", "1. [a]; $ broken; 1'. b", [])
     == "1. a; # A alone: 5 lines lost; $ broken; 1'. b"
 }
 
 test "a count binds at the end even if a gap of unknown length follows it" {
   first = "1. a; $ 2 lines lost; $ rest broken"
   comments = "1. a; # A alone: 2 lines lost; # A alone: rest broken"
-  expect without_sources(first, "2. b", none) == "{comments}; 2. b; $ (gap of unknown length)"
-  expect without_sources(first, "2. b; 3. c", none) == "{comments}; 2. b; 3. c"
+  expect without_sources(first, "2. b", []) == "{comments}; 2. b; $ (gap of unknown length)"
+  expect without_sources(first, "2. b; 3. c", []) == "{comments}; 2. b; 3. c"
 }
 
 // A $ line, in a fragment that needn't be true of any tablet.
@@ -194,10 +204,14 @@ data DrawnLine { gains_prime: Bool, under: FewSaid }
 
 type DrawnLines = List<DrawnLine> where 1 <= it.size <= 3
 
-data DrawnPart { top: FewSaid, lines: DrawnLines, pick: u8 }
+data DrawnPart { top: FewSaid, lines: DrawnLines }
 
-// Two fragments, which meet at any two of their lines, or else at none.
-data DrawnJoin { parts: Pair<DrawnPart>, placement: Placement? }
+data DrawnMeeting { picks: Pair<u8>, placement: Placement }
+
+type DrawnMeetings = List<DrawnMeeting> where it.size <= 3
+
+// Two fragments, which meet at any of their lines, or else at none.
+data DrawnJoin { parts: Pair<DrawnPart>, meetings: DrawnMeetings }
 
 fn Said.text(self) -> Text {
   match self {
@@ -229,15 +243,15 @@ fn DrawnPart.last_said(self) -> [Said] { @lines[@lines.size - 1].under }
 // Returns none if the join is refused.
 fn DrawnJoin.joined(self) -> Joined? {
   (first, second) = (@parts.first, @parts.second)
-  meeting = @placement.map(
-    placement => meet(
-      Int(first.pick) % first.lines.size,
-      Int(second.pick) % second.lines.size,
-      placement,
+  meetings = @meetings.map(
+    drawn => meet(
+      Int(drawn.picks.first) % first.lines.size,
+      Int(drawn.picks.second) % second.lines.size,
+      drawn.placement,
     )
   )
   parts = Pair { first: part_of("A", first.text()), second: part_of("B", second.text()) }
-  join(parts, none, meeting) catch alignment.Clash(_) { return none }
+  join(parts, none, meetings) catch alignment.Clash(_) { return none }
 }
 
 // Returns the new numbers of one fragment's lines, in that fragment's order.
@@ -280,7 +294,7 @@ fn Joined.line_at(self, number: Number) -> read Line {
   @column.lines.first_where(line => line.number == number) else panic("each move names a line")
 }
 
-test "a line is flagged just if true numbers leave less room above it than its fragment counts" (
+test "a line is flagged just if its block leaves less room above it than its fragment counts" (
   joins: List<DrawnJoin>,
 ) {
   for drawn in joins {
@@ -290,7 +304,7 @@ test "a line is flagged just if true numbers leave less room above it than its f
       part = drawn.parts.on(side)
       var upper = Number { value: 0 }, counted = lines_counted(part.top)
       for at, number in whole.numbers_of(side) {
-        if upper.primes == 0 and number.primes == 0 and upper.value + counted >= number.value {
+        if upper.primes == number.primes and upper.value + counted >= number.value {
           expect has_note(whole.line_at(number).below, no_room(name))
           expected += 1
         }
@@ -305,17 +319,17 @@ test "a line is flagged just if true numbers leave less room above it than its f
 }
 
 test "the flags for lack of room come after a line's others, and before its sources" {
-  expect joined("$ 2 lines lost; 1'. a", "$ 1 line lost; 2. b", meet(0, 0))
+  expect joined("$ 2 lines lost; 1'. a", "$ 1 line lost; 2. b", [meet(0, 0)])
     == "$ 1 line lost; # A alone: 2 lines lost; 2. a; "
       + "# CONFLICT: the two readings below disagree; {no_room("A")}; "
       + "# from A o 1:1': a; # from B o 1:2: b"
-  expect joined("1. a; $ 2 lines lost; $ broken; 5. b", "2. c", meet(1, 0))
+  expect joined("1. a; $ 2 lines lost; $ broken; 5. b", "2. c", [meet(1, 0)])
     .contains("unknown length; {no_room("A")}; # from A o 1:5: b")
 }
 
 test "a column that isn't renumbered isn't flagged for lack of room" {
   column = "1. a; $ 5 lines broken; 2. b"
-  expect without_sources(column, "", none) == column
+  expect without_sources(column, "", []) == column
 }
 
 fn not_blank(name: Str) -> Text {
@@ -358,17 +372,17 @@ test "a fragment's blank rest stays as it is, unless the other's text follows an
 }
 
 test "a blank rest becomes a comment in its place, and the next line is flagged across a gap" {
-  expect without_sources("1. a; $ ruling; $ Remainder uninscribed.; # sic; $ seal", "4. b", none)
+  expect without_sources("1. a; $ ruling; $ Remainder uninscribed.; # sic; $ seal", "4. b", [])
     == "1. a; $ ruling; # A alone: Remainder uninscribed.; # sic; $ seal; "
       + "$ 2 lines missing; 4. b; {not_blank("A")}"
 }
 
 test "the flag for a blank rest comes after a line's others" {
-  expect joined("1. a; $ rest blank", "$ 3 lines lost; 1'. b", meet(0, 0, :below))
+  expect joined("1. a; $ rest blank", "$ 3 lines lost; 1'. b", [meet(0, 0, :below)])
     .ends_with("2. b; {no_room("B")}; {not_blank("A")}; # from B o 1:1'")
 }
 
 test "a fragment's own text under its blank rest is left as it was written" {
-  expect without_sources("1. a; $ rest blank", "$ rest blank; 1'. b", meet(0, 0, :below))
+  expect without_sources("1. a; $ rest blank", "$ rest blank; 1'. b", [meet(0, 0, :below)])
     == "1. a; # A alone: rest blank; $ rest blank; 2. b; {not_blank("A")}"
 }

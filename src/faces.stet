@@ -54,10 +54,11 @@ pub fn join(parts: Pair<Part>, meeting: Meeting?) -> Joined {
     invariant every move in moves { is_true_move(move, parts.on(move.side), face) }
 
     number = same[0].number
-    lines = if meeting is some(known) and same.any(column => is_in(column, known)) {
-      some(known.lines)
+    lines: List<columns.Meeting> = if meeting is some(known)
+        and same.any(column => is_in(column, known)) {
+      [known.lines]
     } else {
-      none
+      []
     }
 
     pieces = Pair { first: piece(parts, same, :first), second: piece(parts, same, :second) }

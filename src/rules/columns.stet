@@ -9,9 +9,13 @@ spec fn have_both_text(parts: Pair<Part>) -> Bool {
   parts.first.column.lines.size > 0 and parts.second.column.lines.size > 0
 }
 
-spec fn is_numbering(new: Pair<List<Number>>, parts: Pair<Part>, meeting: Meeting?) -> Bool {
+spec fn is_any_beside(meetings: [Meeting]) -> Bool {
+  any meeting in meetings { meeting.placement is :beside }
+}
+
+spec fn is_numbering(new: Pair<List<Number>>, parts: Pair<Part>, meetings: [Meeting]) -> Bool {
   if have_both_text(parts) {
-    is_renumbering(new, parts, meeting)
+    is_renumbering(new, parts, meetings)
   } else {
     are_as_written(new, parts)
   }
@@ -22,16 +26,12 @@ spec fn are_as_written(new: Pair<List<Number>>, parts: Pair<Part>) -> Bool {
     and new.second == parts.second.column.lines.map(line => line.number)
 }
 
-spec fn is_renumbering(new: Pair<List<Number>>, parts: Pair<Part>, meeting: Meeting?) -> Bool {
-  (if meeting is some(known) { do_meet(new, known) })
-    and lines_up_no_others(new, parts, meeting)
-    and every side: Side {
+spec fn is_renumbering(new: Pair<List<Number>>, parts: Pair<Part>, meetings: [Meeting]) -> Bool {
+  (every meeting in meetings { do_meet(new, meeting) })
+    and (every side: Side {
       positions.are_counted(parts.on(side).column.lines, new.on(side))
-        and counts_across_no_gap(parts.on(side).column.lines, new.on(side))
-        and every at, number in new.on(side) {
-          if number.primes == 0 { can_be_true(parts, meeting, side, at) }
-        }
-    }
+    })
+    and primes_the_unknown(new, parts, meetings)
 }
 
 spec fn do_meet(new: Pair<List<Number>>, meeting: Meeting) -> Bool {
@@ -46,38 +46,47 @@ spec fn do_meet(new: Pair<List<Number>>, meeting: Meeting) -> Bool {
       }
 }
 
-// Lines of the two fragments have the same primes only if each can be counted from the meeting.
-spec fn lines_up_no_others(new: Pair<List<Number>>, parts: Pair<Part>, meeting: Meeting?) -> Bool {
-  every i, first in new.first {
-    every j, second in new.second {
-      if first.primes == second.primes > 0 {
-        meeting is some(known)
-          and are_linked(parts.first.column.lines, known.lines.first, i)
-          and are_linked(parts.second.column.lines, known.lines.second, j)
-      }
+// One of a fragment's lines, or at -1 the top of its column.
+data Spot { side: Side, at: Int }
+
+// A line has a true number just if it can be counted from the top, and two lines have the same
+// primes just if they can be counted from each other.
+spec fn primes_the_unknown(
+  new: Pair<List<Number>>,
+  parts: Pair<Part>,
+  meetings: [Meeting],
+) -> Bool {
+  every side: Side {
+    every i, a in new.on(side) {
+      spec own = Spot { side, at: i }
+      (a.primes == 0) == can_count(parts, meetings, own, Spot { side, at: -1 })
+        and every other: Side {
+          every j, b in new.on(other) {
+            (a.primes == b.primes) == can_count(parts, meetings, own, Spot { side: other, at: j })
+          }
+        }
     }
   }
 }
 
-// Two lines with a gap of unknown length between them have different primes, unless each has a true
-// number.
-spec fn counts_across_no_gap(lines: [Line], new: [Number]) -> Bool {
-  every lower in 0..new.size {
-    every upper in 0..lower {
-      if new[upper].primes == new[lower].primes > 0 { are_linked(lines, upper, lower) }
+// Returns true if the two can be counted from each other: without the last meeting, or else each
+// from one of its lines. With no meeting, that's within one fragment, or from the two tops.
+spec fn can_count(parts: Pair<Part>, meetings: [Meeting], a: Spot, b: Spot) -> Bool {
+  last = meetings.last() else {
+    (a_lines, b_lines) = (parts.on(a.side).column.lines, parts.on(b.side).column.lines)
+    return if a.side == b.side {
+      are_linked(a_lines, a.at, b.at)
+    } else {
+      are_linked(a_lines, -1, a.at) and are_linked(b_lines, -1, b.at)
     }
   }
-}
 
-// A true number is counted from the top of the line's own fragment, or through the meeting from the
-// top of the other one.
-spec fn can_be_true(parts: Pair<Part>, meeting: Meeting?, side: Side, at: Int) -> Bool {
-  own = parts.on(side).column.lines
-  other = parts.on(side.other()).column.lines
-  are_linked(own, -1, at)
-    or meeting is some(known)
-      and are_linked(own, known.lines.on(side), at)
-      and are_linked(other, -1, known.lines.on(side.other()))
+  rest = meetings[..meetings.size - 1]
+  first = Spot { side: :first, at: last.lines.first }
+  second = Spot { side: :second, at: last.lines.second }
+  can_count(parts, rest, a, b)
+    or (can_count(parts, rest, a, first) and can_count(parts, rest, b, second))
+    or (can_count(parts, rest, a, second) and can_count(parts, rest, b, first))
 }
 
 // Returns true if no gap of unknown length lies between two of the lines. The top is at -1.
@@ -166,14 +175,13 @@ spec fn flags_lack_of_room(line: Line, parts: Pair<Part>, new: Pair<List<Number>
   }
 }
 
-// The line and the one above it, or the top, have true numbers, and the last of the lost lines that
-// the part counts between them would be at or below the line itself.
+// The line and the one above it, or the top, have the same primes, and the last of the lost lines
+// that the part counts between them would be at or below the line itself.
 spec fn is_crowded(part: Part, new: [Number], at: Int) -> Bool {
   upper = positions.above(new, at)
   part.column.lines.get(at) is some(line)
     and new.get(at) is some(lower)
-    and upper.primes == 0
-    and lower.primes == 0
+    and upper.primes == lower.primes
     and upper.value + notes.known_loss(line.above) >= lower.value
 }
 
