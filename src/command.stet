@@ -8,7 +8,7 @@ import ./fragment { Fragment, Mistake }
 import ./pair { Pair }
 import ./reader
 import ./references { Location }
-import ./tablet { Mismatch }
+import ./tablet { Meeting, Mismatch }
 
 // One fragment's file, and its line that meets the other fragment.
 pub data Input { file_name: Text, contents: Text, line: Text }
@@ -40,12 +40,12 @@ fn join(inputs: Pair<Input>, placement: Placement) -> Join {
   }
 
   fragments = Pair { first: read(inputs.first), second: read(inputs.second) }
-  meeting = Pair {
+  lines = Pair {
     first: find(fragments.first, inputs.first),
     second: find(fragments.second, inputs.second),
   }
 
-  joined = tablet.join(fragments, meeting, placement) catch e {
+  joined = tablet.join(fragments, [Meeting { lines, placement }]) catch e {
     fail match e {
       Misnumbered(wrong) => explain_mistake(inputs.on(wrong.side), wrong.mistake)
       Mismatch(mismatch) => cannot_meet(explain_mismatch(mismatch))

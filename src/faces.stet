@@ -30,7 +30,7 @@ data Placed { number: Number?, side: Side, at: Size, doubt: Doubt? = none }
 // Which columns its place is in doubt among: the other fragment's, or its own fragment's.
 type Doubt = among_others | among_own
 
-pub fn join(parts: Pair<Part>, meeting: Meeting?) -> Joined {
+pub fn join(parts: Pair<Part>, meetings: [Meeting]) -> Joined {
   proved require parts.first.face.is_tidy() and parts.second.face.is_tidy()
   claim if succeeds {
     result.face.is_tidy() and result.face.name == parts.first.face.name
@@ -42,7 +42,7 @@ pub fn join(parts: Pair<Part>, meeting: Meeting?) -> Joined {
 
   var face = Face { name: parts.first.face.name, heading: heading(parts), notes: face_notes(parts) }
   var moves = List<Move>()
-  placed = place_columns(parts, meeting)
+  placed = place_columns(parts, meetings)
   groups = placed.chunks_by(column => column.number)
   proof groups_differ(placed)
   for at, same in groups {
@@ -54,12 +54,9 @@ pub fn join(parts: Pair<Part>, meeting: Meeting?) -> Joined {
     invariant every move in moves { is_true_move(move, parts.on(move.side), face) }
 
     number = same[0].number
-    lines: List<columns.Meeting> = if meeting is some(known)
-        and same.any(column => is_in(column, known)) {
-      [known.lines]
-    } else {
-      []
-    }
+    lines = meetings
+      .filter(meeting => same.any(column => is_in(column, meeting)))
+      .map(meeting => meeting.lines)
 
     pieces = Pair { first: piece(parts, same, :first), second: piece(parts, same, :second) }
     spec given = pieces
@@ -130,7 +127,7 @@ fn face_notes(parts: Pair<Part>) -> List<Note> {
 }
 
 // Returns both fragments' columns in their new order.
-fn place_columns(parts: Pair<Part>, meeting: Meeting?) -> List<Placed> {
+fn place_columns(parts: Pair<Part>, meetings: [Meeting]) -> List<Placed> {
   proved require parts.first.face.is_tidy() and parts.second.face.is_tidy()
   claim if succeeds { are_grouped(result) }
 
@@ -151,15 +148,10 @@ fn place_columns(parts: Pair<Part>, meeting: Meeting?) -> List<Placed> {
     second: sorted.second.map(column => position(column)),
   }
 
-  joints: List<Pair<Number>> = match meeting {
-    some(known) => [
-      Pair {
-        first: position(first[known.columns.first]),
-        second: position(second[known.columns.second]),
-      },
-    ]
-    none => []
-  }
+  joints = meetings.map(meeting => Pair {
+    first: position(first[meeting.columns.first]),
+    second: position(second[meeting.columns.second]),
+  })
 
   renumbered = alignment.renumber(positions, joints) catch clash { fail ColumnClash { clash } }
   var placed = List<Placed>()

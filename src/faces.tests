@@ -12,8 +12,8 @@ fn meet(first: Size, second: Size) -> Meeting {
   Meeting { columns: Pair { first, second }, lines }
 }
 
-fn joined(first: Str, second: Str, meeting: Meeting?) -> Text {
-  face = join(Pair { first: part_of("A", first), second: part_of("B", second) }, meeting).face
+fn joined(first: Str, second: Str, meetings: [Meeting]) -> Text {
+  face = join(Pair { first: part_of("A", first), second: part_of("B", second) }, meetings).face
   lines = face.notes.map(note => note.text)
     + face.columns.flat_map(column => column.transcription().lines().map(line => Text(line)))
   lines.filter(line => not line.starts_with("# from")).join("; ")
@@ -23,54 +23,81 @@ test "the columns that meet place their neighbors" {
   expect joined(
     "@column 1; 1. a; @column 2; 1. b [c]",
     "@column 1'; 1'. [b] c; @column 2'; 1'. d",
-    meet(1, 0),
+    [meet(1, 0)],
   ) == "@column 1; 1. a; @column 2; 1. b c; @column 3; 1'. d"
-  expect joined("@column 1'; 1. b", "@column 1'; 1. a; @column 2'; 1. [b]", meet(0, 1))
+  expect joined("@column 1'; 1. b", "@column 1'; 1. a; @column 2'; 1. [b]", [meet(0, 1)])
     == "@column 1'; 1. a; @column 2'; 1. b"
 }
 
 test "text with no heading takes the number of the column that it meets" {
-  expect joined("1'. [a]", "@column 3; 1. a", meet(0, 0)) == "@column 3; 1. a"
-  expect joined("1'. [a]", "1. a", meet(0, 0)) == "1. a"
+  expect joined("1'. [a]", "@column 3; 1. a", [meet(0, 0)]) == "@column 3; 1. a"
+  expect joined("1'. [a]", "1. a", [meet(0, 0)]) == "1. a"
 }
 
 test "on another face, only columns with true numbers are the same" {
-  expect joined("@column 1; 1. a", "@column 1; 1. [a]", none) == "@column 1; 1. a"
-  expect joined("@column 1'; 1. a", "@column 1'; 1. b", none)
+  expect joined("@column 1; 1. a", "@column 1; 1. [a]", []) == "@column 1; 1. a"
+  expect joined("@column 1'; 1. a", "@column 1'; 1. b", [])
     == "@column 1'; # CHECK: the join doesn't fix where this column of A lies among those of B; "
       + "1. a; @column 1''; "
       + "# CHECK: the join doesn't fix where this column of B lies among those of A; 1. b"
 }
 
 test "a face isn't called broken if the other fragment has text on it" {
-  expect joined("$ broken", "1'. a", none) == "# A alone: broken; 1'. a"
-  expect joined("$ broken", "$ broken", none) == "$ broken"
+  expect joined("$ broken", "1'. a", []) == "# A alone: broken; 1'. a"
+  expect joined("$ broken", "$ broken", []) == "$ broken"
 }
 
-expect joined("@column 1; 1. a", "@column 2; 1. a", meet(0, 0)) fails ColumnClash {
+expect joined("@column 1; 1. a", "@column 2; 1. a", [meet(0, 0)]) fails ColumnClash {
   clash: :true_numbers_differ,
 }
 
 test "no line is counted across a gap above @column 1" {
-  expect joined("$ beginning broken; @column 1; 1. a", "1'. [a]; 2'. b", meet(0, 0))
+  expect joined("$ beginning broken; @column 1; 1. a", "1'. [a]; 2'. b", [meet(0, 0)])
     == "# A alone: beginning broken; @column 1; $ (gap of unknown length); 1'. a; "
       + "# CHECK: A calls this line 1, but it follows a gap of unknown length; 2'. b"
 }
 
 test "a gap above any other first column may be lost columns, and primes no line" {
   column = each("@column 2", "@column 1'")
-  expect joined("$ 1 column broken; {column}; 1. a", "1'. [a]", meet(0, 0))
+  expect joined("$ 1 column broken; {column}; 1. a", "1'. [a]", [meet(0, 0)])
     == "# A alone: 1 column broken; {column}; 1. a"
 }
 
 test "a primed column that's moved after one with a true number is flagged" {
-  expect joined("@column 1'; 1. a; @column 4; 1. b", "1'. [b]", meet(1, 0))
+  expect joined("@column 1'; 1. a; @column 4; 1. b", "1'. [b]", [meet(1, 0)])
     == "@column 4; 1. b; @column 1'; "
       + "# CHECK: A has this column before one with fewer primes, so it may be out of order; 1. a"
 }
 
+test "several pairs tie a face's columns together" {
+  expect joined(
+    "@column 2'; 1. a; @column 1''; 1. b; @column 2''; 1. c",
+    "@column 1'; 1. [a]; @column 3'; 1. [b]",
+    [meet(0, 0), meet(1, 1)],
+  ) == "@column 2'; 1. a; @column 4'; 1. b; @column 5'; 1. c"
+}
+
+test "a block of columns that may overlap the one above is flagged" {
+  expect joined(
+    "@column 1; 1. a; @column 1'; 1. c; @column 2'; 1. d",
+    "@column 1; 1. [a]; @column 2; 1. b; @column 1'; 1. [d]",
+    [meet(0, 0), meet(2, 2)],
+  )
+    == "@column 1; 1. a; @column 2; 1. b; @column 1'; "
+      + "# CHECK: the join doesn't fix where this column of A lies among those of B; 1. c; "
+      + "@column 2'; 1. d"
+}
+
+test "text with no heading can't meet two columns" {
+  expect joined("1'. a", "@column 1; 1. a; @column 2; 1. a", [
+    meet(0, 0),
+    meet(0, 1),
+  ]) fails ColumnClash { clash: :distances_differ }
+}
+
 type Primes = Int where 0 <= it <= 2
 type ColumnValue = Int where 1 <= it <= 4
+type Picks = List<Pair<u8>> where it.size <= 3
 
 fn with_columns(headings: [Number]) -> Text {
   headings.map(number => "@column {number.label()}; 1. a").join("; ")
@@ -78,7 +105,7 @@ fn with_columns(headings: [Number]) -> Text {
 
 test "a fragment's columns change their order only as their numbers say, or with a flag" (
   drawn: Pair<List<(Primes, ColumnValue)>>,
-  picks: Pair<u8>?,
+  picks: Picks,
 ) {
   [first, second] = Side.all.map(
     side => Set.of(drawn.on(side).map(((primes, value)) => Number { primes, value })).keys()
@@ -90,9 +117,9 @@ test "a fragment's columns change their order only as their numbers say, or with
     second: part_of("B", with_columns(second)),
   }
 
-  meeting = picks.map(pick => meet(Int(pick.first) % first.size, Int(pick.second) % second.size))
-  whole = join(parts, meeting) catch ColumnClash(_) {
-    expect meeting is not none
+  meetings = picks.map(pick => meet(Int(pick.first) % first.size, Int(pick.second) % second.size))
+  whole = join(parts, meetings) catch ColumnClash(_) {
+    expect not meetings.is_empty()
     return
   }
 

@@ -7,11 +7,14 @@ import ./notes
 import ./pair { Pair, Side }
 import ./references { Location, Reference }
 
+// A line of each fragment, and how the second's meets the first's.
+pub data Meeting { lines: Pair<Location>, placement: Placement }
+
 pub data Joined { tablet: Fragment, moves: List<Move> }
 
 pub type Mismatch = same_name | different_faces
 
-pub fn join(fragments: Pair<Fragment>, meeting: Pair<Location>, placement: Placement) -> Joined {
+pub fn join(fragments: Pair<Fragment>, meetings: [Meeting]) -> Joined {
   proved require fragments.first.is_tidy() and fragments.second.is_tidy()
   claim if succeeds { result.tablet.is_tidy() }
   claim if succeeds {
@@ -19,17 +22,10 @@ pub fn join(fragments: Pair<Fragment>, meeting: Pair<Location>, placement: Place
   }
 
   if fragments.first.name == fragments.second.name { fail Mismatch.same_name }
-  meeting_face = fragments.first.faces[meeting.first.face].name
-  if fragments.second.faces[meeting.second.face].name != meeting_face {
-    fail Mismatch.different_faces
-  }
-
-  face_meeting = faces.Meeting {
-    columns: Pair { first: meeting.first.column, second: meeting.second.column },
-    lines: columns.Meeting {
-      lines: Pair { first: meeting.first.line, second: meeting.second.line },
-      placement,
-    },
+  for meeting in meetings {
+    if meeting.face_in(fragments, :first) != meeting.face_in(fragments, :second) {
+      fail Mismatch.different_faces
+    }
   }
 
   var tablet = join_headers(fragments.first, fragments.second), moves = List<Move>()
@@ -40,12 +36,27 @@ pub fn join(fragments: Pair<Fragment>, meeting: Pair<Location>, placement: Place
     invariant every move in moves { is_true_move(move, fragments.on(move.side), tablet) }
 
     parts = Pair { first: part_of(fragments.first, name), second: part_of(fragments.second, name) }
-    joined = faces.join(parts, if name == meeting_face { some(face_meeting) } else { none })
+    on_face = meetings.filter(meeting => meeting.face_in(fragments, :first) == name)
+    joined = faces.join(parts, on_face.map(meeting => meeting.within_face()))
     tablet.faces.push(joined.face)
     moves.append(joined.moves)
   }
 
   Joined { tablet, moves }
+}
+
+fn Meeting.face_in(self, fragments: Pair<Fragment>, side: Side) -> Str {
+  fragments.on(side).faces[@lines.on(side).face].name
+}
+
+fn Meeting.within_face(self) -> faces.Meeting {
+  faces.Meeting {
+    columns: Pair { first: @lines.first.column, second: @lines.second.column },
+    lines: columns.Meeting {
+      lines: Pair { first: @lines.first.line, second: @lines.second.line },
+      placement: @placement,
+    },
+  }
 }
 
 // The move is of one of the fragment's lines, and names the line that holds it now.

@@ -7,12 +7,12 @@ fn joined(first: Str, first_line: Str, second: Str, second_line: Str) -> Fragmen
     second: reader.read(second.replace("; ", "\n"), "B"),
   }
 
-  meeting = Pair {
+  lines = Pair {
     first: references.find(fragments.first, first_line),
     second: references.find(fragments.second, second_line),
   }
 
-  join(fragments, meeting, :same_line).tablet
+  join(fragments, [Meeting { lines, placement: :same_line }]).tablet
 }
 
 test "the tablet has both fragments' headers, and their faces in reading order" {
