@@ -1,6 +1,7 @@
 // The whole job, from the text of two files to the two results, and what to say if it can't be
 // done.
 import ./alignment { Clash }
+import ./also { Also }
 import ./columns { Misnumbered, Placement }
 import ./concordance { Entry }
 import ./faces { ColumnClash }
@@ -20,8 +21,8 @@ pub data Refusal { message: Text }
 // What was read from the files, and what the results are written from.
 data Join { fragments: Pair<Fragment>, whole: Fragment, rows: List<Entry> }
 
-pub fn run(inputs: Pair<Input>, placement: Placement) -> Results {
-  joined = join(inputs, placement)
+pub fn run(inputs: Pair<Input>, placement: Placement, further: [Also] = []) -> Results {
+  joined = join(inputs, placement, further)
   Results {
     transcription: joined.whole.transcription(),
     concordance: concordance.to_csv(joined.rows),
@@ -29,7 +30,7 @@ pub fn run(inputs: Pair<Input>, placement: Placement) -> Results {
   }
 }
 
-fn join(inputs: Pair<Input>, placement: Placement) -> Join {
+fn join(inputs: Pair<Input>, placement: Placement, further: [Also]) -> Join {
   // Each text line of the two files has one row. Its new reference names just one line of the
   // joined tablet, and that line holds its text.
   claim if succeeds {
@@ -40,12 +41,14 @@ fn join(inputs: Pair<Input>, placement: Placement) -> Join {
   }
 
   fragments = Pair { first: read(inputs.first), second: read(inputs.second) }
-  lines = Pair {
-    first: find(fragments.first, inputs.first),
-    second: find(fragments.second, inputs.second),
+  named = Pair { first: inputs.first.line, second: inputs.second.line }
+  var meetings: List<Meeting> = [Meeting { lines: find_both(fragments, inputs, named), placement }]
+  for pair in further {
+    lines = find_both(fragments, inputs, pair.lines)
+    meetings.push(Meeting { lines, placement: pair.placement })
   }
 
-  joined = tablet.join(fragments, [Meeting { lines, placement }]) catch e {
+  joined = tablet.join(fragments, meetings) catch e {
     fail match e {
       Misnumbered(wrong) => explain_mistake(inputs.on(wrong.side), wrong.mistake)
       Mismatch(mismatch) => cannot_meet(explain_mismatch(mismatch))
@@ -68,15 +71,22 @@ fn read(input: Input) -> Fragment {
   }
 }
 
-fn find(whole: Fragment, input: Input) -> Location {
-  references.find(whole, input.line.trim()) catch e {
+fn find_both(fragments: Pair<Fragment>, inputs: Pair<Input>, lines: Pair<Text>) -> Pair<Location> {
+  Pair {
+    first: find(fragments.first, inputs.first, lines.first),
+    second: find(fragments.second, inputs.second, lines.second),
+  }
+}
+
+fn find(whole: Fragment, input: Input, line: Str) -> Location {
+  references.find(whole, line.trim()) catch e {
     fail Refusal {
       message: match e {
-        :malformed => "{input.line} isn't a line's reference, such as 3' or obverse 2:3'"
-        :no_such_line => "{input.file_name} has no line {input.line}"
+        :malformed => "{line} isn't a line's reference, such as 3' or obverse 2:3'"
+        :no_such_line => "{input.file_name} has no line {line}"
         :several(found) => {
           choices = found.map(reference => reference.label()).join(", ")
-          "{input.file_name} has more than one line {input.line}, so name one of: {choices}"
+          "{input.file_name} has more than one line {line}, so name one of: {choices}"
         }
       },
     }

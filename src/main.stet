@@ -4,6 +4,7 @@ import file_trees
 import io
 import printf
 import system
+import ./also { Also }
 import ./columns { Placement }
 import ./command { Input, Refusal, Results }
 import ./pair { Pair }
@@ -12,26 +13,41 @@ import ./pair { Pair }
 //
 // LINE1 of FILE1 and LINE2 of FILE2 are parts of the same line, unless you give --below. Write a
 // line as "3'", "reverse 3'" or, with its column, "obverse 2:3'".
+//
+// A PAIR is a line of FILE1, then =, over or under, and a line of FILE2, as in "r 5 over r 1'".
 data Options {
   first: cli.File,
   first_line: Text,
   second: cli.File,
   second_line: Text,
-  below: Bool,     // LINE2 is the line just below LINE1
-  beside: Bool,    // the fragment in FILE2 lies to the right of the one in FILE1
-  out: cli.File?,  // save joined.atf and concordance.csv in this new folder, and don't print them
-} where not (below and beside), "give --below or --beside, not both"
+  below: Bool,       // LINE2 is the line just below LINE1
+  beside: Bool,      // the fragment in FILE2 lies to the right of the one in FILE1
+  also: List<Also>,  // a further pair of lines that meet, on any face
+  out: cli.File?,    // save joined.atf and concordance.csv in this new folder, and don't print them
+}
+  // --below is about the first pair alone, so --beside may be about another.
+  where not (below and beside) or also.any(pair => pair.placement is :same_line),
+    "give --below or --beside, not both"
 
 Options is cli.Cli {
   first as "FILE1",
   first_line as "LINE1",
   second as "FILE2",
   second_line as "LINE2",
+  also as "--also PAIR",
   out as "--out FOLDER"
 }
 
 fn Options.placement(self) -> Placement {
   if @below { :below } else if @beside { :beside } else { :same_line }
+}
+
+fn Options.further(self) -> List<Also> {
+  @also.map(pair => if @beside and pair.placement is :same_line {
+    Also { ..pair, placement: :beside }
+  } else {
+    pair
+  })
 }
 
 fn read_input(file: cli.File, line: Str) -> Input {
@@ -66,7 +82,7 @@ fn main() -> u8 {
     return report(2, e.unquoted())
   }
 
-  results = command.run(inputs, options.placement()) catch Refusal(refusal) {
+  results = command.run(inputs, options.placement(), options.further()) catch Refusal(refusal) {
     return report(1, refusal.message)
   }
 
