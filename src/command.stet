@@ -22,12 +22,39 @@ pub data Refusal { message: Text }
 data Join { fragments: Pair<Fragment>, whole: Fragment, rows: List<Entry> }
 
 pub fn run(inputs: Pair<Input>, placement: Placement, further: [Also] = []) -> Results {
-  joined = join(inputs, placement, further)
+  joined = join(inputs, placement, further) catch Refusal(refusal) {
+    fail earliest_refusal(inputs, placement, further, refusal)
+  }
+
   Results {
     transcription: joined.whole.transcription(),
     concordance: concordance.to_csv(joined.rows),
     flags: tablet.flags(joined.whole),
   }
+}
+
+// Takes the refusal of all the pairs, and returns that of the first one that can't hold with those
+// before it. A further pair never makes a refused join possible, so that's found by halving.
+fn earliest_refusal(
+  inputs: Pair<Input>,
+  placement: Placement,
+  further: [Also],
+  take of_all: Refusal,
+) -> Refusal {
+  var refusal = of_all, accepted = -1, refused = further.size
+  while refused - accepted > 1 {
+    count = (accepted + refused) / 2
+    _ = join(inputs, placement, further[..count]) catch Refusal(earlier) {
+      refusal = earlier
+      refused = count
+      continue
+    }
+
+    accepted = count
+  }
+
+  culprit = further.get(refused - 1) else return refusal
+  Refusal { message: "--also \"{culprit.typed}\": {refusal.message}" }
 }
 
 fn join(inputs: Pair<Input>, placement: Placement, further: [Also]) -> Join {

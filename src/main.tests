@@ -949,3 +949,49 @@ test "a pair that only confirms the first changes nothing" with scenarios {
     expect run_command("{example} --also \"{pair}\"") == run_command(example)
   })
 }
+
+fn cannot_meet(pair: Str, reason: Str) -> CommandResult {
+  refusal(1, "--also \"{pair}\": those lines can't meet: {reason}")
+}
+
+test "pairs that disagree about a distance are refused" with scenarios {
+  with_tool(() => {
+    write_fragments(
+      "1. a-[na]; @reverse; 1'. um-[ma]; 2'. asz-[szum]",
+      "1'. [a]-na; @reverse; 1. [um]-ma; 2. [asz]-szum; 3. sze-im",
+    )
+    expect run_command(`a "o 1" b "o 1'" --also "r 1' = r 1" --also "r 2' = r 3"`)
+      == cannot_meet("r 2' = r 3", "the pairs disagree about a distance between lines")
+  })
+}
+
+test "pairs that cross are refused" with scenarios {
+  with_tool(() => {
+    write_fragments("1'. a-[na]; $ broken; 1''. um-[ma]", "1'. [um]-ma; $ broken; 1''. [a]-na")
+    expect run_command(`a "1'" b "1''" --also "1'' = 1'" --out joined`) == cannot_meet(
+      "1'' = 1'",
+      "two pairs cross, so the fragments would have their lines in different orders",
+    )
+    expect read_file("joined/joined.atf") is none
+  })
+}
+
+test "the refusal quotes the first pair that can't hold, as it was typed" with scenarios {
+  with_tool(() => {
+    write_fragments("1. a; 2. b; @reverse; 1. c", "1'. [a]; 2'. [b]; @reverse; 1. [c]")
+    (join, sound, missing) = (`a "o 1" b "o 1'"`, `--also "2 = 2'"`, `--also "9 = 1'"`)
+    expect run_command(`a "o 1" b "o 1'" --also " obv. 2  over 2′" --also "9 = 1'"`)
+      == cannot_meet(" obv. 2  over 2′", "the pairs disagree about a distance between lines")
+    expect run_command("{join} {sound} {sound} --also \"2 = r 1\" {sound} {missing}")
+      == cannot_meet("2 = r 1", "they're on different faces")
+    expect run_command("{join} {sound} {missing} --also \"2 = r 1\"")
+      == refusal(1, `--also "9 = 1'": a has no line 9`)
+  })
+}
+
+test "a first pair that's refused alone is refused in the same words" with scenarios {
+  alone = each(`left 1 right "3'"`, "left 9 right 1", "left 1 left 1")
+  with_tool(() => {
+    expect run_command("{alone} --also \"1 = 9\"") == run_command(alone)
+  })
+}
