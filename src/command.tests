@@ -178,7 +178,10 @@ test "a mistaken join is refused, or else keeps every reading" (
   }
 }
 
-data TrueJoin { files: Pair<Transcription>, meeting: Pair<made_up.Written>, placement: Placement }
+data Named { lines: Pair<made_up.Written>, placement: Placement }
+
+// `pairs` starts with the one that isn't an --also.
+data TrueJoin { files: Pair<Transcription>, pairs: List<Named> }
 
 fn do_meet(first: made_up.Place, second: made_up.Place, placement: Placement) -> Bool {
   match placement {
@@ -203,21 +206,21 @@ fn true_join(
   }
 
   if meetings.is_empty() { return none }
-  TrueJoin {
-    files: Pair { first, second },
-    meeting: meetings[Int(pick) % meetings.size],
-    placement,
-  }
+  lines = meetings[Int(pick) % meetings.size]
+  TrueJoin { files: Pair { first, second }, pairs: [Named { lines, placement }] }
 }
 
-fn TrueJoin.results(self) -> Results {
-  inputs = inputs_for(
-    @files.first.text,
-    @meeting.first.reference.label(),
-    @files.second.text,
-    @meeting.second.reference.label(),
-  )
-  run(inputs, @placement)
+fn TrueJoin.results(self) -> Results { run_pairs(@files, @pairs) }
+
+fn Named.as_also(self) -> Also {
+  lines = Pair { first: @lines.first.reference.label(), second: @lines.second.reference.label() }
+  Also { typed: "{lines.first} {@placement.name} {lines.second}", lines, placement: @placement }
+}
+
+fn run_pairs(files: Pair<Transcription>, pairs: [Named]) -> Results {
+  all = pairs.map(pair => pair.as_also())
+  inputs = inputs_for(files.first.text, all[0].lines.first, files.second.text, all[0].lines.second)
+  run(inputs, all[0].placement, all[1..])
 }
 
 // An original line, and the line of the result that the concordance gives for it.
@@ -252,9 +255,45 @@ fn TrueJoin.trace_lines(self, results: Results) -> List<Traced> {
   traced
 }
 
-fn TrueJoin.is_in_meeting_column(self, one: Traced) -> Bool {
-  named = @meeting.on(one.side).reference
-  one.original.reference == Reference { ..named, line: one.original.reference.line }
+fn TrueJoin.pairs_in_column(self, one: Traced) -> List<Named> {
+  own = one.original.reference
+  @pairs.filter(pair => own == Reference { ..pair.lines.on(one.side).reference, line: own.line })
+}
+
+// Returns the stretches of its column that the line can be counted from.
+fn TrueJoin.tied_to(self, one: Traced) -> Set<(Side, Int)> {
+  ties = @pairs_in_column(one).map(pair => (pair.lines.first.stretch, pair.lines.second.stretch))
+    + [(0, 0)]
+  var tied = Set.of([(one.side, one.original.stretch)])
+  for _ in ties {
+    for (first, second) in ties {
+      if tied.has((:first, first)) or tied.has((:second, second)) {
+        tied.extend([(Side.first, first), (Side.second, second)])
+      }
+    }
+  }
+
+  tied
+}
+
+fn check_pairs_meet(traced: [Traced], pairs: [Named]) {
+  for pair in pairs {
+    [first, second] = Side.all.map(
+      side => traced.first_where(
+        one => one.side == side and one.original == pair.lines.on(side)
+      )?.to else panic("it's there")
+    ) else panic("there are two sides")
+    lines_down = if pair.placement is :below {
+      1
+    } else if pair.placement is :above {
+      -1
+    } else {
+      0
+    }
+
+    expect second
+      == Reference { ..first, line: Number { ..first.line, value: first.line.value + lines_down } }
+  }
 }
 
 fn check_columns(traced: [Traced]) {
@@ -272,16 +311,15 @@ fn check_columns(traced: [Traced]) {
   }
 }
 
-// Whatever a column's new numbers say is true, and they say all that the meeting shows.
+// Whatever a column's new numbers say is true, and they say all that the pairs show.
 fn TrueJoin.check_numbers(self, column: [Traced]) {
   for one in column {
     if one.to.line.primes == 0 { expect one.to.line.value == one.original.place.line }
-    meets = @is_in_meeting_column(one) and one.original.stretch == @meeting.on(one.side).stretch
-    met = @meeting.on(one.side.other())
-    expect (one.to.line.primes == 0) == (one.original.stretch == 0 or (meets and met.stretch == 0))
+    tied = @tied_to(one)
+    expect (one.to.line.primes == 0) == tied.has((:first, 0))
 
     stretch = column.filter(other => other.to.line.primes == one.to.line.primes)
-    if meets { expect stretch.any(other => other.original == met) }
+    expect stretch == column.filter(other => tied.has((other.side, other.original.stretch)))
     for other in stretch {
       expect other.to.line.value - one.to.line.value
         == other.original.place.line - one.original.place.line
@@ -292,7 +330,7 @@ fn TrueJoin.check_numbers(self, column: [Traced]) {
 fn TrueJoin.check_readings(self, traced: [Traced], whole: Tablet, flags: [Text]) {
   for _, same in traced.group_by(one => one.to) {
     first = same[0]
-    is_settled = whole.is_restored or (@placement is :beside and @is_in_meeting_column(first))
+    is_settled = whole.is_restored or @pairs_in_column(first).any(pair => pair.placement is :beside)
     outcome = if same.size == 1 { "single" } else if is_settled { "merged" } else { "ambiguous" }
     expect same.all(one => one.outcome == outcome)
     if outcome == "ambiguous" {
@@ -313,6 +351,7 @@ fn shown_in(same: [Traced]) -> List<Piece> {
 // Checks the results, and returns them as a transcription that can be joined again.
 fn TrueJoin.check(self, results: Results, whole: Tablet) -> Transcription {
   traced = @trace_lines(results)
+  check_pairs_meet(traced, @pairs)
   check_columns(traced)
   @check_readings(traced, whole, results.flags)
 
@@ -322,7 +361,7 @@ fn TrueJoin.check(self, results: Results, whole: Tablet) -> Transcription {
     if is_shared {
       @check_numbers(column)
     } else {
-      expect not @is_in_meeting_column(column[0])
+      expect @pairs_in_column(column[0]).is_empty()
       expect column.all(one => one.to.line == one.original.reference.line)
     }
 
@@ -374,7 +413,7 @@ test "three pieces with several faces and columns join up to the tablet that the
     later = three.results() catch Refusal(refusal) {
       // The third piece can show that two parts which were kept apart are in the wrong order.
       expect refusal.message.ends_with("would overlap its own, or change their order")
-      expect is_in_doubt(three.meeting.first.reference, earlier.flags)
+      expect is_in_doubt(three.pairs[0].lines.first.reference, earlier.flags)
       continue
     }
 
@@ -387,6 +426,72 @@ test "three pieces with several faces and columns join up to the tablet that the
       was = before.first_where(other => other.to == one.original.reference) else panic("it's there")
       expect was.line.below.all(note => one.line.below.has(note))
     }
+  }
+}
+
+type Picks = List<(Placement, u16)> where it.size <= 6
+
+// Picks several of the pairs of lines that really meet.
+fn true_pairs(files: Pair<Transcription>, picks: Picks) -> List<Named> {
+  picks.filter_map(
+    ((placement, pick)) => true_join(files.first, files.second, placement, pick)
+      .map(one => one.pairs[0])
+  )
+}
+
+fn check_any_order(files: Pair<Transcription>, pairs: [Named], results: Results) {
+  for at in 0..pairs.size {
+    turned = pairs[at..] + pairs[..at]
+    expect run_pairs(files, turned) == results and run_pairs(files, turned.reversed()) == results
+  }
+}
+
+test "several true pairs, in any order, put each line where it was on the tablet" (
+  whole: Tablet,
+  picks: Picks,
+) {
+  files = Pair { first: whole.transcribe(:a), second: whole.transcribe(:b) }
+  two = TrueJoin { files, pairs: true_pairs(files, picks) }
+  if two.pairs.is_empty() { return }
+
+  results = two.results()
+  _ = two.check(results, whole)
+  check_any_order(files, two.pairs, results)
+}
+
+// Any two lines of one face, and where they come among the pairs.
+data Guess { picks: Pair<u8>, placement: Placement, at: u8 }
+
+type Guesses = List<Guess> where it.size <= 3
+
+test "any pairs all meet, in any order, or the first that can't hold is refused" (
+  whole: Tablet,
+  picks: Picks,
+  guesses: Guesses,
+) {
+  files = Pair { first: whole.transcribe(:a), second: whole.transcribe(:b) }
+  var pairs = true_pairs(files, picks)
+  for guess in guesses {
+    if files.first.lines.is_empty() { return }
+    first = files.first.lines[Int(guess.picks.first) % files.first.lines.size]
+    others = files.second.lines.filter(line => line.place.face == first.place.face)
+    if others.is_empty() { continue }
+    lines = Pair { first, second: others[Int(guess.picks.second) % others.size] }
+    pairs.insert(Int(guess.at) % (pairs.size + 1), Named { lines, placement: guess.placement })
+  }
+
+  for count in 1..=pairs.size {
+    named = pairs[..count]
+    results = run_pairs(files, named) catch Refusal(refusal) {
+      quote = if count == 1 { "" } else { "--also \"{pairs[count - 1].as_also().typed}\": " }
+      expect refusal.message.starts_with("{quote}those lines can't meet")
+      expect run_pairs(files, pairs) fails Refusal { message: refusal.message }
+      expect run_pairs(files, named.reversed()) fails Refusal { .. }
+      return
+    }
+
+    check_pairs_meet(TrueJoin { files, pairs: named }.trace_lines(results), named)
+    if count == pairs.size { check_any_order(files, pairs, results) }
   }
 }
 
