@@ -20,3 +20,17 @@ fragment "'" "[a%d]-b%d" > right.atf
 
 [ "$(grep -c ',merged$' joined/concordance.csv)" = 100000 ]
 grep -qxF '50000. a0-b0 a1-b1 a2-b2 a3-b3' joined/joined.atf
+
+# 1,000 further pairs tie as many parts into one block.
+awk '/^[0-9]*[05]0\./ { print "$ broken" } { print }' left.atf > parts.atf
+IFS='
+'
+pairs=$(awk 'BEGIN { for (line = 50; line <= 50000; line += 50) print "--also=" line " = " line "\047" }')
+"$PROGRAM" parts.atf 1 right.atf "1'" $pairs --out tied
+grep -qxF '50000. a0-b0 a1-b1 a2-b2 a3-b3' tied/joined.atf
+
+# The one that's wrong is found among them.
+code=0
+"$PROGRAM" parts.atf 1 right.atf "1'" $pairs --also "7 = 8'" --also "8 = 9'" 2> error || code=$?
+[ "$code" = 1 ]
+grep -qF "7 = 8'" error
