@@ -3,7 +3,7 @@
 //
 // Stretches that the meetings tie together form a block, which has one numbering. A stretch that
 // nothing ties is a block of its own.
-part rules/alignment
+part rules/alignment, proofs/alignment
 
 import ./numbers { Number }
 import ./pair { Pair, Side }
@@ -75,14 +75,33 @@ fn number_of(placed: Place, order: [Size]) -> Number {
 
 // Returns the origin of each stretch, by its id. That's the place just above its number 1.
 fn tie_stretches(most_primes: Size, meetings: [Pair<Number>]) -> List<Place> {
+  claim if succeeds { starts_at_top(result) and has_blocks_of(result, meetings) }
+  claim if succeeds {
+    every meeting in meetings { holds(result, meeting) }
+  }
+
   var origins = List.filled_by(2 * most_primes + 1, id => Place { block: id, value: 0 })
-  for meeting in meetings { tie(edit origins, meeting) }
+  for at, meeting in meetings {
+    invariant starts_at_top(origins) and has_blocks_of(origins, meetings[..at])
+    invariant every i in 0..at { holds(origins, meetings[i]) }
+
+    spec before = origins
+    tie(edit origins, meeting)
+    proof one_more_meeting(before, origins, meetings, at)
+  }
+
   origins
 }
 
 // True numbers never move. Of two primed blocks, the one that has the meeting at the lower number
 // moves down, so the numbers come out the same in whatever order the meetings are taken.
 fn tie(edit origins: List<Place>, meeting: Pair<Number>) {
+  claim if succeeds and starts_at_top(old origins) { starts_at_top(origins) }
+  claim if succeeds {
+    holds(origins, meeting)
+      and joins_blocks(old origins, origins, first_id(meeting), second_id(meeting))
+  }
+
   first = place(origins, :first, meeting.first)
   second = place(origins, :second, meeting.second)
   if first == second { return }
@@ -101,12 +120,14 @@ fn tie(edit origins: List<Place>, meeting: Pair<Number>) {
 // Returns the blocks in the order of their new primes. A stretch that nothing ties comes before the
 // next block that its fragment is in, or just after a block that it lies inside.
 fn order_blocks(origins: [Place], last: Pair<Size>, meetings: [Pair<Number>]) -> List<Size> {
+  claim if succeeds { result.first() == 0 }
+
   ties = ([at_the_top] + meetings)
     .map(meeting => Pair { first: meeting.first.primes, second: meeting.second.primes })
     .sorted_by(primes => (primes.first, primes.second))
   if not ties.map(primes => primes.second).is_sorted() { fail Clash.crossed }
 
-  var order = Set<Size>(), done = ties[0]
+  var order = Set<Size>.of([0]), done = ties[0]
   for block in ties.chunks_by(primes => block_of(origins, :first, primes.first)) {
     (upper, lower) = (block[0], block[block.size - 1])
     order.extend(blocks_between(origins, done, upper))
@@ -148,7 +169,17 @@ fn check_order(column: [Number]) {
 
   if column.any(number => number.value < 1) { fail Clash.above_the_top }
   var reached = Map<Size, Int>()
-  for number in column {
+  for at, number in column {
+    invariant every i in 0..at {
+      reached.get(column[i].primes) is some(value) and column[i].value <= value
+    }
+
+    invariant every i in 0..at {
+      every j in 0..i {
+        if column[j].primes == column[i].primes { column[j].value < column[i].value }
+      }
+    }
+
     if reached.get(number.primes) is some(value) and number.value <= value {
       fail Clash.out_of_order
     }

@@ -179,6 +179,7 @@ fn align(take parts: Pair<Part>, meetings: [Meeting]) -> Layout {
   placed = Pair { first: positions_in(parts, :first), second: positions_in(parts, :second) }
   joints = meetings.map(meeting => joint_of(meeting, placed))
   numbered = alignment.renumber(placed, joints)
+  proof counts_through_meetings(parts, meetings, placed, joints, numbered)
   rows = shared_rows(numbered)
   var doubtful = Set<Source>()
   for side in Side.all {

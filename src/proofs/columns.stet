@@ -90,3 +90,86 @@ spec fn Layout.has_room_or_flag(self, below: [Note], source: Source) -> Bool {
 spec fn Layout.text_of(self, source: Source) -> Text {
   @parts.on(source.side).column.lines.get(source.at)?.text else ""
 }
+
+// Two lines, or a line and the top, have positions with the same primes just if they're linked.
+spec fn are_stretches_of(lines: [Line], placed: [Number]) -> Bool {
+  placed.size == lines.size and every a in -1..lines.size {
+    every b in -1..lines.size {
+      (primes_at(placed, a) == primes_at(placed, b)) == are_linked(lines, a, b)
+    }
+  }
+}
+
+spec fn primes_at(placed: [Number], at: Int) -> Size { placed.get(at)?.primes else 0 }
+
+spec fn stretch_of(placed: Pair<List<Number>>, spot: Spot) -> alignment.Stretch {
+  alignment.Stretch { side: spot.side, primes: primes_at(placed.on(spot.side), spot.at) }
+}
+
+spec fn is_within(placed: Pair<List<Number>>, spot: Spot) -> Bool {
+  -1 <= spot.at < placed.on(spot.side).size
+}
+
+spec fn are_joints_of(
+  meetings: [Meeting],
+  placed: Pair<List<Number>>,
+  joints: [Pair<Number>],
+) -> Bool {
+  joints.size == meetings.size and every at, meeting in meetings {
+    placed.first.get(meeting.lines.first)?.primes == joints[at].first.primes
+      and placed.second.get(meeting.lines.second)?.primes == joints[at].second.primes
+  }
+}
+
+proof fn can_count_if_tied(
+  parts: Pair<Part>,
+  meetings: [Meeting],
+  placed: Pair<List<Number>>,
+  joints: [Pair<Number>],
+  a: Spot,
+  b: Spot,
+) {
+  require are_stretches_of(parts.first.column.lines, placed.first)
+  require are_stretches_of(parts.second.column.lines, placed.second)
+  require are_joints_of(meetings, placed, joints), is_within(placed, a), is_within(placed, b)
+  decreases meetings.size
+  claim can_count(parts, meetings, a, b)
+    == alignment.are_tied(joints, stretch_of(placed, a), stretch_of(placed, b))
+
+  if meetings.last() is some(last) {
+    rest = meetings[..meetings.size - 1]
+    earlier = joints[..joints.size - 1]
+    first = Spot { side: :first, at: last.lines.first }
+    second = Spot { side: :second, at: last.lines.second }
+    can_count_if_tied(parts, rest, placed, earlier, a, b)
+    can_count_if_tied(parts, rest, placed, earlier, a, first)
+    can_count_if_tied(parts, rest, placed, earlier, a, second)
+    can_count_if_tied(parts, rest, placed, earlier, b, first)
+    can_count_if_tied(parts, rest, placed, earlier, b, second)
+  }
+}
+
+proof fn counts_through_meetings(
+  parts: Pair<Part>,
+  meetings: [Meeting],
+  placed: Pair<List<Number>>,
+  joints: [Pair<Number>],
+  new: Pair<List<Number>>,
+) {
+  require are_stretches_of(parts.first.column.lines, placed.first)
+  require are_stretches_of(parts.second.column.lines, placed.second)
+  require are_joints_of(meetings, placed, joints), alignment.primes_the_unknown(placed, new, joints)
+  require new.first.size == placed.first.size, new.second.size == placed.second.size
+  claim primes_the_unknown(new, parts, meetings)
+
+  prove every a: Spot {
+    every b: Spot {
+      if is_within(placed, a) and is_within(placed, b) {
+        can_count(parts, meetings, a, b)
+          == alignment.are_tied(joints, stretch_of(placed, a), stretch_of(placed, b))
+      }
+    }
+  } by {
+    can_count_if_tied(parts, meetings, placed, joints, a, b)
+  }
+}

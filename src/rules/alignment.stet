@@ -47,7 +47,7 @@ spec fn are_lined_up(
 
 // Two positions get the same primes just if they're tied, and one gets a true number just if it's
 // tied to the top.
-spec fn primes_the_unknown(
+pub spec fn primes_the_unknown(
   before: Pair<List<Number>>,
   after: Pair<List<Number>>,
   meetings: [Pair<Number>],

@@ -1,0 +1,66 @@
+// What the proofs know about the origins of the stretches.
+part of alignment
+
+spec fn id_of(stretch: Stretch) -> Int {
+  if stretch.side is :first or stretch.primes == 0 {
+    2 * stretch.primes
+  } else {
+    2 * stretch.primes - 1
+  }
+}
+
+spec fn first_id(meeting: Pair<Number>) -> Int {
+  id_of(Stretch { side: :first, primes: meeting.first.primes })
+}
+
+spec fn second_id(meeting: Pair<Number>) -> Int {
+  id_of(Stretch { side: :second, primes: meeting.second.primes })
+}
+
+spec fn starts_at_top(origins: [Place]) -> Bool { origins.first() == Place { block: 0, value: 0 } }
+
+spec fn holds(origins: [Place], meeting: Pair<Number>) -> Bool {
+  origins.get(first_id(meeting)) is some(first)
+    and origins.get(second_id(meeting)) is some(second)
+    and first.block == second.block
+    and first.value + meeting.first.value == second.value + meeting.second.value
+}
+
+spec fn share_block(origins: [Place], a: Int, b: Int) -> Bool {
+  origins.get(a) is some(one) and origins.get(b) is some(other) and one.block == other.block
+}
+
+// Two stretches are in one block just if the meetings tie them.
+spec fn has_blocks_of(origins: [Place], meetings: [Pair<Number>]) -> Bool {
+  every a: Stretch {
+    every b: Stretch {
+      if id_of(a) < origins.size and id_of(b) < origins.size {
+        share_block(origins, id_of(a), id_of(b)) == are_tied(meetings, a, b)
+      }
+    }
+  }
+}
+
+// The blocks of stretches `a` and `b` have become one, and each block has moved only as a whole.
+spec fn joins_blocks(before: [Place], after: [Place], a: Int, b: Int) -> Bool {
+  after.size == before.size and every i in 0..before.size {
+    every j in 0..before.size {
+      if share_block(before, i, j) {
+        share_block(after, i, j)
+          and after[i].value - after[j].value == before[i].value - before[j].value
+      } else {
+        share_block(after, i, j)
+          == ((share_block(before, i, a) and share_block(before, j, b))
+            or (share_block(before, i, b) and share_block(before, j, a)))
+      }
+    }
+  }
+}
+
+proof fn one_more_meeting(before: [Place], after: [Place], meetings: [Pair<Number>], at: Int) {
+  require 0 <= at < meetings.size, has_blocks_of(before, meetings[..at]), holds(after, meetings[at])
+  require joins_blocks(before, after, first_id(meetings[at]), second_id(meetings[at]))
+  claim has_blocks_of(after, meetings[..at + 1])
+
+  prove meetings[..at + 1][..at] == meetings[..at]
+}
