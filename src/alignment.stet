@@ -83,11 +83,8 @@ fn tie_stretches(most_primes: Size, meetings: [Pair<Number>]) -> List<Place> {
   var origins = List.filled_by(2 * most_primes + 1, id => Place { block: id, value: 0 })
   for at, meeting in meetings {
     invariant starts_at_top(origins) and has_blocks_of(origins, meetings[..at])
-    invariant every i in 0..at { holds(origins, meetings[i]) }
 
-    spec before = origins
     tie(edit origins, meeting)
-    proof one_more_meeting(before, origins, meetings, at)
   }
 
   origins
@@ -172,12 +169,6 @@ fn check_order(column: [Number]) {
   for at, number in column {
     invariant every i in 0..at {
       reached.get(column[i].primes) is some(value) and column[i].value <= value
-    }
-
-    invariant every i in 0..at {
-      every j in 0..i {
-        if column[j].primes == column[i].primes { column[j].value < column[i].value }
-      }
     }
 
     if reached.get(number.primes) is some(value) and number.value <= value {

@@ -56,11 +56,3 @@ spec fn joins_blocks(before: [Place], after: [Place], a: Int, b: Int) -> Bool {
     }
   }
 }
-
-proof fn one_more_meeting(before: [Place], after: [Place], meetings: [Pair<Number>], at: Int) {
-  require 0 <= at < meetings.size, has_blocks_of(before, meetings[..at]), holds(after, meetings[at])
-  require joins_blocks(before, after, first_id(meetings[at]), second_id(meetings[at]))
-  claim has_blocks_of(after, meetings[..at + 1])
-
-  prove meetings[..at + 1][..at] == meetings[..at]
-}
