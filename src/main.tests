@@ -5,6 +5,8 @@ import server/scenarios {
 
 const left: [u8] = embed "../examples/left.atf"
 const right: [u8] = embed "../examples/right.atf"
+const top: [u8] = embed "../examples/top.atf"
+const bottom: [u8] = embed "../examples/bottom.atf"
 
 const transcription = """
   &X100001 + X100002 = IM 5001 + IM 5002
@@ -993,5 +995,37 @@ test "a first pair that's refused alone is refused in the same words" with scena
   alone = each(`left 1 right "3'"`, "left 9 right 1", "left 1 left 1")
   with_tool(() => {
     expect run_command("{alone} --also \"1 = 9\"") == run_command(alone)
+  })
+}
+
+test "the example with two faces is joined as README.md shows" with scenarios {
+  shown = """
+    &X100003 + X100004 = IM 5003 + IM 5004
+    @obverse
+    1. a-na be-li2-ia
+    # from IM 5003 obverse 1
+    # IM 5004 alone: beginning broken
+    2. qi2-bi2-ma
+    # from IM 5003 obverse 2: qi2-bi2-[ma]
+    # from IM 5004 obverse 1': [qi2-bi2]-ma
+    # IM 5003 alone: rest broken
+    3. um-ma a-hu-um-ma
+    # from IM 5004 obverse 2'
+    @reverse
+    1. ar-hi-isz
+    # from IM 5004 reverse 1
+    # IM 5004 alone: rest broken
+    # IM 5003 alone: beginning broken
+    2. szu-bi-lam
+    # from IM 5003 reverse 1'
+
+    """
+
+  with_tool(() => {
+    write_file("top", top)
+    write_file("bottom", bottom)
+    expect run_command(`top "o 2" bottom "o 1'" --also "r 1' under r 1" --out joined`)
+      == CommandResult {}
+    expect read_file("joined/joined.atf") == shown
   })
 }
