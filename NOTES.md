@@ -71,7 +71,7 @@ Numbering
   holds even if parts that no pair places are written between them.
 - Where both fragments have columns on a face, those with fewer primes come first. A column that's
   moved for that, as `@column 1'` is from before `@column 4`, is flagged. A join that gives
-  that one a number below 4 is refused.
+  that one a number below 4 is refused. Whether two pairs cross goes by that order too.
 - A gap that the join fills or changes becomes a comment, such as `# IM 5001 alone: rest broken`, and
   what's left of it gets a new `$` line.
 - A column ends as the fragment with the lowest line says. In a tie that's the first one with a gap
