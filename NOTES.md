@@ -1,10 +1,10 @@
 # Notes
 
 ## Open questions about the spec
-- **May `--below` and `--beside` be given together now?** Rule 13 needs that, since an `over` pair can
-  only come first by `--below`. So they may if an `--also` is an `=`. Otherwise it's a wrong option.
-- **Should a part inside a block be refused if the block has no room for it?** It's flagged and not
-  refused, as it is when a single pair gives true numbers to the lines below it.
+- **Should `--plain` leave out the two readings under a line that couldn't be merged?** The ticket
+  leaves out every source. But under such a line the `# from` comment is the only place that has the
+  second fragment's reading, and SPEC.md and rule 2 say that both are kept. So both comments stay,
+  under the flag that speaks of "the two readings below", until the cataloger settles the line.
 
 ## Rules that must always hold
 1. A restored sign never becomes a preserved one. A sign leaves its brackets only where the other
@@ -24,6 +24,8 @@
 11. True numbers never leave less room than a fragment counts, without a flag.
 12. `--beside` alone never makes two pieces share an undamaged sign.
 13. The order of the pairs, and which comes first, makes no difference to the two results.
+14. `--plain` changes no text line, no line number and no entry of the concordance.
+15. `--plain` never drops a comment that's in one of the two files.
 
 ## Other rules
 Reading
@@ -42,6 +44,7 @@ Reading
 - A fragment's name comes from its `&` line, or else is its file's. The two names must differ.
 - If a PAIR has several relation words, as a face's label may, the relation is the first that follows
   a line's number.
+- `--below` may go with `--beside` if an `--also` is an `=`. Otherwise that's a wrong option.
 
 Numbering
 - A part is a run of one fragment's lines that can be counted from each other. Parts that pairs tie
@@ -66,6 +69,7 @@ Numbering
 - Lines or columns that no pair places are kept apart and primed, the first fragment's before the
   second's. Those inside a block are written just after it, and are always flagged. Others are flagged
   if the other fragment has any between their own fragment's nearest ones in blocks that have a pair.
+- A part inside a block is flagged, and not refused, even if the block has no room for it.
 - Of two successive blocks that each have a pair, the lower one's first line or column is flagged in
   the same words if one fragment alone has it, and the other alone has the upper block's last. That
   holds even if parts that no pair places are written between them.
@@ -116,3 +120,10 @@ Merging
 - Traces (`x`) don't confirm a restoration, which stays in brackets. An `x` that could be either one of
   the other reading's signs or a sign of its own is kept as its own.
 - Flags from an earlier join are listed again, until someone deletes them.
+
+Writing
+- `--plain` keeps both `# from` comments of a line whose outcome is `conflict`, `ambiguous` or
+  `uncompared`. No other flag keeps a line's sources.
+- Where the join writes a repeated comment once, as it does one that both headers have, so does
+  `--plain`. If that one line stands for both a file's comment and a gap or remark that the join turned
+  into the same words, it counts as the file's, and stays.
