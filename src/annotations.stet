@@ -25,19 +25,27 @@ pub fn is_flag(note: Note) -> Bool {
   note.text.starts_with("# CONFLICT:") or note.text.starts_with("# CHECK:")
 }
 
-// A line that two fragments share quotes the reading of each.
-pub fn source(fragment: Str, reference: Reference, reading: Str?) -> Note {
+// A line that two fragments share quotes the reading of each. If they couldn't be merged, the
+// quotes are more than provenance, since nothing else keeps both readings.
+pub fn source(fragment: Str, reference: Reference, reading: Str, outcome: Outcome) -> Note {
   claim result.text.starts_with("# from ")
-  claim if reading is some(text) { result.text.ends_with(text.trim_end()) }
+  claim if outcome is not :single { result.text.ends_with(reading.trim_end()) }
+  claim result.is_provenance == (outcome is :single | :merged)
 
-  quote = if reading is some(text) { ": {text}" } else { "" }
-  notes.comment("from {fragment} {reference.label()}{quote}".trim_end())
+  quote = if outcome is :single { "" } else { ": {reading}" }
+  text = "from {fragment} {reference.label()}{quote}"
+  if outcome.flag is none {
+    notes.provenance(text.trim_end())
+  } else {
+    notes.comment(text.trim_end())
+  }
 }
 
 // Turns a $ line that's true of one fragment, but not of the joined tablet, into a comment.
 pub fn superseded(fragment: Str, note: Note) -> Note {
   claim result.kind is :comment
+  claim if note.kind is :comment { result == note } else { result.is_provenance }
 
   description = note.text.strip_prefix("$") else return note
-  notes.comment("{fragment} alone: {description.trim()}".trim_end())
+  notes.provenance("{fragment} alone: {description.trim()}".trim_end())
 }

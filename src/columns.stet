@@ -343,8 +343,7 @@ fn Layout.notes_below(self, at: Size, outcome: Outcome) -> List<Note> {
     part = @parts.on(source.side)
     line = @line(source)
     reference = Reference { face: part.face, column: part.column.number, line: line.number }
-    quoted: Str? = if outcome is :single { none } else { line.text }
-    comments.push(annotations.source(part.fragment, reference, quoted))
+    comments.push(annotations.source(part.fragment, reference, line.text, outcome))
 
     comments.extend(notes.split_comments(line.below).0)
     notes.add_new(edit remarks, @remarks_of(source, at))
@@ -459,8 +458,10 @@ fn Layout.notes_above(self, at: Size) -> List<Note> {
     if source != described {
       (in_gap, next_to_line) = notes.split_after_gaps(@line(source).above)
       @add_superseded(edit above, source.side, in_gap)
-      said = notes.split_after_gaps(above).1 + if gap == 0 { @remarks_below(at - 1) } else { [] }
-      above.append(next_to_line.filter(note => not said.has(note)))
+      said: List<Note> = if gap == 0 { @remarks_below(at - 1) } else { [] }
+      var below_gaps = above.split_off(notes.split_after_gaps(above).0.size)
+      notes.add_new(edit below_gaps, next_to_line.filter(note => not said.has(note)))
+      above.append(below_gaps)
     }
   }
 

@@ -2,8 +2,15 @@
 import unicode
 import ./numbers { Count }
 
-pub type Note { pub readonly kind: Kind, pub readonly text: Text }
+// Provenance is a comment that this join adds just to say what one fragment had. Its words can't
+// show that, since a file's own comment may have the same ones.
+pub type Note {
+  pub readonly kind: Kind,
+  pub readonly text: Text,
+  pub readonly is_provenance: Bool = false,
+}
   claim (@kind is :comment) == not @text.starts_with("$")
+  claim if @is_provenance { @kind is :comment }
 
 pub type Kind =
   | comment     // a # line
@@ -35,6 +42,8 @@ const spelled_counts: List<Text> = [
 
 pub fn comment(text: Str) -> Note { Note { kind: :comment, text: "# {text}" } }
 
+pub fn provenance(text: Str) -> Note { Note { ..comment(text), is_provenance: true } }
+
 pub fn gap(length: Size?) -> Note {
   claim result.kind == :gap(length)
   claim match length {
@@ -51,6 +60,7 @@ pub fn gap(length: Size?) -> Note {
 pub fn parse(text: Str) -> Note? {
   claim (result is not none)
     == (text.starts_with("#") or text.starts_with(">>") or text.starts_with("$"))
+  claim if result is some(note) { note.text == text and not note.is_provenance }
 
   if text.starts_with("#") or text.starts_with(">>") { return Note { kind: :comment, text } }
   Note { kind: kind_of_description(try text.strip_prefix("$")), text }
@@ -123,14 +133,24 @@ pub fn counted_lines(notes: [Note]) -> Int {
   notes.sum(note => if note.kind is :gap(some(length)) { length } else { 0 })
 }
 
-// Adds the other fragment's notes, without those that both have.
+// Adds the other fragment's notes, without those that both have in the same words.
 pub fn add_new(edit kept: List<Note>, others: [Note]) {
-  claim every note in old kept + others { kept.has(note) }
+  // A file's comment may stand for provenance, but never the other way around.
+  claim every note in old kept + others {
+    kept.has(note) or (note.is_provenance and any other in kept { other.text == note.text })
+  }
+
   claim if has_no_gap(old kept) and has_no_gap(others) { has_no_gap(kept) }
   claim if has_no_gap(others) { gaps_in(kept) == gaps_in(old kept) }
   claim if has_no_gap(others) { known_loss(kept) == known_loss(old kept) }
 
-  kept.append(others.filter(note => not kept.has(note)))
+  for note in others {
+    if note.is_provenance { continue }
+    at = kept.find_where(other => other.is_provenance and other.text == note.text) else continue
+    if kept.count(other => other == note) < others.count(other => other == note) { kept[at] = note }
+  }
+
+  kept.append(others.filter(note => not kept.any(other => other.text == note.text)))
 }
 
 // Splits the notes before the first $ line.

@@ -257,13 +257,7 @@ pub spec fn holds(line: Line, name: Str, original: TextLine, outcome: Outcome) -
 }
 
 spec fn cites(below: [Note], name: Str, original: TextLine, outcome: Outcome) -> Bool {
-  below.has(
-    annotations.source(
-      name,
-      original.reference,
-      if outcome is :single { none } else { original.text },
-    )
-  )
+  below.has(annotations.source(name, original.reference, original.text, outcome))
 }
 
 spec fn has_flag(below: [Note], outcome: Outcome) -> Bool {
