@@ -21,16 +21,23 @@ pub data Refusal { message: Text }
 // What was read from the files, and what the results are written from.
 data Join { fragments: Pair<Fragment>, whole: Fragment, rows: List<Entry> }
 
-pub fn run(inputs: Pair<Input>, placement: Placement, further: [Also] = []) -> Results {
+pub fn run(
+  inputs: Pair<Input>,
+  placement: Placement,
+  further: [Also] = [],
+  is_plain: Bool = false,
+) -> Results {
   joined = join(inputs, placement, further) catch Refusal(refusal) {
     fail earliest_refusal(inputs, placement, further, refusal)
   }
 
-  Results {
-    transcription: joined.whole.transcription(),
-    concordance: concordance.to_csv(joined.rows),
-    flags: tablet.flags(joined.whole),
-  }
+  joined.results(is_plain)
+}
+
+fn Join.results(take self, is_plain: Bool) -> Results {
+  flags = tablet.flags(@whole)
+  if is_plain { @whole.drop_provenance() }
+  Results { transcription: @whole.transcription(), concordance: concordance.to_csv(@rows), flags }
 }
 
 // Takes the refusal of all the pairs, and returns that of the first one that can't hold with those

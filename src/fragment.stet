@@ -76,6 +76,26 @@ pub fn face_kind(name: Str) -> FaceKind? {
 
 pub fn Face.has_text(self) -> Bool { @columns.any(column => not column.lines.is_empty()) }
 
+pub fn Fragment.drop_provenance(edit self) {
+  notes.drop_provenance(edit @notes)
+  for edit face in @faces { face.drop_provenance() }
+}
+
+fn Face.drop_provenance(edit self) {
+  notes.drop_provenance(edit @notes)
+  for edit column in @columns { column.drop_provenance() }
+}
+
+fn Column.drop_provenance(edit self) {
+  notes.drop_provenance(edit @comments)
+  for edit line in @lines {
+    notes.drop_provenance(edit line.above)
+    notes.drop_provenance(edit line.below)
+  }
+
+  notes.drop_provenance(edit @end)
+}
+
 pub fn Fragment.transcription(self) -> Text {
   // Below the header is every face, column, line and note, in order, each number with all its
   // primes.

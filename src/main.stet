@@ -23,6 +23,7 @@ data Options {
   below: Bool,       // LINE2 is the line just below LINE1
   beside: Bool,      // the fragment in FILE2 lies to the right of the one in FILE1
   also: List<Also>,  // a further pair of lines that meet, on any face
+  plain: Bool,       // leave out the join's notes on sources, except readings that can't be merged
   out: cli.File?,    // save joined.atf and concordance.csv in this new folder, and don't print them
 }
   // --below is about the first pair alone, so --beside may be about another.
@@ -82,7 +83,12 @@ fn main() -> u8 {
     return report(2, e.unquoted())
   }
 
-  results = command.run(inputs, options.placement(), options.further()) catch Refusal(refusal) {
+  results = command.run(
+    inputs,
+    options.placement(),
+    options.further(),
+    options.plain,
+  ) catch Refusal(refusal) {
     return report(1, refusal.message)
   }
 

@@ -153,6 +153,8 @@ pub fn add_new(edit kept: List<Note>, others: [Note]) {
   kept.append(others.filter(note => not kept.any(other => other.text == note.text)))
 }
 
+pub fn drop_provenance(edit notes: List<Note>) { notes.retain(note => not note.is_provenance) }
+
 // Splits the notes before the first $ line.
 pub fn split_comments(notes: [Note]) -> ([Note], [Note]) {
   at = notes.find_where(note => note.kind is not :comment) else notes.size
