@@ -217,10 +217,10 @@ fn Named.as_also(self) -> Also {
   Also { typed: "{lines.first} {@placement.name} {lines.second}", lines, placement: @placement }
 }
 
-fn run_pairs(files: Pair<Transcription>, pairs: [Named]) -> Results {
+fn run_pairs(files: Pair<Transcription>, pairs: [Named], is_plain: Bool = false) -> Results {
   all = pairs.map(pair => pair.as_also())
   inputs = inputs_for(files.first.text, all[0].lines.first, files.second.text, all[0].lines.second)
-  run(inputs, all[0].placement, all[1..])
+  run(inputs, all[0].placement, all[1..], is_plain)
 }
 
 // An original line, and the line of the result that the concordance gives for it.
@@ -462,6 +462,15 @@ test "several true pairs, in any order, put each line where it was on the tablet
 // Any two lines of one face, and where they come among the pairs.
 data Guess { picks: Pair<u8>, placement: Placement, at: u8 }
 
+fn Guess.pair_in(self, files: Pair<Transcription>) -> Named? {
+  if files.first.lines.is_empty() { return none }
+  first = files.first.lines[Int(@picks.first) % files.first.lines.size]
+  others = files.second.lines.filter(line => line.place.face == first.place.face)
+  if others.is_empty() { return none }
+  lines = Pair { first, second: others[Int(@picks.second) % others.size] }
+  Named { lines, placement: @placement }
+}
+
 type Guesses = List<Guess> where it.size <= 3
 
 test "any pairs all meet, in any order, or the first that can't hold is refused" (
@@ -472,12 +481,8 @@ test "any pairs all meet, in any order, or the first that can't hold is refused"
   files = Pair { first: whole.transcribe(:a), second: whole.transcribe(:b) }
   var pairs = true_pairs(files, picks)
   for guess in guesses {
-    if files.first.lines.is_empty() { return }
-    first = files.first.lines[Int(guess.picks.first) % files.first.lines.size]
-    others = files.second.lines.filter(line => line.place.face == first.place.face)
-    if others.is_empty() { continue }
-    lines = Pair { first, second: others[Int(guess.picks.second) % others.size] }
-    pairs.insert(Int(guess.at) % (pairs.size + 1), Named { lines, placement: guess.placement })
+    pair = guess.pair_in(files) else continue
+    pairs.insert(Int(guess.at) % (pairs.size + 1), pair)
   }
 
   for count in 1..=pairs.size {
@@ -525,6 +530,66 @@ test "each of the catalogers' comments, remarks and gaps is kept once" (whole: T
     two = true_join(first, second, placement, pick) else continue
     transcription = two.results().transcription
     expect tags.filter(tag => transcription.count(tag) != 1) == []
+  }
+}
+
+// What a cataloger would delete by hand, if none of their own comments were worded like the join's.
+fn edited_by_hand(transcription: Str) -> Text {
+  var kept = "", is_unsettled = false
+  for line in transcription.lines() {
+    if not line.starts_with("#") { is_unsettled = false }
+    if line.contains("the two readings below") { is_unsettled = true }
+    if line.contains(" alone: ") or (line.starts_with("# from ") and not is_unsettled) { continue }
+    kept.add("{line}\n")
+  }
+
+  kept
+}
+
+test "--plain deletes what a cataloger would, and changes nothing else" (
+  whole: Tablet,
+  picks: Picks,
+  guess: Guess?,
+) {
+  var tags = List<Text>()
+  first = with_notes(whole.transcribe(:a), edit tags)
+  second = with_notes(whole.transcribe(:b), edit tags)
+  files = Pair { first, second }
+  var pairs = true_pairs(files, picks)
+  if guess?.pair_in(files) is some(pair) { pairs.push(pair) }
+  if pairs.is_empty() { return }
+
+  full = run_pairs(files, pairs) catch Refusal(refusal) {
+    expect run_pairs(files, pairs, is_plain: true) fails Refusal { message: refusal.message }
+    return
+  }
+
+  expect run_pairs(files, pairs, is_plain: true)
+    == Results { ..full, transcription: edited_by_hand(full.transcription) }
+}
+
+fn comments_in(results: Results) -> List<Str> {
+  results.transcription.lines()
+    .filter(line => line.starts_with("#") and not line.starts_with("# CHECK"))
+}
+
+test "--plain keeps a comment in the join's own words, wherever it stands in either file" {
+  (side, placement) = (each(Side.all), each(Placement.all))
+  end = each("$ rest broken", "$ 2 lines broken", "$ rest blank")
+  files = Pair {
+    first: "@obverse\n$ worn\n@column 1'\n$ top broken\n1'. a\n{end}\n@column 2'\n$ broken\n",
+    second: "@obverse\n$ eroded\n@column 1'\n$ broken\n1'. [a]\n$ 4 lines lost\n@column 2'\n1. b\n",
+  }
+
+  full = run(inputs_for(files.first, "1'", files.second, "1'"), placement)
+  lines = files.on(side).lines()
+  for comment in comments_in(full) {
+    for at in 0..=lines.size {
+      edited = (lines[..at] + [comment] + lines[at..]).join("\n")
+      (first, second) = if side is :first { (edited, files.second) } else { (files.first, edited) }
+      plain = run(inputs_for(first, "1'", second, "1'"), placement, is_plain: true)
+      expect comments_in(plain) == [comment]
+    }
   }
 }
 

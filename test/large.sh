@@ -21,6 +21,11 @@ fragment "'" "[a%d]-b%d" > right.atf
 [ "$(grep -c ',merged$' joined/concordance.csv)" = 100000 ]
 grep -qxF '50000. a0-b0 a1-b1 a2-b2 a3-b3' joined/joined.atf
 
+# The plain transcription has just the two headings and the text.
+"$PROGRAM" left.atf 1 right.atf "1'" --plain --out plain
+grep -v '^# from ' joined/joined.atf | cmp - plain/joined.atf
+cmp joined/concordance.csv plain/concordance.csv
+
 # 1,000 further pairs tie as many parts into one block.
 awk '/^[0-9]*[05]0\./ { print "$ broken" } { print }' left.atf > parts.atf
 IFS='
