@@ -97,6 +97,8 @@ fn parse_length(word: Text) -> Count? {
 
 pub fn Note.is_gap(self) -> Bool { @kind is :gap(_) }
 
+fn Note.repeats(self, other: Note) -> Bool { @kind == other.kind and @text == other.text }
+
 pub fn Note.says_rest_is_blank(self) -> Bool {
   if @kind is not :remark { return false }
   lowered = @text.lower_ascii()
@@ -144,13 +146,22 @@ pub fn add_new(edit kept: List<Note>, others: [Note]) {
   claim if has_no_gap(others) { gaps_in(kept) == gaps_in(old kept) }
   claim if has_no_gap(others) { known_loss(kept) == known_loss(old kept) }
 
-  for note in others {
+  for done, note in others {
+    invariant kept.size == old kept.size and gaps_in(kept) == gaps_in(old kept)
+    invariant every i, was in old kept {
+      kept[i] == was or (was.is_provenance and kept[i].repeats(was))
+    }
+
+    invariant every seen in others[..done] {
+      if not seen.is_provenance and kept.any(other => seen.repeats(other)) { kept.has(seen) }
+    }
+
     if note.is_provenance { continue }
-    at = kept.find_where(other => other.is_provenance and other.text == note.text) else continue
+    at = kept.find_where(other => other.is_provenance and note.repeats(other)) else continue
     if kept.count(other => other == note) < others.count(other => other == note) { kept[at] = note }
   }
 
-  kept.append(others.filter(note => not kept.any(other => other.text == note.text)))
+  kept.append(others.filter(note => not kept.any(other => note.repeats(other))))
 }
 
 pub fn drop_provenance(edit notes: List<Note>) { notes.retain(note => not note.is_provenance) }
