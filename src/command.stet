@@ -35,6 +35,9 @@ pub fn run(
 }
 
 fn Join.results(take self, is_plain: Bool) -> Results {
+  // --plain changes neither of these.
+  claim result.concordance == concordance.to_csv(@rows) and result.flags == tablet.flags(@whole)
+
   flags = tablet.flags(@whole)
   if is_plain { @whole.drop_provenance() }
   Results { transcription: @whole.transcription(), concordance: concordance.to_csv(@rows), flags }

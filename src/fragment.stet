@@ -77,16 +77,22 @@ pub fn face_kind(name: Str) -> FaceKind? {
 pub fn Face.has_text(self) -> Bool { @columns.any(column => not column.lines.is_empty()) }
 
 pub fn Fragment.drop_provenance(edit self) {
+  claim @is_plain_form_of(old self)
+
   notes.drop_provenance(edit @notes)
   for edit face in @faces { face.drop_provenance() }
 }
 
 fn Face.drop_provenance(edit self) {
+  claim @is_plain_form_of(old self)
+
   notes.drop_provenance(edit @notes)
   for edit column in @columns { column.drop_provenance() }
 }
 
 fn Column.drop_provenance(edit self) {
+  claim @is_plain_form_of(old self)
+
   notes.drop_provenance(edit @comments)
   for edit line in @lines {
     notes.drop_provenance(edit line.above)
@@ -94,6 +100,35 @@ fn Column.drop_provenance(edit self) {
   }
 
   notes.drop_provenance(edit @end)
+}
+
+// Just the provenance is gone. Every heading, line, number and other note is as it was, in order.
+spec fn Fragment.is_plain_form_of(self, full: Fragment) -> Bool {
+  self == Fragment { ..full, notes: @notes, faces: @faces }
+    and @notes == notes.without_provenance(full.notes)
+    and @faces.size == full.faces.size
+    and every at, face in @faces { face.is_plain_form_of(full.faces[at]) }
+}
+
+spec fn Face.is_plain_form_of(self, full: Face) -> Bool {
+  self == Face { ..full, notes: @notes, columns: @columns }
+    and @notes == notes.without_provenance(full.notes)
+    and @columns.size == full.columns.size
+    and every at, column in @columns { column.is_plain_form_of(full.columns[at]) }
+}
+
+spec fn Column.is_plain_form_of(self, full: Column) -> Bool {
+  @number == full.number
+    and @comments == notes.without_provenance(full.comments)
+    and @end == notes.without_provenance(full.end)
+    and @lines.size == full.lines.size
+    and every at, line in @lines { line.is_plain_form_of(full.lines[at]) }
+}
+
+pub spec fn Line.is_plain_form_of(self, full: Line) -> Bool {
+  self == Line { ..full, above: @above, below: @below }
+    and @above == notes.without_provenance(full.above)
+    and @below == notes.without_provenance(full.below)
 }
 
 pub fn Fragment.transcription(self) -> Text {

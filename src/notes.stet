@@ -111,6 +111,10 @@ pub spec fn has_no_gap(notes: [Note]) -> Bool {
 
 pub spec fn gaps_in(notes: [Note]) -> [Note] { notes.filter(note => note.kind is :gap(_)) }
 
+pub spec fn without_provenance(notes: [Note]) -> [Note] {
+  notes.filter(note => not note.is_provenance)
+}
+
 pub spec fn known_loss(notes: [Note]) -> Int {
   notes.sum(note => if note.kind is :gap(some(length)) { length } else { 0 })
 }

@@ -256,6 +256,22 @@ pub spec fn holds(line: Line, name: Str, original: TextLine, outcome: Outcome) -
   }
 }
 
+// --plain loses no reading. A line that couldn't be merged still quotes each, and is still flagged.
+pub proof fn plain_line_keeps_reading(
+  plain: Line,
+  full: Line,
+  name: Str,
+  original: TextLine,
+  outcome: Outcome,
+) {
+  require plain.is_plain_form_of(full), holds(full, name, original, outcome)
+  require outcome is :conflict | :ambiguous | :uncompared
+
+  claim if annotations.source(name, original.reference, original.text, outcome) returns _ {
+    holds(plain, name, original, outcome)
+  }
+}
+
 spec fn cites(below: [Note], name: Str, original: TextLine, outcome: Outcome) -> Bool {
   below.has(annotations.source(name, original.reference, original.text, outcome))
 }
@@ -263,7 +279,11 @@ spec fn cites(below: [Note], name: Str, original: TextLine, outcome: Outcome) ->
 spec fn has_flag(below: [Note], outcome: Outcome) -> Bool {
   match outcome {
     :single | :merged => true
-    :conflict => any note in below { note.text.starts_with("# CONFLICT:") }
-    :ambiguous | :uncompared => any note in below { note.text.starts_with("# CHECK:") }
+    :conflict => any note in below {
+      note.text.starts_with("# CONFLICT:") and not note.is_provenance
+    }
+    :ambiguous | :uncompared => any note in below {
+      note.text.starts_with("# CHECK:") and not note.is_provenance
+    }
   }
 }
