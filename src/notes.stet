@@ -156,6 +156,7 @@ pub fn add_new(edit kept: List<Note>, others: [Note]) {
       kept[i] == was or (was.is_provenance and kept[i].repeats(was))
     }
 
+    // Each of the file's notes so far that won't be appended is already there itself.
     invariant every seen in others[..done] {
       if not seen.is_provenance and kept.any(other => seen.repeats(other)) { kept.has(seen) }
     }
