@@ -98,3 +98,104 @@ Others
 - **A piece can be joined twice.** Joining B to the result of A and B gives `&A + B + B`, and can double
   its traces: `c [...] x [...]` becomes `c [...] x [...] x [...]`.
 - **The labels `2.1` and `3.a`,** with no closing dot, are read as lines 2 and 3, with the signs `1` and `a`.
+
+## 2027-01-08, second review, at fd0fbff
+The code is unchanged, so I looked where the review above didn't. I tried about 100 joins and merges by
+hand, many with the files swapped: gaps and remarks that the pieces word differently, `$` lines in the
+header, labeled faces, traces, and ATF's rarer marks. I also broke 60,000 known lines in two, with no
+repeated sign, and merged each as given, swapped and with `--beside`. None was called a conflict, and
+swapping changed no outcome or merged line. Without an `x`, every merge was true to its line, but for
+the limit that README.md gives on `--beside` and restorations. 1,000 gaps in a column, 5,000 columns,
+2,000 faces, 10,000 header comments and a line of 2,000 signs each take under 0.3 s.
+
+The notation is as above: every run exits with 0 and raises no flag, unless it says otherwise.
+
+### Bugs, worst first
+**1. Where both pieces have a gap, the second's seal, ruling or traces are lost, though nothing is filled.**
+- A: `1. a [...] / $ rest broken`
+- B: `1. [...] b / $ rest broken / $ seal impression`
+- Run: `A 1 B 1 --plain`
+- Right: `$ rest broken / $ seal impression`, as it is with the files swapped. NOTES.md makes a comment of
+  a remark only with a gap that the join fills or changes.
+- Got: just `$ rest broken`, so the catalog's tablet has no seal. Without `--plain` it's
+  `# B alone: seal impression`. B's `$ traces of 2 lines / $ rest broken` loses its traces in the same way.
+  So does the ruling of B's `$ 1 line broken / $ single ruling / $ 1 line broken`, against A's
+  `$ 2 lines broken` between the same two lines.
+
+**2. A tie between ways to fit two readings isn't flagged if there are traces.**
+- A: `1. x [...] x [...]`
+- B: `1. [...] lugal [...]`
+- Run: `A 1 B 1`
+- Right: the flag for fitting in more than one way, as when A is `a [...] b [...]`. `lugal` fits either
+  break equally well, with each `x` kept as its own sign, and NOTES.md says that a tie is flagged.
+- Got: `x [...] x [...] lugal [...]`, as `merged`. Likewise, `a-na [...] be-li2 [...]` and
+  `[...] x x [...]` give `a-na [...] be-li2 [...] x x [...]`.
+
+**3. Lost columns, or a lost reverse, vanish when a line is joined below.**
+- A: `@column 1 / 1. a / $ rest broken / $ 2 columns broken`
+- B: `@column 1 / $ beginning broken / 1'. b`
+- Run: `A 1 B "1'" --below --plain`
+- Right: `1. a / 2. b / $ 2 columns broken`. B supplies nothing of those columns.
+- Got: `1. a / 2. b`, a complete face of one column. Without `--plain` it's `# A alone: 2 columns broken`,
+  between the two lines. `$ reverse broken` in that place goes the same way.
+
+**4. A seal is lost from a face where its piece has no text, or from above the first `@column`.**
+- A: `1. a [...] / @reverse / $ seal impression`
+- B: `1. [...] b / @reverse / 1. c`
+- Run: `A "o 1" B "o 1" --plain`
+- Right: the reverse keeps `$ seal impression`. There's no gap, and B's text doesn't contradict it.
+- Got: `@reverse / 1. c`, or without `--plain` the comment `# A alone: seal impression`. And if both files
+  start with `$ seal impression / @column 1`, the seal that both have is removed.
+
+**5. Remarks change their order, and a comment moves to another remark.**
+- A: `1. a [...] / $ rest blank`
+- B: `1. [...] b / $ double ruling / $ seal impression / $ rest blank`
+- Run: `A 1 B 1`
+- Right: B's order, which A agrees with, as it is with the files swapped.
+- Got: `$ rest blank / $ double ruling / $ seal impression`. And A's `$ single ruling / $ seal impression`
+  with B's `$ single ruling / # drawn with a string` puts that comment under the seal.
+
+**6. The slash that marks a run-over line is counted as a sign, so a lost sign disappears.**
+- A has the one line `1. a-na / be-[...]`, with the slash in its text.
+- B: `1. [x x x x]-ia`
+- Run: `A 1 B 1`
+- Right: `a-na / be-[x]-ia`, since A shows three of B's four lost signs, or else `uncompared`.
+- Got: `a-na / be-ia`, an undamaged word that isn't on the tablet. The field separator `,` is counted
+  too. And `a-na / be-[li2-ia]` is said to conflict with `[a-na be]-li2-ia`.
+
+**7. A gap above the first face stays after the join fills it.**
+- A, in full: `&A / @tablet / $ obverse broken / @reverse / 1. a [...]`
+- B: `1. z / @reverse / 1. [...] b`
+- Run: `A 1 B "r 1"`
+- Right: `# A alone: obverse broken`, as NOTES.md says of a gap that's filled, or a flag.
+- Got: `$ obverse broken / @obverse / 1. z`. A filled `$ beginning broken` there stays too, above a true
+  line 1. So does `$ reverse broken` at the end of A's obverse, just above the reverse that B supplies.
+
+**8. With a third fragment, a conflict's flag points to the wrong two readings.**
+- A: `1. a [b]`, B: `1. [a] b`, C: `1. a c`
+- Run: `A 1 B 1 --out o`, and then `o/joined.atf 1 C 1`, which raises the flag.
+- Right: `a b` and `a c` just under "the two readings below disagree". README.md says to delete those two
+  comments along with the flag.
+- Got: four quotes, `a b`, `a [b]`, `[a] b` and `a c`. The two below the flag agree, and the second of
+  them is the line's source in A.
+
+### For the owner to decide
+Each follows from what README.md or NOTES.md says or leaves out, and none raises a flag.
+- **The order of the files decides how much is lost.** If both end at one line, A in `$ 1 line broken`
+  and B in `$ at least 10 lines broken`, the column ends in `$ 1 line broken`. Above a shared line 1',
+  A's `$ 2 lines broken` likewise replaces B's `$ 9 lines broken`. `--plain` leaves no trace of B's.
+- **A gap can be closed to nothing.** Two pairs may make neighbors of the lines on either side of
+  `$ at least 10 lines broken`.
+- **Lost lines may follow a blank rest.** `1. a [...] / 2. c / $ rest blank` and
+  `1. [...] b / $ 5 lines broken` end in `$ rest blank / $ 4 lines missing`.
+- **Different habits of numbering merge the wrong lines.** If both have `$ 1 line blank` under line 1, and
+  A goes on with 3 but B with 2, every later line is merged with its neighbor's other half. And
+  `$ 2 lines damaged`, said of the transcribed lines 2 and 3 under it, makes them 4 and 5.
+- **A bracket that stays open across lines isn't seen.** With `1. a [b / 2. c d / 3. e] f`, line 2 and
+  `[c] d#` give `c d#`, as if A showed `c`. ATF closes brackets on each line, but the file isn't refused.
+- **Counted lost signs are kept beside the signs that supply them.** `a-na [x x ...]` and `[...] be-li2`
+  give `a-na [x x ...] be-li2`. With this and other guesses about an `x`, about 5,000 of my 60,000 lines
+  came out with too many signs, or signs out of place.
+- **Labeled faces go by their labels and the files' order.** Each piece's own `@seal 1` is taken for the
+  same seal, and their lines are merged. A's `@face b` and `@face c` come before B's `@face a`. An `@edge`
+  that a file has between the obverse and the reverse is moved after the reverse.
