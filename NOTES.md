@@ -1,10 +1,7 @@
 # Notes
 
 ## Open questions about the spec
-- **Should `--plain` leave out the two readings under a line that couldn't be merged?** The ticket
-  leaves out every source. But under such a line the `# from` comment is the only place that has the
-  second fragment's reading, and SPEC.md and rule 2 say that both are kept. So both comments stay,
-  under the flag that speaks of "the two readings below", until the cataloger settles the line.
+None.
 
 ## Rules that must always hold
 1. A restored sign never becomes a preserved one. A sign leaves its brackets only where the other
