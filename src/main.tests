@@ -1249,3 +1249,67 @@ test "--help describes --plain" with scenarios {
     expect run_command("--help").stdout.contains("--plain       leave out the join's notes")
   })
 }
+
+test "lost columns and a lost reverse stay when a line is joined below" with scenarios {
+  stdout = """
+    &A + B
+    @obverse
+    $ 1 column broken
+    @column 2
+    1. a-na
+    2. be-li2
+    $ 3 lines broken
+    $ 2 columns broken
+    $ reverse broken
+
+    fragment,file line,old reference,new reference,outcome
+    A,5,obverse 2:1,obverse 2:1,single
+    B,6,obverse 1':1',obverse 2:2,single
+
+    """
+
+  with_tool(() => {
+    write_fragments(
+      "$ 1 column broken; @column 2; 1. a-na; $ rest broken; $ 2 columns broken; $ reverse broken",
+      "$ 1 column broken; @column 1'; $ beginning broken; 1'. be-li2; $ 3 lines broken",
+    )
+    expect run_command(`a 1 b "1'" --below --plain`) == CommandResult { stdout }
+  })
+}
+
+test "a lost column or reverse that the other fragment supplies becomes a comment" with scenarios {
+  stdout = """
+    &A + B
+    @obverse
+    # A alone: one column missing
+    @column 1
+    1. a-na
+    # from B obverse 1:1
+    @column 2
+    1. um-ma
+    # from A obverse 1':1: um-[ma]
+    # from B obverse 2:1: [um]-ma
+    2. lugal
+    # from B obverse 2:2
+    # A alone: reverse broken
+    @reverse
+    1. iti
+    # from B reverse 1
+
+    fragment,file line,old reference,new reference,outcome
+    A,5,obverse 1':1,obverse 2:1,merged
+    B,4,obverse 1:1,obverse 1:1,single
+    B,6,obverse 2:1,obverse 2:1,merged
+    B,7,obverse 2:2,obverse 2:2,single
+    B,9,reverse 1,reverse 1,single
+
+    """
+
+  with_tool(() => {
+    write_fragments(
+      "$ one column missing; @column 1'; 1. um-[ma]; $ reverse broken",
+      "@column 1; 1. a-na; @column 2; 1. [um]-ma; 2. lugal; @reverse; 1. iti",
+    )
+    expect run_command(`a 1 b "o 2:1"`) == CommandResult { stdout }
+  })
+}
