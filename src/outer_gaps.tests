@@ -1,0 +1,123 @@
+// Compares a join with the same one without its gaps of columns, or its lost reverse.
+import ./command { Input }
+import ./notes { Note }
+import ./pair { Pair, Side }
+import ./reader
+
+table Said     | text: Str                 | is_outer: Bool {
+  counted      | "2 lines broken"          | false
+  uncounted    | "rest of column broken"   | false
+  ruling       | "ruling"                  | false
+  rest_blank   | "rest blank"              | false
+  some_columns | "several Columns missing" | true
+  one_column   | "(1 column broken)"       | true
+  no_reverse   | "reverse broken"          | true
+}
+
+type FewSaid = List<Said> where it.size <= 3
+type LineCount = Int where 0 <= it <= 2
+type Index = Int where 0 <= it <= 3
+
+data DrawnColumn { lines: LineCount, end: FewSaid }
+
+// A piece's part of the obverse's columns 2 to 5.
+data Piece { top: FewSaid, columns: [DrawnColumn?; 4], is_primed: Bool, has_reverse: Bool }
+
+fn Piece.column(self, at: Int) -> DrawnColumn? {
+  if 0 <= at < 4 { @columns[at] } else { none }
+}
+
+fn Piece.start(self) -> Int {
+  @columns.find_where(column => column is not none) else panic("it has the shared column")
+}
+
+fn Piece.said_on_top(self) -> List<Said> {
+  @top.filter(said => said is :some_columns | :one_column)
+}
+
+// A piece only says that columns are lost where it lacks the next one.
+fn Piece.said_under(self, at: Int) -> List<Said> {
+  column = @column(at) else return []
+  column.end.filter(said => said is not :some_columns | :one_column or @column(at + 1) is none)
+}
+
+fn Piece.label(self, at: Int) -> Text {
+  if @is_primed { "{at - @start() + 1}'" } else { "{at + 2}" }
+}
+
+fn written(all: [Said], has_outer: Bool) -> Text {
+  all.filter(said => has_outer or not said.is_outer).map(said => "$ {said.text}\n").join("")
+}
+
+fn Piece.input(self, side: Side, shared: Index, has_outer: Bool) -> Input {
+  var contents = "@obverse\n" + written(@said_on_top(), has_outer)
+  for at in 0..4 {
+    column = @column(at) else continue
+    contents.add("@column {@label(at)}\n")
+    for line in 1..=column.lines { contents.add("{line}. a#\n") }
+    contents.add(written(@said_under(at), has_outer))
+  }
+
+  contents.add(if @has_reverse { "@reverse\n1. b#\n" } else { "@reverse\n" })
+  Input { file_name: side.name, contents, line: "o {@label(shared)}:1" }
+}
+
+fn joined(pieces: Pair<Piece>, shared: Index, has_outer: Bool) -> command.Results {
+  inputs = Pair {
+    first: pieces.first.input(:first, shared, has_outer),
+    second: pieces.second.input(:second, shared, has_outer),
+  }
+
+  command.run(inputs, :same_line)
+}
+
+fn Piece.with_text_in(take self, at: Index) -> Piece {
+  column = @column(at) else DrawnColumn { lines: 1, end: [] }
+  @columns[at] = DrawnColumn { ..column, lines: max(column.lines, 1) }
+  self
+}
+
+// What should be written under that column, or with none, above the first.
+fn expected(pieces: Pair<Piece>, column: Int?) -> List<Note> {
+  var lines = List<Text>()
+  for side in Side.all {
+    (own, other) = (pieces.on(side), pieces.on(side.other()))
+    (all, neighbor) = match column {
+      some(at) => (own.said_under(at), at + 1)
+      none => (own.said_on_top(), own.start() - 1)
+    }
+
+    new = all.filter(said => said.is_outer).map(said => {
+      is_filled = if said is :no_reverse {
+        other.has_reverse
+      } else {
+        (other.column(neighbor)?.lines else 0) > 0
+      }
+
+      if is_filled { "# {side.name} alone: {said.text}" } else { "$ {said.text}" }
+    })
+
+    lines.append(new.filter(line => not lines.has(line)))
+  }
+
+  lines.filter_map(line => notes.parse(line))
+}
+
+test "lost columns and a lost reverse stay until they're supplied, and stand for no lines" (
+  joins: List<(Piece, Piece, Index)>,
+) {
+  for (first, second, shared) in joins {
+    pieces = Pair { first: first.with_text_in(shared), second: second.with_text_in(shared) }
+    without = joined(pieces, shared, false)
+    var whole = reader.read(without.transcription, "joined")
+    whole.faces[0].notes.append(expected(pieces, none))
+    present =
+      [0, 1, 2, 3].filter(at => Side.all.any(side => pieces.on(side).column(at) is not none))
+    for index, at in present {
+      whole.faces[0].columns[index].end.append(expected(pieces, at))
+    }
+
+    results = joined(pieces, shared, true)
+    expect results.transcription == whole.transcription() and results.flags == without.flags
+  }
+}
