@@ -1,7 +1,8 @@
 # Notes
 
 ## Open questions about the spec
-None.
+- **Does a column with no text supply a lost one?** The program says no. So `$ 2 columns broken` stays if
+  the other fragment has only `@column 2` and `$ broken` there, and the damage isn't lost with `--plain`.
 
 ## Rules that must always hold
 1. A restored sign never becomes a preserved one. A sign leaves its brackets only where the other
@@ -29,6 +30,10 @@ Reading
 - A word for loss counts only between spaces, with at most `( ) . , ;` around it and a `?` after it.
   So `$ seal (broken)` is a gap, but `$ seal [broken]` is a remark. A word for a remark counts next
   to anything but a letter or a digit. Rulings and blank lines take no number.
+- A gap of columns has the words `columns`, `1 column` or `one column`. It stands below all of its
+  column's text, if that has any, or above a face's first `@column`, unless that's `@column 1`. A lost
+  reverse is a gap below all of an obverse column's text that's just `reverse` and a word for loss, in
+  either order. Anywhere else, those words make an ordinary gap of unknown length.
 - The numbers after a known gap may count the lost lines or just go on. Numbers that skip with no
   `$` line are a known gap, and a change in the primes is an unknown one. In a column that's
   renumbered, any other order is refused.
@@ -75,6 +80,11 @@ Numbering
   that one a number below 4 is refused. Whether two pairs cross goes by that order too.
 - A gap that the join fills or changes becomes a comment, such as `# IM 5001 alone: rest broken`, and
   what's left of it gets a new `$` line.
+- A column is joined as if it had no gap of columns or lost reverse. Those are then written last in it,
+  the first fragment's first, each with the comments just under it. One above the first `@column` stays
+  there. One that both fragments have there in the same words is written once.
+- A gap of columns becomes a comment in that place only if the other fragment has text in the neighboring
+  column on that side, by the new numbers. A lost reverse does only if the other has text on the reverse.
 - A column ends as the fragment with the lowest line says. In a tie that's the first one with a gap
   there. But if that end isn't a gap of unknown length, and the other fragment counts lost lines below
   it, from a line with the same primes as the last, the column ends with those still lost. Their gap

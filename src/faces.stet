@@ -8,11 +8,12 @@ import ./doubts
 import ./fragment { Column, Face, Line }
 import ./notes { Note }
 import ./numbers { Number }
+import ./outer_gaps
 import ./pair { Pair, Side }
 import ./references { Reference, TextLine }
 
 // One fragment's part of the face, which is empty if it has none.
-pub data Part { fragment: Text, face: Face }
+pub data Part { fragment: Text, face: Face, has_text_on_reverse: Bool = false }
 
 // `columns` are indexes into the parts' columns.
 pub data Meeting { columns: Pair<Size>, lines: columns.Meeting }
@@ -40,9 +41,14 @@ pub fn join(parts: Pair<Part>, meetings: [Meeting]) -> Joined {
     every move in result.moves { is_true_move(move, parts.on(move.side), result.face) }
   }
 
-  var face = Face { name: parts.first.face.name, heading: heading(parts), notes: face_notes(parts) }
-  var moves = List<Move>()
   placed = place_columns(parts, meetings)
+  var face = Face {
+    name: parts.first.face.name,
+    heading: heading(parts),
+    notes: face_notes(parts, placed),
+  }
+
+  var moves = List<Move>()
   groups = placed.chunks_by(column => column.number)
   proof groups_differ(placed)
   for at, same in groups {
@@ -62,6 +68,7 @@ pub fn join(parts: Pair<Part>, meetings: [Meeting]) -> Joined {
     spec given = pieces
     var joined = columns.join(pieces, number, lines)
     joined.column.comments.append(questions(parts, same))
+    joined.column.end.append(outer_gaps_below(parts, same, placed))
     face.columns.push(joined.column)
     prove every move in moves { is_true_move(move, parts.on(move.side), face) }
     for move in joined.moves {
@@ -109,21 +116,58 @@ fn heading(parts: Pair<Part>) -> Text {
   first + added.join("")
 }
 
-fn face_notes(parts: Pair<Part>) -> List<Note> {
+fn face_notes(parts: Pair<Part>, placed: [Placed]) -> List<Note> {
   var kept = List<Note>()
   for side in Side.all {
     part = parts.on(side)
-    if parts.on(side.other()).face.has_text() {
-      notes.add_new(
-        edit kept,
-        part.face.notes.map(note => annotations.superseded(part.fragment, note)),
-      )
-    } else {
-      notes.add_new(edit kept, part.face.notes)
-    }
+    own = part.face.notes.map(note => {
+      is_filled = if outer_gaps.is_above_columns(note, part.face) {
+        first = placed.first_where(column => column.side == side and column.at == 0)
+          else panic("every column is placed")
+        is_neighbor_supplied(parts, first, -1, placed)
+      } else {
+        parts.on(side.other()).face.has_text()
+      }
+
+      if is_filled { annotations.superseded(part.fragment, note) } else { note }
+    })
+
+    notes.add_new(edit kept, own)
   }
 
   kept
+}
+
+fn outer_gaps_below(parts: Pair<Part>, same: [Placed], placed: [Placed]) -> List<Note> {
+  var kept = List<Note>()
+  for column in same {
+    part = parts.on(column.side)
+    own = outer_gaps.end_of(part.face.columns[column.at], part.face).outer.map(note => {
+      is_filled = match outer_gaps.loss_below(note, part.face) {
+        some(:columns) => is_neighbor_supplied(parts, column, 1, placed)
+        some(:reverse) => parts.on(column.side.other()).has_text_on_reverse
+        none => false
+      }
+
+      if is_filled { annotations.superseded(part.fragment, note) } else { note }
+    })
+
+    notes.add_new(edit kept, own)
+  }
+
+  kept
+}
+
+// Returns true if the other fragment has text in the column whose new number is `step` from this
+// one's.
+fn is_neighbor_supplied(parts: Pair<Part>, column: Placed, step: Int, placed: [Placed]) -> Bool {
+  number = column.number else return false
+  neighbor = Number { ..number, value: number.value + step }
+  placed.any(
+    other => other.number == neighbor
+      and other.side != column.side
+      and not parts.on(other.side).face.columns[other.at].lines.is_empty()
+  )
 }
 
 // Returns both fragments' columns in their new order.
@@ -200,6 +244,8 @@ fn piece(parts: Pair<Part>, same: [Placed], side: Side) -> columns.Part {
     some(own) => part.face.columns[own.at]
     none => Column { number: none }
   }
+
+  outer_gaps.remove(edit column, part.face)
 
   // The face's gap becomes a comment, so each of its columns has to say it.
   if parts.on(side.other()).face.has_text() and has_lost_top(part.face) { break_top(edit column) }

@@ -60,7 +60,19 @@ test "no line is counted across a gap above @column 1" {
 test "a gap above any other first column may be lost columns, and primes no line" {
   column = each("@column 2", "@column 1'")
   expect joined("$ 1 column broken; {column}; 1. a", "1'. [a]", [meet(0, 0)])
-    == "# A alone: 1 column broken; {column}; 1. a"
+    == "$ 1 column broken; {column}; 1. a"
+}
+
+test "a gap that names columns stands for lines if it's above @column 1 or a column's text" {
+  expect joined("$ 2 columns broken; @column 1; 1'. a", "1'. [a]", [meet(0, 0)])
+    == "# A alone: 2 columns broken; @column 1; $ (gap of unknown length); 1'. a"
+  expect joined("$ 2 columns broken; 1'. b", "1. a; 2. [b]", [])
+    .starts_with("1. a; 2. [b]; $ (gap of unknown length); # A alone: 2 columns broken; 1'. b")
+}
+
+test "a comment stays with the lost columns above it, and a remark with its column" {
+  expect joined("1. a; $ 2 columns broken; # or three; $ ruling", "1. [a]; 2. b", [])
+    == "1. a; $ ruling; 2. b; $ 2 columns broken; # or three"
 }
 
 test "a primed column that's moved after one with a true number is flagged" {

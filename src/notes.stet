@@ -68,7 +68,7 @@ pub fn parse(text: Str) -> Note? {
 
 fn kind_of_description(description: Str) -> Kind {
   lowered = description.lower_ascii()
-  words = lowered.words().map(word => Text(word.trim_chars(ascii_set("().,;"))))
+  words = spaced_words(lowered)
   if not words.any(word => is_word_for_loss(word.trim_suffix("?"))) {
     return if has_any_word(lowered, words_for_remark) { :remark } else { :gap(none) }
   }
@@ -84,9 +84,19 @@ fn kind_of_description(description: Str) -> Kind {
 
 fn is_word_for_line(word: Str) -> Bool { word == "line" or word == "lines" }
 
+fn spaced_words(lowered: Str) -> List<Text> {
+  lowered.words().map(word => Text(word.trim_chars(ascii_set("().,;"))))
+}
+
+// Splits at any punctuation too.
+fn bare_words(lowered: Str) -> List<Str> {
+  unicode
+    .split_where(lowered, c => not unicode.is_letter(c) and not unicode.is_digit(c))
+    .filter(word => not word.is_empty())
+}
+
 fn has_any_word(lowered: Str, wanted: [Text]) -> Bool {
-  words = unicode.split_where(lowered, c => not unicode.is_letter(c) and not unicode.is_digit(c))
-  words.any(word => wanted.any(each_word => each_word == word))
+  bare_words(lowered).any(word => wanted.any(each_word => each_word == word))
 }
 
 fn is_word_for_loss(word: Str) -> Bool { words_for_loss.any(each_word => each_word == word) }
@@ -103,6 +113,21 @@ pub fn Note.says_rest_is_blank(self) -> Bool {
   if @kind is not :remark { return false }
   lowered = @text.lower_ascii()
   has_any_word(lowered, words_for_rest) and has_any_word(lowered, words_for_blank)
+}
+
+pub fn Note.says_columns_are_lost(self) -> Bool {
+  if not @is_gap() { return false }
+  lowered = @text.lower_ascii()
+  words = bare_words(lowered)
+  any at, word in words {
+    word == "columns" or (word == "column" and words.get(at - 1) is some("1" | "one"))
+  }
+}
+
+pub fn Note.says_reverse_is_lost(self) -> Bool {
+  if not @is_gap() { return false }
+  words = spaced_words(@text.trim_prefix("$").lower_ascii()).filter(word => not word.is_empty())
+  words is ["reverse", loss] | [loss, "reverse"] and is_word_for_loss(loss.trim_suffix("?"))
 }
 
 pub spec fn has_no_gap(notes: [Note]) -> Bool {

@@ -103,6 +103,36 @@ test "a remark says that the rest is blank if it has a word for each, in any ord
   }
 }
 
+fn loses_columns(text: Str) -> Bool { parse(text)?.says_columns_are_lost() == true }
+
+expect loses_columns(
+  each("$ 2 COLUMNS lost", "$ [columns]", "$1 column broken", "$ (One  column gone)")
+)
+
+expect not loses_columns(
+  each(
+    "$ column 1 broken",
+    "$ 11 column lost",
+    "$ rest of column lost",
+    "$ 2 columns blank",
+    "# 2 columns lost",
+  )
+)
+
+fn loses_reverse(text: Str) -> Bool { parse(text)?.says_reverse_is_lost() == true }
+
+expect loses_reverse(each("$reverse broken", "$ ( Reverse lost? )", "$ eroded reverse."))
+
+expect not loses_reverse(
+  each(
+    "$ reverse",
+    "$ reverse blank",
+    "$ reverse gone",
+    "$ top of reverse broken",
+    "# reverse broken",
+  )
+)
+
 fn with_new(take kept: List<Note>, others: [Note]) -> List<Note> {
   add_new(edit kept, others)
   kept

@@ -106,7 +106,8 @@ fn part_of(whole: Fragment, name: Str) -> faces.Part {
   }
 
   face = whole.faces.first_where(face => face.name == name) else Face { name, heading: name }
-  faces.Part { fragment: whole.name, face }
+  has_text_on_reverse = whole.faces.any(other => other.name == "reverse" and other.has_text())
+  faces.Part { fragment: whole.name, face, has_text_on_reverse }
 }
 
 // Lists the flags for the cataloger, each with the line or heading above it. Those that an earlier

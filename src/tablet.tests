@@ -91,3 +91,8 @@ test "a flag is listed wherever it stands in a transcription" {
   listed = flags(joined(first, "o 1'", "@obverse; 1'. [a]", "1'"))
   expect listed.size == 1 and listed[0].ends_with(": CHECK: old")
 }
+
+test "a lost reverse that's noted on another face than the obverse is a gap of lines" {
+  tablet = joined("@reverse; 1. a; $ reverse broken", "1", "@reverse; 1. [a]; 2. b", "1")
+  expect tablet.transcription().contains("# A alone: reverse broken\n2. b\n")
+}
