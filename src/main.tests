@@ -1313,3 +1313,72 @@ test "a lost column or reverse that the other fragment supplies becomes a commen
     expect run_command(`a 1 b "o 2:1"`) == CommandResult { stdout }
   })
 }
+
+test "columns aren't counted across a gap of columns" with scenarios {
+  stdout = """
+    &A + B
+    @obverse
+    @column 1
+    1. a-na [...] be-li2
+    # from A obverse 1':1: a-na [...]
+    # from B obverse 1:1: [...] be-li2
+    # A alone: several columns broken
+    @column 2
+    1. [...] lugal
+    # from B obverse 2:1
+    @column 2'
+    # CHECK: the join doesn't fix where this column of A lies among those of B
+    1. um-ma [...]
+    # from A obverse 2':1
+
+    fragment,file line,old reference,new reference,outcome
+    A,4,obverse 1':1,obverse 1:1,merged
+    A,7,obverse 2':1,obverse 2':1,single
+    B,4,obverse 1:1,obverse 1:1,merged
+    B,6,obverse 2:1,obverse 2:1,single
+
+    """
+
+  stderr = """
+    obverse column 2': CHECK: the join doesn't fix where this column of A lies among those of B
+
+    """
+
+  with_tool(() => {
+    write_fragments(
+      "@column 1'; 1. a-na [...]; $ several columns broken; @column 2'; 1. um-ma [...]",
+      "@column 1; 1. [...] be-li2; @column 2; 1. [...] lugal",
+    )
+    expect run_command(`a "1':1" b 1:1`) == CommandResult { stdout, stderr }
+  })
+}
+
+test "a pair can place the columns after a gap of columns" with scenarios {
+  stdout = """
+    &A + B
+    @obverse
+    @column 1
+    1. a-na [...] be-li2
+    $ 2 columns broken
+    @column 4
+    1. um-ma [...] lugal
+    @column 5
+    1. iti
+
+    fragment,file line,old reference,new reference,outcome
+    A,4,obverse 1':1,obverse 1:1,merged
+    A,7,obverse 2':1,obverse 4:1,merged
+    A,9,obverse 3':1,obverse 5:1,single
+    B,4,obverse 1:1,obverse 1:1,merged
+    B,7,obverse 4:1,obverse 4:1,merged
+
+    """
+
+  with_tool(() => {
+    write_fragments(
+      "@column 1'; 1. a-na [...]; $ 2 columns broken; @column 2'; 1. um-ma [...]; @column 3'; 1. iti",
+      "@column 1; 1. [...] be-li2; $ 2 columns broken; @column 4; 1. [...] lugal",
+    )
+    expect run_command(`a "1':1" b 1:1 --also "2':1 = 4:1" --plain`) == CommandResult { stdout }
+  })
+}
