@@ -155,3 +155,84 @@ test "a fragment's columns change their order only as their numbers say, or with
     }
   }
 }
+
+// How a cataloger numbers a column, if the piece lacks those just before it.
+type Habit = goes_on | skips | adds_prime
+
+// A piece's column. Those with the same `part` can be counted from each other.
+data TrueColumn { place: Int, part: Int }
+
+data TruePiece { text: Text = "", columns: List<TrueColumn> = [] }
+
+// `habits` has none for each of the face's columns that the piece lacks.
+fn true_piece(habits: [Habit?]) -> TruePiece {
+  var own = TruePiece {}, number = Number { value: 0 }, part = 0
+  for at, drawn in habits {
+    habit = drawn else continue
+    lost = at - (own.columns.last()?.place else 0)
+    if lost > 0 { own.text.add("$ some columns broken; ") }
+    if lost == 0 or habit is :skips {
+      number.value += lost + 1
+    } else if habit is :goes_on and not own.columns.is_empty() {
+      number.value += 1
+      part += 1
+    } else {
+      number = Number { primes: number.primes + 1, value: 1 }
+      part += 1
+    }
+
+    own.text.add("@column {number.label()}; 1. sign{at}#; ")
+    own.columns.push(TrueColumn { place: at + 1, part })
+  }
+
+  own
+}
+
+// Returns the parts that can be counted from that one, through the pairs or the true numbers.
+fn tied_parts(side: Side, part: Int, ties: [(Int, Int)]) -> Set<(Side, Int)> {
+  var tied = Set.of([(side, part)])
+  for _ in 0..=ties.size {
+    for (first, second) in ties + [(0, 0)] {
+      ends = Set.of([(Side.first, first), (Side.second, second)])
+      if tied.has_any(ends) { tied.add_all(ends) }
+    }
+  }
+
+  tied
+}
+
+test "columns are counted from each other just if numbers or pairs tie them, and then truly" (
+  face: [(Habit?, Habit?, Bool); 8],
+) {
+  pieces = Pair {
+    first: true_piece(face.map(column => column.0)),
+    second: true_piece(face.map(column => column.1)),
+  }
+
+  if pieces.first.columns.is_empty() or pieces.second.columns.is_empty() { return }
+  var meetings = List<Meeting>(), ties = List<(Int, Int)>()
+  for i, first in pieces.first.columns {
+    j = pieces.second.columns.find_where(second => second.place == first.place) else continue
+    (_, _, has_pair) = face[first.place - 1]
+    if not has_pair { continue }
+    meetings.push(meet(i, j))
+    ties.push((first.part, pieces.second.columns[j].part))
+  }
+
+  parts = Pair { first: part_of("A", pieces.first.text), second: part_of("B", pieces.second.text) }
+  moves = join(parts, meetings).moves.sorted_by(move => (Int(move.side), move.file_line))
+  all = pieces.first.columns + pieces.second.columns
+  new = moves.map(move => move.to.column else panic("the columns have headings"))
+  for i, one in all {
+    tied = tied_parts(moves[i].side, one.part, ties)
+    expect (new[i].primes == 0) == tied.has((:first, 0))
+    if new[i].primes == 0 { expect new[i].value == one.place }
+    for j, other in all {
+      is_counted = new[i].primes == new[j].primes
+      expect is_counted == tied.has((moves[j].side, other.part))
+      if is_counted {
+        expect new[j].value - new[i].value == other.place - one.place
+      }
+    }
+  }
+}
