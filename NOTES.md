@@ -24,6 +24,7 @@
 13. The order of the pairs, and which comes first, makes no difference to the two results.
 14. `--plain` changes no text line, no line number and no entry of the concordance.
 15. `--plain` never drops a comment that's in one of the two files.
+16. Only pairs can match columns as neighbors across a gap of columns.
 
 ## Other rules
 Reading
@@ -64,6 +65,9 @@ Numbering
   can't hold with the pairs before it.
 - Pairs tie a face's columns into blocks in the same way, and so place the neighboring columns. A block
   of primed columns gets the lowest numbers that lower none of its columns' own.
+- Where both fragments have columns on a face, even one with no heading, a column whose number just goes
+  on after a gap of columns starts a new part, as if it and the later ones had another prime. A pair may
+  place it. A number that skips is trusted. A column with fewer primes never counts as a later one.
 - In a column with no pair, lines are put together only by true numbers, as are the columns of a face
   with none. If neither fragment has a `@column` on a face, their text there is taken to be from one
   column.

@@ -175,13 +175,14 @@ fn place_columns(parts: Pair<Part>, meetings: [Meeting]) -> List<Placed> {
   proved require parts.first.face.is_tidy() and parts.second.face.is_tidy()
   claim if succeeds { are_grouped(result) }
 
-  first = as_numbered(parts, :first)
-  second = as_numbered(parts, :second)
+  var first = as_numbered(parts, :first), second = as_numbered(parts, :second)
   both = first + second
   if first.is_empty() or second.is_empty() or both.all(column => column.number is none) {
     return both
   }
 
+  prime_after_gaps(edit first, parts.first.face)
+  prime_after_gaps(edit second, parts.second.face)
   sorted = Pair {
     first: first.sorted_by(column => position(column)),
     second: second.sorted_by(column => position(column)),
@@ -227,6 +228,25 @@ fn is_overtaken(column: Placed, own: [Placed]) -> Bool {
 fn as_numbered(parts: Pair<Part>, side: Side) -> List<Placed> {
   own = parts.on(side).face.columns
   List.filled_by(own.size, at => Placed { number: own[at].number, side, at })
+}
+
+// Each new part adds a prime from there on. That goes by the order of the primes before the file's,
+// or a true number that's written after primed ones would come to be counted from them.
+fn prime_after_gaps(edit own: List<Placed>, face: Face) {
+  starts = own.filter(column => goes_on_after_gap(face, column.at))
+  for edit column in own {
+    written = position(column)
+    added = starts.count(start => (position(start).primes, start.at) <= (written.primes, column.at))
+    column.number = Number { ..written, primes: written.primes + added }
+  }
+}
+
+// Returns true if the column follows a gap of columns, and its number leaves no room for them.
+fn goes_on_after_gap(face: Face, at: Size) -> Bool {
+  before = face.columns.get(at - 1) else return false
+  number = before.number else return false
+  face.columns[at].number == Number { ..number, value: number.value + 1 }
+    and before.end.any(note => note.says_columns_are_lost())
 }
 
 // Text with no @column heading could be from any of the other fragment's columns.

@@ -107,6 +107,27 @@ test "text with no heading can't meet two columns" {
   ]) fails ColumnClash { clash: :distances_differ }
 }
 
+test "a true number stays true if it's written after a gap between primed columns" {
+  expect joined(
+    "@column 1'; 1. a; $ 1 column lost; @column 2'; 1. b; @column 6; 1. c",
+    "@column 6; 1. [c]",
+    [meet(2, 0)],
+  ).starts_with("@column 6; 1. c; @column 1'; # CHECK")
+}
+
+test "pairs can make neighbors of the columns around a gap, which fills it" {
+  expect joined(
+    "@column 1; 1. a; $ 1 column lost; @column 2; 1. b",
+    "@column 1; 1. [a]; @column 2; 1. [b]",
+    [meet(1, 1)],
+  ) == "@column 1; 1. a; # A alone: 1 column lost; @column 2; 1. b"
+}
+
+test "a face that only one fragment has columns on keeps its numbers across a gap" {
+  face = "@column 1; 1. a; $ 2 columns lost; @column 2; 1. b"
+  expect joined(face, "", []) == face
+}
+
 type Primes = Int where 0 <= it <= 2
 type ColumnValue = Int where 1 <= it <= 4
 type Picks = List<Pair<u8>> where it.size <= 3
