@@ -1382,3 +1382,69 @@ test "a pair can place the columns after a gap of columns" with scenarios {
     expect run_command(`a "1':1" b 1:1 --also "2':1 = 4:1" --plain`) == CommandResult { stdout }
   })
 }
+
+test "traces don't hide a tie" with scenarios {
+  stdout = """
+    &A + B
+    @obverse
+    1. x [...] x [...]
+    # CHECK: the two readings below fit together in more than one way
+    # from A obverse 1: x [...] x [...]
+    # from B obverse 1: [...] lugal [...]
+    2. a-na [...] be-li2 [...]
+    # CHECK: the two readings below fit together in more than one way
+    # from A obverse 2: a-na [...] be-li2 [...]
+    # from B obverse 2: [...] x x [...]
+    3. um-ma x [...] x lugal
+
+    fragment,file line,old reference,new reference,outcome
+    A,3,obverse 1,obverse 1,ambiguous
+    A,4,obverse 2,obverse 2,ambiguous
+    A,5,obverse 3,obverse 3,merged
+    B,3,obverse 1,obverse 1,ambiguous
+    B,4,obverse 2,obverse 2,ambiguous
+    B,5,obverse 3,obverse 3,merged
+
+    """
+
+  stderr = """
+    obverse 1: CHECK: the two readings below fit together in more than one way
+    obverse 2: CHECK: the two readings below fit together in more than one way
+
+    """
+
+  with_tool(() => {
+    write_fragments(
+      "1. x [...] x [...]; 2. a-na [...] be-li2 [...]; 3. um-ma x [...]",
+      "1. [...] lugal [...]; 2. [...] x x [...]; 3. [...] x lugal",
+    )
+    expect run_command("a 1 b 1 --plain") == CommandResult { stdout, stderr }
+  })
+}
+
+test "--beside settles a tie among traces" with scenarios {
+  stdout = """
+    &A + B
+    @obverse
+    1. x [...] x [...] lugal [...]
+    2. a-na [...] be-li2 [...] x x [...]
+    3. um-ma x [...] x lugal
+
+    fragment,file line,old reference,new reference,outcome
+    A,3,obverse 1,obverse 1,merged
+    A,4,obverse 2,obverse 2,merged
+    A,5,obverse 3,obverse 3,merged
+    B,3,obverse 1,obverse 1,merged
+    B,4,obverse 2,obverse 2,merged
+    B,5,obverse 3,obverse 3,merged
+
+    """
+
+  with_tool(() => {
+    write_fragments(
+      "1. x [...] x [...]; 2. a-na [...] be-li2 [...]; 3. um-ma x [...]",
+      "1. [...] lugal [...]; 2. [...] x x [...]; 3. [...] x lugal",
+    )
+    expect run_command("a 1 b 1 --plain --beside") == CommandResult { stdout }
+  })
+}
