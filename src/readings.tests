@@ -544,9 +544,60 @@ fn check_against_model(first: [Sign], second: [Sign], is_beside: Bool) {
   } else if best.any(way => identified_steps(way) != identified_steps(best[0])) {
     expect actual == :flagged(:ambiguous)
   } else {
-    // Only the place of an x or an ellipsis is open, which the examples above cover.
-    expect actual == :flagged(:ambiguous)
-      or best.any(way => actual == try_way(way, first, second, is_beside))
+    most_traces = best.map(way => count_traces(way)).max()
+    remaining = best.filter(way => count_traces(way) == most_traces)
+    is_tied = remaining.any(way => places_of(way) != places_of(remaining[0]))
+    if is_tied or (remaining.size < best.size and do_extremes_tie(best)) {
+      expect actual == :flagged(:ambiguous)
+    } else if remaining is [only] {
+      expect actual == try_way(only, first, second, is_beside)
+    } else {
+      // A reading has "[...] [...]", and all that's open is how many of those are written.
+      expect actual == :flagged(:ambiguous)
+        or remaining.any(way => actual == try_way(way, first, second, is_beside))
+    }
+  }
+}
+
+// Like the pattern, but ellipses that stand together count as one.
+fn places_of(way: [Step]) -> Text {
+  var pattern = pattern_of(way)
+  while pattern.contains("..") { pattern = pattern.replace("..", ".") }
+  pattern
+}
+
+// Counts the x that the merged line would have.
+fn count_traces(way: [Step]) -> Int {
+  way.count(step => match step {
+    :first(sign) | :second(sign) => sign.name == "x"
+    :both(a, b) => a.name == "x" and b.name == "x"
+  })
+}
+
+// Compares the ways that have the first reading furthest to the left and to the right.
+fn do_extremes_tie(ways: [List<Step>]) -> Bool {
+  ordered = ways.sorted_by(way => pattern_of(way).bytes.filter_map(mark => "A=B".find(mark)))
+  count_traces(ordered[0]) == count_traces(ordered[ordered.size - 1])
+}
+
+// Readings that are mostly traces and breaks, around a sign that the break may run through.
+table Scrap   | text: Str {
+  traces      | "x"
+  lost_sign   | "[x]"
+  lost_signs  | "[...]"
+  open_traces | "x [...]"
+  name        | "b"
+}
+
+type Scraps = List<Scrap> where it.size <= 3
+
+fn scraps_around(middle: Str, halves: [Scraps; 2]) -> List<Sign> {
+  signs_of(halves.map(half => half.map(scrap => scrap.text).join(" ")).join(" {middle} ").trim())
+}
+
+test "traces never hide a tie" (first: [Scraps; 2], second: [Scraps; 2]) {
+  for is_beside in [false, true] {
+    check_against_model(scraps_around("a#", first), scraps_around("a#", second), is_beside)
   }
 }
 
