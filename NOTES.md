@@ -25,6 +25,7 @@
 14. `--plain` changes no text line, no line number and no entry of the concordance.
 15. `--plain` never drops a comment that's in one of the two files.
 16. Only pairs can match columns as neighbors across a gap of columns.
+17. Traces never hide a tie.
 
 ## Other rules
 Reading
@@ -128,8 +129,10 @@ Merging
   both, the line is flagged as fitting in more than one way, unless that way is picked without
   `--beside` too. Then it's merged, or is a conflict if the word divisions differ.
 - `x` isn't a name, so with `--beside`, `[...] x [...]` and `udu [...]` give `udu [...]`, with no flag.
-- Traces (`x`) don't confirm a restoration, which stays in brackets. An `x` that could be either one of
-  the other reading's signs or a sign of its own is kept as its own.
+- Traces (`x`) don't confirm a restoration, which stays in brackets.
+- If the tied ways differ only in the place of an `x`, the one that leaves the most `x` in the line is
+  taken, so an `x` that could be a sign of its own stays one. The line is flagged if several leave the
+  most. So it is if the ways with the first reading furthest left and furthest right leave equally many.
 - Flags from an earlier join are listed again, until someone deletes them.
 
 Writing

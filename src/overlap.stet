@@ -7,8 +7,12 @@ import ./signs { Sign }
 // One place in the line. A sign stands alone where the other reading has an ellipsis.
 pub type Step = first(Sign) | second(Sign) | both(Sign, Sign)
 
-// Of the ways to fit the readings together that have the best evidence, the two furthest apart.
-// They're equal if there's only one.
+// What makes a way to fit the readings the best: the most evidence, or that and then the most x
+// that stay signs of their own.
+pub type Ranking = by_evidence | by_evidence_then_traces
+
+// Of the best ways to fit the readings together, the two furthest apart. They're equal if there's
+// only one.
 pub data Fits { first_leftmost: List<Step>, first_rightmost: List<Step> }
 
 // Which of the readings to go on by one sign.
@@ -17,13 +21,13 @@ type Move = first | both | second
 // Where the signs out of brackets end in the first reading, and where they start in the second.
 type Edges { first_end: Size, second_start: Size }
 
-// For each place in the two readings, the best evidence for the rest, or none if it can't be
+// For each place in the two readings, the best score for the rest, or none if it can't be
 // fitted. With `edges`, it has to be fitted in a way that keeps the sides.
-type Scores { width: Size, cells: List<Int?>, edges: Edges? }
+type Scores { width: Size, cells: List<Int?>, edges: Edges?, ranking: Ranking }
 
 // Returns none if the readings can't both be right. If the first is on the left, and any way to fit
 // them keeps it there, only such ways are considered.
-pub fn fit(first: [Sign], second: [Sign], is_first_on_left: Bool) -> Fits? {
+pub fn fit(first: [Sign], second: [Sign], is_first_on_left: Bool, ranking: Ranking) -> Fits? {
   claim if result is some(fits) {
     is_fit(fits.first_leftmost, first, second) and is_fit(fits.first_rightmost, first, second)
   }
@@ -37,11 +41,11 @@ pub fn fit(first: [Sign], second: [Sign], is_first_on_left: Bool) -> Fits? {
     result is some(fits) and keeps_sides(fits.first_leftmost) and keeps_sides(fits.first_rightmost)
   }
 
-  if is_first_on_left and best_fits(first, second, true) is some(fits) { return fits }
-  best_fits(first, second, false)
+  if is_first_on_left and best_fits(first, second, true, ranking) is some(fits) { return fits }
+  best_fits(first, second, false, ranking)
 }
 
-fn best_fits(first: [Sign], second: [Sign], must_keep_sides: Bool) -> Fits? {
+fn best_fits(first: [Sign], second: [Sign], must_keep_sides: Bool, ranking: Ranking) -> Fits? {
   claim if must_keep_sides and result is some(fits) {
     keeps_sides(fits.first_leftmost) and keeps_sides(fits.first_rightmost)
   }
@@ -51,7 +55,8 @@ fn best_fits(first: [Sign], second: [Sign], must_keep_sides: Bool) -> Fits? {
     result is not none
   }
 
-  scores = score(first, second, if must_keep_sides { edges_of(first, second) } else { none })
+  edges: Edges? = if must_keep_sides { edges_of(first, second) } else { none }
+  scores = score(first, second, edges, ranking)
   proof finds_only_fits(first, second, scores.edges, 0, 0)
   proof misses_no_fit(first, second, scores.edges, 0, 0, if must_keep_sides { 1 } else { none })
   if scores.at(0, 0) is none { return none }
@@ -219,6 +224,11 @@ fn evidence(a: Sign, b: Sign) -> Int {
   if a.is_identified() and b.is_identified() and (is_restored or is_split) { 1 } else { 0 }
 }
 
+// Returns true if putting the two in one place takes an x to be the other reading's sign.
+pub fn is_guess(a: Sign, b: Sign) -> Bool {
+  not a.is_ellipsis() and not (a.is_identified() and b.is_identified())
+}
+
 fn is_ellipsis_at(line: [Sign], at: Int) -> Bool { at < line.size and line[at].is_ellipsis() }
 
 fn can_move(move: Move, first: [Sign], second: [Sign], i: Size, j: Size) -> Bool {
@@ -256,17 +266,22 @@ fn Scores.after(self, move: Move, first: [Sign], second: [Sign], i: Size, j: Siz
   match move {
     :first => @at(i + 1, j)
     :second => @at(i, j + 1)
-    :both => evidence(first[i], second[j]) + try @at(i + 1, j + 1)
+    :both => @worth(first[i], second[j]) + try @at(i + 1, j + 1)
   }
 }
 
-fn score(first: [Sign], second: [Sign], edges: Edges?) -> Scores {
+// A way has fewer guesses than `width`, so one piece of evidence outweighs them all.
+fn Scores.worth(self, a: Sign, b: Sign) -> Int {
+  if @ranking is :by_evidence_then_traces and is_guess(a, b) { -1 } else { evidence(a, b) * @width }
+}
+
+fn score(first: [Sign], second: [Sign], edges: Edges?, ranking: Ranking) -> Scores {
   claim result.edges == edges
   claim result.cells.size > 0
     and (result.cells[0] is not none) == can_finish(first, second, edges, 0, 0)
 
   width = second.size + 1
-  var scores = Scores { width, cells: List.filled((first.size + 1) * width, none), edges }
+  var scores = Scores { width, cells: List.filled((first.size + 1) * width, none), edges, ranking }
   for i in reverse 0..first.size + 1 {
     for j in reverse 0..width {
       // Each cell that's done has a score just if the rest of the readings can be fitted from

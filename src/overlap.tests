@@ -12,7 +12,7 @@ fn show(steps: [Step]) -> Text {
 fn fits(first: Str, second: Str) -> List<Text> {
   a = signs.parse(first) else panic("the line is readable")
   b = signs.parse(second) else panic("the line is readable")
-  found = fit(a, b, false) else return []
+  found = fit(a, b, false, :by_evidence) else return []
   var shown: List<Text> = [show(found.first_leftmost), show(found.first_rightmost)]
   shown.dedup()
   shown

@@ -143,8 +143,15 @@ spec fn keeps(sign: Sign, source: Sign) -> Bool {
 }
 
 fn best_way(first: [Sign], second: [Sign], is_first_on_left: Bool) -> List<Step> {
-  fits = overlap.fit(first, second, is_first_on_left) else fail Obstacle.conflict
-  choose_fit(fits, is_first_on_left)
+  fits = overlap.fit(first, second, is_first_on_left, :by_evidence) else fail Obstacle.conflict
+  left = fits.first_leftmost
+  if left == fits.first_rightmost or (is_first_on_left and is_side_by_side(left)) { return left }
+  if not can_traces_decide(fits) { fail Obstacle.ambiguous }
+
+  remaining = overlap.fit(first, second, is_first_on_left, :by_evidence_then_traces)
+    else panic("the readings fit, however the ways are ranked")
+  if remaining.first_leftmost != remaining.first_rightmost { fail Obstacle.ambiguous }
+  remaining.first_leftmost
 }
 
 // Returns true for a name that both readings show, and that isn't damaged on both.
@@ -154,22 +161,10 @@ fn shares_whole_sign(step: Step) -> Bool {
   is_named and a.is_shown() and b.is_shown() and not (a.is_damaged() and b.is_damaged())
 }
 
-fn choose_fit(fits: Fits, is_first_on_left: Bool) -> List<Step> {
-  claim if succeeds {
-    result == fits.first_leftmost or result == fits.first_rightmost
-  }
-
-  left = fits.first_leftmost
-  right = fits.first_rightmost
-  if left == right or (is_first_on_left and is_side_by_side(left)) { return left }
-
-  // If only the place of an x is open, it's kept as a sign of its own.
-  if identified_steps(left) == identified_steps(right) {
-    if guesses(left) < guesses(right) { return left }
-    if guesses(right) < guesses(left) { return right }
-  }
-
-  fail Obstacle.ambiguous
+// Returns true if only the place of an x is open, and one of the two ways guesses less.
+fn can_traces_decide(fits: Fits) -> Bool {
+  identified_steps(fits.first_leftmost) == identified_steps(fits.first_rightmost)
+    and guesses(fits.first_leftmost) != guesses(fits.first_rightmost)
 }
 
 fn identified_steps(steps: [Step]) -> List<Step> {
@@ -181,13 +176,8 @@ fn identified_steps(steps: [Step]) -> List<Step> {
   })
 }
 
-// Counts the places where an x is taken to be the other reading's sign.
 fn guesses(steps: [Step]) -> Int {
-  steps.count(
-    step => step is :both(a, b)
-      and not a.is_ellipsis()
-      and not (a.is_identified() and b.is_identified())
-  )
+  steps.count(step => step is :both(a, b) and overlap.is_guess(a, b))
 }
 
 // Returns true if all of the first reading's signs come before all of the second's.

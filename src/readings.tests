@@ -67,6 +67,14 @@ test "readings that fit in several ways, or can't be compared, aren't merged" {
   expect merge("a-n[a]", "[a]-na", false) fails :unreadable
 }
 
+test "each x stays a sign of its own, even if that puts either piece first in turn" {
+  expect merged("x x [...] a# [...] x", "[...] x x a# x [...]") == "x x [...] x x a# x [...] x"
+}
+
+test "traces don't settle a tie if the two ways furthest apart keep equally many" {
+  expect merge("x [...] a# [...] x", "[...] x a# x [...]", false) fails :ambiguous
+}
+
 test "a phonetic complement isn't rewritten as a determinative" {
   expect merge(`an{+e} [ki]`, "[...] ki", false) fails :unreadable
 }
