@@ -1448,3 +1448,39 @@ test "--beside settles a tie among traces" with scenarios {
     expect run_command("a 1 b 1 --plain --beside") == CommandResult { stdout }
   })
 }
+
+test "a count above @column 1 numbers the lines of each column" with scenarios {
+  stdout = """
+    &A + B
+    @obverse
+    # A alone: 3 lines broken
+    @column 1
+    $ 3 lines missing
+    4. a-na
+    # from A obverse 1:1
+    # A alone: rest broken
+    # B alone: beginning broken
+    5. be-li2
+    # from B obverse 1:1'
+    @column 2
+    $ 3 lines missing
+    4. um-ma
+    # from A obverse 2:1: um-[ma]
+    # from B obverse 2:4: [um]-ma
+
+    fragment,file line,old reference,new reference,outcome
+    A,5,obverse 1:1,obverse 1:4,single
+    A,8,obverse 2:1,obverse 2:4,merged
+    B,5,obverse 1:1',obverse 1:5,single
+    B,7,obverse 2:4,obverse 2:4,merged
+
+    """
+
+  with_tool(() => {
+    write_fragments(
+      "$ 3 lines broken; @column 1; 1. a-na; $ rest broken; @column 2; 1. um-[ma]",
+      "@column 1; $ beginning broken; 1'. be-li2; @column 2; 4. [um]-ma",
+    )
+    expect run_command(`a 1:1 b "1:1'" --below`) == CommandResult { stdout }
+  })
+}
