@@ -257,3 +257,41 @@ test "columns are counted from each other just if numbers or pairs tie them, and
     }
   }
 }
+
+type Lost = Int where 1 <= it <= 3
+type Counts = List<Lost> where 1 <= it.size <= 2
+
+// What a column has above its one line, if it has a line.
+type Top = nothing | ruling | own_count(Lost) | no_text
+type Tops = List<Top> where 1 <= it.size <= 4
+
+test "under a count above @column 1, each column's lines meet those with their true numbers" (
+  counts: Counts,
+  tops: Tops,
+  side: Side,
+  numbers_lost_lines: Bool,
+) {
+  var broken = counts.map(count => "$ {count} lines broken; ").join(""), whole = ""
+  var expected = List<Text>()
+  for at, top in tops {
+    whole.add("@column {at + 1}; " + List.filled_by(8, line => "{line + 1}. [a]; ").join(""))
+    broken.add("@column {at + 1}; ")
+    var lost = counts.sum(count => Int(count))
+    match top {
+      :nothing => {}
+      :ruling => broken.add("$ ruling; ")
+      :own_count(count) => {
+        broken.add("$ {count} lines broken; ")
+        lost = count
+      }
+      :no_text => continue
+    }
+
+    broken.add("{if numbers_lost_lines { lost + 1 } else { 1 }}. a; ")
+    expected.push("obverse {at + 1}:{lost + 1}")
+  }
+
+  (first, second) = if side is :first { (broken, whole) } else { (whole, broken) }
+  moves = join(Pair { first: part_of("A", first), second: part_of("B", second) }, []).moves
+  expect moves.filter(move => move.side == side).map(move => move.to.label()) == expected
+}
