@@ -59,6 +59,9 @@ Numbering
   it changes.
 - A gap of unknown length above a face's `@column 1` counts as one at the top of each of its columns.
   No other gap above a face's first `@column`, or above the first face, primes a line.
+- A count above `@column 1` becomes a comment if the other fragment has text on that face. Each of its own
+  fragment's columns that has text, and no gap above that, is then joined as if it began with that count,
+  as in `$ 3 lines missing`. Several counts are added up, and follow any gap of unknown length there.
 - A join is refused if a pair's lines are on different faces, if their true numbers disagree, if pairs
   disagree about a distance, if a line or column would come before the first, or if a fragment would
   overlap itself. So it is if two pairs cross, so that each is in an earlier part than the other in one

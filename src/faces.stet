@@ -268,16 +268,16 @@ fn piece(parts: Pair<Part>, same: [Placed], side: Side) -> columns.Part {
   outer_gaps.remove(edit column, part.face)
 
   // The face's gap becomes a comment, so each of its columns has to say it.
-  if parts.on(side.other()).face.has_text() and has_lost_top(part.face) { break_top(edit column) }
+  if parts.on(side.other()).face.has_text() and part.face.starts_with_column_1() {
+    break_top(edit column, part.face.notes)
+  }
+
   columns.Part { fragment: part.fragment, face: part.face.name, column }
 }
 
-// A gap above the first @column may be lost columns, unless that one is column 1.
-fn has_lost_top(face: Face) -> Bool {
-  notes.lost_lines(face.notes) is none and face.columns.first()?.number == Number { value: 1 }
-}
-
-fn break_top(edit column: Column) {
+// Repeats the face's gaps above the column's text. A count gives way to any gap of the column's
+// own.
+fn break_top(edit column: Column, on_face: [Note]) {
   claim column.number == old column.number and column.lines.size == old column.lines.size
   claim every i, line in column.lines {
     line == Line { ..(old column).lines[i], above: line.above }
@@ -285,7 +285,13 @@ fn break_top(edit column: Column) {
 
   claim if (old column).is_tidy() { column.is_tidy() }
 
-  if edit column.lines.first() is some(line) and notes.lost_lines(line.above) is not none {
+  edit line = column.lines.first() else return
+  counted = notes.counted_lines(on_face)
+  if counted > 0 and not line.above.any(note => note.is_gap()) {
+    line.above.insert(0, notes.gap(counted))
+  }
+
+  if notes.lost_lines(on_face) is none and notes.lost_lines(line.above) is not none {
     line.above.insert(0, notes.gap(none))
   }
 }

@@ -57,6 +57,19 @@ test "no line is counted across a gap above @column 1" {
       + "# CHECK: A calls this line 1, but it follows a gap of unknown length; 2'. b"
 }
 
+test "a count above @column 1 binds a primed line, even beside a gap of unknown length" {
+  top = each("$ 3 lines broken", "$ top broken; $ 3 lines broken")
+  expect joined("{top}; @column 1; 1'. a", "3. [a]", [meet(0, 0)]).ends_with("leaves room for")
+  expect joined("{top}; @column 1; 1'. a", "4. [a]", [meet(0, 0)]).ends_with("4. a")
+}
+
+test "a count above @column 1 is repeated in a column that keeps its numbers, or else stays" {
+  face = "$ 3 lines broken; @column 1; 1. a"
+  expect joined(face, "@column 2; 1. b", [])
+    == "# A alone: 3 lines broken; @column 1; $ 3 lines missing; 1. a; @column 2; 1. b"
+  expect joined(face, "", []) == face
+}
+
 test "a gap above any other first column may be lost columns, and primes no line" {
   column = each("@column 2", "@column 1'")
   expect joined("$ 1 column broken; {column}; 1. a", "1'. [a]", [meet(0, 0)])

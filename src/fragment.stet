@@ -76,6 +76,9 @@ pub fn face_kind(name: Str) -> FaceKind? {
 
 pub fn Face.has_text(self) -> Bool { @columns.any(column => not column.lines.is_empty()) }
 
+// A gap above the first @column may be lost columns, unless that one is column 1.
+pub fn Face.starts_with_column_1(self) -> Bool { @columns.first()?.number == Number { value: 1 } }
+
 pub fn Fragment.drop_provenance(edit self) {
   claim @is_plain_form_of(old self)
 

@@ -2,14 +2,12 @@
 // the column that they're written next to.
 import ./fragment { Column, Face, Line }
 import ./notes { Note }
-import ./numbers { Number }
 
 pub type Loss = columns | reverse
 
-// Takes one of the face's own notes. No columns can be lost before column 1.
+// Takes one of the face's own notes.
 pub fn is_above_columns(note: Note, face: Face) -> Bool {
-  first = face.columns.first() else return false
-  note.says_columns_are_lost() and first.number != Number { value: 1 }
+  note.says_columns_are_lost() and not face.columns.is_empty() and not face.starts_with_column_1()
 }
 
 // Takes a note that's below all of a column's text, and returns none if it isn't an outer gap.
