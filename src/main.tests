@@ -1484,3 +1484,31 @@ test "a count above @column 1 numbers the lines of each column" with scenarios {
     expect run_command(`a 1:1 b "1:1'" --below`) == CommandResult { stdout }
   })
 }
+
+test "--plain keeps a seal that's in a gap, or on a face where its piece has no text"
+    with scenarios {
+  stdout = """
+    &A + B
+    @obverse
+    1. a-na [...] be-li2
+    $ rest broken
+    $ seal impression
+    @reverse
+    $ (Seal of the scribe)
+    1. iti
+
+    fragment,file line,old reference,new reference,outcome
+    A,3,obverse 1,obverse 1,merged
+    B,3,obverse 1,obverse 1,merged
+    B,7,reverse 1,reverse 1,single
+
+    """
+
+  with_tool(() => {
+    write_fragments(
+      "1. a-na [...]; $ rest broken; @reverse; $ (Seal of the scribe)",
+      "1. [...] be-li2; $ rest broken; $ seal impression; @reverse; 1. iti",
+    )
+    expect run_command(`a "o 1" b "o 1" --plain`) == CommandResult { stdout }
+  })
+}
