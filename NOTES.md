@@ -26,6 +26,7 @@
 15. `--plain` never drops a comment that's in one of the two files.
 16. Only pairs can match columns as neighbors across a gap of columns.
 17. Traces never hide a tie.
+18. `--plain` never removes a remark about a seal without a flag.
 
 ## Other rules
 Reading
@@ -106,6 +107,10 @@ Numbering
 - A remark says that the rest is blank if it has `rest` or `remainder`, and `blank` or `uninscribed`.
   If it's under its fragment's last line, before any gap, and the next line is the other fragment's,
   it becomes a comment in its place, and that line is flagged.
+- A remark with the word `seal` stays a `$` line wherever another remark would become a comment, unless it
+  raises the flag for a blank rest. If both fragments have seals in one place in the same words, as many
+  are written as the one with more has. A seal just under a line isn't in one place with a seal below a
+  gap that remains.
 - The flags for lack of room, and then for a blank rest, come after a line's others. Neither changes
   its outcome in the concordance.
 - Faces are written in reading order: obverse, bottom, reverse, top, left, right, and then the rest.

@@ -318,8 +318,8 @@ fn Layout.comments(self) -> List<Note> {
   for side in Side.all {
     part = @parts.on(side)
     notes.add_new(edit comments, part.column.comments)
-    if part.column.lines.is_empty() and not @rows.is_empty() {
-      comments.append(part.column.end.map(note => annotations.superseded(part.fragment, note)))
+    if part.column.lines.is_empty() and @parts.on(side.other()).column.lines.first() is some(top) {
+      comments.append(@superseded(side, part.column.end, top.above))
     }
   }
 
@@ -346,13 +346,32 @@ fn Layout.notes_below(self, at: Size, outcome: Outcome) -> List<Note> {
     comments.push(annotations.source(part.fragment, reference, line.text, outcome))
 
     comments.extend(notes.split_comments(line.below).0)
-    notes.add_new(edit remarks, @remarks_of(source, at))
-    if @is_last(source) and at < @rows.size - 1 {
-      notes.add_new(edit remarks, @as_comments(source.side, part.column.end))
-    }
+    @add_remarks(edit remarks, source, at)
   }
 
   comments + remarks
+}
+
+fn Layout.add_remarks(self, edit remarks: List<Note>, source: Source, at: Size) {
+  claim if are_tidy(@parts) and notes.has_no_gap(old remarks) { notes.has_no_gap(remarks) }
+
+  own = @remarks_of(source, at)
+  theirs = notes.without_seals(remarks, own)
+  notes.add_new(edit remarks, own)
+  notes.add_with_seals(edit remarks, notes.without_seals(@superseded_end(source, at), theirs))
+}
+
+// Returns what becomes of a fragment's closing gap, if row `at` has its last line and more follow.
+fn Layout.superseded_end(self, source: Source, at: Int) -> List<Note> {
+  claim notes.has_no_gap(result)
+
+  if not @is_last(source) or at == @rows.size - 1 { return [] }
+
+  // If the other fragment has the seal in a gap that remains, that's the better place for it.
+  theirs = @rows[at + 1].sources
+    .filter(other => other.side != source.side and @gap_above_row(at + 1) != 0)
+    .flat_map(other => @line(other).above)
+  @superseded(source.side, @parts.on(source.side).column.end, theirs)
 }
 
 // Returns the notes under the line in row `at`, from its first $ line on. If the other fragment
@@ -363,7 +382,7 @@ fn Layout.remarks_of(self, source: Source, at: Int) -> List<Note> {
   own = notes.split_comments(@line(source).below).1
   if not @is_continued(source, at) { return own }
   name = @parts.on(source.side).fragment
-  own.map(note => if note.says_rest_is_blank() { annotations.superseded(name, note) } else { note })
+  own.map(note => if note.says_rest_is_blank() { annotations.as_comment(name, note) } else { note })
 }
 
 // Returns true if the line in row `at` is its fragment's last, and the next is the other's.
@@ -436,7 +455,7 @@ fn Layout.notes_above(self, at: Size) -> List<Note> {
   claim if @has_positions() { @is_gap_above(result, at) }
 
   row = @rows[at]
-  gap = positions.lines_between(@rows.get(at - 1)?.number else positions.top, row.number)
+  gap = @gap_above_row(at)
   unchanged =
     row.sources.filter(source => @keeps_neighbor(source, at) and @gap_above(source) == gap)
   described = unchanged.first_where(source => @line(source).above.any(note => note.is_gap()))
@@ -455,22 +474,40 @@ fn Layout.notes_above(self, at: Size) -> List<Note> {
   for source in row.sources {
     invariant notes.gaps_in(above) == gaps
 
-    if source != described {
-      (in_gap, next_to_line) = notes.split_after_gaps(@line(source).above)
-      @add_superseded(edit above, source.side, in_gap)
-      said: List<Note> = if gap == 0 { @remarks_below(at - 1) } else { [] }
-      var below_gaps = above.split_off(notes.split_after_gaps(above).0.size)
-      notes.add_new(edit below_gaps, next_to_line.filter(note => not said.has(note)))
-      above.append(below_gaps)
+    if source != described and not @line(source).above.is_empty() {
+      @add_changed_gap(edit above, source, at)
     }
   }
 
   above
 }
 
-fn Layout.remarks_below(self, at: Int) -> List<Note> {
-  row = @rows.get(at) else return []
-  row.sources.flat_map(source => @remarks_of(source, at).filter(note => note.kind is :remark))
+// Adds the notes above the line in row `at`, whose gap isn't the one that's written there.
+fn Layout.add_changed_gap(self, edit above: List<Note>, source: Source, at: Size) {
+  claim notes.gaps_in(above) == notes.gaps_in(old above)
+
+  // `theirs` has the other fragment's seals here that haven't yet stood for one of this one's.
+  said = @remarks_just_above(at, source.side)
+  said_by_other = @remarks_just_above(at, source.side.other())
+  var theirs = notes.without_seals(said_by_other, said) + above
+  (in_gap, next_to_line) = notes.split_after_gaps(@line(source).above)
+  @add_superseded(edit above, source.side, in_gap, theirs)
+  theirs = notes.without_seals(theirs, in_gap)
+
+  unsaid = notes.without_seals(next_to_line, notes.split_after_gaps(theirs).1)
+    .filter(note => note.is_seal() or not (said.has(note) or said_by_other.has(note)))
+  var below_gaps = above.split_off(notes.split_after_gaps(above).0.size)
+  notes.add_with_seals(edit below_gaps, unsaid)
+  above.append(below_gaps)
+}
+
+// Returns the fragment's remarks under the row before `at`, unless a gap parts the two rows.
+fn Layout.remarks_just_above(self, at: Size, side: Side) -> List<Note> {
+  if at == 0 or @gap_above_row(at) != 0 { return [] }
+  source = @rows[at - 1].sources.first_where(source => source.side == side) else return []
+  (@remarks_of(source, at - 1) + @superseded_end(source, at - 1)).filter(
+    note => note.kind is :remark
+  )
 }
 
 // The column ends as the fragment with the lowest line says, unless the other counts lost lines
@@ -493,7 +530,7 @@ fn Layout.end(self) -> List<Note> {
     }
 
     own = @parts.on(source.side).column.end
-    if end.is_empty() { end.extend(own) } else { @add_superseded(edit end, source.side, own) }
+    if end.is_empty() { end.extend(own) } else { @add_superseded(edit end, source.side, own, end) }
   }
 
   said = notes.lost_lines(end) else return end
@@ -501,7 +538,7 @@ fn Layout.end(self) -> List<Note> {
   if @lost_below(last_row.number, lower) <= said { return end }
 
   end = @rest_of_gap(last_row, lower)
-  @add_superseded(edit end, lower.other(), @parts.on(lower.other()).column.end)
+  @add_superseded(edit end, lower.other(), @parts.on(lower.other()).column.end, end)
   end
 }
 
@@ -542,21 +579,26 @@ fn Layout.gap_above(self, source: Source) -> Int? {
   positions.lines_between(own.get(source.at - 1) else positions.top, own[source.at])
 }
 
+fn Layout.gap_above_row(self, at: Int) -> Int? {
+  positions.lines_between(@rows.get(at - 1)?.number else positions.top, @rows[at].number)
+}
+
 // Adds the notes of a gap as comments, apart from its $ lines if `kept` starts with the same ones.
-fn Layout.add_superseded(self, edit kept: List<Note>, side: Side, own: [Note]) {
+fn Layout.add_superseded(self, edit kept: List<Note>, side: Side, own: [Note], theirs: [Note]) {
   claim notes.gaps_in(kept) == notes.gaps_in(old kept)
   claim notes.known_loss(kept) == notes.known_loss(old kept)
 
   wording = own.filter(note => note.kind is not :comment)
   is_said = kept.filter(note => note.kind is not :comment).first_items(wording.size) == wording
   unsaid = own.filter(note => not is_said or note.kind is :comment)
-  notes.add_new(edit kept, @as_comments(side, unsaid))
+  notes.add_with_seals(edit kept, @superseded(side, unsaid, theirs))
 }
 
-// A remark in a gap becomes a comment along with it, since only the gap said where it lies.
-fn Layout.as_comments(self, side: Side, own: [Note]) -> List<Note> {
+// A remark in a gap becomes a comment along with it, since only the gap said where it lies. A seal
+// stays, unless it's among `theirs`, which the other fragment has in the same place.
+fn Layout.superseded(self, side: Side, own: [Note], theirs: [Note]) -> List<Note> {
   claim notes.has_no_gap(result)
 
   name = @parts.on(side).fragment
-  own.map(note => annotations.superseded(name, note))
+  notes.without_seals(own, theirs).map(note => annotations.superseded(name, note))
 }

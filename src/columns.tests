@@ -386,3 +386,26 @@ test "a fragment's own text under its blank rest is left as it was written" {
   expect without_sources("1. a; $ rest blank", "$ rest blank; 1'. b", [meet(0, 0, :below)])
     == "1. a; # A alone: rest blank; $ rest blank; 2. b; {not_blank("A")}"
 }
+
+test "a seal that the break runs through is written once, at its first place" {
+  expect without_sources("1. a; $ rest broken; $ seal", "$ top broken; $ seal; 1'. b", [
+    meet(0, 0, :below),
+  ]) == "1. a; # A alone: rest broken; $ seal; # B alone: top broken; 2. b"
+}
+
+test "a seal that has lost its place gives way to the other fragment's in the same gap" {
+  expect without_sources("1. a; $ rest broken; $ seal", "1. [a]; $ 2 lines lost; $ seal; 4. b", [])
+    == "1. a; # A alone: rest broken; $ 2 lines lost; $ seal; 4. b"
+  expect without_sources("1. a; $ rest broken; $ seal", "1. [a]; $ rest lost; $ seal", [])
+    == "1. a; $ rest broken; $ seal; # B alone: rest lost"
+}
+
+test "a seal just under a line doesn't stand for one below the gap that follows" {
+  expect without_sources("1. a; $ seal; $ rest broken", "1. [a]; $ rest lost; $ seal", [])
+    == "1. a; $ seal; $ rest broken; # B alone: rest lost; $ seal"
+}
+
+test "a seal becomes a comment if it's a gap, or raises the flag for a blank rest" {
+  expect without_sources("1. a; $ seal, rest blank; $ seal broken", "2. b", [])
+    == "1. a; # A alone: seal, rest blank; # A alone: seal broken; 2. b; {not_blank("A")}"
+}

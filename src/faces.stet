@@ -120,7 +120,7 @@ fn face_notes(parts: Pair<Part>, placed: [Placed]) -> List<Note> {
   var kept = List<Note>()
   for side in Side.all {
     part = parts.on(side)
-    own = part.face.notes.map(note => {
+    own = unsaid_notes(part.face, parts.on(side.other()).face).map(note => {
       is_filled = if outer_gaps.is_above_columns(note, part.face) {
         first = placed.first_where(column => column.side == side and column.at == 0)
           else panic("every column is placed")
@@ -136,6 +136,15 @@ fn face_notes(parts: Pair<Part>, placed: [Placed]) -> List<Note> {
   }
 
   kept
+}
+
+// With no @column between them, a face's notes are in one place with those above its first line.
+fn unsaid_notes(own: Face, other: Face) -> List<Note> {
+  if own.columns.is_empty() and other.columns is [only] and only.number is none {
+    notes.without_seals(own.notes, only.lines[0].above)
+  } else {
+    own.notes
+  }
 }
 
 fn outer_gaps_below(parts: Pair<Part>, same: [Placed], placed: [Placed]) -> List<Note> {

@@ -109,6 +109,10 @@ pub fn Note.is_gap(self) -> Bool { @kind is :gap(_) }
 
 fn Note.repeats(self, other: Note) -> Bool { @kind == other.kind and @text == other.text }
 
+pub fn Note.is_seal(self) -> Bool {
+  @kind is :remark and has_any_word(@text.lower_ascii(), ["seal"])
+}
+
 pub fn Note.says_rest_is_blank(self) -> Bool {
   if @kind is not :remark { return false }
   lowered = @text.lower_ascii()
@@ -166,11 +170,36 @@ pub fn counted_lines(notes: [Note]) -> Int {
 
 // Adds the other fragment's notes, without those that both have in the same words.
 pub fn add_new(edit kept: List<Note>, others: [Note]) {
-  // A file's comment may stand for provenance, but never the other way around.
-  claim every note in old kept + others {
+  claim has_all(kept, old kept + others)
+
+  add_with_seals(edit kept, without_seals(others, kept))
+}
+
+// A file's comment may stand for provenance, but never the other way around.
+spec fn has_all(kept: [Note], all: [Note]) -> Bool {
+  every note in all {
     kept.has(note) or (note.is_provenance and any other in kept { other.text == note.text })
   }
+}
 
+// Leaves out one seal for each that `matched` has in the same words. A tablet often has several
+// alike.
+pub fn without_seals(notes: [Note], matched: [Note]) -> List<Note> {
+  claim every note in notes { result.has(note) or (note.is_seal() and matched.has(note)) }
+  claim if has_no_gap(notes) { has_no_gap(result) }
+
+  var seals = matched.filter(note => note.is_seal()), rest = List<Note>()
+  for note in notes {
+    if seals.find(note) is some(at) { seals.remove(at) } else { rest.push(note) }
+  }
+
+  rest
+}
+
+// Like `add_new`, but adds every seal. It's for where `kept` may have the same fragment's seals
+// too.
+pub fn add_with_seals(edit kept: List<Note>, others: [Note]) {
+  claim has_all(kept, old kept + others)
   claim if has_no_gap(old kept) and has_no_gap(others) { has_no_gap(kept) }
   claim if has_no_gap(others) { gaps_in(kept) == gaps_in(old kept) }
   claim if has_no_gap(others) { known_loss(kept) == known_loss(old kept) }
@@ -191,7 +220,7 @@ pub fn add_new(edit kept: List<Note>, others: [Note]) {
     if kept.count(other => other == note) < others.count(other => other == note) { kept[at] = note }
   }
 
-  kept.append(others.filter(note => not kept.any(other => note.repeats(other))))
+  kept.append(others.filter(note => note.is_seal() or not kept.any(other => note.repeats(other))))
 }
 
 pub fn drop_provenance(edit notes: List<Note>) { notes.retain(note => not note.is_provenance) }
