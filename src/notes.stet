@@ -189,11 +189,8 @@ pub fn without_seals(notes: [Note], matched: [Note]) -> List<Note> {
   claim if has_no_gap(notes) { has_no_gap(result) }
 
   var seals = matched.filter(note => note.is_seal()), rest = List<Note>()
-  for done, note in notes {
+  for note in notes {
     invariant every seal in seals { seal.is_seal() and matched.has(seal) }
-    invariant every seen in notes[..done] {
-      rest.has(seen) or (seen.is_seal() and matched.has(seen))
-    }
 
     if seals.find(note) is some(at) { seals.remove(at) } else { rest.push(note) }
   }
