@@ -39,3 +39,10 @@ code=0
 "$PROGRAM" parts.atf 1 right.atf "1'" $pairs --also "7 = 8'" --also "8 = 9'" 2> error || code=$?
 [ "$code" = 1 ]
 grep -qF "7 = 8'" error
+
+# 500 traces on each side of a break all stay signs of their own.
+traces=$(awk 'BEGIN { for (sign = 0; sign < 500; sign++) printf " x" }')
+printf '@obverse\n1.%s [...]\n' "$traces" > start.atf
+printf '@obverse\n1. [...]%s\n' "$traces" > end.atf
+"$PROGRAM" start.atf 1 end.atf 1 --out traces
+grep -qxF "1.$traces [...]$traces" traces/joined.atf
