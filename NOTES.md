@@ -3,6 +3,9 @@
 ## Open questions about the spec
 - **Does a column with no text supply a lost one?** The program says no. So `$ 2 columns broken` stays if
   the other fragment has only `@column 2` and `$ broken` there, and the damage isn't lost with `--plain`.
+- **Should a gap of columns stay above the first `@column` if that's now `@column 1`?** It does, as the
+  ticket says, when one piece starts with `$ 2 columns broken` and `@column 3`, and the other has just
+  column 1. But a later join reads a gap there as lost lines, and primes the face's line numbers.
 
 ## Rules that must always hold
 1. A restored sign never becomes a preserved one. A sign leaves its brackets only where the other
