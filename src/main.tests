@@ -1512,3 +1512,221 @@ test "--plain keeps a seal that's in a gap, or on a face where its piece has no 
     expect run_command(`a "o 1" b "o 1" --plain`) == CommandResult { stdout }
   })
 }
+
+test "--plain keeps each flag above its own line's two readings" with scenarios {
+  stdout = """
+    &A + B
+    @obverse
+    1. um-ma \{d}utu#
+    2. asz-szum [sze-im]
+    # CONFLICT: the two readings below disagree
+    # from A obverse 2: asz-szum [sze-im]
+    # from B obverse 2': [asz-szum] a-wi-lim
+    3. be-l[i2]
+    # CHECK: the two readings below have marks that can't be compared
+    # from A obverse 3: be-l[i2]
+    # from B obverse 3': [be]-li2
+
+    fragment,file line,old reference,new reference,outcome
+    A,3,obverse 1,obverse 1,merged
+    A,4,obverse 2,obverse 2,conflict
+    A,5,obverse 3,obverse 3,uncompared
+    B,3,obverse 1',obverse 1,merged
+    B,4,obverse 2',obverse 2,conflict
+    B,5,obverse 3',obverse 3,uncompared
+
+    """
+
+  stderr = """
+    obverse 2: CONFLICT: the two readings below disagree
+    obverse 3: CHECK: the two readings below have marks that can't be compared
+
+    """
+
+  with_tool(() => {
+    write_fragments(
+      "1. um-ma \{d}[utu]; 2. asz-szum [sze-im]; 3. be-l[i2]",
+      "1'. [um-ma \{d}]utu#; 2'. [asz-szum] a-wi-lim; 3'. [be]-li2",
+    )
+    expect run_command(`a 1 b "1'" --plain`) == CommandResult { stdout, stderr }
+  })
+}
+
+test "the header, the faces and the concordance have both fragments' names and marks"
+    with scenarios {
+  stdout = """
+    &X1 + X2 = IM 1, a + IM 2
+    #atf: lang akk
+    @tablet
+    @obverse?#
+    1. a-na
+    @bottom
+    1. um-ma
+    @left
+    1. iti
+
+    fragment,file line,old reference,new reference,outcome
+    "IM 1, a",5,left 1,left 1,single
+    "IM 1, a",7,obverse 1,obverse 1,merged
+    IM 2,5,obverse 1',obverse 1,merged
+    IM 2,7,bottom 1,bottom 1,single
+
+    """
+
+  with_tool(() => {
+    write_file("a", "&X1 = IM 1, a\n#atf: lang akk\n@tablet\n@left\n1. iti\n@obverse?\n1. a-[na]\n")
+    write_file(
+      "b",
+      "&X2 = IM 2\n#atf: lang akk\n@tablet\n@obverse#\n1'. [a]-na\n@bottom\n1. um-ma\n",
+    )
+    expect run_command(`a "o 1" b "o 1'" --plain`) == CommandResult { stdout }
+  })
+}
+
+test "a ruling that both pieces have is written once, and seals as often as either has them"
+    with scenarios {
+  stdout = """
+    &A + B
+    @obverse
+    1. a-na
+    $ single ruling
+    $ seal impression
+    $ seal impression
+    2. um-ma
+
+    fragment,file line,old reference,new reference,outcome
+    A,3,obverse 1,obverse 1,merged
+    A,6,obverse 2,obverse 2,merged
+    B,3,obverse 1,obverse 1,merged
+    B,7,obverse 2,obverse 2,merged
+
+    """
+
+  with_tool(() => {
+    write_fragments(
+      "1. a-[na]; $ single ruling; $ seal impression; 2. um-[ma]",
+      "1. [a]-na; $ single ruling; $ seal impression; $ seal impression; 2. [um]-ma",
+    )
+    expect run_command("a 1 b 1 --plain") == CommandResult { stdout }
+  })
+}
+
+test "a ruling in a gap that's partly filled becomes a comment, but a seal stays" with scenarios {
+  stdout = """
+    &A + B
+    @obverse
+    1. a-na
+    # from A obverse 1
+    # A alone: 3 lines broken
+    # A alone: double ruling
+    $ seal impression
+    # B alone: beginning broken
+    2. be-li2
+    # from B obverse 1'
+    $ 2 lines missing
+
+    fragment,file line,old reference,new reference,outcome
+    A,3,obverse 1,obverse 1,single
+    B,4,obverse 1',obverse 2,single
+
+    """
+
+  with_tool(() => {
+    write_fragments(
+      "1. a-na; $ 3 lines broken; $ double ruling; $ seal impression",
+      "$ beginning broken; 1'. be-li2",
+    )
+    expect run_command(`a 1 b "1'" --below`) == CommandResult { stdout }
+  })
+}
+
+test "a seal that says the rest is blank becomes a comment if text follows, with a flag"
+    with scenarios {
+  stdout = """
+    &A + B
+    @obverse
+    1. a-na
+    # from A obverse 1
+    # A alone: seal impression, rest blank
+    2. be-li2
+    # CHECK: A says the rest is blank, but this line follows
+    # from B obverse 1'
+
+    fragment,file line,old reference,new reference,outcome
+    A,3,obverse 1,obverse 1,single
+    B,3,obverse 1',obverse 2,single
+
+    """
+
+  stderr = """
+    obverse 2: CHECK: A says the rest is blank, but this line follows
+
+    """
+
+  with_tool(() => {
+    write_fragments("1. a-na; $ seal impression, rest blank", "1'. be-li2")
+    expect run_command(`a 1 b "1'" --below`) == CommandResult { stdout, stderr }
+  })
+}
+
+test "a column with no text supplies no lost one" with scenarios {
+  stdout = """
+    &A + B
+    @obverse
+    @column 1
+    1. a-na
+    $ 2 columns broken
+    @column 2
+    $ broken
+
+    fragment,file line,old reference,new reference,outcome
+    A,4,obverse 1:1,obverse 1:1,merged
+    B,4,obverse 1:1,obverse 1:1,merged
+
+    """
+
+  with_tool(() => {
+    write_fragments(
+      "@column 1; 1. a-[na]; $ 2 columns broken",
+      "@column 1; 1. [a]-na; @column 2; $ broken",
+    )
+    expect run_command("a 1 b 1 --plain") == CommandResult { stdout }
+  })
+}
+
+test "a gap of columns may stay above @column 1" with scenarios {
+  stdout = """
+    &A + B
+    @obverse
+    $ 2 columns broken
+    @column 1
+    1. a-na
+    @column 3
+    1. um-ma
+    @reverse
+    1. iti ab-e3
+
+    fragment,file line,old reference,new reference,outcome
+    A,5,obverse 3:1,obverse 3:1,single
+    A,7,reverse 1,reverse 1,merged
+    B,4,obverse 1:1,obverse 1:1,single
+    B,6,reverse 1,reverse 1,merged
+
+    """
+
+  with_tool(() => {
+    write_fragments(
+      "$ 2 columns broken; @column 3; 1. um-ma; @reverse; 1. iti [ab-e3]",
+      "@column 1; 1. a-na; @reverse; 1. [iti] ab-e3",
+    )
+    expect run_command(`a "r 1" b "r 1" --plain`) == CommandResult { stdout }
+  })
+}
+
+test "a line's number isn't enough if it's on two faces" with scenarios {
+  with_tool(() => {
+    write_fragments("1. a-[na]; @reverse; 1. iti", "1'. [a]-na")
+    expect run_command(`a 1 b "1'"`)
+      == refusal(1, "a has more than one line 1, so name one of: obverse 1, reverse 1")
+  })
+}
