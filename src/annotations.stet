@@ -41,15 +41,7 @@ pub fn source(fragment: Str, reference: Reference, reading: Str, outcome: Outcom
   }
 }
 
-// Turns a $ line that's true of one fragment, but not of the joined tablet, into a comment. A seal
-// is still on the tablet, even if its place is in doubt.
-pub fn superseded(fragment: Str, note: Note) -> Note {
-  claim not result.is_gap()
-  claim if note.is_seal() or note.kind is :comment { result == note } else { result.is_provenance }
-
-  if note.is_seal() { note } else { as_comment(fragment, note) }
-}
-
+// Turns a $ line that's true of one fragment, but not of the joined tablet, into a comment.
 pub fn as_comment(fragment: Str, note: Note) -> Note {
   claim result.kind is :comment
   claim if note.kind is :comment { result == note } else { result.is_provenance }

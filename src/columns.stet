@@ -3,6 +3,7 @@ part rules/columns, proofs/columns
 
 import ./alignment
 import ./annotations { Outcome }
+import ./combining { Combined }
 import ./doubts
 import ./fragment { Column, Line, Mistake }
 import ./notes { Note }
@@ -314,16 +315,16 @@ fn Layout.reading(self, row: Row) -> (Text, Outcome) {
 fn Layout.comments(self) -> List<Note> {
   claim if are_tidy(@parts) { notes.has_no_gap(result) }
 
-  var comments = List<Note>()
+  var comments = Combined()
   for side in Side.all {
     part = @parts.on(side)
-    notes.add_new(edit comments, part.column.comments)
+    comments.add(side, part.column.comments)
     if part.column.lines.is_empty() and @parts.on(side.other()).column.lines.first() is some(top) {
-      comments.append(@superseded(side, part.column.end, top.above))
+      comments.append(side, combining.displaced(part.fragment, part.column.end, top.above))
     }
   }
 
-  comments
+  comments.notes
 }
 
 fn Layout.notes_below(self, at: Size, outcome: Outcome) -> List<Note> {
@@ -333,7 +334,7 @@ fn Layout.notes_below(self, at: Size, outcome: Outcome) -> List<Note> {
   claim every source in @rows[at].sources { @has_room_or_flag(result, source) }
 
   row = @rows[at]
-  var comments = List<Note>(), remarks = List<Note>()
+  var comments = List<Note>()
   if outcome.flag is some(flag) { comments.push(notes.comment(flag)) }
   for source in row.sources { comments.append(@questions(source, row.number)) }
   comments.append(@contradictions(at))
@@ -346,32 +347,34 @@ fn Layout.notes_below(self, at: Size, outcome: Outcome) -> List<Note> {
     comments.push(annotations.source(part.fragment, reference, line.text, outcome))
 
     comments.extend(notes.split_comments(line.below).0)
-    @add_remarks(edit remarks, source, at)
   }
 
-  comments + remarks
+  comments + @remarks_below(at).notes
 }
 
-fn Layout.add_remarks(self, edit remarks: List<Note>, source: Source, at: Size) {
-  claim if are_tidy(@parts) and notes.has_no_gap(old remarks) { notes.has_no_gap(remarks) }
+fn Layout.remarks_below(self, at: Size) -> Combined {
+  claim if are_tidy(@parts) { notes.has_no_gap(result.notes) }
 
-  own = @remarks_of(source, at)
-  theirs = notes.without_seals(remarks, own)
-  notes.add_new(edit remarks, own)
-  notes.add_with_seals(edit remarks, notes.without_seals(@superseded_end(source, at), theirs))
+  var remarks = Combined()
+  for source in @rows[at].sources {
+    remarks.add(source.side, @remarks_of(source, at))
+    if @is_last(source) and at < @rows.size - 1 {
+      remarks.add(source.side, @displaced_end(source.side, at + 1))
+    }
+  }
+
+  remarks
 }
 
-// Returns what becomes of a fragment's closing gap, if row `at` has its last line and more follow.
-fn Layout.superseded_end(self, source: Source, at: Int) -> List<Note> {
+// Returns what's written for a fragment's closing gap, where the column goes on with row `next`.
+fn Layout.displaced_end(self, side: Side, next: Size) -> List<Note> {
   claim notes.has_no_gap(result)
 
-  if not @is_last(source) or at == @rows.size - 1 { return [] }
-
-  // If the other fragment has the seal in a gap that remains, that's the better place for it.
-  theirs = @rows[at + 1].sources
-    .filter(other => other.side != source.side and @gap_above_row(at + 1) != 0)
+  remaining_gap = @rows[next].sources
+    .filter(other => other.side != side and @gap_above_row(next) != 0)
     .flat_map(other => @line(other).above)
-  @superseded(source.side, @parts.on(source.side).column.end, theirs)
+  part = @parts.on(side)
+  combining.displaced(part.fragment, part.column.end, just_below: remaining_gap)
 }
 
 // Returns the notes under the line in row `at`, from its first $ line on. If the other fragment
@@ -460,11 +463,15 @@ fn Layout.notes_above(self, at: Size) -> List<Note> {
     row.sources.filter(source => @keeps_neighbor(source, at) and @gap_above(source) == gap)
   described = unchanged.first_where(source => @line(source).above.any(note => note.is_gap()))
 
-  var above = List<Note>()
-  if described is some(source) { above.extend(@line(source).above) }
-  if unchanged.is_empty() and gap != 0 { above.push(notes.gap(gap)) }
-  spec gaps = notes.gaps_in(above)
-  prove if @has_positions() { @is_gap_above(above, at) } by {
+  var above = Combined()
+  if at > 0 and gap == 0 and row.sources.any(source => not @line(source).above.is_empty()) {
+    above = @remarks_below(at - 1).continued()
+  }
+
+  if described is some(source) { above.append(source.side, @line(source).above) }
+  if unchanged.is_empty() and gap != 0 { above.append_gap(gap) }
+  spec gaps = notes.gaps_in(above.notes)
+  prove if @has_positions() { @is_gap_above(above.notes, at) } by {
     if (described else unchanged.first()) is some(source) {
       prove gaps == notes.gaps_in(@line(source).above)
       kept_gap_is_right(self, source, at)
@@ -472,42 +479,15 @@ fn Layout.notes_above(self, at: Size) -> List<Note> {
   }
 
   for source in row.sources {
-    invariant notes.gaps_in(above) == gaps
+    invariant notes.gaps_in(above.notes) == gaps
 
-    if source != described and not @line(source).above.is_empty() {
-      @add_changed_gap(edit above, source, at)
-    }
+    if source == described or @line(source).above.is_empty() { continue }
+    (in_gap, next_to_line) = notes.split_after_gaps(@line(source).above)
+    above.add_displaced(source.side, @parts.on(source.side).fragment, in_gap)
+    above.add_below_gaps(source.side, next_to_line)
   }
 
-  above
-}
-
-// Adds the notes above the line in row `at`, whose gap isn't the one that's written there.
-fn Layout.add_changed_gap(self, edit above: List<Note>, source: Source, at: Size) {
-  claim notes.gaps_in(above) == notes.gaps_in(old above)
-
-  // `theirs` has the other fragment's seals here that haven't yet stood for one of this one's.
-  said = @remarks_just_above(at, source.side)
-  said_by_other = @remarks_just_above(at, source.side.other())
-  var theirs = notes.without_seals(said_by_other, said) + above
-  (in_gap, next_to_line) = notes.split_after_gaps(@line(source).above)
-  @add_superseded(edit above, source.side, in_gap, theirs)
-  theirs = notes.without_seals(theirs, in_gap)
-
-  unsaid = notes.without_seals(next_to_line, notes.split_after_gaps(theirs).1)
-    .filter(note => note.is_seal() or not (said.has(note) or said_by_other.has(note)))
-  var below_gaps = above.split_off(notes.split_after_gaps(above).0.size)
-  notes.add_with_seals(edit below_gaps, unsaid)
-  above.append(below_gaps)
-}
-
-// Returns the fragment's remarks under the row before `at`, unless a gap parts the two rows.
-fn Layout.remarks_just_above(self, at: Size, side: Side) -> List<Note> {
-  if at == 0 or @gap_above_row(at) != 0 { return [] }
-  source = @rows[at - 1].sources.first_where(source => source.side == side) else return []
-  (@remarks_of(source, at - 1) + @superseded_end(source, at - 1)).filter(
-    note => note.kind is :remark
-  )
+  above.notes
 }
 
 // The column ends as the fragment with the lowest line says, unless the other counts lost lines
@@ -516,30 +496,36 @@ fn Layout.end(self) -> List<Note> {
   proved require @is_sound()
   claim if @rows.last() is some(last) { is_end_below(result, last.number, @parts, @numbers) }
 
-  var end = List<Note>()
+  var end = Combined()
   last_row = @rows.last() else {
-    for side in Side.all { notes.add_new(edit end, @parts.on(side).column.end) }
-    return end
+    for side in Side.all { end.add(side, @parts.on(side).column.end) }
+    return end.notes
   }
 
   ending = last_row.sources.filter(source => @is_last(source))
   if ending.is_empty() { return [notes.gap(none)] }
   for source in ending {
     invariant any side: Side {
-      notes.known_loss(end) <= still_lost(@parts.on(side), @numbers.on(side), last_row.number)
+      notes.known_loss(end.notes) <= still_lost(@parts.on(side), @numbers.on(side), last_row.number)
     }
 
-    own = @parts.on(source.side).column.end
-    if end.is_empty() { end.extend(own) } else { @add_superseded(edit end, source.side, own, end) }
+    part = @parts.on(source.side)
+    if end.notes.is_empty() {
+      end.append(source.side, part.column.end)
+    } else {
+      end.add_displaced(source.side, part.fragment, part.column.end)
+    }
   }
 
-  said = notes.lost_lines(end) else return end
+  said = notes.lost_lines(end.notes) else return end.notes
   lower = Side.all.max_by(side => @lost_below(last_row.number, side)) else panic("there are two")
-  if @lost_below(last_row.number, lower) <= said { return end }
+  if @lost_below(last_row.number, lower) <= said { return end.notes }
 
-  end = @rest_of_gap(last_row, lower)
-  @add_superseded(edit end, lower.other(), @parts.on(lower.other()).column.end, end)
-  end
+  upper = @parts.on(lower.other())
+  end = Combined()
+  end.append(lower, @rest_of_gap(last_row, lower))
+  end.add_displaced(lower.other(), upper.fragment, upper.column.end)
+  end.notes
 }
 
 // Returns how many of the lines that the fragment counts as lost at its end are known to lie below
@@ -581,24 +567,4 @@ fn Layout.gap_above(self, source: Source) -> Int? {
 
 fn Layout.gap_above_row(self, at: Int) -> Int? {
   positions.lines_between(@rows.get(at - 1)?.number else positions.top, @rows[at].number)
-}
-
-// Adds the notes of a gap as comments, apart from its $ lines if `kept` starts with the same ones.
-fn Layout.add_superseded(self, edit kept: List<Note>, side: Side, own: [Note], theirs: [Note]) {
-  claim notes.gaps_in(kept) == notes.gaps_in(old kept)
-  claim notes.known_loss(kept) == notes.known_loss(old kept)
-
-  wording = own.filter(note => note.kind is not :comment)
-  is_said = kept.filter(note => note.kind is not :comment).first_items(wording.size) == wording
-  unsaid = own.filter(note => not is_said or note.kind is :comment)
-  notes.add_with_seals(edit kept, @superseded(side, unsaid, theirs))
-}
-
-// A remark in a gap becomes a comment along with it, since only the gap said where it lies. A seal
-// stays, unless it's among `theirs`, which the other fragment has in the same place.
-fn Layout.superseded(self, side: Side, own: [Note], theirs: [Note]) -> List<Note> {
-  claim notes.has_no_gap(result)
-
-  name = @parts.on(side).fragment
-  notes.without_seals(own, theirs).map(note => annotations.superseded(name, note))
 }

@@ -4,6 +4,7 @@ part proofs/faces
 import ./alignment { Clash }
 import ./annotations { Outcome }
 import ./columns
+import ./combining { Combined }
 import ./doubts
 import ./fragment { Column, Face, Line }
 import ./notes { Note }
@@ -117,38 +118,35 @@ fn heading(parts: Pair<Part>) -> Text {
 }
 
 fn face_notes(parts: Pair<Part>, placed: [Placed]) -> List<Note> {
-  var kept = List<Note>()
-  for side in Side.all {
-    part = parts.on(side)
-    own = unsaid_notes(part.face, parts.on(side.other()).face).map(note => {
-      is_filled = if outer_gaps.is_above_columns(note, part.face) {
-        first = placed.first_where(column => column.side == side and column.at == 0)
-          else panic("every column is placed")
-        is_neighbor_supplied(parts, first, -1, placed)
-      } else {
-        parts.on(side.other()).face.has_text()
-      }
-
-      if is_filled { annotations.superseded(part.fragment, note) } else { note }
-    })
-
-    notes.add_new(edit kept, own)
-  }
-
-  kept
+  var both = Combined()
+  for side in Side.all { both.add(side, face_notes_of(parts, side, placed)) }
+  both.notes
 }
 
-// With no @column between them, a face's notes are in one place with those above its first line.
-fn unsaid_notes(own: Face, other: Face) -> List<Note> {
-  if own.columns.is_empty() and other.columns is [only] and only.number is none {
-    notes.without_seals(own.notes, only.lines[0].above)
-  } else {
-    own.notes
+// A face's own notes lose their place if the other fragment has text on it.
+fn face_notes_of(parts: Pair<Part>, side: Side, placed: [Placed]) -> List<Note> {
+  own = parts.on(side)
+  other = parts.on(side.other()).face
+  if not other.has_text() { return own.face.notes }
+
+  // With no @column between them, they're in one place with the notes above the first line.
+  if own.face.columns.is_empty() and other.columns is [only] and only.number is none {
+    return combining.displaced(own.fragment, own.face.notes, just_below: only.lines[0].above)
   }
+
+  own.face.notes.flat_map(note => {
+    if outer_gaps.is_above_columns(note, own.face) {
+      first = placed.first_where(column => column.side == side and column.at == 0)
+        else panic("every column is placed")
+      if not is_neighbor_supplied(parts, first, -1, placed) { return [note] }
+    }
+
+    combining.displaced(own.fragment, [note])
+  })
 }
 
 fn outer_gaps_below(parts: Pair<Part>, same: [Placed], placed: [Placed]) -> List<Note> {
-  var kept = List<Note>()
+  var both = Combined()
   for column in same {
     part = parts.on(column.side)
     own = outer_gaps.end_of(part.face.columns[column.at], part.face).outer.map(note => {
@@ -158,13 +156,13 @@ fn outer_gaps_below(parts: Pair<Part>, same: [Placed], placed: [Placed]) -> List
         none => false
       }
 
-      if is_filled { annotations.superseded(part.fragment, note) } else { note }
+      if is_filled { annotations.as_comment(part.fragment, note) } else { note }
     })
 
-    notes.add_new(edit kept, own)
+    both.add(column.side, own)
   }
 
-  kept
+  both.notes
 }
 
 // Returns true if the other fragment has text in the column whose new number is `step` from this

@@ -107,7 +107,7 @@ fn parse_length(word: Text) -> Count? {
 
 pub fn Note.is_gap(self) -> Bool { @kind is :gap(_) }
 
-fn Note.repeats(self, other: Note) -> Bool { @kind == other.kind and @text == other.text }
+pub fn Note.repeats(self, other: Note) -> Bool { @kind == other.kind and @text == other.text }
 
 pub fn Note.is_seal(self) -> Bool {
   @kind is :remark and has_any_word(@text.lower_ascii(), ["seal"])
@@ -166,63 +166,6 @@ pub fn counted_lines(notes: [Note]) -> Int {
   claim result == known_loss(notes)
 
   notes.sum(note => if note.kind is :gap(some(length)) { length } else { 0 })
-}
-
-// Adds the other fragment's notes, without those that both have in the same words.
-pub fn add_new(edit kept: List<Note>, others: [Note]) {
-  claim has_all(kept, old kept + others)
-
-  add_with_seals(edit kept, without_seals(others, kept))
-}
-
-// A file's comment may stand for provenance, but never the other way around.
-spec fn has_all(kept: [Note], all: [Note]) -> Bool {
-  every note in all {
-    kept.has(note) or (note.is_provenance and any other in kept { other.text == note.text })
-  }
-}
-
-// Leaves out one seal for each that `matched` has in the same words. A tablet often has several
-// alike.
-pub fn without_seals(notes: [Note], matched: [Note]) -> List<Note> {
-  claim every note in notes { result.has(note) or (note.is_seal() and matched.has(note)) }
-  claim if has_no_gap(notes) { has_no_gap(result) }
-
-  var seals = matched.filter(note => note.is_seal()), rest = List<Note>()
-  for note in notes {
-    invariant every seal in seals { seal.is_seal() and matched.has(seal) }
-
-    if seals.find(note) is some(at) { seals.remove(at) } else { rest.push(note) }
-  }
-
-  rest
-}
-
-// Like `add_new`, but adds every seal. It's for where `kept` may have the same fragment's seals
-// too.
-pub fn add_with_seals(edit kept: List<Note>, others: [Note]) {
-  claim has_all(kept, old kept + others)
-  claim if has_no_gap(old kept) and has_no_gap(others) { has_no_gap(kept) }
-  claim if has_no_gap(others) { gaps_in(kept) == gaps_in(old kept) }
-  claim if has_no_gap(others) { known_loss(kept) == known_loss(old kept) }
-
-  for done, note in others {
-    invariant kept.size == old kept.size and gaps_in(kept) == gaps_in(old kept)
-    invariant every i, was in old kept {
-      kept[i] == was or (was.is_provenance and kept[i].repeats(was))
-    }
-
-    // Each of the file's notes so far that won't be appended is already there itself.
-    invariant every seen in others[..done] {
-      if not seen.is_provenance and kept.any(other => seen.repeats(other)) { kept.has(seen) }
-    }
-
-    if note.is_provenance { continue }
-    at = kept.find_where(other => other.is_provenance and note.repeats(other)) else continue
-    if kept.count(other => other == note) < others.count(other => other == note) { kept[at] = note }
-  }
-
-  kept.append(others.filter(note => note.is_seal() or not kept.any(other => note.repeats(other))))
 }
 
 pub fn drop_provenance(edit notes: List<Note>) { notes.retain(note => not note.is_provenance) }

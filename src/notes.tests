@@ -132,21 +132,3 @@ expect not loses_reverse(
     "# reverse broken",
   )
 )
-
-fn with_new(take kept: List<Note>, others: [Note]) -> List<Note> {
-  add_new(edit kept, others)
-  kept
-}
-
-test "a file's comment stands for provenance that has the same words" {
-  (own, added) = (comment("A alone: broken"), provenance("A alone: broken"))
-  other = comment("collated")
-  expect with_new([added, other], [own]) == [own, other]
-  expect with_new([own, other], [added]) == [own, other]
-  expect with_new([added], [added, other]) == [added, other]
-
-  // It does so no more often than a file has it.
-  expect with_new([added, added], [own]) == [own, added]
-  expect with_new([added, added], [own, own]) == [own, own]
-  expect with_new([added, own], [own]) == [added, own]
-}

@@ -14,3 +14,7 @@ pub fn Pair.on(self, side: Side) -> read T {
 
   if side is :first { @first } else { @second }
 }
+
+pub fn Pair.edit_on(self, side: Side) -> edit T {
+  if side is :first { @first } else { @second }
+}

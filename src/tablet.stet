@@ -1,6 +1,7 @@
 // Joins two whole fragments, face by face.
 import ./annotations
 import ./columns { Placement }
+import ./combining { Combined }
 import ./faces { Move }
 import ./fragment { Face, Fragment }
 import ./notes
@@ -69,14 +70,16 @@ pub spec fn is_true_move(move: Move, whole: Fragment, tablet: Fragment) -> Bool 
 }
 
 fn join_headers(first: Fragment, second: Fragment) -> Fragment {
+  var header = Combined()
+  header.append(:first, first.notes)
+  header.add(:second, second.notes)
   var tablet = Fragment {
     id: "{first.id} + {second.id}",
     name: "{first.name} + {second.name}",
     object: first.object else second.object,
-    notes: first.notes,
+    notes: header.notes,
   }
 
-  notes.add_new(edit tablet.notes, second.notes)
   if second.object is some(object) and tablet.object != object {
     tablet.notes.push(annotations.check("{second.name} calls the object @{object}"))
   }
