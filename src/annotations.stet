@@ -1,29 +1,9 @@
-// The comments that a join adds to a transcription.
+// The comments that a join adds to say what each fragment had.
 import ./notes { Note }
 import ./references { Reference }
 
-// What became of an original line. `flag` is for the cataloger to look at.
-pub table Outcome | flag: Str? {
-  single          | none
-  merged          | none
-  conflict        | "CONFLICT: the two readings below disagree"
-  ambiguous       | "CHECK: the two readings below fit together in more than one way"
-  uncompared      | "CHECK: the two readings below have marks that can't be compared"
-}
-
-pub fn check(question: Str) -> Note { notes.comment("CHECK: {question}") }
-
-pub fn no_room(fragment: Str) -> Note {
-  check("{fragment} counts more lost lines above this line than the join leaves room for")
-}
-
-pub fn not_blank(fragment: Str) -> Note {
-  check("{fragment} says the rest is blank, but this line follows")
-}
-
-pub fn is_flag(note: Note) -> Bool {
-  note.text.starts_with("# CONFLICT:") or note.text.starts_with("# CHECK:")
-}
+// What became of an original line.
+pub type Outcome = single | merged | conflict | ambiguous | uncompared
 
 // A line that two fragments share quotes the reading of each. If they couldn't be merged, the
 // quotes are more than provenance, since nothing else keeps both readings.
@@ -34,7 +14,7 @@ pub fn source(fragment: Str, reference: Reference, reading: Str, outcome: Outcom
 
   quote = if outcome is :single { "" } else { ": {reading}" }
   text = "from {fragment} {reference.label()}{quote}"
-  if outcome.flag is none {
+  if outcome is :single | :merged {
     notes.provenance(text.trim_end())
   } else {
     notes.comment(text.trim_end())

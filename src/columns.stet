@@ -5,6 +5,7 @@ import ./alignment
 import ./annotations { Outcome }
 import ./combining { Combined }
 import ./doubts
+import ./flags
 import ./fragment { Column, Line, Mistake }
 import ./notes { Note }
 import ./numbers { Number }
@@ -335,7 +336,7 @@ fn Layout.notes_below(self, at: Size, outcome: Outcome) -> List<Note> {
 
   row = @rows[at]
   var comments = List<Note>()
-  if outcome.flag is some(flag) { comments.push(notes.comment(flag)) }
+  if flags.for_outcome(outcome) is some(flag) { comments.push(flag) }
   for source in row.sources { comments.append(@questions(source, row.number)) }
   comments.append(@contradictions(at))
   for done, source in row.sources {
@@ -400,20 +401,12 @@ fn Layout.questions(self, source: Source, number: Number) -> List<Note> {
   name = @parts.on(source.side).fragment
   if @doubtful.has(source) {
     other = @parts.on(source.side.other()).fragment
-    questions.push(
-      annotations.check(
-        "the join doesn't fix where this part of {name} lies among the lines of {other}"
-      )
-    )
+    questions.push(flags.unplaced_part(name, other))
   }
 
   written = @line(source).number
   if written.primes == 0 and written != number and @gap_above(source) is none {
-    questions.push(
-      annotations.check(
-        "{name} calls this line {written.label()}, but it follows a gap of unknown length"
-      )
-    )
+    questions.push(flags.unprimed_after_gap(name, written))
   }
 
   questions
@@ -426,16 +419,14 @@ fn Layout.contradictions(self, at: Size) -> List<Note> {
 
   var found = List<Note>()
   for source in @rows[at].sources {
-    if @lacks_room(source) {
-      found.push(annotations.no_room(@parts.on(source.side).fragment))
-    }
+    if @lacks_room(source) { found.push(flags.no_room(@parts.on(source.side).fragment)) }
   }
 
   above = @rows.get(at - 1) else return found
   for source in above.sources {
     if @is_continued(source, at - 1)
         and @line(source).below.any(note => note.says_rest_is_blank()) {
-      found.push(annotations.not_blank(@parts.on(source.side).fragment))
+      found.push(flags.not_blank(@parts.on(source.side).fragment))
     }
   }
 

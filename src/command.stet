@@ -5,6 +5,7 @@ import ./also { Also }
 import ./columns { Misnumbered, Placement }
 import ./concordance { Entry }
 import ./faces { ColumnClash }
+import ./flags
 import ./fragment { Fragment, Mistake }
 import ./pair { Pair }
 import ./reader
@@ -36,11 +37,15 @@ pub fn run(
 
 fn Join.results(take self, is_plain: Bool) -> Results {
   // --plain changes neither of these.
-  claim result.concordance == concordance.to_csv(@rows) and result.flags == tablet.flags(@whole)
+  claim result.concordance == concordance.to_csv(@rows) and result.flags == flags.list(@whole)
 
-  flags = tablet.flags(@whole)
+  listed = flags.list(@whole)
   if is_plain { @whole.drop_provenance() }
-  Results { transcription: @whole.transcription(), concordance: concordance.to_csv(@rows), flags }
+  Results {
+    transcription: @whole.transcription(),
+    concordance: concordance.to_csv(@rows),
+    flags: listed,
+  }
 }
 
 // Takes the refusal of all the pairs, and returns that of the first one that can't hold with those

@@ -6,6 +6,7 @@ import ./annotations { Outcome }
 import ./columns
 import ./combining { Combined }
 import ./doubts
+import ./flags
 import ./fragment { Column, Face, Line }
 import ./notes { Note }
 import ./numbers { Number }
@@ -311,10 +312,10 @@ fn questions(parts: Pair<Part>, same: [Placed]) -> List<Note> {
     doubt = column.doubt else continue
     own = parts.on(column.side).fragment
     other = parts.on(column.side.other()).fragment
-    found.push(annotations.check(match doubt {
-      :among_others => "the join doesn't fix where this column of {own} lies among those of {other}"
-      :among_own => "{own} has this column before one with fewer primes, so it may be out of order"
-    }))
+    found.push(match doubt {
+      :among_others => flags.unplaced_column(own, other)
+      :among_own => flags.moved_column(own)
+    })
   }
 
   found

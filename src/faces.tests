@@ -183,7 +183,7 @@ test "a fragment's columns change their order only as their numbers say, or with
           // One flag serves for all the columns that can be counted from each other.
           primes = whole.face.columns[homes[earlier]].number?.primes
           stretch = whole.face.columns.filter(column => column.number?.primes == primes)
-          expect stretch.any(column => column.comments.any(note => annotations.is_flag(note)))
+          expect stretch.any(column => column.comments.any(note => flags.is_flag(note)))
         }
       }
     }

@@ -1,12 +1,11 @@
 // Joins two whole fragments, face by face.
-import ./annotations
 import ./columns { Placement }
 import ./combining { Combined }
 import ./faces { Move }
+import ./flags
 import ./fragment { Face, Fragment }
-import ./notes
 import ./pair { Pair, Side }
-import ./references { Location, Reference }
+import ./references { Location }
 
 // A line of each fragment, and how the second's meets the first's.
 pub data Meeting { lines: Pair<Location>, placement: Placement }
@@ -81,7 +80,7 @@ fn join_headers(first: Fragment, second: Fragment) -> Fragment {
   }
 
   if second.object is some(object) and tablet.object != object {
-    tablet.notes.push(annotations.check("{second.name} calls the object @{object}"))
+    tablet.notes.push(flags.other_object(second.name, object))
   }
 
   tablet
@@ -111,33 +110,4 @@ fn part_of(whole: Fragment, name: Str) -> faces.Part {
   face = whole.faces.first_where(face => face.name == name) else Face { name, heading: name }
   has_text_on_reverse = whole.faces.any(other => other.name == "reverse" and other.has_text())
   faces.Part { fragment: whole.name, face, has_text_on_reverse }
-}
-
-// Lists the flags for the cataloger, each with the line or heading above it. Those that an earlier
-// join left are among them, until someone deletes them.
-pub fn flags(tablet: Fragment) -> List<Text> {
-  var found = flags_in(tablet.notes, tablet.name)
-  for face in tablet.faces {
-    found.append(flags_in(face.notes, face.name))
-    for column in face.columns {
-      heading = if column.number is some(number) { " column {number.label()}" } else { "" }
-      var place = face.name + heading
-      found.append(flags_in(column.comments, place))
-      for line in column.lines {
-        found.append(flags_in(line.above, place))
-        place = Reference { face: face.name, column: column.number, line: line.number }.label()
-        found.append(flags_in(line.below, place))
-      }
-
-      found.append(flags_in(column.end, place))
-    }
-  }
-
-  found
-}
-
-fn flags_in(written: [notes.Note], place: Str) -> List<Text> {
-  written
-    .filter(note => annotations.is_flag(note))
-    .map(note => "{place}: {note.text.trim_prefix("# ")}")
 }

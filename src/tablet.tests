@@ -40,16 +40,16 @@ test "the tablet has both fragments' headers, and their faces in reading order" 
     # from IM 1 left 1
 
     """
-  expect flags(tablet) == []
+  expect flags.list(tablet) == []
 }
 
 test "flags are listed with their places, and outlast another join" {
   tablet = joined("@tablet; @obverse; 1. a", "1", "@prism; @obverse; 1. b", "1")
   conflict = "obverse 1: CONFLICT: the two readings below disagree"
-  expect flags(tablet) == ["A + B: CHECK: B calls the object @prism", conflict]
+  expect flags.list(tablet) == ["A + B: CHECK: B calls the object @prism", conflict]
 
   larger = joined(tablet.transcription(), "1", "&C; @obverse; 1'. [a]; 2'. c", "1'")
-  expect flags(larger) == ["A + B + C: CHECK: B calls the object @prism", conflict]
+  expect flags.list(larger) == ["A + B + C: CHECK: B calls the object @prism", conflict]
   expect larger.transcription().contains("# from B obverse 1: b\n")
 }
 
@@ -77,7 +77,7 @@ test "a face's heading has each mark that either fragment gives it, once" {
 
 test "an earlier flag is still listed after a cataloger writes a gap above it" {
   tablet = joined("@obverse; 1. a; $ rest broken; # CONFLICT: old", "1", "@obverse; 1. [a]", "1")
-  expect flags(tablet) == ["obverse 1: CONFLICT: old"]
+  expect flags.list(tablet) == ["obverse 1: CONFLICT: old"]
 }
 
 test "a flag is listed wherever it stands in a transcription" {
@@ -88,7 +88,7 @@ test "a flag is listed wherever it stands in a transcription" {
   ]
   at = each(0..=lines.size)
   first = lines[..at].join("; ") + "; # CHECK: old; " + lines[at..].join("; ")
-  listed = flags(joined(first, "o 1'", "@obverse; 1'. [a]", "1'"))
+  listed = flags.list(joined(first, "o 1'", "@obverse; 1'. [a]", "1'"))
   expect listed.size == 1 and listed[0].ends_with(": CHECK: old")
 }
 

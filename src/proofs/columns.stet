@@ -83,7 +83,7 @@ spec fn Layout.is_cited(self, below: [Note], source: Source, outcome: Outcome) -
 spec fn Layout.has_room_or_flag(self, below: [Note], source: Source) -> Bool {
   part = @parts.on(source.side)
   if have_both_text(@parts) and is_crowded(part, @numbers.on(source.side), source.at) {
-    below.has(annotations.no_room(part.fragment))
+    below.has(flags.no_room(part.fragment))
   }
 }
 

@@ -169,7 +169,7 @@ spec fn flags_lack_of_room(line: Line, parts: Pair<Part>, new: Pair<List<Number>
   every side: Side {
     every at, number in new.on(side) {
       if number == line.number and is_crowded(parts.on(side), new.on(side), at) {
-        line.below.has(annotations.no_room(parts.on(side).fragment))
+        line.below.has(flags.no_room(parts.on(side).fragment))
       }
     }
   }
