@@ -1,4 +1,5 @@
 import ./reader
+import ./alignment
 
 // These tests write a column on one line, with "; " for each line break.
 fn part_of(name: Str, column: Str) -> Part {

@@ -1,15 +1,15 @@
 // What the claims on `join` mean.
 part of columns
 
-spec fn are_tidy(parts: Pair<Part>) -> Bool {
+pub spec fn are_tidy(parts: Pair<Part>) -> Bool {
   parts.first.column.is_tidy() and parts.second.column.is_tidy()
 }
 
-spec fn have_both_text(parts: Pair<Part>) -> Bool {
+pub spec fn have_both_text(parts: Pair<Part>) -> Bool {
   parts.first.column.lines.size > 0 and parts.second.column.lines.size > 0
 }
 
-spec fn is_any_beside(meetings: [Meeting]) -> Bool {
+pub spec fn is_any_beside(meetings: [Meeting]) -> Bool {
   any meeting in meetings { meeting.placement is :beside }
 }
 
@@ -21,12 +21,16 @@ spec fn is_numbering(new: Pair<List<Number>>, parts: Pair<Part>, meetings: [Meet
   }
 }
 
-spec fn are_as_written(new: Pair<List<Number>>, parts: Pair<Part>) -> Bool {
+pub spec fn are_as_written(new: Pair<List<Number>>, parts: Pair<Part>) -> Bool {
   new.first == parts.first.column.lines.map(line => line.number)
     and new.second == parts.second.column.lines.map(line => line.number)
 }
 
-spec fn is_renumbering(new: Pair<List<Number>>, parts: Pair<Part>, meetings: [Meeting]) -> Bool {
+pub spec fn is_renumbering(
+  new: Pair<List<Number>>,
+  parts: Pair<Part>,
+  meetings: [Meeting],
+) -> Bool {
   (every meeting in meetings { do_meet(new, meeting) })
     and (every side: Side {
       positions.are_counted(parts.on(side).column.lines, new.on(side))
@@ -47,11 +51,11 @@ spec fn do_meet(new: Pair<List<Number>>, meeting: Meeting) -> Bool {
 }
 
 // One of a fragment's lines, or at -1 the top of its column.
-data Spot { side: Side, at: Int }
+pub data Spot { side: Side, at: Int }
 
 // A line has a true number just if it can be counted from the top, and two lines have the same
 // primes just if they can be counted from each other.
-spec fn primes_the_unknown(
+pub spec fn primes_the_unknown(
   new: Pair<List<Number>>,
   parts: Pair<Part>,
   meetings: [Meeting],
@@ -71,7 +75,7 @@ spec fn primes_the_unknown(
 
 // Returns true if the two can be counted from each other: without the last meeting, or else each
 // from one of its lines. With no meeting, that's within one fragment, or from the two tops.
-spec fn can_count(parts: Pair<Part>, meetings: [Meeting], a: Spot, b: Spot) -> Bool {
+pub spec fn can_count(parts: Pair<Part>, meetings: [Meeting], a: Spot, b: Spot) -> Bool {
   last = meetings.last() else {
     (a_lines, b_lines) = (parts.on(a.side).column.lines, parts.on(b.side).column.lines)
     return if a.side == b.side {
@@ -90,13 +94,13 @@ spec fn can_count(parts: Pair<Part>, meetings: [Meeting], a: Spot, b: Spot) -> B
 }
 
 // Returns true if no gap of unknown length lies between two of the lines. The top is at -1.
-spec fn are_linked(lines: [Line], a: Int, b: Int) -> Bool {
+pub spec fn are_linked(lines: [Line], a: Int, b: Int) -> Bool {
   every at in 0..lines.size {
     if min(a, b) < at <= max(a, b) { not positions.starts_stretch(lines, at) }
   }
 }
 
-spec fn has_just(written: [Number], new: Pair<List<Number>>) -> Bool {
+pub spec fn has_just(written: [Number], new: Pair<List<Number>>) -> Bool {
   (every number in written { new.first.has(number) or new.second.has(number) })
     and every side: Side {
       every number in new.on(side) { written.has(number) }
@@ -106,7 +110,7 @@ spec fn has_just(written: [Number], new: Pair<List<Number>>) -> Bool {
 // `gaps` are the $ lines for lost text between two neighboring lines. If those have the same
 // primes, no gap is of unknown length, and any count is right. And the gaps either say just what
 // the numbers do, or are the ones that a fragment had between the same two lines.
-spec fn describes_gap(
+pub spec fn describes_gap(
   gaps: [Note],
   upper: Number,
   lower: Number,
@@ -177,7 +181,7 @@ spec fn flags_lack_of_room(line: Line, parts: Pair<Part>, new: Pair<List<Number>
 
 // The line and the one above it, or the top, have the same primes, and the last of the lost lines
 // that the part counts between them would be at or below the line itself.
-spec fn is_crowded(part: Part, new: [Number], at: Int) -> Bool {
+pub spec fn is_crowded(part: Part, new: [Number], at: Int) -> Bool {
   upper = positions.above(new, at)
   part.column.lines.get(at) is some(line)
     and new.get(at) is some(lower)
@@ -236,7 +240,9 @@ pub spec fn is_true_move(move: Move, parts: Pair<Part>, lines: [Line]) -> Bool {
   }
 }
 
-spec fn originals(part: Part) -> [TextLine] { references.lines_of_column(part.face, part.column) }
+pub spec fn originals(part: Part) -> [TextLine] {
+  references.lines_of_column(part.face, part.column)
+}
 
 spec fn holds_line(line: Line, part: Part, at: Int, outcome: Outcome) -> Bool {
   originals(part).get(at) is some(original) and holds(line, part.fragment, original, outcome)
@@ -272,7 +278,7 @@ pub proof fn plain_line_keeps_reading(
   }
 }
 
-spec fn cites(below: [Note], name: Str, original: TextLine, outcome: Outcome) -> Bool {
+pub spec fn cites(below: [Note], name: Str, original: TextLine, outcome: Outcome) -> Bool {
   below.has(annotations.source(name, original.reference, original.text, outcome))
 }
 

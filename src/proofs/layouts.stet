@@ -1,7 +1,7 @@
 // What the proofs know about the rows of a joined column.
-part of columns
+part of layouts
 
-spec fn Layout.is_sound(self) -> Bool {
+pub spec fn Layout.is_sound(self) -> Bool {
   are_rows_of(@rows, @numbers)
     and numbers.are_distinct(@rows.map(row => row.number))
     and @numbers.first.size == @parts.first.column.lines.size
@@ -20,7 +20,7 @@ spec fn are_rows_of(rows: [Row], numbered: Pair<List<Number>>) -> Bool {
   }
 }
 
-spec fn is_row_of(row: Row, numbered: Pair<List<Number>>) -> Bool {
+pub spec fn is_row_of(row: Row, numbered: Pair<List<Number>>) -> Bool {
   (row.sources.size == 1
       or (row.sources.size == 2
         and row.sources[0].side is :first
@@ -41,12 +41,12 @@ spec fn comes_before(a: Row, b: Row) -> Bool {
       and b.sources.first()?.side == :second)
 }
 
-proof fn rows_have_just(rows: [Row], written: [Number], numbered: Pair<List<Number>>) {
+pub proof fn rows_have_just(rows: [Row], written: [Number], numbered: Pair<List<Number>>) {
   require are_rows_of(rows, numbered), written == rows.map(row => row.number)
   claim has_just(written, numbered)
 }
 
-spec fn Layout.has_positions(self) -> Bool {
+pub spec fn Layout.has_positions(self) -> Bool {
   every side: Side {
     positions.are_counted(@parts.on(side).column.lines, @positions.on(side))
       and every at in 0..@positions.on(side).size {
@@ -57,13 +57,13 @@ spec fn Layout.has_positions(self) -> Bool {
   }
 }
 
-spec fn Layout.is_gap_above(self, above: [Note], at: Int) -> Bool {
+pub spec fn Layout.is_gap_above(self, above: [Note], at: Int) -> Bool {
   row = @rows.get(at) else return false
   upper = @rows.get(at - 1)?.number else positions.top
   describes_gap(notes.gaps_in(above), upper, row.number, @parts, @numbers)
 }
 
-proof fn kept_gap_is_right(layout: Layout, source: Source, at: Size) {
+pub proof fn kept_gap_is_right(layout: Layout, source: Source, at: Size) {
   require layout.is_sound(), layout.has_positions(), at < layout.rows.size
   require layout.rows[at].sources.has(source), layout.keeps_neighbor(source, at)
 
@@ -74,20 +74,20 @@ proof fn kept_gap_is_right(layout: Layout, source: Source, at: Size) {
   claim layout.is_gap_above(layout.line(source).above, at)
 }
 
-spec fn Layout.is_cited(self, below: [Note], source: Source, outcome: Outcome) -> Bool {
+pub spec fn Layout.is_cited(self, below: [Note], source: Source, outcome: Outcome) -> Bool {
   part = @parts.on(source.side)
   originals(part).get(source.at) is some(original)
     and cites(below, part.fragment, original, outcome)
 }
 
-spec fn Layout.has_room_or_flag(self, below: [Note], source: Source) -> Bool {
+pub spec fn Layout.has_room_or_flag(self, below: [Note], source: Source) -> Bool {
   part = @parts.on(source.side)
   if have_both_text(@parts) and is_crowded(part, @numbers.on(source.side), source.at) {
     below.has(flags.no_room(part.fragment))
   }
 }
 
-spec fn Layout.text_of(self, source: Source) -> Text {
+pub spec fn Layout.text_of(self, source: Source) -> Text {
   @parts.on(source.side).column.lines.get(source.at)?.text else ""
 }
 

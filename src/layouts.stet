@@ -1,0 +1,176 @@
+// Lines up the two fragments' lines of one column, in rows that have the new numbers.
+part proofs/layouts
+
+import ./alignment
+import ./annotations { Outcome }
+import ./columns {
+  Meeting, Misnumbered, Part, Spot, are_as_written, are_linked, are_tidy, can_count, cites,
+  describes_gap, has_just, have_both_text, is_any_beside, is_crowded, is_renumbering, originals,
+  primes_the_unknown,
+}
+import ./doubts
+import ./flags
+import ./fragment { Line }
+import ./notes { Note }
+import ./numbers { Number }
+import ./pair { Pair, Side }
+import ./positions
+
+// A line of the joined column, and the one or two original lines that it's made from.
+pub data Row { number: Number, sources: List<Source> }
+
+pub data Source { side: Side, at: Size }
+
+// `positions` has where each line lies in its own fragment, and `numbers` its new number.
+// `doubtful` has the first line of each stretch whose place the join doesn't fix.
+pub data Layout {
+  parts: Pair<Part>,
+  positions: Pair<List<Number>>,
+  numbers: Pair<List<Number>>,
+  rows: List<Row>,
+  doubtful: Set<Source> = Set(),
+  is_first_on_left: Bool = false,
+}
+
+pub fn Layout.new(take parts: Pair<Part>, meetings: [Meeting]) -> Layout {
+  if share_text(parts) { align(parts, meetings) } else { keep_numbers(parts) }
+}
+
+fn share_text(parts: Pair<Part>) -> Bool {
+  not parts.first.column.lines.is_empty() and not parts.second.column.lines.is_empty()
+}
+
+fn keep_numbers(take parts: Pair<Part>) -> Layout {
+  proved require are_tidy(parts) and not have_both_text(parts)
+  claim result.parts == parts and result.is_sound() and are_as_written(result.numbers, parts)
+
+  written = Pair {
+    first: parts.first.column.lines.map(line => line.number),
+    second: parts.second.column.lines.map(line => line.number),
+  }
+
+  Layout { parts, rows: single_rows(written), positions: written, numbers: written }
+}
+
+fn align(take parts: Pair<Part>, meetings: [Meeting]) -> Layout {
+  claim if succeeds { result.parts == parts and result.is_sound() }
+  claim if succeeds { result.is_first_on_left == is_any_beside(meetings) }
+  claim if succeeds { numbers.are_rising(result.rows.map(row => row.number)) }
+  claim if succeeds {
+    is_renumbering(result.numbers, parts, meetings) and result.has_positions()
+  }
+
+  placed = Pair { first: positions_in(parts, :first), second: positions_in(parts, :second) }
+  joints = meetings.map(meeting => joint_of(meeting, placed))
+  numbered = alignment.renumber(placed, joints)
+  proof counts_through_meetings(parts, meetings, placed, joints, numbered)
+  rows = shared_rows(numbered)
+  var doubtful = Set<Source>()
+  for side in Side.all {
+    for at in doubts.starts(side, placed, joints, numbered) { doubtful.add(Source { side, at }) }
+  }
+
+  Layout {
+    parts,
+    positions: placed,
+    numbers: numbered,
+    rows,
+    doubtful,
+    is_first_on_left: meetings.any(meeting => meeting.placement is :beside),
+  }
+}
+
+fn positions_in(parts: Pair<Part>, side: Side) -> List<Number> {
+  positions.of_lines(parts.on(side).column.lines) catch mistake {
+    fail Misnumbered { side, mistake }
+  }
+}
+
+fn joint_of(meeting: Meeting, placed: Pair<List<Number>>) -> Pair<Number> {
+  var first = placed.first[meeting.lines.first]
+  first.value += meeting.placement.lines_down
+  Pair { first, second: placed.second[meeting.lines.second] }
+}
+
+// Puts the lines in order, and those that have the same number in one row.
+fn shared_rows(numbered: Pair<List<Number>>) -> List<Row> {
+  proved require numbers.are_distinct(numbered.first) and numbers.are_distinct(numbered.second)
+  claim are_rows_of(result, numbered) and numbers.are_rising(result.map(row => row.number))
+
+  singles = single_rows(numbered).sorted_by(row => row.number)
+  prove every row in singles { row.sources.size == 1 and is_row_of(row, numbered) }
+  prove every i in 0..singles.size {
+    every j in 0..i { comes_before(singles[j], singles[i]) }
+  }
+
+  prove are_rows_of(singles, numbered)
+  var rows = List<Row>()
+  for at, single in singles {
+    invariant every row in rows { is_row_of(row, numbered) }
+    invariant numbers.are_rising(rows.map(row => row.number))
+    invariant every i in 0..at {
+      any row in rows { row.sources.has(singles[i].sources[0]) }
+    }
+
+    invariant if rows.last() is some(last) {
+      at > 0
+        and last.number == singles[at - 1].number
+        and last.sources.last() == singles[at - 1].sources[0]
+    }
+
+    if rows.last()?.number == single.number {
+      rows[rows.size - 1].sources.extend(single.sources)
+    } else {
+      rows.push(single)
+    }
+  }
+
+  rows
+}
+
+fn single_rows(numbered: Pair<List<Number>>) -> List<Row> {
+  claim result.size == numbered.first.size + numbered.second.size
+  claim every i, row in result { is_single_row(row, i, numbered) }
+  claim are_rows_of(result, numbered)
+
+  var rows = List<Row>()
+  for side in Side.all {
+    for at, number in numbered.on(side) {
+      rows.push(Row { number, sources: [Source { side, at }] })
+    }
+  }
+
+  rows
+}
+
+pub fn Layout.is_shared(self) -> Bool { share_text(@parts) }
+
+pub fn Layout.line(self, source: Source) -> read Line {
+  @parts.on(source.side).column.lines[source.at]
+}
+
+pub fn Layout.is_last(self, source: Source) -> Bool {
+  source.at == @parts.on(source.side).column.lines.size - 1
+}
+
+// Returns true if the line in row `at` is its fragment's last, and the next is the other's.
+pub fn Layout.is_continued(self, source: Source, at: Int) -> Bool {
+  next = @rows.get(at + 1) else return false
+  @is_last(source) and next.sources.any(other => other.side != source.side)
+}
+
+// Returns true if what's above the line in row `at` is what was above it in its own fragment.
+pub fn Layout.keeps_neighbor(self, source: Source, at: Size) -> Bool {
+  if source.at == 0 or at == 0 { return source.at == at }
+  @rows[at - 1].sources.has(Source { ..source, at: source.at - 1 })
+}
+
+// Returns how many lines are lost above the line in its own fragment, or none if that's unknown.
+pub fn Layout.gap_above(self, source: Source) -> Int? {
+  own = @positions.on(source.side)
+  positions.lines_between(own.get(source.at - 1) else positions.top, own[source.at])
+}
+
+pub fn Layout.gap_above_row(self, at: Int) -> Int? {
+  positions.lines_between(@rows.get(at - 1)?.number else positions.top, @rows[at].number)
+}
