@@ -148,7 +148,7 @@ spec fn ends_as_counted(column: Column, parts: Pair<Part>, new: Pair<List<Number
 }
 
 // Unless a gap of unknown length leaves the end open, it counts just the lines that are still lost.
-spec fn is_end_below(
+pub spec fn is_end_below(
   end: [Note],
   last: Number,
   parts: Pair<Part>,
@@ -162,7 +162,7 @@ spec fn is_end_below(
 }
 
 // How many of the lines that the part counts below its own last line are known to be below `last`.
-spec fn still_lost(part: Part, new: [Number], last: Number) -> Int {
+pub spec fn still_lost(part: Part, new: [Number], last: Number) -> Int {
   own = new.last() else return 0
   if own.primes != last.primes { return 0 }
   max(own.value + notes.known_loss(part.column.end) - last.value, 0)
