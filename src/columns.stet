@@ -7,6 +7,7 @@ import ./combining { Combined }
 import ./flags
 import ./fragment { Column, Line, Mistake }
 import ./layouts { Layout, Row, Source }
+import ./line_flags
 import ./notes { Note }
 import ./numbers { Number }
 import ./pair { Pair, Side }
@@ -219,13 +220,12 @@ fn notes_below(layout: Layout, at: Size, outcome: Outcome) -> List<Note> {
   claim notes.has_no_gap(result) and has_flag(result, outcome)
   claim at < layout.rows.size
     and every source in layout.rows[at].sources { layout.is_cited(result, source, outcome) }
-  claim every source in layout.rows[at].sources { layout.has_room_or_flag(result, source) }
+  claim every source in layout.rows[at].sources {
+    line_flags.has_room_or_flag(layout, result, source)
+  }
 
   row = layout.rows[at]
-  var comments = List<Note>()
-  if flags.for_outcome(outcome) is some(flag) { comments.push(flag) }
-  for source in row.sources { comments.append(questions(layout, source, row.number)) }
-  comments.append(contradictions(layout, at))
+  var comments = line_flags.of(layout, at, outcome)
   for done, source in row.sources {
     invariant every i in 0..done { layout.is_cited(comments, row.sources[i], outcome) }
 
@@ -274,56 +274,6 @@ fn remarks_of(layout: Layout, source: Source, at: Int) -> List<Note> {
   if not layout.is_continued(source, at) { return own }
   name = layout.parts.on(source.side).fragment
   own.map(note => if note.says_rest_is_blank() { annotations.as_comment(name, note) } else { note })
-}
-
-// Flags the first line of a stretch whose place or whose numbers are in doubt.
-fn questions(layout: Layout, source: Source, number: Number) -> List<Note> {
-  var questions = List<Note>()
-  name = layout.parts.on(source.side).fragment
-  if layout.doubtful.has(source) {
-    other = layout.parts.on(source.side.other()).fragment
-    questions.push(flags.unplaced_part(name, other))
-  }
-
-  written = layout.line(source).number
-  if written.primes == 0 and written != number and layout.gap_above(source) is none {
-    questions.push(flags.unprimed_after_gap(name, written))
-  }
-
-  questions
-}
-
-// Flags a line whose new place goes against what a fragment says.
-fn contradictions(layout: Layout, at: Size) -> List<Note> {
-  claim notes.has_no_gap(result)
-  claim at < layout.rows.size
-    and every source in layout.rows[at].sources { layout.has_room_or_flag(result, source) }
-
-  var found = List<Note>()
-  for source in layout.rows[at].sources {
-    if lacks_room(layout, source) {
-      found.push(flags.no_room(layout.parts.on(source.side).fragment))
-    }
-  }
-
-  above = layout.rows.get(at - 1) else return found
-  for source in above.sources {
-    if layout.is_continued(source, at - 1)
-        and layout.line(source).below.any(note => note.says_rest_is_blank()) {
-      found.push(flags.not_blank(layout.parts.on(source.side).fragment))
-    }
-  }
-
-  found
-}
-
-// Returns true if the new numbers leave fewer lines above the line than its fragment counts there.
-fn lacks_room(layout: Layout, source: Source) -> Bool {
-  own = layout.numbers.on(source.side)
-  (upper, lower) = (own.get(source.at - 1) else positions.top, own[source.at])
-  layout.is_shared()
-    and positions.lines_between(upper, lower) is some(room)
-    and room < notes.counted_lines(layout.line(source).above)
 }
 
 // A gap keeps its wording if the join has left it as it was. Otherwise that becomes a comment, and

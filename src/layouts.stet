@@ -5,11 +5,10 @@ import ./alignment
 import ./annotations { Outcome }
 import ./columns {
   Meeting, Misnumbered, Part, Spot, are_as_written, are_linked, are_tidy, can_count, cites,
-  describes_gap, has_just, have_both_text, is_any_beside, is_crowded, is_renumbering, originals,
+  describes_gap, has_just, have_both_text, is_any_beside, is_renumbering, originals,
   primes_the_unknown,
 }
 import ./doubts
-import ./flags
 import ./fragment { Line }
 import ./notes { Note }
 import ./numbers { Number }

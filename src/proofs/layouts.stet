@@ -80,13 +80,6 @@ pub spec fn Layout.is_cited(self, below: [Note], source: Source, outcome: Outcom
     and cites(below, part.fragment, original, outcome)
 }
 
-pub spec fn Layout.has_room_or_flag(self, below: [Note], source: Source) -> Bool {
-  part = @parts.on(source.side)
-  if have_both_text(@parts) and is_crowded(part, @numbers.on(source.side), source.at) {
-    below.has(flags.no_room(part.fragment))
-  }
-}
-
 pub spec fn Layout.text_of(self, source: Source) -> Text {
   @parts.on(source.side).column.lines.get(source.at)?.text else ""
 }

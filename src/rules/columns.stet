@@ -282,7 +282,7 @@ pub spec fn cites(below: [Note], name: Str, original: TextLine, outcome: Outcome
   below.has(annotations.source(name, original.reference, original.text, outcome))
 }
 
-spec fn has_flag(below: [Note], outcome: Outcome) -> Bool {
+pub spec fn has_flag(below: [Note], outcome: Outcome) -> Bool {
   match outcome {
     :single | :merged => true
     :conflict => any note in below {
