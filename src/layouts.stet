@@ -2,11 +2,9 @@
 part proofs/layouts
 
 import ./alignment
-import ./annotations { Outcome }
 import ./columns {
-  Meeting, Misnumbered, Part, Spot, are_as_written, are_linked, are_tidy, can_count, cites,
-  describes_gap, has_just, have_both_text, is_any_beside, is_renumbering, originals,
-  primes_the_unknown,
+  Meeting, Misnumbered, Part, Spot, are_as_written, are_linked, are_tidy, can_count, describes_gap,
+  has_just, have_both_text, is_any_beside, is_renumbering, primes_the_unknown,
 }
 import ./doubts
 import ./fragment { Line }

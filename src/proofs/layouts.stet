@@ -74,12 +74,6 @@ pub proof fn kept_gap_is_right(layout: Layout, source: Source, at: Size) {
   claim layout.is_gap_above(layout.line(source).above, at)
 }
 
-pub spec fn Layout.is_cited(self, below: [Note], source: Source, outcome: Outcome) -> Bool {
-  part = @parts.on(source.side)
-  originals(part).get(source.at) is some(original)
-    and cites(below, part.fragment, original, outcome)
-}
-
 pub spec fn Layout.text_of(self, source: Source) -> Text {
   @parts.on(source.side).column.lines.get(source.at)?.text else ""
 }
