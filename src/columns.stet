@@ -1,5 +1,5 @@
 // Joins two fragments' parts of one column.
-part rules/columns
+part rules/columns, proofs/columns
 
 import ./annotations { Outcome }
 import ./column_ends
@@ -7,6 +7,7 @@ import ./column_notes
 import ./flags
 import ./fragment { Column, Line, Mistake }
 import ./layouts { Layout, Row }
+import ./line_flags
 import ./notes { Note }
 import ./numbers { Number }
 import ./pair { Pair, Side }
@@ -169,23 +170,15 @@ fn joined_line(layout: Layout, at: Size) -> (Line, Outcome) {
     below: column_notes.below_line(layout, at, outcome),
   }
 
+  proof covers_its_number(layout, at, line, outcome)
+  prove joins_its_readings(line, layout.parts, layout.numbers, layout.is_first_on_left)
   (line, outcome)
 }
 
 // Where the readings can't be merged, the line is the first fragment's, and comments quote both.
 fn reading(layout: Layout, row: Row) -> (Text, Outcome) {
   proved require layout.is_sound() and layouts.is_row_of(row, layout.numbers)
-  claim match row.sources {
-    [only] => result.1 is :single and result.0 == layout.text_of(only)
-    [first, second] => is_outcome(
-      result.1,
-      result.0,
-      layout.text_of(first),
-      layout.text_of(second),
-      layout.is_first_on_left,
-    )
-    else => true
-  }
+  claim is_reading_of(layout, row, result.0, result.1)
 
   first = layout.line(row.sources[0]).text
   other = row.sources.get(1) else return (first, :single)

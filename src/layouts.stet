@@ -30,6 +30,8 @@ pub data Layout {
 }
 
 pub fn Layout.new(take parts: Pair<Part>, meetings: [Meeting]) -> Layout {
+  proved require are_tidy(parts)
+
   if share_text(parts) { align(parts, meetings) } else { keep_numbers(parts) }
 }
 

@@ -46,6 +46,18 @@ pub proof fn rows_have_just(rows: [Row], written: [Number], numbered: Pair<List<
   claim has_just(written, numbered)
 }
 
+// Any line that has a row's number is one of that row's sources.
+pub proof fn row_has_its_lines(layout: Layout, at: Size) {
+  require layout.is_sound(), at < layout.rows.size
+  claim every side: Side {
+    every i, number in layout.numbers.on(side) {
+      if number == layout.rows[at].number {
+        any source in layout.rows[at].sources { source.side == side and source.at == i }
+      }
+    }
+  }
+}
+
 pub spec fn Layout.has_positions(self) -> Bool {
   every side: Side {
     positions.are_counted(@parts.on(side).column.lines, @positions.on(side))
@@ -72,10 +84,6 @@ pub proof fn kept_gap_is_right(layout: Layout, source: Source, at: Size) {
   require layout.gap_above(source) == positions.lines_between(upper, layout.rows[at].number)
 
   claim layout.is_gap_above(layout.line(source).above, at)
-}
-
-pub spec fn Layout.text_of(self, source: Source) -> Text {
-  @parts.on(source.side).column.lines.get(source.at)?.text else ""
 }
 
 // Two lines, or a line and the top, have positions with the same primes just if they're linked.
