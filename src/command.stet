@@ -2,9 +2,9 @@
 // done.
 import ./alignment { Clash }
 import ./also { Also }
+import ./column_order { ColumnClash }
 import ./columns { Misnumbered, Placement }
 import ./concordance { Entry }
-import ./faces { ColumnClash }
 import ./flags
 import ./fragment { Fragment, Mistake }
 import ./pair { Pair }

@@ -1,11 +1,10 @@
 // Joins two fragments' parts of one face, by working out which of their columns are the same.
 part proofs/faces
 
-import ./alignment { Clash }
 import ./annotations { Outcome }
+import ./column_order { Placed }
 import ./columns
 import ./combining { Combined }
-import ./doubts
 import ./flags
 import ./fragment { Column, Face, Line }
 import ./notes { Note }
@@ -25,14 +24,6 @@ pub data Move { side: Side, file_line: Int, to: Reference, outcome: Outcome }
 
 pub data Joined { face: Face, moves: List<Move> }
 
-pub data ColumnClash { clash: Clash }
-
-// One fragment's column, and its number on the joined face.
-data Placed { number: Number?, side: Side, at: Size, doubt: Doubt? = none }
-
-// Which columns its place is in doubt among: the other fragment's, or its own fragment's.
-type Doubt = among_others | among_own
-
 pub fn join(parts: Pair<Part>, meetings: [Meeting]) -> Joined {
   proved require parts.first.face.is_tidy() and parts.second.face.is_tidy()
   claim if succeeds {
@@ -43,7 +34,7 @@ pub fn join(parts: Pair<Part>, meetings: [Meeting]) -> Joined {
     every move in result.moves { is_true_move(move, parts.on(move.side), result.face) }
   }
 
-  placed = place_columns(parts, meetings)
+  placed = column_order.of(parts, meetings)
   var face = Face {
     name: parts.first.face.name,
     heading: heading(parts),
@@ -177,88 +168,6 @@ fn is_neighbor_supplied(parts: Pair<Part>, column: Placed, step: Int, placed: [P
       and not parts.on(other.side).face.columns[other.at].lines.is_empty()
   )
 }
-
-// Returns both fragments' columns in their new order.
-fn place_columns(parts: Pair<Part>, meetings: [Meeting]) -> List<Placed> {
-  proved require parts.first.face.is_tidy() and parts.second.face.is_tidy()
-  claim if succeeds { are_grouped(result) }
-
-  var first = as_numbered(parts, :first), second = as_numbered(parts, :second)
-  both = first + second
-  if first.is_empty() or second.is_empty() or both.all(column => column.number is none) {
-    return both
-  }
-
-  prime_after_gaps(edit first, parts.first.face)
-  prime_after_gaps(edit second, parts.second.face)
-  sorted = Pair {
-    first: first.sorted_by(column => position(column)),
-    second: second.sorted_by(column => position(column)),
-  }
-
-  positions = Pair {
-    first: sorted.first.map(column => position(column)),
-    second: sorted.second.map(column => position(column)),
-  }
-
-  joints = meetings.map(meeting => Pair {
-    first: position(first[meeting.columns.first]),
-    second: position(second[meeting.columns.second]),
-  })
-
-  renumbered = alignment.renumber(positions, joints) catch clash { fail ColumnClash { clash } }
-  var placed = List<Placed>()
-  for side in Side.all {
-    doubtful = doubts.starts(side, positions, joints, renumbered)
-    for at, column in sorted.on(side) {
-      doubt: Doubt? = if is_overtaken(column, sorted.on(side)) {
-        :among_own
-      } else if doubtful.has(at) {
-        :among_others
-      } else {
-        none
-      }
-
-      placed.push(Placed { ..column, number: renumbered.on(side)[at], doubt })
-    }
-  }
-
-  prove every column in placed { column.number is not none }
-  placed.sort_by(column => position(column))
-  placed
-}
-
-// Columns with fewer primes are put first, even if their fragment has them later.
-fn is_overtaken(column: Placed, own: [Placed]) -> Bool {
-  own.any(other => other.at > column.at and position(other).primes < position(column).primes)
-}
-
-fn as_numbered(parts: Pair<Part>, side: Side) -> List<Placed> {
-  own = parts.on(side).face.columns
-  List.filled_by(own.size, at => Placed { number: own[at].number, side, at })
-}
-
-// Each new part adds a prime from there on. That goes by the order of the primes before the file's,
-// or a true number that's written after primed ones would come to be counted from them.
-fn prime_after_gaps(edit own: List<Placed>, face: Face) {
-  starts = own.filter(column => goes_on_after_gap(face, column.at))
-  for edit column in own {
-    written = position(column)
-    added = starts.count(start => (position(start).primes, start.at) <= (written.primes, column.at))
-    column.number = Number { ..written, primes: written.primes + added }
-  }
-}
-
-// Returns true if the column follows a gap of columns, and its number leaves no room for them.
-fn goes_on_after_gap(face: Face, at: Size) -> Bool {
-  before = face.columns.get(at - 1) else return false
-  number = before.number else return false
-  face.columns[at].number == Number { ..number, value: number.value + 1 }
-    and before.end.any(note => note.says_columns_are_lost())
-}
-
-// Text with no @column heading could be from any of the other fragment's columns.
-fn position(column: Placed) -> Number { column.number else Number { primes: 1, value: 1 } }
 
 fn piece(parts: Pair<Part>, same: [Placed], side: Side) -> columns.Part {
   spec whole = parts.on(side)

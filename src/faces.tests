@@ -1,3 +1,4 @@
+import ./column_order { ColumnClash }
 import ./reader
 
 // These tests write a face on one line, with "; " for each line break.

@@ -1,18 +1,8 @@
 // Why no two columns of a joined face have the same number, and its moves are true.
 part of faces
 
-spec fn are_grouped(placed: [Placed]) -> Bool {
-  every k in 0..placed.size {
-    every j in 0..k {
-      every i in 0..j {
-        if placed[i].number == placed[k].number { placed[j].number == placed[k].number }
-      }
-    }
-  }
-}
-
 proof fn groups_differ(placed: [Placed]) {
-  require are_grouped(placed)
+  require column_order.are_grouped(placed)
   decreases placed.size
 
   spec groups = placed.chunks_by(column => column.number)

@@ -1,0 +1,107 @@
+// Gives the two fragments' columns of one face their new numbers, and so their order.
+import ./alignment
+import ./doubts
+import ./faces { Meeting, Part }
+import ./fragment { Face }
+import ./numbers { Number }
+import ./pair { Pair, Side }
+
+pub data ColumnClash { clash: alignment.Clash }
+
+// One fragment's column, and its number on the joined face.
+pub data Placed { number: Number?, side: Side, at: Size, doubt: Doubt? = none }
+
+// Which columns its place is in doubt among: the other fragment's, or its own fragment's.
+pub type Doubt = among_others | among_own
+
+// Returns both fragments' columns in their new order.
+pub fn of(parts: Pair<Part>, meetings: [Meeting]) -> List<Placed> {
+  proved require parts.first.face.is_tidy() and parts.second.face.is_tidy()
+  claim if succeeds { are_grouped(result) }
+
+  var first = as_numbered(parts, :first), second = as_numbered(parts, :second)
+  both = first + second
+  if first.is_empty() or second.is_empty() or both.all(column => column.number is none) {
+    return both
+  }
+
+  prime_after_gaps(edit first, parts.first.face)
+  prime_after_gaps(edit second, parts.second.face)
+  sorted = Pair {
+    first: first.sorted_by(column => position(column)),
+    second: second.sorted_by(column => position(column)),
+  }
+
+  positions = Pair {
+    first: sorted.first.map(column => position(column)),
+    second: sorted.second.map(column => position(column)),
+  }
+
+  joints = meetings.map(meeting => Pair {
+    first: position(first[meeting.columns.first]),
+    second: position(second[meeting.columns.second]),
+  })
+
+  renumbered = alignment.renumber(positions, joints) catch clash { fail ColumnClash { clash } }
+  var placed = List<Placed>()
+  for side in Side.all {
+    doubtful = doubts.starts(side, positions, joints, renumbered)
+    for at, column in sorted.on(side) {
+      doubt: Doubt? = if is_overtaken(column, sorted.on(side)) {
+        :among_own
+      } else if doubtful.has(at) {
+        :among_others
+      } else {
+        none
+      }
+
+      placed.push(Placed { ..column, number: renumbered.on(side)[at], doubt })
+    }
+  }
+
+  prove every column in placed { column.number is not none }
+  placed.sort_by(column => position(column))
+  placed
+}
+
+pub spec fn are_grouped(placed: [Placed]) -> Bool {
+  every k in 0..placed.size {
+    every j in 0..k {
+      every i in 0..j {
+        if placed[i].number == placed[k].number { placed[j].number == placed[k].number }
+      }
+    }
+  }
+}
+
+// Columns with fewer primes are put first, even if their fragment has them later.
+fn is_overtaken(column: Placed, own: [Placed]) -> Bool {
+  own.any(other => other.at > column.at and position(other).primes < position(column).primes)
+}
+
+fn as_numbered(parts: Pair<Part>, side: Side) -> List<Placed> {
+  own = parts.on(side).face.columns
+  List.filled_by(own.size, at => Placed { number: own[at].number, side, at })
+}
+
+// Each new part adds a prime from there on. That goes by the order of the primes before the file's,
+// or a true number that's written after primed ones would come to be counted from them.
+fn prime_after_gaps(edit own: List<Placed>, face: Face) {
+  starts = own.filter(column => goes_on_after_gap(face, column.at))
+  for edit column in own {
+    written = position(column)
+    added = starts.count(start => (position(start).primes, start.at) <= (written.primes, column.at))
+    column.number = Number { ..written, primes: written.primes + added }
+  }
+}
+
+// Returns true if the column follows a gap of columns, and its number leaves no room for them.
+fn goes_on_after_gap(face: Face, at: Size) -> Bool {
+  before = face.columns.get(at - 1) else return false
+  number = before.number else return false
+  face.columns[at].number == Number { ..number, value: number.value + 1 }
+    and before.end.any(note => note.says_columns_are_lost())
+}
+
+// Text with no @column heading could be from any of the other fragment's columns.
+fn position(column: Placed) -> Number { column.number else Number { primes: 1, value: 1 } }
