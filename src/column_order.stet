@@ -4,6 +4,7 @@ import ./doubts
 import ./faces { Meeting, Part }
 import ./fragment { Face }
 import ./numbers { Number }
+import ./outer_gaps
 import ./pair { Pair, Side }
 
 pub data ColumnClash { clash: alignment.Clash }
@@ -100,7 +101,7 @@ fn goes_on_after_gap(face: Face, at: Size) -> Bool {
   before = face.columns.get(at - 1) else return false
   number = before.number else return false
   face.columns[at].number == Number { ..number, value: number.value + 1 }
-    and before.end.any(note => note.says_columns_are_lost())
+    and outer_gaps.are_columns_lost_after(before, face)
 }
 
 // Text with no @column heading could be from any of the other fragment's columns.

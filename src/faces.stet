@@ -8,7 +8,6 @@ import ./combining { Combined }
 import ./flags
 import ./fragment { Column, Face, Line }
 import ./notes { Note }
-import ./numbers { Number }
 import ./outer_gaps
 import ./pair { Pair, Side }
 import ./references { Reference, TextLine }
@@ -61,7 +60,7 @@ pub fn join(parts: Pair<Part>, meetings: [Meeting]) -> Joined {
     spec given = pieces
     var joined = columns.join(pieces, number, lines)
     joined.column.comments.append(questions(parts, same))
-    joined.column.end.append(outer_gaps_below(parts, same, placed))
+    joined.column.end.append(outer_gaps.below(same, parts, placed))
     face.columns.push(joined.column)
     prove every move in moves { is_true_move(move, parts.on(move.side), face) }
     for move in joined.moves {
@@ -127,46 +126,9 @@ fn face_notes_of(parts: Pair<Part>, side: Side, placed: [Placed]) -> List<Note> 
   }
 
   own.face.notes.flat_map(note => {
-    if outer_gaps.is_above_columns(note, own.face) {
-      first = placed.first_where(column => column.side == side and column.at == 0)
-        else panic("every column is placed")
-      if not is_neighbor_supplied(parts, first, -1, placed) { return [note] }
-    }
-
+    if outer_gaps.remains_above(note, side, parts, placed) { return [note] }
     combining.displaced(own.fragment, [note])
   })
-}
-
-fn outer_gaps_below(parts: Pair<Part>, same: [Placed], placed: [Placed]) -> List<Note> {
-  var both = Combined()
-  for column in same {
-    part = parts.on(column.side)
-    own = outer_gaps.end_of(part.face.columns[column.at], part.face).outer.map(note => {
-      is_filled = match outer_gaps.loss_below(note, part.face) {
-        some(:columns) => is_neighbor_supplied(parts, column, 1, placed)
-        some(:reverse) => parts.on(column.side.other()).has_text_on_reverse
-        none => false
-      }
-
-      if is_filled { annotations.as_comment(part.fragment, note) } else { note }
-    })
-
-    both.add(column.side, own)
-  }
-
-  both.notes
-}
-
-// Returns true if the other fragment has text in the column whose new number is `step` from this
-// one's.
-fn is_neighbor_supplied(parts: Pair<Part>, column: Placed, step: Int, placed: [Placed]) -> Bool {
-  number = column.number else return false
-  neighbor = Number { ..number, value: number.value + step }
-  placed.any(
-    other => other.number == neighbor
-      and other.side != column.side
-      and not parts.on(other.side).face.columns[other.at].lines.is_empty()
-  )
 }
 
 fn piece(parts: Pair<Part>, same: [Placed], side: Side) -> columns.Part {

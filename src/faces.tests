@@ -1,4 +1,5 @@
 import ./column_order { ColumnClash }
+import ./numbers { Number }
 import ./reader
 
 // These tests write a face on one line, with "; " for each line break.

@@ -1,28 +1,43 @@
-// Finds the outer gaps: those that stand for lost columns or a lost reverse, and so for no lines of
-// the column that they're written next to.
+// The outer gaps are those that stand for lost columns or a lost reverse, and so for no lines of
+// the column that they're written next to. A column is joined without them, and each remains until
+// the other fragment supplies what it stands for.
+import ./annotations
+import ./column_order { Placed }
+import ./combining { Combined }
+import ./faces { Part }
 import ./fragment { Column, Face, Line }
 import ./notes { Note }
+import ./numbers { Number }
+import ./pair { Pair, Side }
 
-pub type Loss = columns | reverse
+type Loss = columns | reverse
 
-// Takes one of the face's own notes.
-pub fn is_above_columns(note: Note, face: Face) -> Bool {
-  note.says_columns_are_lost() and not face.columns.is_empty() and not face.starts_with_column_1()
+// An outer gap is above a face's first @column, or below all of a column's text. `step` leads from
+// that column's number to its neighbor's.
+table Edge | step: Int {
+  above    | -1
+  below    | 1
 }
 
-// Takes a note that's below all of a column's text, and returns none if it isn't an outer gap.
-pub fn loss_below(note: Note, face: Face) -> Loss? {
+// Returns none if the note isn't an outer gap in that place.
+fn loss(note: Note, edge: Edge, face: Face) -> Loss? {
+  if edge is :above and face.starts_with_column_1() { return none }
   if note.says_columns_are_lost() { return :columns }
-  if face.name == "obverse" and note.says_reverse_is_lost() { :reverse } else { none }
+  if edge is :below and face.name == "obverse" and note.says_reverse_is_lost() { return :reverse }
+  none
+}
+
+pub fn are_columns_lost_after(column: Column, face: Face) -> Bool {
+  column.end.any(note => loss(note, :below, face) is some(:columns))
 }
 
 // The notes at a column's end. `outer` has the outer gaps, each with the comments just under it.
-pub data End { own: List<Note> = [], outer: List<Note> = [] }
+data End { own: List<Note> = [], outer: List<Note> = [] }
 
-pub fn end_of(column: Column, face: Face) -> End {
+fn end_of(column: Column, face: Face) -> End {
   var end = End {}, is_outer = false
   for note in column.end {
-    if note.kind is not :comment { is_outer = loss_below(note, face) is not none }
+    if note.kind is not :comment { is_outer = loss(note, :below, face) is not none }
     if is_outer { end.outer.push(note) } else { end.own.push(note) }
   }
 
@@ -45,5 +60,46 @@ pub fn remove(edit column: Column, face: Face) {
     column.end = rest
   } else {
     column.end = own
+  }
+}
+
+// Returns the outer gaps of the columns that are joined into one, as they're written below it.
+pub fn below(same: [Placed], parts: Pair<Part>, placed: [Placed]) -> List<Note> {
+  var both = Combined()
+  for column in same {
+    part = parts.on(column.side)
+    own = end_of(part.face.columns[column.at], part.face).outer.map(note => {
+      if remains(note, :below, column, parts, placed) { return note }
+      annotations.as_comment(part.fragment, note)
+    })
+
+    both.add(column.side, own)
+  }
+
+  both.notes
+}
+
+// Takes one of the notes above that fragment's first @column.
+pub fn remains_above(note: Note, side: Side, parts: Pair<Part>, placed: [Placed]) -> Bool {
+  first = placed.first_where(column => column.side == side and column.at == 0) else return false
+  remains(note, :above, first, parts, placed)
+}
+
+// Returns true for an outer gap where the other fragment has no text: in the neighboring column, by
+// the new numbers, or on the reverse.
+fn remains(note: Note, edge: Edge, column: Placed, parts: Pair<Part>, placed: [Placed]) -> Bool {
+  other = parts.on(column.side.other())
+  match loss(note, edge, parts.on(column.side).face) {
+    none => false
+    some(:reverse) => not other.has_text_on_reverse
+    some(:columns) => {
+      number = column.number else return true
+      neighbor = Number { ..number, value: number.value + edge.step }
+      not placed.any(
+        theirs => theirs.number == neighbor
+          and theirs.side != column.side
+          and not other.face.columns[theirs.at].lines.is_empty()
+      )
+    }
   }
 }
