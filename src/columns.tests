@@ -1,9 +1,8 @@
-import ./reader
+import ./shorthand
 import ./alignment
 
-// These tests write a column on one line, with "; " for each line break.
 fn part_of(name: Str, column: Str) -> Part {
-  fragment = reader.read("@obverse\n@column 1\n" + column.replace("; ", "\n"), name)
+  fragment = shorthand.read("@obverse; @column 1; {column}", name)
   Part { fragment: name, face: "o", column: fragment.faces[0].columns[0] }
 }
 
@@ -11,14 +10,17 @@ fn meet(first: Size, second: Size, placement: Placement = :same_line) -> Meeting
   Meeting { lines: Pair { first, second }, placement }
 }
 
-fn joined(first: Str, second: Str, meetings: [Meeting]) -> Text {
+fn joined_text(first: Str, second: Str, meetings: [Meeting]) -> Text {
   parts = Pair { first: part_of("A", first), second: part_of("B", second) }
-  join(parts, none, meetings).column.transcription().lines().join("; ")
+  join(parts, none, meetings).column.transcription()
+}
+
+fn joined(first: Str, second: Str, meetings: [Meeting]) -> Text {
+  shorthand.of(joined_text(first, second, meetings))
 }
 
 fn without_sources(first: Str, second: Str, meetings: [Meeting]) -> Text {
-  text = joined(first, second, meetings)
-  text.split_text("; ").filter(line => not line.starts_with("# from")).join("; ")
+  shorthand.without_sources(joined_text(first, second, meetings))
 }
 
 test "each line names its sources, followed by their own comments" {
@@ -136,7 +138,7 @@ fn transcribe(column: [RuledLine], side: Side) -> Text {
 // Returns the number of the line above each ruling, counting the lost ones.
 fn ruled_lines(column: Str) -> List<Int> {
   var ruled = List<Int>(), number = 0
-  for line in column.split_text("; ") {
+  for line in column.lines() {
     match notes.parse(line)?.kind {
       none => number = line.cut('.').0.to_int() else panic("the numbers are true")
       some(:gap(length)) => number += length else panic("the gaps are counted")
@@ -152,7 +154,7 @@ test "each ruling is written once where it is on the tablet, or is a comment if 
   column: List<RuledLine>,
 ) {
   if not Side.all.all(side => column.any(line => line.has_text.on(side))) { return }
-  text = joined(transcribe(column, :first), transcribe(column, :second), [])
+  text = joined_text(transcribe(column, :first), transcribe(column, :second), [])
   ruled = ruled_lines(text)
   expect Set.of(ruled).size == ruled.size
   for number in ruled {

@@ -1,10 +1,9 @@
 import ./column_order { ColumnClash }
 import ./numbers { Number }
-import ./reader
+import ./shorthand
 
-// These tests write a face on one line, with "; " for each line break.
 fn part_of(name: Str, face: Str) -> Part {
-  fragment = reader.read("@obverse\n" + face.replace("; ", "\n"), name)
+  fragment = shorthand.read("@obverse; {face}", name)
   Part { fragment: name, face: fragment.faces[0] }
 }
 
@@ -16,9 +15,9 @@ fn meet(first: Size, second: Size) -> Meeting {
 
 fn joined(first: Str, second: Str, meetings: [Meeting]) -> Text {
   face = join(Pair { first: part_of("A", first), second: part_of("B", second) }, meetings).face
-  lines = face.notes.map(note => note.text)
-    + face.columns.flat_map(column => column.transcription().lines().map(line => Text(line)))
-  lines.filter(line => not line.starts_with("# from")).join("; ")
+  written =
+    face.notes.map(note => "{note.text}\n") + face.columns.map(column => column.transcription())
+  shorthand.without_sources(written.join(""))
 }
 
 test "the columns that meet place their neighbors" {

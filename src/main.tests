@@ -2,6 +2,7 @@
 import server/scenarios {
   CommandResult, check_all_or_nothing, check_concurrent, read_file, run_command, write_file,
 }
+import ./shorthand
 
 const left: [u8] = embed "../examples/left.atf"
 const right: [u8] = embed "../examples/right.atf"
@@ -128,10 +129,10 @@ test "a join that can't be made says why" with scenarios {
   })
 }
 
-// Writes the obverses of fragments A and B to the files a and b, with a line break for each "; ".
+// Writes the obverses of fragments A and B to the files a and b.
 fn write_fragments(first: Str, second: Str) {
-  write_file("a", "&A\n@obverse\n{first.replace("; ", "\n")}\n")
-  write_file("b", "&B\n@obverse\n{second.replace("; ", "\n")}\n")
+  write_file("a", "&A\n@obverse\n{shorthand.expand(first)}\n")
+  write_file("b", "&B\n@obverse\n{shorthand.expand(second)}\n")
 }
 
 test "with --beside, a sign that each piece has is written twice" with scenarios {

@@ -1,8 +1,7 @@
-import ./reader
+import ./shorthand
 
-// Takes a column with a semicolon for each line break.
 fn labels(column: Str) -> Text {
-  fragment = reader.read("@obverse\n" + column.replace(";", "\n"), "A")
+  fragment = shorthand.read("@obverse; {column}", "A")
   of_lines(fragment.faces[0].columns[0].lines).map(position => position.label()).join(" ")
 }
 

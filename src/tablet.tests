@@ -1,11 +1,8 @@
 import ./reader
+import ./shorthand
 
-// These tests write a file on one line, with "; " for each line break.
 fn joined(first: Str, first_line: Str, second: Str, second_line: Str) -> Fragment {
-  fragments = Pair {
-    first: reader.read(first.replace("; ", "\n"), "A"),
-    second: reader.read(second.replace("; ", "\n"), "B"),
-  }
+  fragments = Pair { first: shorthand.read(first, "A"), second: shorthand.read(second, "B") }
 
   lines = Pair {
     first: references.find(fragments.first, first_line),
