@@ -1,4 +1,5 @@
-// These tests run the real main on a simulated machine.
+// These tests run the real main on a simulated machine. Those in scenes/ do too, with a file for
+// each subject, and share the helpers here.
 import server/scenarios {
   CommandResult, check_all_or_nothing, check_concurrent, read_file, run_command, write_file,
 }
@@ -48,11 +49,11 @@ const concordance = """
 
   """
 
-const flags = "obverse 4: CONFLICT: the two readings below disagree\n"
+const conflict = "obverse 4: CONFLICT: the two readings below disagree\n"
 
-const example = `left 3 right "1'"`
+pub const example = `left 3 right "1'"`
 
-fn with_tool(scene: fn()) {
+pub fn with_tool(scene: fn()) {
   scenarios.run(main, autostart: false, () => {
     write_file("left", left)
     write_file("right", right)
@@ -60,20 +61,48 @@ fn with_tool(scene: fn()) {
   })
 }
 
-fn refusal(exit_code: u8, message: Str) -> CommandResult {
+fn write_fragments(first: Str, second: Str) {
+  write_file("a", shorthand.expand("&A; @obverse; {first}; "))
+  write_file("b", shorthand.expand("&B; @obverse; {second}; "))
+}
+
+// The files a and b hold fragments A and B. Each is given in shorthand, from below its @obverse.
+pub fn with_fragments(first: Str, second: Str, scene: fn()) {
+  with_tool(() => {
+    write_fragments(first, second)
+    scene()
+  })
+}
+
+pub fn run_join(first: Str, second: Str, arguments: Str) -> CommandResult {
+  var ended = CommandResult {}
+  with_fragments(first, second, () => { ended = run_command(arguments) })
+  ended
+}
+
+// What a join of A and B prints. `text` is the transcription from below its @obverse.
+pub fn printed(text: Str, entries: Str, flags: [Str] = []) -> CommandResult {
+  titles = "fragment,file line,old reference,new reference,outcome"
+  CommandResult {
+    stdout: "&A + B\n@obverse\n{text}\n\n{titles}\n{entries}\n",
+    stderr: flags.map(flag => "{flag}\n").join(""),
+  }
+}
+
+pub fn refusal(exit_code: u8, message: Str) -> CommandResult {
   CommandResult { exit_code, stderr: "tablet-join: {message}\n" }
 }
 
 test "both results are printed, and the flags go to standard error" with scenarios {
   with_tool(() => {
     expect run_command(example)
-      == CommandResult { stdout: "{transcription}\n{concordance}", stderr: flags }
+      == CommandResult { stdout: "{transcription}\n{concordance}", stderr: conflict }
   })
 }
 
 test "--out saves them in a new folder, and never replaces anything" with scenarios {
   with_tool(() => {
-    expect run_command("{example} --out joined") == CommandResult { stderr: flags }
+    expect run_command("{example} --out joined") == CommandResult { stderr: conflict }
     expect read_file("joined/joined.atf") == transcription
     expect read_file("joined/concordance.csv") == "\u{feff}{concordance}"
 
@@ -92,17 +121,6 @@ test "whatever fails, both results are saved or neither" with scenarios {
 
 test "of two runs that save to one folder at once, one saves it whole" with scenarios {
   with_tool(() => check_concurrent("{example} --out joined", "{example} --below --out joined"))
-}
-
-test "--below and --beside say how the fragments lie" with scenarios {
-  with_tool(() => {
-    write_file("a", "@obverse\n1'. [...] a [...]")
-    write_file("b", "@obverse\n1'. [...] b [...]")
-    expect run_command(`a "1'" b "1'"`).stdout.contains("b,2,obverse 1',obverse 1',ambiguous\n")
-    expect run_command(`a "1'" b "1'" --beside`).stdout.contains("\n1'. [...] a [...] b [...]\n")
-    expect run_command(`a "1'" b "1'" --below`).stdout.contains("\n2'. [...] b [...]\n")
-    expect run_command(`a "1'" b "1'" --below --beside`).exit_code == 2
-  })
 }
 
 test "a join that can't be made says why" with scenarios {
@@ -126,40 +144,6 @@ test "a join that can't be made says why" with scenarios {
       == refusal(1, "those lines can't meet: a line would come before line 1")
     expect run_command(`first 1 two "2':1"`)
       == refusal(1, "those lines can't meet: a column would come before column 1")
-  })
-}
-
-// Writes the obverses of fragments A and B to the files a and b.
-fn write_fragments(first: Str, second: Str) {
-  write_file("a", "&A\n@obverse\n{shorthand.expand(first)}\n")
-  write_file("b", "&B\n@obverse\n{shorthand.expand(second)}\n")
-}
-
-test "with --beside, a sign that each piece has is written twice" with scenarios {
-  stdout = """
-    &A + B
-    @obverse
-    1. 1(disz) udu [...] 1(disz)# udu u2
-    # from A obverse 1: 1(disz) udu [...]
-    # from B obverse 1: [...] 1(disz)# udu u2
-    2. u4-kur2-sze3 lu2# [...] lu2-ra inim
-    # from A obverse 2: u4-kur2-sze3 lu2# [...]
-    # from B obverse 2: [...] lu2-ra inim
-
-    fragment,file line,old reference,new reference,outcome
-    A,3,obverse 1,obverse 1,merged
-    A,4,obverse 2,obverse 2,merged
-    B,3,obverse 1,obverse 1,merged
-    B,4,obverse 2,obverse 2,merged
-
-    """
-
-  with_tool(() => {
-    write_fragments(
-      "1. 1(disz) udu [...]; 2. u4-kur2-sze3 lu2# [...]",
-      "1. [...] 1(disz)# udu u2; 2. [...] lu2-ra inim",
-    )
-    expect run_command("a 1 b 1 --beside") == CommandResult { stdout }
   })
 }
 
@@ -196,72 +180,6 @@ test "without --beside, a sign that may be a repeat is flagged" with scenarios {
       "1. [...] 1(disz)# udu u2; 2. [...] a#-wi-[...]",
     )
     expect run_command("a 1 b 1") == CommandResult { stdout, stderr }
-  })
-}
-
-test "a sign that's damaged on both pieces, or restored on one, is shared" with scenarios {
-  stdout = """
-    &A + B
-    @obverse
-    1. a-na be-li2#-ia
-    # from A obverse 1: a-na be-li2#-[...]
-    # from B obverse 1: [...]-li2#-ia
-    2. um-ma ha-am#-mu
-    # from A obverse 2: um-ma ha-am-[...]
-    # from B obverse 2: [... ha]-am#-mu
-    3. ⸢a-na⸣ e2
-    # from A obverse 3: ⸢a-na⸣ [...]
-    # from B obverse 3: [...] ⸢a-na⸣ e2
-    4. qi2-bi2-ma
-    # from A obverse 4: [qi2]-bi2-ma
-    # from B obverse 4: qi2-[bi2-ma]
-
-    fragment,file line,old reference,new reference,outcome
-    A,3,obverse 1,obverse 1,merged
-    A,4,obverse 2,obverse 2,merged
-    A,5,obverse 3,obverse 3,merged
-    A,6,obverse 4,obverse 4,merged
-    B,3,obverse 1,obverse 1,merged
-    B,4,obverse 2,obverse 2,merged
-    B,5,obverse 3,obverse 3,merged
-    B,6,obverse 4,obverse 4,merged
-
-    """
-
-  with_tool(() => {
-    write_fragments(
-      "1. a-na be-li2#-[...]; 2. um-ma ha-am-[...]; 3. ⸢a-na⸣ [...]; 4. [qi2]-bi2-ma",
-      "1. [...]-li2#-ia; 2. [... ha]-am#-mu; 3. [...] ⸢a-na⸣ e2; 4. qi2-[bi2-ma]",
-    )
-    expect run_command("a 1 b 1 --beside") == CommandResult { stdout }
-  })
-}
-
-test "with --beside, the first piece's signs stay on the left" with scenarios {
-  stdout = """
-    &A + B
-    @obverse
-    1. [... re]-a# [... su3]-ra2# re-a
-    # from A obverse 1: [... re]-a# [...]
-    # from B obverse 1: [... su3]-ra2# re-a
-    2. [...] ma# [...] um-ma# [...]
-    # from A obverse 2: [...] ma# [...]
-    # from B obverse 2: [...] um-ma# [...]
-
-    fragment,file line,old reference,new reference,outcome
-    A,3,obverse 1,obverse 1,merged
-    A,4,obverse 2,obverse 2,merged
-    B,3,obverse 1,obverse 1,merged
-    B,4,obverse 2,obverse 2,merged
-
-    """
-
-  with_tool(() => {
-    write_fragments(
-      "1. [... re]-a# [...]; 2. [...] ma# [...]",
-      "1. [... su3]-ra2# re-a; 2. [...] um-ma# [...]",
-    )
-    expect run_command("a 1 b 1 --beside") == CommandResult { stdout }
   })
 }
 
@@ -355,23 +273,6 @@ test "lines are counted across a ruling, a blank space or a seal, unless it's br
       "1'. [a-na] be-li2; $ double ruling; 2'. iti; $ (Blank space); 3'. mu; $ [seal impression]; 4'. lugal; $ seal impression broken; 5'. ki",
     )
     expect run_command(`a 1 b "1'"`) == CommandResult { stdout }
-  })
-}
-
-test "--beside applies only in the column where the named lines meet" with scenarios {
-  stderr = """
-    obverse 1:1: CHECK: the two readings below fit together in more than one way
-    obverse 3:1: CHECK: the two readings below fit together in more than one way
-    reverse 2:1: CHECK: the two readings below fit together in more than one way
-
-    """
-
-  with_tool(() => {
-    layout = "@column 1; 1. *; @column 2; 1. *; 2. *; @column 3; 1. *; @reverse; @column 2; 1. *"
-    write_fragments(layout.replace("*", "[...] a [...]"), layout.replace("*", "[...] b [...]"))
-    joined = run_command(`a "o 2:1" b "o 2:1" --beside`)
-    expect joined.stderr == stderr
-    expect joined.stdout.count(". [...] a [...] b [...]\n# from A obverse 2:") == 2
   })
 }
 
@@ -583,101 +484,6 @@ test "text may follow a blank space" with scenarios {
   with_tool(() => {
     write_fragments("1. a-na be-li2; $ blank space", "1'. iti ab-e3")
     expect run_command(`a 1 b "1'" --below`) == CommandResult { stdout }
-  })
-}
-
-test "--beside doesn't make one sign of two whole ones" with scenarios {
-  stdout = """
-    &A + B
-    @obverse
-    1. [...] udu [...]
-    # CHECK: the two readings below fit together in more than one way
-    # from A obverse 1: [...] udu [...]
-    # from B obverse 1: udu [...]
-    2. [...] udu [...]
-    # CHECK: the two readings below fit together in more than one way
-    # from A obverse 2: [...] udu [...]
-    # from B obverse 2: udu# [...]
-    3. udu# [...]
-    # from A obverse 3: [...] udu# [...]
-    # from B obverse 3: udu# [...]
-    4. a-na be-li2
-    # from A obverse 4: a-na [...]
-    # from B obverse 4: a-na be-li2
-
-    fragment,file line,old reference,new reference,outcome
-    A,3,obverse 1,obverse 1,ambiguous
-    A,4,obverse 2,obverse 2,ambiguous
-    A,5,obverse 3,obverse 3,merged
-    A,6,obverse 4,obverse 4,merged
-    B,3,obverse 1,obverse 1,ambiguous
-    B,4,obverse 2,obverse 2,ambiguous
-    B,5,obverse 3,obverse 3,merged
-    B,6,obverse 4,obverse 4,merged
-
-    """
-
-  stderr = """
-    obverse 1: CHECK: the two readings below fit together in more than one way
-    obverse 2: CHECK: the two readings below fit together in more than one way
-
-    """
-
-  with_tool(() => {
-    write_fragments(
-      "1. [...] udu [...]; 2. [...] udu [...]; 3. [...] udu# [...]; 4. a-na [...]",
-      "1. udu [...]; 2. udu# [...]; 3. udu# [...]; 4. a-na be-li2",
-    )
-    expect run_command("a 1 b 1 --beside") == CommandResult { stdout, stderr }
-  })
-}
-
-test "further pairs join the reverse, where --beside applies too" with scenarios {
-  stdout = """
-    &A + B
-    @obverse
-    1. a-na [be-li2-ia]
-    # from A obverse 1
-    # B alone: beginning broken
-    2. qi2-bi2-ma
-    # from A obverse 2: qi2-bi2-[ma]
-    # from B obverse 1': [qi2-bi2]-ma
-    # A alone: rest broken
-    3. um-ma
-    # from B obverse 2'
-    @reverse
-    1. a-na s,e-ri-ia
-    # from B reverse 1
-    # A alone: beginning broken
-    2. [...] ar-hi-isz [...] li-li-kam [...]
-    # from A reverse 1': [...] ar-hi-isz [...]
-    # from B reverse 2: [...] li-li-kam [...]
-    3. szu-bi-lam
-    # from A reverse 2': szu-bi-[lam]
-    # from B reverse 3: [szu-bi]-lam
-
-    fragment,file line,old reference,new reference,outcome
-    A,3,obverse 1,obverse 1,single
-    A,4,obverse 2,obverse 2,merged
-    A,8,reverse 1',reverse 2,merged
-    A,9,reverse 2',reverse 3,merged
-    B,4,obverse 1',obverse 2,merged
-    B,5,obverse 2',obverse 3,single
-    B,7,reverse 1,reverse 1,single
-    B,8,reverse 2,reverse 2,merged
-    B,9,reverse 3,reverse 3,merged
-
-    """
-
-  with_tool(() => {
-    write_fragments(
-      "1. a-na [be-li2-ia]; 2. qi2-bi2-[ma]; $ rest broken; "
-        + "@reverse; $ beginning broken; 1'. [...] ar-hi-isz [...]; 2'. szu-bi-[lam]",
-      "$ beginning broken; 1'. [qi2-bi2]-ma; 2'. um-ma; "
-        + "@reverse; 1. a-na s,e-ri-ia; 2. [...] li-li-kam [...]; 3. [szu-bi]-lam",
-    )
-    expect run_command(`a "o 2" b "o 1'" --beside --also "r 1' = r 2" --also "r 2' = r 3"`)
-      == CommandResult { stdout }
   })
 }
 
@@ -921,20 +727,6 @@ test "further pairs place the columns of each face" with scenarios {
     expect run_command(
       `a "o 1:1" b "o 1':1'" --also "o 2:1' = o 2':2'" --also "r 1':1' over r 2':1'"`
     ) == CommandResult { stdout }
-  })
-}
-
-test "--beside applies in just the columns that have an = pair, whichever pair is first"
-    with scenarios {
-  with_tool(() => {
-    write_fragments(
-      "1. [...] a [...]; @reverse; 1. [...] c [...]; 2. e",
-      "1'. [...] b [...]; @reverse; 1'. [...] d [...]; 2'. [e]",
-    )
-    stdout = run_command(`a "o 1" b "o 1'" --beside --also "r 1 over r 2'"`).stdout
-    expect stdout.contains("\nA,3,obverse 1,obverse 1,merged\nA,5,reverse 1,reverse 1,ambiguous\n")
-    expect run_command(`a "r 1" b "r 2'" --below --beside --also "o 1 = o 1'"`).stdout == stdout
-    expect run_command(`a "r 1" b "r 2'" --below --beside --also "r 2 under r 1'"`).exit_code == 2
   })
 }
 
@@ -1420,33 +1212,6 @@ test "traces don't hide a tie" with scenarios {
       "1. [...] lugal [...]; 2. [...] x x [...]; 3. [...] x lugal",
     )
     expect run_command("a 1 b 1 --plain") == CommandResult { stdout, stderr }
-  })
-}
-
-test "--beside settles a tie among traces" with scenarios {
-  stdout = """
-    &A + B
-    @obverse
-    1. x [...] x [...] lugal [...]
-    2. a-na [...] be-li2 [...] x x [...]
-    3. um-ma x [...] x lugal
-
-    fragment,file line,old reference,new reference,outcome
-    A,3,obverse 1,obverse 1,merged
-    A,4,obverse 2,obverse 2,merged
-    A,5,obverse 3,obverse 3,merged
-    B,3,obverse 1,obverse 1,merged
-    B,4,obverse 2,obverse 2,merged
-    B,5,obverse 3,obverse 3,merged
-
-    """
-
-  with_tool(() => {
-    write_fragments(
-      "1. x [...] x [...]; 2. a-na [...] be-li2 [...]; 3. um-ma x [...]",
-      "1. [...] lugal [...]; 2. [...] x x [...]; 3. [...] x lugal",
-    )
-    expect run_command("a 1 b 1 --plain --beside") == CommandResult { stdout }
   })
 }
 
