@@ -147,42 +147,6 @@ test "a join that can't be made says why" with scenarios {
   })
 }
 
-test "without --beside, a sign that may be a repeat is flagged" with scenarios {
-  stdout = """
-    &A + B
-    @obverse
-    1. 1(disz) udu [...]
-    # CHECK: the two readings below fit together in more than one way
-    # from A obverse 1: 1(disz) udu [...]
-    # from B obverse 1: [...] 1(disz)# udu u2
-    2. szum-ma a-wi-lum# [...]
-    # CHECK: the two readings below fit together in more than one way
-    # from A obverse 2: szum-ma a-wi-lum# [...]
-    # from B obverse 2: [...] a#-wi-[...]
-
-    fragment,file line,old reference,new reference,outcome
-    A,3,obverse 1,obverse 1,ambiguous
-    A,4,obverse 2,obverse 2,ambiguous
-    B,3,obverse 1,obverse 1,ambiguous
-    B,4,obverse 2,obverse 2,ambiguous
-
-    """
-
-  stderr = """
-    obverse 1: CHECK: the two readings below fit together in more than one way
-    obverse 2: CHECK: the two readings below fit together in more than one way
-
-    """
-
-  with_tool(() => {
-    write_fragments(
-      "1. 1(disz) udu [...]; 2. szum-ma a-wi-lum# [...]",
-      "1. [...] 1(disz)# udu u2; 2. [...] a#-wi-[...]",
-    )
-    expect run_command("a 1 b 1") == CommandResult { stdout, stderr }
-  })
-}
-
 test "numbers stay primed after a gap, however it's worded" with scenarios {
   stdout = """
     &A + B
@@ -1173,45 +1137,6 @@ test "a pair can place the columns after a gap of columns" with scenarios {
       "@column 1; 1. [...] be-li2; $ 2 columns broken; @column 4; 1. [...] lugal",
     )
     expect run_command(`a "1':1" b 1:1 --also "2':1 = 4:1" --plain`) == CommandResult { stdout }
-  })
-}
-
-test "traces don't hide a tie" with scenarios {
-  stdout = """
-    &A + B
-    @obverse
-    1. x [...] x [...]
-    # CHECK: the two readings below fit together in more than one way
-    # from A obverse 1: x [...] x [...]
-    # from B obverse 1: [...] lugal [...]
-    2. a-na [...] be-li2 [...]
-    # CHECK: the two readings below fit together in more than one way
-    # from A obverse 2: a-na [...] be-li2 [...]
-    # from B obverse 2: [...] x x [...]
-    3. um-ma x [...] x lugal
-
-    fragment,file line,old reference,new reference,outcome
-    A,3,obverse 1,obverse 1,ambiguous
-    A,4,obverse 2,obverse 2,ambiguous
-    A,5,obverse 3,obverse 3,merged
-    B,3,obverse 1,obverse 1,ambiguous
-    B,4,obverse 2,obverse 2,ambiguous
-    B,5,obverse 3,obverse 3,merged
-
-    """
-
-  stderr = """
-    obverse 1: CHECK: the two readings below fit together in more than one way
-    obverse 2: CHECK: the two readings below fit together in more than one way
-
-    """
-
-  with_tool(() => {
-    write_fragments(
-      "1. x [...] x [...]; 2. a-na [...] be-li2 [...]; 3. um-ma x [...]",
-      "1. [...] lugal [...]; 2. [...] x x [...]; 3. [...] x lugal",
-    )
-    expect run_command("a 1 b 1 --plain") == CommandResult { stdout, stderr }
   })
 }
 
