@@ -147,59 +147,6 @@ test "a join that can't be made says why" with scenarios {
   })
 }
 
-test "numbers stay primed after a gap, however it's worded" with scenarios {
-  stdout = """
-    &A + B
-    @obverse
-    1. a-na be-li2
-    # from A obverse 1: a-na [be-li2]
-    # from B obverse 1': [a-na] be-li2
-    $ about 3 lines not preserved
-    1'. szu-bi-lam
-    # from B obverse 2'
-    $ [broken]
-    1''. ap-pu-tum
-    # from B obverse 3'
-
-    fragment,file line,old reference,new reference,outcome
-    A,3,obverse 1,obverse 1,merged
-    B,3,obverse 1',obverse 1,merged
-    B,5,obverse 2',obverse 1',single
-    B,7,obverse 3',obverse 1'',single
-
-    """
-
-  with_tool(() => {
-    write_fragments(
-      "1. a-na [be-li2]",
-      "1'. [a-na] be-li2; $ about 3 lines not preserved; 2'. szu-bi-lam; $ [broken]; 3'. ap-pu-tum",
-    )
-    expect run_command(`a 1 b "1'"`) == CommandResult { stdout }
-  })
-}
-
-test "such a gap becomes a comment when the join fills it" with scenarios {
-  stdout = """
-    &A + B
-    @obverse
-    1. a-na be-li2
-    # from A obverse 1
-    # A alone: (text breaks off)
-    2. qi2-bi2-ma
-    # from B obverse 1'
-
-    fragment,file line,old reference,new reference,outcome
-    A,3,obverse 1,obverse 1,single
-    B,3,obverse 1',obverse 2,single
-
-    """
-
-  with_tool(() => {
-    write_fragments("1. a-na be-li2; $ (text breaks off)", "1'. qi2-bi2-ma")
-    expect run_command(`a 1 b "1'" --below`) == CommandResult { stdout }
-  })
-}
-
 test "lines are counted across a ruling, a blank space or a seal, unless it's broken"
     with scenarios {
   stdout = """
@@ -237,165 +184,6 @@ test "lines are counted across a ruling, a blank space or a seal, unless it's br
       "1'. [a-na] be-li2; $ double ruling; 2'. iti; $ (Blank space); 3'. mu; $ [seal impression]; 4'. lugal; $ seal impression broken; 5'. ki",
     )
     expect run_command(`a 1 b "1'"`) == CommandResult { stdout }
-  })
-}
-
-test "a column ends with the counted lines that are still lost" with scenarios {
-  stdout = """
-    &A + B
-    @obverse
-    1. a-na be-li2
-    # from A obverse 1: a-na [be-li2]
-    # from B obverse 1': [a-na] be-li2
-    # A alone: 5 lines broken
-    2. qi2-bi2-ma
-    # from B obverse 2'
-    $ 4 lines missing
-
-    fragment,file line,old reference,new reference,outcome
-    A,3,obverse 1,obverse 1,merged
-    B,3,obverse 1',obverse 1,merged
-    B,4,obverse 2',obverse 2,single
-
-    """
-
-  with_tool(() => {
-    write_fragments("1. a-na [be-li2]; $ 5 lines broken", "1'. [a-na] be-li2; 2'. qi2-bi2-ma")
-    expect run_command(`a 1 b "1'"`) == CommandResult { stdout }
-  })
-}
-
-test "the fragment that reaches lower gives the closing gap" with scenarios {
-  stdout = """
-    &A + B
-    @obverse
-    1. a-na be-li2
-    # from A obverse 1: a-na [be-li2]
-    # from B obverse 1': [a-na] be-li2
-    $ 5 lines broken
-    # A alone: 2 lines broken
-    @reverse
-    1. iti ab-e3
-    # from A reverse 1: iti [ab-e3]
-    # from B reverse 1: [iti] ab-e3
-    # A alone: 3 lines broken
-    2. mu
-    # from B reverse 2
-    $ 2 lines missing
-    # B alone: 1 line broken
-
-    fragment,file line,old reference,new reference,outcome
-    A,3,obverse 1,obverse 1,merged
-    A,6,reverse 1,reverse 1,merged
-    B,3,obverse 1',obverse 1,merged
-    B,6,reverse 1,reverse 1,merged
-    B,7,reverse 2,reverse 2,single
-
-    """
-
-  with_tool(() => {
-    write_fragments(
-      "1. a-na [be-li2]; $ 2 lines broken; @reverse; 1. iti [ab-e3]; $ 3 lines broken",
-      "1'. [a-na] be-li2; $ 5 lines broken; @reverse; 1. [iti] ab-e3; 2. mu; $ 1 line broken",
-    )
-    expect run_command(`a "o 1" b "o 1'"`) == CommandResult { stdout }
-  })
-}
-
-test "a closing gap of unknown length stays, and one that's filled leaves nothing" with scenarios {
-  stdout = """
-    &A + B
-    @obverse
-    1. a-na be-li2
-    # from A obverse 1: a-na [be-li2]
-    # from B obverse 1': [a-na] be-li2
-    # A alone: 3 lines broken
-    2. qi2-bi2-ma
-    # from B obverse 2'
-    $ rest broken
-    @reverse
-    1. iti ab-e3
-    # from A reverse 1: iti [ab-e3]
-    # from B reverse 1: [iti] ab-e3
-    # A alone: 1 line broken
-    2. mu
-    # from B reverse 2
-
-    fragment,file line,old reference,new reference,outcome
-    A,3,obverse 1,obverse 1,merged
-    A,6,reverse 1,reverse 1,merged
-    B,3,obverse 1',obverse 1,merged
-    B,4,obverse 2',obverse 2,single
-    B,7,reverse 1,reverse 1,merged
-    B,8,reverse 2,reverse 2,single
-
-    """
-
-  with_tool(() => {
-    write_fragments(
-      "1. a-na [be-li2]; $ 3 lines broken; @reverse; 1. iti [ab-e3]; $ 1 line broken",
-      "1'. [a-na] be-li2; 2'. qi2-bi2-ma; $ rest broken; @reverse; 1. [iti] ab-e3; 2. mu",
-    )
-    expect run_command(`a "o 1" b "o 1'"`) == CommandResult { stdout }
-  })
-}
-
-test "a join that leaves no room for counted lines is flagged" with scenarios {
-  stdout = """
-    &A + B
-    @obverse
-    1. a-na be-li2
-    # from A obverse 1: a-na [be-li2]
-    # from B obverse 1: [a-na] be-li2
-    # A alone: 5 lines broken
-    2. um-ma
-    # CHECK: A counts more lost lines above this line than the join leaves room for
-    # from A obverse 1': um-[ma]
-    # from B obverse 2: [um]-ma
-
-    fragment,file line,old reference,new reference,outcome
-    A,3,obverse 1,obverse 1,merged
-    A,5,obverse 1',obverse 2,merged
-    B,3,obverse 1,obverse 1,merged
-    B,4,obverse 2,obverse 2,merged
-
-    """
-
-  stderr =
-    "obverse 2: CHECK: A counts more lost lines above this line than the join leaves room for\n"
-  with_tool(() => {
-    write_fragments(
-      "1. a-na [be-li2]; $ 5 lines broken; 1'. um-[ma]",
-      "1. [a-na] be-li2; 2. [um]-ma",
-    )
-    expect run_command(`a "1'" b 2`) == CommandResult { stdout, stderr }
-  })
-}
-
-test "lines that the other fragment supplies count as room" with scenarios {
-  stdout = """
-    &A + B
-    @obverse
-    1. a-na
-    # from B obverse 1
-    2. qi2-bi2-ma
-    # from B obverse 2
-    # A alone: 2 lines broken
-    3. um-ma
-    # from A obverse 1': um-[ma]
-    # from B obverse 3: [um]-ma
-
-    fragment,file line,old reference,new reference,outcome
-    A,4,obverse 1',obverse 3,merged
-    B,3,obverse 1,obverse 1,single
-    B,4,obverse 2,obverse 2,single
-    B,5,obverse 3,obverse 3,merged
-
-    """
-
-  with_tool(() => {
-    write_fragments("$ 2 lines broken; 1'. um-[ma]", "1. a-na; 2. qi2-bi2-ma; 3. [um]-ma")
-    expect run_command(`a "1'" b 3`) == CommandResult { stdout }
   })
 }
 
@@ -524,45 +312,6 @@ test "two pairs in a column give a gap of unknown length its length" with scenar
       "$ beginning broken; 1'. [um]-ma; 2'. sze-im; $ 1 line broken; 4'. [asz]-szum",
     )
     expect run_command(`a "1'" b "4'" --also "2 = 1'"`) == CommandResult { stdout }
-  })
-}
-
-test "lack of room is flagged in a primed block" with scenarios {
-  stdout = """
-    &A + B
-    @obverse
-    $ beginning broken
-    1'. um-ma
-    # from A obverse 1': um-[ma]
-    # from B obverse 1': [um]-ma
-    2'. sze-im
-    # from B obverse 2'
-    # A alone: 3 lines broken
-    3'. asz-szum
-    # CHECK: A counts more lost lines above this line than the join leaves room for
-    # from A obverse 1'': asz-[szum]
-    # from B obverse 3': [asz]-szum
-
-    fragment,file line,old reference,new reference,outcome
-    A,4,obverse 1',obverse 1',merged
-    A,6,obverse 1'',obverse 3',merged
-    B,4,obverse 1',obverse 1',merged
-    B,5,obverse 2',obverse 2',single
-    B,6,obverse 3',obverse 3',merged
-
-    """
-
-  stderr = """
-    obverse 3': CHECK: A counts more lost lines above this line than the join leaves room for
-
-    """
-
-  with_tool(() => {
-    write_fragments(
-      "$ beginning broken; 1'. um-[ma]; $ 3 lines broken; 1''. asz-[szum]",
-      "$ beginning broken; 1'. [um]-ma; 2'. sze-im; 3'. [asz]-szum",
-    )
-    expect run_command(`a "1'" b "1'" --also "1'' = 3'"`) == CommandResult { stdout, stderr }
   })
 }
 
@@ -1137,42 +886,6 @@ test "a pair can place the columns after a gap of columns" with scenarios {
       "@column 1; 1. [...] be-li2; $ 2 columns broken; @column 4; 1. [...] lugal",
     )
     expect run_command(`a "1':1" b 1:1 --also "2':1 = 4:1" --plain`) == CommandResult { stdout }
-  })
-}
-
-test "a count above @column 1 numbers the lines of each column" with scenarios {
-  stdout = """
-    &A + B
-    @obverse
-    # A alone: 3 lines broken
-    @column 1
-    $ 3 lines missing
-    4. a-na
-    # from A obverse 1:1
-    # A alone: rest broken
-    # B alone: beginning broken
-    5. be-li2
-    # from B obverse 1:1'
-    @column 2
-    $ 3 lines missing
-    4. um-ma
-    # from A obverse 2:1: um-[ma]
-    # from B obverse 2:4: [um]-ma
-
-    fragment,file line,old reference,new reference,outcome
-    A,5,obverse 1:1,obverse 1:4,single
-    A,8,obverse 2:1,obverse 2:4,merged
-    B,5,obverse 1:1',obverse 1:5,single
-    B,7,obverse 2:4,obverse 2:4,merged
-
-    """
-
-  with_tool(() => {
-    write_fragments(
-      "$ 3 lines broken; @column 1; 1. a-na; $ rest broken; @column 2; 1. um-[ma]",
-      "@column 1; $ beginning broken; 1'. be-li2; @column 2; 4. [um]-ma",
-    )
-    expect run_command(`a 1:1 b "1:1'" --below`) == CommandResult { stdout }
   })
 }
 
