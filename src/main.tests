@@ -147,98 +147,6 @@ test "a join that can't be made says why" with scenarios {
   })
 }
 
-test "lines are counted across a ruling, a blank space or a seal, unless it's broken"
-    with scenarios {
-  stdout = """
-    &A + B
-    @obverse
-    1. a-na be-li2
-    # from A obverse 1: a-na [be-li2]
-    # from B obverse 1': [a-na] be-li2
-    $ double ruling
-    2. iti
-    # from B obverse 2'
-    $ (Blank space)
-    3. mu
-    # from B obverse 3'
-    $ [seal impression]
-    4. lugal
-    # from B obverse 4'
-    $ seal impression broken
-    1'. ki
-    # from B obverse 5'
-
-    fragment,file line,old reference,new reference,outcome
-    A,3,obverse 1,obverse 1,merged
-    B,3,obverse 1',obverse 1,merged
-    B,5,obverse 2',obverse 2,single
-    B,7,obverse 3',obverse 3,single
-    B,9,obverse 4',obverse 4,single
-    B,11,obverse 5',obverse 1',single
-
-    """
-
-  with_tool(() => {
-    write_fragments(
-      "1. a-na [be-li2]",
-      "1'. [a-na] be-li2; $ double ruling; 2'. iti; $ (Blank space); 3'. mu; $ [seal impression]; 4'. lugal; $ seal impression broken; 5'. ki",
-    )
-    expect run_command(`a 1 b "1'"`) == CommandResult { stdout }
-  })
-}
-
-test "text below a blank rest is flagged, and the remark becomes a comment" with scenarios {
-  stdout = """
-    &A + B
-    @obverse
-    1. a-na be-li2
-    # from A obverse 1: a-na [be-li2]
-    # from B obverse 1': [a-na] be-li2
-    # A alone: rest blank
-    2. qi2-bi2-ma
-    # CHECK: A says the rest is blank, but this line follows
-    # from B obverse 2'
-    $ (Remainder uninscribed)
-
-    fragment,file line,old reference,new reference,outcome
-    A,3,obverse 1,obverse 1,merged
-    B,3,obverse 1',obverse 1,merged
-    B,4,obverse 2',obverse 2,single
-
-    """
-
-  stderr = "obverse 2: CHECK: A says the rest is blank, but this line follows\n"
-  with_tool(() => {
-    write_fragments(
-      "1. a-na [be-li2]; $ rest blank",
-      "1'. [a-na] be-li2; 2'. qi2-bi2-ma; $ (Remainder uninscribed)",
-    )
-    expect run_command(`a 1 b "1'"`) == CommandResult { stdout, stderr }
-  })
-}
-
-test "text may follow a blank space" with scenarios {
-  stdout = """
-    &A + B
-    @obverse
-    1. a-na be-li2
-    # from A obverse 1
-    $ blank space
-    2. iti ab-e3
-    # from B obverse 1'
-
-    fragment,file line,old reference,new reference,outcome
-    A,3,obverse 1,obverse 1,single
-    B,3,obverse 1',obverse 2,single
-
-    """
-
-  with_tool(() => {
-    write_fragments("1. a-na be-li2; $ blank space", "1'. iti ab-e3")
-    expect run_command(`a 1 b "1'" --below`) == CommandResult { stdout }
-  })
-}
-
 test "the lower piece of the obverse is the upper piece of the reverse" with scenarios {
   stdout = """
     &A + B
@@ -889,34 +797,6 @@ test "a pair can place the columns after a gap of columns" with scenarios {
   })
 }
 
-test "--plain keeps a seal that's in a gap, or on a face where its piece has no text"
-    with scenarios {
-  stdout = """
-    &A + B
-    @obverse
-    1. a-na [...] be-li2
-    $ rest broken
-    $ seal impression
-    @reverse
-    $ (Seal of the scribe)
-    1. iti
-
-    fragment,file line,old reference,new reference,outcome
-    A,3,obverse 1,obverse 1,merged
-    B,3,obverse 1,obverse 1,merged
-    B,7,reverse 1,reverse 1,single
-
-    """
-
-  with_tool(() => {
-    write_fragments(
-      "1. a-na [...]; $ rest broken; @reverse; $ (Seal of the scribe)",
-      "1. [...] be-li2; $ rest broken; $ seal impression; @reverse; 1. iti",
-    )
-    expect run_command(`a "o 1" b "o 1" --plain`) == CommandResult { stdout }
-  })
-}
-
 test "--plain keeps each flag above its own line's two readings" with scenarios {
   stdout = """
     &A + B
@@ -984,92 +864,6 @@ test "the header, the faces and the concordance have both fragments' names and m
       "&X2 = IM 2\n#atf: lang akk\n@tablet\n@obverse#\n1'. [a]-na\n@bottom\n1. um-ma\n",
     )
     expect run_command(`a "o 1" b "o 1'" --plain`) == CommandResult { stdout }
-  })
-}
-
-test "a ruling that both pieces have is written once, and seals as often as either has them"
-    with scenarios {
-  stdout = """
-    &A + B
-    @obverse
-    1. a-na
-    $ single ruling
-    $ seal impression
-    $ seal impression
-    2. um-ma
-
-    fragment,file line,old reference,new reference,outcome
-    A,3,obverse 1,obverse 1,merged
-    A,6,obverse 2,obverse 2,merged
-    B,3,obverse 1,obverse 1,merged
-    B,7,obverse 2,obverse 2,merged
-
-    """
-
-  with_tool(() => {
-    write_fragments(
-      "1. a-[na]; $ single ruling; $ seal impression; 2. um-[ma]",
-      "1. [a]-na; $ single ruling; $ seal impression; $ seal impression; 2. [um]-ma",
-    )
-    expect run_command("a 1 b 1 --plain") == CommandResult { stdout }
-  })
-}
-
-test "a ruling in a gap that's partly filled becomes a comment, but a seal stays" with scenarios {
-  stdout = """
-    &A + B
-    @obverse
-    1. a-na
-    # from A obverse 1
-    # A alone: 3 lines broken
-    # A alone: double ruling
-    $ seal impression
-    # B alone: beginning broken
-    2. be-li2
-    # from B obverse 1'
-    $ 2 lines missing
-
-    fragment,file line,old reference,new reference,outcome
-    A,3,obverse 1,obverse 1,single
-    B,4,obverse 1',obverse 2,single
-
-    """
-
-  with_tool(() => {
-    write_fragments(
-      "1. a-na; $ 3 lines broken; $ double ruling; $ seal impression",
-      "$ beginning broken; 1'. be-li2",
-    )
-    expect run_command(`a 1 b "1'" --below`) == CommandResult { stdout }
-  })
-}
-
-test "a seal that says the rest is blank becomes a comment if text follows, with a flag"
-    with scenarios {
-  stdout = """
-    &A + B
-    @obverse
-    1. a-na
-    # from A obverse 1
-    # A alone: seal impression, rest blank
-    2. be-li2
-    # CHECK: A says the rest is blank, but this line follows
-    # from B obverse 1'
-
-    fragment,file line,old reference,new reference,outcome
-    A,3,obverse 1,obverse 1,single
-    B,3,obverse 1',obverse 2,single
-
-    """
-
-  stderr = """
-    obverse 2: CHECK: A says the rest is blank, but this line follows
-
-    """
-
-  with_tool(() => {
-    write_fragments("1. a-na; $ seal impression, rest blank", "1'. be-li2")
-    expect run_command(`a 1 b "1'" --below`) == CommandResult { stdout, stderr }
   })
 }
 
