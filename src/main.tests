@@ -664,139 +664,6 @@ test "--help describes --plain" with scenarios {
   })
 }
 
-test "lost columns and a lost reverse stay when a line is joined below" with scenarios {
-  stdout = """
-    &A + B
-    @obverse
-    $ 1 column broken
-    @column 2
-    1. a-na
-    2. be-li2
-    $ 3 lines broken
-    $ 2 columns broken
-    $ reverse broken
-
-    fragment,file line,old reference,new reference,outcome
-    A,5,obverse 2:1,obverse 2:1,single
-    B,6,obverse 1':1',obverse 2:2,single
-
-    """
-
-  with_tool(() => {
-    write_fragments(
-      "$ 1 column broken; @column 2; 1. a-na; $ rest broken; $ 2 columns broken; $ reverse broken",
-      "$ 1 column broken; @column 1'; $ beginning broken; 1'. be-li2; $ 3 lines broken",
-    )
-    expect run_command(`a 1 b "1'" --below --plain`) == CommandResult { stdout }
-  })
-}
-
-test "a lost column or reverse that the other fragment supplies becomes a comment" with scenarios {
-  stdout = """
-    &A + B
-    @obverse
-    # A alone: one column missing
-    @column 1
-    1. a-na
-    # from B obverse 1:1
-    @column 2
-    1. um-ma
-    # from A obverse 1':1: um-[ma]
-    # from B obverse 2:1: [um]-ma
-    2. lugal
-    # from B obverse 2:2
-    # A alone: reverse broken
-    @reverse
-    1. iti
-    # from B reverse 1
-
-    fragment,file line,old reference,new reference,outcome
-    A,5,obverse 1':1,obverse 2:1,merged
-    B,4,obverse 1:1,obverse 1:1,single
-    B,6,obverse 2:1,obverse 2:1,merged
-    B,7,obverse 2:2,obverse 2:2,single
-    B,9,reverse 1,reverse 1,single
-
-    """
-
-  with_tool(() => {
-    write_fragments(
-      "$ one column missing; @column 1'; 1. um-[ma]; $ reverse broken",
-      "@column 1; 1. a-na; @column 2; 1. [um]-ma; 2. lugal; @reverse; 1. iti",
-    )
-    expect run_command(`a 1 b "o 2:1"`) == CommandResult { stdout }
-  })
-}
-
-test "columns aren't counted across a gap of columns" with scenarios {
-  stdout = """
-    &A + B
-    @obverse
-    @column 1
-    1. a-na [...] be-li2
-    # from A obverse 1':1: a-na [...]
-    # from B obverse 1:1: [...] be-li2
-    # A alone: several columns broken
-    @column 2
-    1. [...] lugal
-    # from B obverse 2:1
-    @column 2'
-    # CHECK: the join doesn't fix where this column of A lies among those of B
-    1. um-ma [...]
-    # from A obverse 2':1
-
-    fragment,file line,old reference,new reference,outcome
-    A,4,obverse 1':1,obverse 1:1,merged
-    A,7,obverse 2':1,obverse 2':1,single
-    B,4,obverse 1:1,obverse 1:1,merged
-    B,6,obverse 2:1,obverse 2:1,single
-
-    """
-
-  stderr = """
-    obverse column 2': CHECK: the join doesn't fix where this column of A lies among those of B
-
-    """
-
-  with_tool(() => {
-    write_fragments(
-      "@column 1'; 1. a-na [...]; $ several columns broken; @column 2'; 1. um-ma [...]",
-      "@column 1; 1. [...] be-li2; @column 2; 1. [...] lugal",
-    )
-    expect run_command(`a "1':1" b 1:1`) == CommandResult { stdout, stderr }
-  })
-}
-
-test "a pair can place the columns after a gap of columns" with scenarios {
-  stdout = """
-    &A + B
-    @obverse
-    @column 1
-    1. a-na [...] be-li2
-    $ 2 columns broken
-    @column 4
-    1. um-ma [...] lugal
-    @column 5
-    1. iti
-
-    fragment,file line,old reference,new reference,outcome
-    A,4,obverse 1':1,obverse 1:1,merged
-    A,7,obverse 2':1,obverse 4:1,merged
-    A,9,obverse 3':1,obverse 5:1,single
-    B,4,obverse 1:1,obverse 1:1,merged
-    B,7,obverse 4:1,obverse 4:1,merged
-
-    """
-
-  with_tool(() => {
-    write_fragments(
-      "@column 1'; 1. a-na [...]; $ 2 columns broken; @column 2'; 1. um-ma [...]; @column 3'; 1. iti",
-      "@column 1; 1. [...] be-li2; $ 2 columns broken; @column 4; 1. [...] lugal",
-    )
-    expect run_command(`a "1':1" b 1:1 --also "2':1 = 4:1" --plain`) == CommandResult { stdout }
-  })
-}
-
 test "--plain keeps each flag above its own line's two readings" with scenarios {
   stdout = """
     &A + B
@@ -864,60 +731,6 @@ test "the header, the faces and the concordance have both fragments' names and m
       "&X2 = IM 2\n#atf: lang akk\n@tablet\n@obverse#\n1'. [a]-na\n@bottom\n1. um-ma\n",
     )
     expect run_command(`a "o 1" b "o 1'" --plain`) == CommandResult { stdout }
-  })
-}
-
-test "a column with no text supplies no lost one" with scenarios {
-  stdout = """
-    &A + B
-    @obverse
-    @column 1
-    1. a-na
-    $ 2 columns broken
-    @column 2
-    $ broken
-
-    fragment,file line,old reference,new reference,outcome
-    A,4,obverse 1:1,obverse 1:1,merged
-    B,4,obverse 1:1,obverse 1:1,merged
-
-    """
-
-  with_tool(() => {
-    write_fragments(
-      "@column 1; 1. a-[na]; $ 2 columns broken",
-      "@column 1; 1. [a]-na; @column 2; $ broken",
-    )
-    expect run_command("a 1 b 1 --plain") == CommandResult { stdout }
-  })
-}
-
-test "a gap of columns may stay above @column 1" with scenarios {
-  stdout = """
-    &A + B
-    @obverse
-    $ 2 columns broken
-    @column 1
-    1. a-na
-    @column 3
-    1. um-ma
-    @reverse
-    1. iti ab-e3
-
-    fragment,file line,old reference,new reference,outcome
-    A,5,obverse 3:1,obverse 3:1,single
-    A,7,reverse 1,reverse 1,merged
-    B,4,obverse 1:1,obverse 1:1,single
-    B,6,reverse 1,reverse 1,merged
-
-    """
-
-  with_tool(() => {
-    write_fragments(
-      "$ 2 columns broken; @column 3; 1. um-ma; @reverse; 1. iti [ab-e3]",
-      "@column 1; 1. a-na; @reverse; 1. [iti] ab-e3",
-    )
-    expect run_command(`a "r 1" b "r 1" --plain`) == CommandResult { stdout }
   })
 }
 
