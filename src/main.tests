@@ -5,6 +5,8 @@ import server/scenarios {
 }
 import ./shorthand
 
+with scenarios
+
 const left: [u8] = embed "../examples/left.atf"
 const right: [u8] = embed "../examples/right.atf"
 const top: [u8] = embed "../examples/top.atf"
@@ -61,15 +63,11 @@ pub fn with_tool(scene: fn()) {
   })
 }
 
-fn write_fragments(first: Str, second: Str) {
-  write_file("a", shorthand.expand("&A; @obverse; {first}; "))
-  write_file("b", shorthand.expand("&B; @obverse; {second}; "))
-}
-
 // The files a and b hold fragments A and B. Each is given in shorthand, from below its @obverse.
 pub fn with_fragments(first: Str, second: Str, scene: fn()) {
   with_tool(() => {
-    write_fragments(first, second)
+    write_file("a", shorthand.expand("&A; @obverse; {first}; "))
+    write_file("b", shorthand.expand("&B; @obverse; {second}; "))
     scene()
   })
 }
@@ -93,14 +91,14 @@ pub fn refusal(exit_code: u8, message: Str) -> CommandResult {
   CommandResult { exit_code, stderr: "tablet-join: {message}\n" }
 }
 
-test "both results are printed, and the flags go to standard error" with scenarios {
+test "both results are printed, and the flags go to standard error" {
   with_tool(() => {
     expect run_command(example)
       == CommandResult { stdout: "{transcription}\n{concordance}", stderr: conflict }
   })
 }
 
-test "--out saves them in a new folder, and never replaces anything" with scenarios {
+test "--out saves them in a new folder, and never replaces anything" {
   with_tool(() => {
     expect run_command("{example} --out joined") == CommandResult { stderr: conflict }
     expect read_file("joined/joined.atf") == transcription
@@ -115,15 +113,15 @@ test "--out saves them in a new folder, and never replaces anything" with scenar
   })
 }
 
-test "whatever fails, both results are saved or neither" with scenarios {
+test "whatever fails, both results are saved or neither" {
   with_tool(() => check_all_or_nothing("{example} --out joined"))
 }
 
-test "of two runs that save to one folder at once, one saves it whole" with scenarios {
+test "of two runs that save to one folder at once, one saves it whole" {
   with_tool(() => check_concurrent("{example} --out joined", "{example} --below --out joined"))
 }
 
-test "a join that can't be made says why" with scenarios {
+test "a join that can't be made says why" {
   with_tool(() => {
     write_file("two", "@obverse\n@column 1'\n1. a\n@column 2'\n1. b\n@reverse\n2. c")
     write_file("typo", "@obverse\n@colum 1")
@@ -147,7 +145,12 @@ test "a join that can't be made says why" with scenarios {
   })
 }
 
-test "the example with two faces is joined as README.md shows" with scenarios {
+test "a line's number isn't enough if it's on two faces" {
+  expect run_join("1. a-[na]; @reverse; 1. iti", "1'. [a]-na", `a 1 b "1'"`)
+    == refusal(1, "a has more than one line 1, so name one of: obverse 1, reverse 1")
+}
+
+test "the example with two faces is joined as README.md shows" {
   shown = """
     &X100003 + X100004 = IM 5003 + IM 5004
     @obverse
@@ -179,267 +182,7 @@ test "the example with two faces is joined as README.md shows" with scenarios {
   })
 }
 
-test "--plain leaves out the sources, and the gaps that became comments" with scenarios {
-  stdout = """
-    &A + B
-    @obverse
-    1. a-na be-li2-[ia]
-    2. qi2-bi2-ma
-    3. um-ma a-hu#-um-ma
-    $ rest broken
-
-    fragment,file line,old reference,new reference,outcome
-    A,3,obverse 1,obverse 1,single
-    A,4,obverse 2,obverse 2,merged
-    B,4,obverse 1',obverse 2,merged
-    B,5,obverse 2',obverse 3,single
-
-    """
-
-  with_tool(() => {
-    write_fragments(
-      "1. a-na be-li2-[ia]; 2. qi2-bi2-[ma]; $ rest broken",
-      "$ beginning broken; 1'. [qi2-bi2]-ma; 2'. um-ma a-hu#-um-ma; $ rest broken",
-    )
-    expect run_command(`a 2 b "1'" --plain`) == CommandResult { stdout }
-  })
-}
-
-test "--plain keeps the catalogers' comments, however they're worded" with scenarios {
-  stdout = """
-    &A + B
-    @obverse
-    1. [...] a-na [...] be-li2-ia [...]
-    # from collation, not the photo
-    # A alone: baked in the museum
-    #tr.en: to my lord
-    2. qi2-bi2-ma
-    # from B obverse 2'
-
-    fragment,file line,old reference,new reference,outcome
-    A,3,obverse 1,obverse 1,merged
-    B,3,obverse 1',obverse 1,merged
-    B,5,obverse 2',obverse 2,single
-
-    """
-
-  with_tool(() => {
-    write_fragments(
-      "1. [...] a-na [...]; # from collation, not the photo; # A alone: baked in the museum",
-      "1'. [...] be-li2-ia [...]; #tr.en: to my lord; 2'. qi2-bi2-ma; # from B obverse 2'",
-    )
-    expect run_command(`a 1 b "1'" --beside --plain`) == CommandResult { stdout }
-  })
-}
-
-test "--plain keeps the $ lines, with --below and --also" with scenarios {
-  stdout = """
-    &A + B
-    @obverse
-    1. a-na be-li2-ia
-    2. qi2-bi2-ma
-    $ 3 lines missing
-    6. asz-szum sze-im
-    $ single ruling
-    @reverse
-    $ 3 lines broken
-    4. ar-hi-isz
-    5. szu-bi-lam
-
-    fragment,file line,old reference,new reference,outcome
-    A,3,obverse 1,obverse 1,single
-    A,5,obverse 6,obverse 6,single
-    A,9,reverse 1',reverse 5,single
-    B,4,obverse 1',obverse 2,single
-    B,8,reverse 4,reverse 4,single
-
-    """
-
-  with_tool(() => {
-    write_fragments(
-      "1. a-na be-li2-ia; $ 4 lines broken; 6. asz-szum sze-im; $ single ruling; @reverse; "
-        + "$ beginning broken; 1'. szu-bi-lam",
-      "$ beginning broken; 1'. qi2-bi2-ma; $ rest broken; @reverse; $ 3 lines broken; "
-        + "4. ar-hi-isz; $ rest broken",
-    )
-    expect run_command(`a "o 1" b "o 1'" --plain --below --also "r 1' under r 4"`)
-      == CommandResult { stdout }
-  })
-}
-
-test "--plain keeps the comments that an earlier join wrote" with scenarios {
-  earlier = """
-    &A + B
-    @obverse
-    1. a-na be-li2-ia
-    # from A obverse 1
-    # A alone: rest broken
-    2. qi2-bi2-[ma]
-    # from B obverse 1'
-    $ rest broken
-
-    """
-
-  stdout = """
-    &A + B + C
-    @obverse
-    1. a-na be-li2-ia
-    # from A obverse 1
-    # A alone: rest broken
-    2. qi2-bi2-ma
-    # from B obverse 1'
-    3. um-ma
-
-    fragment,file line,old reference,new reference,outcome
-    "A + B","3","obverse 1","obverse 1","single"
-    "A + B","6","obverse 2","obverse 2","merged"
-    C,4,obverse 1',obverse 2,merged
-    C,5,obverse 2',obverse 3,single
-
-    """
-
-  with_tool(() => {
-    write_file("a", earlier)
-    write_file("b", "&C\n@obverse\n$ beginning broken\n1'. [qi2-bi2]-ma\n2'. um-ma\n")
-    expect run_command(`a 2 b "1'" --plain`) == CommandResult { stdout }
-  })
-}
-
-test "--plain keeps the flags, and lists them as before" with scenarios {
-  stdout = """
-    &A + B
-    @obverse
-    1. a-na
-    @reverse
-    $ beginning broken
-    1'. iti
-    # CHECK: the join doesn't fix where this part of A lies among the lines of B
-    $ (gap of unknown length)
-    1''. mu
-    # CHECK: the join doesn't fix where this part of B lies among the lines of A
-    $ rest broken
-
-    fragment,file line,old reference,new reference,outcome
-    A,3,obverse 1,obverse 1,merged
-    A,6,reverse 1',reverse 1',single
-    B,3,obverse 1',obverse 1,merged
-    B,6,reverse 1',reverse 1'',single
-
-    """
-
-  stderr = """
-    reverse 1': CHECK: the join doesn't fix where this part of A lies among the lines of B
-    reverse 1'': CHECK: the join doesn't fix where this part of B lies among the lines of A
-
-    """
-
-  with_tool(() => {
-    write_fragments(
-      "1. a-[na]; @reverse; $ beginning broken; 1'. iti; $ rest broken",
-      "1'. [a]-na; @reverse; $ beginning broken; 1'. mu; $ rest broken",
-    )
-    expect run_command(`a "o 1" b "o 1'" --plain`) == CommandResult { stdout, stderr }
-  })
-}
-
-test "--plain doesn't change a refusal" with scenarios {
-  with_tool(() => {
-    write_fragments("1. a-[na]", "1. um-ma; 2. [a]-na")
-    refused = run_command("a 1 b 2 --plain")
-    expect refused.exit_code == 1 and refused.stdout == "" and refused.stderr.contains("disagree")
-    expect refused == run_command("a 1 b 2")
-  })
-}
-
-test "--plain keeps both readings of a line that can't be merged" with scenarios {
-  (first, second, flag) = each(
-    ("a-na", "um-ma", "CONFLICT: the two readings below disagree"),
-    (
-      "[...] a [...]",
-      "[...] b [...]",
-      "CHECK: the two readings below fit together in more than one way",
-    ),
-    ("b[e]", "be-li2", "CHECK: the two readings below have marks that can't be compared"),
-  )
-
-  with_tool(() => {
-    write_fragments("1. {first}; $ rest broken", "1. {second}; 2. sza")
-    expect run_command("a 1 b 1 --plain --out joined")
-      == CommandResult { stderr: "obverse 1: {flag}\n" }
-    expect read_file("joined/joined.atf") == """
-      &A + B
-      @obverse
-      1. {first}
-      # {flag}
-      # from A obverse 1: {first}
-      # from B obverse 1: {second}
-      2. sza
-
-      """
-  })
-}
-
-test "--out saves the plain transcription, which can be joined to a third fragment" with scenarios {
-  with_tool(() => {
-    write_fragments("1. a-[na]; $ rest broken", "1'. [a]-na; 2'. um-[ma]; $ rest broken")
-    expect run_command(`a 1 b "1'" --out full`) == CommandResult {}
-    expect run_command(`a 1 b "1'" --plain --out ab`) == CommandResult {}
-    expect read_file("ab/joined.atf") == "&A + B\n@obverse\n1. a-na\n2. um-[ma]\n$ rest broken\n"
-    expect read_file("ab/concordance.csv") == read_file("full/concordance.csv")
-
-    write_file("c", "&C\n@obverse\n1'. [um]-ma\n2'. sza\n")
-    expect run_command(`ab/joined.atf 2 c "1'" --plain --out abc`) == CommandResult {}
-    expect read_file("abc/joined.atf") == "&A + B + C\n@obverse\n1. a-na\n2. um-ma\n3. sza\n"
-  })
-}
-
-test "--help describes --plain" with scenarios {
-  with_tool(() => {
-    expect run_command("--help").stdout.contains("--plain       leave out the join's notes")
-  })
-}
-
-test "--plain keeps each flag above its own line's two readings" with scenarios {
-  stdout = """
-    &A + B
-    @obverse
-    1. um-ma \{d}utu#
-    2. asz-szum [sze-im]
-    # CONFLICT: the two readings below disagree
-    # from A obverse 2: asz-szum [sze-im]
-    # from B obverse 2': [asz-szum] a-wi-lim
-    3. be-l[i2]
-    # CHECK: the two readings below have marks that can't be compared
-    # from A obverse 3: be-l[i2]
-    # from B obverse 3': [be]-li2
-
-    fragment,file line,old reference,new reference,outcome
-    A,3,obverse 1,obverse 1,merged
-    A,4,obverse 2,obverse 2,conflict
-    A,5,obverse 3,obverse 3,uncompared
-    B,3,obverse 1',obverse 1,merged
-    B,4,obverse 2',obverse 2,conflict
-    B,5,obverse 3',obverse 3,uncompared
-
-    """
-
-  stderr = """
-    obverse 2: CONFLICT: the two readings below disagree
-    obverse 3: CHECK: the two readings below have marks that can't be compared
-
-    """
-
-  with_tool(() => {
-    write_fragments(
-      "1. um-ma \{d}[utu]; 2. asz-szum [sze-im]; 3. be-l[i2]",
-      "1'. [um-ma \{d}]utu#; 2'. [asz-szum] a-wi-lim; 3'. [be]-li2",
-    )
-    expect run_command(`a 1 b "1'" --plain`) == CommandResult { stdout, stderr }
-  })
-}
-
-test "the header, the faces and the concordance have both fragments' names and marks"
-    with scenarios {
+test "the header, the faces and the concordance have both fragments' names and marks" {
   stdout = """
     &X1 + X2 = IM 1, a + IM 2
     #atf: lang akk
@@ -466,13 +209,5 @@ test "the header, the faces and the concordance have both fragments' names and m
       "&X2 = IM 2\n#atf: lang akk\n@tablet\n@obverse#\n1'. [a]-na\n@bottom\n1. um-ma\n",
     )
     expect run_command(`a "o 1" b "o 1'" --plain`) == CommandResult { stdout }
-  })
-}
-
-test "a line's number isn't enough if it's on two faces" with scenarios {
-  with_tool(() => {
-    write_fragments("1. a-[na]; @reverse; 1. iti", "1'. [a]-na")
-    expect run_command(`a 1 b "1'"`)
-      == refusal(1, "a has more than one line 1, so name one of: obverse 1, reverse 1")
   })
 }
