@@ -1,7 +1,7 @@
 // These tests break a made-up column or tablet, and compare the join with the whole of it.
 import csv
 import ./fragment { Line }
-import ./made_up { GapStyle, Piece, Tablet, Transcription }
+import ./made_up { Cataloger, GapStyle, Piece, Tablet, Transcription }
 import ./numbers { Number }
 import ./pair { Side }
 import ./positions
@@ -33,32 +33,23 @@ data Written { fragment: Text, label: Text, true_number: Int }
 
 fn transcribe(column: [TrueLine], side: Side, edit written: List<Written>) -> Text {
   name = side.name
-  var text = "&{name}\n@obverse\n", number = Number { value: 0 }, lost = 0
+  var text = "&{name}\n@obverse\n", cataloger = Cataloger {}
   for at, line in column {
     if line.fate is :gone
         or line.fate == (if side is :first { Fate.on_second } else { :on_first }) {
-      lost += 1
+      cataloger.skip_line()
       continue
     }
 
     style = if side is :first { line.first_style } else { line.second_style }
-    if lost > 0 {
-      if style is :counted | :counted_but_not_numbered { text.add("$ {lost} lines broken\n") }
-      if style is :unknown | :unknown_numbered_on {
-        text.add(if line.wording is some(wording) { "$ some {wording}\n" } else { "$ broken\n" })
-      }
-    }
-
-    number = style.next_number(number, lost)
-    lost = 0
     reading = if side is :first { "left{at} [right{at}]" } else { "[left{at}] right{at}" }
-    text.add("{number.label()}. {reading}\n")
+    wording = line.wording.map(own => "some {own}") else "broken"
+    text.add(cataloger.write_line(reading, style, wording))
     if line.has_ruling { text.add("$ single ruling\n") }
-    written.push(Written { fragment: name, label: number.label(), true_number: at + 1 })
+    written.push(Written { fragment: name, label: cataloger.number.label(), true_number: at + 1 })
   }
 
-  if lost > 0 { text.add("$ rest broken\n") }
-  text
+  text + cataloger.closing_gap()
 }
 
 fn inputs_for(first: Str, first_line: Str, second: Str, second_line: Str) -> Pair<Input> {
@@ -263,17 +254,7 @@ fn TrueJoin.pairs_in_column(self, one: Traced) -> List<Named> {
 // Returns the stretches of its column that the line can be counted from.
 fn TrueJoin.tied_to(self, one: Traced) -> Set<(Side, Int)> {
   ties = @pairs_in_column(one).map(pair => (pair.lines.first.stretch, pair.lines.second.stretch))
-    + [(0, 0)]
-  var tied = Set.of([(one.side, one.original.stretch)])
-  for _ in ties {
-    for (first, second) in ties {
-      if tied.has((:first, first)) or tied.has((:second, second)) {
-        tied.extend([(Side.first, first), (Side.second, second)])
-      }
-    }
-  }
-
-  tied
+  made_up.tied_parts(one.side, one.original.stretch, ties)
 }
 
 fn check_pairs_meet(traced: [Traced], pairs: [Named]) {

@@ -1,4 +1,5 @@
 import ./column_order { ColumnClash }
+import ./made_up
 import ./numbers { Number }
 import ./shorthand
 
@@ -223,19 +224,6 @@ fn true_piece(habits: [Habit?]) -> TruePiece {
   own
 }
 
-// Returns the parts that can be counted from that one, through the pairs or the true numbers.
-fn tied_parts(side: Side, part: Int, ties: [(Int, Int)]) -> Set<(Side, Int)> {
-  var tied = Set.of([(side, part)])
-  for _ in 0..=ties.size {
-    for (first, second) in ties + [(0, 0)] {
-      ends = Set.of([(Side.first, first), (Side.second, second)])
-      if tied.has_any(ends) { tied.add_all(ends) }
-    }
-  }
-
-  tied
-}
-
 test "columns are counted from each other just if numbers or pairs tie them, and then truly" (
   face: [(Habit?, Habit?, Bool); 8],
 ) {
@@ -259,7 +247,7 @@ test "columns are counted from each other just if numbers or pairs tie them, and
   all = pieces.first.columns + pieces.second.columns
   new = moves.map(move => move.to.column else panic("the columns have headings"))
   for i, one in all {
-    tied = tied_parts(moves[i].side, one.part, ties)
+    tied = made_up.tied_parts(moves[i].side, one.part, ties)
     expect (new[i].primes == 0) == tied.has((:first, 0))
     if new[i].primes == 0 { expect new[i].value == one.place }
     for j, other in all {

@@ -1,5 +1,6 @@
 // Made-up tablets that are broken in three, and what a cataloger writes of each piece.
 import ./numbers { Number }
+import ./pair { Side }
 import ./references { Reference }
 
 // How a cataloger describes the gap above a line, if there is one.
@@ -11,7 +12,7 @@ pub type GapStyle =
   | unknown_numbered_on
 
 // Returns the number that a line is given, if `lost` lines lie between it and the previous one.
-pub fn GapStyle.next_number(self, previous: Number, lost: Int) -> Number {
+fn GapStyle.next_number(self, previous: Number, lost: Int) -> Number {
   next = Number { ..previous, value: previous.value + 1 }
   if lost == 0 { return next }
   match self {
@@ -20,6 +21,49 @@ pub fn GapStyle.next_number(self, previous: Number, lost: Int) -> Number {
     :unknown => Number { primes: next.primes + 1, value: 1 }
     :unknown_numbered_on => Number { ..next, primes: max(next.primes, 1) }
   }
+}
+
+// Goes down one piece's column. `number` and `stretch` are those of the last line that was written,
+// and `lost` counts the lines since then.
+pub data Cataloger { number: Number = Number { value: 0 }, stretch: Int = 0, lost: Int = 0 }
+
+pub fn Cataloger.skip_line(edit self) { @lost += 1 }
+
+// Returns the next line, with any gap above it. `wording` is for a gap of unknown length.
+pub fn Cataloger.write_line(
+  edit self,
+  reading: Str,
+  style: GapStyle,
+  wording: Str = "broken",
+) -> Text {
+  var gap = ""
+  if @lost > 0 and style is :counted | :counted_but_not_numbered {
+    gap = "$ {@lost} lines broken\n"
+  } else if @lost > 0 and style is :unknown | :unknown_numbered_on {
+    gap = "$ {wording}\n"
+    @stretch += 1
+  }
+
+  @number = style.next_number(@number, @lost)
+  @lost = 0
+  "{gap}{@number.label()}. {reading}\n"
+}
+
+pub fn Cataloger.closing_gap(self) -> Text {
+  if @lost > 0 { "$ rest broken\n" } else { "" }
+}
+
+// Returns the parts that can be counted from that one, through the pairs or the true numbers.
+pub fn tied_parts(side: Side, part: Int, ties: [(Int, Int)]) -> Set<(Side, Int)> {
+  var tied = Set.of([(side, part)])
+  for _ in 0..=ties.size {
+    for (first, second) in ties + [(0, 0)] {
+      ends = Set.of([(Side.first, first), (Side.second, second)])
+      if tied.has_any(ends) { tied.add_all(ends) }
+    }
+  }
+
+  tied
 }
 
 // From left to right, where they share a line.
@@ -81,30 +125,22 @@ pub fn Tablet.transcribe(self, piece: Piece) -> Transcription {
 
 fn Tablet.add_column(self, edit file: Transcription, piece: Piece, top: Place, column: Number?) {
   if column is some(heading) { file.text.add("@column {heading.label()}\n") }
-  var number = Number { value: 0 }, lost = 0, stretch = 0
+  var cataloger = Cataloger {}
   for at, line in @faces[top.face].columns[top.column - 1] {
     style = line.styles[Int(piece)] else {
-      lost += 1
+      cataloger.skip_line()
       continue
     }
 
-    if lost > 0 and style is :counted | :counted_but_not_numbered {
-      file.text.add("$ {lost} lines broken\n")
-    } else if lost > 0 and style is :unknown | :unknown_numbered_on {
-      file.text.add("$ broken\n")
-      stretch += 1
-    }
-
-    number = style.next_number(number, lost)
-    lost = 0
     place = Place { ..top, line: at + 1 }
     text = @reading(place, [piece])
-    file.text.add("{number.label()}. {text}\n")
-    reference = Reference { face: face_names[top.face], column, line: number }
-    file.lines.push(Written { file_line: file.text.count("\n"), reference, stretch, place, text })
+    file.text.add(cataloger.write_line(text, style))
+    reference = Reference { face: face_names[top.face], column, line: cataloger.number }
+    file_line = file.text.count("\n")
+    file.lines.push(Written { file_line, reference, stretch: cataloger.stretch, place, text })
   }
 
-  if lost > 0 { file.text.add("$ rest broken\n") }
+  file.text.add(cataloger.closing_gap())
 }
 
 pub fn Place.sign(self, piece: Piece) -> Text { "{piece.name}{@face}{@column}{@line}" }
