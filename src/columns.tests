@@ -1,3 +1,4 @@
+import ./dollar_lines { Said }
 import ./shorthand
 import ./alignment
 
@@ -198,10 +199,8 @@ test "a count binds at the end even if a gap of unknown length follows it" {
   expect without_sources(first, "2. b; 3. c", []) == "{comments}; 2. b; 3. c"
 }
 
-// A $ line, in a fragment that needn't be true of any tablet.
-type Said = counted(Counted) | uncounted | ruling | rest_blank
-type Counted = Int where 1 <= it <= 5
-type FewSaid = List<Said> where it.size <= 2
+type InColumn = Said where it is :counted(_) | :uncounted | :ruling | :rest_blank
+type FewSaid = List<InColumn> where it.size <= 2
 
 data DrawnLine { gains_prime: Bool, under: FewSaid }
 
@@ -215,15 +214,6 @@ type DrawnMeetings = List<DrawnMeeting> where it.size <= 3
 
 // Two fragments, which meet at any of their lines, or else at none.
 data DrawnJoin { parts: Pair<DrawnPart>, meetings: DrawnMeetings }
-
-fn Said.text(self) -> Text {
-  match self {
-    :counted(count) => "$ {count} lines broken"
-    :uncounted => "$ broken"
-    :ruling => "$ ruling"
-    :rest_blank => "$ rest blank"
-  }
-}
 
 fn lines_counted(said: [Said]) -> Int {
   said.sum(one => if one is :counted(count) { count } else { 0 })

@@ -1,20 +1,16 @@
 // Compares a join with the same one without its gaps of columns, or its lost reverse.
 import ./command { Input }
+import ./dollar_lines { Said }
 import ./notes { Note }
 import ./pair { Pair, Side }
 import ./reader
 
-table Said     | text: Str                 | is_outer: Bool {
-  counted      | "2 lines broken"          | false
-  uncounted    | "rest of column broken"   | false
-  ruling       | "ruling"                  | false
-  rest_blank   | "rest blank"              | false
-  some_columns | "several Columns missing" | true
-  one_column   | "(1 column broken)"       | true
-  no_reverse   | "reverse broken"          | true
-}
+fn is_outer(said: Said) -> Bool { said is :some_columns | :one_column | :no_reverse }
 
-type FewSaid = List<Said> where it.size <= 3
+type OuterOrOther = Said
+  where is_outer(it) or it is :counted(_) | :rest_of_column | :ruling | :rest_blank
+
+type FewSaid = List<OuterOrOther> where it.size <= 3
 type LineCount = Int where 0 <= it <= 2
 type Index = Int where 0 <= it <= 3
 
@@ -46,7 +42,7 @@ fn Piece.label(self, at: Int) -> Text {
 }
 
 fn written(all: [Said], has_outer: Bool) -> Text {
-  all.filter(said => has_outer or not said.is_outer).map(said => "$ {said.text}\n").join("")
+  dollar_lines.written(all.filter(said => has_outer or not is_outer(said)))
 }
 
 fn Piece.input(self, side: Side, shared: Index, has_outer: Bool) -> Input {
@@ -87,14 +83,14 @@ fn expected(pieces: Pair<Piece>, column: Int?) -> List<Note> {
       none => (own.said_on_top(), own.start() - 1)
     }
 
-    new = all.filter(said => said.is_outer).map(said => {
+    new = all.filter(said => is_outer(said)).map(said => {
       is_filled = if said is :no_reverse {
         other.has_reverse
       } else {
         (other.column(neighbor)?.lines else 0) > 0
       }
 
-      if is_filled { "# {side.name} alone: {said.text}" } else { "$ {said.text}" }
+      if is_filled { said.text().replace("$", "# {side.name} alone:") } else { said.text() }
     })
 
     lines.append(new.filter(line => not lines.has(line)))

@@ -2,11 +2,14 @@
 import ./also { Also }
 import ./columns { Placement }
 import ./command { Input, Refusal, Results }
+import ./dollar_lines { Said, written }
 import ./notes
 import ./pair { Pair, Side }
 
-type Said = seal | seal_in_gap | counted | uncounted | lost_columns | ruling
-type FewSaid = List<Said> where it.size <= 3
+type SealOrOther = Said
+  where it is :seal | :seal_in_gap | :counted(_) | :uncounted | :two_columns | :ruling
+
+type FewSaid = List<SealOrOther> where it.size <= 3
 
 // `under` has what's said under each line.
 data DrawnColumn { top: FewSaid, under: Lines }
@@ -21,20 +24,6 @@ type Pairs = List<(Pair<u8>, Placement)> where it.size <= 2
 
 data DrawnJoin { pieces: Pair<Piece>, pairs: Pairs }
 
-// A * stands for a seal's words.
-fn written(all: [Said]) -> Text {
-  all
-    .map(said => match said {
-      :seal => "$ *\n"
-      :seal_in_gap => "$ broken\n$ *\n$ worn\n"
-      :counted => "$ 2 lines broken\n"
-      :uncounted => "$ broken\n"
-      :lost_columns => "$ 2 columns broken\n"
-      :ruling => "$ ruling\n"
-    })
-    .join("")
-}
-
 // `words` takes the side and the file's line, and gives the words of the seal there.
 fn Piece.input(self, side: Side, words: fn(Side, Int) -> Text) -> Input {
   var text = "@left\n1. a#\n@obverse\n" + written(@top)
@@ -45,7 +34,7 @@ fn Piece.input(self, side: Side, words: fn(Side, Int) -> Text) -> Input {
   }
 
   var contents = ""
-  for at, line in text.lines() { contents.add(line.replace("*", words(side, at)) + "\n") }
+  for at, line in text.lines() { contents.add(line.replace("seal", words(side, at)) + "\n") }
   Input { file_name: side.name, contents, line: "left 1" }
 }
 
