@@ -10,15 +10,15 @@ import ./references { Reference }
 
 // The $ lines of a fragment that has no text here lose their place if the other has some.
 pub fn under_heading(layout: Layout) -> List<Note> {
-  claim if are_tidy(layout.parts) { notes.has_no_gap(result) }
+  claim if are_tidy(layout.pieces) { notes.has_no_gap(result) }
 
   var comments = Combined()
   for side in Side.all {
-    part = layout.parts.on(side)
-    comments.add(side, part.column.comments)
-    if part.column.lines.is_empty()
-        and layout.parts.on(side.other()).column.lines.first() is some(top) {
-      comments.append(side, combining.displaced(part.fragment, part.column.end, top.above))
+    piece = layout.pieces.on(side)
+    comments.add(side, piece.column.comments)
+    if piece.column.lines.is_empty()
+        and layout.pieces.on(side.other()).column.lines.first() is some(top) {
+      comments.append(side, combining.displaced(piece.fragment, piece.column.end, top.above))
     }
   }
 
@@ -27,7 +27,7 @@ pub fn under_heading(layout: Layout) -> List<Note> {
 
 // The flags come first, then each source with its own comments, and then the remarks.
 pub fn below_line(layout: Layout, at: Size, outcome: Outcome) -> List<Note> {
-  proved require are_tidy(layout.parts)
+  proved require are_tidy(layout.pieces)
   claim notes.has_no_gap(result) and has_flag(result, outcome)
   claim at < layout.rows.size
     and every source in layout.rows[at].sources { is_cited(layout, result, source, outcome) }
@@ -40,10 +40,10 @@ pub fn below_line(layout: Layout, at: Size, outcome: Outcome) -> List<Note> {
   for done, source in row.sources {
     invariant every i in 0..done { is_cited(layout, comments, row.sources[i], outcome) }
 
-    part = layout.parts.on(source.side)
+    piece = layout.pieces.on(source.side)
     line = layout.line(source)
-    reference = Reference { face: part.face, column: part.column.number, line: line.number }
-    comments.push(annotations.source(part.fragment, reference, line.text, outcome))
+    reference = Reference { face: piece.face, column: piece.column.number, line: line.number }
+    comments.push(annotations.source(piece.fragment, reference, line.text, outcome))
 
     comments.extend(notes.split_comments(line.below).0)
   }
@@ -52,13 +52,13 @@ pub fn below_line(layout: Layout, at: Size, outcome: Outcome) -> List<Note> {
 }
 
 spec fn is_cited(layout: Layout, below: [Note], source: Source, outcome: Outcome) -> Bool {
-  part = layout.parts.on(source.side)
-  originals(part).get(source.at) is some(original)
-    and cites(below, part.fragment, original, outcome)
+  piece = layout.pieces.on(source.side)
+  originals(piece).get(source.at) is some(original)
+    and cites(below, piece.fragment, original, outcome)
 }
 
 fn remarks_below(layout: Layout, at: Size) -> Combined {
-  claim if are_tidy(layout.parts) { notes.has_no_gap(result.notes) }
+  claim if are_tidy(layout.pieces) { notes.has_no_gap(result.notes) }
 
   var remarks = Combined()
   for source in layout.rows[at].sources {
@@ -78,18 +78,18 @@ fn displaced_end(layout: Layout, side: Side, next: Size) -> List<Note> {
   remaining_gap = layout.rows[next].sources
     .filter(other => other.side != side and layout.gap_above_row(next) != 0)
     .flat_map(other => layout.line(other).above)
-  part = layout.parts.on(side)
-  combining.displaced(part.fragment, part.column.end, just_below: remaining_gap)
+  piece = layout.pieces.on(side)
+  combining.displaced(piece.fragment, piece.column.end, just_below: remaining_gap)
 }
 
 // Returns the notes under the line in row `at`, from its first $ line on. If the other fragment
 // continues the text, a remark that the rest is blank becomes a comment.
 fn remarks_of(layout: Layout, source: Source, at: Int) -> List<Note> {
-  claim if are_tidy(layout.parts) { notes.has_no_gap(result) }
+  claim if are_tidy(layout.pieces) { notes.has_no_gap(result) }
 
   own = notes.split_comments(layout.line(source).below).1
   if not layout.is_continued(source, at) { return own }
-  name = layout.parts.on(source.side).fragment
+  name = layout.pieces.on(source.side).fragment
   own.map(note => if note.says_rest_is_blank() { annotations.as_comment(name, note) } else { note })
 }
 
@@ -127,7 +127,7 @@ pub fn above_line(layout: Layout, at: Size) -> List<Note> {
 
     if source == described or layout.line(source).above.is_empty() { continue }
     (in_gap, next_to_line) = notes.split_after_gaps(layout.line(source).above)
-    above.add_displaced(source.side, layout.parts.on(source.side).fragment, in_gap)
+    above.add_displaced(source.side, layout.pieces.on(source.side).fragment, in_gap)
     above.add_below_gaps(source.side, next_to_line)
   }
 

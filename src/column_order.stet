@@ -1,7 +1,7 @@
 // Gives the two fragments' columns of one face their new numbers, and so their order.
 import ./alignment
 import ./doubts
-import ./faces { Meeting, Part }
+import ./faces { Meeting, Piece }
 import ./fragment { Face }
 import ./numbers { Number }
 import ./outer_gaps
@@ -16,18 +16,18 @@ pub data Placed { number: Number?, side: Side, at: Size, doubt: Doubt? = none }
 pub type Doubt = among_others | among_own
 
 // Returns both fragments' columns in their new order.
-pub fn of(parts: Pair<Part>, meetings: [Meeting]) -> List<Placed> {
-  proved require parts.first.face.is_tidy() and parts.second.face.is_tidy()
+pub fn of(pieces: Pair<Piece>, meetings: [Meeting]) -> List<Placed> {
+  proved require pieces.first.face.is_tidy() and pieces.second.face.is_tidy()
   claim if succeeds { are_grouped(result) }
 
-  var first = as_numbered(parts, :first), second = as_numbered(parts, :second)
+  var first = as_numbered(pieces, :first), second = as_numbered(pieces, :second)
   both = first + second
   if first.is_empty() or second.is_empty() or both.all(column => column.number is none) {
     return both
   }
 
-  prime_after_gaps(edit first, parts.first.face)
-  prime_after_gaps(edit second, parts.second.face)
+  prime_after_gaps(edit first, pieces.first.face)
+  prime_after_gaps(edit second, pieces.second.face)
   sorted = Pair {
     first: first.sorted_by(column => position(column)),
     second: second.sorted_by(column => position(column)),
@@ -80,13 +80,13 @@ fn is_overtaken(column: Placed, own: [Placed]) -> Bool {
   own.any(other => other.at > column.at and position(other).primes < position(column).primes)
 }
 
-fn as_numbered(parts: Pair<Part>, side: Side) -> List<Placed> {
-  own = parts.on(side).face.columns
+fn as_numbered(pieces: Pair<Piece>, side: Side) -> List<Placed> {
+  own = pieces.on(side).face.columns
   List.filled_by(own.size, at => Placed { number: own[at].number, side, at })
 }
 
-// Each new part adds a prime from there on. That goes by the order of the primes before the file's,
-// or a true number that's written after primed ones would come to be counted from them.
+// Each new stretch adds a prime from there on. That goes by the order of the primes before the
+// file's, or a true number that's written after primed ones would come to be counted from them.
 fn prime_after_gaps(edit own: List<Placed>, face: Face) {
   starts = own.filter(column => goes_on_after_gap(face, column.at))
   for edit column in own {

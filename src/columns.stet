@@ -1,4 +1,4 @@
-// Joins two fragments' parts of one column.
+// Joins two fragments' pieces of one column.
 part rules/columns, proofs/columns
 
 import ./annotations { Outcome }
@@ -15,11 +15,11 @@ import ./positions
 import ./readings
 import ./references { TextLine }
 
-// One fragment's part of the column, which is empty if it has none.
-pub data Part { fragment: Text, face: Text, column: Column }
+// One fragment's piece of the column, which is empty if it has none.
+pub data Piece { fragment: Text, face: Text, column: Column }
 
-// How the second fragment's line meets the first's: as part of the same line, as its right-hand
-// part, as the next line, or as the one before.
+// How the second fragment's line meets the first's: as the same line, as that line's right-hand
+// side, as the next line, or as the one before.
 pub table Placement | lines_down: Int {
   same_line         | 0
   beside            | 0
@@ -27,75 +27,75 @@ pub table Placement | lines_down: Int {
   above             | -1
 }
 
-// `lines` are indexes into the parts' lines.
+// `lines` are indexes into the pieces' lines.
 pub data Meeting { lines: Pair<Size>, placement: Placement }
 
 // Where an original line went.
 pub data Move { side: Side, file_line: Int, number: Number, outcome: Outcome }
 
-// `numbers` has the new number of each of the parts' lines.
+// `numbers` has the new number of each of the pieces' lines.
 pub data Joined { column: Column, moves: List<Move>, numbers: ProofOnly<Pair<List<Number>>> }
 
 pub data Misnumbered { side: Side, mistake: Mistake }
 
 // With no meetings, only lines that have true numbers are put together. A column in which only one
 // fragment has text keeps its numbers.
-pub fn join(take parts: Pair<Part>, number: Number?, meetings: [Meeting]) -> Joined {
-  proved require are_tidy(parts)
+pub fn join(take pieces: Pair<Piece>, number: Number?, meetings: [Meeting]) -> Joined {
+  proved require are_tidy(pieces)
 
   // The lines are given just the new numbers, and those follow the rules on primes.
-  claim if succeeds { is_numbering(result.numbers, parts, meetings) }
+  claim if succeeds { is_numbering(result.numbers, pieces, meetings) }
   claim if succeeds {
     has_just(result.column.lines.map(line => line.number), result.numbers)
   }
 
-  claim if succeeds and have_both_text(parts) {
+  claim if succeeds and have_both_text(pieces) {
     numbers.are_rising(result.column.lines.map(line => line.number))
   }
 
   // The gaps between the new numbers are written as they are, and no others are.
   claim if succeeds { result.column.number == number and result.column.is_tidy() }
-  claim if succeeds and have_both_text(parts) {
+  claim if succeeds and have_both_text(pieces) {
     every at, line in result.column.lines {
       describes_gap(
         notes.gaps_in(line.above),
         result.column.lines.get(at - 1)?.number else positions.top,
         line.number,
-        parts,
+        pieces,
         result.numbers,
       )
     }
   }
 
   // No counted line vanishes from the end, and none is made up there.
-  claim if succeeds and have_both_text(parts) {
-    ends_as_counted(result.column, parts, result.numbers)
+  claim if succeeds and have_both_text(pieces) {
+    ends_as_counted(result.column, pieces, result.numbers)
   }
 
   // Where the new numbers leave less room than a fragment counts, the line below is flagged.
-  claim if succeeds and have_both_text(parts) {
-    every line in result.column.lines { flags_lack_of_room(line, parts, result.numbers) }
+  claim if succeeds and have_both_text(pieces) {
+    every line in result.column.lines { flags_lack_of_room(line, pieces, result.numbers) }
   }
 
   // Two lines that get one number are merged, or else flagged. Either way, both are quoted.
-  claim if succeeds and have_both_text(parts) {
+  claim if succeeds and have_both_text(pieces) {
     every line in result.column.lines {
-      joins_its_readings(line, parts, result.numbers, is_any_beside(meetings))
+      joins_its_readings(line, pieces, result.numbers, is_any_beside(meetings))
     }
   }
 
   // Any other line is left as it was.
   claim if succeeds {
-    every line in result.column.lines { keeps_lone_reading(line, parts, result.numbers) }
+    every line in result.column.lines { keeps_lone_reading(line, pieces, result.numbers) }
   }
 
   // Each move names the line that holds the original's text.
   claim if succeeds {
-    every move in result.moves { is_true_move(move, parts, result.column.lines) }
+    every move in result.moves { is_true_move(move, pieces, result.column.lines) }
   }
 
-  spec is_shared = have_both_text(parts)
-  layout = Layout(parts, meetings)
+  spec is_shared = have_both_text(pieces)
+  layout = Layout(pieces, meetings)
   var column = Column {
     number,
     comments: column_notes.under_heading(layout),
@@ -116,21 +116,21 @@ pub fn join(take parts: Pair<Part>, number: Number?, meetings: [Meeting]) -> Joi
     }
 
     invariant every line in column.lines {
-      joins_its_readings(line, layout.parts, layout.numbers, layout.is_first_on_left)
+      joins_its_readings(line, layout.pieces, layout.numbers, layout.is_first_on_left)
     }
 
-    invariant every line in column.lines { keeps_lone_reading(line, layout.parts, layout.numbers) }
+    invariant every line in column.lines { keeps_lone_reading(line, layout.pieces, layout.numbers) }
     invariant every line in column.lines {
-      if is_shared { flags_lack_of_room(line, layout.parts, layout.numbers) }
+      if is_shared { flags_lack_of_room(line, layout.pieces, layout.numbers) }
     }
 
-    invariant every move in moves { is_true_move(move, layout.parts, column.lines) }
+    invariant every move in moves { is_true_move(move, layout.pieces, column.lines) }
 
     (line, outcome) = joined_line(layout, at)
     column.lines.push(line)
     for source in row.sources {
       // The new moves name the line that was just added.
-      invariant every move in moves { is_true_move(move, layout.parts, column.lines) }
+      invariant every move in moves { is_true_move(move, layout.pieces, column.lines) }
 
       file_line = layout.line(source).file_line
       moves.push(Move { side: source.side, file_line, number: row.number, outcome })
@@ -138,26 +138,26 @@ pub fn join(take parts: Pair<Part>, number: Number?, meetings: [Meeting]) -> Joi
   }
 
   prove every line in column.lines {
-    joins_its_readings(line, old parts, layout.numbers, layout.is_first_on_left)
+    joins_its_readings(line, old pieces, layout.numbers, layout.is_first_on_left)
   }
 
-  prove every line in column.lines { keeps_lone_reading(line, old parts, layout.numbers) }
+  prove every line in column.lines { keeps_lone_reading(line, old pieces, layout.numbers) }
   proof layouts.rows_have_just(layout.rows, column.lines.map(line => line.number), layout.numbers)
   Joined { column, moves, numbers: proof_only(layout.numbers) }
 }
 
 fn joined_line(layout: Layout, at: Size) -> (Line, Outcome) {
-  proved require layout.is_sound() and are_tidy(layout.parts) and at < layout.rows.size
+  proved require layout.is_sound() and are_tidy(layout.pieces) and at < layout.rows.size
   claim result.0.number == layout.rows[at].number and notes.has_no_gap(result.0.below)
   claim if layout.has_positions() { layout.is_gap_above(result.0.above, at) }
-  claim keeps_lone_reading(result.0, layout.parts, layout.numbers)
-  claim if have_both_text(layout.parts) {
-    flags_lack_of_room(result.0, layout.parts, layout.numbers)
+  claim keeps_lone_reading(result.0, layout.pieces, layout.numbers)
+  claim if have_both_text(layout.pieces) {
+    flags_lack_of_room(result.0, layout.pieces, layout.numbers)
   }
 
-  claim joins_its_readings(result.0, layout.parts, layout.numbers, layout.is_first_on_left)
+  claim joins_its_readings(result.0, layout.pieces, layout.numbers, layout.is_first_on_left)
   claim every source in layout.rows[at].sources {
-    holds_line(result.0, layout.parts.on(source.side), source.at, result.1)
+    holds_line(result.0, layout.pieces.on(source.side), source.at, result.1)
   }
 
   row = layout.rows[at]
@@ -171,7 +171,7 @@ fn joined_line(layout: Layout, at: Size) -> (Line, Outcome) {
   }
 
   proof covers_its_number(layout, at, line, outcome)
-  prove joins_its_readings(line, layout.parts, layout.numbers, layout.is_first_on_left)
+  prove joins_its_readings(line, layout.pieces, layout.numbers, layout.is_first_on_left)
   (line, outcome)
 }
 

@@ -2,9 +2,9 @@ import ./dollar_lines { Said }
 import ./shorthand
 import ./alignment
 
-fn part_of(name: Str, column: Str) -> Part {
+fn piece_of(name: Str, column: Str) -> Piece {
   fragment = shorthand.read("@obverse; @column 1; {column}", name)
-  Part { fragment: name, face: "o", column: fragment.faces[0].columns[0] }
+  Piece { fragment: name, face: "o", column: fragment.faces[0].columns[0] }
 }
 
 fn meet(first: Size, second: Size, placement: Placement = :same_line) -> Meeting {
@@ -12,8 +12,8 @@ fn meet(first: Size, second: Size, placement: Placement = :same_line) -> Meeting
 }
 
 fn joined_text(first: Str, second: Str, meetings: [Meeting]) -> Text {
-  parts = Pair { first: part_of("A", first), second: part_of("B", second) }
-  join(parts, none, meetings).column.transcription()
+  pieces = Pair { first: piece_of("A", first), second: piece_of("B", second) }
+  join(pieces, none, meetings).column.transcription()
 }
 
 fn joined(first: Str, second: Str, meetings: [Meeting]) -> Text {
@@ -206,20 +206,20 @@ data DrawnLine { gains_prime: Bool, under: FewSaid }
 
 type DrawnLines = List<DrawnLine> where 1 <= it.size <= 3
 
-data DrawnPart { top: FewSaid, lines: DrawnLines }
+data DrawnPiece { top: FewSaid, lines: DrawnLines }
 
 data DrawnMeeting { picks: Pair<u8>, placement: Placement }
 
 type DrawnMeetings = List<DrawnMeeting> where it.size <= 3
 
 // Two fragments, which meet at any of their lines, or else at none.
-data DrawnJoin { parts: Pair<DrawnPart>, meetings: DrawnMeetings }
+data DrawnJoin { pieces: Pair<DrawnPiece>, meetings: DrawnMeetings }
 
 fn lines_counted(said: [Said]) -> Int {
   said.sum(one => if one is :counted(count) { count } else { 0 })
 }
 
-fn DrawnPart.text(self) -> Text {
+fn DrawnPiece.text(self) -> Text {
   var written = @top.map(said => said.text()), primes: Size = 0
   for at, line in @lines {
     if line.gains_prime { primes += 1 }
@@ -231,11 +231,11 @@ fn DrawnPart.text(self) -> Text {
   written.join("; ")
 }
 
-fn DrawnPart.last_said(self) -> [Said] { @lines[@lines.size - 1].under }
+fn DrawnPiece.last_said(self) -> [Said] { @lines[@lines.size - 1].under }
 
 // Returns none if the join is refused.
 fn DrawnJoin.joined(self) -> Joined? {
-  (first, second) = (@parts.first, @parts.second)
+  (first, second) = (@pieces.first, @pieces.second)
   meetings = @meetings.map(
     drawn => meet(
       Int(drawn.picks.first) % first.lines.size,
@@ -243,8 +243,8 @@ fn DrawnJoin.joined(self) -> Joined? {
       drawn.placement,
     )
   )
-  parts = Pair { first: part_of("A", first.text()), second: part_of("B", second.text()) }
-  join(parts, none, meetings) catch alignment.Clash(_) { return none }
+  pieces = Pair { first: piece_of("A", first.text()), second: piece_of("B", second.text()) }
+  join(pieces, none, meetings) catch alignment.Clash(_) { return none }
 }
 
 // Returns the new numbers of one fragment's lines, in that fragment's order.
@@ -266,7 +266,7 @@ test "a column ends just where the lowest count of lost lines does, or else is l
       own = whole.numbers_of(side).last() else panic("each fragment has a line")
       if own == last { is_last_of_a_fragment = true }
       if own.primes == last.primes {
-        lowest = max(lowest, own.value + lines_counted(drawn.parts.on(side).last_said()))
+        lowest = max(lowest, own.value + lines_counted(drawn.pieces.on(side).last_said()))
       }
     }
 
@@ -274,7 +274,7 @@ test "a column ends just where the lowest count of lost lines does, or else is l
       expect last.value + lost == lowest
     } else {
       expect not is_last_of_a_fragment
-        or Side.all.any(side => drawn.parts.on(side).last_said().has(:uncounted))
+        or Side.all.any(side => drawn.pieces.on(side).last_said().has(:uncounted))
     }
   }
 }
@@ -294,8 +294,8 @@ test "a line is flagged just if its block leaves less room above it than its fra
     whole = drawn.joined() else continue
     var expected = 0
     for (side, name) in [(Side.first, "A"), (Side.second, "B")] {
-      part = drawn.parts.on(side)
-      var upper = Number { value: 0 }, counted = lines_counted(part.top)
+      piece = drawn.pieces.on(side)
+      var upper = Number { value: 0 }, counted = lines_counted(piece.top)
       for at, number in whole.numbers_of(side) {
         if upper.primes == number.primes and upper.value + counted >= number.value {
           expect has_note(whole.line_at(number).below, no_room(name))
@@ -303,7 +303,7 @@ test "a line is flagged just if its block leaves less room above it than its fra
         }
 
         upper = number
-        counted = lines_counted(part.lines[at].under)
+        counted = lines_counted(piece.lines[at].under)
       }
     }
 
@@ -345,7 +345,7 @@ test "a fragment's blank rest stays as it is, unless the other's text follows an
       next = lines.get(at + 1)
       var is_still_said = false
       for (side, name) in [(Side.first, "A"), (Side.second, "B")] {
-        own = drawn.parts.on(side).lines
+        own = drawn.pieces.on(side).lines
         index = whole.numbers_of(side).find(line.number)
         is_said = index is some(i) and own[i].is_called_last()
         is_contradicted = is_said

@@ -1,4 +1,4 @@
-// Joins two fragments' parts of one face, by working out which of their columns are the same.
+// Joins two fragments' pieces of one face, by working out which of their columns are the same.
 part proofs/faces
 
 import ./annotations { Outcome }
@@ -12,10 +12,10 @@ import ./outer_gaps
 import ./pair { Pair, Side }
 import ./references { Reference, TextLine }
 
-// One fragment's part of the face, which is empty if it has none.
-pub data Part { fragment: Text, face: Face, has_text_on_reverse: Bool = false }
+// One fragment's piece of the face, which is empty if it has none.
+pub data Piece { fragment: Text, face: Face, has_text_on_reverse: Bool = false }
 
-// `columns` are indexes into the parts' columns.
+// `columns` are indexes into the pieces' columns.
 pub data Meeting { columns: Pair<Size>, lines: columns.Meeting }
 
 // Where an original line went.
@@ -23,52 +23,56 @@ pub data Move { side: Side, file_line: Int, to: Reference, outcome: Outcome }
 
 pub data Joined { face: Face, moves: List<Move> }
 
-pub fn join(parts: Pair<Part>, meetings: [Meeting]) -> Joined {
-  proved require parts.first.face.is_tidy() and parts.second.face.is_tidy()
+pub fn join(pieces: Pair<Piece>, meetings: [Meeting]) -> Joined {
+  proved require pieces.first.face.is_tidy() and pieces.second.face.is_tidy()
   claim if succeeds {
-    result.face.is_tidy() and result.face.name == parts.first.face.name
+    result.face.is_tidy() and result.face.name == pieces.first.face.name
   }
 
   claim if succeeds {
-    every move in result.moves { is_true_move(move, parts.on(move.side), result.face) }
+    every move in result.moves { is_true_move(move, pieces.on(move.side), result.face) }
   }
 
-  placed = column_order.of(parts, meetings)
+  placed = column_order.of(pieces, meetings)
   var face = Face {
-    name: parts.first.face.name,
-    heading: heading(parts),
-    notes: face_notes(parts, placed),
+    name: pieces.first.face.name,
+    heading: heading(pieces),
+    notes: face_notes(pieces, placed),
   }
 
   var moves = List<Move>()
   groups = placed.chunks_by(column => column.number)
   proof groups_differ(placed)
   for at, same in groups {
-    invariant face.name == parts.first.face.name and face.columns.size == at
+    invariant face.name == pieces.first.face.name and face.columns.size == at
     invariant every i, column in face.columns {
       column.is_tidy() and column.number == groups[i][0].number
     }
 
-    invariant every move in moves { is_true_move(move, parts.on(move.side), face) }
+    invariant every move in moves { is_true_move(move, pieces.on(move.side), face) }
 
     number = same[0].number
     lines = meetings
       .filter(meeting => same.any(column => is_in(column, meeting)))
       .map(meeting => meeting.lines)
 
-    pieces = Pair { first: piece(parts, same, :first), second: piece(parts, same, :second) }
-    spec given = pieces
-    var joined = columns.join(pieces, number, lines)
-    joined.column.comments.append(questions(parts, same))
-    joined.column.end.append(outer_gaps.below(same, parts, placed))
+    column_pieces = Pair {
+      first: column_piece(pieces, same, :first),
+      second: column_piece(pieces, same, :second),
+    }
+
+    spec given = column_pieces
+    var joined = columns.join(column_pieces, number, lines)
+    joined.column.comments.append(questions(pieces, same))
+    joined.column.end.append(outer_gaps.below(same, pieces, placed))
     face.columns.push(joined.column)
-    prove every move in moves { is_true_move(move, parts.on(move.side), face) }
+    prove every move in moves { is_true_move(move, pieces.on(move.side), face) }
     for move in joined.moves {
-      invariant every earlier in moves { is_true_move(earlier, parts.on(earlier.side), face) }
+      invariant every earlier in moves { is_true_move(earlier, pieces.on(earlier.side), face) }
 
       to = Reference { face: face.name, column: number, line: move.number }
       moved = Move { side: move.side, file_line: move.file_line, to, outcome: move.outcome }
-      proof stays_true(move, given, moved, parts.on(move.side), face, at)
+      proof stays_true(move, given, moved, pieces.on(move.side), face, at)
       moves.push(moved)
     }
   }
@@ -76,11 +80,11 @@ pub fn join(parts: Pair<Part>, meetings: [Meeting]) -> Joined {
   Joined { face, moves }
 }
 
-// The move is of one of the part's lines, and names the line that holds it now.
-pub spec fn is_true_move(move: Move, part: Part, joined: Face) -> Bool {
-  any original in references.lines_of_face(part.face.name, part.face.columns) {
+// The move is of one of the piece's lines, and names the line that holds it now.
+pub spec fn is_true_move(move: Move, piece: Piece, joined: Face) -> Bool {
+  any original in references.lines_of_face(piece.face.name, piece.face.columns) {
     original.file_line == move.file_line
-      and holds_at(joined, move.to, part.fragment, original, move.outcome)
+      and holds_at(joined, move.to, piece.fragment, original, move.outcome)
   }
 }
 
@@ -101,23 +105,23 @@ pub spec fn holds_at(
 fn is_in(column: Placed, meeting: Meeting) -> Bool { column.at == meeting.columns.on(column.side) }
 
 // Keeps both fragments' marks, such as the ? of "obverse?".
-fn heading(parts: Pair<Part>) -> Text {
-  (first, second) = (parts.first.face.heading, parts.second.face.heading)
-  if first == parts.first.face.name { return second }
+fn heading(pieces: Pair<Piece>) -> Text {
+  (first, second) = (pieces.first.face.heading, pieces.second.face.heading)
+  if first == pieces.first.face.name { return second }
   added = ["#", "?", "!", "*"].filter(mark => second.contains(mark) and not first.contains(mark))
   first + added.join("")
 }
 
-fn face_notes(parts: Pair<Part>, placed: [Placed]) -> List<Note> {
+fn face_notes(pieces: Pair<Piece>, placed: [Placed]) -> List<Note> {
   var both = Combined()
-  for side in Side.all { both.add(side, face_notes_of(parts, side, placed)) }
+  for side in Side.all { both.add(side, face_notes_of(pieces, side, placed)) }
   both.notes
 }
 
 // A face's own notes lose their place if the other fragment has text on it.
-fn face_notes_of(parts: Pair<Part>, side: Side, placed: [Placed]) -> List<Note> {
-  own = parts.on(side)
-  other = parts.on(side.other()).face
+fn face_notes_of(pieces: Pair<Piece>, side: Side, placed: [Placed]) -> List<Note> {
+  own = pieces.on(side)
+  other = pieces.on(side.other()).face
   if not other.has_text() { return own.face.notes }
 
   // With no @column between them, they're in one place with the notes above the first line.
@@ -126,32 +130,32 @@ fn face_notes_of(parts: Pair<Part>, side: Side, placed: [Placed]) -> List<Note> 
   }
 
   own.face.notes.flat_map(note => {
-    if outer_gaps.remains_above(note, side, parts, placed) { return [note] }
+    if outer_gaps.remains_above(note, side, pieces, placed) { return [note] }
     combining.displaced(own.fragment, [note])
   })
 }
 
-fn piece(parts: Pair<Part>, same: [Placed], side: Side) -> columns.Part {
-  spec whole = parts.on(side)
+fn column_piece(pieces: Pair<Piece>, same: [Placed], side: Side) -> columns.Piece {
+  spec whole = pieces.on(side)
   claim result.fragment == whole.fragment and if whole.face.is_tidy() { result.column.is_tidy() }
   claim every line in references.lines_of_column(result.face, result.column) {
     references.lines_of_face(whole.face.name, whole.face.columns).has(line)
   }
 
-  part = parts.on(side)
+  piece = pieces.on(side)
   var column = match same.first_where(each_column => each_column.side == side) {
-    some(own) => part.face.columns[own.at]
+    some(own) => piece.face.columns[own.at]
     none => Column { number: none }
   }
 
-  outer_gaps.remove(edit column, part.face)
+  outer_gaps.remove(edit column, piece.face)
 
   // The face's gap becomes a comment, so each of its columns has to say it.
-  if parts.on(side.other()).face.has_text() and part.face.starts_with_column_1() {
-    break_top(edit column, part.face.notes)
+  if pieces.on(side.other()).face.has_text() and piece.face.starts_with_column_1() {
+    break_top(edit column, piece.face.notes)
   }
 
-  columns.Part { fragment: part.fragment, face: part.face.name, column }
+  columns.Piece { fragment: piece.fragment, face: piece.face.name, column }
 }
 
 // Repeats the face's gaps above the column's text. A count gives way to any gap of the column's
@@ -175,14 +179,14 @@ fn break_top(edit column: Column, on_face: [Note]) {
   }
 }
 
-fn questions(parts: Pair<Part>, same: [Placed]) -> List<Note> {
+fn questions(pieces: Pair<Piece>, same: [Placed]) -> List<Note> {
   claim notes.has_no_gap(result)
 
   var found = List<Note>()
   for column in same {
     doubt = column.doubt else continue
-    own = parts.on(column.side).fragment
-    other = parts.on(column.side.other()).fragment
+    own = pieces.on(column.side).fragment
+    other = pieces.on(column.side.other()).fragment
     found.push(match doubt {
       :among_others => flags.unplaced_column(own, other)
       :among_own => flags.moved_column(own)

@@ -3,9 +3,9 @@ import ./made_up
 import ./numbers { Number }
 import ./shorthand
 
-fn part_of(name: Str, face: Str) -> Part {
+fn piece_of(name: Str, face: Str) -> Piece {
   fragment = shorthand.read("@obverse; {face}", name)
-  Part { fragment: name, face: fragment.faces[0] }
+  Piece { fragment: name, face: fragment.faces[0] }
 }
 
 // The first lines of these two columns meet.
@@ -15,7 +15,7 @@ fn meet(first: Size, second: Size) -> Meeting {
 }
 
 fn joined(first: Str, second: Str, meetings: [Meeting]) -> Text {
-  face = join(Pair { first: part_of("A", first), second: part_of("B", second) }, meetings).face
+  face = join(Pair { first: piece_of("A", first), second: piece_of("B", second) }, meetings).face
   written =
     face.notes.map(note => "{note.text}\n") + face.columns.map(column => column.transcription())
   shorthand.without_sources(written.join(""))
@@ -160,13 +160,13 @@ test "a fragment's columns change their order only as their numbers say, or with
   ) else panic("there are two sides")
   if first.is_empty() or second.is_empty() { return }
 
-  parts = Pair {
-    first: part_of("A", with_columns(first)),
-    second: part_of("B", with_columns(second)),
+  pieces = Pair {
+    first: piece_of("A", with_columns(first)),
+    second: piece_of("B", with_columns(second)),
   }
 
   meetings = picks.map(pick => meet(Int(pick.first) % first.size, Int(pick.second) % second.size))
-  whole = join(parts, meetings) catch ColumnClash(_) {
+  whole = join(pieces, meetings) catch ColumnClash(_) {
     expect not meetings.is_empty()
     return
   }
@@ -227,24 +227,24 @@ fn true_piece(habits: [Habit?]) -> TruePiece {
 test "columns are counted from each other just if numbers or pairs tie them, and then truly" (
   face: [(Habit?, Habit?, Bool); 8],
 ) {
-  pieces = Pair {
+  drawn = Pair {
     first: true_piece(face.map(column => column.0)),
     second: true_piece(face.map(column => column.1)),
   }
 
-  if pieces.first.columns.is_empty() or pieces.second.columns.is_empty() { return }
+  if drawn.first.columns.is_empty() or drawn.second.columns.is_empty() { return }
   var meetings = List<Meeting>(), ties = List<(Int, Int)>()
-  for i, first in pieces.first.columns {
-    j = pieces.second.columns.find_where(second => second.place == first.place) else continue
+  for i, first in drawn.first.columns {
+    j = drawn.second.columns.find_where(second => second.place == first.place) else continue
     (_, _, has_pair) = face[first.place - 1]
     if not has_pair { continue }
     meetings.push(meet(i, j))
-    ties.push((first.part, pieces.second.columns[j].part))
+    ties.push((first.part, drawn.second.columns[j].part))
   }
 
-  parts = Pair { first: part_of("A", pieces.first.text), second: part_of("B", pieces.second.text) }
-  moves = join(parts, meetings).moves.sorted_by(move => (Int(move.side), move.file_line))
-  all = pieces.first.columns + pieces.second.columns
+  pieces = Pair { first: piece_of("A", drawn.first.text), second: piece_of("B", drawn.second.text) }
+  moves = join(pieces, meetings).moves.sorted_by(move => (Int(move.side), move.file_line))
+  all = drawn.first.columns + drawn.second.columns
   new = moves.map(move => move.to.column else panic("the columns have headings"))
   for i, one in all {
     tied = made_up.tied_parts(moves[i].side, one.part, ties)
@@ -294,6 +294,6 @@ test "under a count above @column 1, each column's lines meet those with their t
   }
 
   (first, second) = if side is :first { (broken, whole) } else { (whole, broken) }
-  moves = join(Pair { first: part_of("A", first), second: part_of("B", second) }, []).moves
+  moves = join(Pair { first: piece_of("A", first), second: piece_of("B", second) }, []).moves
   expect moves.filter(move => move.side == side).map(move => move.to.label()) == expected
 }

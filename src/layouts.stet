@@ -3,7 +3,7 @@ part proofs/layouts
 
 import ./alignment
 import ./columns {
-  Meeting, Misnumbered, Part, Spot, are_as_written, are_linked, are_tidy, can_count, describes_gap,
+  Meeting, Misnumbered, Piece, Spot, are_as_written, are_linked, are_tidy, can_count, describes_gap,
   has_just, have_both_text, is_any_beside, is_renumbering, primes_the_unknown,
 }
 import ./doubts
@@ -21,7 +21,7 @@ pub data Source { side: Side, at: Size }
 // `positions` has where each line lies in its own fragment, and `numbers` its new number.
 // `doubtful` has the first line of each stretch whose place the join doesn't fix.
 pub data Layout {
-  parts: Pair<Part>,
+  pieces: Pair<Piece>,
   positions: Pair<List<Number>>,
   numbers: Pair<List<Number>>,
   rows: List<Row>,
@@ -29,40 +29,40 @@ pub data Layout {
   is_first_on_left: Bool = false,
 }
 
-pub fn Layout.new(take parts: Pair<Part>, meetings: [Meeting]) -> Layout {
-  proved require are_tidy(parts)
+pub fn Layout.new(take pieces: Pair<Piece>, meetings: [Meeting]) -> Layout {
+  proved require are_tidy(pieces)
 
-  if share_text(parts) { align(parts, meetings) } else { keep_numbers(parts) }
+  if share_text(pieces) { align(pieces, meetings) } else { keep_numbers(pieces) }
 }
 
-fn share_text(parts: Pair<Part>) -> Bool {
-  not parts.first.column.lines.is_empty() and not parts.second.column.lines.is_empty()
+fn share_text(pieces: Pair<Piece>) -> Bool {
+  not pieces.first.column.lines.is_empty() and not pieces.second.column.lines.is_empty()
 }
 
-fn keep_numbers(take parts: Pair<Part>) -> Layout {
-  proved require are_tidy(parts) and not have_both_text(parts)
-  claim result.parts == parts and result.is_sound() and are_as_written(result.numbers, parts)
+fn keep_numbers(take pieces: Pair<Piece>) -> Layout {
+  proved require are_tidy(pieces) and not have_both_text(pieces)
+  claim result.pieces == pieces and result.is_sound() and are_as_written(result.numbers, pieces)
 
   written = Pair {
-    first: parts.first.column.lines.map(line => line.number),
-    second: parts.second.column.lines.map(line => line.number),
+    first: pieces.first.column.lines.map(line => line.number),
+    second: pieces.second.column.lines.map(line => line.number),
   }
 
-  Layout { parts, rows: single_rows(written), positions: written, numbers: written }
+  Layout { pieces, rows: single_rows(written), positions: written, numbers: written }
 }
 
-fn align(take parts: Pair<Part>, meetings: [Meeting]) -> Layout {
-  claim if succeeds { result.parts == parts and result.is_sound() }
+fn align(take pieces: Pair<Piece>, meetings: [Meeting]) -> Layout {
+  claim if succeeds { result.pieces == pieces and result.is_sound() }
   claim if succeeds { result.is_first_on_left == is_any_beside(meetings) }
   claim if succeeds { numbers.are_rising(result.rows.map(row => row.number)) }
   claim if succeeds {
-    is_renumbering(result.numbers, parts, meetings) and result.has_positions()
+    is_renumbering(result.numbers, pieces, meetings) and result.has_positions()
   }
 
-  placed = Pair { first: positions_in(parts, :first), second: positions_in(parts, :second) }
+  placed = Pair { first: positions_in(pieces, :first), second: positions_in(pieces, :second) }
   joints = meetings.map(meeting => joint_of(meeting, placed))
   numbered = alignment.renumber(placed, joints)
-  proof counts_through_meetings(parts, meetings, placed, joints, numbered)
+  proof counts_through_meetings(pieces, meetings, placed, joints, numbered)
   rows = shared_rows(numbered)
   var doubtful = Set<Source>()
   for side in Side.all {
@@ -70,7 +70,7 @@ fn align(take parts: Pair<Part>, meetings: [Meeting]) -> Layout {
   }
 
   Layout {
-    parts,
+    pieces,
     positions: placed,
     numbers: numbered,
     rows,
@@ -79,8 +79,8 @@ fn align(take parts: Pair<Part>, meetings: [Meeting]) -> Layout {
   }
 }
 
-fn positions_in(parts: Pair<Part>, side: Side) -> List<Number> {
-  positions.of_lines(parts.on(side).column.lines) catch mistake {
+fn positions_in(pieces: Pair<Piece>, side: Side) -> List<Number> {
+  positions.of_lines(pieces.on(side).column.lines) catch mistake {
     fail Misnumbered { side, mistake }
   }
 }
@@ -142,14 +142,14 @@ fn single_rows(numbered: Pair<List<Number>>) -> List<Row> {
   rows
 }
 
-pub fn Layout.is_shared(self) -> Bool { share_text(@parts) }
+pub fn Layout.is_shared(self) -> Bool { share_text(@pieces) }
 
 pub fn Layout.line(self, source: Source) -> read Line {
-  @parts.on(source.side).column.lines[source.at]
+  @pieces.on(source.side).column.lines[source.at]
 }
 
 pub fn Layout.is_last(self, source: Source) -> Bool {
-  source.at == @parts.on(source.side).column.lines.size - 1
+  source.at == @pieces.on(source.side).column.lines.size - 1
 }
 
 // Returns true if the line in row `at` is its fragment's last, and the next is the other's.

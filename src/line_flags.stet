@@ -23,9 +23,9 @@ pub fn of(layout: Layout, at: Size, outcome: Outcome) -> List<Note> {
 // Flags the first line of a stretch whose place or whose numbers are in doubt.
 fn questions(layout: Layout, source: Source, number: Number) -> List<Note> {
   var questions = List<Note>()
-  name = layout.parts.on(source.side).fragment
+  name = layout.pieces.on(source.side).fragment
   if layout.doubtful.has(source) {
-    other = layout.parts.on(source.side.other()).fragment
+    other = layout.pieces.on(source.side.other()).fragment
     questions.push(flags.unplaced_part(name, other))
   }
 
@@ -46,7 +46,7 @@ fn contradictions(layout: Layout, at: Size) -> List<Note> {
   var found = List<Note>()
   for source in layout.rows[at].sources {
     if lacks_room(layout, source) {
-      found.push(flags.no_room(layout.parts.on(source.side).fragment))
+      found.push(flags.no_room(layout.pieces.on(source.side).fragment))
     }
   }
 
@@ -54,7 +54,7 @@ fn contradictions(layout: Layout, at: Size) -> List<Note> {
   for source in above.sources {
     if layout.is_continued(source, at - 1)
         and layout.line(source).below.any(note => note.says_rest_is_blank()) {
-      found.push(flags.not_blank(layout.parts.on(source.side).fragment))
+      found.push(flags.not_blank(layout.pieces.on(source.side).fragment))
     }
   }
 
@@ -71,8 +71,9 @@ fn lacks_room(layout: Layout, source: Source) -> Bool {
 }
 
 pub spec fn has_room_or_flag(layout: Layout, below: [Note], source: Source) -> Bool {
-  part = layout.parts.on(source.side)
-  if have_both_text(layout.parts) and is_crowded(part, layout.numbers.on(source.side), source.at) {
-    below.has(flags.no_room(part.fragment))
+  piece = layout.pieces.on(source.side)
+  if have_both_text(layout.pieces)
+      and is_crowded(piece, layout.numbers.on(source.side), source.at) {
+    below.has(flags.no_room(piece.fragment))
   }
 }

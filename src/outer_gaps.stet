@@ -4,7 +4,7 @@
 import ./annotations
 import ./column_order { Placed }
 import ./combining { Combined }
-import ./faces { Part }
+import ./faces { Piece }
 import ./fragment { Column, Face, Line }
 import ./notes { Note }
 import ./numbers { Number }
@@ -64,13 +64,13 @@ pub fn remove(edit column: Column, face: Face) {
 }
 
 // Returns the outer gaps of the columns that are joined into one, as they're written below it.
-pub fn below(same: [Placed], parts: Pair<Part>, placed: [Placed]) -> List<Note> {
+pub fn below(same: [Placed], pieces: Pair<Piece>, placed: [Placed]) -> List<Note> {
   var both = Combined()
   for column in same {
-    part = parts.on(column.side)
-    own = end_of(part.face.columns[column.at], part.face).outer.map(note => {
-      if remains(note, :below, column, parts, placed) { return note }
-      annotations.as_comment(part.fragment, note)
+    piece = pieces.on(column.side)
+    own = end_of(piece.face.columns[column.at], piece.face).outer.map(note => {
+      if remains(note, :below, column, pieces, placed) { return note }
+      annotations.as_comment(piece.fragment, note)
     })
 
     both.add(column.side, own)
@@ -80,16 +80,16 @@ pub fn below(same: [Placed], parts: Pair<Part>, placed: [Placed]) -> List<Note> 
 }
 
 // Takes one of the notes above that fragment's first @column.
-pub fn remains_above(note: Note, side: Side, parts: Pair<Part>, placed: [Placed]) -> Bool {
+pub fn remains_above(note: Note, side: Side, pieces: Pair<Piece>, placed: [Placed]) -> Bool {
   first = placed.first_where(column => column.side == side and column.at == 0) else return false
-  remains(note, :above, first, parts, placed)
+  remains(note, :above, first, pieces, placed)
 }
 
 // Returns true for an outer gap where the other fragment has no text: in the neighboring column, by
 // the new numbers, or on the reverse.
-fn remains(note: Note, edge: Edge, column: Placed, parts: Pair<Part>, placed: [Placed]) -> Bool {
-  other = parts.on(column.side.other())
-  match loss(note, edge, parts.on(column.side).face) {
+fn remains(note: Note, edge: Edge, column: Placed, pieces: Pair<Piece>, placed: [Placed]) -> Bool {
+  other = pieces.on(column.side.other())
+  match loss(note, edge, pieces.on(column.side).face) {
     none => false
     some(:reverse) => not other.has_text_on_reverse
     some(:columns) => {

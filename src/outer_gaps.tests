@@ -16,28 +16,28 @@ type Index = Int where 0 <= it <= 3
 
 data DrawnColumn { lines: LineCount, end: FewSaid }
 
-// A piece's part of the obverse's columns 2 to 5.
-data Piece { top: FewSaid, columns: [DrawnColumn?; 4], is_primed: Bool, has_reverse: Bool }
+// What a piece has of the obverse's columns 2 to 5.
+data DrawnPiece { top: FewSaid, columns: [DrawnColumn?; 4], is_primed: Bool, has_reverse: Bool }
 
-fn Piece.column(self, at: Int) -> DrawnColumn? {
+fn DrawnPiece.column(self, at: Int) -> DrawnColumn? {
   if 0 <= at < 4 { @columns[at] } else { none }
 }
 
-fn Piece.start(self) -> Int {
+fn DrawnPiece.start(self) -> Int {
   @columns.find_where(column => column is not none) else panic("it has the shared column")
 }
 
-fn Piece.said_on_top(self) -> List<Said> {
+fn DrawnPiece.said_on_top(self) -> List<Said> {
   @top.filter(said => said is :some_columns | :one_column)
 }
 
 // A piece only says that columns are lost where it lacks the next one.
-fn Piece.said_under(self, at: Int) -> List<Said> {
+fn DrawnPiece.said_under(self, at: Int) -> List<Said> {
   column = @column(at) else return []
   column.end.filter(said => said is not :some_columns | :one_column or @column(at + 1) is none)
 }
 
-fn Piece.label(self, at: Int) -> Text {
+fn DrawnPiece.label(self, at: Int) -> Text {
   if @is_primed { "{at - @start() + 1}'" } else { "{at + 2}" }
 }
 
@@ -45,7 +45,7 @@ fn written(all: [Said], has_outer: Bool) -> Text {
   dollar_lines.written(all.filter(said => has_outer or not is_outer(said)))
 }
 
-fn Piece.input(self, side: Side, shared: Index, has_outer: Bool) -> Input {
+fn DrawnPiece.input(self, side: Side, shared: Index, has_outer: Bool) -> Input {
   var contents = "@obverse\n" + written(@said_on_top(), has_outer)
   for at in 0..4 {
     column = @column(at) else continue
@@ -58,7 +58,7 @@ fn Piece.input(self, side: Side, shared: Index, has_outer: Bool) -> Input {
   Input { file_name: side.name, contents, line: "o {@label(shared)}:1" }
 }
 
-fn joined(pieces: Pair<Piece>, shared: Index, has_outer: Bool) -> command.Results {
+fn joined(pieces: Pair<DrawnPiece>, shared: Index, has_outer: Bool) -> command.Results {
   inputs = Pair {
     first: pieces.first.input(:first, shared, has_outer),
     second: pieces.second.input(:second, shared, has_outer),
@@ -67,14 +67,14 @@ fn joined(pieces: Pair<Piece>, shared: Index, has_outer: Bool) -> command.Result
   command.run(inputs, :same_line)
 }
 
-fn Piece.with_text_in(take self, at: Index) -> Piece {
+fn DrawnPiece.with_text_in(take self, at: Index) -> DrawnPiece {
   column = @column(at) else DrawnColumn { lines: 1, end: [] }
   @columns[at] = DrawnColumn { ..column, lines: max(column.lines, 1) }
   self
 }
 
 // What should be written under that column, or with none, above the first.
-fn expected(pieces: Pair<Piece>, column: Int?) -> List<Note> {
+fn expected(pieces: Pair<DrawnPiece>, column: Int?) -> List<Note> {
   var lines = List<Text>()
   for side in Side.all {
     (own, other) = (pieces.on(side), pieces.on(side.other()))
@@ -100,7 +100,7 @@ fn expected(pieces: Pair<Piece>, column: Int?) -> List<Note> {
 }
 
 test "lost columns and a lost reverse stay until they're supplied, and stand for no lines" (
-  joins: List<(Piece, Piece, Index)>,
+  joins: List<(DrawnPiece, DrawnPiece, Index)>,
 ) {
   for (first, second, shared) in joins {
     pieces = Pair { first: first.with_text_in(shared), second: second.with_text_in(shared) }

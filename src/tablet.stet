@@ -35,9 +35,13 @@ pub fn join(fragments: Pair<Fragment>, meetings: [Meeting]) -> Joined {
       and every i, face in tablet.faces { face.is_tidy() and face.name == names[i] }
     invariant every move in moves { is_true_move(move, fragments.on(move.side), tablet) }
 
-    parts = Pair { first: part_of(fragments.first, name), second: part_of(fragments.second, name) }
+    pieces = Pair {
+      first: piece_of(fragments.first, name),
+      second: piece_of(fragments.second, name),
+    }
+
     on_face = meetings.filter(meeting => meeting.face_in(fragments, :first) == name)
-    joined = faces.join(parts, on_face.map(meeting => meeting.within_face()))
+    joined = faces.join(pieces, on_face.map(meeting => meeting.within_face()))
     tablet.faces.push(joined.face)
     moves.append(joined.moves)
   }
@@ -100,7 +104,7 @@ fn face_names(fragments: Pair<Fragment>) -> List<Text> {
   names.sorted_by(name => Int(fragment.face_kind(name) else panic("the reader checks each face")))
 }
 
-fn part_of(whole: Fragment, name: Str) -> faces.Part {
+fn piece_of(whole: Fragment, name: Str) -> faces.Piece {
   claim result.fragment == whole.name and result.face.name == name
   claim if whole.is_tidy() { result.face.is_tidy() }
   claim every line in references.lines_of_face(result.face.name, result.face.columns) {
@@ -109,5 +113,5 @@ fn part_of(whole: Fragment, name: Str) -> faces.Part {
 
   face = whole.faces.first_where(face => face.name == name) else Face { name, heading: name }
   has_text_on_reverse = whole.faces.any(other => other.name == "reverse" and other.has_text())
-  faces.Part { fragment: whole.name, face, has_text_on_reverse }
+  faces.Piece { fragment: whole.name, face, has_text_on_reverse }
 }

@@ -5,16 +5,16 @@ proof fn covers_its_number(layout: Layout, at: Size, line: Line, outcome: Outcom
   require layout.is_sound(), at < layout.rows.size, line.number == layout.rows[at].number
   require is_reading_of(layout, layout.rows[at], line.text, outcome)
   require every source in layout.rows[at].sources {
-    holds_line(line, layout.parts.on(source.side), source.at, outcome)
+    holds_line(line, layout.pieces.on(source.side), source.at, outcome)
   }
 
   require every source in layout.rows[at].sources {
     line_flags.has_room_or_flag(layout, line.below, source)
   }
 
-  claim keeps_lone_reading(line, layout.parts, layout.numbers)
-  claim if have_both_text(layout.parts) { flags_lack_of_room(line, layout.parts, layout.numbers) }
-  claim joins_its_readings(line, layout.parts, layout.numbers, layout.is_first_on_left)
+  claim keeps_lone_reading(line, layout.pieces, layout.numbers)
+  claim if have_both_text(layout.pieces) { flags_lack_of_room(line, layout.pieces, layout.numbers) }
+  claim joins_its_readings(line, layout.pieces, layout.numbers, layout.is_first_on_left)
 
   layouts.row_has_its_lines(layout, at)
 }
@@ -34,5 +34,5 @@ spec fn is_reading_of(layout: Layout, row: Row, text: Str, outcome: Outcome) -> 
 }
 
 spec fn text_of(layout: Layout, source: layouts.Source) -> Text {
-  layout.parts.on(source.side).column.lines.get(source.at)?.text else ""
+  layout.pieces.on(source.side).column.lines.get(source.at)?.text else ""
 }

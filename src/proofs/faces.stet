@@ -22,23 +22,23 @@ proof fn groups_differ(placed: [Placed]) {
 
 proof fn stays_true(
   move: columns.Move,
-  pieces: Pair<columns.Part>,
+  pieces: Pair<columns.Piece>,
   moved: Move,
-  part: Part,
+  piece: Piece,
   face: Face,
   at: Int,
 ) {
   spec own = pieces.on(move.side)
 
   require 0 <= at < face.columns.size, columns.is_true_move(move, pieces, face.columns[at].lines)
-  require own.fragment == part.fragment,
+  require own.fragment == piece.fragment,
     moved.file_line == move.file_line,
     moved.outcome == move.outcome
   require moved.to
     == Reference { face: face.name, column: face.columns[at].number, line: move.number }
   require every line in references.lines_of_column(own.face, own.column) {
-    references.lines_of_face(part.face.name, part.face.columns).has(line)
+    references.lines_of_face(piece.face.name, piece.face.columns).has(line)
   }
 
-  claim is_true_move(moved, part, face)
+  claim is_true_move(moved, piece, face)
 }

@@ -4,8 +4,8 @@ part of layouts
 pub spec fn Layout.is_sound(self) -> Bool {
   are_rows_of(@rows, @numbers)
     and numbers.are_distinct(@rows.map(row => row.number))
-    and @numbers.first.size == @parts.first.column.lines.size
-    and @numbers.second.size == @parts.second.column.lines.size
+    and @numbers.first.size == @pieces.first.column.lines.size
+    and @numbers.second.size == @pieces.second.column.lines.size
 }
 
 // Each line is in a row that has its number.
@@ -60,9 +60,9 @@ pub proof fn row_has_its_lines(layout: Layout, at: Size) {
 
 pub spec fn Layout.has_positions(self) -> Bool {
   every side: Side {
-    positions.are_counted(@parts.on(side).column.lines, @positions.on(side))
+    positions.are_counted(@pieces.on(side).column.lines, @positions.on(side))
       and every at in 0..@positions.on(side).size {
-        if positions.starts_stretch(@parts.on(side).column.lines, at) {
+        if positions.starts_stretch(@pieces.on(side).column.lines, at) {
           @positions.on(side)[at].primes != positions.above(@positions.on(side), at).primes
         }
       }
@@ -72,7 +72,7 @@ pub spec fn Layout.has_positions(self) -> Bool {
 pub spec fn Layout.is_gap_above(self, above: [Note], at: Int) -> Bool {
   row = @rows.get(at) else return false
   upper = @rows.get(at - 1)?.number else positions.top
-  describes_gap(notes.gaps_in(above), upper, row.number, @parts, @numbers)
+  describes_gap(notes.gaps_in(above), upper, row.number, @pieces, @numbers)
 }
 
 pub proof fn kept_gap_is_right(layout: Layout, source: Source, at: Size) {
@@ -117,18 +117,18 @@ spec fn are_joints_of(
 }
 
 proof fn can_count_if_tied(
-  parts: Pair<Part>,
+  pieces: Pair<Piece>,
   meetings: [Meeting],
   placed: Pair<List<Number>>,
   joints: [Pair<Number>],
   a: Spot,
   b: Spot,
 ) {
-  require are_stretches_of(parts.first.column.lines, placed.first)
-  require are_stretches_of(parts.second.column.lines, placed.second)
+  require are_stretches_of(pieces.first.column.lines, placed.first)
+  require are_stretches_of(pieces.second.column.lines, placed.second)
   require are_joints_of(meetings, placed, joints), is_within(placed, a), is_within(placed, b)
   decreases meetings.size
-  claim can_count(parts, meetings, a, b)
+  claim can_count(pieces, meetings, a, b)
     == alignment.are_tied(joints, stretch_of(placed, a), stretch_of(placed, b))
 
   if meetings.last() is some(last) {
@@ -136,35 +136,35 @@ proof fn can_count_if_tied(
     earlier = joints[..joints.size - 1]
     first = Spot { side: :first, at: last.lines.first }
     second = Spot { side: :second, at: last.lines.second }
-    can_count_if_tied(parts, rest, placed, earlier, a, b)
-    can_count_if_tied(parts, rest, placed, earlier, a, first)
-    can_count_if_tied(parts, rest, placed, earlier, a, second)
-    can_count_if_tied(parts, rest, placed, earlier, b, first)
-    can_count_if_tied(parts, rest, placed, earlier, b, second)
+    can_count_if_tied(pieces, rest, placed, earlier, a, b)
+    can_count_if_tied(pieces, rest, placed, earlier, a, first)
+    can_count_if_tied(pieces, rest, placed, earlier, a, second)
+    can_count_if_tied(pieces, rest, placed, earlier, b, first)
+    can_count_if_tied(pieces, rest, placed, earlier, b, second)
   }
 }
 
 proof fn counts_through_meetings(
-  parts: Pair<Part>,
+  pieces: Pair<Piece>,
   meetings: [Meeting],
   placed: Pair<List<Number>>,
   joints: [Pair<Number>],
   new: Pair<List<Number>>,
 ) {
-  require are_stretches_of(parts.first.column.lines, placed.first)
-  require are_stretches_of(parts.second.column.lines, placed.second)
+  require are_stretches_of(pieces.first.column.lines, placed.first)
+  require are_stretches_of(pieces.second.column.lines, placed.second)
   require are_joints_of(meetings, placed, joints), alignment.primes_the_unknown(placed, new, joints)
   require new.first.size == placed.first.size, new.second.size == placed.second.size
-  claim primes_the_unknown(new, parts, meetings)
+  claim primes_the_unknown(new, pieces, meetings)
 
   prove every a: Spot {
     every b: Spot {
       if is_within(placed, a) and is_within(placed, b) {
-        can_count(parts, meetings, a, b)
+        can_count(pieces, meetings, a, b)
           == alignment.are_tied(joints, stretch_of(placed, a), stretch_of(placed, b))
       }
     }
   } by {
-    can_count_if_tied(parts, meetings, placed, joints, a, b)
+    can_count_if_tied(pieces, meetings, placed, joints, a, b)
   }
 }

@@ -1,41 +1,41 @@
 // What the claims on `join` mean.
 part of columns
 
-pub spec fn are_tidy(parts: Pair<Part>) -> Bool {
-  parts.first.column.is_tidy() and parts.second.column.is_tidy()
+pub spec fn are_tidy(pieces: Pair<Piece>) -> Bool {
+  pieces.first.column.is_tidy() and pieces.second.column.is_tidy()
 }
 
-pub spec fn have_both_text(parts: Pair<Part>) -> Bool {
-  parts.first.column.lines.size > 0 and parts.second.column.lines.size > 0
+pub spec fn have_both_text(pieces: Pair<Piece>) -> Bool {
+  pieces.first.column.lines.size > 0 and pieces.second.column.lines.size > 0
 }
 
 pub spec fn is_any_beside(meetings: [Meeting]) -> Bool {
   any meeting in meetings { meeting.placement is :beside }
 }
 
-spec fn is_numbering(new: Pair<List<Number>>, parts: Pair<Part>, meetings: [Meeting]) -> Bool {
-  if have_both_text(parts) {
-    is_renumbering(new, parts, meetings)
+spec fn is_numbering(new: Pair<List<Number>>, pieces: Pair<Piece>, meetings: [Meeting]) -> Bool {
+  if have_both_text(pieces) {
+    is_renumbering(new, pieces, meetings)
   } else {
-    are_as_written(new, parts)
+    are_as_written(new, pieces)
   }
 }
 
-pub spec fn are_as_written(new: Pair<List<Number>>, parts: Pair<Part>) -> Bool {
-  new.first == parts.first.column.lines.map(line => line.number)
-    and new.second == parts.second.column.lines.map(line => line.number)
+pub spec fn are_as_written(new: Pair<List<Number>>, pieces: Pair<Piece>) -> Bool {
+  new.first == pieces.first.column.lines.map(line => line.number)
+    and new.second == pieces.second.column.lines.map(line => line.number)
 }
 
 pub spec fn is_renumbering(
   new: Pair<List<Number>>,
-  parts: Pair<Part>,
+  pieces: Pair<Piece>,
   meetings: [Meeting],
 ) -> Bool {
   (every meeting in meetings { do_meet(new, meeting) })
     and (every side: Side {
-      positions.are_counted(parts.on(side).column.lines, new.on(side))
+      positions.are_counted(pieces.on(side).column.lines, new.on(side))
     })
-    and primes_the_unknown(new, parts, meetings)
+    and primes_the_unknown(new, pieces, meetings)
 }
 
 spec fn do_meet(new: Pair<List<Number>>, meeting: Meeting) -> Bool {
@@ -57,16 +57,16 @@ pub data Spot { side: Side, at: Int }
 // primes just if they can be counted from each other.
 pub spec fn primes_the_unknown(
   new: Pair<List<Number>>,
-  parts: Pair<Part>,
+  pieces: Pair<Piece>,
   meetings: [Meeting],
 ) -> Bool {
   every side: Side {
     every i, a in new.on(side) {
       spec own = Spot { side, at: i }
-      (a.primes == 0) == can_count(parts, meetings, own, Spot { side, at: -1 })
+      (a.primes == 0) == can_count(pieces, meetings, own, Spot { side, at: -1 })
         and every other: Side {
           every j, b in new.on(other) {
-            (a.primes == b.primes) == can_count(parts, meetings, own, Spot { side: other, at: j })
+            (a.primes == b.primes) == can_count(pieces, meetings, own, Spot { side: other, at: j })
           }
         }
     }
@@ -75,9 +75,9 @@ pub spec fn primes_the_unknown(
 
 // Returns true if the two can be counted from each other: without the last meeting, or else each
 // from one of its lines. With no meeting, that's within one fragment, or from the two tops.
-pub spec fn can_count(parts: Pair<Part>, meetings: [Meeting], a: Spot, b: Spot) -> Bool {
+pub spec fn can_count(pieces: Pair<Piece>, meetings: [Meeting], a: Spot, b: Spot) -> Bool {
   last = meetings.last() else {
-    (a_lines, b_lines) = (parts.on(a.side).column.lines, parts.on(b.side).column.lines)
+    (a_lines, b_lines) = (pieces.on(a.side).column.lines, pieces.on(b.side).column.lines)
     return if a.side == b.side {
       are_linked(a_lines, a.at, b.at)
     } else {
@@ -88,9 +88,9 @@ pub spec fn can_count(parts: Pair<Part>, meetings: [Meeting], a: Spot, b: Spot) 
   rest = meetings[..meetings.size - 1]
   first = Spot { side: :first, at: last.lines.first }
   second = Spot { side: :second, at: last.lines.second }
-  can_count(parts, rest, a, b)
-    or (can_count(parts, rest, a, first) and can_count(parts, rest, b, second))
-    or (can_count(parts, rest, a, second) and can_count(parts, rest, b, first))
+  can_count(pieces, rest, a, b)
+    or (can_count(pieces, rest, a, first) and can_count(pieces, rest, b, second))
+    or (can_count(pieces, rest, a, second) and can_count(pieces, rest, b, first))
 }
 
 // Returns true if no gap of unknown length lies between two of the lines. The top is at -1.
@@ -114,11 +114,11 @@ pub spec fn describes_gap(
   gaps: [Note],
   upper: Number,
   lower: Number,
-  parts: Pair<Part>,
+  pieces: Pair<Piece>,
   new: Pair<List<Number>>,
 ) -> Bool {
   lost = lower.value - upper.value - 1
-  is_original = is_kept(gaps, upper, lower, parts, new)
+  is_original = is_kept(gaps, upper, lower, pieces, new)
   if upper.primes != lower.primes {
     return is_original or (gaps is [gap] and gap.kind is :gap(none))
   }
@@ -131,11 +131,11 @@ spec fn is_kept(
   gaps: [Note],
   upper: Number,
   lower: Number,
-  parts: Pair<Part>,
+  pieces: Pair<Piece>,
   new: Pair<List<Number>>,
 ) -> Bool {
   any side: Side {
-    any at, line in parts.on(side).column.lines {
+    any at, line in pieces.on(side).column.lines {
       gaps == notes.gaps_in(line.above)
         and positions.above(new.on(side), at) == upper
         and new.on(side).get(at) == lower
@@ -143,47 +143,47 @@ spec fn is_kept(
   }
 }
 
-spec fn ends_as_counted(column: Column, parts: Pair<Part>, new: Pair<List<Number>>) -> Bool {
-  column.lines.last() is some(last) and is_end_below(column.end, last.number, parts, new)
+spec fn ends_as_counted(column: Column, pieces: Pair<Piece>, new: Pair<List<Number>>) -> Bool {
+  column.lines.last() is some(last) and is_end_below(column.end, last.number, pieces, new)
 }
 
 // Unless a gap of unknown length leaves the end open, it counts just the lines that are still lost.
 pub spec fn is_end_below(
   end: [Note],
   last: Number,
-  parts: Pair<Part>,
+  pieces: Pair<Piece>,
   new: Pair<List<Number>>,
 ) -> Bool {
   opaque
   if every note in end { note.kind is not :gap(none) } {
     notes.known_loss(end)
-      == max(still_lost(parts.first, new.first, last), still_lost(parts.second, new.second, last))
+      == max(still_lost(pieces.first, new.first, last), still_lost(pieces.second, new.second, last))
   }
 }
 
-// How many of the lines that the part counts below its own last line are known to be below `last`.
-pub spec fn still_lost(part: Part, new: [Number], last: Number) -> Int {
+// How many of the lines that the piece counts below its own last line are known to be below `last`.
+pub spec fn still_lost(piece: Piece, new: [Number], last: Number) -> Int {
   own = new.last() else return 0
   if own.primes != last.primes { return 0 }
-  max(own.value + notes.known_loss(part.column.end) - last.value, 0)
+  max(own.value + notes.known_loss(piece.column.end) - last.value, 0)
 }
 
-spec fn flags_lack_of_room(line: Line, parts: Pair<Part>, new: Pair<List<Number>>) -> Bool {
+spec fn flags_lack_of_room(line: Line, pieces: Pair<Piece>, new: Pair<List<Number>>) -> Bool {
   opaque
   every side: Side {
     every at, number in new.on(side) {
-      if number == line.number and is_crowded(parts.on(side), new.on(side), at) {
-        line.below.has(flags.no_room(parts.on(side).fragment))
+      if number == line.number and is_crowded(pieces.on(side), new.on(side), at) {
+        line.below.has(flags.no_room(pieces.on(side).fragment))
       }
     }
   }
 }
 
 // The line and the one above it, or the top, have the same primes, and the last of the lost lines
-// that the part counts between them would be at or below the line itself.
-pub spec fn is_crowded(part: Part, new: [Number], at: Int) -> Bool {
+// that the piece counts between them would be at or below the line itself.
+pub spec fn is_crowded(piece: Piece, new: [Number], at: Int) -> Bool {
   upper = positions.above(new, at)
-  part.column.lines.get(at) is some(line)
+  piece.column.lines.get(at) is some(line)
     and new.get(at) is some(lower)
     and upper.primes == lower.primes
     and upper.value + notes.known_loss(line.above) >= lower.value
@@ -191,18 +191,18 @@ pub spec fn is_crowded(part: Part, new: [Number], at: Int) -> Bool {
 
 spec fn joins_its_readings(
   line: Line,
-  parts: Pair<Part>,
+  pieces: Pair<Piece>,
   new: Pair<List<Number>>,
   is_beside: Bool,
 ) -> Bool {
   opaque
-  every i, first in parts.first.column.lines {
-    every j, second in parts.second.column.lines {
+  every i, first in pieces.first.column.lines {
+    every j, second in pieces.second.column.lines {
       if new.first.get(i) == line.number and new.second.get(j) == line.number {
         any outcome: Outcome {
           is_outcome(outcome, line.text, first.text, second.text, is_beside)
-            and holds_line(line, parts.first, i, outcome)
-            and holds_line(line, parts.second, j, outcome)
+            and holds_line(line, pieces.first, i, outcome)
+            and holds_line(line, pieces.second, j, outcome)
         }
       }
     }
@@ -220,32 +220,32 @@ spec fn is_outcome(outcome: Outcome, text: Str, first: Str, second: Str, is_besi
     }
 }
 
-spec fn keeps_lone_reading(line: Line, parts: Pair<Part>, new: Pair<List<Number>>) -> Bool {
+spec fn keeps_lone_reading(line: Line, pieces: Pair<Piece>, new: Pair<List<Number>>) -> Bool {
   opaque
   every side: Side {
     every at, number in new.on(side) {
       if number == line.number and not new.on(side.other()).has(number) {
-        holds_line(line, parts.on(side), at, :single)
+        holds_line(line, pieces.on(side), at, :single)
       }
     }
   }
 }
 
-pub spec fn is_true_move(move: Move, parts: Pair<Part>, lines: [Line]) -> Bool {
-  part = parts.on(move.side)
-  any original in originals(part) {
+pub spec fn is_true_move(move: Move, pieces: Pair<Piece>, lines: [Line]) -> Bool {
+  piece = pieces.on(move.side)
+  any original in originals(piece) {
     original.file_line == move.file_line and any line in lines {
-      line.number == move.number and holds(line, part.fragment, original, move.outcome)
+      line.number == move.number and holds(line, piece.fragment, original, move.outcome)
     }
   }
 }
 
-pub spec fn originals(part: Part) -> [TextLine] {
-  references.lines_of_column(part.face, part.column)
+pub spec fn originals(piece: Piece) -> [TextLine] {
+  references.lines_of_column(piece.face, piece.column)
 }
 
-spec fn holds_line(line: Line, part: Part, at: Int, outcome: Outcome) -> Bool {
-  originals(part).get(at) is some(original) and holds(line, part.fragment, original, outcome)
+spec fn holds_line(line: Line, piece: Piece, at: Int, outcome: Outcome) -> Bool {
+  originals(piece).get(at) is some(original) and holds(line, piece.fragment, original, outcome)
 }
 
 // The line names the original as a source. It has the original's text unchanged, or else quotes it,
