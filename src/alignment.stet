@@ -1,7 +1,7 @@
 // Puts two fragments' positions into one numbering, given meetings: a position in each that is the
 // same place on the tablet. It serves for the lines of a column, and for the columns of a face.
 //
-// Stretches that the meetings tie together form a block, which has one numbering. A stretch that
+// Parts that the meetings tie together form a block, which has one numbering. A part that
 // nothing ties is a block of its own.
 part rules/alignment, proofs/alignment
 
@@ -14,17 +14,17 @@ pub type Clash = true_numbers_differ | distances_differ | crossed | above_the_to
 // Whatever else meets, the fragments count their true numbers from one place.
 const at_the_top = Pair { first: Number { value: 0 }, second: Number { value: 0 } }
 
-// A block is known by the id of one of its stretches, and that of the true numbers by 0.
+// A block is known by the id of one of its parts, and that of the true numbers by 0.
 data Place { block: Size, value: Int }
 
 // Takes each fragment's positions from top to bottom, and returns their new numbers.
 pub fn renumber(positions: Pair<List<Number>>, meetings: [Pair<Number>]) -> Pair<List<Number>> {
-  // A true number is kept, and positions keep their distances within a stretch.
+  // A true number is kept, and positions keep their distances within a part.
   claim if succeeds {
     every side: Side { keeps_distances(positions.on(side), result.on(side)) }
   }
 
-  // The stretches that meet are lined up where they meet.
+  // The parts that meet are lined up where they meet.
   claim if succeeds {
     every meeting in meetings { are_lined_up(positions, result, meeting) }
   }
@@ -40,8 +40,8 @@ pub fn renumber(positions: Pair<List<Number>>, meetings: [Pair<Number>]) -> Pair
     }
   }
 
-  last = Pair { first: last_stretch(positions.first), second: last_stretch(positions.second) }
-  origins = tie_stretches(max(last.first, last.second), meetings)
+  last = Pair { first: last_part(positions.first), second: last_part(positions.second) }
+  origins = tie_parts(max(last.first, last.second), meetings)
   order = order_blocks(origins, last, meetings)
   first = positions.first.map(position => number_of(place(origins, :first, position), order))
   second = positions.second.map(position => number_of(place(origins, :second, position), order))
@@ -50,7 +50,7 @@ pub fn renumber(positions: Pair<List<Number>>, meetings: [Pair<Number>]) -> Pair
   Pair { first, second }
 }
 
-fn last_stretch(positions: [Number]) -> Size {
+fn last_part(positions: [Number]) -> Size {
   claim every position in positions { position.primes <= result }
 
   var last: Size = 0
@@ -58,13 +58,13 @@ fn last_stretch(positions: [Number]) -> Size {
   last
 }
 
-// The two fragments' true numbers are one stretch, and their primed ones take turns.
-fn stretch_id(side: Side, primes: Size) -> Size {
+// The two fragments' true numbers are one part, and their primed ones take turns.
+fn part_id(side: Side, primes: Size) -> Size {
   if side is :first or primes == 0 { 2 * primes } else { 2 * primes - 1 }
 }
 
 fn place(origins: [Place], side: Side, position: Number) -> Place {
-  origin = origins[stretch_id(side, position.primes)]
+  origin = origins[part_id(side, position.primes)]
   Place { ..origin, value: origin.value + position.value }
 }
 
@@ -73,8 +73,8 @@ fn number_of(placed: Place, order: [Size]) -> Number {
   Number { primes, value: placed.value }
 }
 
-// Returns the origin of each stretch, by its id. That's the place just above its number 1.
-fn tie_stretches(most_primes: Size, meetings: [Pair<Number>]) -> List<Place> {
+// Returns the origin of each part, by its id. That's the place just above its number 1.
+fn tie_parts(most_primes: Size, meetings: [Pair<Number>]) -> List<Place> {
   claim if succeeds { starts_at_top(result) and has_blocks_of(result, meetings) }
   claim if succeeds {
     every meeting in meetings { holds(result, meeting) }
@@ -114,7 +114,7 @@ fn tie(edit origins: List<Place>, meeting: Pair<Number>) {
   }
 }
 
-// Returns the blocks in the order of their new primes. A stretch that nothing ties comes before the
+// Returns the blocks in the order of their new primes. A part that nothing ties comes before the
 // next block that its fragment is in, or just after a block that it lies inside.
 fn order_blocks(origins: [Place], last: Pair<Size>, meetings: [Pair<Number>]) -> List<Size> {
   claim if succeeds { result.first() == 0 }
@@ -139,10 +139,10 @@ fn order_blocks(origins: [Place], last: Pair<Size>, meetings: [Pair<Number>]) ->
 }
 
 fn block_of(origins: [Place], side: Side, primes: Size) -> Size {
-  origins[stretch_id(side, primes)].block
+  origins[part_id(side, primes)].block
 }
 
-// Returns the blocks of the first fragment's stretches between those primes, and then the second's.
+// Returns the blocks of the first fragment's parts between those primes, and then the second's.
 fn blocks_between(origins: [Place], upper: Pair<Size>, lower: Pair<Size>) -> List<Size> {
   var blocks = List<Size>()
   for side in Side.all {
@@ -154,7 +154,7 @@ fn blocks_between(origins: [Place], upper: Pair<Size>, lower: Pair<Size>) -> Lis
   blocks
 }
 
-// Within a block, each of a fragment's stretches has to fit below the one before it.
+// Within a block, each of a fragment's parts has to fit below the one before it.
 fn check_order(column: [Number]) {
   claim if succeeds {
     every i, number in column {

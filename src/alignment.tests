@@ -16,11 +16,11 @@ test "primed lines get true numbers from the lines that they meet" {
   expect renumber(both("1' 2'", "1 2 3"), [meet("1'", "2")]) == both("2 3", "1 2 3")
 }
 
-test "two primed stretches are counted from the higher one" {
+test "two primed parts are counted from the higher one" {
   expect renumber(both("1' 2'", "1' 2' 3'"), [meet("1'", "3'")]) == both("3' 4'", "1' 2' 3'")
 }
 
-test "each stretch that doesn't meet keeps primes of its own" {
+test "each part that doesn't meet keeps primes of its own" {
   expect renumber(both("1 1' 1'' 1'''", "1' 1'' 1'''"), [meet("1''", "1''")])
     == both("1 1' 1''' 1''''", "1'' 1''' 1'''''")
   expect renumber(both("1 1'", "1 2 1'"), []) == both("1 1'", "1 2 1''")
@@ -32,7 +32,7 @@ test "an impossible meeting is refused" {
   expect renumber(both("1 2 1'", "1 2"), [meet("1'", "2")]) fails :out_of_order
 }
 
-test "stretches that are tied through others are one block" {
+test "parts that are tied through others are one block" {
   expect renumber(both("1 2 1' 2'", "1' 2' 4'"), [meet("1'", "4'"), meet("2", "1'")])
     == both("1 2 5 6", "2 3 5")
   meetings = [meet("1'", "2'"), meet("1''", "3'"), meet("3''", "1''")]
@@ -45,7 +45,7 @@ test "blocks keep their order, and each has primes of its own" {
     == both("1' 1'' 2''''", "1' 1''' 1'''' 2''''")
 }
 
-test "a stretch inside a block comes just after it" {
+test "a part inside a block comes just after it" {
   expect renumber(both("1' 1'' 1''' 1''''", "1' 5'"), [meet("1'", "1'"), meet("1'''", "5'")])
     == both("1' 1'' 5' 1'''", "1' 5'")
 }

@@ -85,7 +85,7 @@ fn as_numbered(pieces: Pair<Piece>, side: Side) -> List<Placed> {
   List.filled_by(own.size, at => Placed { number: own[at].number, side, at })
 }
 
-// Each new stretch adds a prime from there on. That goes by the order of the primes before the
+// Each new part adds a prime from there on. That goes by the order of the primes before the
 // file's, or a true number that's written after primed ones would come to be counted from them.
 fn prime_after_gaps(edit own: List<Placed>, face: Face) {
   starts = own.filter(column => goes_on_after_gap(face, column.at))

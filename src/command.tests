@@ -251,10 +251,10 @@ fn TrueJoin.pairs_in_column(self, one: Traced) -> List<Named> {
   @pairs.filter(pair => own == Reference { ..pair.lines.on(one.side).reference, line: own.line })
 }
 
-// Returns the stretches of its column that the line can be counted from.
+// Returns the parts of its column that the line can be counted from.
 fn TrueJoin.tied_to(self, one: Traced) -> Set<(Side, Int)> {
-  ties = @pairs_in_column(one).map(pair => (pair.lines.first.stretch, pair.lines.second.stretch))
-  made_up.tied_parts(one.side, one.original.stretch, ties)
+  ties = @pairs_in_column(one).map(pair => (pair.lines.first.part, pair.lines.second.part))
+  made_up.tied_parts(one.side, one.original.part, ties)
 }
 
 fn check_pairs_meet(traced: [Traced], pairs: [Named]) {
@@ -299,9 +299,9 @@ fn TrueJoin.check_numbers(self, column: [Traced]) {
     tied = @tied_to(one)
     expect (one.to.line.primes == 0) == tied.has((:first, 0))
 
-    stretch = column.filter(other => other.to.line.primes == one.to.line.primes)
-    expect stretch == column.filter(other => tied.has((other.side, other.original.stretch)))
-    for other in stretch {
+    part = column.filter(other => other.to.line.primes == one.to.line.primes)
+    expect part == column.filter(other => tied.has((other.side, other.original.part)))
+    for other in part {
       expect other.to.line.value - one.to.line.value
         == other.original.place.line - one.original.place.line
     }
@@ -325,8 +325,8 @@ fn TrueJoin.check_readings(self, traced: [Traced], whole: Tablet, flags: [Text])
 
 // Returns the pieces whose signs are out of brackets in any of the original lines.
 fn shown_in(same: [Traced]) -> List<Piece> {
-  outside = same.flat_map(one => one.original.text.split(']').map(part => Text(part.cut('[').0)))
-  Piece.all.filter(piece => outside.any(part => part.contains(piece.name)))
+  outside = same.flat_map(one => one.original.text.split(']').map(text => Text(text.cut('[').0)))
+  Piece.all.filter(piece => outside.any(text => text.contains(piece.name)))
 }
 
 // Checks the results, and returns them as a transcription that can be joined again.
@@ -349,7 +349,7 @@ fn TrueJoin.check(self, results: Results, whole: Tablet) -> Transcription {
     lines.append(column.map(one => made_up.Written {
       file_line: one.line.file_line,
       reference: one.to,
-      stretch: if is_shared { one.to.line.primes } else { one.original.stretch },
+      part: if is_shared { one.to.line.primes } else { one.original.part },
       place: one.original.place,
       text: one.line.text,
     }))

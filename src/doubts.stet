@@ -1,16 +1,16 @@
-// Finds the stretches whose place a join doesn't fix, among the lines of a column or the columns of
+// Finds the parts whose place a join doesn't fix, among the lines of a column or the columns of
 // a face. They may overlap the other fragment's, or be in the wrong order.
 import ./numbers { Number }
 import ./pair { Pair, Side }
 import ./positions { top }
 
-// One fragment's new numbers. `in_order` leaves out the stretches that lie inside a block, whose
+// One fragment's new numbers. `in_order` leaves out the parts that lie inside a block, whose
 // primes are `inside`. `fixed` has just the blocks that have a meeting. Both lists rise.
 data Numbering { inside: Set<Size>, in_order: List<Number>, fixed: List<Number> }
 
 const above_the_primed = Number { primes: 1, value: 0 }
 
-// Returns the index at which each such stretch of this side starts. `new` is what
+// Returns the index at which each such part of this side starts. `new` is what
 // `alignment.renumber` made of `placed` and `meetings`.
 pub fn starts(
   side: Side,
@@ -50,7 +50,7 @@ fn met_blocks(first: [Number], meetings: [Pair<Number>], new: [Number]) -> Set<S
   met
 }
 
-// A stretch inside a block is written after it, so it has more primes than a later one.
+// A part inside a block is written after it, so it has more primes than a later one.
 fn Numbering.new(new: [Number], met: Set<Size>) -> Numbering {
   var inside = Set<Size>(), fewest = Size.largest()
   for number in reverse new {
@@ -69,7 +69,7 @@ fn may_overlap_block_above(number: Number, own: Numbering, other: Numbering) -> 
   ours < theirs and theirs.primes < number.primes
 }
 
-// Returns true if the other fragment reaches into the gap that a stretch with no meeting lies in.
+// Returns true if the other fragment reaches into the gap that a part with no meeting lies in.
 // Two true numbers are never in doubt among each other.
 fn is_reached(number: Number, own: Numbering, other: Numbering) -> Bool {
   upper = if number.primes == 0 { above_the_primed } else { last_up_to(own.fixed, number) else top }

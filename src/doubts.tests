@@ -11,7 +11,7 @@ fn in_doubt(side: Side, first: Str, second: Str, meet: Str) -> List<Int> {
   starts(side, placed, meetings, alignment.renumber(placed, meetings)).keys()
 }
 
-test "a stretch is in doubt only where the other fragment reaches into its gap" {
+test "a part is in doubt only where the other fragment reaches into its gap" {
   upper = "1 1' 1'' 2'' 1''' 2'''"
   expect in_doubt(:first, upper, "1' 2'", "1'' 1'") == []
   expect in_doubt(:first, upper, "1' 2'", "2'' 1'") == [4]
@@ -25,14 +25,14 @@ test "with no meeting, primed lines are in doubt if the other fragment may reach
   expect in_doubt(:first, "1 2 1'", "1 2", "") == []
 }
 
-test "between two blocks, the other fragment may reach in from either, or have a stretch there" {
+test "between two blocks, the other fragment may reach in from either, or have a part there" {
   expect in_doubt(:first, "1 1' 1''", "1 1'", "1 1  1'' 1'") == []
   expect in_doubt(:first, "1 1' 1''", "1 2 1'", "1 1  1'' 1'") == [1]
   expect in_doubt(:first, "1 1' 1''", "1 1' 2'", "1 1  1'' 2'") == [1]
   expect in_doubt(each(Side.all), "1 1' 1''", "1 1' 1''", "1 1  1'' 1''") == [1]
 }
 
-test "a stretch inside a block is always in doubt, and puts no other in doubt" {
+test "a part inside a block is always in doubt, and puts no other in doubt" {
   (first, second, meet) = ("1' 1'' 1'''", "1' 2' 1''", "1' 1'  1''' 2'")
   expect in_doubt(:first, first, second, meet) == [1]
   expect in_doubt(:second, first, second, meet) == []
@@ -45,6 +45,6 @@ test "a block is in doubt if one fragment alone starts it, and the other alone e
   expect in_doubt(:first, each("1 2 1' 2'", "1 3 1' 2'", "1 2'"), "1 2 1'", meet) == []
 }
 
-test "a stretch between two such blocks doesn't settle that" {
+test "a part between two such blocks doesn't settle that" {
   expect in_doubt(:first, "1 1' 2'", "1 2 1' 1''", "1 1  2' 1''") == [1]
 }

@@ -184,8 +184,8 @@ test "a fragment's columns change their order only as their numbers say, or with
         if homes[earlier] > homes[later] and headings[earlier].primes != headings[later].primes {
           // One flag serves for all the columns that can be counted from each other.
           primes = whole.face.columns[homes[earlier]].number?.primes
-          stretch = whole.face.columns.filter(column => column.number?.primes == primes)
-          expect stretch.any(column => column.comments.any(note => flags.is_flag(note)))
+          part = whole.face.columns.filter(column => column.number?.primes == primes)
+          expect part.any(column => column.comments.any(note => flags.is_flag(note)))
         }
       }
     }

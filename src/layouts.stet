@@ -19,7 +19,7 @@ pub data Row { number: Number, sources: List<Source> }
 pub data Source { side: Side, at: Size }
 
 // `positions` has where each line lies in its own fragment, and `numbers` its new number.
-// `doubtful` has the first line of each stretch whose place the join doesn't fix.
+// `doubtful` has the first line of each part whose place the join doesn't fix.
 pub data Layout {
   pieces: Pair<Piece>,
   positions: Pair<List<Number>>,

@@ -20,7 +20,7 @@ pub fn of(layout: Layout, at: Size, outcome: Outcome) -> List<Note> {
   found
 }
 
-// Flags the first line of a stretch whose place or whose numbers are in doubt.
+// Flags the first line of a part whose place or whose numbers are in doubt.
 fn questions(layout: Layout, source: Source, number: Number) -> List<Note> {
   var questions = List<Note>()
   name = layout.pieces.on(source.side).fragment

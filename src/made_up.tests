@@ -23,9 +23,9 @@ fn GapStyle.next_number(self, previous: Number, lost: Int) -> Number {
   }
 }
 
-// Goes down one piece's column. `number` and `stretch` are those of the last line that was written,
+// Goes down one piece's column. `number` and `part` are those of the last line that was written,
 // and `lost` counts the lines since then.
-pub data Cataloger { number: Number = Number { value: 0 }, stretch: Int = 0, lost: Int = 0 }
+pub data Cataloger { number: Number = Number { value: 0 }, part: Int = 0, lost: Int = 0 }
 
 pub fn Cataloger.skip_line(edit self) { @lost += 1 }
 
@@ -41,7 +41,7 @@ pub fn Cataloger.write_line(
     gap = "$ {@lost} lines broken\n"
   } else if @lost > 0 and style is :unknown | :unknown_numbered_on {
     gap = "$ {wording}\n"
-    @stretch += 1
+    @part += 1
   }
 
   @number = style.next_number(@number, @lost)
@@ -87,9 +87,9 @@ pub const face_names: List<Text> = ["obverse", "reverse", "seal 1"]
 // Where a line really is. Its column and its line count from 1.
 pub data Place { face: Size, column: Size, line: Size }
 
-// A text line of a transcription. Those of a column that have the same `stretch` can be counted
-// from each other, and stretch 0 can be counted from the top.
-pub data Written { file_line: Int, reference: Reference, stretch: Int, place: Place, text: Text }
+// A text line of a transcription. Those of a column that have the same `part` can be counted
+// from each other, and part 0 can be counted from the top.
+pub data Written { file_line: Int, reference: Reference, part: Int, place: Place, text: Text }
 
 pub data Transcription { name: Text, text: Text, lines: List<Written> = [] }
 
@@ -137,7 +137,7 @@ fn Tablet.add_column(self, edit file: Transcription, piece: Piece, top: Place, c
     file.text.add(cataloger.write_line(text, style))
     reference = Reference { face: face_names[top.face], column, line: cataloger.number }
     file_line = file.text.count("\n")
-    file.lines.push(Written { file_line, reference, stretch: cataloger.stretch, place, text })
+    file.lines.push(Written { file_line, reference, part: cataloger.part, place, text })
   }
 
   file.text.add(cataloger.closing_gap())

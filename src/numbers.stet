@@ -1,7 +1,7 @@
 // Numbers of lines and columns, such as 3, 3' and 3''.
 
 // A number without primes is a true one, counted from the start. Numbers with the same count of
-// primes form a stretch: their distances from each other are known, but not from anything else.
+// primes form a part: their distances from each other are known, but not from anything else.
 pub data Number { primes: Size = 0, value: Int }
 
 Number is Ordered

@@ -1,6 +1,6 @@
 // Works out where each line of one fragment's column lies. Catalogers number lines around a gap in
 // several ways, and a position is the number that a line has when lost lines are always counted,
-// and each gap of unknown length starts a new stretch at 1, with one more prime.
+// and each gap of unknown length starts a new part at 1, with one more prime.
 import ./fragment { Line, Mistake }
 import ./notes
 import ./numbers { Number }
@@ -14,7 +14,7 @@ pub fn of_lines(lines: [Line]) -> List<Number> {
   // Nothing is counted across a gap of unknown length, neither from the top nor from another line.
   claim if succeeds {
     every gap_at in 0..lines.size {
-      if starts_stretch(lines, gap_at) {
+      if starts_part(lines, gap_at) {
         every below in gap_at..lines.size {
           result[below].primes > 0
             and every earlier in 0..gap_at { result[earlier].primes < result[below].primes }
@@ -50,12 +50,12 @@ pub fn of_lines(lines: [Line]) -> List<Number> {
 pub spec fn above(column: [Number], at: Int) -> Number { column.get(at - 1) else top }
 
 // A line is as far below the one before it as the gap between them says, or else as their written
-// numbers do. That's unless it starts a stretch.
+// numbers do. That's unless it starts a part.
 pub spec fn are_counted(lines: [Line], new: [Number]) -> Bool {
   new.size == lines.size and every at, line in lines {
     spec written = lines.get(at - 1)?.number else top
     spec lost = notes.known_loss(line.above)
-    if not starts_stretch(lines, at) {
+    if not starts_part(lines, at) {
       new[at].primes == above(new, at).primes
         and new[at].value - above(new, at).value
           == if lost > 0 { lost + 1 } else { line.number.value - written.value }
@@ -64,7 +64,7 @@ pub spec fn are_counted(lines: [Line], new: [Number]) -> Bool {
 }
 
 // A change in the primes is a gap of unknown length too, even with no $ line.
-pub spec fn starts_stretch(lines: [Line], at: Int) -> Bool {
+pub spec fn starts_part(lines: [Line], at: Int) -> Bool {
   line = lines.get(at) else return false
   follows_unknown_gap(line) or line.number.primes != (lines.get(at - 1)?.number else top).primes
 }

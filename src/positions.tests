@@ -11,7 +11,7 @@ test "lost lines are counted, whether or not the numbers count them" {
   expect labels("7'.; $ 1 line broken; 9'.") == "1' 3'"
 }
 
-test "a gap of unknown length starts a new stretch, however the lines below are numbered" {
+test "a gap of unknown length starts a new part, however the lines below are numbered" {
   expect labels("1.; $ broken; 1'.; 2'.; $ about 2 lines broken; 3'.") == "1 1' 2' 1''"
   expect labels("$ beginning broken; 1.; 2.") == "1' 2'"
 }

@@ -1,20 +1,16 @@
-// What the proofs know about the origins of the stretches.
+// What the proofs know about the origins of the parts.
 part of alignment
 
-spec fn id_of(stretch: Stretch) -> Int {
-  if stretch.side is :first or stretch.primes == 0 {
-    2 * stretch.primes
-  } else {
-    2 * stretch.primes - 1
-  }
+spec fn id_of(part: Part) -> Int {
+  if part.side is :first or part.primes == 0 { 2 * part.primes } else { 2 * part.primes - 1 }
 }
 
 spec fn first_id(meeting: Pair<Number>) -> Int {
-  id_of(Stretch { side: :first, primes: meeting.first.primes })
+  id_of(Part { side: :first, primes: meeting.first.primes })
 }
 
 spec fn second_id(meeting: Pair<Number>) -> Int {
-  id_of(Stretch { side: :second, primes: meeting.second.primes })
+  id_of(Part { side: :second, primes: meeting.second.primes })
 }
 
 spec fn starts_at_top(origins: [Place]) -> Bool { origins.first() == Place { block: 0, value: 0 } }
@@ -30,10 +26,10 @@ spec fn share_block(origins: [Place], a: Int, b: Int) -> Bool {
   origins.get(a) is some(one) and origins.get(b) is some(other) and one.block == other.block
 }
 
-// Two stretches are in one block just if the meetings tie them.
+// Two parts are in one block just if the meetings tie them.
 spec fn has_blocks_of(origins: [Place], meetings: [Pair<Number>]) -> Bool {
-  every a: Stretch {
-    every b: Stretch {
+  every a: Part {
+    every b: Part {
       if id_of(a) < origins.size and id_of(b) < origins.size {
         share_block(origins, id_of(a), id_of(b)) == are_tied(meetings, a, b)
       }
@@ -41,7 +37,7 @@ spec fn has_blocks_of(origins: [Place], meetings: [Pair<Number>]) -> Bool {
   }
 }
 
-// The blocks of stretches `a` and `b` have become one, and each block has moved only as a whole.
+// The blocks of parts `a` and `b` have become one, and each block has moved only as a whole.
 spec fn joins_blocks(before: [Place], after: [Place], a: Int, b: Int) -> Bool {
   after.size == before.size and every i in 0..before.size {
     every j in 0..before.size {

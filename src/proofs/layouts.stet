@@ -62,7 +62,7 @@ pub spec fn Layout.has_positions(self) -> Bool {
   every side: Side {
     positions.are_counted(@pieces.on(side).column.lines, @positions.on(side))
       and every at in 0..@positions.on(side).size {
-        if positions.starts_stretch(@pieces.on(side).column.lines, at) {
+        if positions.starts_part(@pieces.on(side).column.lines, at) {
           @positions.on(side)[at].primes != positions.above(@positions.on(side), at).primes
         }
       }
@@ -87,7 +87,7 @@ pub proof fn kept_gap_is_right(layout: Layout, source: Source, at: Size) {
 }
 
 // Two lines, or a line and the top, have positions with the same primes just if they're linked.
-spec fn are_stretches_of(lines: [Line], placed: [Number]) -> Bool {
+spec fn are_parts_of(lines: [Line], placed: [Number]) -> Bool {
   placed.size == lines.size and every a in -1..lines.size {
     every b in -1..lines.size {
       (primes_at(placed, a) == primes_at(placed, b)) == are_linked(lines, a, b)
@@ -97,8 +97,8 @@ spec fn are_stretches_of(lines: [Line], placed: [Number]) -> Bool {
 
 spec fn primes_at(placed: [Number], at: Int) -> Size { placed.get(at)?.primes else 0 }
 
-spec fn stretch_of(placed: Pair<List<Number>>, spot: Spot) -> alignment.Stretch {
-  alignment.Stretch { side: spot.side, primes: primes_at(placed.on(spot.side), spot.at) }
+spec fn part_of(placed: Pair<List<Number>>, spot: Spot) -> alignment.Part {
+  alignment.Part { side: spot.side, primes: primes_at(placed.on(spot.side), spot.at) }
 }
 
 spec fn is_within(placed: Pair<List<Number>>, spot: Spot) -> Bool {
@@ -124,12 +124,12 @@ proof fn can_count_if_tied(
   a: Spot,
   b: Spot,
 ) {
-  require are_stretches_of(pieces.first.column.lines, placed.first)
-  require are_stretches_of(pieces.second.column.lines, placed.second)
+  require are_parts_of(pieces.first.column.lines, placed.first)
+  require are_parts_of(pieces.second.column.lines, placed.second)
   require are_joints_of(meetings, placed, joints), is_within(placed, a), is_within(placed, b)
   decreases meetings.size
   claim can_count(pieces, meetings, a, b)
-    == alignment.are_tied(joints, stretch_of(placed, a), stretch_of(placed, b))
+    == alignment.are_tied(joints, part_of(placed, a), part_of(placed, b))
 
   if meetings.last() is some(last) {
     rest = meetings[..meetings.size - 1]
@@ -151,8 +151,8 @@ proof fn counts_through_meetings(
   joints: [Pair<Number>],
   new: Pair<List<Number>>,
 ) {
-  require are_stretches_of(pieces.first.column.lines, placed.first)
-  require are_stretches_of(pieces.second.column.lines, placed.second)
+  require are_parts_of(pieces.first.column.lines, placed.first)
+  require are_parts_of(pieces.second.column.lines, placed.second)
   require are_joints_of(meetings, placed, joints), alignment.primes_the_unknown(placed, new, joints)
   require new.first.size == placed.first.size, new.second.size == placed.second.size
   claim primes_the_unknown(new, pieces, meetings)
@@ -161,7 +161,7 @@ proof fn counts_through_meetings(
     every b: Spot {
       if is_within(placed, a) and is_within(placed, b) {
         can_count(pieces, meetings, a, b)
-          == alignment.are_tied(joints, stretch_of(placed, a), stretch_of(placed, b))
+          == alignment.are_tied(joints, part_of(placed, a), part_of(placed, b))
       }
     }
   } by {

@@ -2,15 +2,15 @@
 part of alignment
 
 // One fragment's positions that have those primes.
-pub data Stretch { side: Side, primes: Size }
+pub data Part { side: Side, primes: Size }
 
 // Returns true if the two can be counted from each other: without the last meeting, or else each
-// from one end of it. With no meeting, they have to be one stretch, or both have true numbers.
-pub spec fn are_tied(meetings: [Pair<Number>], a: Stretch, b: Stretch) -> Bool {
+// from one end of it. With no meeting, they have to be one part, or both have true numbers.
+pub spec fn are_tied(meetings: [Pair<Number>], a: Part, b: Part) -> Bool {
   last = meetings.last() else return a.primes == b.primes and (a.side == b.side or a.primes == 0)
   rest = meetings[..meetings.size - 1]
-  first = Stretch { side: :first, primes: last.first.primes }
-  second = Stretch { side: :second, primes: last.second.primes }
+  first = Part { side: :first, primes: last.first.primes }
+  second = Part { side: :second, primes: last.second.primes }
   are_tied(rest, a, b)
     or (are_tied(rest, a, first) and are_tied(rest, b, second))
     or (are_tied(rest, a, second) and are_tied(rest, b, first))
@@ -54,13 +54,13 @@ pub spec fn primes_the_unknown(
 ) -> Bool {
   every side: Side {
     every i, a in before.on(side) {
-      spec own = Stretch { side, primes: a.primes }
+      spec own = Part { side, primes: a.primes }
       after.on(side).get(i) is some(new)
-        and (new.primes == 0) == are_tied(meetings, own, Stretch { side, primes: 0 })
+        and (new.primes == 0) == are_tied(meetings, own, Part { side, primes: 0 })
         and every other: Side {
           every j, b in before.on(other) {
             (after.on(other).get(j)?.primes == new.primes)
-              == are_tied(meetings, own, Stretch { side: other, primes: b.primes })
+              == are_tied(meetings, own, Part { side: other, primes: b.primes })
           }
         }
     }

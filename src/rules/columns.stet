@@ -96,7 +96,7 @@ pub spec fn can_count(pieces: Pair<Piece>, meetings: [Meeting], a: Spot, b: Spot
 // Returns true if no gap of unknown length lies between two of the lines. The top is at -1.
 pub spec fn are_linked(lines: [Line], a: Int, b: Int) -> Bool {
   every at in 0..lines.size {
-    if min(a, b) < at <= max(a, b) { not positions.starts_stretch(lines, at) }
+    if min(a, b) < at <= max(a, b) { not positions.starts_part(lines, at) }
   }
 }
 
