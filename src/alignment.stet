@@ -6,19 +6,19 @@
 part rules/alignment, proofs/alignment
 
 import ./numbers { Number }
-import ./pair { Pair, Side }
+import ./sides { Both, Side }
 
 // The ways in which meetings can be impossible.
 pub type Clash = true_numbers_differ | distances_differ | crossed | above_the_top | out_of_order
 
 // Whatever else meets, the fragments count their true numbers from one place.
-const at_the_top = Pair { first: Number { value: 0 }, second: Number { value: 0 } }
+const at_the_top = Both { first: Number { value: 0 }, second: Number { value: 0 } }
 
 // A block is known by the id of one of its parts, and that of the true numbers by 0.
 data Place { block: Size, value: Int }
 
 // Takes each fragment's positions from top to bottom, and returns their new numbers.
-pub fn renumber(positions: Pair<List<Number>>, meetings: [Pair<Number>]) -> Pair<List<Number>> {
+pub fn renumber(positions: Both<List<Number>>, meetings: [Both<Number>]) -> Both<List<Number>> {
   // A true number is kept, and positions keep their distances within a part.
   claim if succeeds {
     every side: Side { keeps_distances(positions.on(side), result.on(side)) }
@@ -40,14 +40,14 @@ pub fn renumber(positions: Pair<List<Number>>, meetings: [Pair<Number>]) -> Pair
     }
   }
 
-  last = Pair { first: last_part(positions.first), second: last_part(positions.second) }
+  last = Both { first: last_part(positions.first), second: last_part(positions.second) }
   origins = tie_parts(max(last.first, last.second), meetings)
   order = order_blocks(origins, last, meetings)
   first = positions.first.map(position => number_of(place(origins, :first, position), order))
   second = positions.second.map(position => number_of(place(origins, :second, position), order))
   check_order(first)
   check_order(second)
-  Pair { first, second }
+  Both { first, second }
 }
 
 fn last_part(positions: [Number]) -> Size {
@@ -74,7 +74,7 @@ fn number_of(placed: Place, order: [Size]) -> Number {
 }
 
 // Returns the origin of each part, by its id. That's the place just above its number 1.
-fn tie_parts(most_primes: Size, meetings: [Pair<Number>]) -> List<Place> {
+fn tie_parts(most_primes: Size, meetings: [Both<Number>]) -> List<Place> {
   claim if succeeds { starts_at_top(result) and has_blocks_of(result, meetings) }
   claim if succeeds {
     every meeting in meetings { holds(result, meeting) }
@@ -92,7 +92,7 @@ fn tie_parts(most_primes: Size, meetings: [Pair<Number>]) -> List<Place> {
 
 // True numbers never move. Of two primed blocks, the one that has the meeting at the lower number
 // moves down, so the numbers come out the same in whatever order the meetings are taken.
-fn tie(edit origins: List<Place>, meeting: Pair<Number>) {
+fn tie(edit origins: List<Place>, meeting: Both<Number>) {
   claim if succeeds and starts_at_top(old origins) { starts_at_top(origins) }
   claim if succeeds {
     holds(origins, meeting)
@@ -116,11 +116,11 @@ fn tie(edit origins: List<Place>, meeting: Pair<Number>) {
 
 // Returns the blocks in the order of their new primes. A part that nothing ties comes before the
 // next block that its fragment is in, or just after a block that it lies inside.
-fn order_blocks(origins: [Place], last: Pair<Size>, meetings: [Pair<Number>]) -> List<Size> {
+fn order_blocks(origins: [Place], last: Both<Size>, meetings: [Both<Number>]) -> List<Size> {
   claim if succeeds { result.first() == 0 }
 
   ties = ([at_the_top] + meetings)
-    .map(meeting => Pair { first: meeting.first.primes, second: meeting.second.primes })
+    .map(meeting => Both { first: meeting.first.primes, second: meeting.second.primes })
     .sorted_by(primes => (primes.first, primes.second))
   if not ties.map(primes => primes.second).is_sorted() { fail Clash.crossed }
 
@@ -133,7 +133,7 @@ fn order_blocks(origins: [Place], last: Pair<Size>, meetings: [Pair<Number>]) ->
     done = lower
   }
 
-  end: Pair<Size> = Pair { first: last.first + 1, second: last.second + 1 }
+  end: Both<Size> = Both { first: last.first + 1, second: last.second + 1 }
   order.extend(blocks_between(origins, done, end))
   order.keys()
 }
@@ -143,7 +143,7 @@ fn block_of(origins: [Place], side: Side, primes: Size) -> Size {
 }
 
 // Returns the blocks of the first fragment's parts between those primes, and then the second's.
-fn blocks_between(origins: [Place], upper: Pair<Size>, lower: Pair<Size>) -> List<Size> {
+fn blocks_between(origins: [Place], upper: Both<Size>, lower: Both<Size>) -> List<Size> {
   var blocks = List<Size>()
   for side in Side.all {
     for primes in upper.on(side) + 1..lower.on(side) {

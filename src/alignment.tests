@@ -1,14 +1,14 @@
 fn number(label: Str) -> Number { numbers.parse(label) else panic("that's a number") }
 
-fn both(first: Str, second: Str) -> Pair<List<Number>> {
-  Pair {
+fn both(first: Str, second: Str) -> Both<List<Number>> {
+  Both {
     first: first.words().map(label => number(label)),
     second: second.words().map(label => number(label)),
   }
 }
 
-fn meet(first: Str, second: Str) -> Pair<Number> {
-  Pair { first: number(first), second: number(second) }
+fn meet(first: Str, second: Str) -> Both<Number> {
+  Both { first: number(first), second: number(second) }
 }
 
 test "primed lines get true numbers from the lines that they meet" {

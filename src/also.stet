@@ -1,10 +1,10 @@
 // A further pair of lines that meet, as it's given to --also.
 import ./columns { Placement }
 import ./numbers
-import ./pair { Pair }
+import ./sides { Both }
 
 // `lines` are references, which only the fragments can show to be right or wrong.
-pub data Also { typed: Text, lines: Pair<Text>, placement: Placement }
+pub data Also { typed: Text, lines: Both<Text>, placement: Placement }
 
 pub Also is Shown {
   fn text(self) -> Text { @typed }
@@ -34,7 +34,7 @@ fn parse(typed: Str) -> Also? {
   if at == 0 or at == words.size - 1 { return none }
   Also {
     typed,
-    lines: Pair { first: words[..at].join(" "), second: words[at + 1..].join(" ") },
+    lines: Both { first: words[..at].join(" "), second: words[at + 1..].join(" ") },
     placement: try placement_for(words[at]),
   }
 }

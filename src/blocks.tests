@@ -2,7 +2,7 @@
 import ./alignment { Clash }
 import ./doubts
 import ./numbers { Number }
-import ./pair { Pair, Side }
+import ./sides { Both, Side }
 
 // A line of one fragment. Part 0 has the true numbers.
 data Item { side: Side, at: Size, part: Size, value: Int }
@@ -183,7 +183,7 @@ fn flagged(ordered: [Group]) -> List<Item> {
 type Step = next_line | skips_a_line | new_part
 type Steps = List<Step> where 1 <= it.size <= 7
 type LinesDown = Int where -1 <= it <= 1
-type DrawnPairs = List<(Pair<u8>, LinesDown)> where it.size <= 5
+type DrawnPairs = List<(Both<u8>, LinesDown)> where it.size <= 5
 
 fn positions_of(steps: [Step]) -> List<Number> {
   var positions = List<Number>(), last = Number { value: 0 }
@@ -201,10 +201,10 @@ fn positions_of(steps: [Step]) -> List<Number> {
 }
 
 // Returns false if the pairs are refused.
-fn compare(positions: Pair<List<Number>>, model: Model) -> Bool {
+fn compare(positions: Both<List<Number>>, model: Model) -> Bool {
   meetings = model.pairs.map(pair => {
     (first, second) = (model.items[pair.upper], model.items[pair.lower])
-    Pair {
+    Both {
       first: Number { primes: first.part, value: first.value + pair.lines_down },
       second: Number { primes: second.part, value: second.value },
     }
@@ -231,10 +231,10 @@ fn compare(positions: Pair<List<Number>>, model: Model) -> Bool {
 }
 
 test "any pairs are refused, or numbered and flagged, as the model says" (
-  steps: Pair<Steps>,
+  steps: Both<Steps>,
   drawn: DrawnPairs,
 ) {
-  positions = Pair { first: positions_of(steps.first), second: positions_of(steps.second) }
+  positions = Both { first: positions_of(steps.first), second: positions_of(steps.second) }
   var model = Model { items: [], pairs: [] }
   for side in Side.all {
     for at, position in positions.on(side) {

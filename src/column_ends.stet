@@ -4,7 +4,7 @@ import ./combining { Combined }
 import ./layouts { Layout, Row }
 import ./notes { Note }
 import ./numbers { Number }
-import ./pair { Side }
+import ./sides { Side }
 
 // The column ends as the fragment with the lowest line says, unless the other counts lost lines
 // below that end.

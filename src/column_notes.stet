@@ -5,8 +5,8 @@ import ./combining { Combined }
 import ./layouts { Layout, Source }
 import ./line_flags
 import ./notes { Note }
-import ./pair { Side }
 import ./references { Reference }
+import ./sides { Side }
 
 // The $ lines of a fragment that has no text here lose their place if the other has some.
 pub fn under_heading(layout: Layout) -> List<Note> {

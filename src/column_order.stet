@@ -5,7 +5,7 @@ import ./faces { Meeting, Piece }
 import ./fragment { Face }
 import ./numbers { Number }
 import ./outer_gaps
-import ./pair { Pair, Side }
+import ./sides { Both, Side }
 
 pub data ColumnClash { clash: alignment.Clash }
 
@@ -16,7 +16,7 @@ pub data Placed { number: Number?, side: Side, at: Size, doubt: Doubt? = none }
 pub type Doubt = among_others | among_own
 
 // Returns both fragments' columns in their new order.
-pub fn of(pieces: Pair<Piece>, meetings: [Meeting]) -> List<Placed> {
+pub fn of(pieces: Both<Piece>, meetings: [Meeting]) -> List<Placed> {
   proved require pieces.first.face.is_tidy() and pieces.second.face.is_tidy()
   claim if succeeds { are_grouped(result) }
 
@@ -28,17 +28,17 @@ pub fn of(pieces: Pair<Piece>, meetings: [Meeting]) -> List<Placed> {
 
   prime_after_gaps(edit first, pieces.first.face)
   prime_after_gaps(edit second, pieces.second.face)
-  sorted = Pair {
+  sorted = Both {
     first: first.sorted_by(column => position(column)),
     second: second.sorted_by(column => position(column)),
   }
 
-  positions = Pair {
+  positions = Both {
     first: sorted.first.map(column => position(column)),
     second: sorted.second.map(column => position(column)),
   }
 
-  joints = meetings.map(meeting => Pair {
+  joints = meetings.map(meeting => Both {
     first: position(first[meeting.columns.first]),
     second: position(second[meeting.columns.second]),
   })
@@ -80,7 +80,7 @@ fn is_overtaken(column: Placed, own: [Placed]) -> Bool {
   own.any(other => other.at > column.at and position(other).primes < position(column).primes)
 }
 
-fn as_numbered(pieces: Pair<Piece>, side: Side) -> List<Placed> {
+fn as_numbered(pieces: Both<Piece>, side: Side) -> List<Placed> {
   own = pieces.on(side).face.columns
   List.filled_by(own.size, at => Placed { number: own[at].number, side, at })
 }

@@ -10,10 +10,10 @@ import ./layouts { Layout, Row }
 import ./line_flags
 import ./notes { Note }
 import ./numbers { Number }
-import ./pair { Pair, Side }
 import ./positions
 import ./readings
 import ./references { TextLine }
+import ./sides { Both, Side }
 
 // One fragment's piece of the column, which is empty if it has none.
 pub data Piece { fragment: Text, face: Text, column: Column }
@@ -28,19 +28,19 @@ pub table Placement | lines_down: Int {
 }
 
 // `lines` are indexes into the pieces' lines.
-pub data Meeting { lines: Pair<Size>, placement: Placement }
+pub data Meeting { lines: Both<Size>, placement: Placement }
 
 // Where an original line went.
 pub data Move { side: Side, file_line: Int, number: Number, outcome: Outcome }
 
 // `numbers` has the new number of each of the pieces' lines.
-pub data Joined { column: Column, moves: List<Move>, numbers: ProofOnly<Pair<List<Number>>> }
+pub data Joined { column: Column, moves: List<Move>, numbers: ProofOnly<Both<List<Number>>> }
 
 pub data Misnumbered { side: Side, mistake: Mistake }
 
 // With no meetings, only lines that have true numbers are put together. A column in which only one
 // fragment has text keeps its numbers.
-pub fn join(take pieces: Pair<Piece>, number: Number?, meetings: [Meeting]) -> Joined {
+pub fn join(take pieces: Both<Piece>, number: Number?, meetings: [Meeting]) -> Joined {
   proved require are_tidy(pieces)
 
   // The lines are given just the new numbers, and those follow the rules on primes.

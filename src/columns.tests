@@ -1,6 +1,6 @@
+import ./alignment
 import ./dollar_lines { Said }
 import ./shorthand
-import ./alignment
 
 fn piece_of(name: Str, column: Str) -> Piece {
   fragment = shorthand.read("@obverse; @column 1; {column}", name)
@@ -8,11 +8,11 @@ fn piece_of(name: Str, column: Str) -> Piece {
 }
 
 fn meet(first: Size, second: Size, placement: Placement = :same_line) -> Meeting {
-  Meeting { lines: Pair { first, second }, placement }
+  Meeting { lines: Both { first, second }, placement }
 }
 
 fn joined_text(first: Str, second: Str, meetings: [Meeting]) -> Text {
-  pieces = Pair { first: piece_of("A", first), second: piece_of("B", second) }
+  pieces = Both { first: piece_of("A", first), second: piece_of("B", second) }
   join(pieces, none, meetings).column.transcription()
 }
 
@@ -117,7 +117,7 @@ test "a ruling that the break runs along is written once" {
 }
 
 // Which of the fragments have text of a line, and which show a ruling under it.
-data RuledLine { has_text: Pair<Bool>, has_ruling: Pair<Bool> }
+data RuledLine { has_text: Both<Bool>, has_ruling: Both<Bool> }
 
 fn transcribe(column: [RuledLine], side: Side) -> Text {
   var written = List<Text>(), lost = 0
@@ -208,12 +208,12 @@ type DrawnLines = List<DrawnLine> where 1 <= it.size <= 3
 
 data DrawnPiece { top: FewSaid, lines: DrawnLines }
 
-data DrawnMeeting { picks: Pair<u8>, placement: Placement }
+data DrawnMeeting { picks: Both<u8>, placement: Placement }
 
 type DrawnMeetings = List<DrawnMeeting> where it.size <= 3
 
 // Two fragments, which meet at any of their lines, or else at none.
-data DrawnJoin { pieces: Pair<DrawnPiece>, meetings: DrawnMeetings }
+data DrawnJoin { pieces: Both<DrawnPiece>, meetings: DrawnMeetings }
 
 fn lines_counted(said: [Said]) -> Int {
   said.sum(one => if one is :counted(count) { count } else { 0 })
@@ -243,7 +243,7 @@ fn DrawnJoin.joined(self) -> Joined? {
       drawn.placement,
     )
   )
-  pieces = Pair { first: piece_of("A", first.text()), second: piece_of("B", second.text()) }
+  pieces = Both { first: piece_of("A", first.text()), second: piece_of("B", second.text()) }
   join(pieces, none, meetings) catch alignment.Clash(_) { return none }
 }
 

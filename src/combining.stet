@@ -4,14 +4,14 @@
 // alike, so those are matched one for one, and as many are written as either fragment has.
 import ./annotations
 import ./notes { Note }
-import ./pair { Pair, Side }
+import ./sides { Both, Side }
 
 // `just_above` has the remarks that are written before `notes`, but count as in the same place.
 // `spare` has each fragment's seals there that haven't yet been matched with one of the other's.
 pub type Combined {
   pub readonly notes: List<Note> = [],
   just_above: List<Note> = [],
-  spare: Pair<List<Seal>> = Pair { first: [], second: [] },
+  spare: Both<List<Seal>> = Both { first: [], second: [] },
 }
   claim every side: Side {
     every seal in @spare.on(side) { @notes.has(seal.note) or @just_above.has(seal.note) }
@@ -92,7 +92,7 @@ pub fn displaced(fragment: Str, own: [Note], just_below: [Note] = []) -> List<No
 }
 
 // Returns the notes without the seals that the other fragment has here. The rest become spare.
-fn match_seals(edit spare: Pair<List<Seal>>, side: Side, own: [Note]) -> List<Note> {
+fn match_seals(edit spare: Both<List<Seal>>, side: Side, own: [Note]) -> List<Note> {
   claim every note in own {
     result.has(note) or any seal in (old spare).on(side.other()) { seal.note == note }
   }

@@ -1,8 +1,8 @@
 fn combined(first: [Note], second: [Note]) -> List<Note> {
-  var both = Combined()
-  both.add(:first, first)
-  both.add(:second, second)
-  both.notes
+  var all = Combined()
+  all.add(:first, first)
+  all.add(:second, second)
+  all.notes
 }
 
 test "a file's comment stands for provenance that has the same words" {

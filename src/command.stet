@@ -7,9 +7,9 @@ import ./columns { Misnumbered, Placement }
 import ./concordance { Entry }
 import ./flags
 import ./fragment { Fragment, Mistake }
-import ./pair { Pair }
 import ./reader
 import ./references { Location }
+import ./sides { Both }
 import ./tablet { Meeting, Mismatch }
 
 // One fragment's file, and its line that meets the other fragment.
@@ -20,10 +20,10 @@ pub data Results { transcription: Text, concordance: Text, flags: List<Text> }
 pub data Refusal { message: Text }
 
 // What was read from the files, and what the results are written from.
-data Join { fragments: Pair<Fragment>, whole: Fragment, rows: List<Entry> }
+data Join { fragments: Both<Fragment>, whole: Fragment, rows: List<Entry> }
 
 pub fn run(
-  inputs: Pair<Input>,
+  inputs: Both<Input>,
   placement: Placement,
   further: [Also] = [],
   is_plain: Bool = false,
@@ -51,7 +51,7 @@ fn Join.results(take self, is_plain: Bool) -> Results {
 // Takes the refusal of all the pairs, and returns that of the first one that can't hold with those
 // before it. A further pair never makes a refused join possible, so that's found by halving.
 fn earliest_refusal(
-  inputs: Pair<Input>,
+  inputs: Both<Input>,
   placement: Placement,
   further: [Also],
   take of_all: Refusal,
@@ -72,7 +72,7 @@ fn earliest_refusal(
   Refusal { message: "--also \"{culprit.typed}\": {refusal.message}" }
 }
 
-fn join(inputs: Pair<Input>, placement: Placement, further: [Also]) -> Join {
+fn join(inputs: Both<Input>, placement: Placement, further: [Also]) -> Join {
   // Each text line of the two files has one row. Its new reference names just one line of the
   // joined tablet, and that line holds its text.
   claim if succeeds {
@@ -82,8 +82,8 @@ fn join(inputs: Pair<Input>, placement: Placement, further: [Also]) -> Join {
       and result.whole.is_tidy()
   }
 
-  fragments = Pair { first: read(inputs.first), second: read(inputs.second) }
-  named = Pair { first: inputs.first.line, second: inputs.second.line }
+  fragments = Both { first: read(inputs.first), second: read(inputs.second) }
+  named = Both { first: inputs.first.line, second: inputs.second.line }
   var meetings: List<Meeting> = [Meeting { lines: find_both(fragments, inputs, named), placement }]
   for pair in further {
     lines = find_both(fragments, inputs, pair.lines)
@@ -113,8 +113,8 @@ fn read(input: Input) -> Fragment {
   }
 }
 
-fn find_both(fragments: Pair<Fragment>, inputs: Pair<Input>, lines: Pair<Text>) -> Pair<Location> {
-  Pair {
+fn find_both(fragments: Both<Fragment>, inputs: Both<Input>, lines: Both<Text>) -> Both<Location> {
+  Both {
     first: find(fragments.first, inputs.first, lines.first),
     second: find(fragments.second, inputs.second, lines.second),
   }

@@ -3,9 +3,9 @@ import csv
 import ./fragment { Line }
 import ./made_up { Cataloger, GapStyle, Piece, Tablet, Transcription }
 import ./numbers { Number }
-import ./pair { Side }
 import ./positions
 import ./references { Reference }
+import ./sides { Side }
 
 // Which fragments have some of a line.
 type Fate = on_first | on_second | on_both | gone
@@ -52,8 +52,8 @@ fn transcribe(column: [TrueLine], side: Side, edit written: List<Written>) -> Te
   text + cataloger.closing_gap()
 }
 
-fn inputs_for(first: Str, first_line: Str, second: Str, second_line: Str) -> Pair<Input> {
-  Pair {
+fn inputs_for(first: Str, first_line: Str, second: Str, second_line: Str) -> Both<Input> {
+  Both {
     first: Input { file_name: "a", contents: first, line: first_line },
     second: Input { file_name: "b", contents: second, line: second_line },
   }
@@ -169,10 +169,10 @@ test "a mistaken join is refused, or else keeps every reading" (
   }
 }
 
-data Named { lines: Pair<made_up.Written>, placement: Placement }
+data Named { lines: Both<made_up.Written>, placement: Placement }
 
 // `pairs` starts with the one that isn't an --also.
-data TrueJoin { files: Pair<Transcription>, pairs: List<Named> }
+data TrueJoin { files: Both<Transcription>, pairs: List<Named> }
 
 fn do_meet(first: made_up.Place, second: made_up.Place, placement: Placement) -> Bool {
   match placement {
@@ -189,26 +189,26 @@ fn true_join(
   placement: Placement,
   pick: u16,
 ) -> TrueJoin? {
-  var meetings = List<Pair<made_up.Written>>()
+  var meetings = List<Both<made_up.Written>>()
   for a in first.lines {
     for b in second.lines {
-      if do_meet(a.place, b.place, placement) { meetings.push(Pair { first: a, second: b }) }
+      if do_meet(a.place, b.place, placement) { meetings.push(Both { first: a, second: b }) }
     }
   }
 
   if meetings.is_empty() { return none }
   lines = meetings[Int(pick) % meetings.size]
-  TrueJoin { files: Pair { first, second }, pairs: [Named { lines, placement }] }
+  TrueJoin { files: Both { first, second }, pairs: [Named { lines, placement }] }
 }
 
 fn TrueJoin.results(self) -> Results { run_pairs(@files, @pairs) }
 
 fn Named.as_also(self) -> Also {
-  lines = Pair { first: @lines.first.reference.label(), second: @lines.second.reference.label() }
+  lines = Both { first: @lines.first.reference.label(), second: @lines.second.reference.label() }
   Also { typed: "{lines.first} {@placement.name} {lines.second}", lines, placement: @placement }
 }
 
-fn run_pairs(files: Pair<Transcription>, pairs: [Named], is_plain: Bool = false) -> Results {
+fn run_pairs(files: Both<Transcription>, pairs: [Named], is_plain: Bool = false) -> Results {
   all = pairs.map(pair => pair.as_also())
   inputs = inputs_for(files.first.text, all[0].lines.first, files.second.text, all[0].lines.second)
   run(inputs, all[0].placement, all[1..], is_plain)
@@ -413,14 +413,14 @@ test "three pieces with several faces and columns join up to the tablet that the
 type Picks = List<(Placement, u16)> where it.size <= 6
 
 // Picks several of the pairs of lines that really meet.
-fn true_pairs(files: Pair<Transcription>, picks: Picks) -> List<Named> {
+fn true_pairs(files: Both<Transcription>, picks: Picks) -> List<Named> {
   picks.filter_map(
     ((placement, pick)) => true_join(files.first, files.second, placement, pick)
       .map(one => one.pairs[0])
   )
 }
 
-fn check_any_order(files: Pair<Transcription>, pairs: [Named], results: Results) {
+fn check_any_order(files: Both<Transcription>, pairs: [Named], results: Results) {
   for at in 0..pairs.size {
     turned = pairs[at..] + pairs[..at]
     expect run_pairs(files, turned) == results and run_pairs(files, turned.reversed()) == results
@@ -431,7 +431,7 @@ test "several true pairs, in any order, put each line where it was on the tablet
   whole: Tablet,
   picks: Picks,
 ) {
-  files = Pair { first: whole.transcribe(:a), second: whole.transcribe(:b) }
+  files = Both { first: whole.transcribe(:a), second: whole.transcribe(:b) }
   two = TrueJoin { files, pairs: true_pairs(files, picks) }
   if two.pairs.is_empty() { return }
 
@@ -441,14 +441,14 @@ test "several true pairs, in any order, put each line where it was on the tablet
 }
 
 // Any two lines of one face, and where they come among the pairs.
-data Guess { picks: Pair<u8>, placement: Placement, at: u8 }
+data Guess { picks: Both<u8>, placement: Placement, at: u8 }
 
-fn Guess.pair_in(self, files: Pair<Transcription>) -> Named? {
+fn Guess.pair_in(self, files: Both<Transcription>) -> Named? {
   if files.first.lines.is_empty() { return none }
   first = files.first.lines[Int(@picks.first) % files.first.lines.size]
   others = files.second.lines.filter(line => line.place.face == first.place.face)
   if others.is_empty() { return none }
-  lines = Pair { first, second: others[Int(@picks.second) % others.size] }
+  lines = Both { first, second: others[Int(@picks.second) % others.size] }
   Named { lines, placement: @placement }
 }
 
@@ -459,7 +459,7 @@ test "any pairs all meet, in any order, or the first that can't hold is refused"
   picks: Picks,
   guesses: Guesses,
 ) {
-  files = Pair { first: whole.transcribe(:a), second: whole.transcribe(:b) }
+  files = Both { first: whole.transcribe(:a), second: whole.transcribe(:b) }
   var pairs = true_pairs(files, picks)
   for guess in guesses {
     pair = guess.pair_in(files) else continue
@@ -535,7 +535,7 @@ test "--plain deletes what a cataloger would, and changes nothing else" (
   var tags = List<Text>()
   first = with_notes(whole.transcribe(:a), edit tags)
   second = with_notes(whole.transcribe(:b), edit tags)
-  files = Pair { first, second }
+  files = Both { first, second }
   var pairs = true_pairs(files, picks)
   if guess?.pair_in(files) is some(pair) { pairs.push(pair) }
   if pairs.is_empty() { return }
@@ -557,7 +557,7 @@ fn comments_in(results: Results) -> List<Str> {
 test "--plain keeps a comment in the join's own words, wherever it stands in either file" {
   (side, placement) = (each(Side.all), each(Placement.all))
   end = each("$ rest broken", "$ 2 lines broken", "$ rest blank")
-  files = Pair {
+  files = Both {
     first: "@obverse\n$ worn\n@column 1'\n$ top broken\n1'. a\n{end}\n@column 2'\n$ broken\n",
     second: "@obverse\n$ eroded\n@column 1'\n$ broken\n1'. [a]\n$ 4 lines lost\n@column 2'\n1. b\n",
   }

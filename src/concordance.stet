@@ -3,8 +3,8 @@ import csv
 import ./annotations { Outcome }
 import ./faces { Move }
 import ./fragment { Fragment }
-import ./pair { Pair, Side }
 import ./references { Reference, TextLine }
+import ./sides { Both, Side }
 import ./tablet { Joined }
 
 pub data Original { fragment: Text, file_line: Int, reference: Reference }
@@ -13,7 +13,7 @@ pub data Entry { original: Original, to: Reference, outcome: Outcome }
 
 // The entries are made from the fragments and not from the moves, so a line that the join dropped
 // would be a panic, and not a missing row.
-pub fn entries(fragments: Pair<Fragment>, joined: Joined) -> List<Entry> {
+pub fn entries(fragments: Both<Fragment>, joined: Joined) -> List<Entry> {
   proved require every side: Side {
     have_own_file_lines(references.text_lines(fragments.on(side).faces))
   }
@@ -28,7 +28,7 @@ pub fn entries(fragments: Pair<Fragment>, joined: Joined) -> List<Entry> {
 }
 
 // Every original text line appears exactly once, in its file's order.
-pub spec fn is_concordance(rows: [Entry], fragments: Pair<Fragment>, joined: Fragment) -> Bool {
+pub spec fn is_concordance(rows: [Entry], fragments: Both<Fragment>, joined: Fragment) -> Bool {
   in_first = references.text_lines(fragments.first.faces).size
   in_first <= rows.size
     and are_entries_of(rows[..in_first], fragments.first, joined)

@@ -2,13 +2,13 @@ import ./reader
 import ./references { Location }
 
 test "each line has a row, with its old and new references" {
-  fragments = Pair {
+  fragments = Both {
     first: reader.read("&IM 1, a\n@obverse\n@column 2\n1. a [b]\n2. c\n@reverse\n4'. e", "A"),
     second: reader.read("&IM 2\n@obverse\n1'. [a] b\n2'. d\n3'. f", "B"),
   }
 
   top = Location { face: 0, column: 0, line: 0 }
-  meeting = tablet.Meeting { lines: Pair { first: top, second: top }, placement: :same_line }
+  meeting = tablet.Meeting { lines: Both { first: top, second: top }, placement: :same_line }
   joined = tablet.join(fragments, [meeting])
   expect to_csv(entries(fragments, joined)) == """
     fragment,file line,old reference,new reference,outcome

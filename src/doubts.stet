@@ -1,8 +1,8 @@
 // Finds the parts whose place a join doesn't fix, among the lines of a column or the columns of
 // a face. They may overlap the other fragment's, or be in the wrong order.
 import ./numbers { Number }
-import ./pair { Pair, Side }
 import ./positions { top }
+import ./sides { Both, Side }
 
 // One fragment's new numbers. `in_order` leaves out the parts that lie inside a block, whose
 // primes are `inside`. `fixed` has just the blocks that have a meeting. Both lists rise.
@@ -14,9 +14,9 @@ const above_the_primed = Number { primes: 1, value: 0 }
 // `alignment.renumber` made of `placed` and `meetings`.
 pub fn starts(
   side: Side,
-  placed: Pair<List<Number>>,
-  meetings: [Pair<Number>],
-  new: Pair<List<Number>>,
+  placed: Both<List<Number>>,
+  meetings: [Both<Number>],
+  new: Both<List<Number>>,
 ) -> Set<Int> {
   before = placed.on(side)
   met = met_blocks(placed.first, meetings, new.first)
@@ -39,7 +39,7 @@ pub fn starts(
 }
 
 // Returns the new primes of the blocks that have a meeting. With none, the true numbers serve.
-fn met_blocks(first: [Number], meetings: [Pair<Number>], new: [Number]) -> Set<Size> {
+fn met_blocks(first: [Number], meetings: [Both<Number>], new: [Number]) -> Set<Size> {
   var met = Set<Size>()
   if meetings.is_empty() { met.add(0) }
   named = Set.of(meetings.map(meeting => meeting.first.primes))

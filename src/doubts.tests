@@ -6,8 +6,8 @@ fn labels(column: Str) -> List<Number> {
 
 // The meetings are written as pairs of positions, as in "1 1' 1' 1''" for two of them.
 fn in_doubt(side: Side, first: Str, second: Str, meet: Str) -> List<Int> {
-  placed = Pair { first: labels(first), second: labels(second) }
-  meetings = labels(meet).chunks(2).map(two => Pair { first: two[0], second: two[1] })
+  placed = Both { first: labels(first), second: labels(second) }
+  meetings = labels(meet).chunks(2).map(two => Both { first: two[0], second: two[1] })
   starts(side, placed, meetings, alignment.renumber(placed, meetings)).keys()
 }
 

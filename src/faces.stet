@@ -9,21 +9,21 @@ import ./flags
 import ./fragment { Column, Face, Line }
 import ./notes { Note }
 import ./outer_gaps
-import ./pair { Pair, Side }
 import ./references { Reference, TextLine }
+import ./sides { Both, Side }
 
 // One fragment's piece of the face, which is empty if it has none.
 pub data Piece { fragment: Text, face: Face, has_text_on_reverse: Bool = false }
 
 // `columns` are indexes into the pieces' columns.
-pub data Meeting { columns: Pair<Size>, lines: columns.Meeting }
+pub data Meeting { columns: Both<Size>, lines: columns.Meeting }
 
 // Where an original line went.
 pub data Move { side: Side, file_line: Int, to: Reference, outcome: Outcome }
 
 pub data Joined { face: Face, moves: List<Move> }
 
-pub fn join(pieces: Pair<Piece>, meetings: [Meeting]) -> Joined {
+pub fn join(pieces: Both<Piece>, meetings: [Meeting]) -> Joined {
   proved require pieces.first.face.is_tidy() and pieces.second.face.is_tidy()
   claim if succeeds {
     result.face.is_tidy() and result.face.name == pieces.first.face.name
@@ -56,7 +56,7 @@ pub fn join(pieces: Pair<Piece>, meetings: [Meeting]) -> Joined {
       .filter(meeting => same.any(column => is_in(column, meeting)))
       .map(meeting => meeting.lines)
 
-    column_pieces = Pair {
+    column_pieces = Both {
       first: column_piece(pieces, same, :first),
       second: column_piece(pieces, same, :second),
     }
@@ -105,21 +105,21 @@ pub spec fn holds_at(
 fn is_in(column: Placed, meeting: Meeting) -> Bool { column.at == meeting.columns.on(column.side) }
 
 // Keeps both fragments' marks, such as the ? of "obverse?".
-fn heading(pieces: Pair<Piece>) -> Text {
+fn heading(pieces: Both<Piece>) -> Text {
   (first, second) = (pieces.first.face.heading, pieces.second.face.heading)
   if first == pieces.first.face.name { return second }
   added = ["#", "?", "!", "*"].filter(mark => second.contains(mark) and not first.contains(mark))
   first + added.join("")
 }
 
-fn face_notes(pieces: Pair<Piece>, placed: [Placed]) -> List<Note> {
-  var both = Combined()
-  for side in Side.all { both.add(side, face_notes_of(pieces, side, placed)) }
-  both.notes
+fn face_notes(pieces: Both<Piece>, placed: [Placed]) -> List<Note> {
+  var combined = Combined()
+  for side in Side.all { combined.add(side, face_notes_of(pieces, side, placed)) }
+  combined.notes
 }
 
 // A face's own notes lose their place if the other fragment has text on it.
-fn face_notes_of(pieces: Pair<Piece>, side: Side, placed: [Placed]) -> List<Note> {
+fn face_notes_of(pieces: Both<Piece>, side: Side, placed: [Placed]) -> List<Note> {
   own = pieces.on(side)
   other = pieces.on(side.other()).face
   if not other.has_text() { return own.face.notes }
@@ -135,7 +135,7 @@ fn face_notes_of(pieces: Pair<Piece>, side: Side, placed: [Placed]) -> List<Note
   })
 }
 
-fn column_piece(pieces: Pair<Piece>, same: [Placed], side: Side) -> columns.Piece {
+fn column_piece(pieces: Both<Piece>, same: [Placed], side: Side) -> columns.Piece {
   spec whole = pieces.on(side)
   claim result.fragment == whole.fragment and if whole.face.is_tidy() { result.column.is_tidy() }
   claim every line in references.lines_of_column(result.face, result.column) {
@@ -179,7 +179,7 @@ fn break_top(edit column: Column, on_face: [Note]) {
   }
 }
 
-fn questions(pieces: Pair<Piece>, same: [Placed]) -> List<Note> {
+fn questions(pieces: Both<Piece>, same: [Placed]) -> List<Note> {
   claim notes.has_no_gap(result)
 
   var found = List<Note>()

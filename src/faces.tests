@@ -10,12 +10,12 @@ fn piece_of(name: Str, face: Str) -> Piece {
 
 // The first lines of these two columns meet.
 fn meet(first: Size, second: Size) -> Meeting {
-  lines = columns.Meeting { lines: Pair { first: 0, second: 0 }, placement: :same_line }
-  Meeting { columns: Pair { first, second }, lines }
+  lines = columns.Meeting { lines: Both { first: 0, second: 0 }, placement: :same_line }
+  Meeting { columns: Both { first, second }, lines }
 }
 
 fn joined(first: Str, second: Str, meetings: [Meeting]) -> Text {
-  face = join(Pair { first: piece_of("A", first), second: piece_of("B", second) }, meetings).face
+  face = join(Both { first: piece_of("A", first), second: piece_of("B", second) }, meetings).face
   written =
     face.notes.map(note => "{note.text}\n") + face.columns.map(column => column.transcription())
   shorthand.without_sources(written.join(""))
@@ -145,14 +145,14 @@ test "a face that only one fragment has columns on keeps its numbers across a ga
 
 type Primes = Int where 0 <= it <= 2
 type ColumnValue = Int where 1 <= it <= 4
-type Picks = List<Pair<u8>> where it.size <= 3
+type Picks = List<Both<u8>> where it.size <= 3
 
 fn with_columns(headings: [Number]) -> Text {
   headings.map(number => "@column {number.label()}; 1. a").join("; ")
 }
 
 test "a fragment's columns change their order only as their numbers say, or with a flag" (
-  drawn: Pair<List<(Primes, ColumnValue)>>,
+  drawn: Both<List<(Primes, ColumnValue)>>,
   picks: Picks,
 ) {
   [first, second] = Side.all.map(
@@ -160,7 +160,7 @@ test "a fragment's columns change their order only as their numbers say, or with
   ) else panic("there are two sides")
   if first.is_empty() or second.is_empty() { return }
 
-  pieces = Pair {
+  pieces = Both {
     first: piece_of("A", with_columns(first)),
     second: piece_of("B", with_columns(second)),
   }
@@ -227,7 +227,7 @@ fn true_piece(habits: [Habit?]) -> TruePiece {
 test "columns are counted from each other just if numbers or pairs tie them, and then truly" (
   face: [(Habit?, Habit?, Bool); 8],
 ) {
-  drawn = Pair {
+  drawn = Both {
     first: true_piece(face.map(column => column.0)),
     second: true_piece(face.map(column => column.1)),
   }
@@ -242,7 +242,7 @@ test "columns are counted from each other just if numbers or pairs tie them, and
     ties.push((first.part, drawn.second.columns[j].part))
   }
 
-  pieces = Pair { first: piece_of("A", drawn.first.text), second: piece_of("B", drawn.second.text) }
+  pieces = Both { first: piece_of("A", drawn.first.text), second: piece_of("B", drawn.second.text) }
   moves = join(pieces, meetings).moves.sorted_by(move => (Int(move.side), move.file_line))
   all = drawn.first.columns + drawn.second.columns
   new = moves.map(move => move.to.column else panic("the columns have headings"))
@@ -294,6 +294,6 @@ test "under a count above @column 1, each column's lines meet those with their t
   }
 
   (first, second) = if side is :first { (broken, whole) } else { (whole, broken) }
-  moves = join(Pair { first: piece_of("A", first), second: piece_of("B", second) }, []).moves
+  moves = join(Both { first: piece_of("A", first), second: piece_of("B", second) }, []).moves
   expect moves.filter(move => move.side == side).map(move => move.to.label()) == expected
 }

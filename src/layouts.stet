@@ -10,8 +10,8 @@ import ./doubts
 import ./fragment { Line }
 import ./notes { Note }
 import ./numbers { Number }
-import ./pair { Pair, Side }
 import ./positions
+import ./sides { Both, Side }
 
 // A line of the joined column, and the one or two original lines that it's made from.
 pub data Row { number: Number, sources: List<Source> }
@@ -21,29 +21,29 @@ pub data Source { side: Side, at: Size }
 // `positions` has where each line lies in its own fragment, and `numbers` its new number.
 // `doubtful` has the first line of each part whose place the join doesn't fix.
 pub data Layout {
-  pieces: Pair<Piece>,
-  positions: Pair<List<Number>>,
-  numbers: Pair<List<Number>>,
+  pieces: Both<Piece>,
+  positions: Both<List<Number>>,
+  numbers: Both<List<Number>>,
   rows: List<Row>,
   doubtful: Set<Source> = Set(),
   is_first_on_left: Bool = false,
 }
 
-pub fn Layout.new(take pieces: Pair<Piece>, meetings: [Meeting]) -> Layout {
+pub fn Layout.new(take pieces: Both<Piece>, meetings: [Meeting]) -> Layout {
   proved require are_tidy(pieces)
 
   if share_text(pieces) { align(pieces, meetings) } else { keep_numbers(pieces) }
 }
 
-fn share_text(pieces: Pair<Piece>) -> Bool {
+fn share_text(pieces: Both<Piece>) -> Bool {
   not pieces.first.column.lines.is_empty() and not pieces.second.column.lines.is_empty()
 }
 
-fn keep_numbers(take pieces: Pair<Piece>) -> Layout {
+fn keep_numbers(take pieces: Both<Piece>) -> Layout {
   proved require are_tidy(pieces) and not have_both_text(pieces)
   claim result.pieces == pieces and result.is_sound() and are_as_written(result.numbers, pieces)
 
-  written = Pair {
+  written = Both {
     first: pieces.first.column.lines.map(line => line.number),
     second: pieces.second.column.lines.map(line => line.number),
   }
@@ -51,7 +51,7 @@ fn keep_numbers(take pieces: Pair<Piece>) -> Layout {
   Layout { pieces, rows: single_rows(written), positions: written, numbers: written }
 }
 
-fn align(take pieces: Pair<Piece>, meetings: [Meeting]) -> Layout {
+fn align(take pieces: Both<Piece>, meetings: [Meeting]) -> Layout {
   claim if succeeds { result.pieces == pieces and result.is_sound() }
   claim if succeeds { result.is_first_on_left == is_any_beside(meetings) }
   claim if succeeds { numbers.are_rising(result.rows.map(row => row.number)) }
@@ -59,7 +59,7 @@ fn align(take pieces: Pair<Piece>, meetings: [Meeting]) -> Layout {
     is_renumbering(result.numbers, pieces, meetings) and result.has_positions()
   }
 
-  placed = Pair { first: positions_in(pieces, :first), second: positions_in(pieces, :second) }
+  placed = Both { first: positions_in(pieces, :first), second: positions_in(pieces, :second) }
   joints = meetings.map(meeting => joint_of(meeting, placed))
   numbered = alignment.renumber(placed, joints)
   proof counts_through_meetings(pieces, meetings, placed, joints, numbered)
@@ -79,20 +79,20 @@ fn align(take pieces: Pair<Piece>, meetings: [Meeting]) -> Layout {
   }
 }
 
-fn positions_in(pieces: Pair<Piece>, side: Side) -> List<Number> {
+fn positions_in(pieces: Both<Piece>, side: Side) -> List<Number> {
   positions.of_lines(pieces.on(side).column.lines) catch mistake {
     fail Misnumbered { side, mistake }
   }
 }
 
-fn joint_of(meeting: Meeting, placed: Pair<List<Number>>) -> Pair<Number> {
+fn joint_of(meeting: Meeting, placed: Both<List<Number>>) -> Both<Number> {
   var first = placed.first[meeting.lines.first]
   first.value += meeting.placement.lines_down
-  Pair { first, second: placed.second[meeting.lines.second] }
+  Both { first, second: placed.second[meeting.lines.second] }
 }
 
 // Puts the lines in order, and those that have the same number in one row.
-fn shared_rows(numbered: Pair<List<Number>>) -> List<Row> {
+fn shared_rows(numbered: Both<List<Number>>) -> List<Row> {
   proved require numbers.are_distinct(numbered.first) and numbers.are_distinct(numbered.second)
   claim are_rows_of(result, numbered) and numbers.are_rising(result.map(row => row.number))
 
@@ -127,7 +127,7 @@ fn shared_rows(numbered: Pair<List<Number>>) -> List<Row> {
   rows
 }
 
-fn single_rows(numbered: Pair<List<Number>>) -> List<Row> {
+fn single_rows(numbered: Both<List<Number>>) -> List<Row> {
   claim result.size == numbered.first.size + numbered.second.size
   claim every i, row in result { is_single_row(row, i, numbered) }
   claim are_rows_of(result, numbered)

@@ -1,7 +1,7 @@
 // Made-up tablets that are broken in three, and what a cataloger writes of each piece.
 import ./numbers { Number }
-import ./pair { Side }
 import ./references { Reference }
+import ./sides { Side }
 
 // How a cataloger describes the gap above a line, if there is one.
 pub type GapStyle =

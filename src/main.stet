@@ -7,7 +7,7 @@ import system
 import ./also { Also }
 import ./columns { Placement }
 import ./command { Input, Refusal, Results }
-import ./pair { Pair }
+import ./sides { Both }
 
 // Joins the transcriptions of two fragments of one clay tablet.
 //
@@ -76,7 +76,7 @@ fn report(exit_code: u8, message: Str) -> u8 {
 
 fn main() -> u8 {
   options = cli.read<Options>("tablet-join") catch e { return cli.report(e) }
-  inputs = Pair {
+  inputs = Both {
     first: read_input(options.first, options.first_line),
     second: read_input(options.second, options.second_line),
   } catch e {

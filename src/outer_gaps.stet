@@ -8,7 +8,7 @@ import ./faces { Piece }
 import ./fragment { Column, Face, Line }
 import ./notes { Note }
 import ./numbers { Number }
-import ./pair { Pair, Side }
+import ./sides { Both, Side }
 
 type Loss = columns | reverse
 
@@ -64,8 +64,8 @@ pub fn remove(edit column: Column, face: Face) {
 }
 
 // Returns the outer gaps of the columns that are joined into one, as they're written below it.
-pub fn below(same: [Placed], pieces: Pair<Piece>, placed: [Placed]) -> List<Note> {
-  var both = Combined()
+pub fn below(same: [Placed], pieces: Both<Piece>, placed: [Placed]) -> List<Note> {
+  var combined = Combined()
   for column in same {
     piece = pieces.on(column.side)
     own = end_of(piece.face.columns[column.at], piece.face).outer.map(note => {
@@ -73,21 +73,21 @@ pub fn below(same: [Placed], pieces: Pair<Piece>, placed: [Placed]) -> List<Note
       annotations.as_comment(piece.fragment, note)
     })
 
-    both.add(column.side, own)
+    combined.add(column.side, own)
   }
 
-  both.notes
+  combined.notes
 }
 
 // Takes one of the notes above that fragment's first @column.
-pub fn remains_above(note: Note, side: Side, pieces: Pair<Piece>, placed: [Placed]) -> Bool {
+pub fn remains_above(note: Note, side: Side, pieces: Both<Piece>, placed: [Placed]) -> Bool {
   first = placed.first_where(column => column.side == side and column.at == 0) else return false
   remains(note, :above, first, pieces, placed)
 }
 
 // Returns true for an outer gap where the other fragment has no text: in the neighboring column, by
 // the new numbers, or on the reverse.
-fn remains(note: Note, edge: Edge, column: Placed, pieces: Pair<Piece>, placed: [Placed]) -> Bool {
+fn remains(note: Note, edge: Edge, column: Placed, pieces: Both<Piece>, placed: [Placed]) -> Bool {
   other = pieces.on(column.side.other())
   match loss(note, edge, pieces.on(column.side).face) {
     none => false

@@ -2,8 +2,8 @@
 import ./command { Input }
 import ./dollar_lines { Said }
 import ./notes { Note }
-import ./pair { Pair, Side }
 import ./reader
+import ./sides { Both, Side }
 
 fn is_outer(said: Said) -> Bool { said is :some_columns | :one_column | :no_reverse }
 
@@ -58,8 +58,8 @@ fn DrawnPiece.input(self, side: Side, shared: Index, has_outer: Bool) -> Input {
   Input { file_name: side.name, contents, line: "o {@label(shared)}:1" }
 }
 
-fn joined(pieces: Pair<DrawnPiece>, shared: Index, has_outer: Bool) -> command.Results {
-  inputs = Pair {
+fn joined(pieces: Both<DrawnPiece>, shared: Index, has_outer: Bool) -> command.Results {
+  inputs = Both {
     first: pieces.first.input(:first, shared, has_outer),
     second: pieces.second.input(:second, shared, has_outer),
   }
@@ -74,7 +74,7 @@ fn DrawnPiece.with_text_in(take self, at: Index) -> DrawnPiece {
 }
 
 // What should be written under that column, or with none, above the first.
-fn expected(pieces: Pair<DrawnPiece>, column: Int?) -> List<Note> {
+fn expected(pieces: Both<DrawnPiece>, column: Int?) -> List<Note> {
   var lines = List<Text>()
   for side in Side.all {
     (own, other) = (pieces.on(side), pieces.on(side.other()))
@@ -103,7 +103,7 @@ test "lost columns and a lost reverse stay until they're supplied, and stand for
   joins: List<(DrawnPiece, DrawnPiece, Index)>,
 ) {
   for (first, second, shared) in joins {
-    pieces = Pair { first: first.with_text_in(shared), second: second.with_text_in(shared) }
+    pieces = Both { first: first.with_text_in(shared), second: second.with_text_in(shared) }
     without = joined(pieces, shared, false)
     var whole = reader.read(without.transcription, "joined")
     whole.faces[0].notes.append(expected(pieces, none))

@@ -2,7 +2,7 @@
 part proofs/readings
 
 import ./overlap { Fits, Step }
-import ./pair { Pair, Side }
+import ./sides { Both, Side }
 import ./signs { Joiner, Sign }
 
 pub type Obstacle = conflict | ambiguous | unreadable
@@ -203,7 +203,7 @@ fn combine(steps: [Step], first: [Sign], second: [Sign]) -> List<Sign> {
     }
 
     if at > 0 {
-      written = Pair { first: after_first[at - 1], second: after_second[at - 1] }
+      written = Both { first: after_first[at - 1], second: after_second[at - 1] }
       joiner = choose_joiner(steps[at - 1], step, written)
       would_fuse = joiner is :adjacent and not signs.can_touch(merged[at - 1], sign)
       sign.joiner = if would_fuse { :hyphen } else { joiner }
@@ -251,7 +251,7 @@ fn Division.says_nothing(self) -> Bool { @joiner is :space and @identified < 2 }
 // Follows the reading that identifies more of the two signs. At a break, a space says less than a
 // hyphen does, since it's what is written when nothing is known. `written` is what each reading has
 // after its sign in `before`, which counts even where that leads into an ellipsis.
-fn choose_joiner(before: Step, step: Step, written: Pair<Joiner>) -> Joiner {
+fn choose_joiner(before: Step, step: Step, written: Both<Joiner>) -> Joiner {
   match (division(before, step, :first), division(before, step, :second)) {
     (some(a), some(b)) => {
       if a.identified == 2 and b.identified == 2 and a.joiner != b.joiner { fail Obstacle.conflict }

@@ -4,7 +4,7 @@ import ./columns { Placement }
 import ./command { Input, Refusal, Results }
 import ./dollar_lines { Said, written }
 import ./notes
-import ./pair { Pair, Side }
+import ./sides { Both, Side }
 
 type SealOrOther = Said
   where it is :seal | :seal_in_gap | :counted(_) | :uncounted | :two_columns | :ruling
@@ -20,9 +20,9 @@ type Columns = List<DrawnColumn> where it.size <= 2
 data Piece { top: FewSaid, columns: Columns, has_headings: Bool }
 
 // Each pair is of two lines in the pieces' first columns.
-type Pairs = List<(Pair<u8>, Placement)> where it.size <= 2
+type Pairs = List<(Both<u8>, Placement)> where it.size <= 2
 
-data DrawnJoin { pieces: Pair<Piece>, pairs: Pairs }
+data DrawnJoin { pieces: Both<Piece>, pairs: Pairs }
 
 // `words` takes the side and the file's line, and gives the words of the seal there.
 fn Piece.input(self, side: Side, words: fn(Side, Int) -> Text) -> Input {
@@ -49,10 +49,10 @@ fn DrawnJoin.run(self, is_plain: Bool, words: fn(Side, Int) -> Text) -> Results?
   further = @pairs.filter_map(((picks, placement)) => {
     first = try @pieces.first.reference(picks.first)
     second = try @pieces.second.reference(picks.second)
-    some(Also { typed: "", lines: Pair { first, second }, placement })
+    some(Also { typed: "", lines: Both { first, second }, placement })
   })
 
-  inputs = Pair {
+  inputs = Both {
     first: @pieces.first.input(:first, words),
     second: @pieces.second.input(:second, words),
   }

@@ -4,17 +4,17 @@ import ./combining { Combined }
 import ./faces { Move }
 import ./flags
 import ./fragment { Face, Fragment }
-import ./pair { Pair, Side }
 import ./references { Location }
+import ./sides { Both, Side }
 
 // A line of each fragment, and how the second's meets the first's.
-pub data Meeting { lines: Pair<Location>, placement: Placement }
+pub data Meeting { lines: Both<Location>, placement: Placement }
 
 pub data Joined { tablet: Fragment, moves: List<Move> }
 
 pub type Mismatch = same_name | different_faces
 
-pub fn join(fragments: Pair<Fragment>, meetings: [Meeting]) -> Joined {
+pub fn join(fragments: Both<Fragment>, meetings: [Meeting]) -> Joined {
   proved require fragments.first.is_tidy() and fragments.second.is_tidy()
   claim if succeeds { result.tablet.is_tidy() }
   claim if succeeds {
@@ -35,7 +35,7 @@ pub fn join(fragments: Pair<Fragment>, meetings: [Meeting]) -> Joined {
       and every i, face in tablet.faces { face.is_tidy() and face.name == names[i] }
     invariant every move in moves { is_true_move(move, fragments.on(move.side), tablet) }
 
-    pieces = Pair {
+    pieces = Both {
       first: piece_of(fragments.first, name),
       second: piece_of(fragments.second, name),
     }
@@ -49,15 +49,15 @@ pub fn join(fragments: Pair<Fragment>, meetings: [Meeting]) -> Joined {
   Joined { tablet, moves }
 }
 
-fn Meeting.face_in(self, fragments: Pair<Fragment>, side: Side) -> Str {
+fn Meeting.face_in(self, fragments: Both<Fragment>, side: Side) -> Str {
   fragments.on(side).faces[@lines.on(side).face].name
 }
 
 fn Meeting.within_face(self) -> faces.Meeting {
   faces.Meeting {
-    columns: Pair { first: @lines.first.column, second: @lines.second.column },
+    columns: Both { first: @lines.first.column, second: @lines.second.column },
     lines: columns.Meeting {
-      lines: Pair { first: @lines.first.line, second: @lines.second.line },
+      lines: Both { first: @lines.first.line, second: @lines.second.line },
       placement: @placement,
     },
   }
@@ -91,7 +91,7 @@ fn join_headers(first: Fragment, second: Fragment) -> Fragment {
 }
 
 // Returns the faces that either fragment has, in reading order.
-fn face_names(fragments: Pair<Fragment>) -> List<Text> {
+fn face_names(fragments: Both<Fragment>) -> List<Text> {
   claim every i in 0..result.size {
     every j in 0..i { result[j] != result[i] }
   }

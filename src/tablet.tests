@@ -2,9 +2,9 @@ import ./reader
 import ./shorthand
 
 fn joined(first: Str, first_line: Str, second: Str, second_line: Str) -> Fragment {
-  fragments = Pair { first: shorthand.read(first, "A"), second: shorthand.read(second, "B") }
+  fragments = Both { first: shorthand.read(first, "A"), second: shorthand.read(second, "B") }
 
-  lines = Pair {
+  lines = Both {
     first: references.find(fragments.first, first_line),
     second: references.find(fragments.second, second_line),
   }

@@ -5,17 +5,17 @@ spec fn id_of(part: Part) -> Int {
   if part.side is :first or part.primes == 0 { 2 * part.primes } else { 2 * part.primes - 1 }
 }
 
-spec fn first_id(meeting: Pair<Number>) -> Int {
+spec fn first_id(meeting: Both<Number>) -> Int {
   id_of(Part { side: :first, primes: meeting.first.primes })
 }
 
-spec fn second_id(meeting: Pair<Number>) -> Int {
+spec fn second_id(meeting: Both<Number>) -> Int {
   id_of(Part { side: :second, primes: meeting.second.primes })
 }
 
 spec fn starts_at_top(origins: [Place]) -> Bool { origins.first() == Place { block: 0, value: 0 } }
 
-spec fn holds(origins: [Place], meeting: Pair<Number>) -> Bool {
+spec fn holds(origins: [Place], meeting: Both<Number>) -> Bool {
   origins.get(first_id(meeting)) is some(first)
     and origins.get(second_id(meeting)) is some(second)
     and first.block == second.block
@@ -27,7 +27,7 @@ spec fn share_block(origins: [Place], a: Int, b: Int) -> Bool {
 }
 
 // Two parts are in one block just if the meetings tie them.
-spec fn has_blocks_of(origins: [Place], meetings: [Pair<Number>]) -> Bool {
+spec fn has_blocks_of(origins: [Place], meetings: [Both<Number>]) -> Bool {
   every a: Part {
     every b: Part {
       if id_of(a) < origins.size and id_of(b) < origins.size {

@@ -22,7 +22,7 @@ proof fn groups_differ(placed: [Placed]) {
 
 proof fn stays_true(
   move: columns.Move,
-  pieces: Pair<columns.Piece>,
+  pieces: Both<columns.Piece>,
   moved: Move,
   piece: Piece,
   face: Face,

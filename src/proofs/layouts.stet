@@ -9,7 +9,7 @@ pub spec fn Layout.is_sound(self) -> Bool {
 }
 
 // Each line is in a row that has its number.
-spec fn are_rows_of(rows: [Row], numbered: Pair<List<Number>>) -> Bool {
+spec fn are_rows_of(rows: [Row], numbered: Both<List<Number>>) -> Bool {
   (every row in rows { is_row_of(row, numbered) }) and every side: Side {
     every at, number in numbered.on(side) {
       any row in rows {
@@ -20,7 +20,7 @@ spec fn are_rows_of(rows: [Row], numbered: Pair<List<Number>>) -> Bool {
   }
 }
 
-pub spec fn is_row_of(row: Row, numbered: Pair<List<Number>>) -> Bool {
+pub spec fn is_row_of(row: Row, numbered: Both<List<Number>>) -> Bool {
   (row.sources.size == 1
       or (row.sources.size == 2
         and row.sources[0].side is :first
@@ -28,7 +28,7 @@ pub spec fn is_row_of(row: Row, numbered: Pair<List<Number>>) -> Bool {
     and every source in row.sources { numbered.on(source.side).get(source.at) == row.number }
 }
 
-spec fn is_single_row(row: Row, at: Int, numbered: Pair<List<Number>>) -> Bool {
+spec fn is_single_row(row: Row, at: Int, numbered: Both<List<Number>>) -> Bool {
   row.sources.size == 1
     and (row.sources[0].side is :first) == (at < numbered.first.size)
     and row.sources[0].at == if at < numbered.first.size { at } else { at - numbered.first.size }
@@ -41,7 +41,7 @@ spec fn comes_before(a: Row, b: Row) -> Bool {
       and b.sources.first()?.side == :second)
 }
 
-pub proof fn rows_have_just(rows: [Row], written: [Number], numbered: Pair<List<Number>>) {
+pub proof fn rows_have_just(rows: [Row], written: [Number], numbered: Both<List<Number>>) {
   require are_rows_of(rows, numbered), written == rows.map(row => row.number)
   claim has_just(written, numbered)
 }
@@ -97,18 +97,18 @@ spec fn are_parts_of(lines: [Line], placed: [Number]) -> Bool {
 
 spec fn primes_at(placed: [Number], at: Int) -> Size { placed.get(at)?.primes else 0 }
 
-spec fn part_of(placed: Pair<List<Number>>, spot: Spot) -> alignment.Part {
+spec fn part_of(placed: Both<List<Number>>, spot: Spot) -> alignment.Part {
   alignment.Part { side: spot.side, primes: primes_at(placed.on(spot.side), spot.at) }
 }
 
-spec fn is_within(placed: Pair<List<Number>>, spot: Spot) -> Bool {
+spec fn is_within(placed: Both<List<Number>>, spot: Spot) -> Bool {
   -1 <= spot.at < placed.on(spot.side).size
 }
 
 spec fn are_joints_of(
   meetings: [Meeting],
-  placed: Pair<List<Number>>,
-  joints: [Pair<Number>],
+  placed: Both<List<Number>>,
+  joints: [Both<Number>],
 ) -> Bool {
   joints.size == meetings.size and every at, meeting in meetings {
     placed.first.get(meeting.lines.first)?.primes == joints[at].first.primes
@@ -117,10 +117,10 @@ spec fn are_joints_of(
 }
 
 proof fn can_count_if_tied(
-  pieces: Pair<Piece>,
+  pieces: Both<Piece>,
   meetings: [Meeting],
-  placed: Pair<List<Number>>,
-  joints: [Pair<Number>],
+  placed: Both<List<Number>>,
+  joints: [Both<Number>],
   a: Spot,
   b: Spot,
 ) {
@@ -145,11 +145,11 @@ proof fn can_count_if_tied(
 }
 
 proof fn counts_through_meetings(
-  pieces: Pair<Piece>,
+  pieces: Both<Piece>,
   meetings: [Meeting],
-  placed: Pair<List<Number>>,
-  joints: [Pair<Number>],
-  new: Pair<List<Number>>,
+  placed: Both<List<Number>>,
+  joints: [Both<Number>],
+  new: Both<List<Number>>,
 ) {
   require are_parts_of(pieces.first.column.lines, placed.first)
   require are_parts_of(pieces.second.column.lines, placed.second)

@@ -6,7 +6,7 @@ pub data Part { side: Side, primes: Size }
 
 // Returns true if the two can be counted from each other: without the last meeting, or else each
 // from one end of it. With no meeting, they have to be one part, or both have true numbers.
-pub spec fn are_tied(meetings: [Pair<Number>], a: Part, b: Part) -> Bool {
+pub spec fn are_tied(meetings: [Both<Number>], a: Part, b: Part) -> Bool {
   last = meetings.last() else return a.primes == b.primes and (a.side == b.side or a.primes == 0)
   rest = meetings[..meetings.size - 1]
   first = Part { side: :first, primes: last.first.primes }
@@ -28,9 +28,9 @@ spec fn keeps_distances(before: [Number], after: [Number]) -> Bool {
 }
 
 spec fn are_lined_up(
-  before: Pair<List<Number>>,
-  after: Pair<List<Number>>,
-  meeting: Pair<Number>,
+  before: Both<List<Number>>,
+  after: Both<List<Number>>,
+  meeting: Both<Number>,
 ) -> Bool {
   every i, a in before.first {
     every j, b in before.second {
@@ -48,9 +48,9 @@ spec fn are_lined_up(
 // Two positions get the same primes just if they're tied, and one gets a true number just if it's
 // tied to the top.
 pub spec fn primes_the_unknown(
-  before: Pair<List<Number>>,
-  after: Pair<List<Number>>,
-  meetings: [Pair<Number>],
+  before: Both<List<Number>>,
+  after: Both<List<Number>>,
+  meetings: [Both<Number>],
 ) -> Bool {
   every side: Side {
     every i, a in before.on(side) {

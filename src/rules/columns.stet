@@ -1,11 +1,11 @@
 // What the claims on `join` mean.
 part of columns
 
-pub spec fn are_tidy(pieces: Pair<Piece>) -> Bool {
+pub spec fn are_tidy(pieces: Both<Piece>) -> Bool {
   pieces.first.column.is_tidy() and pieces.second.column.is_tidy()
 }
 
-pub spec fn have_both_text(pieces: Pair<Piece>) -> Bool {
+pub spec fn have_both_text(pieces: Both<Piece>) -> Bool {
   pieces.first.column.lines.size > 0 and pieces.second.column.lines.size > 0
 }
 
@@ -13,7 +13,7 @@ pub spec fn is_any_beside(meetings: [Meeting]) -> Bool {
   any meeting in meetings { meeting.placement is :beside }
 }
 
-spec fn is_numbering(new: Pair<List<Number>>, pieces: Pair<Piece>, meetings: [Meeting]) -> Bool {
+spec fn is_numbering(new: Both<List<Number>>, pieces: Both<Piece>, meetings: [Meeting]) -> Bool {
   if have_both_text(pieces) {
     is_renumbering(new, pieces, meetings)
   } else {
@@ -21,14 +21,14 @@ spec fn is_numbering(new: Pair<List<Number>>, pieces: Pair<Piece>, meetings: [Me
   }
 }
 
-pub spec fn are_as_written(new: Pair<List<Number>>, pieces: Pair<Piece>) -> Bool {
+pub spec fn are_as_written(new: Both<List<Number>>, pieces: Both<Piece>) -> Bool {
   new.first == pieces.first.column.lines.map(line => line.number)
     and new.second == pieces.second.column.lines.map(line => line.number)
 }
 
 pub spec fn is_renumbering(
-  new: Pair<List<Number>>,
-  pieces: Pair<Piece>,
+  new: Both<List<Number>>,
+  pieces: Both<Piece>,
   meetings: [Meeting],
 ) -> Bool {
   (every meeting in meetings { do_meet(new, meeting) })
@@ -38,7 +38,7 @@ pub spec fn is_renumbering(
     and primes_the_unknown(new, pieces, meetings)
 }
 
-spec fn do_meet(new: Pair<List<Number>>, meeting: Meeting) -> Bool {
+spec fn do_meet(new: Both<List<Number>>, meeting: Meeting) -> Bool {
   new.first.get(meeting.lines.first) is some(first)
     and new.second.get(meeting.lines.second) is some(second)
     and second.primes == first.primes
@@ -56,8 +56,8 @@ pub data Spot { side: Side, at: Int }
 // A line has a true number just if it can be counted from the top, and two lines have the same
 // primes just if they can be counted from each other.
 pub spec fn primes_the_unknown(
-  new: Pair<List<Number>>,
-  pieces: Pair<Piece>,
+  new: Both<List<Number>>,
+  pieces: Both<Piece>,
   meetings: [Meeting],
 ) -> Bool {
   every side: Side {
@@ -75,7 +75,7 @@ pub spec fn primes_the_unknown(
 
 // Returns true if the two can be counted from each other: without the last meeting, or else each
 // from one of its lines. With no meeting, that's within one fragment, or from the two tops.
-pub spec fn can_count(pieces: Pair<Piece>, meetings: [Meeting], a: Spot, b: Spot) -> Bool {
+pub spec fn can_count(pieces: Both<Piece>, meetings: [Meeting], a: Spot, b: Spot) -> Bool {
   last = meetings.last() else {
     (a_lines, b_lines) = (pieces.on(a.side).column.lines, pieces.on(b.side).column.lines)
     return if a.side == b.side {
@@ -100,7 +100,7 @@ pub spec fn are_linked(lines: [Line], a: Int, b: Int) -> Bool {
   }
 }
 
-pub spec fn has_just(written: [Number], new: Pair<List<Number>>) -> Bool {
+pub spec fn has_just(written: [Number], new: Both<List<Number>>) -> Bool {
   (every number in written { new.first.has(number) or new.second.has(number) })
     and every side: Side {
       every number in new.on(side) { written.has(number) }
@@ -114,8 +114,8 @@ pub spec fn describes_gap(
   gaps: [Note],
   upper: Number,
   lower: Number,
-  pieces: Pair<Piece>,
-  new: Pair<List<Number>>,
+  pieces: Both<Piece>,
+  new: Both<List<Number>>,
 ) -> Bool {
   lost = lower.value - upper.value - 1
   is_original = is_kept(gaps, upper, lower, pieces, new)
@@ -131,8 +131,8 @@ spec fn is_kept(
   gaps: [Note],
   upper: Number,
   lower: Number,
-  pieces: Pair<Piece>,
-  new: Pair<List<Number>>,
+  pieces: Both<Piece>,
+  new: Both<List<Number>>,
 ) -> Bool {
   any side: Side {
     any at, line in pieces.on(side).column.lines {
@@ -143,7 +143,7 @@ spec fn is_kept(
   }
 }
 
-spec fn ends_as_counted(column: Column, pieces: Pair<Piece>, new: Pair<List<Number>>) -> Bool {
+spec fn ends_as_counted(column: Column, pieces: Both<Piece>, new: Both<List<Number>>) -> Bool {
   column.lines.last() is some(last) and is_end_below(column.end, last.number, pieces, new)
 }
 
@@ -151,8 +151,8 @@ spec fn ends_as_counted(column: Column, pieces: Pair<Piece>, new: Pair<List<Numb
 pub spec fn is_end_below(
   end: [Note],
   last: Number,
-  pieces: Pair<Piece>,
-  new: Pair<List<Number>>,
+  pieces: Both<Piece>,
+  new: Both<List<Number>>,
 ) -> Bool {
   opaque
   if every note in end { note.kind is not :gap(none) } {
@@ -168,7 +168,7 @@ pub spec fn still_lost(piece: Piece, new: [Number], last: Number) -> Int {
   max(own.value + notes.known_loss(piece.column.end) - last.value, 0)
 }
 
-spec fn flags_lack_of_room(line: Line, pieces: Pair<Piece>, new: Pair<List<Number>>) -> Bool {
+spec fn flags_lack_of_room(line: Line, pieces: Both<Piece>, new: Both<List<Number>>) -> Bool {
   opaque
   every side: Side {
     every at, number in new.on(side) {
@@ -191,8 +191,8 @@ pub spec fn is_crowded(piece: Piece, new: [Number], at: Int) -> Bool {
 
 spec fn joins_its_readings(
   line: Line,
-  pieces: Pair<Piece>,
-  new: Pair<List<Number>>,
+  pieces: Both<Piece>,
+  new: Both<List<Number>>,
   is_beside: Bool,
 ) -> Bool {
   opaque
@@ -220,7 +220,7 @@ spec fn is_outcome(outcome: Outcome, text: Str, first: Str, second: Str, is_besi
     }
 }
 
-spec fn keeps_lone_reading(line: Line, pieces: Pair<Piece>, new: Pair<List<Number>>) -> Bool {
+spec fn keeps_lone_reading(line: Line, pieces: Both<Piece>, new: Both<List<Number>>) -> Bool {
   opaque
   every side: Side {
     every at, number in new.on(side) {
@@ -231,7 +231,7 @@ spec fn keeps_lone_reading(line: Line, pieces: Pair<Piece>, new: Pair<List<Numbe
   }
 }
 
-pub spec fn is_true_move(move: Move, pieces: Pair<Piece>, lines: [Line]) -> Bool {
+pub spec fn is_true_move(move: Move, pieces: Both<Piece>, lines: [Line]) -> Bool {
   piece = pieces.on(move.side)
   any original in originals(piece) {
     original.file_line == move.file_line and any line in lines {
