@@ -1,14 +1,14 @@
-// Puts two fragments' positions into one numbering, given meetings: a position in each that is the
+// Puts two fragments' positions into one numbering, given pairs: a position in each that is the
 // same place on the tablet. It serves for the lines of a column, and for the columns of a face.
 //
-// Parts that the meetings tie together form a block, which has one numbering. A part that
+// Parts that the pairs tie together form a block, which has one numbering. A part that
 // nothing ties is a block of its own.
 part rules/alignment, proofs/alignment
 
 import ./numbers { Number }
 import ./sides { Both, Side }
 
-// The ways in which meetings can be impossible.
+// The ways in which pairs can be impossible.
 pub type Clash = true_numbers_differ | distances_differ | crossed | above_the_top | out_of_order
 
 // Whatever else meets, the fragments count their true numbers from one place.
@@ -18,7 +18,7 @@ const at_the_top = Both { first: Number { value: 0 }, second: Number { value: 0 
 data Place { block: Size, value: Int }
 
 // Takes each fragment's positions from top to bottom, and returns their new numbers.
-pub fn renumber(positions: Both<List<Number>>, meetings: [Both<Number>]) -> Both<List<Number>> {
+pub fn renumber(positions: Both<List<Number>>, pairs: [Both<Number>]) -> Both<List<Number>> {
   // A true number is kept, and positions keep their distances within a part.
   claim if succeeds {
     every side: Side { keeps_distances(positions.on(side), result.on(side)) }
@@ -26,11 +26,11 @@ pub fn renumber(positions: Both<List<Number>>, meetings: [Both<Number>]) -> Both
 
   // The parts that meet are lined up where they meet.
   claim if succeeds {
-    every meeting in meetings { are_lined_up(positions, result, meeting) }
+    every pair in pairs { are_lined_up(positions, result, pair) }
   }
 
   // No other positions are numbered as if their distance were known, from each other or the top.
-  claim if succeeds { primes_the_unknown(positions, result, meetings) }
+  claim if succeeds { primes_the_unknown(positions, result, pairs) }
 
   // No two positions of one fragment get the same number, and none comes before 1.
   claim if succeeds {
@@ -41,8 +41,8 @@ pub fn renumber(positions: Both<List<Number>>, meetings: [Both<Number>]) -> Both
   }
 
   last = Both { first: last_part(positions.first), second: last_part(positions.second) }
-  origins = tie_parts(max(last.first, last.second), meetings)
-  order = order_blocks(origins, last, meetings)
+  origins = tie_parts(max(last.first, last.second), pairs)
+  order = order_blocks(origins, last, pairs)
   first = positions.first.map(position => number_of(place(origins, :first, position), order))
   second = positions.second.map(position => number_of(place(origins, :second, position), order))
   check_order(first)
@@ -74,35 +74,34 @@ fn number_of(placed: Place, order: [Size]) -> Number {
 }
 
 // Returns the origin of each part, by its id. That's the place just above its number 1.
-fn tie_parts(most_primes: Size, meetings: [Both<Number>]) -> List<Place> {
-  claim if succeeds { starts_at_top(result) and has_blocks_of(result, meetings) }
+fn tie_parts(most_primes: Size, pairs: [Both<Number>]) -> List<Place> {
+  claim if succeeds { starts_at_top(result) and has_blocks_of(result, pairs) }
   claim if succeeds {
-    every meeting in meetings { holds(result, meeting) }
+    every pair in pairs { holds(result, pair) }
   }
 
   var origins = List.filled_by(2 * most_primes + 1, id => Place { block: id, value: 0 })
-  for at, meeting in meetings {
-    invariant starts_at_top(origins) and has_blocks_of(origins, meetings[..at])
+  for at, pair in pairs {
+    invariant starts_at_top(origins) and has_blocks_of(origins, pairs[..at])
 
-    tie(edit origins, meeting)
+    tie(edit origins, pair)
   }
 
   origins
 }
 
-// True numbers never move. Of two primed blocks, the one that has the meeting at the lower number
-// moves down, so the numbers come out the same in whatever order the meetings are taken.
-fn tie(edit origins: List<Place>, meeting: Both<Number>) {
+// True numbers never move. Of two primed blocks, the one that has the pair at the lower number
+// moves down, so the numbers come out the same in whatever order the pairs are taken.
+fn tie(edit origins: List<Place>, pair: Both<Number>) {
   claim if succeeds and starts_at_top(old origins) { starts_at_top(origins) }
   claim if succeeds {
-    holds(origins, meeting)
-      and joins_blocks(old origins, origins, first_id(meeting), second_id(meeting))
+    holds(origins, pair) and joins_blocks(old origins, origins, first_id(pair), second_id(pair))
   }
 
-  first = place(origins, :first, meeting.first)
-  second = place(origins, :second, meeting.second)
+  first = place(origins, :first, pair.first)
+  second = place(origins, :second, pair.second)
   if first == second { return }
-  if meeting.first.primes == 0 and meeting.second.primes == 0 { fail Clash.true_numbers_differ }
+  if pair.first.primes == 0 and pair.second.primes == 0 { fail Clash.true_numbers_differ }
   if first.block == second.block { fail Clash.distances_differ }
 
   does_first_stay = first.block == 0 or (second.block != 0 and first.value >= second.value)
@@ -116,11 +115,11 @@ fn tie(edit origins: List<Place>, meeting: Both<Number>) {
 
 // Returns the blocks in the order of their new primes. A part that nothing ties comes before the
 // next block that its fragment is in, or just after a block that it lies inside.
-fn order_blocks(origins: [Place], last: Both<Size>, meetings: [Both<Number>]) -> List<Size> {
+fn order_blocks(origins: [Place], last: Both<Size>, pairs: [Both<Number>]) -> List<Size> {
   claim if succeeds { result.first() == 0 }
 
-  ties = ([at_the_top] + meetings)
-    .map(meeting => Both { first: meeting.first.primes, second: meeting.second.primes })
+  ties = ([at_the_top] + pairs)
+    .map(pair => Both { first: pair.first.primes, second: pair.second.primes })
     .sorted_by(primes => (primes.first, primes.second))
   if not ties.map(primes => primes.second).is_sorted() { fail Clash.crossed }
 

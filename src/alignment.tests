@@ -26,7 +26,7 @@ test "each part that doesn't meet keeps primes of its own" {
   expect renumber(both("1 1'", "1 2 1'"), []) == both("1 1'", "1 2 1''")
 }
 
-test "an impossible meeting is refused" {
+test "an impossible pair is refused" {
   expect renumber(both("1 2", "1 2"), [meet("2", "1")]) fails :true_numbers_differ
   expect renumber(both("1 2", "1' 2'"), [meet("1", "2'")]) fails :above_the_top
   expect renumber(both("1 2 1'", "1 2"), [meet("1'", "2")]) fails :out_of_order
@@ -35,13 +35,13 @@ test "an impossible meeting is refused" {
 test "parts that are tied through others are one block" {
   expect renumber(both("1 2 1' 2'", "1' 2' 4'"), [meet("1'", "4'"), meet("2", "1'")])
     == both("1 2 5 6", "2 3 5")
-  meetings = [meet("1'", "2'"), meet("1''", "3'"), meet("3''", "1''")]
-  expect renumber(both("1' 1'' 3''", "1' 2' 3' 1''"), meetings) == both("2' 3' 5'", "1' 2' 3' 5'")
+  pairs = [meet("1'", "2'"), meet("1''", "3'"), meet("3''", "1''")]
+  expect renumber(both("1' 1'' 3''", "1' 2' 3' 1''"), pairs) == both("2' 3' 5'", "1' 2' 3' 5'")
 }
 
 test "blocks keep their order, and each has primes of its own" {
-  meetings = [meet("1'''", "2'''"), meet("1'", "1'")]
-  expect renumber(both("1' 1'' 1'''", "1' 1'' 1''' 2'''"), meetings)
+  pairs = [meet("1'''", "2'''"), meet("1'", "1'")]
+  expect renumber(both("1' 1'' 1'''", "1' 1'' 1''' 2'''"), pairs)
     == both("1' 1'' 2''''", "1' 1''' 1'''' 2''''")
 }
 
@@ -55,12 +55,12 @@ test "a block of primed columns gets the lowest numbers that lower none of them"
     == both("8' 9'", "8' 9'")
 }
 
-test "a meeting that only confirms another changes nothing" {
+test "a pair that only confirms another changes nothing" {
   expect renumber(both("1 2", "1' 2'"), [meet("1", "1'"), each(meet("1", "1'"), meet("2", "2'"))])
     == both("1 2", "1 2")
 }
 
-test "meetings that can't all hold are refused" {
+test "pairs that can't all hold are refused" {
   top = meet("1'", "1'")
   expect renumber(both("1' 2'", "1' 3'"), [top, meet("2'", "3'")]) fails :distances_differ
   expect renumber(both("1' 1''", "1' 1''"), [meet("1'", "1''"), meet("1''", "1'")]) fails :crossed

@@ -202,7 +202,7 @@ fn positions_of(steps: [Step]) -> List<Number> {
 
 // Returns false if the pairs are refused.
 fn compare(positions: Both<List<Number>>, model: Model) -> Bool {
-  meetings = model.pairs.map(pair => {
+  pairs = model.pairs.map(pair => {
     (first, second) = (model.items[pair.upper], model.items[pair.lower])
     Both {
       first: Number { primes: first.part, value: first.value + pair.lines_down },
@@ -210,7 +210,7 @@ fn compare(positions: Both<List<Number>>, model: Model) -> Bool {
     }
   })
 
-  new = alignment.renumber(positions, meetings) catch Clash(_) {
+  new = alignment.renumber(positions, pairs) catch Clash(_) {
     expect model.groups() is none
     return false
   }
@@ -223,7 +223,7 @@ fn compare(positions: Both<List<Number>>, model: Model) -> Bool {
   }
 
   for side in Side.all {
-    expect doubts.starts(side, positions, meetings, new).keys()
+    expect doubts.starts(side, positions, pairs, new).keys()
       == flagged(ordered).filter(item => item.side == side).map(item => Int(item.at)).sorted()
   }
 

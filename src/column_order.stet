@@ -1,7 +1,7 @@
 // Gives the two fragments' columns of one face their new numbers, and so their order.
 import ./alignment
 import ./doubts
-import ./faces { Meeting, Piece }
+import ./faces { Pair, Piece }
 import ./fragment { Face }
 import ./numbers { Number }
 import ./outer_gaps
@@ -16,7 +16,7 @@ pub data Placed { number: Number?, side: Side, at: Size, doubt: Doubt? = none }
 pub type Doubt = among_others | among_own
 
 // Returns both fragments' columns in their new order.
-pub fn of(pieces: Both<Piece>, meetings: [Meeting]) -> List<Placed> {
+pub fn of(pieces: Both<Piece>, pairs: [Pair]) -> List<Placed> {
   proved require pieces.first.face.is_tidy() and pieces.second.face.is_tidy()
   claim if succeeds { are_grouped(result) }
 
@@ -38,15 +38,18 @@ pub fn of(pieces: Both<Piece>, meetings: [Meeting]) -> List<Placed> {
     second: sorted.second.map(column => position(column)),
   }
 
-  joints = meetings.map(meeting => Both {
-    first: position(first[meeting.columns.first]),
-    second: position(second[meeting.columns.second]),
+  placed_pairs = pairs.map(pair => Both {
+    first: position(first[pair.columns.first]),
+    second: position(second[pair.columns.second]),
   })
 
-  renumbered = alignment.renumber(positions, joints) catch clash { fail ColumnClash { clash } }
+  renumbered = alignment.renumber(positions, placed_pairs) catch clash {
+    fail ColumnClash { clash }
+  }
+
   var placed = List<Placed>()
   for side in Side.all {
-    doubtful = doubts.starts(side, positions, joints, renumbered)
+    doubtful = doubts.starts(side, positions, placed_pairs, renumbered)
     for at, column in sorted.on(side) {
       doubt: Doubt? = if is_overtaken(column, sorted.on(side)) {
         :among_own

@@ -28,7 +28,7 @@ pub table Placement | lines_down: Int {
 }
 
 // `lines` are indexes into the pieces' lines.
-pub data Meeting { lines: Both<Size>, placement: Placement }
+pub data Pair { lines: Both<Size>, placement: Placement }
 
 // Where an original line went.
 pub data Move { side: Side, file_line: Int, number: Number, outcome: Outcome }
@@ -38,13 +38,13 @@ pub data Joined { column: Column, moves: List<Move>, numbers: ProofOnly<Both<Lis
 
 pub data Misnumbered { side: Side, mistake: Mistake }
 
-// With no meetings, only lines that have true numbers are put together. A column in which only one
+// With no pairs, only lines that have true numbers are put together. A column in which only one
 // fragment has text keeps its numbers.
-pub fn join(take pieces: Both<Piece>, number: Number?, meetings: [Meeting]) -> Joined {
+pub fn join(take pieces: Both<Piece>, number: Number?, pairs: [Pair]) -> Joined {
   proved require are_tidy(pieces)
 
   // The lines are given just the new numbers, and those follow the rules on primes.
-  claim if succeeds { is_numbering(result.numbers, pieces, meetings) }
+  claim if succeeds { is_numbering(result.numbers, pieces, pairs) }
   claim if succeeds {
     has_just(result.column.lines.map(line => line.number), result.numbers)
   }
@@ -80,7 +80,7 @@ pub fn join(take pieces: Both<Piece>, number: Number?, meetings: [Meeting]) -> J
   // Two lines that get one number are merged, or else flagged. Either way, both are quoted.
   claim if succeeds and have_both_text(pieces) {
     every line in result.column.lines {
-      joins_its_readings(line, pieces, result.numbers, is_any_beside(meetings))
+      joins_its_readings(line, pieces, result.numbers, is_any_beside(pairs))
     }
   }
 
@@ -95,7 +95,7 @@ pub fn join(take pieces: Both<Piece>, number: Number?, meetings: [Meeting]) -> J
   }
 
   spec is_shared = have_both_text(pieces)
-  layout = Layout(pieces, meetings)
+  layout = Layout(pieces, pairs)
   var column = Column {
     number,
     comments: column_notes.under_heading(layout),

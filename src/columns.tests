@@ -7,21 +7,21 @@ fn piece_of(name: Str, column: Str) -> Piece {
   Piece { fragment: name, face: "o", column: fragment.faces[0].columns[0] }
 }
 
-fn meet(first: Size, second: Size, placement: Placement = :same_line) -> Meeting {
-  Meeting { lines: Both { first, second }, placement }
+fn meet(first: Size, second: Size, placement: Placement = :same_line) -> Pair {
+  Pair { lines: Both { first, second }, placement }
 }
 
-fn joined_text(first: Str, second: Str, meetings: [Meeting]) -> Text {
+fn joined_text(first: Str, second: Str, pairs: [Pair]) -> Text {
   pieces = Both { first: piece_of("A", first), second: piece_of("B", second) }
-  join(pieces, none, meetings).column.transcription()
+  join(pieces, none, pairs).column.transcription()
 }
 
-fn joined(first: Str, second: Str, meetings: [Meeting]) -> Text {
-  shorthand.of(joined_text(first, second, meetings))
+fn joined(first: Str, second: Str, pairs: [Pair]) -> Text {
+  shorthand.of(joined_text(first, second, pairs))
 }
 
-fn without_sources(first: Str, second: Str, meetings: [Meeting]) -> Text {
-  shorthand.without_sources(joined_text(first, second, meetings))
+fn without_sources(first: Str, second: Str, pairs: [Pair]) -> Text {
+  shorthand.without_sources(joined_text(first, second, pairs))
 }
 
 test "each line names its sources, followed by their own comments" {
@@ -68,7 +68,7 @@ test "lines beyond a gap that the other fragment reaches into are flagged" {
       + "# CHECK: the join doesn't fix where this part of A lies among the lines of B"
 }
 
-test "lines from above a meeting that gets true numbers are put after those" {
+test "lines from above a pair that gets true numbers are put after those" {
   expect without_sources("1'. a; $ broken; 1''. [c]", "$ 8 lines lost; 9. c", [meet(1, 0)])
     == "$ 8 lines lost; # A alone: broken; 9. c; $ (gap of unknown length); 1'. a; "
       + "# CHECK: the join doesn't fix where this part of A lies among the lines of B; "
@@ -76,16 +76,16 @@ test "lines from above a meeting that gets true numbers are put after those" {
 }
 
 test "a gap of unknown length inside a block gets a length" {
-  meetings = [meet(0, 0), meet(1, 1)]
-  expect without_sources("1'. a; $ broken; 1''. b", "1'. [a]; 4'. [b]", meetings)
+  pairs = [meet(0, 0), meet(1, 1)]
+  expect without_sources("1'. a; $ broken; 1''. b", "1'. [a]; 4'. [b]", pairs)
     == "1'. a; # A alone: broken; 4'. b"
-  expect without_sources("1'. a; $ broken; 1''. b", "1'. [a]; 2'. [b]", meetings)
+  expect without_sources("1'. a; $ broken; 1''. b", "1'. [a]; 2'. [b]", pairs)
     == "1'. a; # A alone: broken; 2'. b"
 }
 
 test "one pair that lies beside settles the whole column" {
-  meetings = [meet(0, 1, :below), meet(1, 1, :beside)]
-  expect without_sources("1. [...] a [...]; 2. c", "1'. [...] b [...]; 2'. [c]", meetings)
+  pairs = [meet(0, 1, :below), meet(1, 1, :beside)]
+  expect without_sources("1. [...] a [...]; 2. c", "1'. [...] b [...]; 2'. [c]", pairs)
     == "1. [...] a [...] b [...]; 2. c"
 }
 
@@ -94,7 +94,7 @@ test "a ruling or a gap that both fragments have is written once" {
   expect without_sources(column, column, [meet(0, 0)]) == column
 }
 
-test "with no meeting, lines with true numbers are still put together" {
+test "with no pair, lines with true numbers are still put together" {
   expect without_sources("1. a [b]; 2. c", "1. [a] b", []) == "1. a b; 2. c"
 }
 
@@ -208,12 +208,12 @@ type DrawnLines = List<DrawnLine> where 1 <= it.size <= 3
 
 data DrawnPiece { top: FewSaid, lines: DrawnLines }
 
-data DrawnMeeting { picks: Both<u8>, placement: Placement }
+data DrawnPair { picks: Both<u8>, placement: Placement }
 
-type DrawnMeetings = List<DrawnMeeting> where it.size <= 3
+type DrawnPairs = List<DrawnPair> where it.size <= 3
 
 // Two fragments, which meet at any of their lines, or else at none.
-data DrawnJoin { pieces: Both<DrawnPiece>, meetings: DrawnMeetings }
+data DrawnJoin { pieces: Both<DrawnPiece>, pairs: DrawnPairs }
 
 fn lines_counted(said: [Said]) -> Int {
   said.sum(one => if one is :counted(count) { count } else { 0 })
@@ -236,7 +236,7 @@ fn DrawnPiece.last_said(self) -> [Said] { @lines[@lines.size - 1].under }
 // Returns none if the join is refused.
 fn DrawnJoin.joined(self) -> Joined? {
   (first, second) = (@pieces.first, @pieces.second)
-  meetings = @meetings.map(
+  pairs = @pairs.map(
     drawn => meet(
       Int(drawn.picks.first) % first.lines.size,
       Int(drawn.picks.second) % second.lines.size,
@@ -244,7 +244,7 @@ fn DrawnJoin.joined(self) -> Joined? {
     )
   )
   pieces = Both { first: piece_of("A", first.text()), second: piece_of("B", second.text()) }
-  join(pieces, none, meetings) catch alignment.Clash(_) { return none }
+  join(pieces, none, pairs) catch alignment.Clash(_) { return none }
 }
 
 // Returns the new numbers of one fragment's lines, in that fragment's order.

@@ -10,7 +10,7 @@ import ./fragment { Fragment, Mistake }
 import ./reader
 import ./references { Location }
 import ./sides { Both }
-import ./tablet { Meeting, Mismatch }
+import ./tablet { Pair, Mismatch }
 
 // One fragment's file, and its line that meets the other fragment.
 pub data Input { file_name: Text, contents: Text, line: Text }
@@ -84,13 +84,13 @@ fn join(inputs: Both<Input>, placement: Placement, further: [Also]) -> Join {
 
   fragments = Both { first: read(inputs.first), second: read(inputs.second) }
   named = Both { first: inputs.first.line, second: inputs.second.line }
-  var meetings: List<Meeting> = [Meeting { lines: find_both(fragments, inputs, named), placement }]
+  var pairs: List<Pair> = [Pair { lines: find_both(fragments, inputs, named), placement }]
   for pair in further {
     lines = find_both(fragments, inputs, pair.lines)
-    meetings.push(Meeting { lines, placement: pair.placement })
+    pairs.push(Pair { lines, placement: pair.placement })
   }
 
-  joined = tablet.join(fragments, meetings) catch e {
+  joined = tablet.join(fragments, pairs) catch e {
     fail match e {
       Misnumbered(wrong) => explain_mistake(inputs.on(wrong.side), wrong.mistake)
       Mismatch(mismatch) => cannot_meet(explain_mismatch(mismatch))

@@ -87,14 +87,14 @@ fn check_results(results: Results, written: [Written]) -> List<Line> {
 
 test "a true join puts each line where it was on the tablet" (
   above: List<TrueLine>,
-  meeting: TrueLine,
+  at_break: TrueLine,
   below: List<TrueLine>,
   is_split_between_lines: Bool,
 ) {
   middle: List<TrueLine> = if is_split_between_lines {
-    [TrueLine { ..meeting, fate: :on_first }, TrueLine { ..meeting, fate: :on_second }]
+    [TrueLine { ..at_break, fate: :on_first }, TrueLine { ..at_break, fate: :on_second }]
   } else {
-    [TrueLine { ..meeting, fate: :on_both }]
+    [TrueLine { ..at_break, fate: :on_both }]
   }
 
   column = above + middle + below
@@ -189,15 +189,15 @@ fn true_join(
   placement: Placement,
   pick: u16,
 ) -> TrueJoin? {
-  var meetings = List<Both<made_up.Written>>()
+  var pairs = List<Both<made_up.Written>>()
   for a in first.lines {
     for b in second.lines {
-      if do_meet(a.place, b.place, placement) { meetings.push(Both { first: a, second: b }) }
+      if do_meet(a.place, b.place, placement) { pairs.push(Both { first: a, second: b }) }
     }
   }
 
-  if meetings.is_empty() { return none }
-  lines = meetings[Int(pick) % meetings.size]
+  if pairs.is_empty() { return none }
+  lines = pairs[Int(pick) % pairs.size]
   TrueJoin { files: Both { first, second }, pairs: [Named { lines, placement }] }
 }
 

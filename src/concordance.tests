@@ -8,8 +8,8 @@ test "each line has a row, with its old and new references" {
   }
 
   top = Location { face: 0, column: 0, line: 0 }
-  meeting = tablet.Meeting { lines: Both { first: top, second: top }, placement: :same_line }
-  joined = tablet.join(fragments, [meeting])
+  pair = tablet.Pair { lines: Both { first: top, second: top }, placement: :same_line }
+  joined = tablet.join(fragments, [pair])
   expect to_csv(entries(fragments, joined)) == """
     fragment,file line,old reference,new reference,outcome
     "IM 1, a",4,obverse 2:1,obverse 2:1,merged

@@ -5,28 +5,28 @@ import ./positions { top }
 import ./sides { Both, Side }
 
 // One fragment's new numbers. `in_order` leaves out the parts that lie inside a block, whose
-// primes are `inside`. `fixed` has just the blocks that have a meeting. Both lists rise.
+// primes are `inside`. `fixed` has just the blocks that have a pair. Both lists rise.
 data Numbering { inside: Set<Size>, in_order: List<Number>, fixed: List<Number> }
 
 const above_the_primed = Number { primes: 1, value: 0 }
 
 // Returns the index at which each such part of this side starts. `new` is what
-// `alignment.renumber` made of `placed` and `meetings`.
+// `alignment.renumber` made of `placed` and `pairs`.
 pub fn starts(
   side: Side,
   placed: Both<List<Number>>,
-  meetings: [Both<Number>],
+  pairs: [Both<Number>],
   new: Both<List<Number>>,
 ) -> Set<Int> {
   before = placed.on(side)
-  met = met_blocks(placed.first, meetings, new.first)
-  own = Numbering(new.on(side), met)
-  other = Numbering(new.on(side.other()), met)
+  paired = paired_blocks(placed.first, pairs, new.first)
+  own = Numbering(new.on(side), paired)
+  other = Numbering(new.on(side.other()), paired)
 
   var found = Set<Int>()
   for at, number in new.on(side) {
     if at > 0 and before[at - 1].primes == before[at].primes { continue }
-    is_doubtful = if met.has(number.primes) {
+    is_doubtful = if paired.has(number.primes) {
       may_overlap_block_above(number, own, other)
     } else {
       own.inside.has(number.primes) or is_reached(number, own, other)
@@ -38,20 +38,20 @@ pub fn starts(
   found
 }
 
-// Returns the new primes of the blocks that have a meeting. With none, the true numbers serve.
-fn met_blocks(first: [Number], meetings: [Both<Number>], new: [Number]) -> Set<Size> {
-  var met = Set<Size>()
-  if meetings.is_empty() { met.add(0) }
-  named = Set.of(meetings.map(meeting => meeting.first.primes))
+// Returns the new primes of the blocks that have a pair. With none, the true numbers serve.
+fn paired_blocks(first: [Number], pairs: [Both<Number>], new: [Number]) -> Set<Size> {
+  var paired = Set<Size>()
+  if pairs.is_empty() { paired.add(0) }
+  named = Set.of(pairs.map(pair => pair.first.primes))
   for at, position in first {
-    if named.has(position.primes) { met.add(new[at].primes) }
+    if named.has(position.primes) { paired.add(new[at].primes) }
   }
 
-  met
+  paired
 }
 
 // A part inside a block is written after it, so it has more primes than a later one.
-fn Numbering.new(new: [Number], met: Set<Size>) -> Numbering {
+fn Numbering.new(new: [Number], paired: Set<Size>) -> Numbering {
   var inside = Set<Size>(), fewest = Size.largest()
   for number in reverse new {
     if number.primes > fewest { inside.add(number.primes) }
@@ -59,7 +59,7 @@ fn Numbering.new(new: [Number], met: Set<Size>) -> Numbering {
   }
 
   in_order = new.filter(number => not inside.has(number.primes))
-  Numbering { inside, in_order, fixed: new.filter(number => met.has(number.primes)) }
+  Numbering { inside, in_order, fixed: new.filter(number => paired.has(number.primes)) }
 }
 
 // Returns true if this fragment alone starts the block, and the other alone ends the one above.
@@ -69,7 +69,7 @@ fn may_overlap_block_above(number: Number, own: Numbering, other: Numbering) -> 
   ours < theirs and theirs.primes < number.primes
 }
 
-// Returns true if the other fragment reaches into the gap that a part with no meeting lies in.
+// Returns true if the other fragment reaches into the gap that a part with no pair lies in.
 // Two true numbers are never in doubt among each other.
 fn is_reached(number: Number, own: Numbering, other: Numbering) -> Bool {
   upper = if number.primes == 0 { above_the_primed } else { last_up_to(own.fixed, number) else top }

@@ -4,11 +4,11 @@ fn labels(column: Str) -> List<Number> {
   column.words().map(label => numbers.parse(label) else panic("that's a number"))
 }
 
-// The meetings are written as pairs of positions, as in "1 1' 1' 1''" for two of them.
+// The pairs are written as pairs of positions, as in "1 1' 1' 1''" for two of them.
 fn in_doubt(side: Side, first: Str, second: Str, meet: Str) -> List<Int> {
   placed = Both { first: labels(first), second: labels(second) }
-  meetings = labels(meet).chunks(2).map(two => Both { first: two[0], second: two[1] })
-  starts(side, placed, meetings, alignment.renumber(placed, meetings)).keys()
+  pairs = labels(meet).chunks(2).map(two => Both { first: two[0], second: two[1] })
+  starts(side, placed, pairs, alignment.renumber(placed, pairs)).keys()
 }
 
 test "a part is in doubt only where the other fragment reaches into its gap" {
@@ -19,7 +19,7 @@ test "a part is in doubt only where the other fragment reaches into its gap" {
   expect in_doubt(:first, "1 1'", "1 1'", "1' 1'") == []
 }
 
-test "with no meeting, primed lines are in doubt if the other fragment may reach them" {
+test "with no pair, primed lines are in doubt if the other fragment may reach them" {
   expect in_doubt(:first, "1'", "1 2", "") == [0]
   expect in_doubt(:second, "1'", "1 2", "") == []
   expect in_doubt(:first, "1 2 1'", "1 2", "") == []

@@ -16,14 +16,14 @@ import ./sides { Both, Side }
 pub data Piece { fragment: Text, face: Face, has_text_on_reverse: Bool = false }
 
 // `columns` are indexes into the pieces' columns.
-pub data Meeting { columns: Both<Size>, lines: columns.Meeting }
+pub data Pair { columns: Both<Size>, lines: columns.Pair }
 
 // Where an original line went.
 pub data Move { side: Side, file_line: Int, to: Reference, outcome: Outcome }
 
 pub data Joined { face: Face, moves: List<Move> }
 
-pub fn join(pieces: Both<Piece>, meetings: [Meeting]) -> Joined {
+pub fn join(pieces: Both<Piece>, pairs: [Pair]) -> Joined {
   proved require pieces.first.face.is_tidy() and pieces.second.face.is_tidy()
   claim if succeeds {
     result.face.is_tidy() and result.face.name == pieces.first.face.name
@@ -33,7 +33,7 @@ pub fn join(pieces: Both<Piece>, meetings: [Meeting]) -> Joined {
     every move in result.moves { is_true_move(move, pieces.on(move.side), result.face) }
   }
 
-  placed = column_order.of(pieces, meetings)
+  placed = column_order.of(pieces, pairs)
   var face = Face {
     name: pieces.first.face.name,
     heading: heading(pieces),
@@ -52,9 +52,7 @@ pub fn join(pieces: Both<Piece>, meetings: [Meeting]) -> Joined {
     invariant every move in moves { is_true_move(move, pieces.on(move.side), face) }
 
     number = same[0].number
-    lines = meetings
-      .filter(meeting => same.any(column => is_in(column, meeting)))
-      .map(meeting => meeting.lines)
+    lines = pairs.filter(pair => same.any(column => is_in(column, pair))).map(pair => pair.lines)
 
     column_pieces = Both {
       first: column_piece(pieces, same, :first),
@@ -102,7 +100,7 @@ pub spec fn holds_at(
   }
 }
 
-fn is_in(column: Placed, meeting: Meeting) -> Bool { column.at == meeting.columns.on(column.side) }
+fn is_in(column: Placed, pair: Pair) -> Bool { column.at == pair.columns.on(column.side) }
 
 // Keeps both fragments' marks, such as the ? of "obverse?".
 fn heading(pieces: Both<Piece>) -> Text {

@@ -9,13 +9,13 @@ fn piece_of(name: Str, face: Str) -> Piece {
 }
 
 // The first lines of these two columns meet.
-fn meet(first: Size, second: Size) -> Meeting {
-  lines = columns.Meeting { lines: Both { first: 0, second: 0 }, placement: :same_line }
-  Meeting { columns: Both { first, second }, lines }
+fn meet(first: Size, second: Size) -> Pair {
+  lines = columns.Pair { lines: Both { first: 0, second: 0 }, placement: :same_line }
+  Pair { columns: Both { first, second }, lines }
 }
 
-fn joined(first: Str, second: Str, meetings: [Meeting]) -> Text {
-  face = join(Both { first: piece_of("A", first), second: piece_of("B", second) }, meetings).face
+fn joined(first: Str, second: Str, pairs: [Pair]) -> Text {
+  face = join(Both { first: piece_of("A", first), second: piece_of("B", second) }, pairs).face
   written =
     face.notes.map(note => "{note.text}\n") + face.columns.map(column => column.transcription())
   shorthand.without_sources(written.join(""))
@@ -165,9 +165,9 @@ test "a fragment's columns change their order only as their numbers say, or with
     second: piece_of("B", with_columns(second)),
   }
 
-  meetings = picks.map(pick => meet(Int(pick.first) % first.size, Int(pick.second) % second.size))
-  whole = join(pieces, meetings) catch ColumnClash(_) {
-    expect not meetings.is_empty()
+  pairs = picks.map(pick => meet(Int(pick.first) % first.size, Int(pick.second) % second.size))
+  whole = join(pieces, pairs) catch ColumnClash(_) {
+    expect not pairs.is_empty()
     return
   }
 
@@ -233,17 +233,17 @@ test "columns are counted from each other just if numbers or pairs tie them, and
   }
 
   if drawn.first.columns.is_empty() or drawn.second.columns.is_empty() { return }
-  var meetings = List<Meeting>(), ties = List<(Int, Int)>()
+  var pairs = List<Pair>(), ties = List<(Int, Int)>()
   for i, first in drawn.first.columns {
     j = drawn.second.columns.find_where(second => second.place == first.place) else continue
     (_, _, has_pair) = face[first.place - 1]
     if not has_pair { continue }
-    meetings.push(meet(i, j))
+    pairs.push(meet(i, j))
     ties.push((first.part, drawn.second.columns[j].part))
   }
 
   pieces = Both { first: piece_of("A", drawn.first.text), second: piece_of("B", drawn.second.text) }
-  moves = join(pieces, meetings).moves.sorted_by(move => (Int(move.side), move.file_line))
+  moves = join(pieces, pairs).moves.sorted_by(move => (Int(move.side), move.file_line))
   all = drawn.first.columns + drawn.second.columns
   new = moves.map(move => move.to.column else panic("the columns have headings"))
   for i, one in all {

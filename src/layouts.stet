@@ -3,7 +3,7 @@ part proofs/layouts
 
 import ./alignment
 import ./columns {
-  Meeting, Misnumbered, Piece, Spot, are_as_written, are_linked, are_tidy, can_count, describes_gap,
+  Pair, Misnumbered, Piece, Spot, are_as_written, are_linked, are_tidy, can_count, describes_gap,
   has_just, have_both_text, is_any_beside, is_renumbering, primes_the_unknown,
 }
 import ./doubts
@@ -29,10 +29,10 @@ pub data Layout {
   is_first_on_left: Bool = false,
 }
 
-pub fn Layout.new(take pieces: Both<Piece>, meetings: [Meeting]) -> Layout {
+pub fn Layout.new(take pieces: Both<Piece>, pairs: [Pair]) -> Layout {
   proved require are_tidy(pieces)
 
-  if share_text(pieces) { align(pieces, meetings) } else { keep_numbers(pieces) }
+  if share_text(pieces) { align(pieces, pairs) } else { keep_numbers(pieces) }
 }
 
 fn share_text(pieces: Both<Piece>) -> Bool {
@@ -51,22 +51,24 @@ fn keep_numbers(take pieces: Both<Piece>) -> Layout {
   Layout { pieces, rows: single_rows(written), positions: written, numbers: written }
 }
 
-fn align(take pieces: Both<Piece>, meetings: [Meeting]) -> Layout {
+fn align(take pieces: Both<Piece>, pairs: [Pair]) -> Layout {
   claim if succeeds { result.pieces == pieces and result.is_sound() }
-  claim if succeeds { result.is_first_on_left == is_any_beside(meetings) }
+  claim if succeeds { result.is_first_on_left == is_any_beside(pairs) }
   claim if succeeds { numbers.are_rising(result.rows.map(row => row.number)) }
   claim if succeeds {
-    is_renumbering(result.numbers, pieces, meetings) and result.has_positions()
+    is_renumbering(result.numbers, pieces, pairs) and result.has_positions()
   }
 
   placed = Both { first: positions_in(pieces, :first), second: positions_in(pieces, :second) }
-  joints = meetings.map(meeting => joint_of(meeting, placed))
-  numbered = alignment.renumber(placed, joints)
-  proof counts_through_meetings(pieces, meetings, placed, joints, numbered)
+  placed_pairs = pairs.map(pair => positions_of(pair, placed))
+  numbered = alignment.renumber(placed, placed_pairs)
+  proof counts_through_pairs(pieces, pairs, placed, placed_pairs, numbered)
   rows = shared_rows(numbered)
   var doubtful = Set<Source>()
   for side in Side.all {
-    for at in doubts.starts(side, placed, joints, numbered) { doubtful.add(Source { side, at }) }
+    for at in doubts.starts(side, placed, placed_pairs, numbered) {
+      doubtful.add(Source { side, at })
+    }
   }
 
   Layout {
@@ -75,7 +77,7 @@ fn align(take pieces: Both<Piece>, meetings: [Meeting]) -> Layout {
     numbers: numbered,
     rows,
     doubtful,
-    is_first_on_left: meetings.any(meeting => meeting.placement is :beside),
+    is_first_on_left: pairs.any(pair => pair.placement is :beside),
   }
 }
 
@@ -85,10 +87,10 @@ fn positions_in(pieces: Both<Piece>, side: Side) -> List<Number> {
   }
 }
 
-fn joint_of(meeting: Meeting, placed: Both<List<Number>>) -> Both<Number> {
-  var first = placed.first[meeting.lines.first]
-  first.value += meeting.placement.lines_down
-  Both { first, second: placed.second[meeting.lines.second] }
+fn positions_of(pair: Pair, placed: Both<List<Number>>) -> Both<Number> {
+  var first = placed.first[pair.lines.first]
+  first.value += pair.placement.lines_down
+  Both { first, second: placed.second[pair.lines.second] }
 }
 
 // Puts the lines in order, and those that have the same number in one row.

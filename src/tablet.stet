@@ -8,13 +8,13 @@ import ./references { Location }
 import ./sides { Both, Side }
 
 // A line of each fragment, and how the second's meets the first's.
-pub data Meeting { lines: Both<Location>, placement: Placement }
+pub data Pair { lines: Both<Location>, placement: Placement }
 
 pub data Joined { tablet: Fragment, moves: List<Move> }
 
 pub type Mismatch = same_name | different_faces
 
-pub fn join(fragments: Both<Fragment>, meetings: [Meeting]) -> Joined {
+pub fn join(fragments: Both<Fragment>, pairs: [Pair]) -> Joined {
   proved require fragments.first.is_tidy() and fragments.second.is_tidy()
   claim if succeeds { result.tablet.is_tidy() }
   claim if succeeds {
@@ -22,8 +22,8 @@ pub fn join(fragments: Both<Fragment>, meetings: [Meeting]) -> Joined {
   }
 
   if fragments.first.name == fragments.second.name { fail Mismatch.same_name }
-  for meeting in meetings {
-    if meeting.face_in(fragments, :first) != meeting.face_in(fragments, :second) {
+  for pair in pairs {
+    if pair.face_in(fragments, :first) != pair.face_in(fragments, :second) {
       fail Mismatch.different_faces
     }
   }
@@ -40,8 +40,8 @@ pub fn join(fragments: Both<Fragment>, meetings: [Meeting]) -> Joined {
       second: piece_of(fragments.second, name),
     }
 
-    on_face = meetings.filter(meeting => meeting.face_in(fragments, :first) == name)
-    joined = faces.join(pieces, on_face.map(meeting => meeting.within_face()))
+    on_face = pairs.filter(pair => pair.face_in(fragments, :first) == name)
+    joined = faces.join(pieces, on_face.map(pair => pair.within_face()))
     tablet.faces.push(joined.face)
     moves.append(joined.moves)
   }
@@ -49,14 +49,14 @@ pub fn join(fragments: Both<Fragment>, meetings: [Meeting]) -> Joined {
   Joined { tablet, moves }
 }
 
-fn Meeting.face_in(self, fragments: Both<Fragment>, side: Side) -> Str {
+fn Pair.face_in(self, fragments: Both<Fragment>, side: Side) -> Str {
   fragments.on(side).faces[@lines.on(side).face].name
 }
 
-fn Meeting.within_face(self) -> faces.Meeting {
-  faces.Meeting {
+fn Pair.within_face(self) -> faces.Pair {
+  faces.Pair {
     columns: Both { first: @lines.first.column, second: @lines.second.column },
-    lines: columns.Meeting {
+    lines: columns.Pair {
       lines: Both { first: @lines.first.line, second: @lines.second.line },
       placement: @placement,
     },

@@ -9,7 +9,7 @@ fn joined(first: Str, first_line: Str, second: Str, second_line: Str) -> Fragmen
     second: references.find(fragments.second, second_line),
   }
 
-  join(fragments, [Meeting { lines, placement: :same_line }]).tablet
+  join(fragments, [Pair { lines, placement: :same_line }]).tablet
 }
 
 test "the tablet has both fragments' headers, and their faces in reading order" {

@@ -5,33 +5,33 @@ spec fn id_of(part: Part) -> Int {
   if part.side is :first or part.primes == 0 { 2 * part.primes } else { 2 * part.primes - 1 }
 }
 
-spec fn first_id(meeting: Both<Number>) -> Int {
-  id_of(Part { side: :first, primes: meeting.first.primes })
+spec fn first_id(pair: Both<Number>) -> Int {
+  id_of(Part { side: :first, primes: pair.first.primes })
 }
 
-spec fn second_id(meeting: Both<Number>) -> Int {
-  id_of(Part { side: :second, primes: meeting.second.primes })
+spec fn second_id(pair: Both<Number>) -> Int {
+  id_of(Part { side: :second, primes: pair.second.primes })
 }
 
 spec fn starts_at_top(origins: [Place]) -> Bool { origins.first() == Place { block: 0, value: 0 } }
 
-spec fn holds(origins: [Place], meeting: Both<Number>) -> Bool {
-  origins.get(first_id(meeting)) is some(first)
-    and origins.get(second_id(meeting)) is some(second)
+spec fn holds(origins: [Place], pair: Both<Number>) -> Bool {
+  origins.get(first_id(pair)) is some(first)
+    and origins.get(second_id(pair)) is some(second)
     and first.block == second.block
-    and first.value + meeting.first.value == second.value + meeting.second.value
+    and first.value + pair.first.value == second.value + pair.second.value
 }
 
 spec fn share_block(origins: [Place], a: Int, b: Int) -> Bool {
   origins.get(a) is some(one) and origins.get(b) is some(other) and one.block == other.block
 }
 
-// Two parts are in one block just if the meetings tie them.
-spec fn has_blocks_of(origins: [Place], meetings: [Both<Number>]) -> Bool {
+// Two parts are in one block just if the pairs tie them.
+spec fn has_blocks_of(origins: [Place], pairs: [Both<Number>]) -> Bool {
   every a: Part {
     every b: Part {
       if id_of(a) < origins.size and id_of(b) < origins.size {
-        share_block(origins, id_of(a), id_of(b)) == are_tied(meetings, a, b)
+        share_block(origins, id_of(a), id_of(b)) == are_tied(pairs, a, b)
       }
     }
   }

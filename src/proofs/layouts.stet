@@ -105,35 +105,35 @@ spec fn is_within(placed: Both<List<Number>>, spot: Spot) -> Bool {
   -1 <= spot.at < placed.on(spot.side).size
 }
 
-spec fn are_joints_of(
-  meetings: [Meeting],
+spec fn are_positions_of(
+  pairs: [Pair],
   placed: Both<List<Number>>,
-  joints: [Both<Number>],
+  placed_pairs: [Both<Number>],
 ) -> Bool {
-  joints.size == meetings.size and every at, meeting in meetings {
-    placed.first.get(meeting.lines.first)?.primes == joints[at].first.primes
-      and placed.second.get(meeting.lines.second)?.primes == joints[at].second.primes
+  placed_pairs.size == pairs.size and every at, pair in pairs {
+    placed.first.get(pair.lines.first)?.primes == placed_pairs[at].first.primes
+      and placed.second.get(pair.lines.second)?.primes == placed_pairs[at].second.primes
   }
 }
 
 proof fn can_count_if_tied(
   pieces: Both<Piece>,
-  meetings: [Meeting],
+  pairs: [Pair],
   placed: Both<List<Number>>,
-  joints: [Both<Number>],
+  placed_pairs: [Both<Number>],
   a: Spot,
   b: Spot,
 ) {
   require are_parts_of(pieces.first.column.lines, placed.first)
   require are_parts_of(pieces.second.column.lines, placed.second)
-  require are_joints_of(meetings, placed, joints), is_within(placed, a), is_within(placed, b)
-  decreases meetings.size
-  claim can_count(pieces, meetings, a, b)
-    == alignment.are_tied(joints, part_of(placed, a), part_of(placed, b))
+  require are_positions_of(pairs, placed, placed_pairs), is_within(placed, a), is_within(placed, b)
+  decreases pairs.size
+  claim can_count(pieces, pairs, a, b)
+    == alignment.are_tied(placed_pairs, part_of(placed, a), part_of(placed, b))
 
-  if meetings.last() is some(last) {
-    rest = meetings[..meetings.size - 1]
-    earlier = joints[..joints.size - 1]
+  if pairs.last() is some(last) {
+    rest = pairs[..pairs.size - 1]
+    earlier = placed_pairs[..placed_pairs.size - 1]
     first = Spot { side: :first, at: last.lines.first }
     second = Spot { side: :second, at: last.lines.second }
     can_count_if_tied(pieces, rest, placed, earlier, a, b)
@@ -144,27 +144,28 @@ proof fn can_count_if_tied(
   }
 }
 
-proof fn counts_through_meetings(
+proof fn counts_through_pairs(
   pieces: Both<Piece>,
-  meetings: [Meeting],
+  pairs: [Pair],
   placed: Both<List<Number>>,
-  joints: [Both<Number>],
+  placed_pairs: [Both<Number>],
   new: Both<List<Number>>,
 ) {
   require are_parts_of(pieces.first.column.lines, placed.first)
   require are_parts_of(pieces.second.column.lines, placed.second)
-  require are_joints_of(meetings, placed, joints), alignment.primes_the_unknown(placed, new, joints)
+  require are_positions_of(pairs, placed, placed_pairs),
+    alignment.primes_the_unknown(placed, new, placed_pairs)
   require new.first.size == placed.first.size, new.second.size == placed.second.size
-  claim primes_the_unknown(new, pieces, meetings)
+  claim primes_the_unknown(new, pieces, pairs)
 
   prove every a: Spot {
     every b: Spot {
       if is_within(placed, a) and is_within(placed, b) {
-        can_count(pieces, meetings, a, b)
-          == alignment.are_tied(joints, part_of(placed, a), part_of(placed, b))
+        can_count(pieces, pairs, a, b)
+          == alignment.are_tied(placed_pairs, part_of(placed, a), part_of(placed, b))
       }
     }
   } by {
-    can_count_if_tied(pieces, meetings, placed, joints, a, b)
+    can_count_if_tied(pieces, pairs, placed, placed_pairs, a, b)
   }
 }

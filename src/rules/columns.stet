@@ -9,13 +9,13 @@ pub spec fn have_both_text(pieces: Both<Piece>) -> Bool {
   pieces.first.column.lines.size > 0 and pieces.second.column.lines.size > 0
 }
 
-pub spec fn is_any_beside(meetings: [Meeting]) -> Bool {
-  any meeting in meetings { meeting.placement is :beside }
+pub spec fn is_any_beside(pairs: [Pair]) -> Bool {
+  any pair in pairs { pair.placement is :beside }
 }
 
-spec fn is_numbering(new: Both<List<Number>>, pieces: Both<Piece>, meetings: [Meeting]) -> Bool {
+spec fn is_numbering(new: Both<List<Number>>, pieces: Both<Piece>, pairs: [Pair]) -> Bool {
   if have_both_text(pieces) {
-    is_renumbering(new, pieces, meetings)
+    is_renumbering(new, pieces, pairs)
   } else {
     are_as_written(new, pieces)
   }
@@ -26,24 +26,20 @@ pub spec fn are_as_written(new: Both<List<Number>>, pieces: Both<Piece>) -> Bool
     and new.second == pieces.second.column.lines.map(line => line.number)
 }
 
-pub spec fn is_renumbering(
-  new: Both<List<Number>>,
-  pieces: Both<Piece>,
-  meetings: [Meeting],
-) -> Bool {
-  (every meeting in meetings { do_meet(new, meeting) })
+pub spec fn is_renumbering(new: Both<List<Number>>, pieces: Both<Piece>, pairs: [Pair]) -> Bool {
+  (every pair in pairs { do_meet(new, pair) })
     and (every side: Side {
       positions.are_counted(pieces.on(side).column.lines, new.on(side))
     })
-    and primes_the_unknown(new, pieces, meetings)
+    and primes_the_unknown(new, pieces, pairs)
 }
 
-spec fn do_meet(new: Both<List<Number>>, meeting: Meeting) -> Bool {
-  new.first.get(meeting.lines.first) is some(first)
-    and new.second.get(meeting.lines.second) is some(second)
+spec fn do_meet(new: Both<List<Number>>, pair: Pair) -> Bool {
+  new.first.get(pair.lines.first) is some(first)
+    and new.second.get(pair.lines.second) is some(second)
     and second.primes == first.primes
     and second.value
-      == first.value + match meeting.placement {
+      == first.value + match pair.placement {
         :same_line | :beside => 0
         :below => 1
         :above => -1
@@ -58,25 +54,25 @@ pub data Spot { side: Side, at: Int }
 pub spec fn primes_the_unknown(
   new: Both<List<Number>>,
   pieces: Both<Piece>,
-  meetings: [Meeting],
+  pairs: [Pair],
 ) -> Bool {
   every side: Side {
     every i, a in new.on(side) {
       spec own = Spot { side, at: i }
-      (a.primes == 0) == can_count(pieces, meetings, own, Spot { side, at: -1 })
+      (a.primes == 0) == can_count(pieces, pairs, own, Spot { side, at: -1 })
         and every other: Side {
           every j, b in new.on(other) {
-            (a.primes == b.primes) == can_count(pieces, meetings, own, Spot { side: other, at: j })
+            (a.primes == b.primes) == can_count(pieces, pairs, own, Spot { side: other, at: j })
           }
         }
     }
   }
 }
 
-// Returns true if the two can be counted from each other: without the last meeting, or else each
-// from one of its lines. With no meeting, that's within one fragment, or from the two tops.
-pub spec fn can_count(pieces: Both<Piece>, meetings: [Meeting], a: Spot, b: Spot) -> Bool {
-  last = meetings.last() else {
+// Returns true if the two can be counted from each other: without the last pair, or else each
+// from one of its lines. With no pair, that's within one fragment, or from the two tops.
+pub spec fn can_count(pieces: Both<Piece>, pairs: [Pair], a: Spot, b: Spot) -> Bool {
+  last = pairs.last() else {
     (a_lines, b_lines) = (pieces.on(a.side).column.lines, pieces.on(b.side).column.lines)
     return if a.side == b.side {
       are_linked(a_lines, a.at, b.at)
@@ -85,7 +81,7 @@ pub spec fn can_count(pieces: Both<Piece>, meetings: [Meeting], a: Spot, b: Spot
     }
   }
 
-  rest = meetings[..meetings.size - 1]
+  rest = pairs[..pairs.size - 1]
   first = Spot { side: :first, at: last.lines.first }
   second = Spot { side: :second, at: last.lines.second }
   can_count(pieces, rest, a, b)
