@@ -116,7 +116,7 @@ pub fn join(take pieces: Both<Piece>, number: Number?, pairs: [Pair]) -> Joined 
     }
 
     invariant every line in column.lines {
-      joins_its_readings(line, layout.pieces, layout.numbers, layout.is_first_on_left)
+      joins_its_readings(line, layout.pieces, layout.numbers, layout.is_beside)
     }
 
     invariant every line in column.lines { keeps_lone_reading(line, layout.pieces, layout.numbers) }
@@ -138,7 +138,7 @@ pub fn join(take pieces: Both<Piece>, number: Number?, pairs: [Pair]) -> Joined 
   }
 
   prove every line in column.lines {
-    joins_its_readings(line, old pieces, layout.numbers, layout.is_first_on_left)
+    joins_its_readings(line, old pieces, layout.numbers, layout.is_beside)
   }
 
   prove every line in column.lines { keeps_lone_reading(line, old pieces, layout.numbers) }
@@ -155,7 +155,7 @@ fn joined_line(layout: Layout, at: Size) -> (Line, Outcome) {
     flags_lack_of_room(result.0, layout.pieces, layout.numbers)
   }
 
-  claim joins_its_readings(result.0, layout.pieces, layout.numbers, layout.is_first_on_left)
+  claim joins_its_readings(result.0, layout.pieces, layout.numbers, layout.is_beside)
   claim every source in layout.rows[at].sources {
     holds_line(result.0, layout.pieces.on(source.side), source.at, result.1)
   }
@@ -171,7 +171,7 @@ fn joined_line(layout: Layout, at: Size) -> (Line, Outcome) {
   }
 
   proof covers_its_number(layout, at, line, outcome)
-  prove joins_its_readings(line, layout.pieces, layout.numbers, layout.is_first_on_left)
+  prove joins_its_readings(line, layout.pieces, layout.numbers, layout.is_beside)
   (line, outcome)
 }
 
@@ -182,7 +182,7 @@ fn reading(layout: Layout, row: Row) -> (Text, Outcome) {
 
   first = layout.line(row.sources[0]).text
   other = row.sources.get(1) else return (first, :single)
-  merged = readings.merge(first, layout.line(other).text, layout.is_first_on_left) catch obstacle {
+  merged = readings.merge(first, layout.line(other).text, layout.is_beside) catch obstacle {
     return (
       first,
       match obstacle {

@@ -26,7 +26,7 @@ pub data Layout {
   numbers: Both<List<Number>>,
   rows: List<Row>,
   doubtful: Set<Source> = Set(),
-  is_first_on_left: Bool = false,
+  is_beside: Bool = false,
 }
 
 pub fn Layout.new(take pieces: Both<Piece>, pairs: [Pair]) -> Layout {
@@ -53,7 +53,7 @@ fn keep_numbers(take pieces: Both<Piece>) -> Layout {
 
 fn align(take pieces: Both<Piece>, pairs: [Pair]) -> Layout {
   claim if succeeds { result.pieces == pieces and result.is_sound() }
-  claim if succeeds { result.is_first_on_left == is_any_beside(pairs) }
+  claim if succeeds { result.is_beside == is_any_beside(pairs) }
   claim if succeeds { numbers.are_rising(result.rows.map(row => row.number)) }
   claim if succeeds {
     is_renumbering(result.numbers, pieces, pairs) and result.has_positions()
@@ -77,7 +77,7 @@ fn align(take pieces: Both<Piece>, pairs: [Pair]) -> Layout {
     numbers: numbered,
     rows,
     doubtful,
-    is_first_on_left: pairs.any(pair => pair.placement is :beside),
+    is_beside: pairs.any(pair => pair.placement is :beside),
   }
 }
 

@@ -27,7 +27,7 @@ type Scores { width: Size, cells: List<Int?>, edges: Edges?, ranking: Ranking }
 
 // Returns none if the readings can't both be right. If the first is on the left, and any way to fit
 // them keeps it there, only such ways are considered.
-pub fn fit(first: [Sign], second: [Sign], is_first_on_left: Bool, ranking: Ranking) -> Fits? {
+pub fn fit(first: [Sign], second: [Sign], is_beside: Bool, ranking: Ranking) -> Fits? {
   claim if result is some(fits) {
     is_fit(fits.first_leftmost, first, second) and is_fit(fits.first_rightmost, first, second)
   }
@@ -37,11 +37,11 @@ pub fn fit(first: [Sign], second: [Sign], is_first_on_left: Bool, ranking: Ranki
   }
 
   claim (result is not none) == can_both_be_right(first, second)
-  claim if is_first_on_left and can_keep_sides(first, second) {
+  claim if is_beside and can_keep_sides(first, second) {
     result is some(fits) and keeps_sides(fits.first_leftmost) and keeps_sides(fits.first_rightmost)
   }
 
-  if is_first_on_left and best_fits(first, second, true, ranking) is some(fits) { return fits }
+  if is_beside and best_fits(first, second, true, ranking) is some(fits) { return fits }
   best_fits(first, second, false, ranking)
 }
 

@@ -7,22 +7,22 @@ import ./signs { Joiner, Sign }
 
 pub type Obstacle = conflict | ambiguous | unreadable
 
-// `is_first_on_left` says that the first fragment lies to the left of the second.
-pub fn merge(first: Str, second: Str, is_first_on_left: Bool) -> Text {
+// `is_beside` says that the first fragment lies to the left of the second.
+pub fn merge(first: Str, second: Str, is_beside: Bool) -> Text {
   // Both lines are read, and the merged one is written, with each sign in its own brackets.
-  claim if succeeds { is_merged_text(result, first, second, is_first_on_left) }
+  claim if succeeds { is_merged_text(result, first, second, is_beside) }
   claim if disagree(first, second) { fails :conflict }
 
   first_signs = signs.parse(first) else fail Obstacle.unreadable
   second_signs = signs.parse(second) else fail Obstacle.unreadable
-  signs.write(merge_signs(first_signs, second_signs, is_first_on_left))
+  signs.write(merge_signs(first_signs, second_signs, is_beside))
 }
 
-pub spec fn is_merged_text(text: Str, first: Str, second: Str, is_first_on_left: Bool) -> Bool {
+pub spec fn is_merged_text(text: Str, first: Str, second: Str, is_beside: Bool) -> Bool {
   a = signs.parse(first) else return false
   b = signs.parse(second) else return false
   signs.spells(first, a) and signs.spells(second, b) and any merged: List<Sign> {
-    signs.spells(text, merged) and is_merge(merged, a, b, is_first_on_left)
+    signs.spells(text, merged) and is_merge(merged, a, b, is_beside)
   }
 }
 
@@ -33,7 +33,7 @@ pub spec fn disagree(first: Str, second: Str) -> Bool {
     and not overlap.can_both_be_right(a, b)
 }
 
-fn merge_signs(first: [Sign], second: [Sign], is_first_on_left: Bool) -> List<Sign> {
+fn merge_signs(first: [Sign], second: [Sign], is_beside: Bool) -> List<Sign> {
   // No sign is shown as preserved unless a fragment shows it so.
   claim if succeeds {
     every sign in result {
@@ -44,7 +44,7 @@ fn merge_signs(first: [Sign], second: [Sign], is_first_on_left: Bool) -> List<Si
   }
 
   // The same holds place by place, and no sign of either reading is lost.
-  claim if succeeds { is_merge(result, first, second, is_first_on_left) }
+  claim if succeeds { is_merge(result, first, second, is_beside) }
   claim if not overlap.can_both_be_right(first, second) { fails :conflict }
   claim if succeeds and are_clean(first) and are_clean(second) { are_clean(result) }
 
@@ -54,10 +54,10 @@ fn merge_signs(first: [Sign], second: [Sign], is_first_on_left: Bool) -> List<Si
     best_way(first, second, false) succeeds and is_merged(result, best_way(first, second, false))
   }
 
-  steps = best_way(first, second, is_first_on_left)
+  steps = best_way(first, second, is_beside)
 
   // Two pieces can't each hold a whole sign, so their sides are no reason to share one.
-  if is_first_on_left and steps.any(step => shares_whole_sign(step)) {
+  if is_beside and steps.any(step => shares_whole_sign(step)) {
     if best_way(first, second, false) != steps { fail Obstacle.ambiguous }
   }
 
@@ -85,13 +85,11 @@ spec fn shows(line: [Sign], name: Str) -> Bool {
 
 // The line follows one way to fit the readings. If the first is on the left, and any way keeps the
 // sides, that one does.
-spec fn is_merge(merged: [Sign], first: [Sign], second: [Sign], is_first_on_left: Bool) -> Bool {
+spec fn is_merge(merged: [Sign], first: [Sign], second: [Sign], is_beside: Bool) -> Bool {
   any steps: List<Step> {
     overlap.is_fit(steps, first, second)
       and is_merged(merged, steps)
-      and if is_first_on_left and overlap.can_keep_sides(first, second) {
-        overlap.keeps_sides(steps)
-      }
+      and if is_beside and overlap.can_keep_sides(first, second) { overlap.keeps_sides(steps) }
   }
 }
 
@@ -142,13 +140,13 @@ spec fn keeps(sign: Sign, source: Sign) -> Bool {
   }
 }
 
-fn best_way(first: [Sign], second: [Sign], is_first_on_left: Bool) -> List<Step> {
-  fits = overlap.fit(first, second, is_first_on_left, :by_evidence) else fail Obstacle.conflict
+fn best_way(first: [Sign], second: [Sign], is_beside: Bool) -> List<Step> {
+  fits = overlap.fit(first, second, is_beside, :by_evidence) else fail Obstacle.conflict
   left = fits.first_leftmost
-  if left == fits.first_rightmost or (is_first_on_left and is_side_by_side(left)) { return left }
+  if left == fits.first_rightmost or (is_beside and is_side_by_side(left)) { return left }
   if not can_traces_decide(fits) { fail Obstacle.ambiguous }
 
-  remaining = overlap.fit(first, second, is_first_on_left, :by_evidence_then_traces)
+  remaining = overlap.fit(first, second, is_beside, :by_evidence_then_traces)
     else panic("the readings fit, however the ways are ranked")
   if remaining.first_leftmost != remaining.first_rightmost { fail Obstacle.ambiguous }
   remaining.first_leftmost

@@ -14,7 +14,7 @@ proof fn covers_its_number(layout: Layout, at: Size, line: Line, outcome: Outcom
 
   claim keeps_lone_reading(line, layout.pieces, layout.numbers)
   claim if have_both_text(layout.pieces) { flags_lack_of_room(line, layout.pieces, layout.numbers) }
-  claim joins_its_readings(line, layout.pieces, layout.numbers, layout.is_first_on_left)
+  claim joins_its_readings(line, layout.pieces, layout.numbers, layout.is_beside)
 
   layouts.row_has_its_lines(layout, at)
 }
@@ -22,13 +22,8 @@ proof fn covers_its_number(layout: Layout, at: Size, line: Line, outcome: Outcom
 spec fn is_reading_of(layout: Layout, row: Row, text: Str, outcome: Outcome) -> Bool {
   match row.sources {
     [only] => outcome is :single and text == text_of(layout, only)
-    [first, second] => is_outcome(
-      outcome,
-      text,
-      text_of(layout, first),
-      text_of(layout, second),
-      layout.is_first_on_left,
-    )
+    [first, second] =>
+      is_outcome(outcome, text, text_of(layout, first), text_of(layout, second), layout.is_beside)
     else => true
   }
 }
