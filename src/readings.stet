@@ -140,6 +140,10 @@ spec fn keeps(sign: Sign, source: Sign) -> Bool {
   }
 }
 
+// Searches twice. The first search goes by the evidence alone, to show whether there's a tie, and
+// what's open in it. Ranking by traces from the start would hide a tie about a named sign. The
+// second looks among the tied ways for the one that keeps the most x, which may lie between the two
+// that the first returns.
 fn best_way(first: [Sign], second: [Sign], is_beside: Bool) -> List<Step> {
   fits = overlap.fit(first, second, is_beside, :by_evidence) else fail Obstacle.conflict
   left = fits.first_leftmost
@@ -160,6 +164,10 @@ fn shares_whole_sign(step: Step) -> Bool {
 }
 
 // Returns true if only the place of an x is open, and one of the two ways guesses less.
+//
+// If they guess equally often, the second search may still find one best way between them, as for
+// `x [...] a# [...] x` and `[...] x a# x [...]`. That line is flagged even so. Such lines were
+// flagged before there was a second search, and the owner asked that they stay flagged.
 fn can_traces_decide(fits: Fits) -> Bool {
   identified_steps(fits.first_leftmost) == identified_steps(fits.first_rightmost)
     and guesses(fits.first_leftmost) != guesses(fits.first_rightmost)
