@@ -48,7 +48,7 @@ pub fn below_line(layout: Layout, at: Size, outcome: Outcome) -> List<Note> {
     comments.extend(notes.split_comments(line.below).0)
   }
 
-  comments + remarks_below(layout, at).notes
+  comments + remarks_below(layout, at)
 }
 
 spec fn is_cited(layout: Layout, below: [Note], source: Source, outcome: Outcome) -> Bool {
@@ -57,28 +57,27 @@ spec fn is_cited(layout: Layout, below: [Note], source: Source, outcome: Outcome
     and cites(below, piece.fragment, original, outcome)
 }
 
-fn remarks_below(layout: Layout, at: Size) -> Combined {
-  claim if are_tidy(layout.pieces) { notes.has_no_gap(result.notes) }
+fn remarks_below(layout: Layout, at: Size) -> List<Note> {
+  claim if are_tidy(layout.pieces) { notes.has_no_gap(result) }
 
   var remarks = Combined()
   for source in layout.rows[at].sources {
     remarks.add(source.side, remarks_of(layout, source, at))
-    if layout.is_last(source) and at < layout.rows.size - 1 {
-      remarks.add(source.side, displaced_end(layout, source.side, at + 1))
-    }
+    remarks.add(source.side, displaced_end(layout, source, at))
   }
 
-  remarks
+  remarks.notes
 }
 
-// Returns what's written for a fragment's closing gap, where the column goes on with row `next`.
-fn displaced_end(layout: Layout, side: Side, next: Size) -> List<Note> {
+// Returns what becomes of a fragment's closing gap, if row `at` has its last line and more follow.
+fn displaced_end(layout: Layout, source: Source, at: Int) -> List<Note> {
   claim notes.has_no_gap(result)
 
-  remaining_gap = layout.rows[next].sources
-    .filter(other => other.side != side and layout.gap_above_row(next) != 0)
+  if not layout.is_last(source) or at == layout.rows.size - 1 { return [] }
+  remaining_gap = layout.rows[at + 1].sources
+    .filter(other => other.side != source.side and layout.gap_above_row(at + 1) != 0)
     .flat_map(other => layout.line(other).above)
-  piece = layout.pieces.on(side)
+  piece = layout.pieces.on(source.side)
   combining.displaced(piece.fragment, piece.column.end, just_below: remaining_gap)
 }
 
@@ -105,11 +104,15 @@ pub fn above_line(layout: Layout, at: Size) -> List<Note> {
     source => layout.keeps_neighbor(source, at) and layout.gap_above(source) == gap
   )
   described = unchanged.first_where(source => layout.line(source).above.any(note => note.is_gap()))
+  if described is some(only) and row.sources.size == 1 { return layout.line(only).above }
 
   // With no gap between two lines, the notes under one are in one place with those above the next.
   var above = Combined()
   if at > 0 and gap == 0 and row.sources.any(source => not layout.line(source).above.is_empty()) {
-    above = remarks_below(layout, at - 1).continued()
+    for source in layout.rows[at - 1].sources {
+      own = remarks_of(layout, source, at - 1) + displaced_end(layout, source, at - 1)
+      above.follow(source.side, own)
+    }
   }
 
   if described is some(source) { above.append(source.side, layout.line(source).above) }

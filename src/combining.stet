@@ -22,11 +22,13 @@ type Seal { note: Note, is_above_gap: Bool }
 
 pub fn Combined.new() -> Combined { Combined {} }
 
-// Starts the notes that follow these with no gap between, and so are in the same place.
-pub fn Combined.continued(take self) -> Combined {
-  claim result.notes.is_empty()
+// Counts a fragment's remarks as being here, where they're written just above, with no gap between.
+pub fn Combined.follow(edit self, side: Side, own: [Note]) {
+  claim @notes == old @notes
 
-  Combined { just_above: @just_above + @notes.filter(note => note.kind is :remark), spare: @spare }
+  var remarks = match_seals(edit @spare, side, own)
+  remarks.retain(note => note.kind is :remark)
+  @just_above.append(remarks)
 }
 
 // Adds a fragment's notes, without those that are already here.
@@ -34,6 +36,7 @@ pub fn Combined.add(edit self, side: Side, own: [Note]) {
   claim has_all(@notes, old @notes) and has_all(@just_above + @notes, own)
   claim if notes.has_no_gap(own) { has_same_gaps(@notes, old @notes) }
 
+  if own.is_empty() { return }
   new = match_seals(edit @spare, side, own)
   add_unsaid(edit @notes, new)
 }

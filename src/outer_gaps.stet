@@ -81,6 +81,7 @@ pub fn below(same: [Placed], pieces: Both<Piece>, placed: [Placed]) -> List<Note
 
 // Takes one of the notes above that fragment's first @column.
 pub fn remains_above(note: Note, side: Side, pieces: Both<Piece>, placed: [Placed]) -> Bool {
+  if not note.is_gap() { return false }
   first = placed.first_where(column => column.side == side and column.at == 0) else return false
   remains(note, :above, first, pieces, placed)
 }

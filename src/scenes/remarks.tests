@@ -7,7 +7,8 @@ with scenarios
 test "lines are counted across a ruling, a blank space or a seal, unless it's broken" {
   joined = run_join(
     "1. a-na [be-li2]",
-    "1'. [a-na] be-li2; $ double ruling; 2'. iti; $ (Blank space); 3'. mu; $ [seal impression]; 4'. lugal; $ seal impression broken; 5'. ki",
+    "1'. [a-na] be-li2; $ double ruling; 2'. iti; $ (Blank space); 3'. mu; "
+      + "$ [seal impression]; 4'. lugal; $ seal impression broken; 5'. ki",
     `a 1 b "1'"`,
   )
   expect joined
