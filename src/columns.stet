@@ -137,6 +137,8 @@ pub fn join(take pieces: Both<Piece>, number: Number?, pairs: [Pair]) -> Joined 
     }
   }
 
+  // Without this first step, the next one needs the prover's longer search.
+  prove identical(layout.pieces, old pieces)
   prove every line in column.lines {
     joins_its_readings(line, old pieces, layout.numbers, layout.is_beside)
   }
